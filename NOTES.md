@@ -1,0 +1,24 @@
+# Notes
+
+## Open questions about the spec
+
+SPEC.md is a short brief. Each of these changes what the contractor is paid, so the owner should check the answer that was chosen.
+
+- **What is "the same fault"?** The same kiosk, component and symptom. Symptoms come from a fixed list, so that wording can't hide a repeat.
+- **How is labor priced?** At a flat price for each component, once for each fault, however many visits it takes. Parts and VAT aren't handled.
+- **What does "unfinished work" do to the clock?** A repeat gets no fresh time. Its clock goes on from where the earlier fault's stopped, and the time when the kiosk worked isn't counted.
+- **Does a visit for repeats alone earn a call-out fee?** Yes. The spec only takes away the labor.
+- **Does the repair of a repeat start a new guarantee?** Yes, from that repair.
+- **What is one visit?** One stay of the contractor at the airport, however many technicians come. Visits can't overlap or touch. Two with any gap between them are two visits.
+- **Is there more than one contractor?** No. Every contractor account acts for the same firm.
+
+## Rules that must always hold
+
+1. We never pay labor for a fault that came back within its guarantee.
+2. We pay one call-out fee for a visit, however many work orders it touches, and one labor charge for a fault, however often they're billed.
+3. We only pay labor for a repair that our staff confirmed, and never pay more for a line than was billed or than the contract's price.
+4. A kiosk's downtime is never counted twice, however many of its faults overlap.
+5. The contractor is never charged for time when we denied access, and can't pause the clock or confirm a repair itself.
+6. A delay credit is deducted once, a payment is never negative, and an approved payment never changes.
+
+## Other rules
