@@ -1,0 +1,76 @@
+// Who is calling, and which tables they may write. Everyone who's signed in works on the same
+// contract and may read its records. A statement can only write a table through a function here,
+// which asks for the right kind of caller.
+
+import json { Json }
+import keys
+import sql { Everyone, Row, Rows, Writable }
+import server/auth
+import server/http { SignedIn }
+import server/row_ids
+import server/tables
+import server/verbs { NoDatabase }
+
+// ## Callers
+
+// In order of rank, since the library knows a role by its number.
+pub type Role = contractor | staff | manager
+pub Role is Json
+pub Role is Row
+
+pub check Manager { pub readonly id: Int }
+
+pub Manager is verbs.Caller<Text> {
+  checks = ["manager"]
+  role = Int(Role.manager)
+  fn admit(take by: SignedIn<Text>, _: (), edit _tx: NoDatabase) -> Manager {
+    Manager { id: account_id(by) }
+  }
+}
+
+fn account_id(caller: SignedIn<Text>) -> Int {
+  caller.id.to_int() else panic("sign_in names each caller by their account's number")
+}
+
+// The first migration adds this account, which is a manager.
+const admin_id = 1
+
+data TokenOwner is Row { id: Int, role: Role }
+
+// The admin's token is a setting. Every other is stored, as its hash.
+pub fn sign_in(request: http.SignInRequest, admin_token: keys.Key) -> auth.SignIn<Text> {
+  proof = auth.verify_key("ADMIN_TOKEN", request.bearer(), admin_token) catch e {
+    return auth.key_unavailable(e)
+  }
+
+  if proof is not none {
+    return auth.by_proof_lookup(proof, _ => :found("{admin_id}", Int(Role.manager)))
+  }
+
+  auth.by_hash(request.bearer(), hash => {
+    owner = Accounts.whole().find_by_token<TokenOwner>("token_hash", hash) else return :unknown
+    :found("{owner.id}", Int(owner.role))
+  })
+}
+
+// ## Tables
+
+pub type Accounts {}
+Accounts is tables.Shared { name = "account" }
+
+pub fn accounts_for(_: Manager) -> Writable<Accounts, Everyone> { Accounts.rows() }
+
+pub type Kiosks {}
+
+Kiosks is tables.Shared {
+  name = "kiosk"
+  fixed = ["code"]
+}
+
+pub Kiosks is row_ids.Table {
+  Key = Int
+  fn column() -> row_ids.Column { Kiosks.whole().ids_in("id") }
+}
+
+pub fn kiosks() -> Rows<Kiosks> { Kiosks.rows().read_only() }
+pub fn kiosks_for(_: Manager) -> Writable<Kiosks, Everyone> { Kiosks.rows() }

@@ -1,0 +1,36 @@
+// The register of kiosks, and the terminal that each stands in.
+import json { Json }
+import sql { Row }
+import server/db { Page, Tx }
+import server/http { SignedIn }
+import server/owned
+import server/row
+import server/row_ids { Id }
+import server/verbs { Verbs }
+import ./access { Kiosks, Manager }
+
+pub fn add_routes(edit router: http.Router<Text>) {
+  router.query("GET /kiosks", list_kiosks)
+  router.change("PUT /kiosks/:code", place_kiosk)
+}
+
+// A kiosk's or a terminal's name. It has one spelling, so "k-1" can't become a second "K-1".
+pub type Code = Text
+  where 1 <= it.size <= 40 and it.bytes.all(byte => byte is 'A'..='Z' | '0'..='9' | '-'),
+    "must be 1 to 40 capital letters, digits or hyphens"
+
+pub data Kiosk is Json, Row { id: Id<Kiosks>, code: Text, terminal: Text }
+
+fn list_kiosks(_: SignedIn<Text>, edit tx: Tx, paging: owned.Wanted<100>) -> Page<Kiosk> {
+  tx.page<Kiosk>(access.kiosks(), "code", paging.page())
+}
+
+data Place is Json { terminal: Code }
+
+// Adds a kiosk, or moves it to another terminal.
+fn place_kiosk(manager: Manager, edit tx: Tx, code: Code, place: Place) -> Kiosk {
+  row.required(tx.execute_one<Kiosk>("""
+    insert into {access.kiosks_for(manager)} (code, terminal) values ({code}, {place.terminal})
+    on conflict (code) do update set terminal = excluded.terminal returning *
+    """))
+}
