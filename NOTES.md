@@ -22,3 +22,6 @@ SPEC.md is a short brief. Each of these changes what the contractor is paid, so 
 6. A delay credit is deducted once, a payment is never negative, and an approved payment never changes.
 
 ## Other rules
+
+- New terms apply from when they're set, and the first ones also cover the past.
+- A price is at most AED 1,000,000.

@@ -74,3 +74,9 @@ pub Kiosks is row_ids.Table {
 
 pub fn kiosks() -> Rows<Kiosks> { Kiosks.rows().read_only() }
 pub fn kiosks_for(_: Manager) -> Writable<Kiosks, Everyone> { Kiosks.rows() }
+
+pub type TermsTable {}
+TermsTable is tables.Shared { name = "terms" }
+
+pub fn terms() -> Rows<TermsTable> { TermsTable.rows().read_only() }
+pub fn terms_for(_: Manager) -> Writable<TermsTable, Everyone> { TermsTable.rows() }

@@ -31,5 +31,20 @@ pub Migrations is db.Schema {
           terminal text not null)
         """,
     ),
+    db.step(
+      "create_terms",
+      """
+        create table terms (
+          id bigserial primary key,
+          since timestamptz not null,
+          call_out_fee numeric(9, 2) not null,
+          printer_labor numeric(9, 2) not null,
+          scanner_labor numeric(9, 2) not null,
+          screen_labor numeric(9, 2) not null,
+          repair_hours int not null,
+          guarantee_days int not null,
+          delay_credit_per_hour numeric(9, 2) not null)
+        """,
+    ),
   ]
 }

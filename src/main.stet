@@ -13,10 +13,12 @@ import ./access
 import ./accounts
 import ./database
 import ./kiosks
+import ./terms
 
 fn add_routes(edit router: http.Router<Text>) {
   accounts.add_routes(edit router)
   kiosks.add_routes(edit router)
+  terms.add_routes(edit router)
   router.health("/healthz", () => true)
 }
 

@@ -7,6 +7,7 @@ import server/scenarios { Reply, TestClient, as_user }
 import server/test_db
 import ./database
 import ./main
+import ./terms { Terms }
 
 const admin_token: Str = "the admin's token for tests"
 
@@ -32,3 +33,15 @@ pub fn add_account(name: Str, role: Str) -> TestClient {
 pub fn place_kiosk(code: Str, terminal: Str) -> Reply {
   admin().put("/kiosks/{code}", json.object().text("terminal", terminal).finish())
 }
+
+pub const usual_terms = Terms {
+  call_out_fee: 150,
+  printer_labor: 200,
+  scanner_labor: 250,
+  screen_labor: 300,
+  repair_hours: 4,
+  guarantee_days: 30,
+  delay_credit_per_hour: 10,
+}
+
+pub fn set_terms(new: Terms) -> Reply { admin().post("/terms", json.encode(new)) }

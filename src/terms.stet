@@ -1,0 +1,47 @@
+// The contract's prices and periods. New terms never reach back, so nothing that has already
+// happened is repriced.
+import json { Json }
+import sql { Row }
+import server/db { Tx }
+import server/http { Created, SignedIn }
+import server/verbs { Verbs }
+import ./access { Manager }
+import ./money { Price }
+import ./times
+
+pub fn add_routes(edit router: http.Router<Text>) {
+  router.query("GET /terms", list_terms)
+  router.change("POST /terms", add_version)
+}
+
+pub type Hours = Int where 0 <= it <= 87_600
+pub type Days = Int where 0 <= it <= 3650
+
+pub data Terms is Json, Row {
+  call_out_fee: Price,
+  printer_labor: Price,
+  scanner_labor: Price,
+  screen_labor: Price,
+  repair_hours: Hours,  // How long the repair clock may run before a delay begins.
+  guarantee_days: Days,
+  delay_credit_per_hour: Price,
+}
+
+pub data Version is Json, Row { since: Moment, terms: Terms }
+
+// Returns every version, oldest first.
+pub fn versions(edit tx: Tx) -> List<Version> {
+  tx.all<Version>("select * from {access.terms()} order by since, id")
+}
+
+data History is Json { items: List<Version> }
+
+fn list_terms(_: SignedIn<Text>, edit tx: Tx) -> History { History { items: versions(edit tx) } }
+
+// The first terms also cover the past, so that work from before they were entered has a price.
+fn add_version(manager: Manager, edit tx: Tx, terms: Terms) -> Created<Version> {
+  since = if versions(edit tx).is_empty() { times.earliest } else { Clock.now() }
+  version = Version { since, terms }
+  tx.insert(access.terms_for(manager), version)
+  Created(version)
+}
