@@ -25,3 +25,6 @@ SPEC.md is a short brief. Each of these changes what the contractor is paid, so 
 
 - New terms apply from when they're set, and the first ones also cover the past.
 - A price is at most AED 1,000,000.
+- A stated time has to be between 2000 and now.
+- A fault keeps the labor price, repair hours and guarantee that were in force when it was reported.
+- A report of a fault that's still open joins that fault. It never moves the start of its clock, even if it states an earlier time.

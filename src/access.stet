@@ -28,6 +28,17 @@ pub Manager is verbs.Caller<Text> {
   }
 }
 
+// One of the airport's own people, which includes its managers.
+pub check Staff { pub readonly id: Int }
+
+pub Staff is verbs.Caller<Text> {
+  checks = ["staff"]
+  role = Int(Role.staff)
+  fn admit(take by: SignedIn<Text>, _: (), edit _tx: NoDatabase) -> Staff {
+    Staff { id: account_id(by) }
+  }
+}
+
 fn account_id(caller: SignedIn<Text>) -> Int {
   caller.id.to_int() else panic("sign_in names each caller by their account's number")
 }
@@ -80,3 +91,25 @@ TermsTable is tables.Shared { name = "terms" }
 
 pub fn terms() -> Rows<TermsTable> { TermsTable.rows().read_only() }
 pub fn terms_for(_: Manager) -> Writable<TermsTable, Everyone> { TermsTable.rows() }
+
+pub type Faults {}
+
+Faults is tables.Shared {
+  name = "fault"
+  fixed = ["kiosk_id", "component", "symptom", "reported_at", "labor_price"]
+}
+
+pub fn faults() -> Rows<Faults> { Faults.rows().read_only() }
+pub fn faults_for(_: Staff) -> Writable<Faults, Everyone> { Faults.rows() }
+
+pub type WorkOrders {}
+WorkOrders is tables.Shared { name = "work_order" }
+
+pub fn work_orders() -> Rows<WorkOrders> { WorkOrders.rows().read_only() }
+pub fn work_orders_for(_: Staff) -> Writable<WorkOrders, Everyone> { WorkOrders.rows() }
+
+pub type OrderLines {}
+OrderLines is tables.Shared { name = "order_line" }
+
+pub fn order_lines() -> Rows<OrderLines> { OrderLines.rows().read_only() }
+pub fn order_lines_for(_: Staff) -> Writable<OrderLines, Everyone> { OrderLines.rows() }

@@ -46,5 +46,33 @@ pub Migrations is db.Schema {
           delay_credit_per_hour numeric(9, 2) not null)
         """,
     ),
+    db.step(
+      "create_work_order",
+      """
+        create table fault (
+          id bigserial primary key,
+          kiosk_id bigint not null references kiosk,
+          component text not null,
+          symptom text not null,
+          reported_at timestamptz not null,
+          last_seen_at timestamptz not null check (last_seen_at >= reported_at),
+          labor_price numeric(9, 2) not null,
+          repair_hours int not null,
+          guarantee_days int not null);
+        create index fault_by_kind on fault (kiosk_id, component, symptom, id);
+        create table work_order (
+          id bigserial primary key,
+          reported_at timestamptz not null,
+          raised_by bigint not null references account);
+        create table order_line (
+          work_order_id bigint not null references work_order,
+          position int not null,
+          fault_id bigint not null references fault,
+          finding text not null,
+          note text not null,
+          primary key (work_order_id, position));
+        create index order_line_by_fault on order_line (fault_id)
+        """,
+    ),
   ]
 }

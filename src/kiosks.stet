@@ -1,4 +1,5 @@
 // The register of kiosks, and the terminal that each stands in.
+import error
 import json { Json }
 import sql { Row }
 import server/db { Page, Tx }
@@ -33,4 +34,10 @@ fn place_kiosk(manager: Manager, edit tx: Tx, code: Code, place: Place) -> Kiosk
     insert into {access.kiosks_for(manager)} (code, terminal) values ({code}, {place.terminal})
     on conflict (code) do update set terminal = excluded.terminal returning *
     """))
+}
+
+// Looks up a kiosk that a request's body names.
+pub fn id_of(edit tx: Tx, code: Code) -> Int {
+  tx.one<Int>("select id from {access.kiosks()} where code = {code}")
+    else fail error.bad_request("no kiosk has that code", code: "unknown_kiosk")
 }

@@ -14,11 +14,13 @@ import ./accounts
 import ./database
 import ./kiosks
 import ./terms
+import ./work_orders
 
 fn add_routes(edit router: http.Router<Text>) {
   accounts.add_routes(edit router)
   kiosks.add_routes(edit router)
   terms.add_routes(edit router)
+  work_orders.add_routes(edit router)
   router.health("/healthz", () => true)
 }
 

@@ -45,3 +45,34 @@ pub const usual_terms = Terms {
 }
 
 pub fn set_terms(new: Terms) -> Reply { admin().post("/terms", json.encode(new)) }
+
+// A time on or after the first day of 2027. A scene's own clock starts on 1 March.
+pub fn at(offset: Duration) -> Moment { Moment.from_seconds(1_798_761_600) + offset }
+
+pub data Airport { staff: TestClient, contractor: TestClient }
+
+// Starts with the usual terms, K-1 and K-2 in terminal T1, and K-3 in T2.
+pub fn open_airport() -> Airport {
+  _ = set_terms(usual_terms)
+  for (code, terminal) in [("K-1", "T1"), ("K-2", "T1"), ("K-3", "T2")] {
+    _ = place_kiosk(code, terminal)
+  }
+
+  Airport { staff: add_account("amal", "staff"), contractor: add_account("omar", "contractor") }
+}
+
+pub fn with_airport(scene: fn(Airport)) { with_server(() => scene(open_airport())) }
+
+pub fn fault_body(kiosk: Str, component: Str, symptom: Str) -> Text {
+  json.object().put("kiosk", kiosk).put("component", component).put("symptom", symptom).finish()
+}
+
+pub fn order_body(reported_at: Moment, faults: [Text]) -> Text {
+  "\{\"reported_at\":\"{reported_at}\",\"faults\":[{faults.join(",")}]}"
+}
+
+// Raises a work order for one fault in a printer, and returns the fault's id.
+pub fn Airport.report(self, kiosk: Str, reported_at: Moment, symptom: Str = "jam") -> Int {
+  body = order_body(reported_at, [fault_body(kiosk, "printer", symptom)])
+  @staff.post("/work-orders", body).int_at("faults.0.fault_id")
+}

@@ -1,5 +1,6 @@
 // The contract's prices and periods. New terms never reach back, so nothing that has already
 // happened is repriced.
+import error
 import json { Json }
 import sql { Row }
 import server/db { Tx }
@@ -32,6 +33,12 @@ pub data Version is Json, Row { since: Moment, terms: Terms }
 // Returns every version, oldest first.
 pub fn versions(edit tx: Tx) -> List<Version> {
   tx.all<Version>("select * from {access.terms()} order by since, id")
+}
+
+pub fn in_force(edit tx: Tx, at: Moment) -> Terms {
+  tx.one<Terms>(
+    "select * from {access.terms()} where since <= {at} order by since desc, id desc limit 1"
+  ) else fail error.conflict("a manager has to set the contract's terms first", code: "no_terms")
 }
 
 data History is Json { items: List<Version> }

@@ -1,0 +1,56 @@
+// A fault is one thing that's wrong with one kiosk, from its first report until it's closed. Any
+// number of work orders may list it.
+import json { Json }
+import sql { Row }
+import server/db { Tx }
+import ./access
+import ./money { Price }
+import ./terms { Days, Hours, Terms }
+
+pub type Component = printer | scanner | screen
+pub Component is Json
+pub Component is Row
+
+pub type Symptom = dead | jam | poor_print | no_read | no_touch | poor_picture | damaged | other
+pub Symptom is Json
+pub Symptom is Row
+
+pub table can_show(component: Component, symptom: Symptom) -> Bool {
+  _        | :dead or :damaged or :other => true
+  :printer | :jam or :poor_print         => true
+  :scanner | :no_read                    => true
+  :screen  | :no_touch or :poor_picture  => true
+  _        | _                           => false
+}
+
+pub fn labor_price(in_force: Terms, component: Component) -> Price {
+  match component {
+    :printer => in_force.printer_labor
+    :scanner => in_force.scanner_labor
+    :screen => in_force.screen_labor
+  }
+}
+
+pub data Fault is Json, Row {
+  id: Int,
+  kiosk: Text,
+  terminal: Text,
+  component: Component,
+  symptom: Symptom,
+  reported_at: Moment,
+  last_seen_at: Moment,  // The latest time at which staff know that it was still there.
+
+  // These come from the terms that were in force when it was reported.
+  labor_price: Price,
+  repair_hours: Hours,
+  guarantee_days: Days,
+}
+
+pub fn rows() -> sql.Rows<Fault> {
+  """
+    select fault.*, kiosk.code as kiosk, kiosk.terminal
+    from {access.faults()} join {access.kiosks()} on kiosk.id = fault.kiosk_id
+    """
+}
+
+pub fn find(edit tx: Tx, id: Int) -> Fault? { tx.find<Fault>(rows(), id) }

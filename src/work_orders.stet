@@ -1,0 +1,118 @@
+// Staff raise work orders. Each line of one is matched to a fault, which may be known already.
+import error
+import format
+import json { Json }
+import sql { Row }
+import server/db { Page, Tx }
+import server/http { Created, SignedIn }
+import server/owned
+import server/row
+import server/verbs { Verbs }
+import ./access { Staff }
+import ./faults { Component, Fault, Symptom }
+import ./kiosks { Code }
+import ./terms
+import ./times
+
+pub fn add_routes(edit router: http.Router<Text>) {
+  router.change("POST /work-orders", raise)
+  router.query("GET /work-orders", list_orders)
+  router.query("GET /work-orders/:id", show_order)
+}
+
+type Note = Text where it.char_count() <= 1000
+
+data Report is Json { kiosk: Code, component: Component, symptom: Symptom, note: Note = "" }
+
+type Reports = List<Report> where 1 <= it.size <= 200
+
+data NewOrder is Json { reported_at: Moment?, faults: Reports }
+
+type Finding = new | already_reported
+Finding is Json
+Finding is Row
+
+data Matched is Json { fault_id: Int, finding: Finding }
+data Raised is Json { id: Int, reported_at: Moment, faults: List<Matched> }
+
+fn raise(staff: Staff, edit tx: Tx, new: NewOrder) -> Created<Raised> {
+  reported_at = times.stated_or_now("reported_at", new.reported_at)
+  id = row.required(tx.execute_one<Int>("""
+    insert into {access.work_orders_for(staff)} (reported_at, raised_by)
+    values ({reported_at}, {staff.id}) returning id
+    """))
+
+  var lines = List<Matched>()
+  for position, report in new.faults {
+    matched = match_report(staff, edit tx, report, reported_at) catch e {
+      fail if e.status == 400 { error.with_field(e, "faults[{position}]") } else { e }
+    }
+
+    tx.execute("""
+      insert into {access.order_lines_for(staff)} (work_order_id, position, fault_id, finding, note)
+      values ({id}, {position}, {matched.fault_id}, {matched.finding}, {report.note})
+      """)
+    lines.push(matched)
+  }
+
+  Created(Raised { id, reported_at, faults: lines })
+}
+
+fn match_report(staff: Staff, edit tx: Tx, report: Report, reported_at: Moment) -> Matched {
+  kiosk_id = kiosks.id_of(edit tx, report.kiosk)
+  if not faults.can_show(report.component, report.symptom) {
+    fail error.bad_request(
+      "{report.symptom} isn't a symptom of a {report.component}",
+      code: "wrong_symptom",
+    )
+  }
+
+  latest = tx.one<Fault>("""
+    select * from {faults.rows()} same
+    where kiosk = {report.kiosk} and component = {report.component} and symptom = {report.symptom}
+    order by id desc limit 1
+    """)
+
+  if latest is some(known) {
+    tx.must_change("""
+      update {access.faults_for(staff)} set last_seen_at = greatest(last_seen_at, {reported_at})
+      where id = {known.id}
+      """)
+    return Matched { fault_id: known.id, finding: :already_reported }
+  }
+
+  Matched { fault_id: add_fault(staff, edit tx, kiosk_id, report, reported_at), finding: :new }
+}
+
+fn add_fault(staff: Staff, edit tx: Tx, kiosk_id: Int, report: Report, reported_at: Moment) -> Int {
+  in_force = terms.in_force(edit tx, reported_at)
+  row.required(tx.execute_one<Int>("""
+    insert into {access.faults_for(staff)} (
+      kiosk_id, component, symptom, reported_at, last_seen_at,
+      labor_price, repair_hours, guarantee_days)
+    values (
+      {kiosk_id}, {report.component}, {report.symptom}, {reported_at}, {reported_at},
+      {faults.labor_price(in_force, report.component)}, {in_force.repair_hours},
+      {in_force.guarantee_days})
+    returning id
+    """))
+}
+
+data Order is Json, Row { id: Int, reported_at: Moment, raised_by: Int }
+
+fn list_orders(_: SignedIn<Text>, edit tx: Tx, paging: owned.Wanted<100>) -> Page<Order> {
+  tx.page<Order>(access.work_orders(), "id", paging.page())
+}
+
+data Line is Json, Row { finding: Finding, note: Text, fault: Fault }
+data OrderInFull is Json { order: format.Flat<Order>, faults: List<Line> }
+
+fn show_order(_: SignedIn<Text>, edit tx: Tx, id: Int) -> OrderInFull {
+  order = error.found(tx.find<Order>(access.work_orders(), id))
+  lines = tx.all<Line>("""
+    select order_line.finding, order_line.note, listed.*
+    from {access.order_lines()} join {faults.rows()} listed on listed.id = order_line.fault_id
+    where work_order_id = {id} order by position
+    """)
+  OrderInFull { order: format.Flat(order), faults: lines }
+}
