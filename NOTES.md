@@ -28,3 +28,4 @@ SPEC.md is a short brief. Each of these changes what the contractor is paid, so 
 - A stated time has to be between 2000 and now.
 - A fault keeps the labor price, repair hours and guarantee that were in force when it was reported.
 - A report of a fault that's still open joins that fault. It never moves the start of its clock, even if it states an earlier time.
+- A visit has to list a fault that was open during it. It then earns the call-out fee that was in force on arrival, even if nothing was repaired.

@@ -2,6 +2,7 @@
 // contract and may read its records. A statement can only write a table through a function here,
 // which asks for the right kind of caller.
 
+import error
 import json { Json }
 import keys
 import sql { Everyone, Row, Rows, Writable }
@@ -36,6 +37,17 @@ pub Staff is verbs.Caller<Text> {
   role = Int(Role.staff)
   fn admit(take by: SignedIn<Text>, _: (), edit _tx: NoDatabase) -> Staff {
     Staff { id: account_id(by) }
+  }
+}
+
+// Nobody else may act for the contractor, whatever their rank.
+pub check Contractor { pub readonly id: Int }
+
+pub Contractor is verbs.Caller<Text> {
+  checks = ["contractor"]
+  fn admit(take by: SignedIn<Text>, _: (), edit _tx: NoDatabase) -> Contractor {
+    if by.role != Int(Role.contractor) { fail error.forbidden("only the contractor may do that") }
+    Contractor { id: account_id(by) }
   }
 }
 
@@ -113,3 +125,24 @@ OrderLines is tables.Shared { name = "order_line" }
 
 pub fn order_lines() -> Rows<OrderLines> { OrderLines.rows().read_only() }
 pub fn order_lines_for(_: Staff) -> Writable<OrderLines, Everyone> { OrderLines.rows() }
+
+pub type Visits {}
+
+Visits is tables.Shared {
+  name = "visit"
+  fixed = ["arrived_at", "left_at", "call_out_fee"]
+}
+
+pub fn visits() -> Rows<Visits> { Visits.rows().read_only() }
+pub fn visits_for(_: Contractor) -> Writable<Visits, Everyone> { Visits.rows() }
+pub fn visits_to_strike(_: Staff) -> Writable<Visits, Everyone> { Visits.rows() }
+
+pub type WorkTable {}
+
+WorkTable is tables.Shared {
+  name = "work"
+  fixed = ["visit_id", "fault_id", "repaired_at"]
+}
+
+pub fn work() -> Rows<WorkTable> { WorkTable.rows().read_only() }
+pub fn work_for(_: Contractor) -> Writable<WorkTable, Everyone> { WorkTable.rows() }

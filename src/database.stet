@@ -74,5 +74,25 @@ pub Migrations is db.Schema {
         create index order_line_by_fault on order_line (fault_id)
         """,
     ),
+    db.step(
+      "create_visit",
+      """
+        create table visit (
+          id bigserial primary key,
+          arrived_at timestamptz not null,
+          left_at timestamptz not null check (arrived_at < left_at),
+          call_out_fee numeric(9, 2) not null,
+          logged_by bigint not null references account,
+          constraint one_visit_at_a_time
+            exclude using gist (tstzrange(arrived_at, left_at, '[]') with &&));
+        create table work (
+          visit_id bigint not null references visit on delete cascade,
+          fault_id bigint not null references fault,
+          repaired_at timestamptz,
+          note text not null,
+          primary key (visit_id, fault_id));
+        create index work_by_fault on work (fault_id, repaired_at)
+        """,
+    ),
   ]
 }

@@ -14,6 +14,7 @@ import ./accounts
 import ./database
 import ./kiosks
 import ./terms
+import ./visits
 import ./work_orders
 
 fn add_routes(edit router: http.Router<Text>) {
@@ -21,6 +22,7 @@ fn add_routes(edit router: http.Router<Text>) {
   kiosks.add_routes(edit router)
   terms.add_routes(edit router)
   work_orders.add_routes(edit router)
+  visits.add_routes(edit router)
   router.health("/healthz", () => true)
 }
 

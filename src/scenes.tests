@@ -67,12 +67,32 @@ pub fn fault_body(kiosk: Str, component: Str, symptom: Str) -> Text {
   json.object().put("kiosk", kiosk).put("component", component).put("symptom", symptom).finish()
 }
 
+fn trees(bodies: [Text]) -> List<json.Tree> { bodies.map(body => json.decode<json.Tree>(body)) }
+
 pub fn order_body(reported_at: Moment, faults: [Text]) -> Text {
-  "\{\"reported_at\":\"{reported_at}\",\"faults\":[{faults.join(",")}]}"
+  json.object().put("reported_at", reported_at).put("faults", trees(faults)).finish()
 }
 
 // Raises a work order for one fault in a printer, and returns the fault's id.
 pub fn Airport.report(self, kiosk: Str, reported_at: Moment, symptom: Str = "jam") -> Int {
   body = order_body(reported_at, [fault_body(kiosk, "printer", symptom)])
   @staff.post("/work-orders", body).int_at("faults.0.fault_id")
+}
+
+pub fn attended(fault_id: Int) -> Text { json.object().put("fault_id", fault_id).finish() }
+
+pub fn repaired(fault_id: Int, repaired_at: Moment) -> Text {
+  json.object().put("fault_id", fault_id).put("repaired_at", repaired_at).finish()
+}
+
+pub fn visit_body(arrived_at: Moment, left_at: Moment, work: [Text]) -> Text {
+  json.object()
+    .put("arrived_at", arrived_at)
+    .put("left_at", left_at)
+    .put("work", trees(work))
+    .finish()
+}
+
+pub fn Airport.visit(self, arrived_at: Moment, left_at: Moment, work: [Text]) -> Reply {
+  @contractor.post("/visits", visit_body(arrived_at, left_at, work))
 }

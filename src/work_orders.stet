@@ -20,7 +20,7 @@ pub fn add_routes(edit router: http.Router<Text>) {
   router.query("GET /work-orders/:id", show_order)
 }
 
-type Note = Text where it.char_count() <= 1000
+pub type Note = Text where it.char_count() <= 1000
 
 data Report is Json { kiosk: Code, component: Component, symptom: Symptom, note: Note = "" }
 

@@ -1,0 +1,120 @@
+// The contractor logs each stay at the airport as one visit, with the faults that it worked on.
+import error
+import format
+import json { Json }
+import sql { Row }
+import server/db { Page, Tx }
+import server/http { Created, SignedIn }
+import server/owned
+import server/row
+import server/verbs { Verbs }
+import ./access { Contractor, Staff }
+import ./faults
+import ./money { Price }
+import ./terms
+import ./times
+import ./work_orders { Note }
+
+pub fn add_routes(edit router: http.Router<Text>) {
+  router.change("POST /visits", log_visit)
+  router.change("POST /visits/:id/work", add_work)
+  router.change("DELETE /visits/:id", strike_visit)
+  router.query("GET /visits", list_visits)
+  router.query("GET /visits/:id", show_visit)
+}
+
+data Visit is Json, Row {
+  id: Int,
+  arrived_at: Moment,
+  left_at: Moment,
+  call_out_fee: Price,  // From the terms that were in force on arrival.
+  logged_by: Int,
+}
+
+// `repaired_at` claims a repair. Without it, the fault was only attended.
+data NewWork is Json { fault_id: Int, repaired_at: Moment?, note: Note = "" }
+
+type WorkList = List<NewWork> where 1 <= it.size <= 200
+
+data NewVisit is Json { arrived_at: Moment, left_at: Moment, work: WorkList }
+
+fn log_visit(contractor: Contractor, edit tx: Tx, new: NewVisit) -> Created<Visit> {
+  times.check("arrived_at", new.arrived_at)
+  times.check("left_at", new.left_at)
+  error.check(new.arrived_at < new.left_at, "a visit ends after it begins", code: "bad_time")
+
+  // Otherwise one stay could be logged once for each work order, and earn a fee for each.
+  clash = tx.one<Int>("""
+    select id from {access.visits()}
+    where tstzrange(arrived_at, left_at, '[]') && tstzrange({new.arrived_at}, {new.left_at}, '[]')
+    order by id limit 1
+    """)
+  if clash is some(id) {
+    fail error.conflict("that's part of visit {id}, so add the work there", code: "same_visit")
+  }
+
+  fee = terms.in_force(edit tx, new.arrived_at).call_out_fee
+  visit = row.required(tx.execute_one<Visit>("""
+    insert into {access.visits_for(contractor)} (arrived_at, left_at, call_out_fee, logged_by)
+    values ({new.arrived_at}, {new.left_at}, {fee}, {contractor.id}) returning *
+    """))
+  for work in new.work { record_work(contractor, edit tx, visit, work) }
+
+  Created(visit)
+}
+
+fn add_work(contractor: Contractor, edit tx: Tx, id: Int, work: NewWork) {
+  visit = error.found(tx.find<Visit>(access.visits(), id))
+  record_work(contractor, edit tx, visit, work)
+}
+
+fn record_work(contractor: Contractor, edit tx: Tx, visit: Visit, work: NewWork) {
+  id = work.fault_id
+  fault = faults.find(edit tx, id)
+    else fail error.bad_request("there's no fault {id}", code: "unknown_fault")
+  if visit.left_at <= fault.reported_at {
+    fail error.conflict("fault {id} wasn't open during the visit", code: "not_open")
+  }
+
+  if work.repaired_at is some(repaired_at) {
+    error.check(
+      visit.arrived_at <= repaired_at <= visit.left_at and fault.reported_at < repaired_at,
+      "the repair of fault {id} has to be during the visit, and after the fault was reported",
+      code: "bad_time",
+    )
+  }
+
+  added = tx.execute_and_count("""
+    insert into {access.work_for(contractor)} (visit_id, fault_id, repaired_at, note)
+    values ({visit.id}, {id}, {work.repaired_at}, {work.note})
+    on conflict (visit_id, fault_id) do nothing
+    """)
+  if added == 0 {
+    fail error.conflict("the visit lists fault {id} already", code: "listed_twice")
+  }
+}
+
+// Removes a visit that didn't happen, or that was logged wrongly.
+fn strike_visit(staff: Staff, edit tx: Tx, id: Int) {
+  tx.must_change("delete from {access.visits_to_strike(staff)} where id = {id}")
+}
+
+fn list_visits(_: SignedIn<Text>, edit tx: Tx, paging: owned.Wanted<100>) -> Page<Visit> {
+  tx.page<Visit>(access.visits(), "id", paging.page())
+}
+
+pub data Work is Json, Row { visit_id: Int, fault_id: Int, repaired_at: Moment?, note: Text }
+
+data VisitInFull is Json { visit: format.Flat<Visit>, work: List<Work>, work_order_ids: List<Int> }
+
+fn show_visit(_: SignedIn<Text>, edit tx: Tx, id: Int) -> VisitInFull {
+  VisitInFull {
+    visit: format.Flat(error.found(tx.find<Visit>(access.visits(), id))),
+    work: tx.all<Work>("select * from {access.work()} where visit_id = {id} order by fault_id"),
+    work_order_ids: tx.all<Int>("""
+      select distinct work_order_id
+      from {access.work()} join {access.order_lines()} on order_line.fault_id = work.fault_id
+      where visit_id = {id} order by work_order_id
+      """),
+  }
+}

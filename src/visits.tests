@@ -1,0 +1,66 @@
+import keys
+import tasks
+import server/scenarios
+import ./scenes { at, attended, repaired, visit_body, with_airport }
+
+with scenarios
+with Keys, keys.KeyChecks = scenes.test_keys()
+
+test "one visit covers several work orders, and can't be split to earn a second fee" {
+  with_airport(airport => {
+    (first, second) = (airport.report("K-1", at(0h)), airport.report("K-3", at(0h)))
+    id = airport.visit(at(1h), at(2h), [repaired(first, at(90m))]).int_at("id")
+
+    for (arrived, left) in [(1h, 2h), (30m, 3h), (70m, 80m), (2h, 3h), (30m, 1h)] {
+      expect airport.visit(at(arrived), at(left), [attended(second)]).text_at("code")
+        == "same_visit"
+    }
+
+    expect airport.contractor.post("/visits/{id}/work", attended(second)).status() == 204
+    visit = airport.staff.get("/visits/{id}")
+    expect visit.json_at("work_order_ids") == "[1,2]" and visit.json_at("call_out_fee") == "150.00"
+    expect airport.staff.get("/visits").int_at("items.size") == 1
+  })
+}
+
+test "a visit that doesn't match the reported faults saves nothing" {
+  with_airport(airport => {
+    id = airport.report("K-1", at(2h))
+    for (arrived, left, work, code) in [
+      (3h, 4h, attended(99), "unknown_fault"),
+      (1h, 2h, attended(id), "not_open"),
+      (4h, 3h, attended(id), "bad_time"),
+      (3h, 9000h, attended(id), "bad_time"),
+      (3h, 4h, repaired(id, at(5h)), "bad_time"),
+      (3h, 4h, repaired(id, at(150m)), "bad_time"),
+      (1h, 4h, repaired(id, at(2h)), "bad_time"),
+    ] {
+      expect airport.visit(at(arrived), at(left), [work]).text_at("code") == code
+    }
+
+    twice = airport.visit(at(3h), at(4h), [attended(id), attended(id)])
+    expect twice.text_at("code") == "listed_twice"
+    expect airport.visit(at(3h), at(4h), []).status() == 400
+    expect airport.staff.post("/visits", visit_body(at(3h), at(4h), [attended(id)])).status() == 403
+    expect airport.staff.get("/visits").int_at("items.size") == 0
+  })
+}
+
+test "staff can strike a visit, which frees its time" {
+  with_airport(airport => {
+    work = [attended(airport.report("K-1", at(0h)))]
+    id = airport.visit(at(1h), at(2h), work).int_at("id")
+    expect airport.contractor.delete("/visits/{id}").status() == 403
+    expect airport.staff.delete("/visits/{id}").status() == 204
+    expect airport.staff.delete("/visits/{id}").status() == 404
+    expect airport.visit(at(1h), at(3h), work).status() == 201
+  })
+}
+
+test "when two technicians log the same stay at once, it's one visit" {
+  with_airport(airport => {
+    ids = [airport.report("K-1", at(0h)), airport.report("K-2", at(0h))]
+    statuses = tasks.map_index(2, i => airport.visit(at(1h), at(2h), [attended(ids[i])]).status())
+    expect statuses.sorted() == [201, 409]
+  })
+}
