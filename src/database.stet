@@ -94,5 +94,21 @@ pub Migrations is db.Schema {
         create index work_by_fault on work (fault_id, repaired_at)
         """,
     ),
+    db.step(
+      "close_faults",
+      """
+        alter table fault
+          add repaired_at timestamptz check (repaired_at > last_seen_at),
+          add canceled_at timestamptz,
+          add canceled_by bigint references account,
+          add check (repaired_at is null or canceled_at is null);
+        create unique index open_once on fault (kiosk_id, component, symptom)
+          where repaired_at is null and canceled_at is null;
+        alter table work
+          add verdict text,
+          add decided_by bigint references account,
+          add decided_at timestamptz
+        """,
+    ),
   ]
 }

@@ -31,14 +31,22 @@ pub fn labor_price(in_force: Terms, component: Component) -> Price {
   }
 }
 
+pub type Status = open | awaiting_confirmation | repaired | canceled
+pub Status is Json
+pub Status is Row
+
 pub data Fault is Json, Row {
   id: Int,
   kiosk: Text,
   terminal: Text,
   component: Component,
   symptom: Symptom,
+  status: Status,
   reported_at: Moment,
   last_seen_at: Moment,  // The latest time at which staff know that it was still there.
+  claimed_at: Moment?,   // The time of the repair that awaits confirmation.
+  repaired_at: Moment?,  // The time of the repair that staff confirmed.
+  canceled_at: Moment?,
 
   // These come from the terms that were in force when it was reported.
   labor_price: Price,
@@ -46,10 +54,23 @@ pub data Fault is Json, Row {
   guarantee_days: Days,
 }
 
+pub fn Fault.closed_at(self) -> Moment? { @repaired_at else @canceled_at }
+
+// A repair only awaits confirmation if it's the latest, and the fault hasn't been seen since.
 pub fn rows() -> sql.Rows<Fault> {
   """
-    select fault.*, kiosk.code as kiosk, kiosk.terminal
+    select fault.*, kiosk.code as kiosk, kiosk.terminal, latest.claimed_at,
+      case
+        when fault.repaired_at is not null then 'repaired'
+        when fault.canceled_at is not null then 'canceled'
+        when latest.claimed_at is not null then 'awaiting_confirmation'
+        else 'open'
+      end as status
     from {access.faults()} join {access.kiosks()} on kiosk.id = fault.kiosk_id
+    cross join lateral (
+      select max(work.repaired_at) as claimed_at from {access.work()}
+      where work.fault_id = fault.id and work.repaired_at > fault.last_seen_at
+        and fault.repaired_at is null and fault.canceled_at is null) latest
     """
 }
 

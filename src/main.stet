@@ -13,6 +13,7 @@ import ./access
 import ./accounts
 import ./database
 import ./kiosks
+import ./repairs
 import ./terms
 import ./visits
 import ./work_orders
@@ -23,6 +24,7 @@ fn add_routes(edit router: http.Router<Text>) {
   terms.add_routes(edit router)
   work_orders.add_routes(edit router)
   visits.add_routes(edit router)
+  repairs.add_routes(edit router)
   router.health("/healthz", () => true)
 }
 

@@ -96,3 +96,16 @@ pub fn visit_body(arrived_at: Moment, left_at: Moment, work: [Text]) -> Text {
 pub fn Airport.visit(self, arrived_at: Moment, left_at: Moment, work: [Text]) -> Reply {
   @contractor.post("/visits", visit_body(arrived_at, left_at, work))
 }
+
+// Logs a short visit that ends with the repair, and returns the visit's id.
+pub fn Airport.claim_repair(self, fault_id: Int, repaired_at: Moment) -> Int {
+  @visit(repaired_at - 10m, repaired_at, [repaired(fault_id, repaired_at)]).int_at("id")
+}
+
+pub fn Airport.decide(self, fault_id: Int, visit_id: Int, action: Str) -> Reply {
+  @staff.post("/faults/{fault_id}/{action}", json.object().put("visit_id", visit_id).finish())
+}
+
+pub fn Airport.fix(self, fault_id: Int, repaired_at: Moment) {
+  expect @decide(fault_id, @claim_repair(fault_id, repaired_at), "confirm").status() == 204
+}

@@ -72,11 +72,16 @@ fn record_work(contractor: Contractor, edit tx: Tx, visit: Visit, work: NewWork)
   id = work.fault_id
   fault = faults.find(edit tx, id)
     else fail error.bad_request("there's no fault {id}", code: "unknown_fault")
-  if visit.left_at <= fault.reported_at {
+  closed_at = fault.closed_at()
+  if visit.left_at <= fault.reported_at or (closed_at is some(at) and at < visit.arrived_at) {
     fail error.conflict("fault {id} wasn't open during the visit", code: "not_open")
   }
 
   if work.repaired_at is some(repaired_at) {
+    if closed_at is not none {
+      fail error.conflict("fault {id} is closed, so it can only be attended", code: "not_open")
+    }
+
     error.check(
       visit.arrived_at <= repaired_at <= visit.left_at and fault.reported_at < repaired_at,
       "the repair of fault {id} has to be during the visit, and after the fault was reported",
@@ -96,6 +101,10 @@ fn record_work(contractor: Contractor, edit tx: Tx, visit: Visit, work: NewWork)
 
 // Removes a visit that didn't happen, or that was logged wrongly.
 fn strike_visit(staff: Staff, edit tx: Tx, id: Int) {
+  if work_of(edit tx, id).any(work => work.verdict is not none) {
+    fail error.conflict("staff have confirmed or rejected its work", code: "visit_decided")
+  }
+
   tx.must_change("delete from {access.visits_to_strike(staff)} where id = {id}")
 }
 
@@ -103,14 +112,30 @@ fn list_visits(_: SignedIn<Text>, edit tx: Tx, paging: owned.Wanted<100>) -> Pag
   tx.page<Visit>(access.visits(), "id", paging.page())
 }
 
-pub data Work is Json, Row { visit_id: Int, fault_id: Int, repaired_at: Moment?, note: Text }
+pub type Verdict = confirmed | rejected
+pub Verdict is Json
+pub Verdict is Row
+
+pub data Work is Json, Row {
+  visit_id: Int,
+  fault_id: Int,
+  repaired_at: Moment?,
+  note: Text,
+  verdict: Verdict?,
+  decided_by: Int?,
+  decided_at: Moment?,
+}
+
+fn work_of(edit tx: Tx, visit_id: Int) -> List<Work> {
+  tx.all<Work>("select * from {access.work()} where visit_id = {visit_id} order by fault_id")
+}
 
 data VisitInFull is Json { visit: format.Flat<Visit>, work: List<Work>, work_order_ids: List<Int> }
 
 fn show_visit(_: SignedIn<Text>, edit tx: Tx, id: Int) -> VisitInFull {
   VisitInFull {
     visit: format.Flat(error.found(tx.find<Visit>(access.visits(), id))),
-    work: tx.all<Work>("select * from {access.work()} where visit_id = {id} order by fault_id"),
+    work: work_of(edit tx, id),
     work_order_ids: tx.all<Int>("""
       select distinct work_order_id
       from {access.work()} join {access.order_lines()} on order_line.fault_id = work.fault_id

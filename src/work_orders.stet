@@ -70,10 +70,11 @@ fn match_report(staff: Staff, edit tx: Tx, report: Report, reported_at: Moment) 
   latest = tx.one<Fault>("""
     select * from {faults.rows()} same
     where kiosk = {report.kiosk} and component = {report.component} and symptom = {report.symptom}
+      and canceled_at is null
     order by id desc limit 1
     """)
 
-  if latest is some(known) {
+  if latest is some(known) and (known.repaired_at.map(at => reported_at < at) else true) {
     tx.must_change("""
       update {access.faults_for(staff)} set last_seen_at = greatest(last_seen_at, {reported_at})
       where id = {known.id}

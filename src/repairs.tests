@@ -1,0 +1,94 @@
+import keys
+import tasks
+import server/scenarios
+import ./scenes { Airport, at, attended, repaired, with_airport }
+
+with scenarios
+with Keys, keys.KeyChecks = scenes.test_keys()
+
+fn Airport.status_of(self, id: Int) -> Text { @staff.get("/faults/{id}").text_at("status") }
+
+test "a fault takes several visits, and is closed when staff confirm its repair" {
+  with_airport(airport => {
+    id = airport.report("K-1", at(0h))
+    looked = airport.visit(at(1h), at(2h), [attended(id)]).int_at("id")
+    expect airport.decide(id, looked, "confirm").text_at("code") == "no_repair"
+
+    fixed = airport.claim_repair(id, at(5h))
+    expect airport.staff.get("/faults?status=awaiting_confirmation").int_at("items.size") == 1
+    expect airport.decide(id, looked, "confirm").text_at("code") == "wrong_visit"
+    expect airport.contractor.post("/faults/{id}/confirm", `{"visit_id":2}`).status() == 403
+    expect airport.decide(id, fixed, "confirm").status() == 204
+    expect airport.decide(id, fixed, "reject").text_at("code") == "not_open"
+
+    fault = airport.contractor.get("/faults/{id}")
+    expect fault.text_at("status") == "repaired" and fault.text_at("repaired_at") == "{at(5h)}"
+    expect fault.text_at("work.1.verdict") == "confirmed" and fault.int_at("work.1.decided_by") == 2
+    expect airport.staff.delete("/visits/{fixed}").text_at("code") == "visit_decided"
+  })
+}
+
+test "a rejected repair leaves the fault open, and takes earlier claims with it" {
+  with_airport(airport => {
+    id = airport.report("K-1", at(0h))
+    (first, second) = (airport.claim_repair(id, at(1h)), airport.claim_repair(id, at(2h)))
+    expect airport.decide(id, first, "confirm").text_at("code") == "wrong_visit"
+    expect airport.decide(id, second, "reject").status() == 204
+    expect airport.status_of(id) == "open"
+    expect airport.decide(id, first, "confirm").text_at("code") == "no_repair"
+    expect airport.decide(id, airport.claim_repair(id, at(3h)), "confirm").status() == 204
+  })
+}
+
+test "a repair can't be confirmed once the fault has been seen again, whichever is entered first" {
+  with_airport(airport => {
+    id = airport.report("K-1", at(0h))
+    first = airport.claim_repair(id, at(1h))
+    expect airport.report("K-1", at(1h)) == id
+    expect airport.decide(id, first, "confirm").text_at("code") == "no_repair"
+
+    expect airport.report("K-1", at(3h)) == id
+    late = airport.claim_repair(id, at(2h))
+    expect airport.decide(id, late, "confirm").text_at("code") == "no_repair"
+    expect airport.status_of(id) == "open"
+  })
+}
+
+test "a closed fault takes late paperwork, but no more repairs or visits" {
+  with_airport(airport => {
+    id = airport.report("K-1", at(0h))
+    airport.fix(id, at(5h))
+    expect airport.report("K-1", at(4h)) == id
+    expect airport.visit(at(6h), at(7h), [attended(id)]).text_at("code") == "not_open"
+    expect airport.visit(at(1h), at(2h), [repaired(id, at(2h))]).text_at("code") == "not_open"
+    expect airport.visit(at(1h), at(2h), [attended(id)]).status() == 201
+    expect airport.report("K-1", at(6h)) != id
+  })
+}
+
+test "a canceled fault is forgotten when the same one is reported" {
+  with_airport(airport => {
+    id = airport.report("K-1", at(0h))
+    expect airport.staff.post("/faults/{id}/cancel", "").status() == 204
+    expect airport.staff.post("/faults/{id}/cancel", "").text_at("code") == "not_open"
+    expect airport.status_of(id) == "canceled" and airport.report("K-1", at(1h)) != id
+    expect airport.staff.get("/faults?kiosk=K-1").int_at("items.size") == 2
+    expect airport.staff.get("/faults?kiosk=K-2").int_at("items.size") == 0
+  })
+}
+
+test "a report that races with a confirmation is never lost" {
+  with_airport(airport => {
+    id = airport.report("K-1", at(0h))
+    visit_id = airport.claim_repair(id, at(1h))
+    _ = tasks.map_index(2, i => {
+      if i == 0 {
+        airport.decide(id, visit_id, "confirm").status()
+      } else {
+        airport.report("K-1", at(2h))
+      }
+    })
+
+    expect airport.staff.get("/faults?status=open").int_at("items.size") == 1
+  })
+}
