@@ -32,3 +32,4 @@ SPEC.md is a short brief. Each of these changes what the contractor is paid, so 
 - Only a fault's latest repair can be confirmed or rejected. If the fault is reported again first, that repair has failed, and it's still the same open fault.
 - Confirming, rejecting and canceling are final. A canceled fault earns no labor and no delay credit, but a visit for it still earns its fee.
 - Staff can't strike a visit once they've confirmed or rejected one of its repairs.
+- A guarantee runs in 24-hour days from the time of the repair, not of its confirmation, and includes its last instant.

@@ -110,5 +110,11 @@ pub Migrations is db.Schema {
           add decided_at timestamptz
         """,
     ),
+    db.step(
+      "mark_repeats",
+      """
+        alter table fault add repeat_of bigint references fault check (repeat_of < id)
+        """,
+    ),
   ]
 }

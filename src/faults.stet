@@ -42,6 +42,7 @@ pub data Fault is Json, Row {
   component: Component,
   symptom: Symptom,
   status: Status,
+  repeat_of: Int?,  // The fault whose repair didn't last.
   reported_at: Moment,
   last_seen_at: Moment,  // The latest time at which staff know that it was still there.
   claimed_at: Moment?,   // The time of the repair that awaits confirmation.

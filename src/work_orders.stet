@@ -11,6 +11,7 @@ import server/verbs { Verbs }
 import ./access { Staff }
 import ./faults { Component, Fault, Symptom }
 import ./kiosks { Code }
+import ./repeats { Earlier, Finding }
 import ./terms
 import ./times
 
@@ -27,10 +28,6 @@ data Report is Json { kiosk: Code, component: Component, symptom: Symptom, note:
 type Reports = List<Report> where 1 <= it.size <= 200
 
 data NewOrder is Json { reported_at: Moment?, faults: Reports }
-
-type Finding = new | already_reported
-Finding is Json
-Finding is Row
 
 data Matched is Json { fault_id: Int, finding: Finding }
 data Raised is Json { id: Int, reported_at: Moment, faults: List<Matched> }
@@ -67,32 +64,45 @@ fn match_report(staff: Staff, edit tx: Tx, report: Report, reported_at: Moment) 
     )
   }
 
-  latest = tx.one<Fault>("""
-    select * from {faults.rows()} same
-    where kiosk = {report.kiosk} and component = {report.component} and symptom = {report.symptom}
+  history = tx.all<Earlier>("""
+    select * from {access.faults()}
+    where kiosk_id = {kiosk_id} and component = {report.component} and symptom = {report.symptom}
       and canceled_at is null
-    order by id desc limit 1
+    order by id
     """)
-
-  if latest is some(known) and (known.repaired_at.map(at => reported_at < at) else true) {
-    tx.must_change("""
-      update {access.faults_for(staff)} set last_seen_at = greatest(last_seen_at, {reported_at})
-      where id = {known.id}
-      """)
-    return Matched { fault_id: known.id, finding: :already_reported }
+  finding = repeats.classify(history, reported_at)
+  latest = history.last()?.id
+  fault_id = match finding {
+    :new => add_fault(staff, edit tx, kiosk_id, report, reported_at, repeat_of: none)
+    :repeat => add_fault(staff, edit tx, kiosk_id, report, reported_at, repeat_of: latest)
+    :already_reported => {
+      id = latest else panic("a fault that's already reported is in the history")
+      tx.must_change("""
+        update {access.faults_for(staff)} set last_seen_at = greatest(last_seen_at, {reported_at})
+        where id = {id}
+        """)
+      id
+    }
   }
 
-  Matched { fault_id: add_fault(staff, edit tx, kiosk_id, report, reported_at), finding: :new }
+  Matched { fault_id, finding }
 }
 
-fn add_fault(staff: Staff, edit tx: Tx, kiosk_id: Int, report: Report, reported_at: Moment) -> Int {
+fn add_fault(
+  staff: Staff,
+  edit tx: Tx,
+  kiosk_id: Int,
+  report: Report,
+  reported_at: Moment,
+  repeat_of: Int?,
+) -> Int {
   in_force = terms.in_force(edit tx, reported_at)
   row.required(tx.execute_one<Int>("""
     insert into {access.faults_for(staff)} (
-      kiosk_id, component, symptom, reported_at, last_seen_at,
+      kiosk_id, component, symptom, reported_at, last_seen_at, repeat_of,
       labor_price, repair_hours, guarantee_days)
     values (
-      {kiosk_id}, {report.component}, {report.symptom}, {reported_at}, {reported_at},
+      {kiosk_id}, {report.component}, {report.symptom}, {reported_at}, {reported_at}, {repeat_of},
       {faults.labor_price(in_force, report.component)}, {in_force.repair_hours},
       {in_force.guarantee_days})
     returning id

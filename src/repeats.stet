@@ -1,0 +1,43 @@
+// Decides whether a report is of a new fault, of one that's known, or of one that has come back.
+import json { Json }
+import sql { Row }
+import ./terms { Days }
+
+pub type Finding = new | already_reported | repeat
+pub Finding is Json
+pub Finding is Row
+
+// A fault with the same kiosk, component and symptom as the report, which wasn't canceled.
+pub data Earlier is Row { id: Int, repaired_at: Moment?, guarantee_days: Days }
+
+const micros_per_day = 86_400_000_000
+
+spec fn is_unrepaired(fault: Earlier, at: Moment) -> Bool {
+  if fault.repaired_at is some(repaired_at) { at.micros() < repaired_at.micros() } else { true }
+}
+
+spec fn is_guaranteed(fault: Earlier, at: Moment) -> Bool {
+  fault.repaired_at is some(repaired_at)
+    and repaired_at.micros()
+      <= at.micros()
+      <= repaired_at.micros() + fault.guarantee_days * micros_per_day
+}
+
+// Every earlier guarantee counts, since the latest may be shorter if the terms have changed.
+pub fn classify(history: [Earlier], reported_at: Moment) -> Finding {
+  claim (result is :already_reported) == any fault in history { is_unrepaired(fault, reported_at) }
+
+  // A fault under guarantee is never new, and the contractor is never blamed for one that isn't.
+  claim (result is :new) == every fault in history {
+    not is_unrepaired(fault, reported_at) and not is_guaranteed(fault, reported_at)
+  }
+
+  var finding = Finding.new
+  for fault in history {
+    repaired_at = fault.repaired_at else return :already_reported
+    if reported_at < repaired_at { return :already_reported }
+    if reported_at - repaired_at <= 24h * fault.guarantee_days { finding = :repeat }
+  }
+
+  finding
+}

@@ -1,0 +1,54 @@
+import keys
+import server/scenarios
+import ./scenes { Airport, at, fault_body, order_body, set_terms, usual_terms, with_airport }
+import ./terms { Terms }
+
+with scenarios
+with Keys, keys.KeyChecks = scenes.test_keys()
+
+fn repaired_on_day(day: Int, guarantee_days: Days) -> Earlier {
+  Earlier { id: 1, repaired_at: at(24h * day), guarantee_days }
+}
+
+test "a guarantee runs from the repair to the end of its last day, inclusive" {
+  history = [repaired_on_day(1, 30)]
+  expect classify([], at(0h)) == :new
+  expect classify(history, at(24h - 1us)) == :already_reported
+  expect classify(history, at(24h)) == :repeat
+  expect classify(history, at(24h * 31)) == :repeat
+  expect classify(history, at(24h * 31 + 1us)) == :new
+}
+
+test "a shorter guarantee on a later repair doesn't cut an earlier one short" {
+  expect classify([repaired_on_day(0, 90), repaired_on_day(5, 10)], at(24h * 50)) == :repeat
+}
+
+fn Airport.finding(self, kiosk: Str, component: Str, symptom: Str, reported_at: Moment) -> Text {
+  body = order_body(reported_at, [fault_body(kiosk, component, symptom)])
+  @staff.post("/work-orders", body).text_at("faults.0.finding")
+}
+
+test "only the same kiosk, component and symptom make a repeat" {
+  with_airport(airport => {
+    airport.fix(airport.report("K-1", at(0h), symptom: "dead"), at(1h))
+    expect airport.finding("K-2", "printer", "dead", at(2h)) == "new"
+    expect airport.finding("K-1", "screen", "dead", at(2h)) == "new"
+    expect airport.finding("K-1", "printer", "jam", at(2h)) == "new"
+    expect airport.finding("K-1", "printer", "dead", at(2h)) == "repeat"
+    expect airport.finding("K-1", "printer", "dead", at(3h)) == "already_reported"
+  })
+}
+
+test "the repair of a repeat is guaranteed in its turn, under the terms of its day" {
+  with_airport(airport => {
+    first = airport.report("K-1", at(0h))
+    airport.fix(first, at(1h))
+    second = airport.report("K-1", at(24h * 29))
+    airport.fix(second, at(24h * 30))
+    _ = set_terms(Terms { ..usual_terms, guarantee_days: 0 })
+    third = airport.report("K-1", Clock.now())
+
+    expect airport.staff.get("/faults/{second}").int_at("repeat_of") == first
+    expect airport.staff.get("/faults/{third}").int_at("repeat_of") == second
+  })
+}
