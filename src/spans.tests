@@ -1,0 +1,18 @@
+fn span(start: Second, end: Second) -> Span { Span { start, end } }
+
+test "overlapping, nested, empty and unsorted spans each count once" {
+  spans = [span(50, 60), span(10, 30), span(12, 15), span(20, 40), span(45, 44), span(10, 30)]
+  expect free_seconds(spans, span(0, 100)) == 60
+  expect free_seconds(spans, span(25, 55)) == 10
+  expect free_seconds(spans, span(55, 25)) == 0
+  expect free_seconds([], span(0, 100)) == 100
+}
+
+test "a deadline moves past the spans that begin before it" {
+  spans = [span(50, 60), span(10, 30), span(20, 40)]
+  expect after_free_seconds(spans, 0, 10) == 10
+  expect after_free_seconds(spans, 0, 11) == 41
+  expect after_free_seconds(spans, 0, 25) == 65
+  expect after_free_seconds(spans, 15, 5) == 45
+  expect after_free_seconds(spans, 15, 0) == 15
+}
