@@ -33,3 +33,5 @@ SPEC.md is a short brief. Each of these changes what the contractor is paid, so 
 - Confirming, rejecting and canceling are final. A canceled fault earns no labor and no delay credit, but a visit for it still earns its fee.
 - Staff can't strike a visit once they've confirmed or rejected one of its repairs.
 - A guarantee runs in 24-hour days from the time of the repair, not of its confirmation, and includes its last instant.
+- The clock runs day and night, in whole seconds. A claimed repair stops it. If that repair then fails, it's as if the clock had never stopped.
+- A denial is for one kiosk. While it has no end, `due_at` supposes that it ends now.

@@ -147,3 +147,13 @@ WorkTable is tables.Shared {
 pub fn work() -> Rows<WorkTable> { WorkTable.rows().read_only() }
 pub fn work_for(_: Contractor) -> Writable<WorkTable, Everyone> { WorkTable.rows() }
 pub fn work_to_decide(_: Staff) -> Writable<WorkTable, Everyone> { WorkTable.rows() }
+
+pub type Denials {}
+
+Denials is tables.Shared {
+  name = "denial"
+  fixed = ["kiosk_id", "started_at"]
+}
+
+pub fn denials() -> Rows<Denials> { Denials.rows().read_only() }
+pub fn denials_for(_: Staff) -> Writable<Denials, Everyone> { Denials.rows() }

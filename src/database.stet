@@ -116,5 +116,18 @@ pub Migrations is db.Schema {
         alter table fault add repeat_of bigint references fault check (repeat_of < id)
         """,
     ),
+    db.step(
+      "create_denial",
+      """
+        create table denial (
+          id bigserial primary key,
+          kiosk_id bigint not null references kiosk,
+          started_at timestamptz not null,
+          ended_at timestamptz check (ended_at >= started_at),
+          reason text not null,
+          recorded_by bigint not null references account);
+        create index denial_by_kiosk on denial (kiosk_id)
+        """,
+    ),
   ]
 }

@@ -12,6 +12,7 @@ import server/http
 import ./access
 import ./accounts
 import ./database
+import ./denials
 import ./kiosks
 import ./repairs
 import ./terms
@@ -25,6 +26,7 @@ fn add_routes(edit router: http.Router<Text>) {
   work_orders.add_routes(edit router)
   visits.add_routes(edit router)
   repairs.add_routes(edit router)
+  denials.add_routes(edit router)
   router.health("/healthz", () => true)
 }
 

@@ -7,8 +7,10 @@ import server/http { SignedIn }
 import server/owned
 import server/verbs { Verbs }
 import ./access { Staff }
+import ./clock { Reading }
 import ./faults { Fault, Status }
 import ./kiosks { Code }
+import ./timelines
 import ./visits { Verdict, Work }
 
 pub fn add_routes(edit router: http.Router<Text>) {
@@ -81,10 +83,11 @@ fn list_faults(
   tx.page<Fault>(rows, "id", paging.page())
 }
 
-data FaultInFull is Json { fault: format.Flat<Fault>, work: List<Work> }
+data FaultInFull is Json { fault: format.Flat<Fault>, clock: Reading?, work: List<Work> }
 
 fn show_fault(_: SignedIn<Text>, edit tx: Tx, id: Int) -> FaultInFull {
   fault = error.found(faults.find(edit tx, id))
   work = tx.all<Work>("select * from {access.work()} where fault_id = {id} order by visit_id")
-  FaultInFull { fault: format.Flat(fault), work }
+  reading = timelines.load(edit tx, fault.kiosk, Clock.now()).reading(id)
+  FaultInFull { fault: format.Flat(fault), clock: reading, work }
 }

@@ -109,3 +109,9 @@ pub fn Airport.decide(self, fault_id: Int, visit_id: Int, action: Str) -> Reply 
 pub fn Airport.fix(self, fault_id: Int, repaired_at: Moment) {
   expect @decide(fault_id, @claim_repair(fault_id, repaired_at), "confirm").status() == 204
 }
+
+// Records that access was denied, and returns the denial's id.
+pub fn Airport.deny(self, kiosk: Str, started_at: Moment, ended_at: Moment) -> Int {
+  body = json.object().put("kiosk", kiosk).put("started_at", started_at).put("ended_at", ended_at)
+  @staff.post("/access-denials", body.finish()).int_at("id")
+}
