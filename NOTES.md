@@ -35,3 +35,5 @@ SPEC.md is a short brief. Each of these changes what the contractor is paid, so 
 - A guarantee runs in 24-hour days from the time of the repair, not of its confirmation, and includes its last instant.
 - The clock runs day and night, in whole seconds. A claimed repair stops it. If that repair then fails, it's as if the clock had never stopped.
 - A denial is for one kiosk. While it has no end, `due_at` supposes that it ends now.
+- Downtime includes the time when access was denied. Delay doesn't.
+- Delay is priced by the second, at the rate in force in that second, and each kiosk's total is rounded down to a fils. It accrues on open faults too, with no cap.

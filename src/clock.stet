@@ -24,6 +24,19 @@ fn Run.deadline(self, pauses: [Span]) -> spans.Second {
   spans.after_free_seconds(pauses, @span.start, @allowance())
 }
 
+// The end of the run that's past its deadline. It may have pauses in it.
+pub fn Run.overrun(self, pauses: [Span]) -> Span {
+  claim every second: Int {
+    if not spans.covers(pauses, second) {
+      (result.start <= second < result.end)
+        == (@span.start <= second < @span.end
+          and @carried + spans.count_free(pauses, @span.start, second) >= @allowed)
+    }
+  }
+
+  Span { start: @deadline(pauses), end: @span.end }
+}
+
 pub data Reading is Json {
   used_seconds: Int,
   carried_seconds: Int,

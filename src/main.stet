@@ -15,6 +15,7 @@ import ./database
 import ./denials
 import ./kiosks
 import ./repairs
+import ./reports
 import ./terms
 import ./visits
 import ./work_orders
@@ -27,6 +28,7 @@ fn add_routes(edit router: http.Router<Text>) {
   visits.add_routes(edit router)
   repairs.add_routes(edit router)
   denials.add_routes(edit router)
+  reports.add_routes(edit router)
   router.health("/healthz", () => true)
 }
 

@@ -44,4 +44,6 @@ fn Timeline.add_fault(edit self, fault: Fault, now: Moment) {
   @runs[fault.id] = Run { span: span(fault.reported_at, stopped_at), allowed, carried }
 }
 
-fn span(start: Moment, end: Moment) -> Span { Span { start: start.seconds(), end: end.seconds() } }
+pub fn span(start: Moment, end: Moment) -> Span {
+  Span { start: start.seconds(), end: end.seconds() }
+}

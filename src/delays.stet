@@ -1,0 +1,54 @@
+// Adds up one kiosk's downtime and delay, and prices the delay. A second counts once, however many
+// faults were open or late in it.
+import ./clock { Run }
+import ./money { Aed, Price }
+import ./spans { Span, count_free, covers }
+
+// The credit for an hour of delay, while one version of the terms was in force.
+pub data Rate { during: Span, per_hour: Price }
+
+spec fn is_down(runs: [Run], second: Int) -> Bool {
+  any run in runs { run.span.start <= second < run.span.end }
+}
+
+// Access wasn't denied, and a fault was open whose clock had already used all that's allowed.
+spec fn is_late(runs: [Run], pauses: [Span], second: Int) -> Bool {
+  not covers(pauses, second) and any run in runs {
+    run.span.start <= second < run.span.end
+      and run.carried + count_free(pauses, run.span.start, second) >= run.allowed
+  }
+}
+
+spec fn count_late(runs: [Run], pauses: [Span], window: Span) -> Int {
+  range_list(window.start, window.end).count(second => is_late(runs, pauses, second))
+}
+
+pub fn downtime_seconds(runs: [Run], window: Span) -> Int {
+  claim result == range_list(window.start, window.end).count(second => is_down(runs, second))
+
+  max(window.end - window.start, 0) - spans.free_seconds(runs.map(run => run.span), window)
+}
+
+pub fn late_seconds(runs: [Run], pauses: [Span], window: Span) -> Int {
+  claim result == count_late(runs, pauses, window)
+
+  // The contractor is never charged for more time than it had access.
+  claim 0 <= result <= count_free(pauses, window.start, window.end)
+
+  // These are the seconds that are free of pauses, but not of pauses and overruns together.
+  both = runs.map(run => run.overrun(pauses)) + pauses
+  spans.free_seconds(pauses, window) - spans.free_seconds(both, window)
+}
+
+// Delay is priced by the second, and the kiosk's total is rounded down to a fils.
+pub fn credit(runs: [Run], pauses: [Span], rates: [Rate]) -> Aed {
+  claim result.units
+    == rates.sum(rate => count_late(runs, pauses, rate.during) * rate.per_hour.units) / 3600
+
+  var total = 0
+  for rate in rates {
+    total += late_seconds(runs, pauses, rate.during) * rate.per_hour.units
+  }
+
+  Aed.units(total / 3600)
+}

@@ -1,0 +1,103 @@
+// The open faults in each terminal, and the delay credits for each kiosk.
+import format
+import json { Json }
+import server/db { Tx }
+import server/http { SignedIn }
+import server/verbs { Verbs }
+import ./access
+import ./clock { Reading }
+import ./delays { Rate }
+import ./faults { Fault }
+import ./kiosks { Kiosk }
+import ./money { Aed }
+import ./terms
+import ./timelines
+import ./times
+
+pub fn add_routes(edit router: http.Router<Text>) {
+  router.query("GET /open-faults", show_open_faults)
+  router.query("GET /delay-credits", show_credits)
+}
+
+data OpenFault is Json { fault: format.Flat<Fault>, clock: Reading }
+
+data Terminal is Json {
+  terminal: Text,
+  open: Int = 0,
+  late: Int = 0,
+  kiosks_affected: Int = 0,
+  faults: List<OpenFault> = [],
+}
+
+data OpenFaults is Json { terminals: List<Terminal> }
+
+// A fault is open until staff confirm its repair. A terminal that has none is listed too.
+fn show_open_faults(_: SignedIn<Text>, edit tx: Tx) -> OpenFaults {
+  now = Clock.now()
+  var terminals = Map<Text, Terminal>()
+  for name in tx.all<Text>("select distinct terminal from {access.kiosks()} order by terminal") {
+    terminals[name] = Terminal { terminal: name }
+  }
+
+  open = tx.all<Fault>("""
+    select * from {faults.rows()} listed
+    where repaired_at is null and canceled_at is null order by kiosk, id
+    """)
+  for kiosk, its_faults in open.group_by(fault => copy fault.kiosk) {
+    timeline = timelines.load(edit tx, kiosk, now)
+    edit terminal = terminals.get(its_faults[0].terminal) else panic("every terminal is listed")
+    terminal.kiosks_affected += 1
+    for fault in its_faults {
+      reading = timeline.reading(fault.id) else panic("an open fault is on its kiosk's timeline")
+      terminal.open += 1
+      terminal.late += Int(reading.late_seconds > 0)
+      terminal.faults.push(OpenFault { fault: format.Flat(copy fault), clock: reading })
+    }
+  }
+
+  OpenFaults { terminals: terminals.values() }
+}
+
+pub data KioskCredit is Json {
+  kiosk: Text,
+  terminal: Text,
+  downtime_seconds: Int,
+  late_seconds: Int,
+  credit: Aed,
+}
+
+// Returns all that each kiosk has accrued so far, including for faults that are still open.
+pub fn credits(edit tx: Tx) -> List<KioskCredit> {
+  now = Clock.now()
+  (ever, rates) = (timelines.span(times.earliest, now), rates_until(edit tx, now))
+  var found = List<KioskCredit>()
+  for kiosk in tx.all<Kiosk>("select * from {access.kiosks()} order by terminal, code") {
+    timeline = timelines.load(edit tx, kiosk.code, now)
+    runs = timeline.runs.values()
+    found.push(KioskCredit {
+      kiosk: kiosk.code,
+      terminal: kiosk.terminal,
+      downtime_seconds: delays.downtime_seconds(runs, ever),
+      late_seconds: delays.late_seconds(runs, timeline.pauses, ever),
+      credit: delays.credit(runs, timeline.pauses, rates),
+    })
+  }
+
+  found
+}
+
+// Each version's rate lasts until the next version begins.
+fn rates_until(edit tx: Tx, now: Moment) -> List<Rate> {
+  versions = terms.versions(edit tx)
+  List.filled_by(versions.size, index => Rate {
+    during: timelines.span(versions[index].since, versions.get(index + 1)?.since else now),
+    per_hour: versions[index].terms.delay_credit_per_hour,
+  })
+}
+
+data Credits is Json { accrued: Aed, kiosks: List<KioskCredit> }
+
+fn show_credits(_: SignedIn<Text>, edit tx: Tx) -> Credits {
+  by_kiosk = credits(edit tx)
+  Credits { accrued: by_kiosk.sum(kiosk => kiosk.credit), kiosks: by_kiosk }
+}
