@@ -1,0 +1,163 @@
+// Checks an invoice's lines against the record of the work, and works out what to pay.
+import json { Json }
+import sql { Row }
+import ./faults { Status }
+import ./money { Aed, Price }
+
+pub type Kind = call_out | labor
+pub Kind is Json
+pub Kind is Row
+
+// A line bills for one visit's call-out or one fault's labor. Work orders play no part in that.
+pub data Charge is Json, Row { kind: Kind, item_id: Int }
+pub data Line { charge: Charge, amount: Price }
+
+pub data Labor is Row { labor_price: Price, status: Status, repeat_of: Int? }
+
+// What's on record for the charges in an invoice.
+pub data Records {
+  call_out_fees: Map<Int, Price>,  // By the visit's id.
+  labor: Map<Int, Labor>,          // By the fault's id.
+  paid: Set<Charge>,               // By earlier invoices.
+}
+
+pub type Outcome =
+  | accepted
+  | over_price
+  | unknown
+  | repeat
+  | canceled
+  | unconfirmed
+  | already_paid
+  | billed_twice
+
+pub Outcome is Json
+pub Outcome is Row
+
+pub data Checked is Json, Row { outcome: Outcome, approved: Price }
+
+// What the contract pays for a charge in all, if it pays anything.
+spec fn earned(records: Records, charge: Charge) -> Price? {
+  match charge.kind {
+    :call_out => records.call_out_fees.get(charge.item_id)
+    :labor => {
+      fault = try records.labor.get(charge.item_id)
+      if fault.status is :repaired and fault.repeat_of is none { fault.labor_price } else { none }
+    }
+  }
+}
+
+// Work that's earned and unpaid is paid as billed, up to its price. Nothing else is paid.
+spec fn payable(line: Line, records: Records) -> Price {
+  price = earned(records, line.charge) else return 0
+  if records.paid.has(line.charge) { 0 } else { min(line.amount, price) }
+}
+
+spec fn bills(lines: [Line], charge: Charge) -> Bool {
+  any line in lines { line.charge == charge }
+}
+
+// Returns a verdict for each line, in order.
+pub fn check_lines(lines: [Line], records: Records) -> List<Checked> {
+  claim result.size == lines.size
+
+  claim every index, line in lines {
+    result[index].approved
+      == if bills(lines[..index], line.charge) { 0 } else { payable(line, records) }
+  }
+
+  // Nothing is paid twice, in this invoice or after an earlier one.
+  claim every index, line in lines {
+    if result[index].approved > 0 {
+      not records.paid.has(line.charge) and every other in 0..lines.size {
+        other == index or lines[other].charge != line.charge or result[other].approved == 0
+      }
+    }
+  }
+
+  // No labor is paid for a fault that came back, or that staff haven't seen repaired.
+  claim every index, line in lines {
+    if line.charge.kind is :labor and records.labor.get(line.charge.item_id) is some(fault) {
+      if fault.repeat_of is not none or fault.status is not :repaired {
+        result[index].approved == 0
+      }
+    }
+  }
+
+  var checked = List<Checked>(), seen = Set<Charge>()
+  for index, line in lines {
+    invariant checked.size == index
+    invariant every charge: Charge { seen.has(charge) == bills(lines[..index], charge) }
+    invariant every done in 0..index {
+      checked[done].approved
+        == if bills(lines[..done], lines[done].charge) { 0 } else { payable(lines[done], records) }
+    }
+
+    checked.push(
+      if seen.has(line.charge) { refuse(:billed_twice) } else { check_line(line, records) }
+    )
+    seen.add(line.charge)
+  }
+
+  checked
+}
+
+fn check_line(line: Line, records: Records) -> Checked {
+  claim result.approved == payable(line, records)
+
+  if records.paid.has(line.charge) { return refuse(:already_paid) }
+
+  id = line.charge.item_id
+  match line.charge.kind {
+    :call_out => accept(line.amount, records.call_out_fees.get(id) else return refuse(:unknown))
+    :labor => check_labor(line.amount, records.labor.get(id) else return refuse(:unknown))
+  }
+}
+
+fn check_labor(amount: Price, fault: Labor) -> Checked {
+  if fault.repeat_of is not none { return refuse(:repeat) }
+
+  match fault.status {
+    :repaired => accept(amount, fault.labor_price)
+    :canceled => refuse(:canceled)
+    :open | :awaiting_confirmation => refuse(:unconfirmed)
+  }
+}
+
+fn accept(amount: Price, price: Price) -> Checked {
+  Checked {
+    outcome: if amount <= price { :accepted } else { :over_price },
+    approved: min(amount, price),
+  }
+}
+
+fn refuse(outcome: Outcome) -> Checked { Checked { outcome, approved: 0 } }
+
+pub data Settlement is Json, Row {
+  approved: Aed,      // The total of the approved lines.
+  delay_credit: Aed,  // It's negative if too much was deducted before, and is now given back.
+  payment: Aed,
+  credit_carried: Aed,  // What this invoice was too small to cover.
+}
+
+// `accrued` is all the delay credit there has ever been, and `deducted` is what earlier invoices
+// took. It can be the larger, as when a denial of access is entered late.
+pub fn settle(checked: [Checked], accrued: Aed, deducted: Aed) -> Settlement {
+  claim result.approved == checked.sum(line => line.approved)
+  claim result.payment + result.delay_credit == result.approved
+  claim result.payment >= 0
+
+  // No credit is lost or taken twice, and none is put off while there's money to take it from.
+  claim deducted + result.delay_credit + result.credit_carried == accrued
+  claim result.credit_carried == 0 or (result.credit_carried > 0 and result.payment == 0)
+
+  approved: Aed = checked.sum(line => line.approved)
+  owed = accrued - deducted
+  delay_credit = min(owed, approved)
+  Settlement {
+    approved,
+    delay_credit,
+    payment: approved - delay_credit,
+    credit_carried: owed - delay_credit,
+  }
+}

@@ -1,0 +1,45 @@
+fn line(kind: Kind, item_id: Int, amount: Price) -> Line {
+  Line { charge: Charge { kind, item_id }, amount }
+}
+
+fn fault(status: Status, repeat_of: Int? = none) -> Labor {
+  Labor { labor_price: 200, status, repeat_of }
+}
+
+test "each line is told why it was cut" {
+  records = Records {
+    call_out_fees: Map.of_pairs([(1, Price(150)), (2, Price(150)), (3, Price(150))]),
+    labor: Map.of_pairs([
+      (1, fault(:repaired)),
+      (2, fault(:repaired, repeat_of: 1)),
+      (3, fault(:awaiting_confirmation)),
+      (4, fault(:canceled)),
+    ]),
+    paid: Set.of([Charge { kind: :call_out, item_id: 3 }]),
+  }
+
+  cases: List<(Line, Outcome, Price)> = [
+    (line(:call_out, 1, 150), :accepted, 150),
+    (line(:call_out, 1, 150), :billed_twice, 0),
+    (line(:call_out, 2, 150.01), :over_price, 150),
+    (line(:call_out, 3, 150), :already_paid, 0),
+    (line(:call_out, 4, 150), :unknown, 0),
+    (line(:labor, 1, 180), :accepted, 180),
+    (line(:labor, 2, 200), :repeat, 0),
+    (line(:labor, 3, 200), :unconfirmed, 0),
+    (line(:labor, 4, 200), :canceled, 0),
+    (line(:labor, 5, 200), :unknown, 0),
+  ]
+
+  expect check_lines(cases.map(each => each.0), records)
+    == cases.map(each => Checked { outcome: each.1, approved: each.2 })
+}
+
+fn settled(accrued: Aed, deducted: Aed) -> Text {
+  result = settle([Checked { outcome: :accepted, approved: 100 }], accrued, deducted)
+  "{result.payment} after {result.delay_credit}, leaving {result.credit_carried}"
+}
+
+expect settled(30, 10) == "80.00 after 20.00, leaving 0.00"
+expect settled(130, 10) == "0.00 after 100.00, leaving 20.00"
+expect settled(10, 30) == "120.00 after -20.00, leaving 0.00"
