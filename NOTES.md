@@ -31,9 +31,12 @@ SPEC.md is a short brief. Each of these changes what the contractor is paid, so 
 - A visit has to list a fault that was open during it. It then earns the call-out fee that was in force on arrival, even if nothing was repaired.
 - Only a fault's latest repair can be confirmed or rejected. If the fault is reported again first, that repair has failed, and it's still the same open fault.
 - Confirming, rejecting and canceling are final. A canceled fault earns no labor and no delay credit, but a visit for it still earns its fee.
-- Staff can't strike a visit once they've confirmed or rejected one of its repairs.
+- Staff can't strike a visit once they've confirmed or rejected one of its repairs, or its fee has been paid.
 - A guarantee runs in 24-hour days from the time of the repair, not of its confirmation, and includes its last instant.
 - The clock runs day and night, in whole seconds. A claimed repair stops it. If that repair then fails, it's as if the clock had never stopped.
 - A denial is for one kiosk. While it has no end, `due_at` supposes that it ends now.
 - Downtime includes the time when access was denied. Delay doesn't.
 - Delay is priced by the second, at the rate in force in that second, and each kiosk's total is rounded down to a fils. It accrues on open faults too, with no cap.
+- A line that's billed below its price is paid as billed, and the rest can't be billed later. A line that was paid nothing can be billed again.
+- Each approval deducts all the delay credit that's outstanding, whichever kiosks the invoice is about. If a late correction shows that too much was deducted, the next approval gives it back.
+- A rejected invoice's number can be used again.

@@ -157,3 +157,28 @@ Denials is tables.Shared {
 
 pub fn denials() -> Rows<Denials> { Denials.rows().read_only() }
 pub fn denials_for(_: Staff) -> Writable<Denials, Everyone> { Denials.rows() }
+
+pub type Invoices {}
+
+Invoices is tables.Shared {
+  name = "invoice"
+  fixed = ["number", "billed"]
+}
+
+pub fn invoices() -> Rows<Invoices> { Invoices.rows().read_only() }
+pub fn invoices_for(_: Contractor) -> Writable<Invoices, Everyone> { Invoices.rows() }
+pub fn invoices_to_decide(_: Manager) -> Writable<Invoices, Everyone> { Invoices.rows() }
+
+pub type InvoiceLines {}
+
+InvoiceLines is tables.Shared {
+  name = "invoice_line"
+  fixed = ["kind", "item_id", "amount"]
+}
+
+pub fn invoice_lines() -> Rows<InvoiceLines> { InvoiceLines.rows().read_only() }
+pub fn invoice_lines_for(_: Contractor) -> Writable<InvoiceLines, Everyone> { InvoiceLines.rows() }
+
+pub fn invoice_lines_to_decide(_: Manager) -> Writable<InvoiceLines, Everyone> {
+  InvoiceLines.rows()
+}

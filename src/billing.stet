@@ -9,8 +9,10 @@ pub Kind is Json
 pub Kind is Row
 
 // A line bills for one visit's call-out or one fault's labor. Work orders play no part in that.
-pub data Charge is Json, Row { kind: Kind, item_id: Int }
-pub data Line { charge: Charge, amount: Price }
+pub data Charge is Row { kind: Kind, item_id: Int }
+pub data Line is Json, Row { kind: Kind, item_id: Int, amount: Price }
+
+fn Line.charge(self) -> Charge { Charge { kind: @kind, item_id: @item_id } }
 
 pub data Labor is Row { labor_price: Price, status: Status, repeat_of: Int? }
 
@@ -49,12 +51,12 @@ spec fn earned(records: Records, charge: Charge) -> Price? {
 
 // Work that's earned and unpaid is paid as billed, up to its price. Nothing else is paid.
 spec fn payable(line: Line, records: Records) -> Price {
-  price = earned(records, line.charge) else return 0
-  if records.paid.has(line.charge) { 0 } else { min(line.amount, price) }
+  price = earned(records, line.charge()) else return 0
+  if records.paid.has(line.charge()) { 0 } else { min(line.amount, price) }
 }
 
 spec fn bills(lines: [Line], charge: Charge) -> Bool {
-  any line in lines { line.charge == charge }
+  any line in lines { line.charge() == charge }
 }
 
 // Returns a verdict for each line, in order.
@@ -63,21 +65,21 @@ pub fn check_lines(lines: [Line], records: Records) -> List<Checked> {
 
   claim every index, line in lines {
     result[index].approved
-      == if bills(lines[..index], line.charge) { 0 } else { payable(line, records) }
+      == if bills(lines[..index], line.charge()) { 0 } else { payable(line, records) }
   }
 
   // Nothing is paid twice, in this invoice or after an earlier one.
   claim every index, line in lines {
     if result[index].approved > 0 {
-      not records.paid.has(line.charge) and every other in 0..lines.size {
-        other == index or lines[other].charge != line.charge or result[other].approved == 0
+      not records.paid.has(line.charge()) and every other in 0..lines.size {
+        other == index or lines[other].charge() != line.charge() or result[other].approved == 0
       }
     }
   }
 
   // No labor is paid for a fault that came back, or that staff haven't seen repaired.
   claim every index, line in lines {
-    if line.charge.kind is :labor and records.labor.get(line.charge.item_id) is some(fault) {
+    if line.kind is :labor and records.labor.get(line.item_id) is some(fault) {
       if fault.repeat_of is not none or fault.status is not :repaired {
         result[index].approved == 0
       }
@@ -90,13 +92,17 @@ pub fn check_lines(lines: [Line], records: Records) -> List<Checked> {
     invariant every charge: Charge { seen.has(charge) == bills(lines[..index], charge) }
     invariant every done in 0..index {
       checked[done].approved
-        == if bills(lines[..done], lines[done].charge) { 0 } else { payable(lines[done], records) }
+        == if bills(lines[..done], lines[done].charge()) {
+          0
+        } else {
+          payable(lines[done], records)
+        }
     }
 
     checked.push(
-      if seen.has(line.charge) { refuse(:billed_twice) } else { check_line(line, records) }
+      if seen.has(line.charge()) { refuse(:billed_twice) } else { check_line(line, records) }
     )
-    seen.add(line.charge)
+    seen.add(line.charge())
   }
 
   checked
@@ -105,10 +111,10 @@ pub fn check_lines(lines: [Line], records: Records) -> List<Checked> {
 fn check_line(line: Line, records: Records) -> Checked {
   claim result.approved == payable(line, records)
 
-  if records.paid.has(line.charge) { return refuse(:already_paid) }
+  if records.paid.has(line.charge()) { return refuse(:already_paid) }
 
-  id = line.charge.item_id
-  match line.charge.kind {
+  id = line.item_id
+  match line.kind {
     :call_out => accept(line.amount, records.call_out_fees.get(id) else return refuse(:unknown))
     :labor => check_labor(line.amount, records.labor.get(id) else return refuse(:unknown))
   }

@@ -1,6 +1,4 @@
-fn line(kind: Kind, item_id: Int, amount: Price) -> Line {
-  Line { charge: Charge { kind, item_id }, amount }
-}
+fn line(kind: Kind, item_id: Int, amount: Price) -> Line { Line { kind, item_id, amount } }
 
 fn fault(status: Status, repeat_of: Int? = none) -> Labor {
   Labor { labor_price: 200, status, repeat_of }

@@ -129,5 +129,36 @@ pub Migrations is db.Schema {
         create index denial_by_kiosk on denial (kiosk_id)
         """,
     ),
+    db.step(
+      "create_invoice",
+      """
+        create table invoice (
+          id bigserial primary key,
+          number text not null,
+          status text not null default 'submitted',
+          billed numeric(18, 2) not null,
+          submitted_at timestamptz not null,
+          submitted_by bigint not null references account,
+          decided_at timestamptz,
+          decided_by bigint references account,
+          reason text,
+          approved numeric(18, 2),
+          delay_credit numeric(18, 2),
+          payment numeric(18, 2) check (payment >= 0 and payment = approved - delay_credit),
+          credit_carried numeric(18, 2),
+          check ((status = 'approved') = (payment is not null)));
+        create unique index numbered_once on invoice (number) where status <> 'rejected';
+        create table invoice_line (
+          invoice_id bigint not null references invoice,
+          position int not null,
+          kind text not null,
+          item_id bigint not null,
+          amount numeric(9, 2) not null,
+          outcome text,
+          approved numeric(9, 2) check (approved between 0 and amount),
+          primary key (invoice_id, position));
+        create unique index paid_once on invoice_line (item_id, kind) where approved > 0
+        """,
+    ),
   ]
 }

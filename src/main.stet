@@ -13,6 +13,7 @@ import ./access
 import ./accounts
 import ./database
 import ./denials
+import ./invoices
 import ./kiosks
 import ./repairs
 import ./reports
@@ -29,6 +30,7 @@ fn add_routes(edit router: http.Router<Text>) {
   repairs.add_routes(edit router)
   denials.add_routes(edit router)
   reports.add_routes(edit router)
+  invoices.add_routes(edit router)
   router.health("/healthz", () => true)
 }
 

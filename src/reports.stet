@@ -3,6 +3,7 @@ import format
 import json { Json }
 import server/db { Tx }
 import server/http { SignedIn }
+import server/row
 import server/verbs { Verbs }
 import ./access
 import ./clock { Reading }
@@ -95,9 +96,15 @@ fn rates_until(edit tx: Tx, now: Moment) -> List<Rate> {
   })
 }
 
-data Credits is Json { accrued: Aed, kiosks: List<KioskCredit> }
+// The delay credit that approved invoices have taken, less what they gave back.
+pub fn deducted(edit tx: Tx) -> Aed {
+  row.required(tx.one<Aed>("select coalesce(sum(delay_credit), 0) from {access.invoices()}"))
+}
+
+data Credits is Json { accrued: Aed, deducted: Aed, outstanding: Aed, kiosks: List<KioskCredit> }
 
 fn show_credits(_: SignedIn<Text>, edit tx: Tx) -> Credits {
   by_kiosk = credits(edit tx)
-  Credits { accrued: by_kiosk.sum(kiosk => kiosk.credit), kiosks: by_kiosk }
+  (accrued, taken) = (by_kiosk.sum(kiosk => kiosk.credit), deducted(edit tx))
+  Credits { accrued, deducted: taken, outstanding: accrued - taken, kiosks: by_kiosk }
 }

@@ -115,3 +115,16 @@ pub fn Airport.deny(self, kiosk: Str, started_at: Moment, ended_at: Moment) -> I
   body = json.object().put("kiosk", kiosk).put("started_at", started_at).put("ended_at", ended_at)
   @staff.post("/access-denials", body.finish()).int_at("id")
 }
+
+pub fn bill(kind: Str, item_id: Int, amount: Int) -> Text {
+  json.object().put("kind", kind).put("item_id", item_id).put("amount", amount).finish()
+}
+
+pub fn invoice_body(number: Str, lines: [Text]) -> Text {
+  json.object().put("number", number).put("lines", trees(lines)).finish()
+}
+
+// Submits an invoice, and returns its id.
+pub fn Airport.submit(self, number: Str, lines: [Text]) -> Int {
+  @contractor.post("/invoices", invoice_body(number, lines)).int_at("id")
+}

@@ -105,6 +105,14 @@ fn strike_visit(staff: Staff, edit tx: Tx, id: Int) {
     fail error.conflict("staff have confirmed or rejected its work", code: "visit_decided")
   }
 
+  paid = tx.one<Int>("""
+    select invoice_id from {access.invoice_lines()}
+    where kind = 'call_out' and item_id = {id} and approved > 0
+    """)
+  if paid is some(invoice_id) {
+    fail error.conflict("invoice {invoice_id} has paid for it", code: "visit_paid")
+  }
+
   tx.must_change("delete from {access.visits_to_strike(staff)} where id = {id}")
 }
 

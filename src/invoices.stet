@@ -1,0 +1,191 @@
+// The contractor submits invoices, and a manager approves or rejects each. Until then an invoice is
+// checked afresh whenever it's read. Approval saves the result for good.
+import error
+import format { Flat }
+import json { Json }
+import sql { Row }
+import server/db { Page, Tx }
+import server/http { Created, SignedIn }
+import server/owned
+import server/row
+import server/verbs { Verbs }
+import ./access { Contractor, Manager }
+import ./billing { Charge, Checked, Labor, Line, Records, Settlement }
+import ./faults
+import ./money { Aed, Price }
+import ./reports
+import ./work_orders { Note }
+
+pub fn add_routes(edit router: http.Router<Text>) {
+  router.change("POST /invoices", submit)
+  router.query("GET /invoices", list_invoices)
+  router.query("GET /invoices/:id", show_invoice)
+  router.change("POST /invoices/:id/approve", approve)
+  router.change("POST /invoices/:id/reject", reject)
+}
+
+type Status = submitted | approved | rejected
+Status is Json
+Status is Row
+
+data Invoice is Json, Row {
+  id: Int,
+  number: Text,
+  status: Status,
+  billed: Aed,
+  submitted_at: Moment,
+  submitted_by: Int,
+  decided_at: Moment?,
+  decided_by: Int?,
+  reason: Text?,  // Why it was rejected.
+  payment: Aed?,  // What was approved for payment.
+}
+
+type Number = Text where 1 <= it.char_count() <= 60
+
+type Lines = List<Line> where 1 <= it.size <= 2000
+
+data NewInvoice is Json { number: Number, lines: Lines }
+data NewLine is Row { invoice_id: Int, position: Int, line: Line }
+data Added is Json { id: Int }
+
+// Lines that are wrong are taken as they are, so that the check can say what's wrong with each.
+fn submit(contractor: Contractor, edit tx: Tx, new: NewInvoice) -> Created<Added> {
+  billed: Aed = new.lines.sum(line => line.amount)
+  id = tx.execute_one<Int>("""
+    insert into {access.invoices_for(contractor)} (number, billed, submitted_at, submitted_by)
+    values ({new.number}, {billed}, {Clock.now()}, {contractor.id})
+    on conflict (number) where status <> 'rejected' do nothing returning id
+    """)
+    else fail error.conflict("another invoice has that number", code: "number_taken")
+
+  lines = List.filled_by(new.lines.size, position => {
+    NewLine { invoice_id: id, position, line: new.lines[position] }
+  })
+
+  _ = tx.insert_all(access.invoice_lines_for(contractor), lines)
+  Created(Added { id })
+}
+
+fn approve(manager: Manager, edit tx: Tx, id: Int) -> Settlement {
+  require_undecided(edit tx, id)
+  Assessment { checked, settlement } = assess(edit tx, id)
+  for position, line in checked {
+    tx.must_change("""
+      update {access.invoice_lines_to_decide(manager)}
+      set outcome = {line.outcome}, approved = {line.approved}
+      where invoice_id = {id} and position = {position}
+      """)
+  }
+
+  tx.must_change("""
+    update {access.invoices_to_decide(manager)}
+    set status = 'approved', decided_at = {Clock.now()}, decided_by = {manager.id},
+      approved = {settlement.approved}, delay_credit = {settlement.delay_credit},
+      payment = {settlement.payment}, credit_carried = {settlement.credit_carried}
+    where id = {id}
+    """)
+  settlement
+}
+
+data Rejection is Json { reason: Note }
+
+fn reject(manager: Manager, edit tx: Tx, id: Int, rejection: Rejection) {
+  require_undecided(edit tx, id)
+  tx.must_change("""
+    update {access.invoices_to_decide(manager)}
+    set status = 'rejected', decided_at = {Clock.now()}, decided_by = {manager.id},
+      reason = {rejection.reason}
+    where id = {id}
+    """)
+}
+
+fn require_undecided(edit tx: Tx, id: Int) {
+  status = error.found(tx.find<Invoice>(access.invoices(), id)).status
+  if status != :submitted {
+    fail error.conflict("it was {status}", code: "already_decided")
+  }
+}
+
+data Assessment { checked: List<Checked>, settlement: Settlement }
+
+// Works out what approving the invoice now would pay.
+fn assess(edit tx: Tx, id: Int) -> Assessment {
+  lines = lines_of(edit tx, id)
+  checked = billing.check_lines(lines, records_for(edit tx, lines))
+  accrued = reports.credits(edit tx).sum(kiosk => kiosk.credit)
+  settlement = billing.settle(checked, accrued, reports.deducted(edit tx))
+  Assessment { checked, settlement }
+}
+
+fn lines_of(edit tx: Tx, id: Int) -> List<Line> {
+  tx.all<Line>("select * from {access.invoice_lines()} where invoice_id = {id} order by position")
+}
+
+data VisitRow is Row { id: Int, call_out_fee: Price }
+data FaultRow is Row { id: Int, labor: Labor }
+
+fn records_for(edit tx: Tx, lines: [Line]) -> Records {
+  ids = lines.map(line => line.item_id)
+  visit_rows = tx.all<VisitRow>("select * from {access.visits()} where id = any({ids})")
+  fault_rows = tx.all<FaultRow>("select * from {faults.rows()} listed where id = any({ids})")
+  paid = tx.all<Charge>(
+    "select * from {access.invoice_lines()} where item_id = any({ids}) and approved > 0"
+  )
+
+  Records {
+    call_out_fees: Map.of(visit_rows, visit => (visit.id, visit.call_out_fee)),
+    labor: Map.of(fault_rows, fault => (fault.id, fault.labor)),
+    paid: Set.of(paid),
+  }
+}
+
+fn saved_assessment(edit tx: Tx, id: Int) -> Assessment {
+  checked = tx.all<Checked>("""
+    select outcome, approved from {access.invoice_lines()}
+    where invoice_id = {id} and outcome is not null and approved is not null order by position
+    """)
+  settlement = row.required(tx.one<Settlement>("""
+    select approved, delay_credit, payment, credit_carried from {access.invoices()}
+    where id = {id} and approved is not null and delay_credit is not null
+      and payment is not null and credit_carried is not null
+    """))
+  Assessment { checked, settlement }
+}
+
+data Filter is http.Query { status: Status? = none }
+
+fn list_invoices(
+  _: SignedIn<Text>,
+  edit tx: Tx,
+  filter: Filter,
+  paging: owned.Wanted<100>,
+) -> Page<Invoice> {
+  var rows = access.invoices()
+  if filter.status is some(status) { rows = rows.where("status = {status}") }
+  tx.page<Invoice>(rows, "id", paging.page())
+}
+
+data ShownLine is Json { line: Flat<Line>, check: Checked? }
+
+data InvoiceInFull is Json {
+  invoice: Flat<Invoice>,
+  lines: List<ShownLine>,
+  settlement: Settlement?,
+}
+
+fn show_invoice(_: SignedIn<Text>, edit tx: Tx, id: Int) -> InvoiceInFull {
+  invoice = error.found(tx.find<Invoice>(access.invoices(), id))
+  assessment: Assessment? = match invoice.status {
+    :submitted => assess(edit tx, id)
+    :approved => saved_assessment(edit tx, id)
+    :rejected => none
+  }
+
+  var lines = List<ShownLine>()
+  for position, line in lines_of(edit tx, id) {
+    lines.push(ShownLine { line: Flat(line), check: assessment.map(it => it.checked[position]) })
+  }
+
+  InvoiceInFull { invoice: Flat(invoice), lines, settlement: assessment?.settlement }
+}

@@ -1,0 +1,128 @@
+import keys
+import tasks
+import server/scenarios { Reply, kill, start }
+import ./scenes { admin, at, bill, repaired, set_terms, usual_terms, with_airport }
+import ./terms { Terms }
+
+with scenarios
+with Keys, keys.KeyChecks = scenes.test_keys()
+
+fn approval(id: Int) -> Reply { admin().post("/invoices/{id}/approve", "") }
+
+fn outcomes(id: Int) -> List<Text> {
+  invoice = admin().get("/invoices/{id}")
+  List.filled_by(invoice.int_at("lines.size"), i => invoice.text_at("lines.{i}.check.outcome"))
+}
+
+test "a month's invoice pays one fee for a visit, no labor for a repeat, and less the delay" {
+  with_airport(airport => {
+    (first, second) = (airport.report("K-1", at(0h)), airport.report("K-2", at(0h)))
+    both = airport.visit(at(1h), at(3h), [repaired(first, at(3h)), repaired(second, at(2h))])
+      .int_at("id")
+    _ = airport.decide(first, both, "confirm")
+    again = airport.report("K-1", at(48h))
+    airport.fix(again, at(52h))  // One hour was left, so it's three hours late.
+    _ = set_terms(Terms { ..usual_terms, call_out_fee: 999, printer_labor: 999 })
+
+    id = airport.submit("A", [
+      bill("call_out", both, 150),
+      bill("call_out", both, 150),
+      bill("call_out", both + 1, 999),
+      bill("labor", first, 200),
+      bill("labor", second, 200),
+      bill("labor", again, 200),
+      bill("labor", 99, 200),
+    ])
+    expected: List<Text> = [
+      "accepted", "billed_twice", "over_price", "accepted", "unconfirmed", "repeat", "unknown",
+    ]
+    settlement = `{"approved":500.00,"delay_credit":30.00,"payment":470.00,"credit_carried":0.00}`
+    expect outcomes(id) == expected
+    expect airport.contractor.get("/invoices/{id}").json_at("settlement") == settlement
+    expect airport.contractor.post("/invoices/{id}/approve", "").status() == 403
+    expect airport.staff.post("/invoices/{id}/approve", "").status() == 403
+    expect approval(id).body == settlement
+
+    // What happens later goes on the next invoice, and leaves this one alone.
+    _ = airport.decide(second, both, "confirm")
+    kill()
+    start([])
+    expect outcomes(id) == expected and approval(id).text_at("code") == "already_decided"
+    expect admin().get("/invoices/{id}").json_at("settlement") == settlement
+
+    next = airport.submit("B", [
+      bill("call_out", both, 150),
+      bill("labor", first, 200),
+      bill("labor", second, 200),
+    ])
+    expect outcomes(next) == ["already_paid", "already_paid", "accepted"]
+    expect approval(next).json_at("payment") == "200.00"
+  })
+}
+
+test "credit that an invoice can't cover is carried, and credit that wasn't due is given back" {
+  with_airport(airport => {
+    fault_id = airport.report("K-1", at(0h))
+    airport.fix(fault_id, at(24h))
+    expect approval(airport.submit("A", [bill("call_out", 1, 150)])).body
+      == `{"approved":150.00,"delay_credit":150.00,"payment":0.00,"credit_carried":50.00}`
+    expect admin().get("/delay-credits").json_at("outstanding") == "50.00"
+
+    _ = airport.deny("K-1", at(0h), at(10h))
+    expect approval(airport.submit("B", [bill("labor", fault_id, 200)])).body
+      == `{"approved":200.00,"delay_credit":-50.00,"payment":250.00,"credit_carried":0.00}`
+    expect admin().get("/delay-credits").json_at("deducted") == "100.00"
+  })
+}
+
+test "a rejected invoice pays nothing, and frees its number" {
+  with_airport(airport => {
+    lines = [bill("call_out", airport.claim_repair(airport.report("K-1", at(0h)), at(1h)), 150)]
+    id = airport.submit("A", lines)
+    again = airport.contractor.post("/invoices", scenes.invoice_body("A", lines))
+    expect again.text_at("code") == "number_taken"
+
+    expect admin().post("/invoices/{id}/reject", `{"reason":"no order number"}`).status() == 204
+    expect approval(id).text_at("code") == "already_decided"
+    expect not admin().get("/invoices/{id}").contains("settlement")
+    expect approval(airport.submit("A", lines)).json_at("payment") == "150.00"
+    expect admin().get("/invoices?status=approved").json_at("items.0.payment") == "150.00"
+  })
+}
+
+test "a visit that was paid for can't be struck and logged again" {
+  with_airport(airport => {
+    visit_id = airport.claim_repair(airport.report("K-1", at(0h)), at(1h))
+    _ = approval(airport.submit("A", [bill("call_out", visit_id, 150)]))
+    expect airport.staff.delete("/visits/{visit_id}").text_at("code") == "visit_paid"
+  })
+}
+
+test "invoices that are approved at once pay each charge and deduct each credit once" {
+  with_airport(airport => {
+    fault_id = airport.report("K-1", at(0h))
+    airport.fix(fault_id, at(9h))
+    (fee, labor) = (bill("call_out", 1, 150), bill("labor", fault_id, 200))
+    ids = [
+      airport.submit("A", [fee]),
+      airport.submit("B", [labor]),
+      airport.submit("C", [fee, labor]),
+    ]
+    statuses = tasks.map_index(4, i => approval(ids[i % 3]).status())
+    expect statuses.sorted() == [200, 200, 200, 409]
+
+    invoices = json.parse(admin().get("/invoices").body)
+    expect ids.sum(id => invoices.at("items").item(id - 1).at("payment").decode<Aed>()) == 300
+  })
+}
+
+test "an approval that's retried after a lost reply is made once" {
+  with_airport(airport => {
+    airport.fix(airport.report("K-1", at(0h)), at(9h))
+    path = "/invoices/{airport.submit("A", [bill("call_out", 1, 150)])}/approve"
+    manager = admin().with_header("idempotency-key", "k")
+    _ = simulate(only: [:lost_reply], () => manager.post(path, ""))
+    expect manager.post(path, "").json_at("payment") == "100.00"
+    expect admin().get("/delay-credits").json_at("deducted") == "50.00"
+  })
+}
