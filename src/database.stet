@@ -1,5 +1,6 @@
 // The tables, and the rules that the database itself keeps.
 import server/db
+import server/db_rules
 import server/idempotency_sql
 
 pub type Migrations {}
@@ -160,5 +161,36 @@ pub Migrations is db.Schema {
         create unique index paid_once on invoice_line (item_id, kind) where approved > 0
         """,
     ),
+    db.step("index_lines", "create index invoice_line_by_item on invoice_line (item_id)"),
+    db_rules.always(
+      "call_out_was_earned",
+      "invoice_line",
+      """
+        kind <> 'call_out' or coalesce(approved, 0) = 0 or exists (
+          select 1 from visit
+          where visit.id = invoice_line.item_id and visit.call_out_fee >= invoice_line.approved)
+        """,
+    ),
+
+    // This goes by the dates and not by `repeat_of`, so that it checks the handlers' verdict.
+    db_rules.on_update(
+      "labor_was_earned",
+      "invoice_line",
+      """
+        new.kind <> 'labor' or coalesce(new.approved, 0) = 0 or exists (
+          select 1 from fault
+          where fault.id = new.item_id and fault.repaired_at is not null
+            and fault.labor_price >= new.approved
+            and not exists (
+              select 1 from fault earlier
+              where earlier.kiosk_id = fault.kiosk_id and earlier.component = fault.component
+                and earlier.symptom = fault.symptom
+                and fault.reported_at between earlier.repaired_at
+                  and earlier.repaired_at + earlier.guarantee_days * interval '24 hours'))
+        """,
+    ),
+    db_rules.on_update("invoice_is_decided_once", "invoice", "old.status = 'submitted'"),
+    db_rules.on_update("line_is_decided_once", "invoice_line", "old.approved is null"),
+    db_rules.on_delete("line_is_kept", "invoice_line", "false"),
   ]
 }
