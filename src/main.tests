@@ -1,5 +1,7 @@
+import json
+import server/access_test { Customer }
 import server/scenarios { anonymous }
-import ./scenes { add_account, admin, place_kiosk, with_server }
+import ./scenes { add_account, admin, at, attended, bill, place_kiosk, with_server }
 
 with scenarios
 with Keys, KeyChecks = scenes.test_keys()
@@ -27,4 +29,41 @@ test "a kiosk is registered once, and can be moved" {
     kiosks = admin().get("/kiosks")
     expect kiosks.int_at("items.size") == 1 and kiosks.text_at("items.0.terminal") == "T3"
   })
+}
+
+// The access test sets up two customers. Here they're two shifts that share one airport.
+fn set_up_shift(name: Str) -> Customer {
+  airport = scenes.open_airport()
+  day = access_test.names.find_where(each => each == name)
+    else panic("it's one of the test's names")
+  start = at(24h * day)
+  kiosk = name.upper_ascii()
+  _ = place_kiosk(kiosk, "T1")
+  ids = ["jam", "dead", "damaged", "other"].map(symptom => airport.report(kiosk, start, symptom))
+  others = [("scanner", "no_read"), ("screen", "no_touch"), ("screen", "poor_picture")]
+  faults = others.map(((component, symptom)) => scenes.fault_body(kiosk, component, symptom))
+  _ = airport.staff.post("/work-orders", scenes.order_body(start, faults))
+  airport.fix(ids[0], start + 1h)
+  _ = airport.decide(ids[1], airport.claim_repair(ids[1], start + 2h), "reject")
+  visit_id = airport.claim_repair(ids[2], start + 3h)
+  _ = airport.contractor.post("/visits/{visit_id}/work", attended(ids[3]))
+  _ = airport.staff.post("/access-denials", json.object().put("kiosk", kiosk).finish())
+  _ = airport.submit(name, [bill("labor", ids[0], 200)])
+
+  Customer {
+    people: [add_account(name, "manager"), airport.staff, airport.contractor],
+    refused: [
+      (airport.contractor, "POST PUT DELETE /* except /visits /visits/:id/work /invoices"),
+      (airport.contractor, "GET /accounts"),
+      (airport.staff, "POST PUT DELETE /accounts/* /kiosks/* /terms /invoices/*"),
+      (airport.staff, "POST /visits/*"),
+      (airport.staff, "GET /accounts"),
+    ],
+  }
+}
+
+// This finds each route by itself, including any that's added later.
+test "each route refuses the roles that may not use it" {
+  set_time_limit(5m)
+  access_test.run(with_server, set_up_shift, [:shared("/*")])
 }

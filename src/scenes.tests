@@ -52,8 +52,8 @@ pub fn at(offset: Duration) -> Moment { Moment.from_seconds(1_798_761_600) + off
 pub data Airport { staff: TestClient, contractor: TestClient }
 
 // Starts with the usual terms, K-1 and K-2 in terminal T1, and K-3 in T2.
-pub fn open_airport() -> Airport {
-  _ = set_terms(usual_terms)
+pub fn open_airport(first_terms: Terms = usual_terms) -> Airport {
+  _ = set_terms(first_terms)
   for (code, terminal) in [("K-1", "T1"), ("K-2", "T1"), ("K-3", "T2")] {
     _ = place_kiosk(code, terminal)
   }
@@ -67,7 +67,9 @@ pub fn fault_body(kiosk: Str, component: Str, symptom: Str) -> Text {
   json.object().put("kiosk", kiosk).put("component", component).put("symptom", symptom).finish()
 }
 
-fn trees(bodies: [Text]) -> List<json.Tree> { bodies.map(body => json.decode<json.Tree>(body)) }
+fn trees(bodies: [Text]) -> List<json.Tree> {
+  bodies.map(body => json.try_decode<json.Tree>(body) else panic("a body is JSON"))
+}
 
 pub fn order_body(reported_at: Moment, faults: [Text]) -> Text {
   json.object().put("reported_at", reported_at).put("faults", trees(faults)).finish()
