@@ -44,7 +44,8 @@ pub fn main() {
     fail config.invalid("ADMIN_TOKEN", "it's under 16 bytes, so it could be guessed")
   }
 
-  http_config = http.Config { max_body: 65_536 }
+  // The largest body is a work order or a visit with 200 full notes, all escaped.
+  http_config = http.Config { max_body: 3_000_000 }
 
   // Check the settings first, since a migration can't be undone.
   http_config.validate(host)

@@ -1,0 +1,80 @@
+#!/usr/bin/env python3
+# Sends the built program the largest work orders, visits and invoice that it accepts.
+import http.client, json, os, subprocess, time
+
+ADMIN = "the admin's token for this script"
+PORT = int(os.environ["PORT"])
+NOTE = "\U0001F5A8" * 1000  # Each of these takes 12 bytes once it's escaped.
+KINDS = [("printer", "jam"), ("printer", "dead"), ("scanner", "no_read"), ("screen", "no_touch")]
+
+
+def call(token, method, path, body=None):
+    connection = http.client.HTTPConnection("127.0.0.1", PORT, timeout=60)
+    headers = {"authorization": f"Bearer {token}", "content-type": "application/json"}
+    connection.request(method, path, None if body is None else json.dumps(body), headers)
+    reply = connection.getresponse()
+    text = reply.read()
+    connection.close()
+    assert reply.status < 300, (method, path, reply.status, text)
+    return json.loads(text) if text else None
+
+
+def wait_until_up():
+    for _ in range(300):
+        try:
+            return call(ADMIN, "GET", "/terms")
+        except ConnectionError:
+            time.sleep(0.1)
+    raise TimeoutError("the server didn't start")
+
+
+def account(role):
+    added = call(ADMIN, "POST", "/accounts", {"name": role, "role": role})
+    return call(ADMIN, "POST", f"/accounts/{added['id']}/token")["token"]
+
+
+def run():
+    staff, contractor = account("staff"), account("contractor")
+    call(ADMIN, "POST", "/terms", {
+        "call_out_fee": 150, "printer_labor": 200, "scanner_labor": 200, "screen_labor": 200,
+        "repair_hours": 4, "guarantee_days": 30, "delay_credit_per_hour": 10})
+
+    lines = []
+    for day in range(1, 6):
+        kiosks = [f"K-{day}-{number}" for number in range(50)]
+        for kiosk in kiosks:
+            call(ADMIN, "PUT", f"/kiosks/{kiosk}", {"terminal": f"T{day}"})
+
+        reported, arrived, left = (f"2020-01-0{day}T{hour}:00:00+04:00" for hour in (10, 11, 16))
+        order = call(staff, "POST", "/work-orders", {"reported_at": reported, "faults": [
+            {"kiosk": kiosk, "component": component, "symptom": symptom, "note": NOTE}
+            for kiosk in kiosks for component, symptom in KINDS]})
+        ids = [fault["fault_id"] for fault in order["faults"]]
+        visit = call(contractor, "POST", "/visits", {"arrived_at": arrived, "left_at": left, "work": [
+            {"fault_id": id, "repaired_at": left, "note": NOTE} for id in ids]})
+
+        assert len(call(staff, "GET", f"/work-orders/{order['id']}")["faults"]) == 200
+        assert len(call(staff, "GET", f"/visits/{visit['id']}")["work"]) == 200
+        assert call(staff, "GET", "/open-faults")["terminals"][-1]["late"] == 200
+        for id in ids:
+            call(staff, "POST", f"/faults/{id}/confirm", {"visit_id": visit["id"]})
+            lines.append({"kind": "labor", "item_id": id, "amount": 1_000_000})
+            lines.append({"kind": "call_out", "item_id": visit["id"], "amount": 1_000_000})
+
+    # Five visits and 1,000 repairs, less two hours of delay for each of 250 kiosks.
+    payment = 5 * 150 + 1000 * 200 - 250 * 2 * 10
+    invoice = call(contractor, "POST", "/invoices", {"number": "1", "lines": lines})
+    path = f"/invoices/{invoice['id']}"
+    assert call(contractor, "GET", path)["settlement"]["payment"] == payment
+    assert call(ADMIN, "POST", f"{path}/approve")["payment"] == payment
+    assert len(call(contractor, "GET", path)["lines"]) == 2000
+    assert call(staff, "GET", "/delay-credits")["outstanding"] == 0
+
+
+server = subprocess.Popen([os.environ["PROGRAM"]], env={**os.environ, "ADMIN_TOKEN": ADMIN})
+try:
+    wait_until_up()
+    run()
+finally:
+    server.terminate()
+    server.wait()
