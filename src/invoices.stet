@@ -19,9 +19,11 @@ import ./work_orders { Note }
 pub fn add_routes(edit router: http.Router<Text>) {
   router.change("POST /invoices", submit)
   router.query("GET /invoices", list_invoices)
-  router.query("GET /invoices/:id", show_invoice)
-  router.change("POST /invoices/:id/approve", approve)
   router.change("POST /invoices/:id/reject", reject)
+  router.with(reports.long_running, group => {
+    group.query("GET /invoices/:id", show_invoice)
+    group.change("POST /invoices/:id/approve", approve)
+  })
 }
 
 type Status = submitted | approved | rejected

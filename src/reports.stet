@@ -15,9 +15,15 @@ import ./terms
 import ./timelines
 import ./times
 
+// For a route that reads every kiosk's history. Without a time limit of its own, only two such
+// requests on a core could go past the usual limit on CPU time.
+pub const long_running = http.Options { time_limit: 60s }
+
 pub fn add_routes(edit router: http.Router<Text>) {
-  router.query("GET /open-faults", show_open_faults)
-  router.query("GET /delay-credits", show_credits)
+  router.with(long_running, group => {
+    group.query("GET /open-faults", show_open_faults)
+    group.query("GET /delay-credits", show_credits)
+  })
 }
 
 data OpenFault is Json { fault: format.Flat<Fault>, clock: Reading }
