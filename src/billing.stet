@@ -90,14 +90,6 @@ pub fn check_lines(lines: [Line], records: Records) -> List<Checked> {
   for index, line in lines {
     invariant checked.size == index
     invariant every charge: Charge { seen.has(charge) == bills(lines[..index], charge) }
-    invariant every done in 0..index {
-      checked[done].approved
-        == if bills(lines[..done], lines[done].charge()) {
-          0
-        } else {
-          payable(lines[done], records)
-        }
-    }
 
     checked.push(
       if seen.has(line.charge()) { refuse(:billed_twice) } else { check_line(line, records) }

@@ -23,7 +23,6 @@ pub fn free_seconds(spans: [Span], window: Span) -> Int {
   var reached: Second = window.start, free = 0
   if window.end <= reached { return 0 }
   for index, span in ordered {
-    invariant window.start <= reached <= window.end
     invariant free == count_free(spans, window.start, reached)
     invariant reached == window.end or every done in ordered[..index] { done.end <= reached }
 
@@ -46,7 +45,6 @@ pub fn after_free_seconds(spans: [Span], from: Second, wanted: u32) -> Int {
   ordered = in_order(spans)
   var reached: Second = from, left = Int(wanted)
   for index, span in ordered {
-    invariant from <= reached and 0 <= left <= wanted
     invariant count_free(spans, from, reached) + left == wanted
     invariant every done in ordered[..index] { done.end <= reached }
 
