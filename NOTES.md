@@ -18,7 +18,7 @@ SPEC.md is a short brief. Each of these changes what the contractor is paid, so 
 2. We pay one call-out fee for a visit, however many work orders it touches, and one labor charge for a fault, however often they're billed.
 3. We only pay labor for a repair that our staff confirmed, and never pay more for a line than was billed or than the contract's price.
 4. A kiosk's downtime is never counted twice, however many of its faults overlap.
-5. The contractor is never charged for time when we denied access, and can't pause the clock or confirm a repair itself.
+5. The contractor is never charged for time when we denied access, and can't record a denial or confirm a repair itself.
 6. A delay credit is deducted once, a payment is never negative, and an approved payment never changes.
 
 ## Other rules
@@ -40,3 +40,4 @@ SPEC.md is a short brief. Each of these changes what the contractor is paid, so 
 - A line that's billed below its price is paid as billed, and the rest can't be billed later. A line that was paid nothing can be billed again.
 - Each approval deducts all the delay credit that's outstanding, whichever kiosks the invoice is about. If a late correction shows that too much was deducted, the next approval gives it back.
 - A rejected invoice's number can be used again.
+- A repeat doesn't take away the labor that the first repair earned, even if that hasn't been billed yet.

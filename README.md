@@ -1,3 +1,85 @@
 # Kiosk Repair Invoices
 
-An HTTP service on Postgres that matches a contractor's visits and invoices to an airport's reported kiosk faults.
+An HTTP service on Postgres for an airport's kiosk team. Staff raise work orders, a contractor logs visits, and staff confirm each repair. The service spots repeat faults, runs the repair clock, checks each invoice line, and works out the payment after delay credits. [NOTES.md](NOTES.md) has the choices that were made where the brief is silent.
+
+## Running it
+
+    export ADMIN_TOKEN=$(openssl rand -hex 16)
+    stet run    # builds it, and serves http://127.0.0.1:8080 on a development database
+
+`stet release` builds it for production, where `DATABASE_URL` names a Postgres 14 or later, and `HOST`, `PORT` and `HOSTS` say where it listens and what it's called. `ADMIN_TOKEN` always signs in as the first manager.
+
+In a second shell with the same `ADMIN_TOKEN`, on an empty database:
+
+```sh
+api() { curl -s -X "$2" "127.0.0.1:8080$3" -H "Authorization: Bearer $1" ${4:+--json "$4"}; echo; }
+api $ADMIN_TOKEN POST /accounts '{"name": "Amal", "role": "staff"}'
+api $ADMIN_TOKEN POST /accounts '{"name": "Omar", "role": "contractor"}'
+AMAL=$(api $ADMIN_TOKEN POST /accounts/2/token | cut -d'"' -f4)
+OMAR=$(api $ADMIN_TOKEN POST /accounts/3/token | cut -d'"' -f4)
+api $ADMIN_TOKEN PUT /kiosks/K-101 '{"terminal": "T1"}'
+api $ADMIN_TOKEN POST /terms '{"call_out_fee": 150, "printer_labor": 200, "scanner_labor": 250,
+  "screen_labor": 300, "repair_hours": 4, "guarantee_days": 30, "delay_credit_per_hour": 10}'
+
+api $AMAL POST /work-orders '{"reported_at": "2026-01-05T08:00:00+04:00",
+  "faults": [{"kiosk": "K-101", "component": "printer", "symptom": "jam"}]}'
+api $AMAL POST /access-denials '{"kiosk": "K-101", "reason": "Gate closed",
+  "started_at": "2026-01-05T09:00:00+04:00", "ended_at": "2026-01-05T10:00:00+04:00"}'
+api $OMAR POST /visits '{"arrived_at": "2026-01-05T14:00:00+04:00", "left_at": "2026-01-05T15:30:00+04:00",
+  "work": [{"fault_id": 1, "repaired_at": "2026-01-05T15:00:00+04:00"}]}'
+api $AMAL POST /faults/1/confirm '{"visit_id": 1}'
+
+api $OMAR POST /invoices '{"number": "INV-1", "lines": [
+  {"kind": "call_out", "item_id": 1, "amount": 150}, {"kind": "labor", "item_id": 1, "amount": 200}]}'
+api $ADMIN_TOKEN POST /invoices/1/approve
+```
+
+The repair took seven hours, of which four were allowed and one was paused, so the last reply is `{"approved":350.00,"delay_credit":20.00,"payment":330.00,"credit_carried":0.00}`.
+
+## Routes
+
+Amounts are dirhams, and times are RFC 3339. A field marked `?` may be left out, and `reported_at`, `started_at` and the time that ends a denial then default to now. A manager may do all that staff may. To retry a write safely, send an `idempotency-key` header. An error is `{"error", "code"?, "field"?}`.
+
+| Who | Route | Body |
+|-|-|-|
+| Manager | `POST /accounts`, `GET /accounts` | `name`, `role`: `contractor`, `staff` or `manager` |
+| Manager | `POST` or `DELETE /accounts/:id/token` | |
+| Manager | `PUT /kiosks/:code` | `terminal`. Both are capitals, digits and hyphens |
+| Manager | `POST /terms` | As above |
+| Staff | `POST /work-orders` | `reported_at?`, and up to 200 `faults`: `kiosk`, `component`, `symptom`, `note?`. Each is found to be `new`, a `repeat` or `already_reported` |
+| Staff | `POST /access-denials` | `kiosk`, `started_at?`, `ended_at?`, `reason?` |
+| Staff | `POST /access-denials/:id/end` | `ended_at?` |
+| Contractor | `POST /visits` | `arrived_at`, `left_at`, and up to 200 items of `work`: `fault_id`, `repaired_at?`, `note?` |
+| Contractor | `POST /visits/:id/work` | One more item of work |
+| Staff | `POST /faults/:id/confirm` or `/reject` | `visit_id` |
+| Staff | `POST /faults/:id/cancel`, `DELETE /visits/:id`, `DELETE /access-denials/:id` | For what was entered by mistake |
+| Contractor | `POST /invoices` | `number`, and up to 2,000 `lines`: `kind`, `item_id`, `amount`. The item of a `call_out` is a visit, and of `labor` a fault |
+| Manager | `POST /invoices/:id/approve` | |
+| Manager | `POST /invoices/:id/reject` | `reason` |
+
+Any component can be `dead`, `damaged` or `other`. A `printer` can also have `jam` or `poor_print`, a `scanner` `no_read`, and a `screen` `no_touch` or `poor_picture`.
+
+Anyone who's signed in may read these:
+
+| `GET` | Shows |
+|-|-|
+| `/open-faults` | The open faults in each terminal, with their clocks |
+| `/delay-credits` | Each kiosk's downtime, delay and credit, and how much has been deducted |
+| `/invoices/:id` | The payment, and each line's outcome: `accepted`, `over_price`, `repeat`, `unconfirmed`, `canceled`, `unknown`, `billed_twice` or `already_paid`. Before approval, it's what approving now would give |
+| `/faults/:id`, `/work-orders/:id`, `/visits/:id`, `/terms` | One record in full, or every version of the terms |
+| `/kiosks`, `/work-orders`, `/visits`, `/access-denials`, `/faults?kiosk=&status=`, `/invoices?status=` | A page of `items`. Pass its `next` as `after` |
+
+Credits are worked out from the whole history each time. With 1,000 kiosks and 100,000 faults, a report or an approval took under a second.
+
+## What's proved, and what's only tested
+
+Proofs cover the calculations, given the records that are passed to them:
+
+- A report is a repeat exactly when none of the earlier faults was unrepaired at that time, and one was under guarantee. Finding the earlier faults and saving the verdict are only tested.
+- An invoice pays no labor for a fault that's marked as a repeat or isn't confirmed. It pays a visit's fee or a fault's labor on one line at most, and not if it's on record as paid. The first line for any other known charge gets what it billed, up to the price. The reason that's shown for a cut is only tested.
+- A kiosk's downtime is the number of seconds in which any of its faults was open. Its delay is the number in which access wasn't denied and an open fault had used up its time. Its credit is that delay at the given rates. Where each fault's clock stops, what a repeat carries over, when each rate applies and the figures shown for a single fault are only tested.
+- A payment is the approved lines less the credit, and is never negative. What was deducted before, what's deducted now and what's carried add up to what has accrued.
+
+The database checks on every write that visits don't overlap, that the same fault isn't open twice, that no charge is paid twice, and that a decided invoice isn't updated. When a line is approved, it checks that the price is kept, and that labor was confirmed and outside every earlier guarantee.
+
+Only tested: the routes and their SQL, who may call each, simultaneous requests, a retry after a lost reply, and the largest requests. Random weeks of work are also compared with an hour-by-hour model.
