@@ -1,18 +1,13 @@
 import keys
 import tasks
-import server/scenarios { Reply, kill, start }
-import ./scenes { admin, at, bill, repaired, set_terms, usual_terms, with_airport }
+import server/scenarios { kill, start }
+import ./scenes {
+  admin, approval, at, bill, outcomes, repaired, set_terms, usual_terms, with_airport,
+}
 import ./terms { Terms }
 
 with scenarios
 with Keys, keys.KeyChecks = scenes.test_keys()
-
-fn approval(id: Int) -> Reply { admin().post("/invoices/{id}/approve", "") }
-
-fn outcomes(id: Int) -> List<Text> {
-  invoice = admin().get("/invoices/{id}")
-  List.filled_by(invoice.int_at("lines.size"), i => invoice.text_at("lines.{i}.check.outcome"))
-}
 
 test "a month's invoice pays one fee for a visit, no labor for a repeat, and less the delay" {
   with_airport(airport => {

@@ -1,6 +1,6 @@
 import keys
-import server/scenarios
-import ./scenes { Airport, at, fault_body, order_body, set_terms, usual_terms, with_airport }
+import server/scenarios { wait }
+import ./scenes { Airport, at, bill, fault_body, order_body, set_terms, usual_terms, with_airport }
 import ./terms { Terms }
 
 with scenarios
@@ -50,5 +50,22 @@ test "the repair of a repeat is guaranteed in its turn, under the terms of its d
 
     expect airport.staff.get("/faults/{second}").int_at("repeat_of") == first
     expect airport.staff.get("/faults/{third}").int_at("repeat_of") == second
+  })
+}
+
+test "no labor is paid under an older guarantee that outlasts the latest one" {
+  with_airport(airport => {
+    start = Clock.now()
+    airport.fix(airport.report("K-1", start - 2h), start - 1h)
+    _ = set_terms(Terms { ..usual_terms, guarantee_days: 0 })
+    wait(5h)
+    second = airport.report("K-1", start + 1h)
+    airport.fix(second, start + 2h)
+    third = airport.report("K-1", start + 3h)
+    airport.fix(third, start + 4h)
+
+    expect airport.staff.get("/faults/{second}").int_at("guarantee_days") == 0
+    expect airport.staff.get("/faults/{third}").int_at("repeat_of") == second
+    expect scenes.outcomes(airport.submit("A", [bill("labor", third, 200)])) == ["repeat"]
   })
 }

@@ -130,3 +130,10 @@ pub fn invoice_body(number: Str, lines: [Text]) -> Text {
 pub fn Airport.submit(self, number: Str, lines: [Text]) -> Int {
   @contractor.post("/invoices", invoice_body(number, lines)).int_at("id")
 }
+
+pub fn approval(id: Int) -> Reply { admin().post("/invoices/{id}/approve", "") }
+
+pub fn outcomes(id: Int) -> List<Text> {
+  invoice = admin().get("/invoices/{id}")
+  List.filled_by(invoice.int_at("lines.size"), i => invoice.text_at("lines.{i}.check.outcome"))
+}

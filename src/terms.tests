@@ -1,6 +1,6 @@
 import keys
-import server/scenarios
-import ./scenes { admin, set_terms, usual_terms, with_server }
+import server/scenarios { wait }
+import ./scenes { Airport, admin, attended, set_terms, usual_terms, with_airport, with_server }
 
 with scenarios
 with Keys, keys.KeyChecks = scenes.test_keys()
@@ -21,6 +21,57 @@ test "a price can't be negative, huge or finer than a fils" {
   with_server(() => {
     for fee in ["-1", "1000000.01", "1.005"] {
       expect admin().post("/terms", json.encode(usual_terms).replace("150.00", fee)).status() == 400
+    }
+  })
+}
+
+// No figure is the same as another, here or in the usual terms, so a mix-up shows.
+const later_terms = Terms {
+  call_out_fee: 151,
+  printer_labor: 201,
+  scanner_labor: 251,
+  screen_labor: 301,
+  repair_hours: 5,
+  guarantee_days: 31,
+  delay_credit_per_hour: 11,
+}
+
+// Returns when the later terms began, which by then is an hour ago.
+fn change_terms() -> Moment {
+  since = json.decode<Version>(set_terms(later_terms).body).since
+  wait(1h)
+  since
+}
+
+// Reports a fault, and returns the labor price, repair hours and guarantee days that it's given.
+fn Airport.terms_given(self, kiosk: Str, component: Str, reported_at: Moment) -> Text {
+  body = scenes.order_body(reported_at, [scenes.fault_body(kiosk, component, "dead")])
+  fault = @staff.get("/faults/{@staff.post("/work-orders", body).int_at("faults.0.fault_id")}")
+  ["labor_price", "repair_hours", "guarantee_days"].map(name => fault.json_at(name)).join(" ")
+}
+
+test "a fault that's entered late gets its component's terms from when it was reported" {
+  with_airport(airport => {
+    since = change_terms()
+    for (component, before, after) in [
+      ("printer", "200.00 4 30", "201.00 5 31"),
+      ("scanner", "250.00 4 30", "251.00 5 31"),
+      ("screen", "300.00 4 30", "301.00 5 31"),
+    ] {
+      expect airport.terms_given("K-1", component, since - 1us) == before
+      expect airport.terms_given("K-2", component, since) == after
+    }
+  })
+}
+
+test "a visit that's entered late earns the fee from when it arrived" {
+  with_airport(airport => {
+    work = [attended(airport.report("K-1", scenes.at(0h)))]
+    since = change_terms()
+    for (arrived_at, fee) in [(since - 1us, "150.00"), (since, "151.00")] {
+      visit = airport.visit(arrived_at, since + 30m, work)
+      expect visit.json_at("call_out_fee") == fee
+      expect airport.staff.delete("/visits/{visit.int_at("id")}").status() == 204
     }
   })
 }
