@@ -41,3 +41,17 @@ pub fn classify(history: [Earlier], reported_at: Moment) -> Finding {
 
   finding
 }
+
+// Returns the position of the fault that a report joins, in a history that's oldest first. If the
+// report is entered late, that needn't be the latest fault.
+pub fn find_joined(history: [Earlier], reported_at: Moment) -> Int? {
+  claim (result is not none) == any fault in history { is_unrepaired(fault, reported_at) }
+
+  claim if result is some(position) {
+    0 <= position < history.size
+      and is_unrepaired(history[position], reported_at)
+      and every fault in history[..position] { not is_unrepaired(fault, reported_at) }
+  }
+
+  history.find_where(fault => not (fault.repaired_at is some(at) and at <= reported_at))
+}

@@ -69,3 +69,13 @@ test "no labor is paid under an older guarantee that outlasts the latest one" {
     expect scenes.outcomes(airport.submit("A", [bill("labor", third, 200)])) == ["repeat"]
   })
 }
+
+test "a report that's entered late joins the fault that was unrepaired then, and not the latest" {
+  with_airport(airport => {
+    first = airport.report("K-1", at(1h))
+    airport.fix(first, at(5h))
+    second = airport.report("K-1", at(24h * 40))
+    expect airport.report("K-1", at(0h)) == first and airport.report("K-1", at(5h - 1us)) == first
+    expect airport.report("K-1", at(24h * 39)) == second
+  })
+}

@@ -76,7 +76,9 @@ fn match_report(staff: Staff, edit tx: Tx, report: Report, reported_at: Moment) 
     :new => add_fault(staff, edit tx, kiosk_id, report, reported_at, repeat_of: none)
     :repeat => add_fault(staff, edit tx, kiosk_id, report, reported_at, repeat_of: latest)
     :already_reported => {
-      id = latest else panic("a fault that's already reported is in the history")
+      position = repeats.find_joined(history, reported_at)
+        else panic("a fault that's already reported is in the history")
+      id = history[position].id
       tx.must_change("""
         update {access.faults_for(staff)} set last_seen_at = greatest(last_seen_at, {reported_at})
         where id = {id}
