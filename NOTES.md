@@ -5,6 +5,7 @@
 SPEC.md is a short brief. Each of these changes what the contractor is paid, so the owner should check the answer that was chosen.
 
 - **What is "the same fault"?** The same kiosk, component and symptom. Symptoms come from a fixed list, so that wording can't hide a repeat.
+- **What if a late report shows that a fault was a repeat, after its labor was paid?** Rules 1 and 6 then disagree. The approved payment stands, and the labor isn't taken back from a later one. The fault is still marked as a repeat, which can add to its delay.
 - **How is labor priced?** At a flat price for each component, once for each fault, however many visits it takes. Parts and VAT aren't handled.
 - **What does "unfinished work" do to the clock?** A repeat gets no fresh time. Its clock goes on from where the earlier fault's stopped, and the time when the kiosk worked isn't counted.
 - **Does a visit for repeats alone earn a call-out fee?** Yes. The spec only takes away the labor.
@@ -27,7 +28,7 @@ SPEC.md is a short brief. Each of these changes what the contractor is paid, so 
 - A price is at most AED 1,000,000.
 - A stated time has to be between 2000 and now.
 - A fault keeps the labor price, repair hours and guarantee that were in force when it was reported.
-- A report of a fault that's still open, or that's dated before its confirmed repair, joins that fault, or the oldest if there are several. It never moves the start of its clock, even if it states an earlier time.
+- A report of a fault that's still open, or that's dated before its confirmed repair, joins that fault, or the oldest if there are several. It never moves the start of its clock, even if it states an earlier time. But if that time is inside a guarantee, the fault becomes a repeat.
 - A visit has to list a fault that was open during it. It then earns the call-out fee that was in force on arrival, even if nothing was repaired.
 - Only a fault's latest repair can be confirmed or rejected. If the fault is reported again first, that repair has failed, and it's still the same open fault.
 - Confirming, rejecting and canceling are final. A canceled fault earns no labor and no delay credit, but a visit for it still earns its fee.

@@ -108,7 +108,7 @@ pub type Faults {}
 
 Faults is tables.Shared {
   name = "fault"
-  fixed = ["kiosk_id", "component", "symptom", "reported_at", "labor_price", "repeat_of"]
+  fixed = ["kiosk_id", "component", "symptom", "reported_at", "labor_price"]
 }
 
 pub fn faults() -> Rows<Faults> { Faults.rows().read_only() }

@@ -55,3 +55,33 @@ pub fn find_joined(history: [Earlier], reported_at: Moment) -> Int? {
 
   history.find_where(fault => not (fault.repaired_at is some(at) and at <= reported_at))
 }
+
+// Each fault was repaired before the next one was, so only the last can be open.
+spec fn is_in_order(history: [Earlier]) -> Bool {
+  every later in 0..history.size {
+    every fault in history[..later] {
+      fault.repaired_at is some(repaired_at) and is_unrepaired(history[later], repaired_at)
+    }
+  }
+}
+
+// If the report shows that a repair didn't last, returns the id of the fault that was repaired last
+// before it. That goes for a report that joins a known fault too, since paperwork that's entered
+// late can show that the fault came back sooner than was thought.
+pub fn repeat_of(history: [Earlier], reported_at: Moment) -> Int? {
+  // No guarantee is missed, whatever has been reported or repaired since.
+  claim if is_in_order(history) {
+    (result is not none) == any fault in history { is_guaranteed(fault, reported_at) }
+  }
+
+  claim if result is some(id) {
+    any position, fault in history {
+      fault.id == id
+        and not is_unrepaired(fault, reported_at)
+        and (position + 1 == history.size or is_unrepaired(history[position + 1], reported_at))
+    }
+  }
+
+  before = history[..find_joined(history, reported_at) else history.size]
+  if classify(before, reported_at) is :repeat { before.last()?.id } else { none }
+}

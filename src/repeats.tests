@@ -1,6 +1,8 @@
 import keys
 import server/scenarios { wait }
-import ./scenes { Airport, at, bill, fault_body, order_body, set_terms, usual_terms, with_airport }
+import ./scenes {
+  Airport, approval, at, bill, fault_body, order_body, set_terms, usual_terms, with_airport,
+}
 import ./terms { Terms }
 
 with scenarios
@@ -77,5 +79,45 @@ test "a report that's entered late joins the fault that was unrepaired then, and
     second = airport.report("K-1", at(24h * 40))
     expect airport.report("K-1", at(0h)) == first and airport.report("K-1", at(5h - 1us)) == first
     expect airport.report("K-1", at(24h * 39)) == second
+  })
+}
+
+test "a report inside the guarantee makes a repeat, even if it's entered after one outside it" {
+  is_repaired_first = each(false, true)
+  with_airport(airport => {
+    first = airport.report("K-1", at(0h))
+    airport.fix(first, at(3h))
+    guarantee_end = at(3h + 24h * 30)
+    second = airport.report("K-1", guarantee_end + 24h)
+    if is_repaired_first { airport.fix(second, guarantee_end + 26h) }
+
+    expect airport.report("K-1", guarantee_end + 1us) == second
+    expect not airport.staff.get("/faults/{second}").contains("repeat_of")
+    expect airport.finding("K-1", "printer", "jam", guarantee_end) == "already_reported"
+    expect airport.report("K-1", guarantee_end + 25h) == second
+    expect airport.staff.get("/faults/{second}").int_at("repeat_of") == first
+    if not is_repaired_first { airport.fix(second, guarantee_end + 26h) }
+
+    // Its clock goes on from three hours, so the second of its two hours is late.
+    expect approval(airport.submit("A", [
+      bill("labor", first, 200),
+      bill("labor", second, 200),
+    ])).body == `{"approved":200.00,"delay_credit":10.00,"payment":190.00,"credit_carried":0.00}`
+  })
+}
+
+test "a repeat that comes to light after its labor was paid leaves that payment alone" {
+  with_airport(airport => {
+    first = airport.report("K-1", at(0h))
+    airport.fix(first, at(1h))
+    second = airport.report("K-1", at(24h * 40))
+    airport.fix(second, at(24h * 40 + 1h))
+    id = airport.submit("A", [bill("labor", second, 200)])
+    expect approval(id).json_at("payment") == "200.00"
+
+    approved = airport.staff.get("/invoices/{id}").body
+    expect airport.report("K-1", at(24h * 20)) == second
+    expect airport.staff.get("/faults/{second}").int_at("repeat_of") == first
+    expect airport.staff.get("/invoices/{id}").body == approved
   })
 }

@@ -71,16 +71,17 @@ fn match_report(staff: Staff, edit tx: Tx, report: Report, reported_at: Moment) 
     order by id
     """)
   finding = repeats.classify(history, reported_at)
-  latest = history.last()?.id
+  repeat_of = repeats.repeat_of(history, reported_at)
   fault_id = match finding {
-    :new => add_fault(staff, edit tx, kiosk_id, report, reported_at, repeat_of: none)
-    :repeat => add_fault(staff, edit tx, kiosk_id, report, reported_at, repeat_of: latest)
+    :new | :repeat => add_fault(staff, edit tx, kiosk_id, report, reported_at, repeat_of)
     :already_reported => {
       position = repeats.find_joined(history, reported_at)
         else panic("a fault that's already reported is in the history")
       id = history[position].id
       tx.must_change("""
-        update {access.faults_for(staff)} set last_seen_at = greatest(last_seen_at, {reported_at})
+        update {access.faults_for(staff)}
+        set last_seen_at = greatest(last_seen_at, {reported_at}),
+          repeat_of = coalesce(repeat_of, {repeat_of})
         where id = {id}
         """)
       id
