@@ -192,5 +192,82 @@ pub Migrations is db.Schema {
     db_rules.on_update("invoice_is_decided_once", "invoice", "old.status = 'submitted'"),
     db_rules.on_update("line_is_decided_once", "invoice_line", "old.approved is null"),
     db_rules.on_delete("line_is_kept", "invoice_line", "false"),
+
+    // Earlier builds joined a late report to the latest fault, and never let it make a repeat.
+    db.step(
+      "rejoin_late_reports",
+      """
+        update order_line set fault_id = moved.fault_id
+        from (
+          select line.work_order_id, line.position, min(earlier.id) as fault_id
+          from order_line line
+          join work_order on work_order.id = line.work_order_id
+          join fault on fault.id = line.fault_id
+          join fault earlier using (kiosk_id, component, symptom)
+          where earlier.id < fault.id and work_order.reported_at < earlier.repaired_at
+          group by line.work_order_id, line.position) moved
+        where order_line.work_order_id = moved.work_order_id
+          and order_line.position = moved.position
+        """,
+    ),
+    db.step(
+      "mark_late_repeats",
+      """
+        update fault set repeat_of = found.repeat_of
+        from (
+          select fault.id, max(earlier.id) as repeat_of
+          from order_line line
+          join work_order on work_order.id = line.work_order_id
+          join fault on fault.id = line.fault_id
+          join fault earlier using (kiosk_id, component, symptom)
+          where fault.repeat_of is null and line.finding = 'already_reported'
+            and earlier.id < fault.id and earlier.repaired_at is not null
+          group by fault.id
+          having bool_or(work_order.reported_at
+            <= earlier.repaired_at + earlier.guarantee_days * interval '24 hours')) found
+        where fault.id = found.id
+        """,
+    ),
+
+    // The proof of `repeats.repeat_of` takes this order as given.
+    db_rules.on_insert(
+      "fault_follows_repairs",
+      "fault",
+      """
+        not exists (
+          select 1 from fault other
+          where other.kiosk_id = new.kiosk_id and other.component = new.component
+            and other.symptom = new.symptom and other.id <> new.id and other.canceled_at is null
+            and (other.id > new.id or other.repaired_at is null
+              or other.repaired_at > new.reported_at))
+        """,
+    ),
+    db_rules.on_insert(
+      "repeat_is_marked",
+      "order_line",
+      """
+        not exists (
+          select 1 from fault
+          join work_order on work_order.id = new.work_order_id
+          join fault earlier on earlier.kiosk_id = fault.kiosk_id
+            and earlier.component = fault.component and earlier.symptom = fault.symptom
+          where fault.id = new.fault_id and fault.repeat_of is null
+            and work_order.reported_at between earlier.repaired_at
+              and earlier.repaired_at + earlier.guarantee_days * interval '24 hours')
+        """,
+    ),
+    db_rules.on_update(
+      "repeat_stays_marked",
+      "fault",
+      "old.repeat_of is null or new.repeat_of = old.repeat_of",
+    ),
+    db_rules.on_update(
+      "repeat_earns_no_labor",
+      "invoice_line",
+      """
+        new.kind <> 'labor' or coalesce(new.approved, 0) = 0 or exists (
+          select 1 from fault where fault.id = new.item_id and fault.repeat_of is null)
+        """,
+    ),
   ]
 }

@@ -3,6 +3,7 @@ import keys
 import sql
 import server/scenarios
 import server/test_db
+import ./main
 import ./scenes { admin, at, bill, with_airport }
 
 with scenarios
@@ -52,5 +53,72 @@ test "the database refuses a payment that wasn't earned, and any change to an ap
       insert into visit (arrived_at, left_at, call_out_fee, logged_by)
       select left_at, left_at + interval '1 hour', 150, 3 from visit where id = 1
       """)
+  })
+}
+
+// Adds a work order that lists a fault, with no regard for guarantees.
+fn lists(fault_id: Int, reported_at: Moment) -> Sql {
+  """
+    with raised as (
+      insert into work_order (reported_at, raised_by)
+      values (to_timestamp({reported_at.seconds()}), 2) returning id)
+    insert into order_line select id, 0, {fault_id}, 'already_reported', '' from raised
+    """
+}
+
+fn opens_jam(reported_at: Moment) -> Sql {
+  """
+    insert into fault (kiosk_id, component, symptom, reported_at, last_seen_at,
+      labor_price, repair_hours, guarantee_days)
+    select 1, 'printer', 'jam', seen, seen, 200, 4, 30
+    from to_timestamp({reported_at.seconds()}) seen
+    """
+}
+
+test "the database refuses to miss a repeat, to forget one or to pay for one" {
+  with_airport(airport => {
+    for day in [0, 40] {
+      airport.fix(airport.report("K-1", at(24h * day)), at(24h * day + 1h))
+    }
+
+    guarantee_end = at(24h * 30 + 1h)
+    expect not is_allowed(lists(2, guarantee_end)) and is_allowed(lists(2, guarantee_end + 1s))
+
+    expect airport.report("K-1", guarantee_end) == 2
+    expect not is_allowed("update fault set repeat_of = null where id = 2")
+    for number in ["A", "B"] {
+      _ = airport.submit(number, [bill("labor", 1, 200), bill("labor", 2, 200)])
+    }
+
+    expect is_allowed(pays(0, 200)) and not is_allowed(pays(1, 200))
+
+    last_repair = at(24h * 40 + 1h)
+    expect not is_allowed(opens_jam(last_repair - 1s)) and is_allowed(opens_jam(last_repair))
+  })
+}
+
+// As an earlier build left them. Faults 1 to 4 are one kiosk's jams, of which 2 was canceled. The
+// three reports were entered last, and all joined to fault 4.
+const misplaced_reports: Sql = """
+  insert into kiosk (code, terminal) values ('K-1', 'T1');
+  insert into fault (kiosk_id, component, symptom, reported_at, last_seen_at, repaired_at,
+    canceled_at, labor_price, repair_hours, guarantee_days)
+  values
+    (1, 'printer', 'jam', '2026-01-01', '2026-01-01', '2026-01-03', null, 200, 4, 30),
+    (1, 'printer', 'jam', '2026-02-20', '2026-02-20', null, '2026-02-21', 200, 4, 30),
+    (1, 'printer', 'jam', '2026-03-01', '2026-03-01', '2026-03-03', null, 200, 4, 30),
+    (1, 'printer', 'jam', '2026-06-01', '2026-06-01', null, null, 200, 4, 30);
+  insert into work_order (reported_at, raised_by)
+  values ('2026-01-02', 1), ('2026-01-20', 1), ('2026-05-01', 1);
+  insert into order_line select id, 0, 4, 'already_reported', '' from work_order
+  """
+
+test "an upgrade moves late reports to their own faults, and marks the repeats that they show" {
+  earlier_steps = Migrations.steps[..17]  // Those before rejoin_late_reports.
+  test_db.run(main.main, earlier_steps, inserts: [misplaced_reports], () => {
+    joined = [1, 2, 3].map(id => admin().get("/work-orders/{id}").int_at("faults.0.fault.id"))
+    expect joined == [1, 3, 4]
+    expect admin().get("/faults/3").int_at("repeat_of") == 1
+    expect [1, 2, 4].all(id => not admin().get("/faults/{id}").contains("repeat_of"))
   })
 }
