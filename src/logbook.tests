@@ -1,0 +1,128 @@
+// A slow, plain model of NOTES.md. It keeps the paperwork just as it was entered, in any order, and
+// works everything else out from that. It calls none of the server's code.
+//
+// Times are whole hours. Paperwork is entered a moment after the hour `now` begins.
+import ./money { Aed }
+import ./terms { Terms }
+
+pub data Trouble { kiosk: Text, component: Text, symptom: Text }
+
+pub data Fault {
+  id: Int,
+  trouble: Trouble,
+  reports: List<Int>,  // The one that was entered first starts the clock.
+  rejected: List<Int> = [],
+  repaired: Int? = none,
+  canceled: Int? = none,
+}
+
+pub data Work { fault_id: Int, repaired: Int? }
+pub data Visit { id: Int, arrived: Int, left: Int, work: List<Work>, is_final: Bool = false }
+pub data Denial { id: Int, kiosk: Text, start: Int, end: Int? }
+pub data Version { set_in: Int, terms: Terms }
+
+pub data Logbook {
+  now: Int,
+  versions: List<Version>,
+  faults: List<Fault> = [],
+  visits: List<Visit> = [],
+  denials: List<Denial> = [],
+}
+
+pub fn Logbook.terms_at(self, hour: Int) -> Terms {
+  (@versions.last_where(version => version.set_in < hour) else @versions[0]).terms
+}
+
+pub fn Logbook.fault(self, id: Int) -> edit Fault? { @faults.first_where(fault => fault.id == id) }
+pub fn Logbook.visit(self, id: Int) -> edit Visit? { @visits.first_where(visit => visit.id == id) }
+
+pub fn Fault.closed(self) -> Int? { @repaired else @canceled }
+
+// Returns the id of the known fault that a report is about.
+pub fn Logbook.joined_by(self, trouble: Trouble, hour: Int) -> Int? {
+  @faults.first_where(fault => {
+    is_over = fault.repaired is some(repaired) and repaired <= hour
+    fault.trouble == trouble and fault.canceled is none and not is_over
+  })?.id
+}
+
+pub fn Logbook.guarantee_end(self, fault: Fault) -> Int? {
+  fault.repaired.map(hour => hour + 24 * @terms_at(fault.reports[0]).guarantee_days)
+}
+
+pub fn Logbook.is_guaranteed(self, trouble: Trouble, hour: Int) -> Bool {
+  @faults.any(fault => {
+    fault.trouble == trouble
+      and fault.repaired is some(start)
+      and @guarantee_end(fault) is some(end)
+      and start <= hour <= end
+  })
+}
+
+pub fn Logbook.is_repeat(self, fault: Fault) -> Bool {
+  fault.reports.any(hour => @is_guaranteed(fault.trouble, hour))
+}
+
+// Returns the hour of the repair that awaits confirmation.
+pub fn Logbook.claimed(self, fault: Fault) -> Int? {
+  if fault.closed() is not none { return none }
+
+  all_work = @visits.flat_map(visit => visit.work.filter(work => work.fault_id == fault.id))
+  latest = try all_work.filter_map(work => work.repaired).max()
+  if (fault.reports + fault.rejected).all(seen => seen < latest) { latest } else { none }
+}
+
+pub fn Logbook.status(self, fault: Fault) -> Text {
+  if fault.repaired is not none { return "repaired" }
+  if fault.canceled is not none { return "canceled" }
+  if @claimed(fault) is none { "open" } else { "awaiting_confirmation" }
+}
+
+pub fn Logbook.has_room_for(self, visit: Visit) -> Bool {
+  @visits.all(other => other.left < visit.arrived or visit.left < other.arrived)
+}
+
+pub fn Logbook.allows(self, visit: Visit, work: Work) -> Bool {
+  fault = @fault(work.fault_id) else return false
+  if work.repaired is some(hour) {
+    return fault.closed() is none
+      and fault.reports[0] < hour
+      and visit.arrived <= hour <= visit.left
+  }
+
+  fault.reports[0] < visit.left and visit.arrived <= (fault.closed() else @now)
+}
+
+pub data Totals { hours_down: Int = 0, hours_late: Int = 0, credit: Aed = 0 }
+
+// Lives through the kiosk's history an hour at a time, with one stopwatch for each trouble.
+pub fn Logbook.totals(self, kiosk: Str) -> Totals {
+  faults = @faults.filter(fault => fault.trouble.kiosk == kiosk and fault.canceled is none)
+  ends = faults.map(fault => fault.repaired else @claimed(fault) else @now)
+  denials = @denials.filter(denial => denial.kiosk == kiosk)
+  var totals = Totals {}, stopwatches = Map<Trouble, Int>()
+  for hour in 0..@now {
+    is_denied = denials.any(denial => denial.start <= hour < (denial.end else @now))
+    var is_down = false, is_late = false
+    for index, fault in faults {
+      start = fault.reports[0]
+      if not (start <= hour < ends[index]) { continue }
+
+      is_down = true
+      edit used = stopwatches.get_or_insert(fault.trouble, 0)
+      if hour == start and not @is_repeat(fault) { used = 0 }
+      if is_denied { continue }
+
+      if used >= @terms_at(start).repair_hours { is_late = true }
+      used += 1
+    }
+
+    totals.hours_down += Int(is_down)
+    totals.hours_late += Int(is_late)
+
+    // Terms that are set in an hour's first second give the rate for all of it.
+    if is_late { totals.credit += @terms_at(hour + 1).delay_credit_per_hour }
+  }
+
+  totals
+}

@@ -1,0 +1,267 @@
+// Enters random paperwork through the real routes: late, out of order, mistaken and under changing
+// terms. The server has to accept just what the logbook does, and agree with it after every step.
+import json
+import keys
+import random
+import server/scenarios { Reply, move_clock }
+import ./logbook { Denial, Fault, Logbook, Trouble, Version, Visit, Work }
+import ./money { Aed }
+import ./scenes { Airport, at, set_terms, usual_terms, with_server }
+import ./terms { Terms }
+
+with scenarios
+with Keys, keys.KeyChecks = scenes.test_keys()
+
+const kiosks: List<Text> = ["K-1", "K-2"]
+
+// There are few, so that they often come back and overlap.
+const troubles: List<Trouble> = [
+  Trouble { kiosk: "K-1", component: "printer", symptom: "jam" },
+  Trouble { kiosk: "K-1", component: "printer", symptom: "dead" },
+  Trouble { kiosk: "K-1", component: "scanner", symptom: "dead" },
+  Trouble { kiosk: "K-2", component: "scanner", symptom: "dead" },
+  Trouble { kiosk: "K-2", component: "screen", symptom: "dead" },
+]
+
+// The logbook's hours begin on 2 March, after the scene does.
+fn moment(hour: Int) -> Moment { at(24h * 60 + 1h * hour) }
+
+data Play { airport: Airport, book: Logbook, rng: random.Rng }
+
+// Checks that a request was accepted if it's valid and refused if not, and returns which.
+fn is_accepted(reply: Reply, is_valid: Bool) -> Bool {
+  expect reply.status() / 100 == if is_valid { 2 } else { 4 }
+  is_valid
+}
+
+fn Play.past_hour(edit self) -> Int {
+  max_age = if @rng.chance(0.7) { 8 } else { 60 }
+  max(@book.now - @rng.below(max_age), 0)
+}
+
+// Favors the last few, which are likelier to be unfinished.
+fn pick<T: Copy>(edit rng: random.Rng, items: [T]) -> T? {
+  count = if rng.chance(0.7) { 3 } else { items.size }
+  rng.choice(items.last_items(count))
+}
+
+fn Play.pass_time(edit self) {
+  max_hours = if @rng.chance(0.8) { 6 } else { 40 }
+  @book.now += @rng.between(1, max_hours)
+  @set_clock()
+}
+
+// Requests take simulated time, which would add up to seconds that the logbook knows nothing of.
+fn Play.set_clock(self) { move_clock(moment(@book.now) + 1ms - Clock.now()) }
+
+fn Play.change_terms(edit self) {
+  @pass_time()
+  terms = Terms {
+    call_out_fee: Aed(@rng.between(100, 199)),
+    printer_labor: Aed(@rng.between(200, 299)),
+    scanner_labor: Aed(@rng.between(300, 399)),
+    screen_labor: Aed(@rng.between(400, 499)),
+    repair_hours: @rng.below(12),
+    guarantee_days: @rng.below(3),
+    delay_credit_per_hour: Aed.units(@rng.below(500)),
+  }
+
+  expect set_terms(terms).status() == 201
+  @book.versions.push(Version { set_in: @book.now, terms })
+}
+
+fn Play.report(edit self, trouble: Trouble, hour: Int) {
+  line = scenes.fault_body(trouble.kiosk, trouble.component, trouble.symptom)
+  reply = @airport.staff.post("/work-orders", scenes.order_body(moment(hour), [line]))
+  if not is_accepted(reply, hour <= @book.now) { return }
+
+  (id, finding) = (reply.int_at("faults.0.fault_id"), reply.text_at("faults.0.finding"))
+  if @book.joined_by(trouble, hour) is some(known) {
+    expect id == known and finding == "already_reported"
+    if edit @book.fault(id) is some(fault) { fault.reports.push(hour) }
+  } else {
+    expect finding == if @book.is_guaranteed(trouble, hour) { "repeat" } else { "new" }
+    @book.faults.push(Fault { id, trouble, reports: [hour] })
+  }
+}
+
+fn Play.report_any(edit self) {
+  (trouble, hour) = (troubles[@rng.below(troubles.size)], @past_hour())
+  @report(trouble, hour)
+}
+
+// Dates a report within an hour of the start or the end of a guarantee.
+fn Play.report_at_edge(edit self) {
+  fault = @rng.choice(@book.faults.filter(each => each.repaired is not none)) else return
+  edge = (if @rng.chance(0.3) { fault.repaired } else { @book.guarantee_end(fault) }) else return
+  hour = edge + @rng.between(-1, 1)
+  @report(fault.trouble, hour)
+}
+
+fn Play.pick_work(edit self, visit: Visit) -> Work? {
+  may_be_closed = @rng.chance(0.15)
+  fault = try @rng.choice(@book.faults.filter(each => may_be_closed or each.closed() is none))
+  hour = @rng.between(visit.arrived, visit.left)
+  Work { fault_id: fault.id, repaired: if @rng.chance(0.8) { hour } else { none } }
+}
+
+fn work_body(work: Work) -> Text {
+  hour = work.repaired else return scenes.attended(work.fault_id)
+  scenes.repaired(work.fault_id, moment(hour))
+}
+
+fn hour_long_visit(left: Int) -> Visit { Visit { id: 0, arrived: left - 1, left, work: [] } }
+
+fn Play.log_visit(edit self, visit: Visit, work: Work) {
+  reply = @airport.visit(moment(visit.arrived), moment(visit.left), [work_body(work)])
+  is_valid = visit.left <= @book.now and @book.has_room_for(visit) and @book.allows(visit, work)
+  if is_accepted(reply, is_valid) {
+    @book.visits.push(Visit { ..visit, id: reply.int_at("id"), work: [work] })
+  }
+}
+
+fn Play.visit_any(edit self) {
+  visit = hour_long_visit(@past_hour())
+  work = @pick_work(visit) else return
+  @log_visit(visit, work)
+}
+
+// Without prompt repairs a kiosk would always be down, and a miscount wouldn't show.
+fn Play.visit_promptly(edit self) {
+  fault = @rng.choice(@book.faults.filter(each => @book.status(each) == "open")) else return
+  last_seen = (fault.reports + fault.rejected).max() else panic("a fault has a report")
+  hour = last_seen + @rng.between(1, 10)
+  @log_visit(hour_long_visit(hour), Work { fault_id: fault.id, repaired: hour })
+}
+
+fn Play.add_work(edit self) {
+  visit = pick(edit @rng, @book.visits) else return
+  work = @pick_work(visit) else return
+  reply = @airport.contractor.post("/visits/{visit.id}/work", work_body(work))
+  is_listed = visit.work.any(each => each.fault_id == work.fault_id)
+  if is_accepted(reply, not is_listed and @book.allows(visit, work)) {
+    if edit @book.visit(visit.id) is some(kept) { kept.work.push(work) }
+  }
+}
+
+fn Play.strike_visit(edit self) {
+  visit = pick(edit @rng, @book.visits) else return
+  if is_accepted(@airport.staff.delete("/visits/{visit.id}"), not visit.is_final) {
+    @book.visits.retain(each => each.id != visit.id)
+  }
+}
+
+fn Play.decide(edit self, holds: Bool) {
+  visit = pick(edit @rng, @book.visits) else return
+  work = @rng.choice(visit.work) else return
+  claimed = @book.claimed(@book.fault(work.fault_id) else panic("work is on a known fault"))
+  reply = @airport.decide(work.fault_id, visit.id, if holds { "confirm" } else { "reject" })
+  if not is_accepted(reply, claimed is not none and claimed == work.repaired) { return }
+
+  if edit @book.visit(visit.id) is some(kept) { kept.is_final = true }
+  if claimed is some(hour) and edit @book.fault(work.fault_id) is some(fault) {
+    if holds { fault.repaired = hour } else { fault.rejected.push(hour) }
+  }
+}
+
+fn Play.cancel(edit self) {
+  fault = pick(edit @rng, @book.faults) else return
+  now = @book.now
+  if is_accepted(@airport.staff.post("/faults/{fault.id}/cancel", ""), fault.closed() is none) {
+    if edit @book.fault(fault.id) is some(kept) { kept.canceled = now }
+  }
+}
+
+fn Play.deny(edit self) {
+  (kiosk, start) = (kiosks[@rng.below(kiosks.size)], @past_hour())
+  end: Int? = if @rng.chance(0.8) { min(start + @rng.below(12), @book.now) } else { none }
+  body = json.object()
+    .put("kiosk", kiosk)
+    .put("started_at", moment(start))
+    .put("ended_at", end.map(hour => moment(hour)))
+  id = @airport.staff.post("/access-denials", body.finish()).int_at("id")
+  @book.denials.push(Denial { id, kiosk, start, end })
+}
+
+fn Play.end_denial(edit self) {
+  end = @past_hour()
+  edit denial = @book.denials.first_where(each => each.end is none) else return
+  body = json.object().put("ended_at", moment(end)).finish()
+  reply = @airport.staff.post("/access-denials/{denial.id}/end", body)
+  if is_accepted(reply, denial.start <= end) { denial.end = end }
+}
+
+fn Play.strike_denial(edit self) {
+  denial = pick(edit @rng, @book.denials) else return
+  expect @airport.staff.delete("/access-denials/{denial.id}").status() == 204
+  @book.denials.retain(each => each.id != denial.id)
+}
+
+table Step       | weight: F64 {
+  pass_time      | 14.0
+  change_terms   | 3.0
+  report         | 10.0
+  report_at_edge | 6.0
+  visit          | 6.0
+  visit_promptly | 18.0
+  add_work       | 5.0
+  strike_visit   | 3.0
+  confirm        | 20.0
+  reject         | 3.0
+  cancel         | 2.0
+  deny           | 4.0
+  end_denial     | 4.0
+  strike_denial  | 1.0
+}
+
+fn Play.take_step(edit self) {
+  @set_clock()
+  match Step.all[@rng.weighted(Step.all.map(step => step.weight)) else return] {
+    :pass_time => @pass_time()
+    :change_terms => @change_terms()
+    :report => @report_any()
+    :report_at_edge => @report_at_edge()
+    :visit => @visit_any()
+    :visit_promptly => @visit_promptly()
+    :add_work => @add_work()
+    :strike_visit => @strike_visit()
+    :confirm => @decide(holds: true)
+    :reject => @decide(holds: false)
+    :cancel => @cancel()
+    :deny => @deny()
+    :end_denial => @end_denial()
+    :strike_denial => @strike_denial()
+  }
+}
+
+fn Play.compare(self) {
+  listed = json.parse(@airport.staff.get("/faults").body)
+  for index, fault in @book.faults {
+    shown = listed.at("items").item(index)
+    expect shown.at("id").int() == fault.id and shown.at("status").text() == @book.status(fault)
+    expect (shown.at("repeat_of").opt_int() is not none) == @book.is_repeat(fault)
+  }
+
+  credits = @airport.contractor.get("/delay-credits")
+  for index, kiosk in kiosks {
+    totals = @book.totals(kiosk)
+    expect credits.int_at("kiosks.{index}.downtime_seconds") == totals.hours_down * 3600
+    expect credits.int_at("kiosks.{index}.late_seconds") == totals.hours_late * 3600
+    expect credits.json_at("kiosks.{index}.credit") == "{totals.credit}"
+  }
+}
+
+test "paperwork that's entered in any order agrees with a logbook after every step" {
+  set_time_limit(5m)
+  seed = u64(each(1..=6))
+  with_server(() => {
+    terms = Terms { ..usual_terms, guarantee_days: 1, delay_credit_per_hour: 2 }
+    book = Logbook { now: 0, versions: [Version { set_in: 0, terms }] }
+    var play = Play { airport: scenes.open_airport(terms), book, rng: random.new(seed) }
+    play.pass_time()
+    for _ in 0..250 {
+      play.take_step()
+      play.compare()
+    }
+  })
+}
