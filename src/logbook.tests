@@ -21,12 +21,17 @@ pub data Visit { id: Int, arrived: Int, left: Int, work: List<Work>, is_final: B
 pub data Denial { id: Int, kiosk: Text, start: Int, end: Int? }
 pub data Version { set_in: Int, terms: Terms }
 
+pub data Line { kind: Text, item_id: Int, amount: Int }
+pub data Paid { line: Line, approved: Aed }
+
 pub data Logbook {
   now: Int,
   versions: List<Version>,
   faults: List<Fault> = [],
   visits: List<Visit> = [],
   denials: List<Denial> = [],
+  paid: List<Paid> = [],
+  deducted: Aed = 0,
 }
 
 pub fn Logbook.terms_at(self, hour: Int) -> Terms {
@@ -125,4 +130,45 @@ pub fn Logbook.totals(self, kiosk: Str) -> Totals {
   }
 
   totals
+}
+
+// What the contract pays for the line's work.
+fn Logbook.price(self, line: Line) -> Aed {
+  if line.kind == "call_out" {
+    visit = @visit(line.item_id) else return 0
+    return @terms_at(visit.arrived).call_out_fee
+  }
+
+  fault = @fault(line.item_id) else return 0
+  if fault.repaired is none or @is_repeat(fault) { return 0 }
+
+  terms = @terms_at(fault.reports[0])
+  match fault.trouble.component {
+    "printer" => terms.printer_labor
+    "scanner" => terms.scanner_labor
+    else => terms.screen_labor
+  }
+}
+
+fn Line.is_for_same_work(self, other: Line) -> Bool {
+  @kind == other.kind and @item_id == other.item_id
+}
+
+// Records the lines that are paid, and returns what each line gets.
+pub fn Logbook.pay(edit self, lines: [Line]) -> List<Aed> {
+  var amounts = List<Aed>()
+  for index, line in lines {
+    is_duplicate = lines[..index].any(other => line.is_for_same_work(other))
+      or @paid.any(paid => line.is_for_same_work(paid.line))
+    approved: Aed = if is_duplicate { 0 } else { min(Aed(line.amount), @price(line)) }
+    amounts.push(approved)
+    if approved == 0 { continue }
+
+    @paid.push(Paid { line, approved })
+    if line.kind == "call_out" and edit @visit(line.item_id) is some(visit) {
+      visit.is_final = true
+    }
+  }
+
+  amounts
 }

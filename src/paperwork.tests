@@ -4,9 +4,9 @@ import json
 import keys
 import random
 import server/scenarios { Reply, move_clock }
-import ./logbook { Denial, Fault, Logbook, Trouble, Version, Visit, Work }
+import ./logbook { Denial, Fault, Line, Logbook, Trouble, Version, Visit, Work }
 import ./money { Aed }
-import ./scenes { Airport, at, set_terms, usual_terms, with_server }
+import ./scenes { Airport, admin, at, set_terms, usual_terms, with_server }
 import ./terms { Terms }
 
 with scenarios
@@ -26,7 +26,13 @@ const troubles: List<Trouble> = [
 // The logbook's hours begin on 2 March, after the scene does.
 fn moment(hour: Int) -> Moment { at(24h * 60 + 1h * hour) }
 
-data Play { airport: Airport, book: Logbook, rng: random.Rng }
+data Invoice {
+  id: Int,
+  lines: List<Line>,
+  as_decided: Text? = none,  // What the server showed just after it was approved or rejected.
+}
+
+data Play { airport: Airport, book: Logbook, rng: random.Rng, invoices: List<Invoice> = [] }
 
 // Checks that a request was accepted if it's valid and refused if not, and returns which.
 fn is_accepted(reply: Reply, is_valid: Bool) -> Bool {
@@ -197,6 +203,63 @@ fn Play.strike_denial(edit self) {
   @book.denials.retain(each => each.id != denial.id)
 }
 
+// It may bill for work that's unfinished, struck, paid for or not yet on record, at any price.
+fn Play.pick_line(edit self) -> Line {
+  (kind, ids) = if @rng.chance(0.4) {
+    ("call_out", @book.visits.map(visit => visit.id))
+  } else {
+    ("labor", @book.faults.map(fault => fault.id))
+  }
+
+  item_id = (pick(edit @rng, ids) else 1) + Int(@rng.chance(0.1))
+  Line { kind, item_id, amount: [0, 120, 250, 999, 999, 999][@rng.below(6)] }
+}
+
+fn Play.submit(edit self) {
+  var lines = List<Line>()
+  for _ in 0..@rng.between(1, 6) { lines.push(@pick_line()) }
+
+  bodies = lines.map(line => scenes.bill(line.kind, line.item_id, line.amount))
+  @invoices.push(Invoice { id: @airport.submit("{@invoices.size}", bodies), lines })
+}
+
+fn Play.decide_invoice(edit self, approves: Bool) {
+  may_be_decided = @rng.chance(0.15)
+  invoice =
+    @rng.choice(@invoices.filter(each => may_be_decided or each.as_decided is none)) else return
+  path = "/invoices/{invoice.id}"
+  reply = if approves {
+    scenes.approval(invoice.id)
+  } else {
+    admin().post("{path}/reject", `{"reason":"no"}`)
+  }
+
+  if not is_accepted(reply, invoice.as_decided is none) { return }
+
+  shown = @airport.contractor.get(path)
+  if edit @invoices.first_where(each => each.id == invoice.id) is some(kept) {
+    kept.as_decided = shown.body
+  }
+
+  if approves {
+    expect reply.body == shown.json_at("settlement")
+    @check_payment(invoice.lines, shown)
+  }
+}
+
+fn Play.check_payment(edit self, lines: [Line], shown: Reply) {
+  amounts = @book.pay(lines)
+  for index, amount in amounts {
+    expect shown.json_at("lines.{index}.check.approved") == "{amount}"
+  }
+
+  owed = kiosks.sum(kiosk => @book.totals(kiosk).credit) - @book.deducted
+  payment = max(amounts.sum() - owed, 0)
+  expect shown.json_at("settlement.payment") == "{payment}"
+  expect shown.json_at("settlement.credit_carried") == "{max(owed - amounts.sum(), 0)}"
+  @book.deducted += amounts.sum() - payment
+}
+
 table Step       | weight: F64 {
   pass_time      | 14.0
   change_terms   | 3.0
@@ -212,6 +275,9 @@ table Step       | weight: F64 {
   deny           | 4.0
   end_denial     | 4.0
   strike_denial  | 1.0
+  submit         | 8.0
+  approve        | 8.0
+  reject_invoice | 1.0
 }
 
 fn Play.take_step(edit self) {
@@ -231,6 +297,9 @@ fn Play.take_step(edit self) {
     :deny => @deny()
     :end_denial => @end_denial()
     :strike_denial => @strike_denial()
+    :submit => @submit()
+    :approve => @decide_invoice(approves: true)
+    :reject_invoice => @decide_invoice(approves: false)
   }
 }
 
@@ -243,6 +312,7 @@ fn Play.compare(self) {
   }
 
   credits = @airport.contractor.get("/delay-credits")
+  expect credits.json_at("deducted") == "{@book.deducted}"
   for index, kiosk in kiosks {
     totals = @book.totals(kiosk)
     expect credits.int_at("kiosks.{index}.downtime_seconds") == totals.hours_down * 3600
@@ -259,9 +329,18 @@ test "paperwork that's entered in any order agrees with a logbook after every st
     book = Logbook { now: 0, versions: [Version { set_in: 0, terms }] }
     var play = Play { airport: scenes.open_airport(terms), book, rng: random.new(seed) }
     play.pass_time()
-    for _ in 0..250 {
+    for _ in 0..300 {
       play.take_step()
       play.compare()
     }
+
+    for invoice in play.invoices {
+      as_decided = invoice.as_decided else continue
+      expect admin().get("/invoices/{invoice.id}").body == as_decided
+    }
+
+    // A run in which nothing was at stake would show nothing.
+    expect play.book.faults.any(fault => play.book.is_repeat(fault))
+    expect play.book.paid.any(paid => paid.line.kind == "labor") and play.book.deducted > 0
   })
 }
