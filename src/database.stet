@@ -269,5 +269,49 @@ pub Migrations is db.Schema {
           select 1 from fault where fault.id = new.item_id and fault.repeat_of is null)
         """,
     ),
+
+    // The rules about payments and repairs watch updates, so no row may be added already decided.
+    db_rules.on_insert("invoice_starts_undecided", "invoice", "new.status = 'submitted'"),
+    db_rules.on_insert(
+      "line_starts_undecided",
+      "invoice_line",
+      """
+        new.approved is null and exists (
+          select 1 from invoice where invoice.id = new.invoice_id and invoice.status = 'submitted')
+        """,
+    ),
+    db_rules.on_insert("fault_starts_unrepaired", "fault", "new.repaired_at is null"),
+    db_rules.on_update(
+      "approval_adds_up",
+      "invoice",
+      """
+        new.status <> 'approved' or (
+          select count(approved) = count(*) and sum(approved) = new.approved
+          from invoice_line where invoice_id = new.id)
+        """,
+    ),
+    db_rules.on_update(
+      "repair_was_confirmed",
+      "fault",
+      """
+        new.repaired_at is null or exists (
+          select 1 from work join account on account.id = work.decided_by
+          where work.fault_id = new.id and work.repaired_at = new.repaired_at
+            and work.verdict = 'confirmed' and account.role in ('staff', 'manager'))
+        """,
+    ),
+    db_rules.on_update(
+      "fault_is_closed_once",
+      "fault",
+      """
+        (old.repaired_at is null or new.repaired_at = old.repaired_at)
+          and (old.canceled_at is null or new.canceled_at = old.canceled_at)
+        """,
+    ),
+    db_rules.on_insert(
+      "denial_is_by_staff",
+      "denial",
+      "exists (select 1 from account where id = new.recorded_by and role in ('staff', 'manager'))",
+    ),
   ]
 }

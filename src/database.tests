@@ -122,3 +122,57 @@ test "an upgrade moves late reports to their own faults, and marks the repeats t
     expect [1, 2, 4].all(id => not admin().get("/faults/{id}").contains("repeat_of"))
   })
 }
+
+fn approves_second(total: Int) -> Sql {
+  """
+    update invoice set status = 'approved', approved = {total}, delay_credit = 0, payment = {total}
+    where id = 2
+    """
+}
+
+test "the database refuses a payment that skips the checks on its lines" {
+  with_airport(airport => {
+    airport.fix(airport.report("K-1", at(0h)), at(1h))
+    expect scenes.approval(airport.submit("A", [bill("labor", 99, 200)])).status() == 200
+    _ = airport.submit("B", [bill("call_out", 1, 150)])
+
+    expect not is_allowed("insert into invoice_line values (1, 1, 'labor', 1, 200)")
+    expect not is_allowed("insert into invoice_line values (2, 1, 'labor', 1, 200, null, 200)")
+    expect is_allowed("insert into invoice_line values (2, 1, 'labor', 1, 200)")
+    expect not is_allowed("""
+      insert into invoice (number, status, billed, submitted_at, submitted_by, payment)
+      values ('C', 'approved', 1, now(), 3, 1)
+      """)
+
+    expect is_allowed(pays(0, 150)) and not is_allowed(approves_second(150))
+    expect is_allowed(pays(1, 200)) and not is_allowed(approves_second(351))
+    expect is_allowed(approves_second(350))
+  })
+}
+
+fn denies(account_id: Int) -> Sql {
+  """
+    insert into denial (kiosk_id, started_at, reason, recorded_by)
+    values (1, now(), '', {account_id})
+    """
+}
+
+test "the database takes repairs and denials only on the word of staff, and reopens no fault" {
+  with_airport(airport => {
+    (staff_id, contractor_id) = (2, 3)
+    expect not is_allowed(denies(contractor_id)) and is_allowed(denies(staff_id))
+
+    _ = airport.claim_repair(airport.report("K-1", at(0h)), at(1h))
+    closes: Sql = "update fault set repaired_at = (select repaired_at from work)"
+    expect is_allowed("update work set verdict = 'rejected', decided_by = {staff_id}")
+    expect not is_allowed(closes)
+    expect is_allowed("update work set verdict = 'confirmed', decided_by = {contractor_id}")
+    expect not is_allowed(closes)
+    expect is_allowed("update work set decided_by = {staff_id}")
+    expect not is_allowed("update fault set repaired_at = now()") and is_allowed(closes)
+
+    expect airport.staff.post("/faults/{airport.report("K-2", at(0h))}/cancel", "").status() == 204
+    expect not is_allowed("update fault set repaired_at = null")
+    expect not is_allowed("update fault set canceled_at = null")
+  })
+}
