@@ -46,6 +46,15 @@ pub data Reading is Json {
 }
 
 pub fn Run.read(self, pauses: [Span]) -> Reading {
+  // Each second of the run is either on the clock or paused.
+  spec free = spans.count_free(pauses, @span.start, @span.end)
+  claim result.carried_seconds == @carried and result.used_seconds == @carried + free
+  claim result.paused_seconds == max(@span.end - @span.start, 0) - free
+
+  // Time by which an earlier fault was late isn't counted again.
+  claim result.late_seconds
+    == max(result.used_seconds - @allowed, 0) - max(result.carried_seconds - @allowed, 0)
+
   used = @used(pauses)
   running = used - @carried
   Reading {

@@ -52,3 +52,11 @@ pub fn credit(runs: [Run], pauses: [Span], rates: [Rate]) -> Aed {
 
   Aed.units(total / 3600)
 }
+
+// Recording a denial can only help the contractor: no second becomes late because of it. This takes
+// the time that each run carries as given.
+pub proof fn denial_adds_no_delay(runs: [Run], pauses: [Span], denial: Span, second: Int) {
+  claim if is_late(runs, pauses + [denial], second) {
+    is_late(runs, pauses, second) and not (denial.start <= second < denial.end)
+  }
+}

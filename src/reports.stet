@@ -11,7 +11,7 @@ import ./delays { Rate }
 import ./faults { Fault }
 import ./kiosks { Kiosk }
 import ./money { Aed }
-import ./terms
+import ./terms { Version }
 import ./timelines
 import ./times
 
@@ -76,7 +76,7 @@ pub data KioskCredit is Json {
 // Returns all that each kiosk has accrued so far, including for faults that are still open.
 pub fn credits(edit tx: Tx) -> List<KioskCredit> {
   now = Clock.now()
-  (ever, rates) = (timelines.span(times.earliest, now), rates_until(edit tx, now))
+  (ever, rates) = (timelines.span(times.earliest, now), rates_until(terms.versions(edit tx), now))
   var found = List<KioskCredit>()
   for kiosk in tx.all<Kiosk>("select * from {access.kiosks()} order by terminal, code") {
     timeline = timelines.load(edit tx, kiosk.code, now)
@@ -93,9 +93,40 @@ pub fn credits(edit tx: Tx) -> List<KioskCredit> {
   found
 }
 
+spec fn is_oldest_first(versions: [Version]) -> Bool {
+  every index, version in versions {
+    every older in versions[..index] { older.since <= version.since }
+  }
+}
+
+spec fn applies(rate: Rate, second: Int) -> Bool { rate.during.start <= second < rate.during.end }
+
 // Each version's rate lasts until the next version begins.
-fn rates_until(edit tx: Tx, now: Moment) -> List<Rate> {
-  versions = terms.versions(edit tx)
+fn rates_until(versions: [Version], now: Moment) -> List<Rate> {
+  claim result.size == versions.size
+
+  // A second that has passed has the rate of the last version to have begun by then.
+  claim if is_oldest_first(versions) {
+    every index, version in versions {
+      result[index].per_hour == version.terms.delay_credit_per_hour and every second: Int {
+        if second < now.seconds() {
+          applies(result[index], second)
+            == (version.since.seconds() <= second
+              and every later in versions[index + 1..] { second < later.since.seconds() })
+        }
+      }
+    }
+  }
+
+  // No second is charged at two rates.
+  claim if is_oldest_first(versions) {
+    every second: Int {
+      every index, rate in result {
+        every other in result[..index] { not (applies(rate, second) and applies(other, second)) }
+      }
+    }
+  }
+
   List.filled_by(versions.size, index => Rate {
     during: timelines.span(versions[index].since, versions.get(index + 1)?.since else now),
     per_hour: versions[index].terms.delay_credit_per_hour,

@@ -4,7 +4,7 @@ import server/db { Tx }
 import ./clock { Reading, Run }
 import ./denials { Denial }
 import ./faults { Fault }
-import ./spans { Span }
+import ./spans { Span, count_free, covers }
 
 // Everything that has happened to one kiosk, apart from canceled faults.
 pub data Timeline {
@@ -17,16 +17,60 @@ pub fn Timeline.reading(self, fault_id: Int) -> Reading? {
 }
 
 pub fn load(edit tx: Tx, kiosk: Str, now: Moment) -> Timeline {
-  var timeline = Timeline {}
-  for denial in tx.all<Denial>("select * from {denials.rows()} listed where kiosk = {kiosk}") {
-    timeline.pauses.push(span(denial.started_at, denial.ended_at else now))
+  denied = tx.all<Denial>("select * from {denials.rows()} listed where kiosk = {kiosk}")
+  history = tx.all<Fault>("""
+    select * from {faults.rows()} listed where kiosk = {kiosk} and canceled_at is null order by id
+    """)
+  lay_out(denied, history, now)
+}
+
+spec fn is_denied(denied: [Denial], now: Moment, second: Int) -> Bool {
+  any denial in denied {
+    denial.started_at.seconds() <= second < (denial.ended_at else now).seconds()
+  }
+}
+
+// The fault's clock runs from its report to its repair, and a repeat gets no fresh time.
+spec fn has_clock(timeline: Timeline, fault: Fault, now: Moment) -> Bool {
+  timeline.runs.get(fault.id) is some(run)
+    and run.span.start == fault.reported_at.seconds()
+    and run.span.end == (fault.repaired_at else fault.claimed_at else now).seconds()
+    and run.allowed == fault.repair_hours * 3600
+    and match fault.repeat_of {
+      some(id) => timeline.runs.get(id) is some(earlier)
+        and run.carried
+          == earlier.carried + count_free(timeline.pauses, earlier.span.start, earlier.span.end)
+      none => run.carried == 0
+    }
+}
+
+spec fn has_unique_ids(history: [Fault]) -> Bool {
+  every index, fault in history {
+    every other in history[..index] { other.id != fault.id }
+  }
+}
+
+fn lay_out(denied: [Denial], history: [Fault], now: Moment) -> Timeline {
+  claim every second: Int {
+    covers(result.pauses, second) == is_denied(denied, now, second)
   }
 
-  for fault in tx.all<Fault>("""
-    select * from {faults.rows()} listed where kiosk = {kiosk} and canceled_at is null order by id
-    """) {
-    timeline.add_fault(fault, now)
+  claim if has_unique_ids(history) {
+    every fault in history { has_clock(result, fault, now) }
   }
+
+  // The contractor is never on the clock for a fault that nobody reported.
+  claim every id: Int {
+    if result.runs.has(id) {
+      any fault in history { fault.id == id }
+    }
+  }
+
+  var timeline = Timeline {
+    pauses: denied.map(denial => span(denial.started_at, denial.ended_at else now)),
+  }
+
+  for fault in history { timeline.add_fault(fault, now) }
 
   timeline
 }
