@@ -59,6 +59,28 @@ spec fn bills(lines: [Line], charge: Charge) -> Bool {
   any line in lines { line.charge() == charge }
 }
 
+// Whether the reason that the contractor is shown is true. `above` are the invoice's earlier lines.
+spec fn is_true_reason(checked: Checked, line: Line, above: [Line], records: Records) -> Bool {
+  fault = records.labor.get(line.item_id)
+  match checked.outcome {
+    :accepted => checked.approved == line.amount
+    :over_price =>
+      checked.approved < line.amount and earned(records, line.charge()) == checked.approved
+    :unknown => if line.kind is :labor {
+      fault is none
+    } else {
+      not records.call_out_fees.has(line.item_id)
+    }
+    :repeat => line.kind is :labor and fault is some(known) and known.repeat_of is not none
+    :canceled => line.kind is :labor and fault is some(known) and known.status is :canceled
+    :unconfirmed => line.kind is :labor
+      and fault is some(known)
+      and known.status is :open | :awaiting_confirmation
+    :already_paid => records.paid.has(line.charge())
+    :billed_twice => bills(above, line.charge())
+  }
+}
+
 // Returns a verdict for each line, in order.
 pub fn check_lines(lines: [Line], records: Records) -> List<Checked> {
   claim result.size == lines.size
@@ -85,6 +107,8 @@ pub fn check_lines(lines: [Line], records: Records) -> List<Checked> {
       }
     }
   }
+
+  claim every index, line in lines { is_true_reason(result[index], line, lines[..index], records) }
 
   var checked = List<Checked>(), seen = Set<Charge>()
   for index, line in lines {

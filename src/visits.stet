@@ -39,6 +39,9 @@ type WorkList = List<NewWork> where 1 <= it.size <= 200
 data NewVisit is Json { arrived_at: Moment, left_at: Moment, work: WorkList }
 
 fn log_visit(contractor: Contractor, edit tx: Tx, new: NewVisit) -> Created<Visit> {
+  // Logging a visit late doesn't change its fee.
+  claim before terms.in_force(_, at) { at == new.arrived_at }
+
   times.check("arrived_at", new.arrived_at)
   times.check("left_at", new.left_at)
   error.check(new.arrived_at < new.left_at, "a visit ends after it begins", code: "bad_time")

@@ -99,6 +99,9 @@ fn add_fault(
   reported_at: Moment,
   repeat_of: Int?,
 ) -> Int {
+  // Entering a report late doesn't change its terms.
+  claim before terms.in_force(_, at) { at == reported_at }
+
   in_force = terms.in_force(edit tx, reported_at)
   row.required(tx.execute_one<Int>("""
     insert into {access.faults_for(staff)} (
