@@ -2,7 +2,7 @@ import keys
 import tasks
 import server/scenarios { kill, start }
 import ./scenes {
-  admin, approval, at, bill, outcomes, repaired, set_terms, usual_terms, with_airport,
+  admin, approval, at, at_once, bill, outcomes, repaired, set_terms, usual_terms, with_airport,
 }
 import ./terms { Terms }
 
@@ -119,5 +119,44 @@ test "an approval that's retried after a lost reply is made once" {
     _ = simulate(only: [:lost_reply], () => manager.post(path, ""))
     expect manager.post(path, "").json_at("payment") == "100.00"
     expect admin().get("/delay-credits").json_at("deducted") == "50.00"
+  })
+}
+
+test "a visit that's struck as its fee is approved is either paid and kept, or neither" {
+  with_airport(airport => {
+    visit_id = airport.claim_repair(airport.report("K-1", at(0h)), at(1h))
+    id = airport.submit("A", [bill("call_out", visit_id, 150)])
+    (paid, struck) = at_once(() => approval(id), () => airport.staff.delete("/visits/{visit_id}"))
+    is_kept = airport.staff.get("/visits").int_at("items.size") == 1
+    expect struck.status() == if is_kept { 409 } else { 204 }
+    expect paid.json_at("approved") == if is_kept { "150.00" } else { "0.00" }
+  })
+}
+
+test "an invoice that's approved and rejected at once is decided one way" {
+  with_airport(airport => {
+    airport.fix(airport.report("K-1", at(0h)), at(9h))
+    lines = [bill("call_out", 1, 150)]
+    id = airport.submit("A", lines)
+    (approved, rejected) =
+      at_once(() => approval(id), () => admin().post("/invoices/{id}/reject", `{"reason":"no"}`))
+    was_paid = admin().get("/invoices/{id}").text_at("status") == "approved"
+    expect (approved.status(), rejected.status()) == if was_paid { (200, 409) } else { (409, 204) }
+    expect approval(airport.submit("B", lines)).json_at("payment")
+      == if was_paid { "0.00" } else { "100.00" }
+  })
+}
+
+test "a late report that races with an approval still marks the repeat" {
+  with_airport(airport => {
+    for day in [0, 40] {
+      airport.fix(airport.report("K-1", at(24h * day)), at(24h * day + 1h))
+    }
+
+    id = airport.submit("A", [bill("labor", 2, 200)])
+    late = scenes.order_body(at(24h * 20), [scenes.fault_body("K-1", "printer", "jam")])
+    (paid, reported) = at_once(() => approval(id), () => airport.staff.post("/work-orders", late))
+    expect reported.status() == 201 and airport.staff.get("/faults/2").int_at("repeat_of") == 1
+    expect paid.json_at("payment") == if outcomes(id) == ["repeat"] { "0.00" } else { "200.00" }
   })
 }

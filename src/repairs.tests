@@ -92,3 +92,17 @@ test "a report that races with a confirmation is never lost" {
     expect airport.staff.get("/faults?status=open").int_at("items.size") == 1
   })
 }
+
+test "a visit that's struck as its repair is confirmed never leaves a repair without a visit" {
+  with_airport(airport => {
+    id = airport.report("K-1", at(0h))
+    visit_id = airport.claim_repair(id, at(1h))
+    (confirmed, struck) = scenes.at_once(
+      () => airport.decide(id, visit_id, "confirm"),
+      () => airport.staff.delete("/visits/{visit_id}"),
+    )
+    is_kept = airport.staff.get("/visits").int_at("items.size") == 1
+    expect (confirmed.status(), struck.status()) == if is_kept { (204, 409) } else { (409, 204) }
+    expect airport.status_of(id) == if is_kept { "repaired" } else { "open" }
+  })
+}

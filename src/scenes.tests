@@ -2,6 +2,7 @@
 // network and clock.
 import json
 import keys { FakeKeys }
+import tasks
 import server/db { Schema }
 import server/scenarios { Reply, TestClient, as_user }
 import server/test_db
@@ -136,4 +137,19 @@ pub fn approval(id: Int) -> Reply { admin().post("/invoices/{id}/approve", "") }
 pub fn outcomes(id: Int) -> List<Text> {
   invoice = admin().get("/invoices/{id}")
   List.filled_by(invoice.int_at("lines.size"), i => invoice.text_at("lines.{i}.check.outcome"))
+}
+
+// Sends two requests at about the same time, and returns their replies. The test is run with each
+// of them ahead of the other, by several margins.
+pub fn at_once(
+  first: concurrent fn() -> Reply,
+  second: concurrent fn() -> Reply,
+) -> (Reply, Reply) {
+  lead = 1ms * each(-200, -60, -20, 0, 20, 60, 200)
+  replies = tasks.map_index(2, index => {
+    _ = tasks.sleep(if index == 0 { 200ms } else { 200ms + lead })
+    if index == 0 { first() } else { second() }
+  })
+
+  (replies[0], replies[1])
 }
