@@ -93,6 +93,23 @@ test "a visit that was paid for can't be struck and logged again" {
   })
 }
 
+test "a visit whose own fee wasn't paid can be struck, and then earns nothing" {
+  with_airport(airport => {
+    fault_id = airport.report("K-1", at(0h))
+    visit_id = airport.claim_repair(fault_id, at(1h))
+    airport.fix(fault_id, at(2h))
+    expect visit_id == fault_id  // So labor could be mistaken for the fee.
+    id = airport.submit("A", [bill("call_out", visit_id, 0), bill("labor", fault_id, 250)])
+    expect approval(id).json_at("payment") == "200.00"
+    expect admin().get("/invoices/{id}").json_at("billed") == "250.00"
+
+    next = airport.submit("B", [bill("call_out", visit_id, 150)])
+    expect outcomes(next) == ["accepted"]
+    expect airport.staff.delete("/visits/{visit_id}").status() == 204
+    expect approval(next).json_at("payment") == "0.00" and outcomes(next) == ["unknown"]
+  })
+}
+
 test "invoices that are approved at once pay each charge and deduct each credit once" {
   with_airport(airport => {
     fault_id = airport.report("K-1", at(0h))

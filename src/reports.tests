@@ -55,3 +55,17 @@ test "open faults are listed by the terminal that their kiosk is in now" {
     expect counts.map(name => after.int_at("terminals.1.{name}")) == [2, 1, 1]
   })
 }
+
+test "a canceled fault isn't open, and a repeat isn't late while access has been denied throughout" {
+  with_airport(airport => {
+    _ = airport.staff.post("/faults/{airport.report("K-2", at(0h))}/cancel", "")
+    airport.fix(airport.report("K-1", at(0h)), at(9h))
+    body = json.object().put("kiosk", "K-1").put("started_at", at(10h)).finish()
+    expect airport.staff.post("/access-denials", body).status() == 201
+    _ = airport.report("K-1", at(10h))
+
+    report = airport.staff.get("/open-faults")
+    expect ["open", "late", "kiosks_affected"].map(name => report.int_at("terminals.0.{name}"))
+      == [1, 0, 1]
+  })
+}

@@ -34,6 +34,7 @@ test "a repeat's clock goes on from where the last one stopped" {
     third = airport.report("K-1", at(200h))
     airport.fix(third, at(201h))
     expect airport.hours(second) == [6, 3, 0, 2] and airport.hours(third) == [7, 6, 0, 1]
+    expect airport.staff.get("/faults/{second}").text_at("clock.due_at") == "{at(101h)}"
 
     // A denial that's entered late gives time back to the whole chain.
     id = airport.deny("K-1", at(0h), at(2h))
@@ -73,5 +74,16 @@ test "a denial with no end pauses the clock until staff end it" {
     wait(1h)
     expect airport.hours(id) == [2, 0, 2, 0]
     expect airport.contractor.get("/access-denials").text_at("items.0.reason") == "no airside pass"
+  })
+}
+
+test "a denial can't be in the future, or end before it starts" {
+  with_airport(airport => {
+    future = Clock.now() + 1h
+    cases: List<(Moment, Moment?)> = [(future, none), (at(0h), future), (at(1h), at(0h))]
+    for (start, end) in cases {
+      body = json.object().put("kiosk", "K-1").put("started_at", start).put("ended_at", end)
+      expect airport.staff.post("/access-denials", body.finish()).text_at("code") == "bad_time"
+    }
   })
 }

@@ -30,6 +30,7 @@ test "a visit that doesn't match the reported faults saves nothing" {
       (3h, 4h, attended(99), "unknown_fault"),
       (1h, 2h, attended(id), "not_open"),
       (4h, 3h, attended(id), "bad_time"),
+      (-300_000h, 4h, attended(id), "bad_time"),
       (3h, 9000h, attended(id), "bad_time"),
       (3h, 4h, repaired(id, at(5h)), "bad_time"),
       (3h, 4h, repaired(id, at(150m)), "bad_time"),
@@ -62,5 +63,18 @@ test "when two technicians log the same stay at once, it's one visit" {
     ids = [airport.report("K-1", at(0h)), airport.report("K-2", at(0h))]
     statuses = tasks.map_index(2, i => airport.visit(at(1h), at(2h), [attended(ids[i])]).status())
     expect statuses.sorted() == [201, 409]
+  })
+}
+
+test "a visit can attend a canceled fault only if it had arrived by then" {
+  with_airport(airport => {
+    id = airport.report("K-1", at(0h))
+    expect airport.staff.post("/faults/{id}/cancel", "").status() == 204
+    canceled_at = json.decode<Moment>(airport.staff.get("/faults/{id}").json_at("canceled_at"))
+    scenarios.wait(2h)
+
+    (left_at, work) = (canceled_at + 1h, [attended(id)])
+    expect airport.visit(canceled_at + 1us, left_at, work).text_at("code") == "not_open"
+    expect airport.visit(canceled_at, left_at, work).json_at("call_out_fee") == "150.00"
   })
 }
