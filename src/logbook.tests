@@ -55,17 +55,19 @@ pub fn Logbook.guarantee_end(self, fault: Fault) -> Int? {
   fault.repaired.map(hour => hour + 24 * @terms_at(fault.reports[0]).guarantee_days)
 }
 
-pub fn Logbook.is_guaranteed(self, trouble: Trouble, hour: Int) -> Bool {
-  @faults.any(fault => {
-    fault.trouble == trouble
-      and fault.repaired is some(start)
-      and @guarantee_end(fault) is some(end)
-      and start <= hour <= end
-  })
+pub fn Logbook.guarantees(self, fault: Fault, trouble: Trouble, hour: Int) -> Bool {
+  fault.trouble == trouble
+    and fault.repaired is some(start)
+    and @guarantee_end(fault) is some(end)
+    and start <= hour <= end
 }
 
+// A canceled fault stays as it was, whatever is entered after it.
 pub fn Logbook.is_repeat(self, fault: Fault) -> Bool {
-  fault.reports.any(hour => @is_guaranteed(fault.trouble, hour))
+  @faults.any(other => {
+    (fault.canceled is none or other.id < fault.id)
+      and fault.reports.any(hour => @guarantees(other, fault.trouble, hour))
+  })
 }
 
 // Returns the hour of the repair that awaits confirmation.

@@ -86,7 +86,8 @@ fn Play.report(edit self, trouble: Trouble, hour: Int) {
     expect id == known and finding == "already_reported"
     if edit @book.fault(id) is some(fault) { fault.reports.push(hour) }
   } else {
-    expect finding == if @book.is_guaranteed(trouble, hour) { "repeat" } else { "new" }
+    is_guaranteed = @book.faults.any(fault => @book.guarantees(fault, trouble, hour))
+    expect finding == if is_guaranteed { "repeat" } else { "new" }
     @book.faults.push(Fault { id, trouble, reports: [hour] })
   }
 }

@@ -121,3 +121,16 @@ test "a repeat that comes to light after its labor was paid leaves that payment 
     expect airport.staff.get("/invoices/{id}").body == approved
   })
 }
+
+test "a canceled fault stays unpaid and unmarked when an earlier repair is entered after it" {
+  with_airport(airport => {
+    canceled = airport.report("K-1", at(24h))
+    expect airport.staff.post("/faults/{canceled}/cancel", "").status() == 204
+    earlier = airport.report("K-1", at(0h))
+    airport.fix(earlier, at(4h))
+
+    id = airport.submit("A", [bill("labor", canceled, 200), bill("labor", earlier, 200)])
+    expect scenes.outcomes(id) == ["canceled", "accepted"]
+    expect approval(id).json_at("payment") == "200.00"
+  })
+}
