@@ -73,13 +73,22 @@ Credits are worked out from the whole history each time. With 1,000 kiosks and 1
 
 ## What's proved, and what's only tested
 
-Proofs cover the calculations, given the records that are passed to them:
+**Proved.** Proofs cover the calculations, given the records that are passed to them. They stop at the SQL, so loading the right rows in the right order, and saving or showing the answer, are only tested.
 
-- A report is a repeat exactly when none of the earlier faults was unrepaired at that time, and one was under guarantee. Finding the earlier faults and saving the verdict are only tested.
-- An invoice pays no labor for a fault that's marked as a repeat or isn't confirmed. It pays a visit's fee or a fault's labor on one line at most, and not if it's on record as paid. The first line for any other known charge gets what it billed, up to the price. The reason that's shown for a cut is only tested.
-- A kiosk's downtime is the number of seconds in which any of its faults was open. Its delay is the number in which access wasn't denied and an open fault had used up its time. Its credit is that delay at the given rates. Where each fault's clock stops, what a repeat carries over, when each rate applies and the figures shown for a single fault are only tested.
+- A report joins the oldest fault of its kind that was unrepaired at the stated time, if there is one. It shows a repeat exactly when that time is under any earlier repair's guarantee, however late it's entered. That supposes that the earlier faults were repaired one after another, which the database checks.
+- An invoice pays no labor for a fault that's marked as a repeat or isn't confirmed. It pays a visit's fee or a fault's labor on one line at most, and not if it's on record as paid. The first line for any other known charge gets what it billed, up to the price. The reason that a line is given is true, but which is shown when several are is only tested.
+- A new fault or visit only asks for the terms at its stated time. Finding that version, and taking the component's price from it, are only tested.
+- A fault's clock runs from its report to its confirmed or claimed repair, or else to now. It's paused exactly while access was denied, and a repeat goes on from the time that the earlier fault used. The seconds used, carried, paused and late that are shown for a fault follow from that. Which claimed repair still stands, and `due_at`, are only tested.
+- A kiosk's downtime is the number of seconds in which any of its faults was open. Its delay is the number in which access wasn't denied and an open fault had used up its time. Its credit is that delay, with each second at the one rate that was then in force.
+- One more denial makes no second late that wasn't, for the same carried time. That it also gives time back to later repeats is only tested.
 - A payment is the approved lines less the credit, and is never negative. What was deducted before, what's deducted now and what's carried add up to what has accrued.
 
-The database checks on every write that visits don't overlap, that the same fault isn't open twice, that no charge is paid twice, and that a decided invoice isn't updated. When a line is approved, it checks that the price is kept, and that labor was confirmed and outside every earlier guarantee.
+**Checked at run time,** by the database, whichever route writes:
 
-Only tested: the routes and their SQL, who may call each, simultaneous requests, a retry after a lost reply, and the largest requests. Random weeks of work are also compared with an hour-by-hour model.
+- Visits don't overlap, and a fault isn't opened until the last of its kind is repaired or canceled.
+- When a report is dated inside a guarantee, its fault is marked as a repeat, and it stays marked.
+- A fault is only recorded as repaired if staff confirmed that repair, and a closed one isn't reopened. A new denial is in the name of staff.
+- When a line is paid, the charge hasn't been paid before, and it gets no more than was billed or than the price on record. Labor was confirmed, isn't a repeat, and was reported outside every earlier guarantee.
+- When an invoice is approved, its total is that of its lines, and its payment isn't negative. After that neither it nor its lines can change.
+
+**Only tested:** the routes and their SQL, who may call each, simultaneous requests, a retry after a lost reply, the upgrade of stored reports, and the largest requests. Two hour-by-hour models are compared with the real routes. One plays orderly weeks of work. The other enters reports, visits and denials late and out of order, with rejections, cancellations, struck visits, new terms and approvals in between, and is compared after every step.
