@@ -1,7 +1,8 @@
+import json
 import keys
 import tasks
 import server/scenarios { Reply, TestClient }
-import ./scenes { admin, with_server }
+import ./scenes { admin, at, bill, fault_body, with_airport, with_server }
 
 with scenarios
 with Keys, keys.KeyChecks = scenes.test_keys()
@@ -29,5 +30,27 @@ test "a manager whose token is withdrawn can't get another by a request that had
     leaver = scenes.add_account("hind", "manager")
     path = "/accounts/2/token"
     expect post_around(leaver, path, `{}`, () => admin().delete(path)).status() == 401
+  })
+}
+
+// Returns the path of a list that the role may add to, and a body that adds to it.
+fn addition_by(role: Role) -> (Text, Text) {
+  match role {
+    :contractor => ("/invoices", scenes.invoice_body("A", [bill("labor", 1, 200)]))
+    :staff => ("/work-orders", scenes.order_body(at(0h), [fault_body("K-1", "printer", "jam")]))
+    :manager => ("/terms", json.encode(scenes.usual_terms))
+  }
+}
+
+// A table can only be written for a caller in one of these roles, so this covers every write.
+test "in any role, a write is saved only if its token is still good when the write is made" {
+  (role, method, is_own_token) = (each(Role.all), each("DELETE", "POST"), each(true, false))
+  with_airport(_ => {
+    (client, (path, body)) = (scenes.add_account("hind", role.name), addition_by(role))
+    token_path = "/accounts/{if is_own_token { 4 } else { 2 }}/token"
+    before = admin().get(path).int_at("items.size")
+    reply = post_around(client, path, body, () => admin().call(method, token_path, ""))
+    added = admin().get(path).int_at("items.size") - before
+    expect (reply.status(), added) == if is_own_token { (401, 0) } else { (201, 1) }
   })
 }
