@@ -42,3 +42,4 @@ SPEC.md is a short brief. Each of these changes what the contractor is paid, so 
 - Each approval deducts all the delay credit that's outstanding, whichever kiosks the invoice is about. If a late correction shows that too much was deducted, the next approval gives it back.
 - A rejected invoice's number can be used again.
 - A repeat doesn't take away the labor that the first repair earned, even if that hasn't been billed yet.
+- Once a token is withdrawn or replaced, a write that's still being sent with it is refused too.

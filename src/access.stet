@@ -7,10 +7,11 @@ import json { Json }
 import keys
 import sql { Everyone, Row, Rows, Writable }
 import server/auth
+import server/db { Tx }
 import server/http { SignedIn }
 import server/row_ids
 import server/tables
-import server/verbs { NoDatabase }
+import server/verbs
 
 // ## Callers
 
@@ -19,40 +20,49 @@ pub type Role = contractor | staff | manager
 pub Role is Json
 pub Role is Row
 
+pub type Bearer {
+  account_id: Int,
+  token_hash: [u8; 32]?,  // It's none for the admin's token, which isn't stored.
+}
+
 pub check Manager { pub readonly id: Int }
 
-pub Manager is verbs.Caller<Text> {
+pub Manager is verbs.Caller<Bearer> {
   checks = ["manager"]
   role = Int(Role.manager)
-  fn admit(take by: SignedIn<Text>, _: (), edit _tx: NoDatabase) -> Manager {
-    Manager { id: account_id(by) }
+  fn admit(take by: SignedIn<Bearer>, _: (), edit tx: Tx) -> Manager {
+    Manager { id: account_id(edit tx, by.id) }
   }
 }
 
 // One of the airport's own people, which includes its managers.
 pub check Staff { pub readonly id: Int }
 
-pub Staff is verbs.Caller<Text> {
+pub Staff is verbs.Caller<Bearer> {
   checks = ["staff"]
   role = Int(Role.staff)
-  fn admit(take by: SignedIn<Text>, _: (), edit _tx: NoDatabase) -> Staff {
-    Staff { id: account_id(by) }
+  fn admit(take by: SignedIn<Bearer>, _: (), edit tx: Tx) -> Staff {
+    Staff { id: account_id(edit tx, by.id) }
   }
 }
 
 // Nobody else may act for the contractor, whatever their rank.
 pub check Contractor { pub readonly id: Int }
 
-pub Contractor is verbs.Caller<Text> {
+pub Contractor is verbs.Caller<Bearer> {
   checks = ["contractor"]
-  fn admit(take by: SignedIn<Text>, _: (), edit _tx: NoDatabase) -> Contractor {
+  fn admit(take by: SignedIn<Bearer>, _: (), edit tx: Tx) -> Contractor {
     if by.role != Int(Role.contractor) { fail error.forbidden("only the contractor may do that") }
-    Contractor { id: account_id(by) }
+    Contractor { id: account_id(edit tx, by.id) }
   }
 }
 
-fn account_id(caller: SignedIn<Text>) -> Int {
-  caller.id.to_int() else panic("sign_in names each caller by their account's number")
+// A token can be withdrawn after sign-in, while the request's body is still on its way. So it's
+// looked up again in the transaction that acts on it.
+fn account_id(edit tx: Tx, bearer: Bearer) -> Int {
+  hash = bearer.token_hash else return bearer.account_id
+  tx.one<Int>("select id from {Accounts.rows()} where token_hash = {hash}")
+    else fail error.new(401, "sign in to do this")
 }
 
 // The first migration adds this account, which is a manager.
@@ -61,20 +71,24 @@ const admin_id = 1
 data TokenOwner is Row { id: Int, role: Role }
 
 // The admin's token is a setting. Every other is stored, as its hash.
-pub fn sign_in(request: http.SignInRequest, admin_token: keys.Key) -> auth.SignIn<Text> {
+pub fn sign_in(request: http.SignInRequest, admin_token: keys.Key) -> auth.SignIn<Bearer> {
   proof = auth.verify_key("ADMIN_TOKEN", request.bearer(), admin_token) catch e {
     return auth.key_unavailable(e)
   }
 
   if proof is not none {
-    return auth.by_proof_lookup(proof, _ => :found("{admin_id}", Int(Role.manager)))
+    admin = Bearer { account_id: admin_id, token_hash: none }
+    return auth.by_proof_lookup_with_id(proof, _ => :found(admin, Int(Role.manager)), name_of)
   }
 
-  auth.by_hash(request.bearer(), hash => {
+  auth.by_hash_with_id(request.bearer(), hash => {
     owner = Accounts.whole().find_by_token<TokenOwner>("token_hash", hash) else return :unknown
-    :found("{owner.id}", Int(owner.role))
-  })
+    :found(Bearer { account_id: owner.id, token_hash: hash }, Int(owner.role))
+  }, name_of)
 }
+
+// Idempotency keys are stored under this name, so a retry with a new token is still a retry.
+fn name_of(bearer: Bearer) -> Text { "{bearer.account_id}" }
 
 // ## Tables
 

@@ -7,12 +7,12 @@ import server/http { Created, SignedIn }
 import server/owned
 import server/row
 import server/verbs { Verbs }
-import ./access { Staff }
+import ./access { Bearer, Staff }
 import ./kiosks { Code }
 import ./times
 import ./work_orders { Note }
 
-pub fn add_routes(edit router: http.Router<Text>) {
+pub fn add_routes(edit router: http.Router<Bearer>) {
   router.change("POST /access-denials", deny)
   router.change("POST /access-denials/:id/end", end_denial)
   router.change("DELETE /access-denials/:id", strike_denial)
@@ -69,6 +69,6 @@ fn strike_denial(staff: Staff, edit tx: Tx, id: Int) {
   tx.must_change("delete from {access.denials_for(staff)} where id = {id}")
 }
 
-fn list_denials(_: SignedIn<Text>, edit tx: Tx, paging: owned.Wanted<100>) -> Page<Denial> {
+fn list_denials(_: SignedIn<Bearer>, edit tx: Tx, paging: owned.Wanted<100>) -> Page<Denial> {
   tx.page<Denial>(rows(), "id", paging.page())
 }

@@ -9,14 +9,14 @@ import server/http { Created, SignedIn }
 import server/owned
 import server/row
 import server/verbs { Verbs }
-import ./access { Contractor, Manager }
+import ./access { Bearer, Contractor, Manager }
 import ./billing { Charge, Checked, Labor, Line, Records, Settlement }
 import ./faults
 import ./money { Aed, Price }
 import ./reports
 import ./work_orders { Note }
 
-pub fn add_routes(edit router: http.Router<Text>) {
+pub fn add_routes(edit router: http.Router<Bearer>) {
   router.change("POST /invoices", submit)
   router.query("GET /invoices", list_invoices)
   router.change("POST /invoices/:id/reject", reject)
@@ -158,7 +158,7 @@ fn saved_assessment(edit tx: Tx, id: Int) -> Assessment {
 data Filter is http.Query { status: Status? = none }
 
 fn list_invoices(
-  _: SignedIn<Text>,
+  _: SignedIn<Bearer>,
   edit tx: Tx,
   filter: Filter,
   paging: owned.Wanted<100>,
@@ -176,7 +176,7 @@ data InvoiceInFull is Json {
   settlement: Settlement?,
 }
 
-fn show_invoice(_: SignedIn<Text>, edit tx: Tx, id: Int) -> InvoiceInFull {
+fn show_invoice(_: SignedIn<Bearer>, edit tx: Tx, id: Int) -> InvoiceInFull {
   invoice = error.found(tx.find<Invoice>(access.invoices(), id))
   assessment: Assessment? = match invoice.status {
     :submitted => assess(edit tx, id)

@@ -8,9 +8,9 @@ import server/owned
 import server/row
 import server/row_ids { Id }
 import server/verbs { Verbs }
-import ./access { Kiosks, Manager }
+import ./access { Bearer, Kiosks, Manager }
 
-pub fn add_routes(edit router: http.Router<Text>) {
+pub fn add_routes(edit router: http.Router<Bearer>) {
   router.query("GET /kiosks", list_kiosks)
   router.change("PUT /kiosks/:code", place_kiosk)
 }
@@ -22,7 +22,7 @@ pub type Code = Text
 
 pub data Kiosk is Json, Row { id: Id<Kiosks>, code: Text, terminal: Text }
 
-fn list_kiosks(_: SignedIn<Text>, edit tx: Tx, paging: owned.Wanted<100>) -> Page<Kiosk> {
+fn list_kiosks(_: SignedIn<Bearer>, edit tx: Tx, paging: owned.Wanted<100>) -> Page<Kiosk> {
   tx.page<Kiosk>(access.kiosks(), "code", paging.page())
 }
 

@@ -9,7 +9,7 @@ import system
 import server/config
 import server/db { Db, Tx }
 import server/http
-import ./access
+import ./access { Bearer }
 import ./accounts
 import ./database
 import ./denials
@@ -21,7 +21,7 @@ import ./terms
 import ./visits
 import ./work_orders
 
-fn add_routes(edit router: http.Router<Text>) {
+fn add_routes(edit router: http.Router<Bearer>) {
   accounts.add_routes(edit router)
   kiosks.add_routes(edit router)
   terms.add_routes(edit router)

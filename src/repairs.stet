@@ -6,14 +6,14 @@ import server/db { Page, Tx }
 import server/http { SignedIn }
 import server/owned
 import server/verbs { Verbs }
-import ./access { Staff }
+import ./access { Bearer, Staff }
 import ./clock { Reading }
 import ./faults { Fault, Status }
 import ./kiosks { Code }
 import ./timelines
 import ./visits { Verdict, Work }
 
-pub fn add_routes(edit router: http.Router<Text>) {
+pub fn add_routes(edit router: http.Router<Bearer>) {
   router.change("POST /faults/:id/confirm", confirm)
   router.change("POST /faults/:id/reject", reject)
   router.change("POST /faults/:id/cancel", cancel)
@@ -72,7 +72,7 @@ fn unclosed(edit tx: Tx, id: Int) -> Fault {
 data Filter is http.Query { kiosk: Code? = none, status: Status? = none }
 
 fn list_faults(
-  _: SignedIn<Text>,
+  _: SignedIn<Bearer>,
   edit tx: Tx,
   filter: Filter,
   paging: owned.Wanted<100>,
@@ -85,7 +85,7 @@ fn list_faults(
 
 data FaultInFull is Json { fault: format.Flat<Fault>, clock: Reading?, work: List<Work> }
 
-fn show_fault(_: SignedIn<Text>, edit tx: Tx, id: Int) -> FaultInFull {
+fn show_fault(_: SignedIn<Bearer>, edit tx: Tx, id: Int) -> FaultInFull {
   fault = error.found(faults.find(edit tx, id))
   work = tx.all<Work>("select * from {access.work()} where fault_id = {id} order by visit_id")
   reading = timelines.load(edit tx, fault.kiosk, Clock.now()).reading(id)

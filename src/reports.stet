@@ -5,7 +5,7 @@ import server/db { Tx }
 import server/http { SignedIn }
 import server/row
 import server/verbs { Verbs }
-import ./access
+import ./access { Bearer }
 import ./clock { Reading }
 import ./delays { Rate }
 import ./faults { Fault }
@@ -19,7 +19,7 @@ import ./times
 // requests on a core could go past the usual limit on CPU time.
 pub const long_running = http.Options { time_limit: 60s }
 
-pub fn add_routes(edit router: http.Router<Text>) {
+pub fn add_routes(edit router: http.Router<Bearer>) {
   router.with(long_running, group => {
     group.query("GET /open-faults", show_open_faults)
     group.query("GET /delay-credits", show_credits)
@@ -39,7 +39,7 @@ data Terminal is Json {
 data OpenFaults is Json { terminals: List<Terminal> }
 
 // A fault is open until staff confirm its repair. A terminal that has none is listed too.
-fn show_open_faults(_: SignedIn<Text>, edit tx: Tx) -> OpenFaults {
+fn show_open_faults(_: SignedIn<Bearer>, edit tx: Tx) -> OpenFaults {
   now = Clock.now()
   var terminals = Map<Text, Terminal>()
   for name in tx.all<Text>("select distinct terminal from {access.kiosks()} order by terminal") {
@@ -140,7 +140,7 @@ pub fn deducted(edit tx: Tx) -> Aed {
 
 data Credits is Json { accrued: Aed, deducted: Aed, outstanding: Aed, kiosks: List<KioskCredit> }
 
-fn show_credits(_: SignedIn<Text>, edit tx: Tx) -> Credits {
+fn show_credits(_: SignedIn<Bearer>, edit tx: Tx) -> Credits {
   by_kiosk = credits(edit tx)
   (accrued, taken) = (by_kiosk.sum(kiosk => kiosk.credit), deducted(edit tx))
   Credits { accrued, deducted: taken, outstanding: accrued - taken, kiosks: by_kiosk }

@@ -6,11 +6,11 @@ import sql { Row }
 import server/db { Tx }
 import server/http { Created, SignedIn }
 import server/verbs { Verbs }
-import ./access { Manager }
+import ./access { Bearer, Manager }
 import ./money { Price }
 import ./times
 
-pub fn add_routes(edit router: http.Router<Text>) {
+pub fn add_routes(edit router: http.Router<Bearer>) {
   router.query("GET /terms", list_terms)
   router.change("POST /terms", add_version)
 }
@@ -43,7 +43,7 @@ pub fn in_force(edit tx: Tx, at: Moment) -> Terms {
 
 data History is Json { items: List<Version> }
 
-fn list_terms(_: SignedIn<Text>, edit tx: Tx) -> History { History { items: versions(edit tx) } }
+fn list_terms(_: SignedIn<Bearer>, edit tx: Tx) -> History { History { items: versions(edit tx) } }
 
 // The first terms also cover the past, so that work from before they were entered has a price.
 fn add_version(manager: Manager, edit tx: Tx, terms: Terms) -> Created<Version> {

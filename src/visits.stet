@@ -8,14 +8,14 @@ import server/http { Created, SignedIn }
 import server/owned
 import server/row
 import server/verbs { Verbs }
-import ./access { Contractor, Staff }
+import ./access { Bearer, Contractor, Staff }
 import ./faults
 import ./money { Price }
 import ./terms
 import ./times
 import ./work_orders { Note }
 
-pub fn add_routes(edit router: http.Router<Text>) {
+pub fn add_routes(edit router: http.Router<Bearer>) {
   router.change("POST /visits", log_visit)
   router.change("POST /visits/:id/work", add_work)
   router.change("DELETE /visits/:id", strike_visit)
@@ -119,7 +119,7 @@ fn strike_visit(staff: Staff, edit tx: Tx, id: Int) {
   tx.must_change("delete from {access.visits_to_strike(staff)} where id = {id}")
 }
 
-fn list_visits(_: SignedIn<Text>, edit tx: Tx, paging: owned.Wanted<100>) -> Page<Visit> {
+fn list_visits(_: SignedIn<Bearer>, edit tx: Tx, paging: owned.Wanted<100>) -> Page<Visit> {
   tx.page<Visit>(access.visits(), "id", paging.page())
 }
 
@@ -143,7 +143,7 @@ fn work_of(edit tx: Tx, visit_id: Int) -> List<Work> {
 
 data VisitInFull is Json { visit: format.Flat<Visit>, work: List<Work>, work_order_ids: List<Int> }
 
-fn show_visit(_: SignedIn<Text>, edit tx: Tx, id: Int) -> VisitInFull {
+fn show_visit(_: SignedIn<Bearer>, edit tx: Tx, id: Int) -> VisitInFull {
   VisitInFull {
     visit: format.Flat(error.found(tx.find<Visit>(access.visits(), id))),
     work: work_of(edit tx, id),

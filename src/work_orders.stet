@@ -8,14 +8,14 @@ import server/http { Created, SignedIn }
 import server/owned
 import server/row
 import server/verbs { Verbs }
-import ./access { Staff }
+import ./access { Bearer, Staff }
 import ./faults { Component, Fault, Symptom }
 import ./kiosks { Code }
 import ./repeats { Earlier, Finding }
 import ./terms
 import ./times
 
-pub fn add_routes(edit router: http.Router<Text>) {
+pub fn add_routes(edit router: http.Router<Bearer>) {
   router.change("POST /work-orders", raise)
   router.query("GET /work-orders", list_orders)
   router.query("GET /work-orders/:id", show_order)
@@ -117,14 +117,14 @@ fn add_fault(
 
 data Order is Json, Row { id: Int, reported_at: Moment, raised_by: Int }
 
-fn list_orders(_: SignedIn<Text>, edit tx: Tx, paging: owned.Wanted<100>) -> Page<Order> {
+fn list_orders(_: SignedIn<Bearer>, edit tx: Tx, paging: owned.Wanted<100>) -> Page<Order> {
   tx.page<Order>(access.work_orders(), "id", paging.page())
 }
 
 data Line is Json, Row { finding: Finding, note: Text, fault: Fault }
 data OrderInFull is Json { order: format.Flat<Order>, faults: List<Line> }
 
-fn show_order(_: SignedIn<Text>, edit tx: Tx, id: Int) -> OrderInFull {
+fn show_order(_: SignedIn<Bearer>, edit tx: Tx, id: Int) -> OrderInFull {
   order = error.found(tx.find<Order>(access.work_orders(), id))
   lines = tx.all<Line>("""
     select order_line.finding, order_line.note, listed.*
