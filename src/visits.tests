@@ -78,3 +78,18 @@ test "a visit can attend a canceled fault only if it had arrived by then" {
     expect airport.visit(canceled_at, left_at, work).json_at("call_out_fee") == "150.00"
   })
 }
+
+test "a visit earns its fee though the report that it answered was entered after a later one" {
+  with_airport(airport => {
+    id = airport.report("K-1", at(10h))
+    expect airport.report("K-1", at(2h)) == id
+    expect airport.visit(at(1h), at(2h), [attended(id)]).text_at("code") == "not_open"
+    visit = airport.visit(at(3h), at(4h), [repaired(id, at(4h))])
+    expect visit.status() == 201
+
+    // The later report shows that this repair failed.
+    expect airport.decide(id, visit.int_at("id"), "confirm").text_at("code") == "no_repair"
+    invoice_id = airport.submit("A", [scenes.bill("call_out", visit.int_at("id"), 150)])
+    expect scenes.approval(invoice_id).json_at("approved") == "150.00"
+  })
+}
