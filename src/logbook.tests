@@ -93,11 +93,12 @@ pub fn Logbook.allows(self, visit: Visit, work: Work) -> Bool {
   fault = @fault(work.fault_id) else return false
   if work.repaired is some(hour) {
     return fault.closed() is none
-      and fault.reports[0] < hour
+      and fault.reports.any(reported => reported < hour)
       and visit.arrived <= hour <= visit.left
   }
 
-  fault.reports[0] < visit.left and visit.arrived <= (fault.closed() else @now)
+  fault.reports.any(reported => reported < visit.left)
+    and visit.arrived <= (fault.closed() else @now)
 }
 
 pub data Totals { hours_down: Int = 0, hours_late: Int = 0, credit: Aed = 0 }
