@@ -75,8 +75,8 @@ fn record_work(contractor: Contractor, edit tx: Tx, visit: Visit, work: NewWork)
   id = work.fault_id
   fault = faults.find(edit tx, id)
     else fail error.bad_request("there's no fault {id}", code: "unknown_fault")
-  closed_at = fault.closed_at()
-  if visit.left_at <= fault.reported_at or (closed_at is some(at) and at < visit.arrived_at) {
+  (reported_at, closed_at) = (work_orders.earliest_report(edit tx, id), fault.closed_at())
+  if visit.left_at <= reported_at or (closed_at is some(at) and at < visit.arrived_at) {
     fail error.conflict("fault {id} wasn't open during the visit", code: "not_open")
   }
 
@@ -86,7 +86,7 @@ fn record_work(contractor: Contractor, edit tx: Tx, visit: Visit, work: NewWork)
     }
 
     error.check(
-      visit.arrived_at <= repaired_at <= visit.left_at and fault.reported_at < repaired_at,
+      visit.arrived_at <= repaired_at <= visit.left_at and reported_at < repaired_at,
       "the repair of fault {id} has to be during the visit, and after the fault was reported",
       code: "bad_time",
     )

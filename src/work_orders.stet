@@ -115,6 +115,15 @@ fn add_fault(
     """))
 }
 
+// This is before the fault's own `reported_at` if an earlier report was entered after that one.
+pub fn earliest_report(edit tx: Tx, fault_id: Int) -> Moment {
+  row.required(tx.one<Moment>("""
+    select reported_at
+    from {access.order_lines()} join {access.work_orders()} on work_order.id = work_order_id
+    where fault_id = {fault_id} order by reported_at limit 1
+    """))
+}
+
 data Order is Json, Row { id: Int, reported_at: Moment, raised_by: Int }
 
 fn list_orders(_: SignedIn<Bearer>, edit tx: Tx, paging: owned.Wanted<100>) -> Page<Order> {
