@@ -100,6 +100,11 @@ pub fn Airport.visit(self, arrived_at: Moment, left_at: Moment, work: [Text]) ->
   @contractor.post("/visits", visit_body(arrived_at, left_at, work))
 }
 
+pub fn Airport.extend(self, visit_id: Int, arrived_at: Moment, left_at: Moment) -> Reply {
+  body = json.object().put("arrived_at", arrived_at).put("left_at", left_at).finish()
+  @contractor.post("/visits/{visit_id}/extend", body)
+}
+
 // Logs a short visit that ends with the repair, and returns the visit's id.
 pub fn Airport.claim_repair(self, fault_id: Int, repaired_at: Moment) -> Int {
   @visit(repaired_at - 10m, repaired_at, [repaired(fault_id, repaired_at)]).int_at("id")
