@@ -17,7 +17,16 @@ pub data Fault {
 }
 
 pub data Work { fault_id: Int, repaired: Int? }
-pub data Visit { id: Int, arrived: Int, left: Int, work: List<Work>, is_final: Bool = false }
+
+pub data Visit {
+  id: Int,
+  arrived: Int,
+  left: Int,
+  priced_in: Int,  // The hour of arrival that it was first logged with.
+  work: List<Work>,
+  is_final: Bool = false,
+}
+
 pub data Denial { id: Int, kiosk: Text, start: Int, end: Int? }
 pub data Version { set_in: Int, terms: Terms }
 
@@ -85,8 +94,11 @@ pub fn Logbook.status(self, fault: Fault) -> Text {
   if @claimed(fault) is none { "open" } else { "awaiting_confirmation" }
 }
 
-pub fn Logbook.has_room_for(self, visit: Visit) -> Bool {
-  @visits.all(other => other.left < visit.arrived or visit.left < other.arrived)
+// Returns the ids of the visits that have an instant in common with a technician's stay.
+pub fn Logbook.visits_during(self, stay: Visit) -> List<Int> {
+  @visits
+    .filter(other => stay.arrived <= other.left and other.arrived <= stay.left)
+    .map(other => other.id)
 }
 
 pub fn Logbook.allows(self, visit: Visit, work: Work) -> Bool {
@@ -139,7 +151,7 @@ pub fn Logbook.totals(self, kiosk: Str) -> Totals {
 fn Logbook.price(self, line: Line) -> Aed {
   if line.kind == "call_out" {
     visit = @visit(line.item_id) else return 0
-    return @terms_at(visit.arrived).call_out_fee
+    return @terms_at(visit.priced_in).call_out_fee
   }
 
   fault = @fault(line.item_id) else return 0

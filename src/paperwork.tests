@@ -117,11 +117,14 @@ fn work_body(work: Work) -> Text {
   scenes.repaired(work.fault_id, moment(hour))
 }
 
-fn hour_long_visit(left: Int) -> Visit { Visit { id: 0, arrived: left - 1, left, work: [] } }
+fn hour_long_visit(left: Int) -> Visit {
+  Visit { id: 0, arrived: left - 1, left, priced_in: left - 1, work: [] }
+}
 
 fn Play.log_visit(edit self, visit: Visit, work: Work) {
   reply = @airport.visit(moment(visit.arrived), moment(visit.left), [work_body(work)])
-  is_valid = visit.left <= @book.now and @book.has_room_for(visit) and @book.allows(visit, work)
+  is_valid =
+    visit.left <= @book.now and @book.visits_during(visit).is_empty() and @book.allows(visit, work)
   if is_accepted(reply, is_valid) {
     @book.visits.push(Visit { ..visit, id: reply.int_at("id"), work: [work] })
   }
@@ -148,6 +151,21 @@ fn Play.add_work(edit self) {
   is_listed = visit.work.any(each => each.fault_id == work.fault_id)
   if is_accepted(reply, not is_listed and @book.allows(visit, work)) {
     if edit @book.visit(visit.id) is some(kept) { kept.work.push(work) }
+  }
+}
+
+// Another technician's stay may be inside a visit, around it, beside it or apart from it.
+fn Play.extend_visit(edit self) {
+  visit = pick(edit @rng, @book.visits) else return
+  arrived = @rng.between(visit.arrived - 3, visit.left + 1)
+  stay = Visit { ..visit, arrived, left: arrived + @rng.below(6) }
+  reply = @airport.extend(visit.id, moment(stay.arrived), moment(stay.left))
+  is_valid = stay.arrived < stay.left <= @book.now and @book.visits_during(stay) == [visit.id]
+  if is_accepted(reply, is_valid) and edit @book.visit(visit.id) is some(kept) {
+    kept.arrived = min(kept.arrived, stay.arrived)
+    kept.left = max(kept.left, stay.left)
+    expect reply.text_at("arrived_at") == "{moment(kept.arrived)}"
+    expect reply.text_at("left_at") == "{moment(kept.left)}"
   }
 }
 
@@ -269,6 +287,7 @@ table Step       | weight: F64 {
   visit          | 6.0
   visit_promptly | 18.0
   add_work       | 5.0
+  extend_visit   | 4.0
   strike_visit   | 3.0
   confirm        | 20.0
   reject         | 3.0
@@ -291,6 +310,7 @@ fn Play.take_step(edit self) {
     :visit => @visit_any()
     :visit_promptly => @visit_promptly()
     :add_work => @add_work()
+    :extend_visit => @extend_visit()
     :strike_visit => @strike_visit()
     :confirm => @decide(holds: true)
     :reject => @decide(holds: false)
