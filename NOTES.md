@@ -30,6 +30,7 @@ SPEC.md is a short brief. Each of these changes what the contractor is paid, so 
 - A fault keeps the labor price, repair hours and guarantee that were in force when it was reported.
 - A report of a fault that's still open, or that's dated before its confirmed repair, joins that fault, or the oldest if there are several. It never moves the start of its clock, even if it states an earlier time. But if that time is inside a guarantee, the fault becomes a repeat, though the report's finding is still `already_reported`.
 - A visit has to list a fault that was open during it, going by the earliest of its reports. It then earns the call-out fee that was in force on arrival, even if nothing was repaired, or a repair from before it is confirmed once it's been logged.
+- A visit can be extended even after it's been confirmed or paid. It keeps the fee that it was first logged with.
 - Only a fault's latest repair can be confirmed or rejected. If the fault is reported again first, that repair has failed, and it's still the same open fault.
 - Confirming, rejecting and canceling are final. A canceled fault earns no labor and no delay credit, but a visit for it still earns its fee.
 - Staff can't strike a visit once they've confirmed or rejected one of its repairs, or its fee has been paid.

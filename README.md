@@ -50,6 +50,7 @@ Amounts are dirhams, and times are RFC 3339. A field marked `?` may be left out,
 | Staff | `POST /access-denials` | `kiosk`, `started_at?`, `ended_at?`, `reason?` |
 | Staff | `POST /access-denials/:id/end` | `ended_at?` |
 | Contractor | `POST /visits` | `arrived_at`, `left_at`, and up to 200 items of `work`: `fault_id`, `repaired_at?`, `note?` |
+| Contractor | `POST /visits/:id/extend` | `arrived_at` and `left_at` of a technician whose stay overlaps or touches this visit, and no other |
 | Contractor | `POST /visits/:id/work` | One more item of work |
 | Staff | `POST /faults/:id/confirm` or `/reject` | `visit_id` |
 | Staff | `POST /faults/:id/cancel`, `DELETE /visits/:id`, `DELETE /access-denials/:id` | For what was entered by mistake |
@@ -85,7 +86,7 @@ Credits are worked out from the whole history each time. With 1,000 kiosks and 1
 
 **Checked at run time,** by the database, whichever route writes:
 
-- Visits don't overlap, and a fault isn't opened until the last of its kind is repaired or canceled.
+- Visits don't overlap or shrink, and a fault isn't opened until the last of its kind is repaired or canceled.
 - When a report is dated inside a guarantee, its fault is marked as a repeat, and it stays marked.
 - A fault is only recorded as repaired if staff confirmed that repair, and a closed one isn't reopened. A new denial is in the name of staff.
 - When a line is paid, the charge hasn't been paid before, and it gets no more than was billed or than the price on record. Labor was confirmed, isn't a repeat, and was reported outside every earlier guarantee.

@@ -144,7 +144,7 @@ pub type Visits {}
 
 Visits is tables.Shared {
   name = "visit"
-  fixed = ["arrived_at", "left_at", "call_out_fee"]
+  fixed = ["call_out_fee"]
 }
 
 pub fn visits() -> Rows<Visits> { Visits.rows().read_only() }

@@ -313,5 +313,12 @@ pub Migrations is db.Schema {
       "denial",
       "exists (select 1 from account where id = new.recorded_by and role in ('staff', 'manager'))",
     ),
+
+    // Time that a visit gave up could be logged as another, for a second fee.
+    db_rules.on_update(
+      "visit_only_grows",
+      "visit",
+      "new.arrived_at <= old.arrived_at and new.left_at >= old.left_at",
+    ),
   ]
 }

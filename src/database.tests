@@ -176,3 +176,15 @@ test "the database takes repairs and denials only on the word of staff, and reop
     expect not is_allowed("update fault set canceled_at = null")
   })
 }
+
+test "the database lets a visit grow, but not shrink or run into another" {
+  with_airport(airport => {
+    id = airport.report("K-1", at(0h))
+    for hour in [1h, 2h] { _ = airport.claim_repair(id, at(hour)) }
+
+    expect is_allowed("update visit set left_at = left_at + interval '1 minute'")
+    expect not is_allowed("update visit set left_at = left_at - interval '1 minute'")
+    expect not is_allowed("update visit set arrived_at = arrived_at + interval '1 minute'")
+    expect not is_allowed("update visit set left_at = left_at + interval '1 hour' where id = 1")
+  })
+}

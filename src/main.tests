@@ -46,6 +46,7 @@ fn set_up_shift(name: Str) -> Customer {
   airport.fix(ids[0], start + 1h)
   _ = airport.decide(ids[1], airport.claim_repair(ids[1], start + 2h), "reject")
   visit_id = airport.claim_repair(ids[2], start + 3h)
+  _ = airport.extend(visit_id, start + 3h, start + 4h)
   _ = airport.contractor.post("/visits/{visit_id}/work", attended(ids[3]))
   _ = airport.staff.post("/access-denials", json.object().put("kiosk", kiosk).finish())
   _ = airport.submit(name, [bill("labor", ids[0], 200)])
@@ -53,7 +54,10 @@ fn set_up_shift(name: Str) -> Customer {
   Customer {
     people: [add_account(name, "manager"), airport.staff, airport.contractor],
     refused: [
-      (airport.contractor, "POST PUT DELETE /* except /visits /visits/:id/work /invoices"),
+      (
+        airport.contractor,
+        "POST PUT DELETE /* except /visits /visits/:id/extend /visits/:id/work /invoices",
+      ),
       (airport.contractor, "GET /accounts"),
       (airport.staff, "POST PUT DELETE /accounts/* /kiosks/* /terms /invoices/*"),
       (airport.staff, "POST /visits/*"),

@@ -75,3 +75,12 @@ test "a visit that's entered late earns the fee from when it arrived" {
     }
   })
 }
+
+test "a visit that's extended to before its terms began keeps its fee" {
+  with_airport(airport => {
+    work = [attended(airport.report("K-1", scenes.at(0h)))]
+    since = change_terms()
+    id = airport.visit(since, since + 30m, work).int_at("id")
+    expect airport.extend(id, since - 1h, since).json_at("call_out_fee") == "151.00"
+  })
+}

@@ -17,6 +17,7 @@ import ./work_orders { Note }
 
 pub fn add_routes(edit router: http.Router<Bearer>) {
   router.change("POST /visits", log_visit)
+  router.change("POST /visits/:id/extend", extend_visit)
   router.change("POST /visits/:id/work", add_work)
   router.change("DELETE /visits/:id", strike_visit)
   router.query("GET /visits", list_visits)
@@ -27,8 +28,26 @@ data Visit is Json, Row {
   id: Int,
   arrived_at: Moment,
   left_at: Moment,
-  call_out_fee: Price,  // From the terms that were in force on arrival.
+  call_out_fee: Price,  // From the terms that were in force at the arrival that was first logged.
   logged_by: Int,
+}
+
+// The time that one technician spent at the airport.
+data Stay is Json { arrived_at: Moment, left_at: Moment }
+
+fn Stay.check_times(self) {
+  times.check("arrived_at", @arrived_at)
+  times.check("left_at", @left_at)
+  error.check(@arrived_at < @left_at, "a visit ends after it begins", code: "bad_time")
+}
+
+// Returns the ids of the visits that the stay overlaps or touches.
+fn visits_during(edit tx: Tx, stay: Stay) -> List<Int> {
+  tx.all<Int>("""
+    select id from {access.visits()}
+    where tstzrange(arrived_at, left_at, '[]') && tstzrange({stay.arrived_at}, {stay.left_at}, '[]')
+    order by id
+    """)
 }
 
 // `repaired_at` claims a repair. Without it, the fault was only attended.
@@ -42,18 +61,15 @@ fn log_visit(contractor: Contractor, edit tx: Tx, new: NewVisit) -> Created<Visi
   // Logging a visit late doesn't change its fee.
   claim before terms.in_force(_, at) { at == new.arrived_at }
 
-  times.check("arrived_at", new.arrived_at)
-  times.check("left_at", new.left_at)
-  error.check(new.arrived_at < new.left_at, "a visit ends after it begins", code: "bad_time")
+  stay = Stay { arrived_at: new.arrived_at, left_at: new.left_at }
+  stay.check_times()
 
   // Otherwise one stay could be logged once for each work order, and earn a fee for each.
-  clash = tx.one<Int>("""
-    select id from {access.visits()}
-    where tstzrange(arrived_at, left_at, '[]') && tstzrange({new.arrived_at}, {new.left_at}, '[]')
-    order by id limit 1
-    """)
-  if clash is some(id) {
-    fail error.conflict("that's part of visit {id}, so add the work there", code: "same_visit")
+  if visits_during(edit tx, stay).first() is some(id) {
+    fail error.conflict(
+      "that's part of visit {id}, so extend it if need be, and add the work there",
+      code: "same_visit",
+    )
   }
 
   fee = terms.in_force(edit tx, new.arrived_at).call_out_fee
@@ -64,6 +80,33 @@ fn log_visit(contractor: Contractor, edit tx: Tx, new: NewVisit) -> Created<Visi
   for work in new.work { record_work(contractor, edit tx, visit, work) }
 
   Created(visit)
+}
+
+// Takes in the stay of a technician who came earlier or left later. The fee may have been paid, so
+// it stays as it is.
+fn extend_visit(contractor: Contractor, edit tx: Tx, id: Int, stay: Stay) -> Visit {
+  visit = error.found(tx.find<Visit>(access.visits(), id))
+  stay.check_times()
+  ids = visits_during(edit tx, stay)
+  if ids.first_where(each => each != id) is some(other) {
+    fail error.conflict("that's part of visit {other}", code: "same_visit")
+  }
+
+  if ids.is_empty() {
+    fail error.conflict(
+      "that's apart from this visit, so log it as another",
+      code: "separate_visit",
+    )
+  }
+
+  extended = Visit {
+    ..visit,
+    arrived_at: min(visit.arrived_at, stay.arrived_at),
+    left_at: max(visit.left_at, stay.left_at),
+  }
+
+  tx.save(access.visits_for(contractor), visit, extended)
+  extended
 }
 
 fn add_work(contractor: Contractor, edit tx: Tx, id: Int, work: NewWork) {

@@ -109,3 +109,17 @@ test "a technician who stays on after the first has left records a repair withou
     expect airport.staff.get("/visits/{id}").json_at("work_order_ids") == "[1,2]"
   })
 }
+
+test "time that's added to one visit and logged as another at once is only in one of them" {
+  with_airport(airport => {
+    work = [attended(airport.report("K-1", at(0h)))]
+    id = airport.visit(at(1h), at(2h), work).int_at("id")
+    (extended, logged) = scenes.at_once(
+      () => airport.extend(id, at(2h), at(4h)),
+      () => airport.visit(at(3h), at(4h), work),
+    )
+    is_one_visit = airport.staff.get("/visits").int_at("items.size") == 1
+    expect (extended.status(), logged.status())
+      == if is_one_visit { (200, 409) } else { (409, 201) }
+  })
+}
