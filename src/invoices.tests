@@ -70,6 +70,22 @@ test "credit that an invoice can't cover is carried, and credit that wasn't due 
   })
 }
 
+test "credit isn't given back for a backdated repair until staff confirm it" {
+  action = each("confirm", "reject")
+  with_airport(airport => {
+    fault_id = airport.report("K-1", at(0h))
+    paid_visit = airport.visit(at(1h), at(2h), [scenes.attended(fault_id)]).int_at("id")
+    lines = [bill("call_out", paid_visit, 150)]
+    expect approval(airport.submit("A", lines)).json_at("delay_credit") == "150.00"
+
+    visit_id = airport.claim_repair(fault_id, at(3h))
+    expect approval(airport.submit("B", lines)).json_at("payment") == "0.00"
+    expect airport.decide(fault_id, visit_id, action).status() == 204
+    expect approval(airport.submit("C", lines)).json_at("payment")
+      == if action == "confirm" { "150.00" } else { "0.00" }
+  })
+}
+
 test "a rejected invoice pays nothing, and frees its number" {
   with_airport(airport => {
     lines = [bill("call_out", airport.claim_repair(airport.report("K-1", at(0h)), at(1h)), 150)]
