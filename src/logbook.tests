@@ -147,6 +147,10 @@ pub fn Logbook.totals(self, kiosk: Str) -> Totals {
   totals
 }
 
+// Returns the logbook as it would be if the contractor had claimed no repairs but the confirmed
+// ones.
+pub fn Logbook.without_claims(self) -> Logbook { Logbook { ..copy self, visits: [] } }
+
 // What the contract pays for the line's work.
 fn Logbook.price(self, line: Line) -> Aed {
   if line.kind == "call_out" {

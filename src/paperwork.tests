@@ -272,12 +272,16 @@ fn Play.check_payment(edit self, lines: [Line], shown: Reply) {
     expect shown.json_at("lines.{index}.check.approved") == "{amount}"
   }
 
-  owed = kiosks.sum(kiosk => @book.totals(kiosk).credit) - @book.deducted
-  payment = max(amounts.sum() - owed, 0)
-  expect shown.json_at("settlement.payment") == "{payment}"
-  expect shown.json_at("settlement.credit_carried") == "{max(owed - amounts.sum(), 0)}"
-  @book.deducted += amounts.sum() - payment
+  // Credit is only deducted if it's due even when every claimed repair holds, and only given back
+  // if it isn't due even when they all fail.
+  (least, most) = (accrued(@book), accrued(@book.without_claims()))
+  deducted = min(@book.deducted.clamp(least, most), @book.deducted + amounts.sum())
+  expect shown.json_at("settlement.payment") == "{amounts.sum() - (deducted - @book.deducted)}"
+  expect shown.json_at("settlement.credit_carried") == "{least - deducted}"
+  @book.deducted = deducted
 }
+
+fn accrued(book: Logbook) -> Aed { kiosks.sum(kiosk => book.totals(kiosk).credit) }
 
 table Step       | weight: F64 {
   pass_time      | 14.0
