@@ -20,7 +20,7 @@ SPEC.md is a short brief. Each of these changes what the contractor is paid, so 
 3. We only pay labor for a repair that our staff confirmed, and never pay more for a line than was billed or than the contract's price.
 4. A kiosk's downtime is never counted twice, however many of its faults overlap.
 5. The contractor is never charged for time when we denied access, and can't record a denial or confirm a repair itself.
-6. A delay credit is deducted once, a payment is never negative, and an approved payment never changes.
+6. A delay credit is deducted once, and never given back on the contractor's word alone. A payment is never negative, and an approved payment never changes.
 
 ## Other rules
 
@@ -40,7 +40,7 @@ SPEC.md is a short brief. Each of these changes what the contractor is paid, so 
 - Downtime includes the time when access was denied. Delay doesn't.
 - Delay is priced by the second, at the rate in force in that second, and each kiosk's total is rounded down to a fils. It accrues on open faults too, with no cap.
 - A line that's billed below its price is paid as billed, and the rest can't be billed later. A line that was paid nothing can be billed again.
-- Each approval deducts all the delay credit that's outstanding, whichever kiosks the invoice is about. If a late correction shows that too much was deducted, the next approval gives it back.
+- Each approval deducts all the delay credit that's outstanding, whichever kiosks the invoice is about. If a late correction shows that too much was deducted, the next approval gives it back, but only as much as would still be too much if every unconfirmed repair were rejected. The rest waits, as a negative `credit_carried`.
 - A rejected invoice's number can be used again.
 - A repeat doesn't take away the labor that the first repair earned, even if that hasn't been billed yet.
 - Once a token is withdrawn or replaced, a write that's still being sent with it is refused too.

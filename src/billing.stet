@@ -159,23 +159,38 @@ pub data Settlement is Json, Row {
   approved: Aed,      // The total of the approved lines.
   delay_credit: Aed,  // It's negative if too much was deducted before, and is now given back.
   payment: Aed,
-  credit_carried: Aed,  // What this invoice was too small to cover.
+
+  // What this invoice was too small to cover. If it's negative, that much will be given back once
+  // staff confirm the repairs that have been claimed.
+  credit_carried: Aed,
 }
 
-// `accrued` is all the delay credit there has ever been, and `deducted` is what earlier invoices
-// took. It can be the larger, as when a denial of access is entered late.
-pub fn settle(checked: [Checked], accrued: Aed, deducted: Aed) -> Settlement {
+// How the contractor's account stands before an invoice.
+pub data Balance {
+  accrued: Aed,  // All the delay credit there has ever been, if claimed repairs hold.
+  accrued_if_rejected: Aed,  // The same, going by confirmed repairs alone.
+  deducted: Aed,  // What earlier invoices took, which late paperwork can show was too much.
+}
+
+pub fn settle(checked: [Checked], balance: Balance) -> Settlement {
   claim result.approved == checked.sum(line => line.approved)
   claim result.payment + result.delay_credit == result.approved
   claim result.payment >= 0
 
   // No credit is lost or taken twice, and none is put off while there's money to take it from.
-  claim deducted + result.delay_credit + result.credit_carried == accrued
-  claim result.credit_carried == 0 or (result.credit_carried > 0 and result.payment == 0)
+  spec deducted = balance.deducted + result.delay_credit
+  claim deducted + result.credit_carried == balance.accrued
+  claim if result.delay_credit > 0 { deducted <= balance.accrued }
+  claim if result.credit_carried > 0 { result.payment == 0 }
+
+  // Nothing is given back on the contractor's word, and nothing else is held back.
+  claim if result.delay_credit < 0 { deducted >= balance.accrued_if_rejected }
+  claim if result.credit_carried < 0 { deducted <= balance.accrued_if_rejected }
 
   approved: Aed = checked.sum(line => line.approved)
-  owed = accrued - deducted
-  delay_credit = min(owed, approved)
+  owed = balance.accrued - balance.deducted
+  refundable = max(balance.deducted - balance.accrued_if_rejected, 0)
+  delay_credit = min(max(owed, -refundable), approved)
   Settlement {
     approved,
     delay_credit,

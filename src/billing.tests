@@ -33,11 +33,16 @@ test "each line is told why it was cut" {
     == cases.map(each => Checked { outcome: each.1, approved: each.2 })
 }
 
-fn settled(accrued: Aed, deducted: Aed) -> Text {
-  result = settle([Checked { outcome: :accepted, approved: 100 }], accrued, deducted)
+// `unconfirmed` is the credit that claimed repairs have stopped from accruing.
+fn settled(accrued: Aed, deducted: Aed, unconfirmed: Aed = 0) -> Text {
+  balance = Balance { accrued, accrued_if_rejected: accrued + unconfirmed, deducted }
+  result = settle([Checked { outcome: :accepted, approved: 100 }], balance)
   "{result.payment} after {result.delay_credit}, leaving {result.credit_carried}"
 }
 
 expect settled(30, 10) == "80.00 after 20.00, leaving 0.00"
 expect settled(130, 10) == "0.00 after 100.00, leaving 20.00"
 expect settled(10, 30) == "120.00 after -20.00, leaving 0.00"
+expect settled(30, 10, unconfirmed: 50) == "80.00 after 20.00, leaving 0.00"
+expect settled(10, 30, unconfirmed: 50) == "100.00 after 0.00, leaving -20.00"
+expect settled(10, 30, unconfirmed: 5) == "115.00 after -15.00, leaving -5.00"

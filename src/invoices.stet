@@ -10,7 +10,7 @@ import server/owned
 import server/row
 import server/verbs { Verbs }
 import ./access { Bearer, Contractor, Manager }
-import ./billing { Charge, Checked, Labor, Line, Records, Settlement }
+import ./billing { Balance, Charge, Checked, Labor, Line, Records, Settlement }
 import ./faults
 import ./money { Aed, Price }
 import ./reports
@@ -115,8 +115,14 @@ data Assessment { checked: List<Checked>, settlement: Settlement }
 fn assess(edit tx: Tx, id: Int) -> Assessment {
   lines = lines_of(edit tx, id)
   checked = billing.check_lines(lines, records_for(edit tx, lines))
-  accrued = reports.credits(edit tx).sum(kiosk => kiosk.credit)
-  settlement = billing.settle(checked, accrued, reports.deducted(edit tx))
+  credits = reports.credits(edit tx)
+  balance = Balance {
+    accrued: credits.sum(kiosk => kiosk.credit),
+    accrued_if_rejected: credits.sum(kiosk => kiosk.credit_if_rejected),
+    deducted: reports.deducted(edit tx),
+  }
+
+  settlement = billing.settle(checked, balance)
   Assessment { checked, settlement }
 }
 

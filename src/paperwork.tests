@@ -343,6 +343,8 @@ fn Play.compare(self) {
     expect credits.int_at("kiosks.{index}.downtime_seconds") == totals.hours_down * 3600
     expect credits.int_at("kiosks.{index}.late_seconds") == totals.hours_late * 3600
     expect credits.json_at("kiosks.{index}.credit") == "{totals.credit}"
+    expect credits.json_at("kiosks.{index}.credit_if_rejected")
+      == "{@book.without_claims().totals(kiosk).credit}"
   }
 }
 

@@ -51,7 +51,7 @@ fn show_open_faults(_: SignedIn<Bearer>, edit tx: Tx) -> OpenFaults {
     where repaired_at is null and canceled_at is null order by kiosk, id
     """)
   for kiosk, its_faults in open.group_by(fault => copy fault.kiosk) {
-    timeline = timelines.load(edit tx, kiosk, now)
+    timeline = timelines.load(edit tx, kiosk).timeline(now)
     edit terminal = terminals.get(its_faults[0].terminal) else panic("every terminal is listed")
     terminal.kiosks_affected += 1
     for fault in its_faults {
@@ -71,6 +71,7 @@ pub data KioskCredit is Json {
   downtime_seconds: Int,
   late_seconds: Int,
   credit: Aed,
+  credit_if_rejected: Aed,  // If staff reject every repair that awaits confirmation.
 }
 
 // Returns all that each kiosk has accrued so far, including for faults that are still open.
@@ -79,14 +80,20 @@ pub fn credits(edit tx: Tx) -> List<KioskCredit> {
   (ever, rates) = (timelines.span(times.earliest, now), rates_until(terms.versions(edit tx), now))
   var found = List<KioskCredit>()
   for kiosk in tx.all<Kiosk>("select * from {access.kiosks()} order by terminal, code") {
-    timeline = timelines.load(edit tx, kiosk.code, now)
+    records = timelines.load(edit tx, kiosk.code)
+    timeline = records.timeline(now)
     runs = timeline.runs.values()
+    credit = delays.credit(runs, timeline.pauses, rates)
     found.push(KioskCredit {
       kiosk: kiosk.code,
       terminal: kiosk.terminal,
       downtime_seconds: delays.downtime_seconds(runs, ever),
       late_seconds: delays.late_seconds(runs, timeline.pauses, ever),
-      credit: delays.credit(runs, timeline.pauses, rates),
+      credit,
+      credit_if_rejected: match records.timeline_if_rejected(now) {
+        some(rejected) => delays.credit(rejected.runs.values(), rejected.pauses, rates)
+        none => credit
+      },
     })
   }
 

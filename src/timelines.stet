@@ -16,12 +16,24 @@ pub fn Timeline.reading(self, fault_id: Int) -> Reading? {
   @runs.get(fault_id).map(run => run.read(@pauses))
 }
 
-pub fn load(edit tx: Tx, kiosk: Str, now: Moment) -> Timeline {
+// One kiosk's denials, and its faults that weren't canceled, oldest first.
+pub type Records { denied: List<Denial>, history: List<Fault> }
+
+pub fn load(edit tx: Tx, kiosk: Str) -> Records {
   denied = tx.all<Denial>("select * from {denials.rows()} listed where kiosk = {kiosk}")
   history = tx.all<Fault>("""
     select * from {faults.rows()} listed where kiosk = {kiosk} and canceled_at is null order by id
     """)
-  lay_out(denied, history, now)
+  Records { denied, history }
+}
+
+pub fn Records.timeline(self, now: Moment) -> Timeline { lay_out(@denied, @history, now) }
+
+// Supposes that staff reject every repair that awaits confirmation. Returns none if none does.
+pub fn Records.timeline_if_rejected(self, now: Moment) -> Timeline? {
+  if @history.all(fault => fault.claimed_at is none) { return none }
+
+  lay_out(@denied, @history.map(fault => Fault { ..copy fault, claimed_at: none }), now)
 }
 
 spec fn is_denied(denied: [Denial], now: Moment, second: Int) -> Bool {
