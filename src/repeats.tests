@@ -122,6 +122,22 @@ test "a repeat that comes to light after its labor was paid leaves that payment 
   })
 }
 
+test "labor that was paid for what proves to be a repeat comes off the next payments, once" {
+  with_airport(airport => {
+    for day in [0, 40] {
+      airport.fix(airport.report("K-1", at(24h * day)), at(24h * day + 1h))
+    }
+
+    lines = [bill("labor", 2, 180), bill("call_out", 2, 150)]
+    expect approval(airport.submit("A", lines)).json_at("payment") == "330.00"
+    expect airport.report("K-1", at(24h * 20)) == 2
+
+    expect approval(airport.submit("B", [bill("call_out", 1, 150)])).json_at("payment") == "0.00"
+    expect approval(airport.submit("C", [bill("labor", 1, 200)])).json_at("payment") == "170.00"
+    expect approval(airport.submit("D", lines)).json_at("payment") == "0.00"
+  })
+}
+
 test "a canceled fault stays unpaid and unmarked when an earlier repair is entered after it" {
   with_airport(airport => {
     canceled = airport.report("K-1", at(24h))
