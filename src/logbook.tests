@@ -41,6 +41,7 @@ pub data Logbook {
   denials: List<Denial> = [],
   paid: List<Paid> = [],
   deducted: Aed = 0,
+  paid_out: Aed = 0,  // The total of every payment.
 }
 
 pub fn Logbook.terms_at(self, hour: Int) -> Terms {
@@ -168,6 +169,9 @@ fn Logbook.price(self, line: Line) -> Aed {
     else => terms.screen_labor
   }
 }
+
+// What the approved lines have earned in all, going by everything that's known now.
+pub fn Logbook.earned(self) -> Aed { @paid.sum(paid => min(paid.approved, @price(paid.line))) }
 
 fn Line.is_for_same_work(self, other: Line) -> Bool {
   @kind == other.kind and @item_id == other.item_id

@@ -105,6 +105,16 @@ fn Play.report_at_edge(edit self) {
   @report(fault.trouble, hour)
 }
 
+// Chance alone would seldom report a repeat after its labor had been paid.
+fn Play.reveal_repeat(edit self) {
+  paid = @rng.choice(@book.paid.filter(each => each.line.kind == "labor")) else return
+  fault = @book.fault(paid.line.item_id) else panic("labor is paid for a known fault")
+  earlier = @book.faults.last_where(each => each.trouble == fault.trouble and each.id < fault.id)
+    else return
+  hour = earlier.repaired else return
+  @report(earlier.trouble, hour)
+}
+
 fn Play.pick_work(edit self, visit: Visit) -> Work? {
   may_be_closed = @rng.chance(0.15)
   fault = try @rng.choice(@book.faults.filter(each => may_be_closed or each.closed() is none))
@@ -276,9 +286,14 @@ fn Play.check_payment(edit self, lines: [Line], shown: Reply) {
   // if it isn't due even when they all fail.
   (least, most) = (accrued(@book), accrued(@book.without_claims()))
   deducted = min(@book.deducted.clamp(least, most), @book.deducted + amounts.sum())
-  expect shown.json_at("settlement.payment") == "{amounts.sum() - (deducted - @book.deducted)}"
+  expect shown.json_at("settlement.delay_credit") == "{deducted - @book.deducted}"
   expect shown.json_at("settlement.credit_carried") == "{least - deducted}"
   @book.deducted = deducted
+
+  // A payment brings the total up to what has been earned, whatever was known at earlier approvals.
+  payment = max(@book.earned() - deducted - @book.paid_out, 0)
+  expect shown.json_at("settlement.payment") == "{payment}"
+  @book.paid_out += payment
 }
 
 fn accrued(book: Logbook) -> Aed { kiosks.sum(kiosk => book.totals(kiosk).credit) }
@@ -288,6 +303,7 @@ table Step       | weight: F64 {
   change_terms   | 3.0
   report         | 10.0
   report_at_edge | 6.0
+  reveal_repeat  | 3.0
   visit          | 6.0
   visit_promptly | 18.0
   add_work       | 5.0
@@ -311,6 +327,7 @@ fn Play.take_step(edit self) {
     :change_terms => @change_terms()
     :report => @report_any()
     :report_at_edge => @report_at_edge()
+    :reveal_repeat => @reveal_repeat()
     :visit => @visit_any()
     :visit_promptly => @visit_promptly()
     :add_work => @add_work()
