@@ -5,7 +5,7 @@
 SPEC.md is a short brief. Each of these changes what the contractor is paid, so the owner should check the answer that was chosen.
 
 - **What is "the same fault"?** The same kiosk, component and symptom. Symptoms come from a fixed list, so that wording can't hide a repeat.
-- **What if a late report shows that a fault was a repeat, after its labor was paid?** Rules 1 and 6 then disagree. The approved payment stands, and the labor isn't taken back from a later one. The fault is still marked as a repeat, which can add to its delay.
+- **What if a late report shows that a fault was a repeat, after its labor was paid?** The approved payment stands, and the labor comes off the next ones, after the delay credit, however long ago it was paid. Being a repeat can also add to the fault's delay. If the contract doesn't allow that deduction, the alternative is to ask the contractor for a credit note.
 - **How is labor priced?** At a flat price for each component, once for each fault, however many visits it takes. Parts and VAT aren't handled.
 - **What does "unfinished work" do to the clock?** A repeat gets no fresh time. Its clock goes on from where the earlier fault's stopped, and the time when the kiosk worked isn't counted.
 - **Does a visit for repeats alone earn a call-out fee?** Yes. The spec only takes away the labor.
@@ -15,7 +15,7 @@ SPEC.md is a short brief. Each of these changes what the contractor is paid, so 
 
 ## Rules that must always hold
 
-1. We never pay labor for a fault that came back within its guarantee.
+1. We never pay labor for a fault that came back within its guarantee. If we only learn of that after paying, we recover it, once.
 2. We pay one call-out fee for a visit, however many work orders it touches, and one labor charge for a fault, however often they're billed.
 3. We only pay labor for a repair that our staff confirmed, and never pay more for a line than was billed or than the contract's price.
 4. A kiosk's downtime is never counted twice, however many of its faults overlap.

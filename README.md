@@ -34,7 +34,7 @@ api $OMAR POST /invoices '{"number": "INV-1", "lines": [
 api $ADMIN_TOKEN POST /invoices/1/approve
 ```
 
-The repair took seven hours, of which four were allowed and one was paused, so the last reply is `{"approved":350.00,"delay_credit":20.00,"payment":330.00,"credit_carried":0.00}`.
+The repair took seven hours, of which four were allowed and one was paused, so the last reply is `{"approved":350.00,"delay_credit":20.00,"labor_recovered":0.00,"payment":330.00,"credit_carried":0.00}`.
 
 ## Routes
 
@@ -66,6 +66,7 @@ Anyone who's signed in may read these:
 |-|-|
 | `/open-faults` | The open faults in each terminal, with their clocks |
 | `/delay-credits` | Each kiosk's downtime, delay and credit, and how much has been deducted. `credit_if_rejected` is the credit if staff reject every repair that awaits confirmation |
+| `/paid-repeats` | Labor that was paid before its fault was known to be a repeat, and how much of it later payments have recovered |
 | `/invoices/:id` | The payment, and each line's outcome: `accepted`, `over_price`, `repeat`, `unconfirmed`, `canceled`, `unknown`, `billed_twice` or `already_paid`. Before approval, it's what approving now would give |
 | `/faults/:id`, `/work-orders/:id`, `/visits/:id`, `/terms` | One record in full, or every version of the terms |
 | `/kiosks`, `/work-orders`, `/visits`, `/access-denials`, `/faults?kiosk=&status=`, `/invoices?status=` | A page of `items`. Pass its `next` as `after` |
@@ -82,7 +83,8 @@ Credits are worked out from the whole history each time. With 1,000 kiosks and 1
 - A fault's clock runs from its report to its confirmed or claimed repair, or else to now. It's paused exactly while access was denied, and a repeat goes on from the time that the earlier fault used. The seconds used, carried, paused and late that are shown for a fault follow from that. Which claimed repair still stands, and `due_at`, are only tested.
 - A kiosk's downtime is the number of seconds in which any of its faults was open. Its delay is the number in which access wasn't denied and an open fault had used up its time. Its credit is that delay, with each second at the one rate that was then in force.
 - One more denial makes no second late that wasn't, for the same carried time. That it also gives time back to later repeats is only tested.
-- A payment is the approved lines less the credit, and is never negative. What was deducted before, what's deducted now and what's carried add up to what has accrued. Giving credit back never leaves less deducted than would be due if every unconfirmed repair were rejected. Working that figure out is only tested.
+- A payment is the approved lines less the credit and the recovered labor, and is never negative. Nothing is paid out until the labor that was paid for repeats has been recovered, and no more than that is taken. Finding that labor is only tested.
+- The credit that was deducted before, what's deducted now and what's carried add up to what has accrued. Giving credit back never leaves less deducted than would be due if every unconfirmed repair were rejected. Working that figure out is only tested.
 
 **Checked at run time,** by the database, whichever route writes:
 

@@ -156,45 +156,54 @@ fn accept(amount: Price, price: Price) -> Checked {
 fn refuse(outcome: Outcome) -> Checked { Checked { outcome, approved: 0 } }
 
 pub data Settlement is Json, Row {
-  approved: Aed,      // The total of the approved lines.
-  delay_credit: Aed,  // It's negative if too much was deducted before, and is now given back.
+  approved: Aed,         // The total of the approved lines.
+  delay_credit: Aed,     // It's negative if too much was deducted before, and is now given back.
+  labor_recovered: Aed,  // It was paid earlier, for faults that have since proved to be repeats.
   payment: Aed,
 
-  // What this invoice was too small to cover. If it's negative, that much will be given back once
-  // staff confirm the repairs that have been claimed.
+  // The credit that this invoice was too small to cover. If it's negative, that much will be given
+  // back once staff confirm the repairs that have been claimed.
   credit_carried: Aed,
 }
 
 // How the contractor's account stands before an invoice.
 pub data Balance {
-  accrued: Aed,  // All the delay credit there has ever been, if claimed repairs hold.
+  accrued: Aed,              // All the delay credit there has ever been, if claimed repairs hold.
   accrued_if_rejected: Aed,  // The same, going by confirmed repairs alone.
-  deducted: Aed,  // What earlier invoices took, which late paperwork can show was too much.
+  deducted: Aed,             // The credit that earlier invoices took, which may prove too much.
+  overpaid: Aed,             // Labor that was paid for repeats, and hasn't been recovered yet.
 }
 
 pub fn settle(checked: [Checked], balance: Balance) -> Settlement {
   claim result.approved == checked.sum(line => line.approved)
-  claim result.payment + result.delay_credit == result.approved
+  claim result.payment + result.delay_credit + result.labor_recovered == result.approved
   claim result.payment >= 0
 
   // No credit is lost or taken twice, and none is put off while there's money to take it from.
   spec deducted = balance.deducted + result.delay_credit
   claim deducted + result.credit_carried == balance.accrued
   claim if result.delay_credit > 0 { deducted <= balance.accrued }
-  claim if result.credit_carried > 0 { result.payment == 0 }
+  claim if result.credit_carried > 0 { result.delay_credit == result.approved }
 
   // Nothing is given back on the contractor's word, and nothing else is held back.
   claim if result.delay_credit < 0 { deducted >= balance.accrued_if_rejected }
   claim if result.credit_carried < 0 { deducted <= balance.accrued_if_rejected }
 
+  // Nothing is paid out until the labor for repeats has been recovered, and no more than that is.
+  claim result.labor_recovered <= balance.overpaid
+  claim if result.payment > 0 { result.labor_recovered == balance.overpaid }
+  claim if balance.overpaid >= 0 { result.labor_recovered >= 0 }
+
   approved: Aed = checked.sum(line => line.approved)
   owed = balance.accrued - balance.deducted
   refundable = max(balance.deducted - balance.accrued_if_rejected, 0)
   delay_credit = min(max(owed, -refundable), approved)
+  labor_recovered = min(balance.overpaid, approved - delay_credit)
   Settlement {
     approved,
     delay_credit,
-    payment: approved - delay_credit,
+    labor_recovered,
+    payment: approved - delay_credit - labor_recovered,
     credit_carried: owed - delay_credit,
   }
 }

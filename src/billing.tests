@@ -35,7 +35,7 @@ test "each line is told why it was cut" {
 
 // `unconfirmed` is the credit that claimed repairs have stopped from accruing.
 fn settled(accrued: Aed, deducted: Aed, unconfirmed: Aed = 0) -> Text {
-  balance = Balance { accrued, accrued_if_rejected: accrued + unconfirmed, deducted }
+  balance = Balance { accrued, accrued_if_rejected: accrued + unconfirmed, deducted, overpaid: 0 }
   result = settle([Checked { outcome: :accepted, approved: 100 }], balance)
   "{result.payment} after {result.delay_credit}, leaving {result.credit_carried}"
 }
@@ -46,3 +46,12 @@ expect settled(10, 30) == "120.00 after -20.00, leaving 0.00"
 expect settled(30, 10, unconfirmed: 50) == "80.00 after 20.00, leaving 0.00"
 expect settled(10, 30, unconfirmed: 50) == "100.00 after 0.00, leaving -20.00"
 expect settled(10, 30, unconfirmed: 5) == "115.00 after -15.00, leaving -5.00"
+
+test "labor is recovered from what the delay credit leaves, or gives back" {
+  cases: List<(Aed, Aed, Aed)> = [(150, 0, 0), (60, 70, 0), (30, 100, 0), (0, 110, 20)]
+  for (accrued, recovered, payment) in cases {
+    balance = Balance { accrued, accrued_if_rejected: accrued, deducted: 30, overpaid: 110 }
+    result = settle([Checked { outcome: :accepted, approved: 100 }], balance)
+    expect (result.labor_recovered, result.payment) == (recovered, payment)
+  }
+}

@@ -320,5 +320,15 @@ pub Migrations is db.Schema {
       "visit",
       "new.arrived_at <= old.arrived_at and new.left_at >= old.left_at",
     ),
+    db.step(
+      "recover_labor",
+      """
+        alter table invoice
+          add labor_recovered numeric(18, 2) not null default 0 check (labor_recovered >= 0),
+          drop constraint invoice_check,
+          add constraint invoice_check
+            check (payment >= 0 and payment = approved - delay_credit - labor_recovered)
+        """,
+    ),
   ]
 }

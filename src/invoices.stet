@@ -84,7 +84,8 @@ fn approve(manager: Manager, edit tx: Tx, id: Int) -> Settlement {
     update {access.invoices_to_decide(manager)}
     set status = 'approved', decided_at = {Clock.now()}, decided_by = {manager.id},
       approved = {settlement.approved}, delay_credit = {settlement.delay_credit},
-      payment = {settlement.payment}, credit_carried = {settlement.credit_carried}
+      labor_recovered = {settlement.labor_recovered}, payment = {settlement.payment},
+      credit_carried = {settlement.credit_carried}
     where id = {id}
     """)
   settlement
@@ -120,6 +121,7 @@ fn assess(edit tx: Tx, id: Int) -> Assessment {
     accrued: credits.sum(kiosk => kiosk.credit),
     accrued_if_rejected: credits.sum(kiosk => kiosk.credit_if_rejected),
     deducted: reports.deducted(edit tx),
+    overpaid: reports.paid_repeats(edit tx).outstanding,
   }
 
   settlement = billing.settle(checked, balance)
@@ -154,7 +156,7 @@ fn saved_assessment(edit tx: Tx, id: Int) -> Assessment {
     where invoice_id = {id} and outcome is not null and approved is not null order by position
     """)
   settlement = row.required(tx.one<Settlement>("""
-    select approved, delay_credit, payment, credit_carried from {access.invoices()}
+    select approved, delay_credit, labor_recovered, payment, credit_carried from {access.invoices()}
     where id = {id} and approved is not null and delay_credit is not null
       and payment is not null and credit_carried is not null
     """))

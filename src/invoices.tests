@@ -31,7 +31,8 @@ test "a month's invoice pays one fee for a visit, no labor for a repeat, and les
     expected: List<Text> = [
       "accepted", "billed_twice", "over_price", "accepted", "unconfirmed", "repeat", "unknown",
     ]
-    settlement = `{"approved":500.00,"delay_credit":30.00,"payment":470.00,"credit_carried":0.00}`
+    settlement = `{"approved":500.00,"delay_credit":30.00,"labor_recovered":0.00,`
+      + `"payment":470.00,"credit_carried":0.00}`
     expect outcomes(id) == expected
     expect airport.contractor.get("/invoices/{id}").json_at("settlement") == settlement
     expect airport.contractor.post("/invoices/{id}/approve", "").status() == 403
@@ -60,12 +61,14 @@ test "credit that an invoice can't cover is carried, and credit that wasn't due 
     fault_id = airport.report("K-1", at(0h))
     airport.fix(fault_id, at(24h))
     expect approval(airport.submit("A", [bill("call_out", 1, 150)])).body
-      == `{"approved":150.00,"delay_credit":150.00,"payment":0.00,"credit_carried":50.00}`
+      == `{"approved":150.00,"delay_credit":150.00,"labor_recovered":0.00,`
+        + `"payment":0.00,"credit_carried":50.00}`
     expect admin().get("/delay-credits").json_at("outstanding") == "50.00"
 
     _ = airport.deny("K-1", at(0h), at(10h))
     expect approval(airport.submit("B", [bill("labor", fault_id, 200)])).body
-      == `{"approved":200.00,"delay_credit":-50.00,"payment":250.00,"credit_carried":0.00}`
+      == `{"approved":200.00,"delay_credit":-50.00,"labor_recovered":0.00,`
+        + `"payment":250.00,"credit_carried":0.00}`
     expect admin().get("/delay-credits").json_at("deducted") == "100.00"
   })
 }
@@ -191,5 +194,19 @@ test "a late report that races with an approval still marks the repeat" {
     (paid, reported) = at_once(() => approval(id), () => airport.staff.post("/work-orders", late))
     expect reported.status() == 201 and airport.staff.get("/faults/2").int_at("repeat_of") == 1
     expect paid.json_at("payment") == if outcomes(id) == ["repeat"] { "0.00" } else { "200.00" }
+  })
+}
+
+test "invoices that are approved at once recover a repeat's labor once" {
+  with_airport(airport => {
+    for day in [0, 40] {
+      airport.fix(airport.report("K-1", at(24h * day)), at(24h * day + 1h))
+    }
+
+    expect approval(airport.submit("A", [bill("labor", 2, 100)])).json_at("payment") == "100.00"
+    expect airport.report("K-1", at(24h * 20)) == 2
+    ids = [1, 2].map(visit_id => airport.submit("B{visit_id}", [bill("call_out", visit_id, 150)]))
+    (first, second) = at_once(() => approval(ids[0]), () => approval(ids[1]))
+    expect [first.json_at("payment"), second.json_at("payment")].sorted() == ["150.00", "50.00"]
   })
 }

@@ -102,7 +102,9 @@ test "a report inside the guarantee makes a repeat, even if it's entered after o
     expect approval(airport.submit("A", [
       bill("labor", first, 200),
       bill("labor", second, 200),
-    ])).body == `{"approved":200.00,"delay_credit":10.00,"payment":190.00,"credit_carried":0.00}`
+    ])).body
+      == `{"approved":200.00,"delay_credit":10.00,"labor_recovered":0.00,`
+        + `"payment":190.00,"credit_carried":0.00}`
   })
 }
 
@@ -133,6 +135,9 @@ test "labor that was paid for what proves to be a repeat comes off the next paym
     expect airport.report("K-1", at(24h * 20)) == 2
 
     expect approval(airport.submit("B", [bill("call_out", 1, 150)])).json_at("payment") == "0.00"
+    expect airport.contractor.get("/paid-repeats").body
+      == `{"recovered":150.00,"outstanding":30.00,`
+        + `"faults":[{"fault_id":2,"invoice_id":1,"paid":180.00}]}`
     expect approval(airport.submit("C", [bill("labor", 1, 200)])).json_at("payment") == "170.00"
     expect approval(airport.submit("D", lines)).json_at("payment") == "0.00"
   })

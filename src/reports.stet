@@ -1,6 +1,7 @@
-// The open faults in each terminal, and the delay credits for each kiosk.
+// The open faults in each terminal, the delay credits for each kiosk, and the labor to recover.
 import format
 import json { Json }
+import sql { Row }
 import server/db { Tx }
 import server/http { SignedIn }
 import server/row
@@ -23,6 +24,7 @@ pub fn add_routes(edit router: http.Router<Bearer>) {
   router.with(long_running, group => {
     group.query("GET /open-faults", show_open_faults)
     group.query("GET /delay-credits", show_credits)
+    group.query("GET /paid-repeats", show_paid_repeats)
   })
 }
 
@@ -152,3 +154,20 @@ fn show_credits(_: SignedIn<Bearer>, edit tx: Tx) -> Credits {
   (accrued, taken) = (by_kiosk.sum(kiosk => kiosk.credit), deducted(edit tx))
   Credits { accrued, deducted: taken, outstanding: accrued - taken, kiosks: by_kiosk }
 }
+
+// Labor that was paid before a late report showed that its fault was a repeat.
+pub data PaidRepeat is Json, Row { fault_id: Int, invoice_id: Int, paid: Aed }
+pub data PaidRepeats is Json { recovered: Aed, outstanding: Aed, faults: List<PaidRepeat> }
+
+pub fn paid_repeats(edit tx: Tx) -> PaidRepeats {
+  found = tx.all<PaidRepeat>("""
+    select fault.id as fault_id, invoice_id, approved as paid
+    from {access.invoice_lines()} join {access.faults()} on fault.id = item_id
+    where kind = 'labor' and approved > 0 and repeat_of is not null order by fault.id
+    """)
+  recovered =
+    row.required(tx.one<Aed>("select coalesce(sum(labor_recovered), 0) from {access.invoices()}"))
+  PaidRepeats { recovered, outstanding: found.sum(each => each.paid) - recovered, faults: found }
+}
+
+fn show_paid_repeats(_: SignedIn<Bearer>, edit tx: Tx) -> PaidRepeats { paid_repeats(edit tx) }
