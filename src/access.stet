@@ -122,7 +122,10 @@ pub type Faults {}
 
 Faults is tables.Shared {
   name = "fault"
-  fixed = ["kiosk_id", "component", "symptom", "reported_at", "labor_price"]
+  fixed = [
+    "kiosk_id", "component", "symptom", "reported_at", "labor_price", "repair_hours",
+    "guarantee_days",
+  ]
 }
 
 pub fn faults() -> Rows<Faults> { Faults.rows().read_only() }
@@ -187,7 +190,7 @@ pub type InvoiceLines {}
 
 InvoiceLines is tables.Shared {
   name = "invoice_line"
-  fixed = ["kind", "item_id", "amount"]
+  fixed = ["invoice_id", "position", "kind", "item_id", "amount"]
 }
 
 pub fn invoice_lines() -> Rows<InvoiceLines> { InvoiceLines.rows().read_only() }

@@ -12,7 +12,12 @@ pub Kind is Row
 pub data Charge is Row { kind: Kind, item_id: Int }
 pub data Line is Json, Row { kind: Kind, item_id: Int, amount: Price }
 
-fn Line.charge(self) -> Charge { Charge { kind: @kind, item_id: @item_id } }
+fn Line.charge(self) -> Charge {
+  // The claims below tell lines apart by this too, so they wouldn't notice a slip in it.
+  claim result.kind == @kind and result.item_id == @item_id
+
+  Charge { kind: @kind, item_id: @item_id }
+}
 
 pub data Labor is Row { labor_price: Price, status: Status, repeat_of: Int? }
 
