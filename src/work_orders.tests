@@ -59,3 +59,23 @@ test "reports of one fault that arrive together open it once" {
     expect ids[0] == ids[1] and ids[1] == ids[2]
   })
 }
+
+// Each order has to be saved, with no deadlock (40P01) on the way, and each fault opened once.
+fn raise_at_once(orders: [List<Text>]) {
+  with_airport(airport => {
+    since = scenarios.checkpoint()
+    statuses = tasks.map_index(orders.size, index => {
+      airport.staff.post("/work-orders", order_body(at(0h), orders[index])).status()
+    })
+
+    expect statuses.all(status => status == 201)
+    expect not since.was_logged("40P01")
+    expect airport.staff.get("/faults").int_at("items.size")
+      == Set.of(orders.flat_map(lines => copy lines)).size
+  })
+}
+
+test "two people who walk a terminal from opposite ends don't hold up each other's work orders" {
+  lines = ["K-1", "K-2", "K-3"].map(kiosk => fault_body(kiosk, "screen", "dead"))
+  raise_at_once([lines, lines.reversed()])
+}
