@@ -1,4 +1,5 @@
 import keys
+import random
 import tasks
 import server/scenarios
 import ./scenes { add_account, at, fault_body, order_body, place_kiosk, with_airport, with_server }
@@ -78,4 +79,15 @@ fn raise_at_once(orders: [List<Text>]) {
 test "two people who walk a terminal from opposite ends don't hold up each other's work orders" {
   lines = ["K-1", "K-2", "K-3"].map(kiosk => fault_body(kiosk, "screen", "dead"))
   raise_at_once([lines, lines.reversed()])
+}
+
+test "work orders that are raised at once never deadlock, whatever they list" {
+  var rng = random.new(u64(each(1..=8))), orders = List.filled(3, List<Text>())
+  for edit lines in orders {
+    for _ in 0..rng.between(2, 8) {
+      lines.push(fault_body("K-{rng.between(1, 3)}", Component.all[rng.below(3)].name, "dead"))
+    }
+  }
+
+  raise_at_once(orders)
 }
