@@ -112,6 +112,14 @@ pub Kiosks is row_ids.Table {
 pub fn kiosks() -> Rows<Kiosks> { Kiosks.rows().read_only() }
 pub fn kiosks_for(_: Manager) -> Writable<Kiosks, Everyone> { Kiosks.rows() }
 
+// Transactions that write the faults of several kiosks could deadlock, so they take these locks
+// first.
+pub fn lock_kiosks(_: Staff, edit tx: Tx, codes: [Text]) {
+  _ = tx.all<Int>(
+    "select id from {Kiosks.rows()} where code = any({codes}) order by id for no key update"
+  )
+}
+
 pub type TermsTable {}
 TermsTable is tables.Shared { name = "terms" }
 

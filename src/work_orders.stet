@@ -34,6 +34,7 @@ data Raised is Json { id: Int, reported_at: Moment, faults: List<Matched> }
 
 fn raise(staff: Staff, edit tx: Tx, new: NewOrder) -> Created<Raised> {
   reported_at = times.stated_or_now("reported_at", new.reported_at)
+  access.lock_kiosks(staff, edit tx, new.faults.map(report => copy report.kiosk))
   id = row.required(tx.execute_one<Int>("""
     insert into {access.work_orders_for(staff)} (reported_at, raised_by)
     values ({reported_at}, {staff.id}) returning id
