@@ -1,11 +1,15 @@
 #!/usr/bin/env python3
-# Sends the built program the largest work orders, visits and invoice that it accepts.
-import http.client, json, os, subprocess, time
+# Sends the built program the largest work orders, visits and invoice that it accepts, and gives one
+# kiosk a long history.
+import datetime, http.client, json, os, subprocess, time
 
 ADMIN = "the admin's token for this script"
 PORT = int(os.environ["PORT"])
 NOTE = "\U0001F5A8" * 1000  # Each of these takes 12 bytes once it's escaped.
 KINDS = [("printer", "jam"), ("printer", "dead"), ("scanner", "no_read"), ("screen", "no_touch")]
+TERMS = {
+    "call_out_fee": 150, "printer_labor": 200, "scanner_labor": 200, "screen_labor": 200,
+    "repair_hours": 4, "guarantee_days": 30, "delay_credit_per_hour": 10}
 
 
 def call(token, method, path, body=None):
@@ -33,12 +37,7 @@ def account(role):
     return call(ADMIN, "POST", f"/accounts/{added['id']}/token")["token"]
 
 
-def run():
-    staff, contractor = account("staff"), account("contractor")
-    call(ADMIN, "POST", "/terms", {
-        "call_out_fee": 150, "printer_labor": 200, "scanner_labor": 200, "screen_labor": 200,
-        "repair_hours": 4, "guarantee_days": 30, "delay_credit_per_hour": 10})
-
+def send_largest(staff, contractor):
     lines = []
     for day in range(1, 6):
         kiosks = [f"K-{day}-{number}" for number in range(50)]
@@ -71,10 +70,41 @@ def run():
     assert call(staff, "GET", "/delay-credits")["outstanding"] == 0
 
 
+def at(day, hour):
+    return f"{datetime.datetime(2015, 1, 1) + datetime.timedelta(days=day, hours=hour):%FT%TZ}"
+
+
+# Every approval prices every kiosk, so one that took too long would stop all payments.
+def price_long_history(staff, contractor):
+    call(ADMIN, "PUT", "/kiosks/OLD", {"terminal": "T0"})
+    for day in range(300):
+        order = call(staff, "POST", "/work-orders", {"reported_at": at(day, 0), "faults": [
+            {"kiosk": "OLD", "component": "printer", "symptom": "jam"}]})
+        id = order["faults"][0]["fault_id"]
+        visit = call(contractor, "POST", "/visits", {
+            "arrived_at": at(day, 4), "left_at": at(day, 5),
+            "work": [{"fault_id": id, "repaired_at": at(day, 5)}]})
+        call(staff, "POST", f"/faults/{id}/confirm", {"visit_id": visit["id"]})
+    for day in range(2000):
+        call(staff, "POST", "/access-denials", {
+            "kiosk": "OLD", "started_at": at(day, 1), "ended_at": at(day, 2)})
+    for _ in range(500):
+        call(ADMIN, "POST", "/terms", TERMS)
+
+    # The first repair used all four hours, so each of its 299 repeats is four hours late.
+    invoice = call(contractor, "POST", "/invoices", {"number": "2", "lines": [
+        {"kind": "call_out", "item_id": visit["id"], "amount": 150}]})
+    settlement = call(ADMIN, "POST", f"/invoices/{invoice['id']}/approve")
+    assert settlement["credit_carried"] == 299 * 4 * 10 - 150
+
+
 server = subprocess.Popen([os.environ["PROGRAM"]], env={**os.environ, "ADMIN_TOKEN": ADMIN})
 try:
     wait_until_up()
-    run()
+    call(ADMIN, "POST", "/terms", TERMS)
+    tokens = account("staff"), account("contractor")
+    send_largest(*tokens)
+    price_long_history(*tokens)
 finally:
     server.terminate()
     server.wait()
