@@ -35,9 +35,23 @@ pub fn late_seconds(runs: [Run], pauses: [Span], window: Span) -> Int {
   // The contractor is never charged for more time than it had access.
   claim 0 <= result <= count_free(pauses, window.start, window.end)
 
+  unpaused_seconds(overruns_of(runs, pauses), pauses, window)
+}
+
+fn overruns_of(runs: [Run], pauses: [Span]) -> List<Span> {
+  claim every second: Int {
+    is_late(runs, pauses, second) == (covers(result, second) and not covers(pauses, second))
+  }
+
+  runs.map(run => run.overrun(pauses))
+}
+
+fn unpaused_seconds(overruns: [Span], pauses: [Span], window: Span) -> Int {
+  claim result == range_list(window.start, window.end)
+    .count(second => covers(overruns, second) and not covers(pauses, second))
+
   // These are the seconds that are free of pauses, but not of pauses and overruns together.
-  both = runs.map(run => run.overrun(pauses)) + pauses
-  spans.free_seconds(pauses, window) - spans.free_seconds(both, window)
+  spans.free_seconds(pauses, window) - spans.free_seconds(overruns + pauses, window)
 }
 
 // Delay is priced by the second, and the kiosk's total is rounded down to a fils.
@@ -45,9 +59,13 @@ pub fn credit(runs: [Run], pauses: [Span], rates: [Rate]) -> Aed {
   claim result.units
     == rates.sum(rate => count_late(runs, pauses, rate.during) * rate.per_hour.units) / 3600
 
+  // This sweeps the pauses once for each run, which is too slow to do again for each rate.
+  overruns = overruns_of(runs, pauses)
   var total = 0
   for rate in rates {
-    total += late_seconds(runs, pauses, rate.during) * rate.per_hour.units
+    late = unpaused_seconds(overruns, pauses, rate.during)
+    prove late == count_late(runs, pauses, rate.during)
+    total += late * rate.per_hour.units
   }
 
   Aed.units(total / 3600)
