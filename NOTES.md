@@ -4,18 +4,9 @@
 
 SPEC.md is a short brief. Each of these changes what the contractor is paid, so the owner should check the answer that was chosen.
 
-- **What is "the same fault"?** The same kiosk, component and symptom. Symptoms come from a fixed list, so that wording can't hide a repeat.
-- **What if a late report shows that a fault was a repeat, after its labor was paid?** The approved payment stands, and the labor comes off the next ones, after the delay credit, however long ago it was paid. Being a repeat can also add to the fault's delay. If the contract doesn't allow that deduction, the alternative is to ask the contractor for a credit note.
-- **How is labor priced?** At a flat price for each component, once for each fault, however many visits it takes. Parts and VAT aren't handled.
-- **What does "unfinished work" do to the clock?** A repeat gets no fresh time. Its clock goes on from where the earlier fault's stopped, and the time when the kiosk worked isn't counted.
-- **Does a visit for repeats alone earn a call-out fee?** Yes. The spec only takes away the labor.
-- **Does the repair of a repeat start a new guarantee?** Yes, from that repair.
 - **What is one visit?** One stay of the contractor at the airport, however many technicians come. Visits can't overlap or touch. Two with any gap between them are two visits, so a stay that's logged in two parts a second apart earns two fees, unless staff strike one before deciding on its work. The alternative is a least gap, or one fee a day, which needs a figure from the contract.
 - **Which report starts the clock?** The one that was entered first. One that's entered later with an earlier time adds no downtime or delay, even if it's days earlier. The alternative is the earliest stated time, but a mistyped date on a repaired fault could then never be undone.
 - **What if a fault comes back before staff have confirmed its repair?** That repair has failed, and it's still the same open fault, however long the kiosk worked. So the contractor is charged for the time in between, which it wouldn't be had staff confirmed first. The alternative is to let staff confirm it afterward, and make the new report a fault of its own.
-- **Should an unconfirmed repair put off a delay credit?** It does, for credit that hasn't been deducted yet. If staff then reject it, the credit waits for another invoice, so they should decide every repair before the last one. The alternative is to deduct as if it had failed, and give that back on confirmation.
-- **Does a manager approve an amount, or an invoice?** An invoice, as the records stand at that moment. It can pay more than the manager last saw, as when a visit that it bills has just been logged. The alternative is to send the expected payment, and refuse any other.
-- **Is there more than one contractor?** No. Every contractor account acts for the same firm.
 
 ## Rules that must always hold
 
@@ -24,27 +15,37 @@ SPEC.md is a short brief. Each of these changes what the contractor is paid, so 
 3. We only pay labor for a repair that our staff confirmed, and never pay more for a line than was billed or than the contract's price.
 4. A kiosk's downtime is never counted twice, however many of its faults overlap.
 5. The contractor is never charged for time when we denied access, and can't record a denial or confirm a repair itself.
-6. A delay credit is deducted once, and never given back on the contractor's word alone. A payment is never negative, and an approved payment never changes.
+6. A delay credit is deducted once, and never given back on the contractor's word alone. A payment is never negative.
+7. An approved payment never changes, and never exceeds the manager's stated figure.
 
 ## Other rules
 
+- There's one contractor, and every contractor account acts for it.
 - New terms apply from when they're set, and the first ones also cover the past.
 - A price is at most AED 1,000,000.
 - A stated time has to be between 2000 and now.
+- "The same fault" is the same kiosk, component and symptom. Symptoms come from a fixed list, so that wording can't hide a repeat.
+- Labor has a flat price for each component, however many visits a fault takes. Parts and VAT aren't handled.
 - A fault keeps the labor price, repair hours and guarantee that were in force when it was reported.
 - A report of a fault that's still open, or that's dated before its confirmed repair, joins that fault, or the oldest if there are several. If its time is inside a guarantee, the fault becomes a repeat, though the report's finding is still `already_reported`.
 - A visit has to list a fault that was open during it, going by the earliest of its reports. It then earns the call-out fee that was in force on arrival, even if nothing was repaired, or a repair from before it is confirmed once it's been logged.
+- A visit for repeats alone still earns its call-out fee.
 - A visit can be extended even after it's been confirmed or paid. It keeps the fee that it was first logged with.
 - Only a fault's latest repair can be confirmed or rejected.
 - Confirming, rejecting and canceling are final. A canceled fault earns no labor and no delay credit, but a visit for it still earns its fee.
 - Staff can't strike a visit once they've confirmed or rejected one of its repairs, or its fee has been paid.
-- A guarantee runs in 24-hour days from the time of the repair, not of its confirmation, and includes its last instant.
+- A guarantee runs in 24-hour days from the time of the repair, not of its confirmation, and includes its last instant. The repair of a repeat starts a new one.
 - The clock runs day and night, in whole seconds. A claimed repair stops it. If that repair then fails, it's as if the clock had never stopped.
+- A repeat gets no fresh time. Its clock goes on from where the earlier fault's stopped, and the time when the kiosk worked isn't counted.
 - A denial is for one kiosk. While it has no end, `due_at` supposes that it ends now.
 - Downtime includes the time when access was denied. Delay doesn't.
 - Delay is priced by the second, at the rate in force in that second, and each kiosk's total is rounded down to a fils. It accrues on open faults too, with no cap.
 - A line that's billed below its price is paid as billed, and the rest can't be billed later. A line that was paid nothing can be billed again.
 - Each approval deducts all the delay credit that's outstanding, whichever kiosks the invoice is about. If a late correction shows that too much was deducted, the next approval gives it back, but only as much as would still be too much if every unconfirmed repair were rejected. The rest waits, as a negative `credit_carried`.
+- An unconfirmed repair puts off credit that hasn't been deducted yet. If staff then reject it, the credit waits for another invoice, so they should decide every repair before the last one.
+- An approval goes by the records as they stand at that moment. Without `payment_at_most`, it can pay more than the manager last saw.
+- `payment_at_most` limits the payment, after credits and recovered labor, and not the total of the lines. It's malformed if it's null, misspelled or finer than a fils.
 - A rejected invoice's number can be used again.
 - A repeat doesn't take away the labor that the first repair earned, even if that hasn't been billed yet.
+- If a late report shows that a fault was a repeat after its labor was paid, that labor comes off the next payments, after the delay credit. The contract allows that however long ago it was paid, even before the service recovered any. Being a repeat can also add to the fault's delay.
 - Once a token is withdrawn or replaced, a write that's still being sent with it is refused too. Tokens that a manager issued for other accounts, including the admin's, outlast that manager's own.
