@@ -143,6 +143,27 @@ test "labor that was paid for what proves to be a repeat comes off the next paym
   })
 }
 
+test "the labor that's recovered is what was paid for it, and not what was billed" {
+  with_airport(airport => {
+    for start in [at(0h), at(744h)] {
+      id = airport.report("K-1", start)
+      visit = airport.visit(start + 30m, start + 1h, [scenes.repaired(id, start + 1h)])
+      expect airport.decide(id, visit.int_at("id"), "confirm").status() == 204
+    }
+
+    expect approval(airport.submit("A", [bill("labor", 2, 260)])).json_at("payment") == "200.00"
+    expect airport.report("K-1", at(720h)) == 2
+
+    lines = [bill("call_out", 1, 150), bill("call_out", 2, 150), bill("labor", 1, 200)]
+    expect approval(airport.submit("B", lines)).body
+      == `{"approved":500.00,"delay_credit":0.00,"labor_recovered":200.00,`
+        + `"payment":300.00,"credit_carried":0.00}`
+    expect airport.contractor.get("/paid-repeats").body
+      == `{"recovered":200.00,"outstanding":0.00,`
+        + `"faults":[{"fault_id":2,"invoice_id":1,"paid":200.00}]}`
+  })
+}
+
 test "a canceled fault stays unpaid and unmarked when an earlier repair is entered after it" {
   with_airport(airport => {
     canceled = airport.report("K-1", at(24h))
