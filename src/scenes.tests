@@ -124,6 +124,12 @@ pub fn Airport.deny(self, kiosk: Str, started_at: Moment, ended_at: Moment) -> I
   @staff.post("/access-denials", body.finish()).int_at("id")
 }
 
+// Returns K-1's seconds of downtime, and its delay credit.
+pub fn Airport.downtime_and_credit(self) -> (Int, Text) {
+  report = @staff.get("/delay-credits")
+  (report.int_at("kiosks.0.downtime_seconds"), report.json_at("kiosks.0.credit"))
+}
+
 pub fn bill(kind: Str, item_id: Int, amount: Int) -> Text {
   json.object().put("kind", kind).put("item_id", item_id).put("amount", amount).finish()
 }

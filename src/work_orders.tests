@@ -61,6 +61,24 @@ test "reports of one fault that arrive together open it once" {
   })
 }
 
+test "a fault starts at its earliest report, whichever is entered first, until it's closed" {
+  (first, second) = each((10h, 20h), (20h, 10h))
+  with_airport(airport => {
+    id = airport.report("K-1", at(first))
+    expect airport.report("K-1", at(second)) == id
+    visit_id = airport.visit(at(21h), at(22h), [scenes.repaired(id, at(22h))]).int_at("id")
+    expect airport.staff.get("/faults/{id}").text_at("reported_at") == "{at(10h)}"
+    expect airport.decide(id, visit_id, "confirm").status() == 204
+    expect airport.downtime_and_credit() == (43_200, "80.00")
+
+    late = order_body(at(5h), [fault_body("K-1", "printer", "jam")])
+    expect airport.staff.post("/work-orders", late).text_at("faults.0.finding")
+      == "already_reported"
+    expect airport.staff.get("/faults/{id}").text_at("reported_at") == "{at(10h)}"
+    expect airport.downtime_and_credit() == (43_200, "80.00")
+  })
+}
+
 // Each order has to be saved, with no deadlock (40P01) on the way, and each fault opened once.
 fn raise_at_once(orders: [List<Text>]) {
   with_airport(airport => {
