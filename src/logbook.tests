@@ -10,7 +10,9 @@ pub data Trouble { kiosk: Text, component: Text, symptom: Text }
 pub data Fault {
   id: Int,
   trouble: Trouble,
-  reports: List<Int>,  // The one that was entered first starts the clock.
+  priced_in: Int,  // The hour of the report that opened it.
+  reports: List<Int>,
+  final_start: Int? = none,  // Where its clock started when it was closed.
   rejected: List<Int> = [],
   repaired: Int? = none,
   canceled: Int? = none,
@@ -53,6 +55,10 @@ pub fn Logbook.visit(self, id: Int) -> edit Visit? { @visits.first_where(visit =
 
 pub fn Fault.closed(self) -> Int? { @repaired else @canceled }
 
+pub fn Fault.start(self) -> Int {
+  @final_start else @reports.min() else panic("a fault has a report")
+}
+
 // Returns the id of the known fault that a report is about.
 pub fn Logbook.joined_by(self, trouble: Trouble, hour: Int) -> Int? {
   @faults.first_where(fault => {
@@ -62,7 +68,7 @@ pub fn Logbook.joined_by(self, trouble: Trouble, hour: Int) -> Int? {
 }
 
 pub fn Logbook.guarantee_end(self, fault: Fault) -> Int? {
-  fault.repaired.map(hour => hour + 24 * @terms_at(fault.reports[0]).guarantee_days)
+  fault.repaired.map(hour => hour + 24 * @terms_at(fault.priced_in).guarantee_days)
 }
 
 pub fn Logbook.guarantees(self, fault: Fault, trouble: Trouble, hour: Int) -> Bool {
@@ -126,7 +132,7 @@ pub fn Logbook.totals(self, kiosk: Str) -> Totals {
     is_denied = denials.any(denial => denial.start <= hour < (denial.end else @now))
     var is_down = false, is_late = false
     for index, fault in faults {
-      start = fault.reports[0]
+      start = fault.start()
       if not (start <= hour < ends[index]) { continue }
 
       is_down = true
@@ -134,7 +140,7 @@ pub fn Logbook.totals(self, kiosk: Str) -> Totals {
       if hour == start and not @is_repeat(fault) { used = 0 }
       if is_denied { continue }
 
-      if used >= @terms_at(start).repair_hours { is_late = true }
+      if used >= @terms_at(fault.priced_in).repair_hours { is_late = true }
       used += 1
     }
 
@@ -162,7 +168,7 @@ fn Logbook.price(self, line: Line) -> Aed {
   fault = @fault(line.item_id) else return 0
   if fault.repaired is none or @is_repeat(fault) { return 0 }
 
-  terms = @terms_at(fault.reports[0])
+  terms = @terms_at(fault.priced_in)
   match fault.trouble.component {
     "printer" => terms.printer_labor
     "scanner" => terms.scanner_labor

@@ -88,7 +88,7 @@ fn Play.report(edit self, trouble: Trouble, hour: Int) {
   } else {
     is_guaranteed = @book.faults.any(fault => @book.guarantees(fault, trouble, hour))
     expect finding == if is_guaranteed { "repeat" } else { "new" }
-    @book.faults.push(Fault { id, trouble, reports: [hour] })
+    @book.faults.push(Fault { id, trouble, priced_in: hour, reports: [hour] })
   }
 }
 
@@ -195,7 +195,12 @@ fn Play.decide(edit self, holds: Bool) {
 
   if edit @book.visit(visit.id) is some(kept) { kept.is_final = true }
   if claimed is some(hour) and edit @book.fault(work.fault_id) is some(fault) {
-    if holds { fault.repaired = hour } else { fault.rejected.push(hour) }
+    if holds {
+      fault.repaired = hour
+      fault.final_start = fault.start()
+    } else {
+      fault.rejected.push(hour)
+    }
   }
 }
 
@@ -203,7 +208,10 @@ fn Play.cancel(edit self) {
   fault = pick(edit @rng, @book.faults) else return
   now = @book.now
   if is_accepted(@airport.staff.post("/faults/{fault.id}/cancel", ""), fault.closed() is none) {
-    if edit @book.fault(fault.id) is some(kept) { kept.canceled = now }
+    if edit @book.fault(fault.id) is some(kept) {
+      kept.canceled = now
+      kept.final_start = kept.start()
+    }
   }
 }
 
@@ -351,6 +359,7 @@ fn Play.compare(self) {
     shown = listed.at("items").item(index)
     expect shown.at("id").int() == fault.id and shown.at("status").text() == @book.status(fault)
     expect (shown.at("repeat_of").opt_int() is not none) == @book.is_repeat(fault)
+    expect shown.at("reported_at").text() == "{moment(fault.start())}"
   }
 
   credits = @airport.contractor.get("/delay-credits")
