@@ -5,7 +5,6 @@
 SPEC.md is a short brief. Each of these changes what the contractor is paid, so the owner should check the answer that was chosen.
 
 - **What is one visit?** One stay of the contractor at the airport, however many technicians come. Visits can't overlap or touch. Two with any gap between them are two visits, so a stay that's logged in two parts a second apart earns two fees, unless staff strike one before deciding on its work. The alternative is a least gap, or one fee a day, which needs a figure from the contract.
-- **Which report starts the clock?** The one that was entered first. One that's entered later with an earlier time adds no downtime or delay, even if it's days earlier. The alternative is the earliest stated time, but a mistyped date on a repaired fault could then never be undone.
 - **What if a fault comes back before staff have confirmed its repair?** That repair has failed, and it's still the same open fault, however long the kiosk worked. So the contractor is charged for the time in between, which it wouldn't be had staff confirmed first. The alternative is to let staff confirm it afterward, and make the new report a fault of its own.
 
 ## Rules that must always hold
@@ -26,7 +25,8 @@ SPEC.md is a short brief. Each of these changes what the contractor is paid, so 
 - A stated time has to be between 2000 and now.
 - "The same fault" is the same kiosk, component and symptom. Symptoms come from a fixed list, so that wording can't hide a repeat.
 - Labor has a flat price for each component, however many visits a fault takes. Parts and VAT aren't handled.
-- A fault keeps the labor price, repair hours and guarantee that were in force when it was reported.
+- A fault keeps the labor price, repair hours and guarantee that were in force at the time of the report that opened it.
+- Until a fault is closed, an earlier report that joins it moves its `reported_at`, clock and downtime back. If that date was mistyped, staff have to cancel the fault and report it again.
 - A report of a fault that's still open, or that's dated before its confirmed repair, joins that fault, or the oldest if there are several. If its time is inside a guarantee, the fault becomes a repeat, though the report's finding is still `already_reported`.
 - A visit has to list a fault that was open during it, going by the earliest of its reports. It then earns the call-out fee that was in force on arrival, even if nothing was repaired, or a repair from before it is confirmed once it's been logged.
 - A visit for repeats alone still earns its call-out fee.

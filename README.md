@@ -73,6 +73,10 @@ Anyone who's signed in may read these:
 
 Credits are worked out from the whole history each time. With 1,000 kiosks and 100,000 faults, a report or an approval took under a second. One kiosk's cost grows with its faults times its denials, and has to fit in 250 ms. With 2,000 faults and 8,000 denials it took 60 ms.
 
+## What late paperwork can't change
+
+- Once a fault is closed, its start never moves. An earlier report that's entered after that is `already_reported`, and doesn't add to the downtime. So enter every report before confirming the repair.
+
 ## What's proved, and what's only tested
 
 **Proved.** Proofs cover the calculations, given the records that are passed to them. They stop at the SQL, so loading the right rows in the right order, and saving or showing the answer, are only tested.
@@ -80,7 +84,7 @@ Credits are worked out from the whole history each time. With 1,000 kiosks and 1
 - A report joins the oldest fault of its kind that was unrepaired at the stated time, if there is one. It shows a repeat exactly when that time is under any earlier repair's guarantee, however late it's entered. That supposes that the earlier faults were repaired one after another, which the database checks.
 - An invoice pays no labor for a fault that's marked as a repeat or isn't confirmed. It pays a visit's fee or a fault's labor on one line at most, and not if it's on record as paid. The first line for any other known charge gets what it billed, up to the price. The reason that a line is given is true, but which is shown when several are is only tested.
 - A new fault or visit only asks for the terms at its stated time. Finding that version, and taking the component's price from it, are only tested.
-- A fault's clock runs from the report that opened it to its confirmed or claimed repair, or else to now. It's paused exactly while access was denied, and a repeat goes on from the time that the earlier fault used. The seconds used, carried, paused and late that are shown for a fault follow from that. Which claimed repair still stands, and `due_at`, are only tested.
+- A fault's clock runs from its `reported_at` to its confirmed or claimed repair, or else to now. It's paused exactly while access was denied, and a repeat goes on from the time that the earlier fault used. The seconds used, carried, paused and late that are shown for a fault follow from that. Moving `reported_at` back to the earliest report, which claimed repair still stands, and `due_at`, are only tested.
 - A kiosk's downtime is the number of seconds in which any of its faults was open. Its delay is the number in which access wasn't denied and an open fault had used up its time. Its credit is that delay, with each second at the one rate that was then in force. That's for the period that's asked about. Asking about the whole history, and adding up the kiosks, are only tested.
 - One more denial makes no second late that wasn't, for the same carried time. That it also gives time back to later repeats is only tested.
 - A payment is the approved lines less the credit and the recovered labor, and is never negative. Nothing is paid out until the labor that was paid for repeats has been recovered, and no more than that is taken. Finding that labor is only tested.
@@ -90,7 +94,7 @@ Credits are worked out from the whole history each time. With 1,000 kiosks and 1
 
 - Visits don't overlap or shrink, and a fault isn't opened until the last of its kind is repaired or canceled.
 - When a report is dated inside a guarantee that's on record, its fault is marked as a repeat, and it stays marked.
-- A fault is only recorded as repaired if staff confirmed that repair, and a closed one isn't reopened. A new denial is in the name of staff.
+- A fault is only recorded as repaired if staff confirmed that repair, and a closed one isn't reopened. Its start only moves back, and only until it's closed. A new denial is in the name of staff.
 - When a line is paid, the charge hasn't been paid before, and it gets no more than was billed or than the price on record. Labor was confirmed, isn't a repeat, and was reported outside every earlier guarantee.
 - When an invoice is approved, its total is that of its lines, and its payment isn't negative. After that neither it nor its lines can change.
 

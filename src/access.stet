@@ -130,10 +130,7 @@ pub type Faults {}
 
 Faults is tables.Shared {
   name = "fault"
-  fixed = [
-    "kiosk_id", "component", "symptom", "reported_at", "labor_price", "repair_hours",
-    "guarantee_days",
-  ]
+  fixed = ["kiosk_id", "component", "symptom", "labor_price", "repair_hours", "guarantee_days"]
 }
 
 pub fn faults() -> Rows<Faults> { Faults.rows().read_only() }

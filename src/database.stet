@@ -330,5 +330,26 @@ pub Migrations is db.Schema {
             check (payment >= 0 and payment = approved - delay_credit - labor_recovered)
         """,
     ),
+    db.step(
+      "start_at_earliest_report",
+      """
+        update fault set reported_at = earliest.reported_at
+        from (
+          select fault_id, min(reported_at) as reported_at
+          from order_line join work_order on work_order.id = work_order_id
+          group by fault_id) earliest
+        where fault.id = earliest.fault_id and earliest.reported_at < fault.reported_at
+          and fault.repaired_at is null and fault.canceled_at is null
+        """,
+    ),
+    db_rules.on_update(
+      "start_moves_back_until_closed",
+      "fault",
+      """
+        new.reported_at = old.reported_at
+          or (new.reported_at < old.reported_at
+            and old.repaired_at is null and old.canceled_at is null)
+        """,
+    ),
   ]
 }

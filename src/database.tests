@@ -188,3 +188,41 @@ test "the database lets a visit grow, but not shrink or run into another" {
     expect not is_allowed("update visit set left_at = left_at + interval '1 hour' where id = 1")
   })
 }
+
+fn starts(fault_id: Int, reported_at: Moment) -> Sql {
+  "update fault set reported_at = to_timestamp({reported_at.seconds()}) where id = {fault_id}"
+}
+
+test "the database lets a fault's start move back, until it's closed" {
+  with_airport(airport => {
+    ids = ["K-1", "K-2", "K-3"].map(kiosk => airport.report(kiosk, at(5h)))
+    airport.fix(ids[1], at(6h))
+    expect airport.staff.post("/faults/{ids[2]}/cancel", "").status() == 204
+
+    expect ids.map(id => is_allowed(starts(id, at(3h)))) == [true, false, false]
+    expect not is_allowed(starts(ids[0], at(4h)))
+  })
+}
+
+// As an earlier build left them: an open fault, a repaired one and a canceled one. Each was
+// reported on the 5th, and then got reports from the 2nd and the 3rd.
+const late_starts: Sql = """
+  insert into kiosk (code, terminal) values ('K-1', 'T1');
+  insert into fault (kiosk_id, component, symptom, reported_at, last_seen_at, repaired_at,
+    canceled_at, labor_price, repair_hours, guarantee_days)
+  values
+    (1, 'printer', 'jam', '2026-01-05', '2026-01-05', null, null, 200, 4, 30),
+    (1, 'printer', 'dead', '2026-01-05', '2026-01-05', '2026-01-06', null, 200, 4, 30),
+    (1, 'printer', 'other', '2026-01-05', '2026-01-05', null, '2026-01-06', 200, 4, 30);
+  insert into work_order (reported_at, raised_by)
+  values ('2026-01-05', 1), ('2026-01-02', 1), ('2026-01-03', 1);
+  insert into order_line
+  select work_order.id, fault.id, fault.id, 'already_reported', '' from work_order, fault
+  """
+
+test "an upgrade moves a fault back to its earliest report, unless it's closed" {
+  test_db.run(main.main, Migrations.steps[..17], inserts: [late_starts], () => {
+    days = [1, 2, 3].map(id => copy admin().get("/faults/{id}").text_at("reported_at")[..10])
+    expect days == ["2026-01-02", "2026-01-05", "2026-01-05"]
+  })
+}

@@ -98,13 +98,18 @@ test "a report inside the guarantee makes a repeat, even if it's entered after o
     expect airport.staff.get("/faults/{second}").int_at("repeat_of") == first
     if not is_repaired_first { airport.fix(second, guarantee_end + 26h) }
 
-    // Its clock goes on from three hours, so the second of its two hours is late.
-    expect approval(airport.submit("A", [
-      bill("labor", first, 200),
-      bill("labor", second, 200),
-    ])).body
-      == `{"approved":200.00,"delay_credit":10.00,"labor_recovered":0.00,`
+    // Its clock goes on from three hours, so all but its first hour is late. It ran for two hours,
+    // or for 26 if it was still open to be moved back.
+    settlement = if is_repaired_first {
+      `{"approved":200.00,"delay_credit":10.00,"labor_recovered":0.00,`
         + `"payment":190.00,"credit_carried":0.00}`
+    } else {
+      `{"approved":200.00,"delay_credit":200.00,"labor_recovered":0.00,`
+        + `"payment":0.00,"credit_carried":50.00}`
+    }
+
+    lines = [bill("labor", first, 200), bill("labor", second, 200)]
+    expect approval(airport.submit("A", lines)).body == settlement
   })
 }
 

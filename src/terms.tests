@@ -64,6 +64,15 @@ test "a fault that's entered late gets its component's terms from when it was re
   })
 }
 
+test "a fault that's moved back to before its terms began keeps them" {
+  with_airport(airport => {
+    since = change_terms()
+    expect airport.terms_given("K-1", "printer", since) == "201.00 5 31"
+    expect airport.terms_given("K-1", "printer", since - 1h) == "201.00 5 31"
+    expect airport.staff.get("/faults/1").text_at("reported_at") == "{since - 1h}"
+  })
+}
+
 test "a visit that's entered late earns the fee from when it arrived" {
   with_airport(airport => {
     work = [attended(airport.report("K-1", scenes.at(0h)))]

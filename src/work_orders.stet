@@ -79,9 +79,13 @@ fn match_report(staff: Staff, edit tx: Tx, report: Report, reported_at: Moment) 
       position = repeats.find_joined(history, reported_at)
         else panic("a fault that's already reported is in the history")
       id = history[position].id
+
+      // Its start moves back unless it's closed, and its terms stay as they are.
       tx.must_change("""
         update {access.faults_for(staff)}
-        set last_seen_at = greatest(last_seen_at, {reported_at}),
+        set reported_at =
+            case when repaired_at is null then least(reported_at, {reported_at}) else reported_at end,
+          last_seen_at = greatest(last_seen_at, {reported_at}),
           repeat_of = coalesce(repeat_of, {repeat_of})
         where id = {id}
         """)
@@ -116,7 +120,7 @@ fn add_fault(
     """))
 }
 
-// This is before the fault's own `reported_at` if an earlier report was entered after that one.
+// This is before the fault's own `reported_at` if an earlier report was entered after it closed.
 pub fn earliest_report(edit tx: Tx, fault_id: Int) -> Moment {
   row.required(tx.one<Moment>("""
     select reported_at
