@@ -1,7 +1,7 @@
 import keys
 import tasks
 import server/scenarios
-import ./scenes { Airport, at, attended, repaired, with_airport }
+import ./scenes { Airport, approval, at, attended, bill, outcomes, repaired, with_airport }
 
 with scenarios
 with Keys, keys.KeyChecks = scenes.test_keys()
@@ -104,5 +104,65 @@ test "a visit that's struck as its repair is confirmed never leaves a repair wit
     is_kept = airport.staff.get("/visits").int_at("items.size") == 1
     expect (confirmed.status(), struck.status()) == if is_kept { (204, 409) } else { (409, 204) }
     expect airport.status_of(id) == if is_kept { "repaired" } else { "open" }
+  })
+}
+
+// Logs a visit that ends with the repair, and returns the visit's id.
+fn Airport.repair_during(self, fault_id: Int, arrived: Duration, left: Duration) -> Int {
+  @visit(at(arrived), at(left), [repaired(fault_id, at(left))]).int_at("id")
+}
+
+fn Airport.bill_two_visits_and_faults(self) -> Int {
+  @submit(
+    "A",
+    [1, 2].map(id => bill("call_out", id, 150)) + [1, 2].map(id => bill("labor", id, 200)),
+  )
+}
+
+test "a repair that's confirmed after its fault came back isn't charged for the time it held" {
+  with_airport(airport => {
+    first = airport.repair_during(airport.report("K-1", at(0h)), 1h, 2h)
+    expect airport.report("K-1", at(72h)) == 1
+    expect airport.contractor.post("/faults/1/confirm", `{"visit_id":1}`).status() == 403
+    expect airport.decide(1, first, "confirm").status() == 204
+    expect airport.staff.get("/faults/1").text_at("repaired_at") == "{at(2h)}"
+
+    order = airport.staff.get("/work-orders/2")
+    expect order.text_at("faults.0.finding") == "repeat"
+    expect order.int_at("faults.0.fault.id") == 2 and order.int_at("faults.0.fault.repeat_of") == 1
+    expect order.text_at("faults.0.fault.status") == "open"
+    expect order.text_at("faults.0.fault.reported_at") == "{at(72h)}"
+
+    expect airport.decide(2, airport.repair_during(2, 72h + 30m, 73h), "confirm").status() == 204
+    expect airport.downtime_and_credit() == (10_800, "0.00")
+    id = airport.bill_two_visits_and_faults()
+    expect outcomes(id) == ["accepted", "accepted", "accepted", "repeat"]
+    expect approval(id).json_at("payment") == "500.00"
+  })
+}
+
+test "a fault that came back after the guarantee becomes a new one, and takes its repair along" {
+  with_airport(airport => {
+    expect airport.report("K-1", at(0h)) == 1 and airport.report("K-1", at(960h)) == 1
+    (first, second) = (airport.repair_during(1, 1h, 2h), airport.repair_during(1, 960h + 30m, 961h))
+    expect airport.decide(1, first, "confirm").status() == 204
+
+    fault = airport.staff.get("/faults/2")
+    expect not fault.contains("repeat_of") and fault.text_at("status") == "awaiting_confirmation"
+    expect fault.int_at("work.size") == 1 and fault.int_at("work.0.visit_id") == second
+    expect airport.decide(2, second, "confirm").status() == 204
+    expect airport.downtime_and_credit() == (10_800, "0.00")
+    expect approval(airport.bill_two_visits_and_faults()).json_at("payment") == "700.00"
+  })
+}
+
+test "confirming a later repair first makes an earlier one's failure final" {
+  with_airport(airport => {
+    first = airport.repair_during(airport.report("K-1", at(0h)), 1h, 2h)
+    second = airport.repair_during(airport.report("K-1", at(72h)), 72h + 30m, 73h)
+    expect airport.decide(1, second, "confirm").status() == 204
+    expect airport.decide(1, first, "confirm").status() == 409
+    expect airport.staff.get("/faults").int_at("items.size") == 1
+    expect airport.downtime_and_credit() == (262_800, "690.00")
   })
 }
