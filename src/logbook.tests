@@ -59,6 +59,10 @@ pub fn Fault.start(self) -> Int {
   @final_start else @reports.min() else panic("a fault has a report")
 }
 
+pub fn Fault.last_seen(self) -> Int {
+  (@reports + @rejected).max() else panic("a fault has a report")
+}
+
 // Returns the id of the known fault that a report is about.
 pub fn Logbook.joined_by(self, trouble: Trouble, hour: Int) -> Int? {
   @faults.first_where(fault => {
@@ -86,13 +90,54 @@ pub fn Logbook.is_repeat(self, fault: Fault) -> Bool {
   })
 }
 
+fn Logbook.repairs(self, fault: Fault) -> List<Int> {
+  all_work = @visits.flat_map(visit => visit.work.filter(work => work.fault_id == fault.id))
+  all_work.filter_map(work => work.repaired)
+}
+
 // Returns the hour of the repair that awaits confirmation.
 pub fn Logbook.claimed(self, fault: Fault) -> Int? {
   if fault.closed() is not none { return none }
 
-  all_work = @visits.flat_map(visit => visit.work.filter(work => work.fault_id == fault.id))
-  latest = try all_work.filter_map(work => work.repaired).max()
-  if (fault.reports + fault.rejected).all(seen => seen < latest) { latest } else { none }
+  latest = try @repairs(fault).max()
+  if fault.last_seen() < latest { latest } else { none }
+}
+
+// Returns the hours of the repairs that staff may confirm though the fault has come back since.
+pub fn Logbook.overtaken(self, fault: Fault) -> List<Int> {
+  if fault.closed() is not none { return [] }
+
+  fault.reports
+    .filter_map(reported => @repairs(fault).filter(hour => hour <= reported).max())
+    .filter(hour => not fault.rejected.has(hour))
+}
+
+// Closes a fault at a visit's repair. Any reports since then become the next fault.
+pub fn Logbook.confirm(edit self, id: Int, visit_id: Int, hour: Int) {
+  edit fault = @fault(id) else panic("only a known fault is confirmed")
+  whole = copy fault
+  fault.repaired = hour
+  fault.final_start = fault.start()
+  fault.reports.retain(reported => reported < hour)
+  fault.rejected.retain(rejected => rejected < hour)
+
+  reports = whole.reports.filter(reported => reported >= hour)
+  came_back = reports.min() else return
+  next_id = @faults.size + 1
+  @faults.push(Fault {
+    id: next_id,
+    trouble: whole.trouble,
+    priced_in: came_back,
+    reports,
+    rejected: whole.rejected.filter(rejected => rejected > hour),
+  })
+
+  for edit visit in @visits {
+    if visit.id == visit_id or visit.left <= came_back { continue }
+    for edit work in visit.work {
+      if work.fault_id == id { work.fault_id = next_id }
+    }
+  }
 }
 
 pub fn Logbook.status(self, fault: Fault) -> Text {

@@ -149,8 +149,7 @@ fn Play.visit_any(edit self) {
 // Without prompt repairs a kiosk would always be down, and a miscount wouldn't show.
 fn Play.visit_promptly(edit self) {
   fault = @rng.choice(@book.faults.filter(each => @book.status(each) == "open")) else return
-  last_seen = (fault.reports + fault.rejected).max() else panic("a fault has a report")
-  hour = last_seen + @rng.between(1, 10)
+  hour = fault.last_seen() + @rng.between(1, 10)
   @log_visit(hour_long_visit(hour), Work { fault_id: fault.id, repaired: hour })
 }
 
@@ -186,21 +185,41 @@ fn Play.strike_visit(edit self) {
   }
 }
 
-fn Play.decide(edit self, holds: Bool) {
+fn Play.confirm(edit self, visit_id: Int, work: Work) {
+  fault = @book.fault(work.fault_id) else panic("work is on a known fault")
+  is_valid = work.repaired is some(made)
+    and (@book.claimed(fault) == made or @book.overtaken(fault).has(made))
+  reply = @airport.decide(work.fault_id, visit_id, "confirm")
+  if is_accepted(reply, is_valid) and work.repaired is some(hour) {
+    if edit @book.visit(visit_id) is some(kept) { kept.is_final = true }
+    @book.confirm(work.fault_id, visit_id, hour)
+  }
+}
+
+fn Play.confirm_any(edit self) {
+  visit = pick(edit @rng, @book.visits) else return
+  work = @rng.choice(visit.work) else return
+  @confirm(visit.id, work)
+}
+
+// Chance alone would seldom go back to a repair whose fault has been reported since.
+fn Play.confirm_late(edit self) {
+  fault = @rng.choice(@book.faults.filter(each => not @book.overtaken(each).is_empty())) else return
+  work = Work { fault_id: fault.id, repaired: @rng.choice(@book.overtaken(fault)) }
+  visit = @book.visits.first_where(each => each.work.has(work)) else panic("a repair has a visit")
+  @confirm(visit.id, work)
+}
+
+fn Play.reject(edit self) {
   visit = pick(edit @rng, @book.visits) else return
   work = @rng.choice(visit.work) else return
   claimed = @book.claimed(@book.fault(work.fault_id) else panic("work is on a known fault"))
-  reply = @airport.decide(work.fault_id, visit.id, if holds { "confirm" } else { "reject" })
+  reply = @airport.decide(work.fault_id, visit.id, "reject")
   if not is_accepted(reply, claimed is not none and claimed == work.repaired) { return }
 
   if edit @book.visit(visit.id) is some(kept) { kept.is_final = true }
   if claimed is some(hour) and edit @book.fault(work.fault_id) is some(fault) {
-    if holds {
-      fault.repaired = hour
-      fault.final_start = fault.start()
-    } else {
-      fault.rejected.push(hour)
-    }
+    fault.rejected.push(hour)
   }
 }
 
@@ -318,6 +337,7 @@ table Step       | weight: F64 {
   extend_visit   | 4.0
   strike_visit   | 3.0
   confirm        | 20.0
+  confirm_late   | 3.0
   reject         | 3.0
   cancel         | 2.0
   deny           | 4.0
@@ -341,8 +361,9 @@ fn Play.take_step(edit self) {
     :add_work => @add_work()
     :extend_visit => @extend_visit()
     :strike_visit => @strike_visit()
-    :confirm => @decide(holds: true)
-    :reject => @decide(holds: false)
+    :confirm => @confirm_any()
+    :confirm_late => @confirm_late()
+    :reject => @reject()
     :cancel => @cancel()
     :deny => @deny()
     :end_denial => @end_denial()
@@ -355,11 +376,13 @@ fn Play.take_step(edit self) {
 
 fn Play.compare(self) {
   listed = json.parse(@airport.staff.get("/faults").body)
+  expect listed.at("items").items().count() == @book.faults.size
   for index, fault in @book.faults {
     shown = listed.at("items").item(index)
     expect shown.at("id").int() == fault.id and shown.at("status").text() == @book.status(fault)
     expect (shown.at("repeat_of").opt_int() is not none) == @book.is_repeat(fault)
     expect shown.at("reported_at").text() == "{moment(fault.start())}"
+    expect shown.at("last_seen_at").text() == "{moment(fault.last_seen())}"
   }
 
   credits = @airport.contractor.get("/delay-credits")

@@ -1,7 +1,9 @@
 import keys
+import random
 import tasks
 import server/scenarios
 import ./scenes { Airport, approval, at, attended, bill, outcomes, repaired, with_airport }
+import ./terms { Terms }
 
 with scenarios
 with Keys, keys.KeyChecks = scenes.test_keys()
@@ -164,5 +166,66 @@ test "confirming a later repair first makes an earlier one's failure final" {
     expect airport.decide(1, first, "confirm").status() == 409
     expect airport.staff.get("/faults").int_at("items.size") == 1
     expect airport.downtime_and_credit() == (262_800, "690.00")
+  })
+}
+
+// Gives K-1 and K-2 the same jams and visits, an hour or more apart. Staff reject some repairs on
+// both, and confirm the others on K-1 alone. Returns the visits whose repairs they confirmed.
+fn Airport.play_twins(self, edit rng: random.Rng) -> List<Int> {
+  var confirmed = List<Int>(), now = at(0h)
+  for _ in 0..8 {
+    now += 1h * rng.below(3) * rng.below(30)  // It often comes back at the instant of the repair.
+    ids = ["K-1", "K-2"].map(kiosk => @report(kiosk, now))
+    if rng.chance(0.3) { continue }
+
+    now += 1h * rng.between(1, 9)
+    visit_id = @visit(now - 30m, now, ids.map(id => repaired(id, now))).int_at("id")
+    if rng.chance(0.3) {
+      for id in ids { expect @decide(id, visit_id, "reject").status() == 204 }
+    } else {
+      expect @decide(ids[0], visit_id, "confirm").status() == 204
+      confirmed.push(visit_id)
+    }
+  }
+
+  confirmed
+}
+
+// All that's shown of the kiosk's faults, apart from their ids.
+fn Airport.history_of(self, kiosk: Str) -> List<Text> {
+  listed = @staff.get("/faults?kiosk={kiosk}")
+  List.filled_by(listed.int_at("items.size"), index => {
+    fault = @staff.get("/faults/{listed.int_at("items.{index}.id")}")
+    visits = List.filled_by(fault.int_at("work.size"), item => fault.int_at("work.{item}.visit_id"))
+    fields = ["status", "reported_at", "last_seen_at", "clock"].map(name => fault.json_at(name))
+    "{fields} {fault.contains("repeat_of")} {visits}"
+  })
+}
+
+test "repairs that are confirmed late give the same clocks, repeats and charges as prompt ones" {
+  var rng = random.new(u64(each(1..=12)))
+  scenes.with_server(() => {
+    airport = scenes.open_airport(Terms { ..scenes.usual_terms, guarantee_days: 1 })
+    for visit_id in airport.play_twins(edit rng) {
+      listed = airport.staff.get("/faults?kiosk=K-2")
+      latest = listed.int_at("items.{listed.int_at("items.size") - 1}.id")
+      expect airport.decide(latest, visit_id, "confirm").status() == 204
+    }
+
+    // An open fault's clock is still running, so both kiosks are read within one second.
+    scenarios.move_clock(at(24h * 60) - Clock.now())
+    expect airport.history_of("K-1") == airport.history_of("K-2")
+
+    credits = airport.staff.get("/delay-credits")
+    expect credits.json_at("kiosks.0") == credits.json_at("kiosks.1").replace("K-2", "K-1")
+    for id in 1..airport.staff.get("/work-orders").int_at("items.size") by 2 {
+      (prompt, late) =
+        (airport.staff.get("/work-orders/{id}"), airport.staff.get("/work-orders/{id + 1}"))
+      expect prompt.text_at("faults.0.finding") == late.text_at("faults.0.finding")
+
+      lines = [prompt, late].map(order => bill("labor", order.int_at("faults.0.fault.id"), 200))
+      found = outcomes(airport.submit("{id}", lines))
+      expect found[0] == found[1]
+    }
   })
 }
