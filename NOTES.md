@@ -5,7 +5,6 @@
 SPEC.md is a short brief. Each of these changes what the contractor is paid, so the owner should check the answer that was chosen.
 
 - **What is one visit?** One stay of the contractor at the airport, however many technicians come. Visits can't overlap or touch. Two with any gap between them are two visits, so a stay that's logged in two parts a second apart earns two fees, unless staff strike one before deciding on its work. The alternative is a least gap, or one fee a day, which needs a figure from the contract.
-- **What if a fault comes back before staff have confirmed its repair?** That repair has failed, and it's still the same open fault, however long the kiosk worked. So the contractor is charged for the time in between, which it wouldn't be had staff confirmed first. The alternative is to let staff confirm it afterward, and make the new report a fault of its own.
 
 ## Rules that must always hold
 
@@ -16,6 +15,7 @@ SPEC.md is a short brief. Each of these changes what the contractor is paid, so 
 5. The contractor is never charged for time when we denied access, and can't record a denial or confirm a repair itself.
 6. A delay credit is deducted once, and never given back on the contractor's word alone. A payment is never negative.
 7. An approved payment never changes, and never exceeds the manager's stated figure.
+8. Confirming a repair after its fault came back gives the same clocks, repeats and charges as confirming it at once. Only staff can bring that about.
 
 ## Other rules
 
@@ -31,7 +31,9 @@ SPEC.md is a short brief. Each of these changes what the contractor is paid, so 
 - A visit has to list a fault that was open during it, going by the earliest of its reports. It then earns the call-out fee that was in force on arrival, even if nothing was repaired, or a repair from before it is confirmed once it's been logged.
 - A visit for repeats alone still earns its call-out fee.
 - A visit can be extended even after it's been confirmed or paid. It keeps the fee that it was first logged with.
-- Only a fault's latest repair can be confirmed or rejected.
+- Staff can confirm or reject a fault's latest repair, if the fault hasn't been seen since. Until the fault is closed, they can also confirm a repair that was the last one at or before one of its reports, unless they rejected it. That repair counts as failed until they do.
+- Such a late confirmation closes the fault at that repair. Its reports from then on become one fault, a repeat or new, with the terms at the earliest of them. That report's finding becomes `repeat` or `new`, and the others' `already_reported`. On a tie it's the one that was entered first.
+- Work from other visits that ended after that earliest report moves to the new fault, with any verdicts. Every visit keeps its fee.
 - Confirming, rejecting and canceling are final. A canceled fault earns no labor and no delay credit, but a visit for it still earns its fee.
 - Staff can't strike a visit once they've confirmed or rejected one of its repairs, or its fee has been paid.
 - A guarantee runs in 24-hour days from the time of the repair, not of its confirmation, and includes its last instant. The repair of a repeat starts a new one.

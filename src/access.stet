@@ -163,7 +163,7 @@ pub type WorkTable {}
 
 WorkTable is tables.Shared {
   name = "work"
-  fixed = ["visit_id", "fault_id", "repaired_at"]
+  fixed = ["visit_id", "repaired_at"]
 }
 
 pub fn work() -> Rows<WorkTable> { WorkTable.rows().read_only() }

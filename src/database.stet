@@ -351,5 +351,34 @@ pub Migrations is db.Schema {
             and old.repaired_at is null and old.canceled_at is null)
         """,
     ),
+
+    // A late confirmation moves reports and work to another fault.
+    db_rules.on_update(
+      "moved_repeat_is_marked",
+      "order_line",
+      """
+        not exists (
+          select 1 from fault
+          join work_order on work_order.id = new.work_order_id
+          join fault earlier on earlier.kiosk_id = fault.kiosk_id
+            and earlier.component = fault.component and earlier.symptom = fault.symptom
+          where fault.id = new.fault_id and fault.repeat_of is null
+            and work_order.reported_at between earlier.repaired_at
+              and earlier.repaired_at + earlier.guarantee_days * interval '24 hours')
+        """,
+    ),
+    db_rules.on_update(
+      "work_moves_past_a_repair",
+      "work",
+      """
+        new.fault_id = old.fault_id or exists (
+          select 1 from fault
+          join visit on visit.id = new.visit_id
+          join fault later on later.kiosk_id = fault.kiosk_id
+            and later.component = fault.component and later.symptom = fault.symptom
+          where fault.id = old.fault_id and later.id = new.fault_id and later.id > fault.id
+            and fault.repaired_at < visit.arrived_at and later.reported_at < visit.left_at)
+        """,
+    ),
   ]
 }

@@ -189,6 +189,20 @@ test "the database lets a visit grow, but not shrink or run into another" {
   })
 }
 
+test "the database lets work move only to the fault that came back, and no moved report hide a repeat" {
+  with_airport(airport => {
+    held = airport.claim_repair(airport.report("K-1", at(0h)), at(1h))
+    later = airport.visit(at(999h), at(1000h), [scenes.attended(1)]).int_at("id")
+    expect airport.decide(1, held, "confirm").status() == 204
+    (other, again) = (airport.report("K-2", at(2h)), airport.report("K-1", at(998h)))
+
+    expect not is_allowed("update work set fault_id = {again} where visit_id = {held}")
+    expect not is_allowed("update work set fault_id = {other} where visit_id = {later}")
+    expect is_allowed("update work set fault_id = {again} where visit_id = {later}")
+    expect not is_allowed("update order_line set fault_id = {again} where fault_id = {other}")
+  })
+}
+
 fn starts(fault_id: Int, reported_at: Moment) -> Sql {
   "update fault set reported_at = to_timestamp({reported_at.seconds()}) where id = {fault_id}"
 }

@@ -2,6 +2,7 @@
 import error
 import format
 import json { Json }
+import sql { Row }
 import server/db { Page, Tx }
 import server/http { SignedIn }
 import server/owned
@@ -10,8 +11,10 @@ import ./access { Bearer, Staff }
 import ./clock { Reading }
 import ./faults { Fault, Status }
 import ./kiosks { Code }
+import ./repeats
 import ./timelines
 import ./visits { Verdict, Work }
+import ./work_orders
 
 pub fn add_routes(edit router: http.Router<Bearer>) {
   router.change("POST /faults/:id/confirm", confirm)
@@ -25,34 +28,96 @@ pub fn add_routes(edit router: http.Router<Bearer>) {
 data Repair is Json { visit_id: Int }
 
 fn confirm(staff: Staff, edit tx: Tx, id: Int, repair: Repair) {
-  repaired_at = decide(staff, edit tx, id, repair, :confirmed)
+  fault = unclosed(edit tx, id)
+  if find_overtaken(edit tx, fault, repair) is some(overtaken) {
+    return confirm_late(staff, edit tx, fault, repair, overtaken)
+  }
+
+  repaired_at = decide_latest(staff, edit tx, fault, repair, :confirmed)
   tx.must_change(
     "update {access.faults_for(staff)} set repaired_at = {repaired_at} where id = {id}"
   )
 }
 
-// The fault outlasted this repair, and so any earlier one too.
+// A repair that held until the fault was reported again.
+data Overtaken {
+  last_seen_at: Moment,  // The latest report or rejected repair before it.
+  repaired_at: Moment,
+  came_back_at: Moment,
+}
+
+data Attempt is Row { visit_id: Int, repaired_at: Moment, verdict: Verdict? }
+
+// Returns none unless the repair was the last before one of the reports, and wasn't rejected.
+fn find_overtaken(edit tx: Tx, fault: Fault, repair: Repair) -> Overtaken? {
+  attempts = tx.all<Attempt>("""
+    select visit_id, repaired_at, verdict from {access.work()}
+    where fault_id = {fault.id} and repaired_at <= {fault.last_seen_at}
+    """)
+  named = try attempts.first_where(each => each.visit_id == repair.visit_id)
+  if named.verdict == :rejected { return none }
+
+  (repaired_at, reports) = (named.repaired_at, work_orders.report_times(edit tx, fault.id))
+  came_back_at =
+    try repeats.came_back_at(repaired_at, attempts.map(each => each.repaired_at), reports)
+  rejected = attempts.filter(each => each.verdict == :rejected).map(each => each.repaired_at)
+  last_seen_at = (reports + rejected).filter(at => at < repaired_at).max()
+    else panic("a repair follows a report")
+  Overtaken { last_seen_at, repaired_at, came_back_at }
+}
+
+// Closes the fault at the repair, and gives all that has happened since it came back to another.
+fn confirm_late(staff: Staff, edit tx: Tx, fault: Fault, repair: Repair, overtaken: Overtaken) {
+  Overtaken { last_seen_at, repaired_at, came_back_at } = overtaken
+  decide(staff, edit tx, fault.id, repair, repaired_at, :confirmed)
+  tx.must_change("""
+    update {access.faults_for(staff)}
+    set repaired_at = {repaired_at}, last_seen_at = {last_seen_at}
+    where id = {fault.id}
+    """)
+
+  next_id = work_orders.split_off(staff, edit tx, fault, came_back_at)
+  tx.must_change(
+    "update {access.faults_for(staff)} set last_seen_at = {fault.last_seen_at} where id = {next_id}"
+  )
+  tx.execute("""
+    update {access.work_to_decide(staff)} set fault_id = {next_id}
+    where fault_id = {fault.id} and visit_id <> {repair.visit_id}
+      and visit_id in (select id from {access.visits()} where left_at > {came_back_at})
+    """)
+}
+
+// The fault outlasted this repair, and so any earlier one since it was last reported.
 fn reject(staff: Staff, edit tx: Tx, id: Int, repair: Repair) {
-  repaired_at = decide(staff, edit tx, id, repair, :rejected)
+  repaired_at = decide_latest(staff, edit tx, unclosed(edit tx, id), repair, :rejected)
   tx.must_change(
     "update {access.faults_for(staff)} set last_seen_at = {repaired_at} where id = {id}"
   )
 }
 
 // Records the verdict on the repair that awaits one, and returns when that repair was made.
-fn decide(staff: Staff, edit tx: Tx, id: Int, repair: Repair, verdict: Verdict) -> Moment {
-  claimed_at = unclosed(edit tx, id).claimed_at
+fn decide_latest(
+  staff: Staff,
+  edit tx: Tx,
+  fault: Fault,
+  repair: Repair,
+  verdict: Verdict,
+) -> Moment {
+  claimed_at = fault.claimed_at
     else fail error.conflict("no repair has been made since it was last seen", code: "no_repair")
+  decide(staff, edit tx, fault.id, repair, claimed_at, verdict)
+  claimed_at
+}
+
+fn decide(staff: Staff, edit tx: Tx, id: Int, repair: Repair, made_at: Moment, verdict: Verdict) {
   decided = tx.execute_and_count("""
     update {access.work_to_decide(staff)}
     set verdict = {verdict}, decided_by = {staff.id}, decided_at = {Clock.now()}
-    where fault_id = {id} and visit_id = {repair.visit_id} and repaired_at = {claimed_at}
+    where fault_id = {id} and visit_id = {repair.visit_id} and repaired_at = {made_at}
     """)
   if decided == 0 {
     fail error.conflict("its latest repair wasn't made on that visit", code: "wrong_visit")
   }
-
-  claimed_at
 }
 
 fn cancel(staff: Staff, edit tx: Tx, id: Int) {

@@ -10,6 +10,11 @@ with Keys, keys.KeyChecks = scenes.test_keys()
 
 fn Airport.status_of(self, id: Int) -> Text { @staff.get("/faults/{id}").text_at("status") }
 
+fn Airport.visits_for(self, id: Int) -> List<Int> {
+  fault = @staff.get("/faults/{id}")
+  List.filled_by(fault.int_at("work.size"), index => fault.int_at("work.{index}.visit_id"))
+}
+
 test "a fault takes several visits, and is closed when staff confirm its repair" {
   with_airport(airport => {
     id = airport.report("K-1", at(0h))
@@ -42,17 +47,21 @@ test "a rejected repair leaves the fault open, and takes earlier claims with it"
   })
 }
 
-test "a repair can't be confirmed once the fault has been seen again, whichever is entered first" {
+test "a repair counts as failed once the fault has been seen again, until staff confirm it" {
   with_airport(airport => {
     id = airport.report("K-1", at(0h))
     first = airport.claim_repair(id, at(1h))
     expect airport.report("K-1", at(1h)) == id
-    expect airport.decide(id, first, "confirm").text_at("code") == "no_repair"
+    expect airport.decide(id, first, "reject").text_at("code") == "no_repair"
 
     expect airport.report("K-1", at(3h)) == id
     late = airport.claim_repair(id, at(2h))
-    expect airport.decide(id, late, "confirm").text_at("code") == "no_repair"
+    expect airport.decide(id, late, "reject").text_at("code") == "no_repair"
     expect airport.status_of(id) == "open"
+
+    expect airport.decide(id, first, "confirm").status() == 204
+    expect airport.decide(id + 1, late, "confirm").status() == 204
+    expect [0, 1, 2].map(step => airport.status_of(id + step)) == ["repaired", "repaired", "open"]
   })
 }
 
@@ -169,6 +178,72 @@ test "confirming a later repair first makes an earlier one's failure final" {
   })
 }
 
+test "of the repairs before a report, only the last can be confirmed, and not if it was rejected" {
+  is_rejected = each(false, true)
+  with_airport(airport => {
+    id = airport.report("K-1", at(0h))
+    (first, second) = (airport.claim_repair(id, at(1h)), airport.claim_repair(id, at(2h)))
+    if is_rejected { expect airport.decide(id, second, "reject").status() == 204 }
+
+    expect airport.report("K-1", at(2h)) == id
+    expect airport.decide(id, first, "confirm").text_at("code") == "no_repair"
+    expect airport.decide(id, second, "confirm").status() == if is_rejected { 409 } else { 204 }
+  })
+}
+
+test "work moves with its verdict if its visit ended after the fault came back, and keeps its fee" {
+  with_airport(airport => {
+    (id, other) = (airport.report("K-1", at(0h)), airport.report("K-2", at(0h)))
+    held = airport.claim_repair(id, at(2h))
+    expect airport.report("K-1", at(10h)) == id
+    before = airport.visit(at(9h), at(10h), [attended(id)]).int_at("id")
+    failed = airport.visit(at(12h), at(13h), [repaired(id, at(13h)), attended(other)]).int_at("id")
+    expect airport.decide(id, failed, "reject").status() == 204
+    expect airport.decide(id, held, "confirm").status() == 204
+
+    expect airport.visits_for(id) == [held, before] and airport.visits_for(other) == [failed]
+    expect airport.visits_for(3) == [failed] and airport.status_of(3) == "open"
+    expect airport.staff.get("/faults/3").text_at("work.0.verdict") == "rejected"
+    fees = [held, before, failed].map(visit_id => bill("call_out", visit_id, 150))
+    expect approval(airport.submit("A", fees)).json_at("approved") == "450.00"
+  })
+}
+
+test "a repair stays with its fault, even if that came back before the visit ended" {
+  with_airport(airport => {
+    id = airport.report("K-1", at(0h))
+    visit_id = airport.visit(at(1h), at(5h), [repaired(id, at(2h))]).int_at("id")
+    expect airport.report("K-1", at(3h)) == id
+    expect airport.decide(id, visit_id, "confirm").status() == 204
+    expect airport.visits_for(id) == [visit_id] and airport.visits_for(id + 1).is_empty()
+  })
+}
+
+test "paperwork that races with a late confirmation ends up on the fault that came back" {
+  rival = each("report", "visit", "confirm")
+  with_airport(airport => {
+    id = airport.report("K-1", at(0h))
+    visit_id = airport.claim_repair(id, at(1h))
+    expect airport.report("K-1", at(5h)) == id
+    order = scenes.order_body(at(3h), [scenes.fault_body("K-1", "printer", "jam")])
+    (first, second) = scenes.at_once(
+      () => airport.decide(id, visit_id, "confirm"),
+      () => match rival {
+        "report" => airport.staff.post("/work-orders", order)
+        "visit" => airport.visit(at(6h), at(7h), [repaired(id, at(7h))])
+        else => airport.decide(id, visit_id, "confirm")
+      },
+    )
+
+    listed = airport.staff.get("/faults")
+    expect listed.int_at("items.size") == 2 and airport.visits_for(id) == [visit_id]
+    expect listed.text_at("items.1.reported_at") == "{at(if rival == "report" { 3h } else { 5h })}"
+    is_saved = rival == "report" or listed.text_at("items.1.status") == "awaiting_confirmation"
+    expect [first.status(), second.status()].sorted()
+      == if is_saved { [201, 204] } else { [204, 409] }
+  })
+}
+
 // Gives K-1 and K-2 the same jams and visits, an hour or more apart. Staff reject some repairs on
 // both, and confirm the others on K-1 alone. Returns the visits whose repairs they confirmed.
 fn Airport.play_twins(self, edit rng: random.Rng) -> List<Int> {
@@ -195,10 +270,12 @@ fn Airport.play_twins(self, edit rng: random.Rng) -> List<Int> {
 fn Airport.history_of(self, kiosk: Str) -> List<Text> {
   listed = @staff.get("/faults?kiosk={kiosk}")
   List.filled_by(listed.int_at("items.size"), index => {
-    fault = @staff.get("/faults/{listed.int_at("items.{index}.id")}")
-    visits = List.filled_by(fault.int_at("work.size"), item => fault.int_at("work.{item}.visit_id"))
+    // An open fault's clock is still running, so each is read at the same time.
+    scenarios.move_clock(at(24h * 60) - Clock.now())
+    id = listed.int_at("items.{index}.id")
+    fault = @staff.get("/faults/{id}")
     fields = ["status", "reported_at", "last_seen_at", "clock"].map(name => fault.json_at(name))
-    "{fields} {fault.contains("repeat_of")} {visits}"
+    "{fields} {fault.contains("repeat_of")} {@visits_for(id)}"
   })
 }
 
@@ -212,8 +289,6 @@ test "repairs that are confirmed late give the same clocks, repeats and charges 
       expect airport.decide(latest, visit_id, "confirm").status() == 204
     }
 
-    // An open fault's clock is still running, so both kiosks are read within one second.
-    scenarios.move_clock(at(24h * 60) - Clock.now())
     expect airport.history_of("K-1") == airport.history_of("K-2")
 
     credits = airport.staff.get("/delay-credits")

@@ -85,3 +85,21 @@ pub fn repeat_of(history: [Earlier], reported_at: Moment) -> Int? {
   before = history[..find_joined(history, reported_at) else history.size]
   if classify(before, reported_at) is :repeat { before.last()?.id } else { none }
 }
+
+spec fn is_last_repair_by(reported_at: Moment, repaired_at: Moment, repairs: [Moment]) -> Bool {
+  repaired_at <= reported_at and every other in repairs { not (repaired_at < other <= reported_at) }
+}
+
+// Takes the times of one fault's repairs and reports. Returns when it came back after the repair at
+// `repaired_at`, unless it didn't or was repaired again first.
+pub fn came_back_at(repaired_at: Moment, repairs: [Moment], reports: [Moment]) -> Moment? {
+  claim (result is not none) == any at in reports { is_last_repair_by(at, repaired_at, repairs) }
+
+  // The kiosk is never taken to have worked at a time when the fault was reported.
+  claim if result is some(back) {
+    reports.has(back) and every at in reports { (at >= repaired_at) == (at >= back) }
+  }
+
+  next = try reports.filter(at => at >= repaired_at).min()
+  if repairs.any(other => repaired_at < other <= next) { none } else { next }
+}

@@ -73,6 +73,22 @@ test "a fault that's moved back to before its terms began keeps them" {
   })
 }
 
+test "a late confirmation opens a fault with the earliest report that it moves, on that one's terms" {
+  (offset, given) = each((-1us, "200.00 4 30"), (0us, "201.00 5 31"))
+  with_airport(airport => {
+    since = change_terms()
+    times_entered = [since + 1m, scenes.at(0h), since + offset, since + offset]
+    for reported_at in times_entered { expect airport.report("K-1", reported_at, "dead") == 1 }
+
+    airport.fix(1, scenes.at(1h))
+    moved = [1, 3, 4].map(id => airport.staff.get("/work-orders/{id}"))
+    expect moved.all(order => order.int_at("faults.0.fault.id") == 2)
+    expect moved.map(order => order.text_at("faults.0.finding"))
+      == ["already_reported", "new", "already_reported"]
+    expect airport.terms_given("K-1", "printer", since + 2m) == given
+  })
+}
+
 test "a visit that's entered late earns the fee from when it arrived" {
   with_airport(airport => {
     work = [attended(airport.report("K-1", scenes.at(0h)))]

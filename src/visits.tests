@@ -87,8 +87,8 @@ test "a visit earns its fee though the report that it answered was entered after
     visit = airport.visit(at(3h), at(4h), [repaired(id, at(4h))])
     expect visit.status() == 201
 
-    // The later report shows that this repair failed.
-    expect airport.decide(id, visit.int_at("id"), "confirm").text_at("code") == "no_repair"
+    // The later report shows that this repair didn't last.
+    expect airport.staff.get("/faults/{id}").text_at("status") == "open"
     invoice_id = airport.submit("A", [scenes.bill("call_out", visit.int_at("id"), 150)])
     expect scenes.approval(invoice_id).json_at("approved") == "150.00"
   })

@@ -120,6 +120,35 @@ fn add_fault(
     """))
 }
 
+// Makes one fault of the reports from `came_back_at` on, and returns its id. The fault that they're
+// taken from has to have been closed, at a repair that's no later than that.
+pub fn split_off(staff: Staff, edit tx: Tx, fault: Fault, came_back_at: Moment) -> Int {
+  report = Report { kiosk: fault.kiosk, component: fault.component, symptom: fault.symptom }
+  Matched { fault_id, finding } = match_report(staff, edit tx, report, came_back_at)
+  tx.must_change("""
+    update {access.order_lines_for(staff)} set fault_id = {fault_id}, finding = 'already_reported'
+    where fault_id = {fault.id} and work_order_id in (
+      select id from {access.work_orders()} where reported_at >= {came_back_at})
+    """)
+  tx.must_change("""
+    update {access.order_lines_for(staff)} set finding = {finding}
+    where (work_order_id, position) = (
+      select line.work_order_id, line.position
+      from {access.order_lines()} line join {access.work_orders()} on work_order.id = line.work_order_id
+      where line.fault_id = {fault_id}
+      order by work_order.reported_at, line.work_order_id, line.position limit 1)
+    """)
+  fault_id
+}
+
+pub fn report_times(edit tx: Tx, fault_id: Int) -> List<Moment> {
+  tx.all<Moment>("""
+    select distinct reported_at
+    from {access.order_lines()} join {access.work_orders()} on work_order.id = work_order_id
+    where fault_id = {fault_id}
+    """)
+}
+
 // This is before the fault's own `reported_at` if an earlier report was entered after it closed.
 pub fn earliest_report(edit tx: Tx, fault_id: Int) -> Moment {
   row.required(tx.one<Moment>("""
