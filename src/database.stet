@@ -380,5 +380,42 @@ pub Migrations is db.Schema {
             and fault.repaired_at < visit.arrived_at and later.reported_at < visit.left_at)
         """,
     ),
+    db.step(
+      "index_visit_times",
+      """
+        create index visit_by_arrival on visit (arrived_at);
+        create index visit_by_departure on visit (left_at)
+        """,
+    ),
+
+    // A stay runs from a visit with none in the hour before it to one with none in the hour after.
+    // This isn't an `always`, since a fee stands if its stay is later joined to another.
+    db_rules.on_update(
+      "stay_is_paid_once",
+      "invoice_line",
+      """
+        new.kind <> 'call_out' or coalesce(new.approved, 0) = 0 or not exists (
+          select 1 from invoice_line paid
+          where paid.kind = 'call_out' and paid.approved > 0 and paid.item_id = any(array(
+            select id from visit
+            where id <> new.item_id
+              and arrived_at >= (
+                select opening.arrived_at from visit opening
+                where opening.arrived_at <= (select arrived_at from visit where id = new.item_id)
+                  and not exists (
+                    select 1 from visit near
+                    where near.left_at < opening.arrived_at
+                      and near.left_at > opening.arrived_at - interval '60 minutes')
+                order by opening.arrived_at desc limit 1)
+              and arrived_at <= (
+                select closing.arrived_at from visit closing
+                where closing.arrived_at >= (select arrived_at from visit where id = new.item_id)
+                  and not exists (
+                    select 1 from visit near
+                    where near.arrived_at > closing.left_at
+                      and near.arrived_at < closing.left_at + interval '60 minutes')
+                order by closing.arrived_at limit 1))))
+        """,
+    ),
   ]
 }

@@ -56,6 +56,25 @@ test "the database refuses a payment that wasn't earned, and any change to an ap
   })
 }
 
+test "the database refuses a second fee for a stay, but lets paid stays be joined" {
+  (first, second) = each((1, 3), (3, 1))
+  with_airport(airport => {
+    id = airport.report("K-1", at(0h))
+    for left in [50m, 2h, 3h, 4h + 10m - 1us, 5h + 20m - 1us] {
+      _ = airport.claim_repair(id, at(left))
+    }
+
+    // The middle three are one stay, with a full hour on each side.
+    lines = [1, 2, 3, 4, 5].map(visit_id => bill("call_out", visit_id, 150))
+    for number in ["A", "B"] { _ = airport.submit(number, lines) }
+
+    expect is_allowed(pays(first, 150))
+    expect not is_allowed(pays(2, 1)) and not is_allowed(pays(second, 1))
+    expect is_allowed(pays(0, 150)) and is_allowed(pays(4, 150))
+    expect airport.visit(at(1h), at(90m), [scenes.attended(id)]).status() == 201
+  })
+}
+
 // Adds a work order that lists a fault, with no regard for guarantees.
 fn lists(fault_id: Int, reported_at: Moment) -> Sql {
   """

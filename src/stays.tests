@@ -1,4 +1,6 @@
+import json { Json }
 import keys
+import random
 import server/scenarios
 import ./scenes { Airport, approval, at, attended, bill, outcomes, with_airport }
 
@@ -35,5 +37,75 @@ test "visits are separate stays if they're a full hour apart" {
     id = airport.bill_fees("A", [3, 1, 2])
     expect outcomes(id) == ["accepted", "accepted", "billed_twice"]
     expect approval(id).json_at("payment") == "300.00"
+  })
+}
+
+data Logged is Json { id: Int, arrived_at: Moment, left_at: Moment }
+
+// A slow model, which takes visits in any order. It spreads out from one to all that are near it.
+fn ids_in_stay(log: [Logged], id: Int) -> List<Int> {
+  var stay = log.filter(visit => visit.id == id)
+  for _ in log {
+    stay = log.filter(visit => stay.any(known => {
+      visit.arrived_at < known.left_at + 1h and known.arrived_at < visit.left_at + 1h
+    }))
+  }
+
+  stay.map(visit => visit.id)
+}
+
+// Logs, extends or strikes a visit, which may be refused. Many gaps are within 1us of an hour.
+fn Airport.change_visits(self, edit rng: random.Rng) {
+  arrived_at = at(20m * rng.between(1, 60)) + 1us * rng.between(-1, 1)
+  left_at = arrived_at + 20m * rng.between(1, 3)
+  reply = @visit(arrived_at, left_at, [attended(1)])
+  if reply.status() == 201 { return }
+
+  other = @visit_log()
+      .first_where(visit => visit.arrived_at <= left_at and arrived_at <= visit.left_at)
+    else panic("a visit is only refused for an overlap")
+  _ = if rng.chance(0.5) {
+    @extend(other.id, arrived_at, left_at)
+  } else {
+    @staff.delete("/visits/{other.id}")
+  }
+}
+
+fn Airport.visit_log(self) -> List<Logged> {
+  json.decode<List<Logged>>(@staff.get("/visits").json_at("items"))
+}
+
+test "a fee is approved just if its stay has had none, however visits are logged, extended or struck" {
+  var rng = random.new(u64(each(1..=10))), paid = List<Int>()
+  with_airport(airport => {
+    airport.attend_false_alarm([])
+    for round in 1..=10 {
+      for _ in 0..3 { airport.change_visits(edit rng) }
+
+      var billed = List<Int>(), expected = List<Text>()
+      log = airport.visit_log()
+      for _ in 0..3 {
+        id = rng.between(1, 2 * round + 1)
+        stay = ids_in_stay(log, id)
+        expected.push(
+          if billed.any(other => other == id or stay.has(other)) {
+            "billed_twice"
+          } else if paid.any(other => stay.has(other)) {
+            "already_paid"
+          } else if stay.is_empty() {
+            "unknown"
+          } else {
+            paid.push(id)
+            "accepted"
+          }
+        )
+        billed.push(id)
+      }
+
+      invoice_id = airport.bill_fees("{round}", billed)
+      reply = approval(invoice_id)
+      expect reply.status() == 200 and outcomes(invoice_id) == expected
+      expect reply.json_at("payment") == "{150 * expected.count(each => each == "accepted")}.00"
+    }
   })
 }
