@@ -4,12 +4,11 @@
 
 SPEC.md is a short brief. Each of these changes what the contractor is paid, so the owner should check the answer that was chosen.
 
-- **What is one visit?** One stay of the contractor at the airport, however many technicians come. Visits can't overlap or touch. Two with any gap between them are two visits, so a stay that's logged in two parts a second apart earns two fees, unless staff strike one before deciding on its work. The alternative is a least gap, or one fee a day, which needs a figure from the contract.
 
 ## Rules that must always hold
 
 1. We never pay labor for a fault that came back within its guarantee. If we only learn of that after paying, we recover it, once.
-2. We pay one call-out fee for a visit, however many work orders it touches, and one labor charge for a fault, however often they're billed.
+2. We never approve a call-out fee for a stay that has already been paid one, however many visits or work orders it covers. We pay one labor charge for a fault, however often it's billed.
 3. We only pay labor for a repair that our staff confirmed, and never pay more for a line than was billed or than the contract's price.
 4. A kiosk's downtime is never counted twice, however many of its faults overlap.
 5. The contractor is never charged for time when we denied access, and can't record a denial or confirm a repair itself.
@@ -28,7 +27,10 @@ SPEC.md is a short brief. Each of these changes what the contractor is paid, so 
 - A fault keeps the labor price, repair hours and guarantee that were in force at the time of the report that opened it.
 - Until a fault is closed, an earlier report that joins it moves its `reported_at`, clock and downtime back. If that date was mistyped, staff have to cancel the fault and report it again.
 - A report of a fault that's still open, or that's dated before its confirmed repair, joins that fault, or the oldest if there are several. If its time is inside a guarantee, the fault becomes a repeat, though the report's finding is still `already_reported`.
-- A visit has to list a fault that was open during it, going by the earliest of its reports. It then earns the call-out fee that was in force on arrival, even if nothing was repaired, or a repair from before it is confirmed once it's been logged.
+- Visits can't overlap or touch, however many technicians come. Those with less than 60 minutes between one's end and the next one's start are one stay, also through a chain of such visits.
+- Call-out lines for one stay are checked as if they named the same visit. The line that's paid has its own visit's fee as its price.
+- Stays are judged as the records stand at the check. So logging or extending a visit can join two, and striking one can part them.
+- A visit has to list a fault that was open during it, going by the earliest of its reports. Its call-out fee is then the one that was in force on arrival, even if nothing was repaired, or a repair from before it is confirmed once it's been logged.
 - A visit for repeats alone still earns its call-out fee.
 - A visit can be extended even after it's been confirmed or paid. It keeps the fee that it was first logged with.
 - Staff can confirm or reject a fault's latest repair, if the fault hasn't been seen since. Until the fault is closed, they can also confirm a repair that was the last one at or before one of its reports, unless they rejected it. That repair counts as failed until they do.

@@ -60,6 +60,8 @@ Amounts are dirhams, and times are RFC 3339. A field marked `?` may be left out,
 
 Any component can be `dead`, `damaged` or `other`. A `printer` can also have `jam` or `poor_print`, a `scanner` `no_read`, and a `screen` `no_touch` or `poor_picture`.
 
+Visits that are less than 60 minutes apart are one stay, also through a chain of such visits. A stay earns one call-out fee, which can be billed under any of its visits.
+
 Anyone who's signed in may read these:
 
 | `GET` | Shows |
@@ -81,6 +83,7 @@ Some things can't be put right afterward:
 
 - **Confirm a fault's repairs oldest first.** Confirming a later one first closes the fault, and is final. The earlier repair stays failed, and the contractor is charged for the time in between, even if the kiosk worked.
 - Once a fault is closed, its start never moves. An earlier report that's entered after that is `already_reported`, and doesn't add to the downtime. So enter every report before confirming the repair.
+- Fees that were already approved stand, even if their visits now prove to be one stay. They aren't recovered, but that stay earns no further fee.
 
 ## What's proved, and what's only tested
 
@@ -88,7 +91,8 @@ Some things can't be put right afterward:
 
 - A report joins the oldest fault of its kind that was unrepaired at the stated time, if there is one. It shows a repeat exactly when that time is under any earlier repair's guarantee, however late it's entered. That supposes that the earlier faults were repaired one after another, which the database checks.
 - A repair is found to have held until its fault came back exactly when it's the last one at or before some report, and the fault came back at the first report from that repair on. Refusing a rejected repair, and moving the reports and work, are only tested.
-- An invoice pays no labor for a fault that's marked as a repeat or isn't confirmed. It pays a visit's fee or a fault's labor on one line at most, and not if it's on record as paid. The first line for any other known charge gets what it billed, up to the price. The reason that a line is given is true, but which is shown when several are is only tested.
+- Two visits are one stay exactly when every gap between them is under 60 minutes.
+- An invoice pays no labor for a fault that's marked as a repeat or isn't confirmed. It pays a stay's fee or a fault's labor on one line at most, and not if it's on record as paid, under any of the stay's visits. Finding those earlier payments is only tested. The first line for any other known charge gets what it billed, up to the price. The reason that a line is given is true, but which is shown when several are is only tested.
 - A new fault or visit only asks for the terms at its stated time. Finding that version, and taking the component's price from it, are only tested.
 - A fault's clock runs from its `reported_at` to its confirmed or claimed repair, or else to now. It's paused exactly while access was denied, and a repeat goes on from the time that the earlier fault used. The seconds used, carried, paused and late that are shown for a fault follow from that. Moving `reported_at` back to the earliest report, which claimed repair still stands, and `due_at`, are only tested.
 - A kiosk's downtime is the number of seconds in which any of its faults was open. Its delay is the number in which access wasn't denied and an open fault had used up its time. Its credit is that delay, with each second at the one rate that was then in force. That's for the period that's asked about. Asking about the whole history, and adding up the kiosks, are only tested.
@@ -102,7 +106,7 @@ Some things can't be put right afterward:
 - When a report is dated inside a guarantee that's on record, its fault is marked as a repeat, and it stays marked.
 - A fault is only recorded as repaired if staff confirmed that repair, and a closed one isn't reopened. Its start only moves back, and only until it's closed. A new denial is in the name of staff.
 - Work only moves to a later fault of the same kind, and only if its visit began after the confirmed repair.
-- When a line is paid, the charge hasn't been paid before, and it gets no more than was billed or than the price on record. Labor was confirmed, isn't a repeat, and was reported outside every earlier guarantee.
+- When a line is paid, the charge hasn't been paid before, nor has any other visit of its stay, and it gets no more than was billed or than the price on record. Labor was confirmed, isn't a repeat, and was reported outside every earlier guarantee.
 - When an invoice is approved, its total is that of its lines, and its payment isn't negative. After that neither it nor its lines can change.
 
 **Only tested:** the routes and their SQL, who may call each, a token that's withdrawn during a write, simultaneous requests, a retry after a lost reply, the upgrade of stored reports, and the largest requests. Two hour-by-hour models are compared with the real routes. One plays orderly weeks of work. The other enters reports, visits and denials late and out of order, with rejections, cancellations, extended and struck visits, new terms and approvals in between, and is compared after every step. Two kiosks with the same random history have to end with the same clocks, repeats and charges, when one's repairs are confirmed at once and the other's late.

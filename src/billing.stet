@@ -9,23 +9,36 @@ pub Kind is Json
 pub Kind is Row
 
 // A line bills for one visit's call-out or one fault's labor. Work orders play no part in that.
-pub data Charge is Row { kind: Kind, item_id: Int }
 pub data Line is Json, Row { kind: Kind, item_id: Int, amount: Price }
-
-fn Line.charge(self) -> Charge {
-  // The claims below tell lines apart by this too, so they wouldn't notice a slip in it.
-  claim result.kind == @kind and result.item_id == @item_id
-
-  Charge { kind: @kind, item_id: @item_id }
-}
 
 pub data Labor is Row { labor_price: Price, status: Status, repeat_of: Int? }
 
 // What's on record for the charges in an invoice.
 pub data Records {
   call_out_fees: Map<Int, Price>,  // By the visit's id.
+  stays: Map<Int, Int>,            // From each visit's id to that of its stay's first visit.
   labor: Map<Int, Labor>,          // By the fault's id.
-  paid: Set<Charge>,               // By earlier invoices.
+  paid: List<Line>,                // The lines of earlier invoices that were paid anything.
+}
+
+// What's paid for once: a fault's labor, or the call-out for the stay that begins with a visit.
+data Charge { kind: Kind, item_id: Int }
+
+fn Line.charge(self, records: Records) -> Charge {
+  // The claims below tell lines apart by this too, so they wouldn't notice a slip in it.
+  claim result.kind == @kind
+  claim if @kind is :call_out and records.stays.has(@item_id) {
+    records.stays.get(@item_id) == result.item_id
+  } else {
+    result.item_id == @item_id
+  }
+
+  item_id = match @kind {
+    :call_out => records.stays.get(@item_id) else @item_id
+    :labor => @item_id
+  }
+
+  Charge { kind: @kind, item_id }
 }
 
 pub type Outcome =
@@ -43,12 +56,12 @@ pub Outcome is Row
 
 pub data Checked is Json, Row { outcome: Outcome, approved: Price }
 
-// What the contract pays for a charge in all, if it pays anything.
-spec fn earned(records: Records, charge: Charge) -> Price? {
-  match charge.kind {
-    :call_out => records.call_out_fees.get(charge.item_id)
+// What the contract pays for the visit or the fault that a line names, if it pays anything.
+spec fn earned(records: Records, line: Line) -> Price? {
+  match line.kind {
+    :call_out => records.call_out_fees.get(line.item_id)
     :labor => {
-      fault = try records.labor.get(charge.item_id)
+      fault = try records.labor.get(line.item_id)
       if fault.status is :repaired and fault.repeat_of is none { fault.labor_price } else { none }
     }
   }
@@ -56,12 +69,19 @@ spec fn earned(records: Records, charge: Charge) -> Price? {
 
 // Work that's earned and unpaid is paid as billed, up to its price. Nothing else is paid.
 spec fn payable(line: Line, records: Records) -> Price {
-  price = earned(records, line.charge()) else return 0
-  if records.paid.has(line.charge()) { 0 } else { min(line.amount, price) }
+  price = earned(records, line) else return 0
+  if is_among(line, records.paid, records) { 0 } else { min(line.amount, price) }
 }
 
-spec fn bills(lines: [Line], charge: Charge) -> Bool {
-  any line in lines { line.charge() == charge }
+spec fn is_among(line: Line, others: [Line], records: Records) -> Bool {
+  any other in others { other.charge(records) == line.charge(records) }
+}
+
+spec fn are_for_one_stay(line: Line, other: Line, records: Records) -> Bool {
+  line.kind is :call_out
+    and other.kind is :call_out
+    and records.stays.get(line.item_id) is some(stay)
+    and records.stays.get(other.item_id) == stay
 }
 
 // Whether the reason that the contractor is shown is true. `above` are the invoice's earlier lines.
@@ -69,8 +89,7 @@ spec fn is_true_reason(checked: Checked, line: Line, above: [Line], records: Rec
   fault = records.labor.get(line.item_id)
   match checked.outcome {
     :accepted => checked.approved == line.amount
-    :over_price =>
-      checked.approved < line.amount and earned(records, line.charge()) == checked.approved
+    :over_price => checked.approved < line.amount and earned(records, line) == checked.approved
     :unknown => if line.kind is :labor {
       fault is none
     } else {
@@ -81,8 +100,8 @@ spec fn is_true_reason(checked: Checked, line: Line, above: [Line], records: Rec
     :unconfirmed => line.kind is :labor
       and fault is some(known)
       and known.status is :open | :awaiting_confirmation
-    :already_paid => records.paid.has(line.charge())
-    :billed_twice => bills(above, line.charge())
+    :already_paid => is_among(line, records.paid, records)
+    :billed_twice => is_among(line, above, records)
   }
 }
 
@@ -92,15 +111,25 @@ pub fn check_lines(lines: [Line], records: Records) -> List<Checked> {
 
   claim every index, line in lines {
     result[index].approved
-      == if bills(lines[..index], line.charge()) { 0 } else { payable(line, records) }
+      == if is_among(line, lines[..index], records) { 0 } else { payable(line, records) }
   }
 
   // Nothing is paid twice, in this invoice or after an earlier one.
   claim every index, line in lines {
     if result[index].approved > 0 {
-      not records.paid.has(line.charge()) and every other in 0..lines.size {
-        other == index or lines[other].charge() != line.charge() or result[other].approved == 0
+      not is_among(line, records.paid, records) and every other in 0..lines.size {
+        other == index
+          or lines[other].charge(records) != line.charge(records)
+          or result[other].approved == 0
       }
+    }
+  }
+
+  // No stay gets a second fee, whichever of its visits a line names.
+  claim every index, line in lines {
+    if result[index].approved > 0 {
+      (every earlier in records.paid { not are_for_one_stay(line, earlier, records) })
+        and every above in lines[..index] { not are_for_one_stay(line, above, records) }
     }
   }
 
@@ -115,24 +144,32 @@ pub fn check_lines(lines: [Line], records: Records) -> List<Checked> {
 
   claim every index, line in lines { is_true_reason(result[index], line, lines[..index], records) }
 
+  paid = Set.of(records.paid.map(line => line.charge(records)))
   var checked = List<Checked>(), seen = Set<Charge>()
   for index, line in lines {
     invariant checked.size == index
-    invariant every charge: Charge { seen.has(charge) == bills(lines[..index], charge) }
+    invariant every charge: Charge {
+      seen.has(charge) == any above in lines[..index] { above.charge(records) == charge }
+    }
 
+    charge = line.charge(records)
     checked.push(
-      if seen.has(line.charge()) { refuse(:billed_twice) } else { check_line(line, records) }
+      if seen.has(charge) {
+        refuse(:billed_twice)
+      } else if paid.has(charge) {
+        refuse(:already_paid)
+      } else {
+        check_line(line, records)
+      }
     )
-    seen.add(line.charge())
+    seen.add(charge)
   }
 
   checked
 }
 
 fn check_line(line: Line, records: Records) -> Checked {
-  claim result.approved == payable(line, records)
-
-  if records.paid.has(line.charge()) { return refuse(:already_paid) }
+  claim if not is_among(line, records.paid, records) { result.approved == payable(line, records) }
 
   id = line.item_id
   match line.kind {

@@ -7,13 +7,14 @@ fn fault(status: Status, repeat_of: Int? = none) -> Labor {
 test "each line is told why it was cut" {
   records = Records {
     call_out_fees: Map.of_pairs([(1, Price(150)), (2, Price(150)), (3, Price(150))]),
+    stays: Map.of_pairs([(1, 1), (2, 2), (3, 3)]),
     labor: Map.of_pairs([
       (1, fault(:repaired)),
       (2, fault(:repaired, repeat_of: 1)),
       (3, fault(:awaiting_confirmation)),
       (4, fault(:canceled)),
     ]),
-    paid: Set.of([Charge { kind: :call_out, item_id: 3 }]),
+    paid: [line(:call_out, 3, 150)],
   }
 
   cases: List<(Line, Outcome, Price)> = [

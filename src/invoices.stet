@@ -10,10 +10,11 @@ import server/owned
 import server/row
 import server/verbs { Verbs }
 import ./access { Bearer, Contractor, Manager }
-import ./billing { Balance, Charge, Checked, Labor, Line, Records, Settlement }
+import ./billing { Balance, Checked, Labor, Line, Records, Settlement }
 import ./faults
 import ./money { Aed, Price }
 import ./reports
+import ./stays
 import ./work_orders { Note }
 
 pub fn add_routes(edit router: http.Router<Bearer>) {
@@ -139,14 +140,22 @@ fn records_for(edit tx: Tx, lines: [Line]) -> Records {
   ids = lines.map(line => line.item_id)
   visit_rows = tx.all<VisitRow>("select * from {access.visits()} where id = any({ids})")
   fault_rows = tx.all<FaultRow>("select * from {faults.rows()} listed where id = any({ids})")
-  paid = tx.all<Charge>(
-    "select * from {access.invoice_lines()} where item_id = any({ids}) and approved > 0"
+
+  // A stay can be joined up, or have been paid for, by visits that this invoice doesn't name.
+  stay_of = stays.group(
+    tx.all<stays.Visit>("select id, arrived_at, left_at from {access.visits()} order by arrived_at")
+  )
+  billed_stays = Set.of(ids.filter_map(id => stay_of.get(id)))
+  related_ids = ids + stay_of.filter((_, stay) => billed_stays.has(stay)).keys()
+  paid = tx.all<Line>(
+    "select * from {access.invoice_lines()} where item_id = any({related_ids}) and approved > 0"
   )
 
   Records {
     call_out_fees: Map.of(visit_rows, visit => (visit.id, visit.call_out_fee)),
+    stays: stay_of,
     labor: Map.of(fault_rows, fault => (fault.id, fault.labor)),
-    paid: Set.of(paid),
+    paid,
   }
 }
 

@@ -28,7 +28,7 @@ data Kiosk {
   hours_late: Int = 0,
 }
 
-data Bills { lines: List<Text> = [], earned: Int = 0, repeats: Int = 0 }
+data Bills { lines: List<Text> = [], earned: Int = 0, repeats: Int = 0, visited_in: Int? = none }
 
 fn Trouble.report(edit self, airport: Airport, kiosk: Str, hour: Int) {
   id = airport.report(kiosk, at(1h * hour), @symptom)
@@ -63,7 +63,10 @@ fn visit(
   if ids.is_empty() { return }
 
   visit_id = airport.visit(now - 30m, now, ids.map(id => repaired(id, now))).int_at("id")
-  bills.earned += 150
+
+  // A visit in the hour before ended 30 minutes before this one began, so they're one stay.
+  if bills.visited_in != hour - 1 { bills.earned += 150 }
+  bills.visited_in = hour
   for edit kiosk in kiosks {
     for edit trouble in kiosk.troubles {
       id = trouble.open_id else continue

@@ -3,6 +3,7 @@ import keys
 import random
 import server/scenarios
 import ./scenes { Airport, approval, at, attended, bill, outcomes, with_airport }
+import ./terms { Terms }
 
 with scenarios
 with Keys, keys.KeyChecks = scenes.test_keys()
@@ -37,6 +38,43 @@ test "visits are separate stays if they're a full hour apart" {
     id = airport.bill_fees("A", [3, 1, 2])
     expect outcomes(id) == ["accepted", "accepted", "billed_twice"]
     expect approval(id).json_at("payment") == "300.00"
+  })
+}
+
+test "the line that's paid for a stay has its own visit's fee as its price" {
+  (visit_id, fee) = each((1, "150.00"), (2, "180.00"))
+  with_airport(airport => {
+    now = Clock.now() - at(0h)
+    _ = scenes.set_terms(Terms { ..scenes.usual_terms, call_out_fee: 180 })
+    scenarios.wait(1h)
+    airport.attend_false_alarm([(now - 1h, now), (now + 10m, now + 20m)])
+    lines = [visit_id, 3 - visit_id].map(id => bill("call_out", id, 999))
+    expect approval(airport.submit("A", lines)).json_at("payment") == fee
+  })
+}
+
+test "approved fees stand when their visits prove to be one stay, which then earns no more" {
+  with_airport(airport => {
+    airport.attend_false_alarm([(1h, 2h), (4h, 5h)])
+    id = airport.bill_fees("A", [1, 2])
+    expect approval(id).json_at("payment") == "300.00"
+    approved = airport.staff.get("/invoices/{id}").body
+
+    between = airport.visit(at(150m), at(210m), [attended(1)]).int_at("id")
+    next =
+      airport.bill_fees("B", [between, airport.visit(at(8h), at(9h), [attended(1)]).int_at("id")])
+    expect approval(next).json_at("payment") == "150.00"
+    expect outcomes(next) == ["already_paid", "accepted"]
+    expect airport.staff.get("/invoices/{id}").body == approved
+  })
+}
+
+test "invoices for two parts of a stay that are approved at once pay one fee" {
+  with_airport(airport => {
+    airport.attend_false_alarm([(1h, 2h), (150m, 3h)])
+    (first, second) = (airport.bill_fees("A", [1]), airport.bill_fees("B", [2]))
+    (one, other) = scenes.at_once(() => approval(first), () => approval(second))
+    expect [one.json_at("payment"), other.json_at("payment")].sorted() == ["0.00", "150.00"]
   })
 }
 

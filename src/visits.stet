@@ -1,4 +1,4 @@
-// The contractor logs each stay at the airport as one visit, with the faults that it worked on.
+// The contractor logs its visits to the airport, with the faults that it worked on.
 import error
 import format
 import json { Json }
@@ -64,7 +64,7 @@ fn log_visit(contractor: Contractor, edit tx: Tx, new: NewVisit) -> Created<Visi
   stay = Stay { arrived_at: new.arrived_at, left_at: new.left_at }
   stay.check_times()
 
-  // Otherwise one stay could be logged once for each work order, and earn a fee for each.
+  // Visits never overlap, however many technicians come or work orders they answer.
   if visits_during(edit tx, stay).first() is some(id) {
     fail error.conflict(
       "that's part of visit {id}, so extend it if need be, and add the work there",
