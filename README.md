@@ -55,7 +55,7 @@ Amounts are dirhams, and times are RFC 3339. A field marked `?` may be left out,
 | Staff | `POST /faults/:id/confirm` or `/reject` | `visit_id` |
 | Staff | `POST /faults/:id/cancel`, `DELETE /visits/:id`, `DELETE /access-denials/:id` | For what was entered by mistake |
 | Contractor | `POST /invoices` | `number`, and up to 2,000 `lines`: `kind`, `item_id`, `amount`. The item of a `call_out` is a visit, and of `labor` a fault |
-| Manager | `POST /invoices/:id/approve` | |
+| Manager | `POST /invoices/:id/approve` | Optional: `payment_at_most?`. If the payment would be larger, the answer is 409 `payment_changed`, and nothing changes |
 | Manager | `POST /invoices/:id/reject` | `reason` |
 
 Any component can be `dead`, `damaged` or `other`. A `printer` can also have `jam` or `poor_print`, a `scanner` `no_read`, and a `screen` `no_touch` or `poor_picture`.
@@ -98,6 +98,7 @@ Some things can't be put right afterward:
 - A kiosk's downtime is the number of seconds in which any of its faults was open. Its delay is the number in which access wasn't denied and an open fault had used up its time. Its credit is that delay, with each second at the one rate that was then in force. That's for the period that's asked about. Asking about the whole history, and adding up the kiosks, are only tested.
 - One more denial makes no second late that wasn't, for the same carried time. That it also gives time back to later repeats is only tested.
 - A payment is the approved lines less the credit and the recovered labor, and is never negative. Nothing is paid out until the labor that was paid for repeats has been recovered, and no more than that is taken. Finding that labor is only tested.
+- An approval never returns a payment above the manager's figure. Reading that figure, and that a payment within it is approved, are only tested.
 - The credit that was deducted before, what's deducted now and what's carried add up to what has accrued. Giving credit back never leaves less deducted than would be due if every unconfirmed repair were rejected. Working that figure out is only tested.
 
 **Checked at run time,** by the database, whichever route writes:

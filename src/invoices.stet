@@ -70,9 +70,32 @@ fn submit(contractor: Contractor, edit tx: Tx, new: NewInvoice) -> Created<Added
   Created(Added { id })
 }
 
-fn approve(manager: Manager, edit tx: Tx, id: Int) -> Settlement {
+type Limit = Aed where it >= 0
+
+// A null is refused, since a client that had lost the figure would approve any payment.
+data Approval { payment_at_most: Limit? }
+Approval is Json { null_is_none = false }
+
+fn approve(
+  manager: Manager,
+  edit tx: Tx,
+  id: Int,
+  body: http.Body,
+  approval: http.Later<Approval>,
+) -> Settlement {
+  limit = if body.bytes.is_empty() { none } else { approval.read().payment_at_most }
+  approve_up_to(manager, edit tx, id, limit)
+}
+
+fn approve_up_to(manager: Manager, edit tx: Tx, id: Int, limit: Limit?) -> Settlement {
+  claim if succeeds and limit is some(most) { result.payment <= most }
+
   require_undecided(edit tx, id)
   Assessment { checked, settlement } = assess(edit tx, id)
+  if limit is some(most) and settlement.payment > most {
+    fail error.conflict("the payment would now be {settlement.payment}", code: "payment_changed")
+  }
+
   for position, line in checked {
     tx.must_change("""
       update {access.invoice_lines_to_decide(manager)}

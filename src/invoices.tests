@@ -2,7 +2,8 @@ import keys
 import tasks
 import server/scenarios { kill, start }
 import ./scenes {
-  admin, approval, at, at_once, bill, outcomes, repaired, set_terms, usual_terms, with_airport,
+  admin, approval, approval_up_to, at, at_once, bill, outcomes, repaired, set_terms, usual_terms,
+  with_airport,
 }
 import ./terms { Terms }
 
@@ -208,5 +209,57 @@ test "invoices that are approved at once recover a repeat's labor once" {
     ids = [1, 2].map(visit_id => airport.submit("B{visit_id}", [bill("call_out", visit_id, 150)]))
     (first, second) = at_once(() => approval(ids[0]), () => approval(ids[1]))
     expect [first.json_at("payment"), second.json_at("payment")].sorted() == ["150.00", "50.00"]
+  })
+}
+
+test "an approval is refused if the payment has grown past the manager's figure" {
+  with_airport(airport => {
+    fault_id = airport.report("K-1", at(0h))
+    visit_id = airport.visit(at(1h), at(2h), [repaired(fault_id, at(2h))]).int_at("id")
+    id = airport.submit("A", [bill("call_out", visit_id, 150), bill("labor", fault_id, 200)])
+    expect admin().get("/invoices/{id}").json_at("settlement.payment") == "150.00"
+    expect airport.decide(fault_id, visit_id, "confirm").status() == 204
+
+    before = admin().get("/invoices/{id}")
+    for figure in ["150", "0", "349.99"] {
+      refused = approval_up_to(id, figure)
+      expect refused.status() == 409 and refused.text_at("code") == "payment_changed"
+    }
+
+    expect before.text_at("status") == "submitted"
+    expect admin().get("/invoices/{id}").body == before.body
+    expect approval_up_to(id, "350").json_at("payment") == "350.00"
+    expect approval_up_to(id, "0").text_at("code") == "already_decided"
+  })
+}
+
+test "the manager's figure is optional, is after credits and can be large, but can't be malformed" {
+  body = each("", `{}`, `{"payment_at_most":100}`, `{"payment_at_most":2000000000.01}`)
+  with_airport(airport => {
+    airport.fix(airport.report("K-1", at(0h)), at(9h))
+    id = airport.submit("A", [bill("call_out", 1, 150)])
+    for figure in ["-0.01", "100.001", "null", `"lots"`, "true", "[100]", ""] {
+      expect approval_up_to(id, figure).status() == 400
+    }
+
+    path = "/invoices/{id}/approve"
+    for bad in [`{"payment_at_mots":0}`, "0", "null"] {
+      expect admin().post(path, bad).status() == 400
+    }
+
+    expect admin().post(path, body).json_at("payment") == "100.00"
+  })
+}
+
+test "a confirmation that races with an approval never takes it past the manager's figure" {
+  with_airport(airport => {
+    visit_id = airport.claim_repair(airport.report("K-1", at(0h)), at(1h))
+    id = airport.submit("A", [bill("call_out", visit_id, 150), bill("labor", 1, 200)])
+    (reply, confirmed) =
+      at_once(() => approval_up_to(id, "150"), () => airport.decide(1, visit_id, "confirm"))
+    invoice = admin().get("/invoices/{id}")
+    expect confirmed.status() == 204
+    expect (reply.status(), invoice.json_at("settlement.payment"))
+      == if invoice.text_at("status") == "approved" { (200, "150.00") } else { (409, "350.00") }
   })
 }

@@ -145,6 +145,10 @@ pub fn Airport.submit(self, number: Str, lines: [Text]) -> Int {
 
 pub fn approval(id: Int) -> Reply { admin().post("/invoices/{id}/approve", "") }
 
+pub fn approval_up_to(id: Int, figure: Str) -> Reply {
+  admin().post("/invoices/{id}/approve", `{"payment_at_most":` + figure + `}`)
+}
+
 pub fn outcomes(id: Int) -> List<Text> {
   invoice = admin().get("/invoices/{id}")
   List.filled_by(invoice.int_at("lines.size"), i => invoice.text_at("lines.{i}.check.outcome"))
