@@ -1,6 +1,6 @@
 #!/usr/bin/env python3
-# Sends the built program the largest work orders, visits and invoice that it accepts, and gives one
-# kiosk a long history.
+# Sends the built program the largest work orders, visits and invoice that it accepts, gives one
+# kiosk a long history, and confirms a repair that thousands of reports and visits have followed.
 import datetime, http.client, json, os, subprocess, time
 
 ADMIN = "the admin's token for this script"
@@ -98,6 +98,34 @@ def price_long_history(staff, contractor):
     assert settlement["credit_carried"] == 299 * 4 * 10 - 150
 
 
+def confirm_late_and_bill_stays(staff, contractor):
+    call(ADMIN, "PUT", "/kiosks/LATE", {"terminal": "T0"})
+    jams = [{"kiosk": "LATE", "component": "printer", "symptom": "jam"}] * 200
+
+    def report(hour):
+        return call(staff, "POST", "/work-orders", {"reported_at": at(3000, hour), "faults": jams})
+
+    def repair(hour):
+        return call(contractor, "POST", "/visits", {
+            "arrived_at": at(3000, hour - 0.5), "left_at": at(3000, hour),
+            "work": [{"fault_id": id, "repaired_at": at(3000, hour)}]})["id"]
+
+    # The first 1,000 visits are one stay, and each of the others is its own.
+    id = report(0)["faults"][0]["fault_id"]
+    visits = [repair(hour) for hour in [*range(1, 1001), *range(1002, 3002, 2)]]
+    orders = [report(hour) for hour in range(1, 21)]
+    call(staff, "POST", f"/faults/{id}/confirm", {"visit_id": visits[0]})
+    moved = call(staff, "GET", f"/work-orders/{orders[-1]['id']}")["faults"][-1]["fault"]
+    assert moved["repeat_of"] == id
+    assert len(call(staff, "GET", f"/faults/{moved['id']}")["work"]) == 1999
+
+    invoice = call(contractor, "POST", "/invoices", {"number": "3", "lines": [
+        {"kind": "call_out", "item_id": visit, "amount": 150} for visit in visits]})
+    fees = 1001 * 150
+    settlement = call(ADMIN, "POST", f"/invoices/{invoice['id']}/approve", {"payment_at_most": fees})
+    assert settlement["approved"] == fees
+
+
 server = subprocess.Popen([os.environ["PROGRAM"]], env={**os.environ, "ADMIN_TOKEN": ADMIN})
 try:
     wait_until_up()
@@ -105,6 +133,7 @@ try:
     tokens = account("staff"), account("contractor")
     send_largest(*tokens)
     price_long_history(*tokens)
+    confirm_late_and_bill_stays(*tokens)
 finally:
     server.terminate()
     server.wait()
