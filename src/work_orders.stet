@@ -123,7 +123,8 @@ fn add_fault(
 // Makes one fault of the reports from `came_back_at` on, and returns its id. The fault that they're
 // taken from has to have been closed, at a repair that's no later than that.
 pub fn split_off(staff: Staff, edit tx: Tx, fault: Fault, came_back_at: Moment) -> Int {
-  report = Report { kiosk: fault.kiosk, component: fault.component, symptom: fault.symptom }
+  kiosk = Code.of(fault.kiosk) else panic("a kiosk is stored under a valid code")
+  report = Report { kiosk, component: fault.component, symptom: fault.symptom }
   Matched { fault_id, finding } = match_report(staff, edit tx, report, came_back_at)
   tx.must_change("""
     update {access.order_lines_for(staff)} set fault_id = {fault_id}, finding = 'already_reported'
