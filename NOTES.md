@@ -2,8 +2,7 @@
 
 ## Open questions about the spec
 
-SPEC.md is a short brief. Each of these changes what the contractor is paid, so the owner should check the answer that was chosen.
-
+- **Should the order of typing decide a fault's terms?** It still can, if the terms changed between two of its reports and the later one was entered first. The fault keeps the later terms, even if a late confirmation then takes that report away. But a fault that a late confirmation opens has the terms at its earliest report, so in this case rule 8 can be off by the change in terms. The alternative is to move an open fault's terms back with its start.
 
 ## Rules that must always hold
 

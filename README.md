@@ -1,6 +1,6 @@
 # Kiosk Repair Invoices
 
-An HTTP service on Postgres for an airport's kiosk team. Staff raise work orders, a contractor logs visits, and staff confirm each repair. The service spots repeat faults, runs the repair clock, checks each invoice line, and works out the payment after delay credits. [NOTES.md](NOTES.md) has the choices that were made where the brief is silent.
+An HTTP service on Postgres for an airport's kiosk team. Staff raise work orders, a contractor logs visits, and staff confirm each repair. The service spots repeat faults, runs the repair clock, checks each invoice line, and works out the payment after delay credits. [NOTES.md](NOTES.md) has the rules that the brief doesn't give.
 
 ## Running it
 
@@ -50,12 +50,12 @@ Amounts are dirhams, and times are RFC 3339. A field marked `?` may be left out,
 | Staff | `POST /access-denials` | `kiosk`, `started_at?`, `ended_at?`, `reason?` |
 | Staff | `POST /access-denials/:id/end` | `ended_at?` |
 | Contractor | `POST /visits` | `arrived_at`, `left_at`, and up to 200 items of `work`: `fault_id`, `repaired_at?`, `note?` |
-| Contractor | `POST /visits/:id/extend` | `arrived_at` and `left_at` of a technician whose stay overlaps or touches this visit, and no other |
+| Contractor | `POST /visits/:id/extend` | `arrived_at` and `left_at` of a technician whose time overlaps or touches this visit, and no other |
 | Contractor | `POST /visits/:id/work` | One more item of work |
 | Staff | `POST /faults/:id/confirm` or `/reject` | `visit_id` |
 | Staff | `POST /faults/:id/cancel`, `DELETE /visits/:id`, `DELETE /access-denials/:id` | For what was entered by mistake |
 | Contractor | `POST /invoices` | `number`, and up to 2,000 `lines`: `kind`, `item_id`, `amount`. The item of a `call_out` is a visit, and of `labor` a fault |
-| Manager | `POST /invoices/:id/approve` | Optional: `payment_at_most?`. If the payment would be larger, the answer is 409 `payment_changed`, and nothing changes |
+| Manager | `POST /invoices/:id/approve` | `payment_at_most?`, or no body. If the payment would be larger, the answer is 409 `payment_changed`, and nothing changes |
 | Manager | `POST /invoices/:id/reject` | `reason` |
 
 Any component can be `dead`, `damaged` or `other`. A `printer` can also have `jam` or `poor_print`, a `scanner` `no_read`, and a `screen` `no_touch` or `poor_picture`.
@@ -73,7 +73,7 @@ Anyone who's signed in may read these:
 | `/faults/:id`, `/work-orders/:id`, `/visits/:id`, `/terms` | One record in full, or every version of the terms |
 | `/kiosks`, `/work-orders`, `/visits`, `/access-denials`, `/faults?kiosk=&status=`, `/invoices?status=` | A page of `items`. Pass its `next` as `after` |
 
-Credits are worked out from the whole history each time. With 1,000 kiosks and 100,000 faults, a report or an approval took under a second. One kiosk's cost grows with its faults times its denials, and has to fit in 250 ms. With 2,000 faults and 8,000 denials it took 60 ms.
+Credits are worked out from the whole history each time. With 1,000 kiosks and 100,000 faults, a report or an approval took under a second. One kiosk's cost grows with its faults times its denials, and has to fit in 250 ms. With 2,000 faults and 8,000 denials it took 60 ms. Stays are worked out from every visit, and 200,000 visits added 0.1 s to the check of an invoice.
 
 ## Late paperwork
 
@@ -110,4 +110,4 @@ Some things can't be put right afterward:
 - When a line is paid, the charge hasn't been paid before, nor has any other visit of its stay, and it gets no more than was billed or than the price on record. Labor was confirmed, isn't a repeat, and was reported outside every earlier guarantee.
 - When an invoice is approved, its total is that of its lines, and its payment isn't negative. After that neither it nor its lines can change.
 
-**Only tested:** the routes and their SQL, who may call each, a token that's withdrawn during a write, simultaneous requests, a retry after a lost reply, the upgrade of stored reports, and the largest requests. Two hour-by-hour models are compared with the real routes. One plays orderly weeks of work. The other enters reports, visits and denials late and out of order, with rejections, cancellations, extended and struck visits, new terms and approvals in between, and is compared after every step. Two kiosks with the same random history have to end with the same clocks, repeats and charges, when one's repairs are confirmed at once and the other's late.
+**Only tested:** the routes and their SQL, who may call each, a token that's withdrawn during a write, simultaneous requests, a retry after a lost reply, the upgrade of stored reports and faults, and the largest requests. Two hour-by-hour models are compared with the real routes. One plays orderly weeks of work. The other enters reports, visits and denials late and out of order, with rejections, cancellations, extended and struck visits, new terms and approvals in between, and is compared after every step. Two kiosks with the same random history have to end with the same clocks, repeats and charges, when one's repairs are confirmed at once and the other's late.
