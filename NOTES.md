@@ -2,7 +2,7 @@
 
 ## Open questions about the spec
 
-- **Should the order of typing decide a fault's terms?** It still can, if the terms changed between two of its reports and the later one was entered first. The fault keeps the later terms, even if a late confirmation then takes that report away. But a fault that a late confirmation opens has the terms at its earliest report, so in this case rule 8 can be off by the change in terms. The alternative is to move an open fault's terms back with its start.
+None.
 
 ## Rules that must always hold
 
@@ -13,7 +13,9 @@
 5. The contractor is never charged for time when we denied access, and can't record a denial or confirm a repair itself.
 6. A delay credit is deducted once, and never given back on the contractor's word alone. A payment is never negative.
 7. An approved payment never changes, and never exceeds the manager's stated figure.
-8. Confirming a repair after its fault came back gives the same clocks, repeats and charges as confirming it at once. Only staff can bring that about.
+8. Confirming a repair after its fault came back gives the same clocks, repeats and charges as confirming it at once. Only staff can bring that about. The one exception is that a fault keeps the terms it was opened with, so the two can differ if the terms changed between two reports and the later one was entered first.
+9. We never pay for a part that replaces one under warranty. If we only learn of that after paying, we recover what we paid, once.
+10. We pay for a fitting once at most, only if our staff confirmed that very repair, and never more than was billed or than its price.
 
 ## Other rules
 
@@ -22,8 +24,8 @@
 - A price is at most AED 1,000,000.
 - A stated time has to be between 2000 and now.
 - "The same fault" is the same kiosk, component and symptom. Symptoms come from a fixed list, so that wording can't hide a repeat.
-- Labor has a flat price for each component, however many visits a fault takes. Parts and VAT aren't handled.
-- A fault keeps the labor price, repair hours and guarantee that were in force at the time of the report that opened it.
+- Labor has a flat price for each component, however many visits a fault takes. VAT isn't handled.
+- A fault keeps the labor price, repair hours and guarantee that were in force at the time of the report that opened it, even if an earlier report joins it or a late confirmation takes that report away.
 - Until a fault is closed, an earlier report that joins it moves its `reported_at`, clock and downtime back. If that date was mistyped, staff have to cancel the fault and report it again.
 - A report of a fault that's still open, or that's dated before its confirmed repair, joins that fault, or the oldest if there are several. If its time is inside a guarantee, the fault becomes a repeat, though the report's finding is still `already_reported`.
 - Visits can't overlap or touch, however many technicians come. Those with less than 60 minutes between one's end and the next one's start are one stay, also through a chain of such visits.
@@ -47,8 +49,17 @@
 - Each approval deducts all the delay credit that's outstanding, whichever kiosks the invoice is about. If a late correction shows that too much was deducted, the next approval gives it back, but only as much as would still be too much if every unconfirmed repair were rejected. The rest waits, as a negative `credit_carried`.
 - An unconfirmed repair puts off credit that hasn't been deducted yet. If staff then reject it, the credit waits for another invoice, so they should decide every repair before the last one.
 - An approval goes by the records as they stand at that moment. Without `payment_at_most`, it can pay more than the manager last saw.
-- `payment_at_most` limits the payment, after credits and recovered labor, and not the total of the lines. It's malformed if it's null, misspelled or finer than a fils.
+- `payment_at_most` limits the payment, after credits and recovered labor and parts, and not the total of the lines. It's malformed if it's null, misspelled or finer than a fils.
 - A rejected invoice's number can be used again.
 - A repeat doesn't take away the labor that the first repair earned, even if that hasn't been billed yet.
 - If a late report shows that a fault was a repeat after its labor was paid, that labor comes off the next payments, after the delay credit. The contract allows that however long ago it was paid, even before the service recovered any. Being a repeat can also add to the fault's delay.
+- A part's new price or warranty applies from when it's set, and its first ones also cover the past. Its component never changes, and it can't be taken off the list.
+- A fitting keeps the price and warranty that were in force at its `repaired_at`. It can't be added later or changed. It moves with its work at a late confirmation, and goes if its visit is struck.
+- Fittings are numbered in the order entered. An id is never used again, and some may be skipped.
+- An empty `parts` is the same as none, so it needs no repair.
+- A fitting is under warranty if an earlier confirmed repair fitted the same part in the same kiosk, and that fitting's warranty hadn't run out, whatever the symptom and whether or not it was billed. "Earlier" goes by `repaired_at`, and then by the lower id.
+- A warranty runs in 24-hour days from its repair, and includes its last instant, so one of 0 days covers just that instant. Every earlier warranty counts, and a free replacement starts its own.
+- A repeat's parts are judged like any others.
+- A part whose repair was overtaken by another repair or a report, but not itself rejected, is `unconfirmed` until its fault is closed.
+- If a confirmation shows that a paid part was under warranty, what was paid for it comes off the next payments, after the delay credit and recovered labor. Billing it again still gives `already_paid`.
 - Once a token is withdrawn or replaced, a write that's still being sent with it is refused too. Tokens that a manager issued for other accounts, including the admin's, outlast that manager's own.
