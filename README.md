@@ -83,6 +83,7 @@ Some things can't be put right afterward:
 
 - **Confirm a fault's repairs oldest first.** Confirming a later one first closes the fault, and is final. The earlier repair stays failed, and the contractor is charged for the time in between, even if the kiosk worked.
 - Once a fault is closed, its start never moves. An earlier report that's entered after that is `already_reported`, and doesn't add to the downtime. So enter every report before confirming the repair.
+- A fault keeps the terms it was opened with. If the terms changed between two of its reports and the later one was entered first, it has the later terms, even once a late confirmation takes that report away. The fault that this opens has the terms at its earliest report. That's the one case in which a late and a prompt confirmation can give different clocks, repeats or charges. So enter reports oldest first.
 - Fees that were already approved stand, even if their visits now prove to be one stay. They aren't recovered, but that stay earns no further fee.
 
 ## What's proved, and what's only tested

@@ -89,6 +89,18 @@ test "a late confirmation opens a fault with the earliest report that it moves, 
   })
 }
 
+test "a fault keeps its terms when a late confirmation takes away the report that opened it" {
+  with_airport(airport => {
+    for reported_at in [change_terms(), scenes.at(0h)] {
+      expect airport.report("K-1", reported_at, "dead") == 1
+    }
+
+    airport.fix(1, scenes.at(1h))
+    expect airport.staff.get("/work-orders/1").int_at("faults.0.fault.id") == 2
+    expect airport.terms_given("K-1", "printer", scenes.at(0h)) == "201.00 5 31"
+  })
+}
+
 test "a visit that's entered late earns the fee from when it arrived" {
   with_airport(airport => {
     work = [attended(airport.report("K-1", scenes.at(0h)))]
