@@ -46,6 +46,7 @@ Amounts are dirhams, and times are RFC 3339. A field marked `?` may be left out,
 | Manager | `POST` or `DELETE /accounts/:id/token` | |
 | Manager | `PUT /kiosks/:code` | `terminal`. Both are capitals, digits and hyphens |
 | Manager | `POST /terms` | As above |
+| Manager | `PUT /parts/:code` | `component`, `price`, and `warranty_days` from 0 to 3,650. A code is spelled like a kiosk's. Changing the component gets 409 `component_changed` |
 | Staff | `POST /work-orders` | `reported_at?`, and up to 200 `faults`: `kiosk`, `component`, `symptom`, `note?`. Each is found to be `new`, a `repeat` or `already_reported` |
 | Staff | `POST /access-denials` | `kiosk`, `started_at?`, `ended_at?`, `reason?` |
 | Staff | `POST /access-denials/:id/end` | `ended_at?` |
@@ -71,7 +72,7 @@ Anyone who's signed in may read these:
 | `/paid-repeats` | Labor that was paid before its fault was known to be a repeat, and how much of it later payments have recovered |
 | `/invoices/:id` | The payment, and each line's outcome: `accepted`, `over_price`, `repeat`, `unconfirmed`, `canceled`, `unknown`, `billed_twice` or `already_paid`. Before approval, it's what approving now would give |
 | `/faults/:id`, `/work-orders/:id`, `/visits/:id`, `/terms` | One record in full, or every version of the terms |
-| `/kiosks`, `/work-orders`, `/visits`, `/access-denials`, `/faults?kiosk=&status=`, `/invoices?status=` | A page of `items`. Pass its `next` as `after` |
+| `/kiosks`, `/parts`, `/work-orders`, `/visits`, `/access-denials`, `/faults?kiosk=&status=`, `/invoices?status=` | A page of `items`. Pass its `next` as `after`. Parts have today's prices and warranties |
 
 Credits are worked out from the whole history each time. With 1,000 kiosks and 100,000 faults, a report or an approval took under a second. One kiosk's cost grows with its faults times its denials, and has to fit in 250 ms. With 2,000 faults and 8,000 denials it took 60 ms. Stays are worked out from every visit, and 200,000 visits added 0.1 s to the check of an invoice.
 

@@ -126,6 +126,27 @@ TermsTable is tables.Shared { name = "terms" }
 pub fn terms() -> Rows<TermsTable> { TermsTable.rows().read_only() }
 pub fn terms_for(_: Manager) -> Writable<TermsTable, Everyone> { TermsTable.rows() }
 
+pub type Parts {}
+
+Parts is tables.Shared {
+  name = "part"
+  fixed = ["code", "component"]
+}
+
+pub Parts is row_ids.Table {
+  Key = Int
+  fn column() -> row_ids.Column { Parts.whole().ids_in("id") }
+}
+
+pub fn parts() -> Rows<Parts> { Parts.rows().read_only() }
+pub fn parts_for(_: Manager) -> Writable<Parts, Everyone> { Parts.rows() }
+
+pub type PartPrices {}
+PartPrices is tables.Shared { name = "part_price" }
+
+pub fn part_prices() -> Rows<PartPrices> { PartPrices.rows().read_only() }
+pub fn part_prices_for(_: Manager) -> Writable<PartPrices, Everyone> { PartPrices.rows() }
+
 pub type Faults {}
 
 Faults is tables.Shared {

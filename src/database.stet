@@ -417,5 +417,21 @@ pub Migrations is db.Schema {
                 order by closing.arrived_at limit 1))))
         """,
     ),
+    db.step(
+      "create_part",
+      """
+        create table part (
+          id bigserial primary key,
+          code text not null unique,
+          component text not null);
+        create table part_price (
+          id bigserial primary key,
+          part_id bigint not null references part,
+          since timestamptz not null,
+          price numeric(9, 2) not null,
+          warranty_days int not null);
+        create index part_price_by_time on part_price (part_id, since, id)
+        """,
+    ),
   ]
 }

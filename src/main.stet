@@ -15,6 +15,7 @@ import ./database
 import ./denials
 import ./invoices
 import ./kiosks
+import ./parts
 import ./repairs
 import ./reports
 import ./terms
@@ -25,6 +26,7 @@ fn add_routes(edit router: http.Router<Bearer>) {
   accounts.add_routes(edit router)
   kiosks.add_routes(edit router)
   terms.add_routes(edit router)
+  parts.add_routes(edit router)
   work_orders.add_routes(edit router)
   visits.add_routes(edit router)
   repairs.add_routes(edit router)

@@ -39,6 +39,10 @@ fn set_up_shift(name: Str) -> Customer {
   start = at(24h * day)
   kiosk = name.upper_ascii()
   _ = place_kiosk(kiosk, "T1")
+  for (code, component) in [("HEAD", "printer"), ("LENS", "scanner"), ("GLASS", "screen")] {
+    _ = scenes.set_part(code, component, 900, 180)
+  }
+
   ids = ["jam", "dead", "damaged", "other"].map(symptom => airport.report(kiosk, start, symptom))
   others = [("scanner", "no_read"), ("screen", "no_touch"), ("screen", "poor_picture")]
   faults = others.map(((component, symptom)) => scenes.fault_body(kiosk, component, symptom))
@@ -59,7 +63,7 @@ fn set_up_shift(name: Str) -> Customer {
         "POST PUT DELETE /* except /visits /visits/:id/extend /visits/:id/work /invoices",
       ),
       (airport.contractor, "GET /accounts"),
-      (airport.staff, "POST PUT DELETE /accounts/* /kiosks/* /terms /invoices/*"),
+      (airport.staff, "POST PUT DELETE /accounts/* /kiosks/* /parts/* /terms /invoices/*"),
       (airport.staff, "POST /visits/*"),
       (airport.staff, "GET /accounts"),
     ],

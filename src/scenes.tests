@@ -47,6 +47,18 @@ pub const usual_terms = Terms {
 
 pub fn set_terms(new: Terms) -> Reply { admin().post("/terms", json.encode(new)) }
 
+pub fn part_body(component: Str, price: Int, warranty_days: Int) -> Text {
+  json.object()
+    .put("component", component)
+    .put("price", price)
+    .put("warranty_days", warranty_days)
+    .finish()
+}
+
+pub fn set_part(code: Str, component: Str, price: Int, warranty_days: Int) -> Reply {
+  admin().put("/parts/{code}", part_body(component, price, warranty_days))
+}
+
 // A time on or after the first day of 2027. A scene's own clock starts on 1 March.
 pub fn at(offset: Duration) -> Moment { Moment.from_seconds(1_798_761_600) + offset }
 
