@@ -50,7 +50,7 @@ Amounts are dirhams, and times are RFC 3339. A field marked `?` may be left out,
 | Staff | `POST /work-orders` | `reported_at?`, and up to 200 `faults`: `kiosk`, `component`, `symptom`, `note?`. Each is found to be `new`, a `repeat` or `already_reported` |
 | Staff | `POST /access-denials` | `kiosk`, `started_at?`, `ended_at?`, `reason?` |
 | Staff | `POST /access-denials/:id/end` | `ended_at?` |
-| Contractor | `POST /visits` | `arrived_at`, `left_at`, and up to 200 items of `work`: `fault_id`, `repaired_at?`, `note?` |
+| Contractor | `POST /visits` | `arrived_at`, `left_at`, and up to 200 items of `work`: `fault_id`, `repaired_at?`, `note?`, `parts?` |
 | Contractor | `POST /visits/:id/extend` | `arrived_at` and `left_at` of a technician whose time overlaps or touches this visit, and no other |
 | Contractor | `POST /visits/:id/work` | One more item of work |
 | Staff | `POST /faults/:id/confirm` or `/reject` | `visit_id` |
@@ -60,6 +60,8 @@ Amounts are dirhams, and times are RFC 3339. A field marked `?` may be left out,
 | Manager | `POST /invoices/:id/reject` | `reason` |
 
 Any component can be `dead`, `damaged` or `other`. A `printer` can also have `jam` or `poor_print`, a `scanner` `no_read`, and a `screen` `no_touch` or `poor_picture`.
+
+An item of work that claims a repair may list up to 10 different codes as its `parts`. Each becomes a *fitting*, with the price and warranty in force at `repaired_at`. A bad list gets 400, with the code `unknown_part`, `wrong_component` or `parts_without_repair` if that's why. Wherever work is shown, its `parts` have each fitting's `id`, `part`, `price` and `warranty_days`.
 
 Visits that are less than 60 minutes apart are one stay, also through a chain of such visits. A stay earns one call-out fee, which can be billed under any of its visits.
 

@@ -191,6 +191,16 @@ pub fn work() -> Rows<WorkTable> { WorkTable.rows().read_only() }
 pub fn work_for(_: Contractor) -> Writable<WorkTable, Everyone> { WorkTable.rows() }
 pub fn work_to_decide(_: Staff) -> Writable<WorkTable, Everyone> { WorkTable.rows() }
 
+pub type Fittings {}
+
+Fittings is tables.Shared {
+  name = "fitting"
+  fixed = ["visit_id", "fault_id", "part", "price", "warranty_days"]
+}
+
+pub fn fittings() -> Rows<Fittings> { Fittings.rows().read_only() }
+pub fn fittings_for(_: Contractor) -> Writable<Fittings, Everyone> { Fittings.rows() }
+
 pub type Denials {}
 
 Denials is tables.Shared {

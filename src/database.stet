@@ -433,5 +433,30 @@ pub Migrations is db.Schema {
         create index part_price_by_time on part_price (part_id, since, id)
         """,
     ),
+    db.step(
+      "create_fitting",
+      """
+        create table fitting (
+          id bigserial primary key,
+          visit_id bigint not null,
+          fault_id bigint not null,
+          part text not null references part (code),
+          price numeric(9, 2) not null,
+          warranty_days int not null,
+          foreign key (visit_id, fault_id) references work on update cascade on delete cascade,
+          unique (fault_id, visit_id, part));
+        create index fitting_by_visit on fitting (visit_id)
+        """,
+    ),
+    db_rules.on_insert(
+      "fitting_comes_with_a_repair",
+      "fitting",
+      """
+        exists (
+          select 1 from work
+          where work.visit_id = new.visit_id and work.fault_id = new.fault_id
+            and work.repaired_at is not null and work.verdict is null)
+        """,
+    ),
   ]
 }

@@ -259,3 +259,25 @@ test "an upgrade moves a fault back to its earliest report, unless it's closed" 
     expect days == ["2026-01-02", "2026-01-05", "2026-01-05"]
   })
 }
+
+fn fits_head(fault_id: Int) -> Sql {
+  """
+    insert into fitting (visit_id, fault_id, part, price, warranty_days)
+    values (1, {fault_id}, 'HEAD', 900, 180)
+    """
+}
+
+test "the database takes a part only once, and only for a repair that staff have yet to decide" {
+  scenes.with_parts(airport => {
+    ids = ["K-1", "K-2", "K-3"].map(kiosk => airport.report(kiosk, at(0h)))
+    _ = airport.visit(at(1h), at(2h), [
+      scenes.attended(1),
+      scenes.repaired(2, at(2h)),
+      scenes.repaired(3, at(2h)),
+    ])
+    expect airport.decide(2, 1, "confirm").status() == 204
+
+    expect ids.map(id => is_allowed(fits_head(id))) == [false, false, true]
+    expect not is_allowed(fits_head(3))
+  })
+}

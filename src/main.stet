@@ -46,7 +46,7 @@ pub fn main() {
     fail config.invalid("ADMIN_TOKEN", "it's under 16 bytes, so it could be guessed")
   }
 
-  // The largest body is a work order or a visit with 200 full notes, all escaped.
+  // The largest body is a visit with 200 full notes and 2,000 parts, all escaped.
   http_config = http.Config { max_body: 3_000_000 }
 
   // Check the settings first, since a migration can't be undone.

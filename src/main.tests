@@ -39,19 +39,20 @@ fn set_up_shift(name: Str) -> Customer {
   start = at(24h * day)
   kiosk = name.upper_ascii()
   _ = place_kiosk(kiosk, "T1")
-  for (code, component) in [("HEAD", "printer"), ("LENS", "scanner"), ("GLASS", "screen")] {
-    _ = scenes.set_part(code, component, 900, 180)
-  }
+  listed = [("HEAD", "printer"), ("LENS", "scanner"), ("LAMP", "scanner"), ("GLASS", "screen")]
+  for (code, component) in listed { _ = scenes.set_part(code, component, 900, 180) }
 
   ids = ["jam", "dead", "damaged", "other"].map(symptom => airport.report(kiosk, start, symptom))
   others = [("scanner", "no_read"), ("screen", "no_touch"), ("screen", "poor_picture")]
   faults = others.map(((component, symptom)) => scenes.fault_body(kiosk, component, symptom))
-  _ = airport.staff.post("/work-orders", scenes.order_body(start, faults))
+  order = airport.staff.post("/work-orders", scenes.order_body(start, faults))
   airport.fix(ids[0], start + 1h)
   _ = airport.decide(ids[1], airport.claim_repair(ids[1], start + 2h), "reject")
   visit_id = airport.claim_repair(ids[2], start + 3h)
   _ = airport.extend(visit_id, start + 3h, start + 4h)
   _ = airport.contractor.post("/visits/{visit_id}/work", attended(ids[3]))
+  fitted = scenes.repaired(order.int_at("faults.0.fault_id"), start + 3h, ["LENS", "LAMP"])
+  _ = airport.contractor.post("/visits/{visit_id}/work", fitted)
   _ = airport.staff.post("/access-denials", json.object().put("kiosk", kiosk).finish())
   _ = airport.submit(name, [bill("labor", ids[0], 200)])
 

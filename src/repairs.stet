@@ -152,7 +152,7 @@ data FaultInFull is Json { fault: format.Flat<Fault>, clock: Reading?, work: Lis
 
 fn show_fault(_: SignedIn<Bearer>, edit tx: Tx, id: Int) -> FaultInFull {
   fault = error.found(faults.find(edit tx, id))
-  work = tx.all<Work>("select * from {access.work()} where fault_id = {id} order by visit_id")
+  work = visits.work_on(edit tx, id)
   reading = timelines.load(edit tx, fault.kiosk).timeline(Clock.now()).reading(id)
   FaultInFull { fault: format.Flat(fault), clock: reading, work }
 }

@@ -76,6 +76,15 @@ pub fn open_airport(first_terms: Terms = usual_terms) -> Airport {
 
 pub fn with_airport(scene: fn(Airport)) { with_server(() => scene(open_airport())) }
 
+pub fn with_parts(scene: fn(Airport)) {
+  with_airport(airport => {
+    _ = set_part("HEAD", "printer", 900, 180)
+    _ = set_part("ROLLER", "printer", 60, 90)
+    _ = set_part("GLASS", "screen", 400, 365)
+    scene(airport)
+  })
+}
+
 pub fn fault_body(kiosk: Str, component: Str, symptom: Str) -> Text {
   json.object().put("kiosk", kiosk).put("component", component).put("symptom", symptom).finish()
 }
@@ -96,8 +105,9 @@ pub fn Airport.report(self, kiosk: Str, reported_at: Moment, symptom: Str = "jam
 
 pub fn attended(fault_id: Int) -> Text { json.object().put("fault_id", fault_id).finish() }
 
-pub fn repaired(fault_id: Int, repaired_at: Moment) -> Text {
-  json.object().put("fault_id", fault_id).put("repaired_at", repaired_at).finish()
+pub fn repaired(fault_id: Int, repaired_at: Moment, parts: List<Text> = []) -> Text {
+  work = json.object().put("fault_id", fault_id).put("repaired_at", repaired_at)
+  if parts.is_empty() { work.finish() } else { work.put("parts", parts).finish() }
 }
 
 pub fn visit_body(arrived_at: Moment, left_at: Moment, work: [Text]) -> Text {

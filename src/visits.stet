@@ -10,6 +10,7 @@ import server/row
 import server/verbs { Verbs }
 import ./access { Bearer, Contractor, Staff }
 import ./faults
+import ./fittings { Fitting }
 import ./money { Price }
 import ./terms
 import ./times
@@ -51,7 +52,12 @@ fn visits_during(edit tx: Tx, stay: Stay) -> List<Int> {
 }
 
 // `repaired_at` claims a repair. Without it, the fault was only attended.
-data NewWork is Json { fault_id: Int, repaired_at: Moment?, note: Note = "" }
+data NewWork is Json {
+  fault_id: Int,
+  repaired_at: Moment?,
+  note: Note = "",
+  parts: fittings.Codes = [],
+}
 
 type WorkList = List<NewWork> where 1 <= it.size <= 200
 
@@ -116,6 +122,12 @@ fn add_work(contractor: Contractor, edit tx: Tx, id: Int, work: NewWork) {
 
 fn record_work(contractor: Contractor, edit tx: Tx, visit: Visit, work: NewWork) {
   id = work.fault_id
+  error.check(
+    work.parts.is_empty() or work.repaired_at is not none,
+    "parts for fault {id} need the time of its repair",
+    code: "parts_without_repair",
+  )
+
   fault = faults.find(edit tx, id)
     else fail error.bad_request("there's no fault {id}", code: "unknown_fault")
   (reported_at, closed_at) = (work_orders.earliest_report(edit tx, id), fault.closed_at())
@@ -142,6 +154,10 @@ fn record_work(contractor: Contractor, edit tx: Tx, visit: Visit, work: NewWork)
     """)
   if added == 0 {
     fail error.conflict("the visit lists fault {id} already", code: "listed_twice")
+  }
+
+  if work.repaired_at is some(repaired_at) {
+    fittings.record(contractor, edit tx, visit.id, fault, repaired_at, work.parts)
   }
 }
 
@@ -170,7 +186,7 @@ pub type Verdict = confirmed | rejected
 pub Verdict is Json
 pub Verdict is Row
 
-pub data Work is Json, Row {
+pub data Work is Json {
   visit_id: Int,
   fault_id: Int,
   repaired_at: Moment?,
@@ -178,10 +194,27 @@ pub data Work is Json, Row {
   verdict: Verdict?,
   decided_by: Int?,
   decided_at: Moment?,
+  parts: List<Fitting> = [],
 }
 
+Work is Row { skip parts }
+
 fn work_of(edit tx: Tx, visit_id: Int) -> List<Work> {
-  tx.all<Work>("select * from {access.work()} where visit_id = {visit_id} order by fault_id")
+  work = tx.all<Work>("select * from {access.work()} where visit_id = {visit_id} order by fault_id")
+  add_parts(work, fittings.by_work(edit tx, access.fittings().where("visit_id = {visit_id}")))
+}
+
+pub fn work_on(edit tx: Tx, fault_id: Int) -> List<Work> {
+  work = tx.all<Work>("select * from {access.work()} where fault_id = {fault_id} order by visit_id")
+  add_parts(work, fittings.by_work(edit tx, access.fittings().where("fault_id = {fault_id}")))
+}
+
+fn add_parts(take work: List<Work>, parts: Map<(Int, Int), List<Fitting>>) -> List<Work> {
+  for edit item in work {
+    if parts.get((item.visit_id, item.fault_id)) is some(used) { item.parts = used }
+  }
+
+  work
 }
 
 data VisitInFull is Json { visit: format.Flat<Visit>, work: List<Work>, work_order_ids: List<Int> }

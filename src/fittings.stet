@@ -1,0 +1,66 @@
+// A fitting is one spare part that a repair used. It belongs to that item of work, so the database
+// moves it or deletes it along with the work.
+import error
+import json { Json }
+import sql { Row }
+import server/db { Tx }
+import ./access { Contractor }
+import ./faults { Fault }
+import ./kiosks { Code }
+import ./money { Price }
+import ./parts { Part }
+import ./terms { Days }
+
+pub type Codes = List<Code>
+  where it.size <= 10 and Set.of(it).size == it.size, "must be up to 10 different codes"
+
+pub data Fitting is Json, Row {
+  id: Int,
+  part: Text,
+
+  // These were in force at the time of the repair.
+  price: Price,
+  warranty_days: Days,
+}
+
+// Adds the parts of a repair that has just been recorded, and numbers them in the order given.
+pub fn record(
+  contractor: Contractor,
+  edit tx: Tx,
+  visit_id: Int,
+  fault: Fault,
+  repaired_at: Moment,
+  codes: Codes,
+) {
+  // Logging a repair late doesn't change its prices.
+  claim before parts.in_force(at) { at == repaired_at }
+
+  for code in codes {
+    part = tx.one<Part>("select * from {parts.in_force(repaired_at)} listed where code = {code}")
+      else fail error.bad_request(
+        "a part for fault {fault.id} isn't on the price list",
+        code: "unknown_part",
+      )
+    error.check(
+      part.component == fault.component,
+      "fault {fault.id} is in a {fault.component}, but one of its parts is for a {part.component}",
+      code: "wrong_component",
+    )
+    tx.execute("""
+      insert into {access.fittings_for(contractor)} (visit_id, fault_id, part, price, warranty_days)
+      values ({visit_id}, {fault.id}, {code}, {part.price}, {part.warranty_days})
+      """)
+  }
+}
+
+data Placed is Row { visit_id: Int, fault_id: Int, fitting: Fitting }
+
+// Groups the fittings by their work's visit and fault.
+pub fn by_work(edit tx: Tx, rows: sql.Rows<access.Fittings>) -> Map<(Int, Int), List<Fitting>> {
+  var grouped = Map<(Int, Int), List<Fitting>>()
+  for placed in tx.all<Placed>("select * from {rows} order by id") {
+    grouped.get_or_insert((placed.visit_id, placed.fault_id), []).push(placed.fitting)
+  }
+
+  grouped
+}
