@@ -55,13 +55,15 @@ Amounts are dirhams, and times are RFC 3339. A field marked `?` may be left out,
 | Contractor | `POST /visits/:id/work` | One more item of work |
 | Staff | `POST /faults/:id/confirm` or `/reject` | `visit_id` |
 | Staff | `POST /faults/:id/cancel`, `DELETE /visits/:id`, `DELETE /access-denials/:id` | For what was entered by mistake |
-| Contractor | `POST /invoices` | `number`, and up to 2,000 `lines`: `kind`, `item_id`, `amount`. The item of a `call_out` is a visit, and of `labor` a fault |
+| Contractor | `POST /invoices` | `number`, and up to 2,000 `lines`: `kind`, `item_id`, `amount`. The item of a `call_out` is a visit, of `labor` a fault, and of a `part` a fitting |
 | Manager | `POST /invoices/:id/approve` | `payment_at_most?`, or no body. If the payment would be larger, the answer is 409 `payment_changed`, and nothing changes |
 | Manager | `POST /invoices/:id/reject` | `reason` |
 
 Any component can be `dead`, `damaged` or `other`. A `printer` can also have `jam` or `poor_print`, a `scanner` `no_read`, and a `screen` `no_touch` or `poor_picture`.
 
 An item of work that claims a repair may list up to 10 different codes as its `parts`. Each becomes a *fitting*, with the price and warranty in force at `repaired_at`. A bad list gets 400, with the code `unknown_part`, `wrong_component` or `parts_without_repair` if that's why. Wherever work is shown, its `parts` have each fitting's `id`, `part`, `price` and `warranty_days`.
+
+A fitting is paid for once staff confirm its own repair, even if the fault is a repeat. It's a `failed_repair` if they reject that repair or close the fault at another. It's `under_warranty` if an earlier confirmed repair fitted the same part in that kiosk, and that warranty hadn't run out.
 
 Visits that are less than 60 minutes apart are one stay, also through a chain of such visits. A stay earns one call-out fee, which can be billed under any of its visits.
 
@@ -72,7 +74,7 @@ Anyone who's signed in may read these:
 | `/open-faults` | The open faults in each terminal, with their clocks |
 | `/delay-credits` | Each kiosk's downtime, delay and credit, and how much has been deducted. `credit_if_rejected` is the credit if staff reject every repair that awaits confirmation |
 | `/paid-repeats` | Labor that was paid before its fault was known to be a repeat, and how much of it later payments have recovered |
-| `/invoices/:id` | The payment, and each line's outcome: `accepted`, `over_price`, `repeat`, `unconfirmed`, `canceled`, `unknown`, `billed_twice` or `already_paid`. Before approval, it's what approving now would give |
+| `/invoices/:id` | The payment, and each line's outcome: `accepted`, `over_price`, `repeat`, `unconfirmed`, `canceled`, `failed_repair`, `under_warranty`, `unknown`, `billed_twice` or `already_paid`. Before approval, it's what approving now would give |
 | `/faults/:id`, `/work-orders/:id`, `/visits/:id`, `/terms` | One record in full, or every version of the terms |
 | `/kiosks`, `/parts`, `/work-orders`, `/visits`, `/access-denials`, `/faults?kiosk=&status=`, `/invoices?status=` | A page of `items`. Pass its `next` as `after`. Parts have today's prices and warranties |
 

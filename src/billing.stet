@@ -3,25 +3,35 @@ import json { Json }
 import sql { Row }
 import ./faults { Status }
 import ./money { Aed, Price }
+import ./visits { Verdict }
 
-pub type Kind = call_out | labor
+pub type Kind = call_out | labor | part
 pub Kind is Json
 pub Kind is Row
 
-// A line bills for one visit's call-out or one fault's labor. Work orders play no part in that.
+// A line bills for one visit's call-out, one fault's labor or one fitting, and never a work order.
 pub data Line is Json, Row { kind: Kind, item_id: Int, amount: Price }
 
 pub data Labor is Row { labor_price: Price, status: Status, repeat_of: Int? }
+
+pub data Fitting is Row {
+  price: Price,
+  verdict: Verdict?,  // On the repair that used it.
+  fault_status: Status,
+}
 
 // What's on record for the charges in an invoice.
 pub data Records {
   call_out_fees: Map<Int, Price>,  // By the visit's id.
   stays: Map<Int, Int>,            // From each visit's id to that of its stay's first visit.
   labor: Map<Int, Labor>,          // By the fault's id.
+  fittings: Map<Int, Fitting>,     // By the fitting's id.
+  under_warranty: Set<Int>,        // The fittings that replaced a part under warranty.
   paid: List<Line>,                // The lines of earlier invoices that were paid anything.
 }
 
-// What's paid for once: a fault's labor, or the call-out for the stay that begins with a visit.
+// What's paid for once: a fault's labor, a fitting, or the call-out for the stay that begins with a
+// visit.
 data Charge { kind: Kind, item_id: Int }
 
 fn Line.charge(self, records: Records) -> Charge {
@@ -35,7 +45,7 @@ fn Line.charge(self, records: Records) -> Charge {
 
   item_id = match @kind {
     :call_out => records.stays.get(@item_id) else @item_id
-    :labor => @item_id
+    :labor | :part => @item_id
   }
 
   Charge { kind: @kind, item_id }
@@ -48,6 +58,8 @@ pub type Outcome =
   | repeat
   | canceled
   | unconfirmed
+  | failed_repair
+  | under_warranty
   | already_paid
   | billed_twice
 
@@ -56,13 +68,27 @@ pub Outcome is Row
 
 pub data Checked is Json, Row { outcome: Outcome, approved: Price }
 
-// What the contract pays for the visit or the fault that a line names, if it pays anything.
+// The first reason that applies for paying nothing for a fitting.
+spec fn part_refusal(id: Int, records: Records) -> Outcome? {
+  fitting = records.fittings.get(id) else return :unknown
+  if fitting.fault_status is :canceled { return :canceled }
+  if fitting.verdict == :rejected { return :failed_repair }
+  if fitting.fault_status is :repaired and fitting.verdict != :confirmed { return :failed_repair }
+  if fitting.verdict != :confirmed { return :unconfirmed }
+  if records.under_warranty.has(id) { :under_warranty } else { none }
+}
+
+// What the contract pays for the visit, fault or fitting that a line names, if it pays anything.
 spec fn earned(records: Records, line: Line) -> Price? {
   match line.kind {
     :call_out => records.call_out_fees.get(line.item_id)
     :labor => {
       fault = try records.labor.get(line.item_id)
       if fault.status is :repaired and fault.repeat_of is none { fault.labor_price } else { none }
+    }
+    :part => {
+      fitting = try records.fittings.get(line.item_id)
+      if part_refusal(line.item_id, records) is none { fitting.price } else { none }
     }
   }
 }
@@ -90,6 +116,10 @@ spec fn is_true_reason(checked: Checked, line: Line, above: [Line], records: Rec
   match checked.outcome {
     :accepted => checked.approved == line.amount
     :over_price => checked.approved < line.amount and earned(records, line) == checked.approved
+    :unknown | :canceled | :unconfirmed if line.kind is :part =>
+      part_refusal(line.item_id, records) == checked.outcome
+    :failed_repair | :under_warranty =>
+      line.kind is :part and part_refusal(line.item_id, records) == checked.outcome
     :unknown => if line.kind is :labor {
       fault is none
     } else {
@@ -142,6 +172,17 @@ pub fn check_lines(lines: [Line], records: Records) -> List<Checked> {
     }
   }
 
+  // A part is only paid for if staff confirmed its own repair and it isn't under warranty, and
+  // never above the bill or its price.
+  claim every index, line in lines {
+    if line.kind is :part and result[index].approved > 0 {
+      records.fittings.get(line.item_id) is some(fitting)
+        and fitting.verdict == :confirmed
+        and not records.under_warranty.has(line.item_id)
+        and result[index].approved <= min(line.amount, fitting.price)
+    }
+  }
+
   claim every index, line in lines { is_true_reason(result[index], line, lines[..index], records) }
 
   paid = Set.of(records.paid.map(line => line.charge(records)))
@@ -175,6 +216,10 @@ fn check_line(line: Line, records: Records) -> Checked {
   match line.kind {
     :call_out => accept(line.amount, records.call_out_fees.get(id) else return refuse(:unknown))
     :labor => check_labor(line.amount, records.labor.get(id) else return refuse(:unknown))
+    :part => {
+      fitting = records.fittings.get(id) else return refuse(:unknown)
+      check_part(line.amount, fitting, records.under_warranty.has(id))
+    }
   }
 }
 
@@ -185,6 +230,18 @@ fn check_labor(amount: Price, fault: Labor) -> Checked {
     :repaired => accept(amount, fault.labor_price)
     :canceled => refuse(:canceled)
     :open | :awaiting_confirmation => refuse(:unconfirmed)
+  }
+}
+
+fn check_part(amount: Price, fitting: Fitting, is_under_warranty: Bool) -> Checked {
+  if fitting.fault_status is :canceled { return refuse(:canceled) }
+
+  match fitting.verdict {
+    some(:confirmed) if is_under_warranty => refuse(:under_warranty)
+    some(:confirmed) => accept(amount, fitting.price)
+    some(:rejected) => refuse(:failed_repair)
+    none if fitting.fault_status is :repaired => refuse(:failed_repair)
+    none => refuse(:unconfirmed)
   }
 }
 

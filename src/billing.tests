@@ -4,6 +4,10 @@ fn fault(status: Status, repeat_of: Int? = none) -> Labor {
   Labor { labor_price: 200, status, repeat_of }
 }
 
+fn fitting(fault_status: Status, verdict: Verdict?) -> Fitting {
+  Fitting { price: 900, verdict, fault_status }
+}
+
 test "each line is told why it was cut" {
   records = Records {
     call_out_fees: Map.of_pairs([(1, Price(150)), (2, Price(150)), (3, Price(150))]),
@@ -14,7 +18,17 @@ test "each line is told why it was cut" {
       (3, fault(:awaiting_confirmation)),
       (4, fault(:canceled)),
     ]),
-    paid: [line(:call_out, 3, 150)],
+    fittings: Map.of_pairs([
+      (1, fitting(:repaired, :confirmed)),
+      (2, fitting(:repaired, :confirmed)),
+      (3, fitting(:repaired, :confirmed)),
+      (4, fitting(:canceled, :rejected)),
+      (5, fitting(:open, :rejected)),
+      (6, fitting(:repaired, none)),
+      (7, fitting(:open, none)),
+    ]),
+    under_warranty: Set.of([2, 3]),
+    paid: [line(:call_out, 3, 150), line(:part, 2, 900)],
   }
 
   cases: List<(Line, Outcome, Price)> = [
@@ -28,6 +42,15 @@ test "each line is told why it was cut" {
     (line(:labor, 3, 200), :unconfirmed, 0),
     (line(:labor, 4, 200), :canceled, 0),
     (line(:labor, 5, 200), :unknown, 0),
+    (line(:part, 1, 950), :over_price, 900),
+    (line(:part, 2, 900), :already_paid, 0),
+    (line(:part, 2, 900), :billed_twice, 0),
+    (line(:part, 3, 900), :under_warranty, 0),
+    (line(:part, 4, 900), :canceled, 0),
+    (line(:part, 5, 900), :failed_repair, 0),
+    (line(:part, 6, 900), :failed_repair, 0),
+    (line(:part, 7, 900), :unconfirmed, 0),
+    (line(:part, 8, 900), :unknown, 0),
   ]
 
   expect check_lines(cases.map(each => each.0), records)

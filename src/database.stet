@@ -458,5 +458,34 @@ pub Migrations is db.Schema {
             and work.repaired_at is not null and work.verdict is null)
         """,
     ),
+    db_rules.always(
+      "part_was_confirmed",
+      "invoice_line",
+      """
+        kind <> 'part' or coalesce(approved, 0) = 0 or exists (
+          select 1 from fitting
+          join work on work.visit_id = fitting.visit_id and work.fault_id = fitting.fault_id
+          where fitting.id = invoice_line.item_id and work.verdict = 'confirmed'
+            and fitting.price >= invoice_line.approved)
+        """,
+    ),
+
+    // This isn't an `always`, since an earlier repair can be confirmed after the payment.
+    db_rules.on_update(
+      "warranty_part_is_free",
+      "invoice_line",
+      """
+        new.kind <> 'part' or coalesce(new.approved, 0) = 0 or not exists (
+          select 1 from fitting
+          join fault on fault.id = fitting.fault_id
+          join fault earlier on earlier.kiosk_id = fault.kiosk_id
+          join work on work.fault_id = earlier.id
+          join fitting replaced on replaced.fault_id = work.fault_id
+            and replaced.visit_id = work.visit_id and replaced.part = fitting.part
+          where fitting.id = new.item_id and work.verdict = 'confirmed'
+            and (work.repaired_at, replaced.id) < (fault.repaired_at, fitting.id)
+            and fault.repaired_at <= work.repaired_at + replaced.warranty_days * interval '24 hours')
+        """,
+    ),
   ]
 }

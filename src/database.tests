@@ -281,3 +281,25 @@ test "the database takes a part only once, and only for a repair that staff have
     expect not is_allowed(fits_head(3))
   })
 }
+
+test "the database refuses to pay for a part twice, above its price, unconfirmed or under warranty" {
+  scenes.with_parts(airport => {
+    // The second is at the last instant of the first's warranty, and the third just after its own.
+    for time in [at(-24h * 400), at(-24h * 220), at(-24h * 40 + 1us)] {
+      id = airport.report("K-1", time - 1h)
+      _ = airport.visit(time - 10m, time, [scenes.repaired(id, time, ["HEAD"])])
+      expect airport.decide(id, id, "confirm").status() == 204
+    }
+
+    _ = airport.visit(at(1h), at(2h), [
+      scenes.repaired(airport.report("K-2", at(0h)), at(2h), ["HEAD"]),
+    ])
+    expect scenes.approval(airport.submit("A", [bill("part", 1, 1)])).status() == 200
+    _ = airport.submit("B", [1, 2, 4, 99, 3].map(id => bill("part", id, 999)))
+
+    for position in 0..4 { expect not is_allowed(pays(position, 1)) }
+
+    expect not is_allowed(pays(4, 901)) and is_allowed(pays(4, 900))
+    expect not is_allowed("delete from visit where id = 1")
+  })
+}

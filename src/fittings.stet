@@ -10,6 +10,7 @@ import ./kiosks { Code }
 import ./money { Price }
 import ./parts { Part }
 import ./terms { Days }
+import ./warranties
 
 pub type Codes = List<Code>
   where it.size <= 10 and Set.of(it).size == it.size, "must be up to 10 different codes"
@@ -63,4 +64,24 @@ pub fn by_work(edit tx: Tx, rows: sql.Rows<access.Fittings>) -> Map<(Int, Int), 
   }
 
   grouped
+}
+
+// Returns the ids of these kiosks' confirmed fittings that are under warranty. That's worked out
+// afresh each time, since an earlier repair can be confirmed later. Only one kiosk's history is
+// held at a time.
+pub fn under_warranty(edit tx: Tx, kiosk_ids: Set<Int>) -> Set<Int> {
+  var found = Set<Int>()
+  for kiosk_id in kiosk_ids {
+    history = tx.all<warranties.Fitted>("""
+      select fitting.id, fault.kiosk_id, fitting.part, work.repaired_at, fitting.warranty_days
+      from {access.faults()}
+      join {access.work()} on work.fault_id = fault.id
+      join {access.fittings()} on fitting.fault_id = work.fault_id and fitting.visit_id = work.visit_id
+      where fault.kiosk_id = {kiosk_id} and work.verdict = 'confirmed' and work.repaired_at is not null
+      order by work.repaired_at, fitting.id
+      """)
+    found.add_all(warranties.covered(history))
+  }
+
+  found
 }

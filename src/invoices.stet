@@ -12,6 +12,7 @@ import server/verbs { Verbs }
 import ./access { Bearer, Contractor, Manager }
 import ./billing { Balance, Checked, Labor, Line, Records, Settlement }
 import ./faults
+import ./fittings
 import ./money { Aed, Price }
 import ./reports
 import ./stays
@@ -158,11 +159,21 @@ fn lines_of(edit tx: Tx, id: Int) -> List<Line> {
 
 data VisitRow is Row { id: Int, call_out_fee: Price }
 data FaultRow is Row { id: Int, labor: Labor }
+data FittingRow is Row { id: Int, kiosk_id: Int, fitting: billing.Fitting }
 
 fn records_for(edit tx: Tx, lines: [Line]) -> Records {
   ids = lines.map(line => line.item_id)
   visit_rows = tx.all<VisitRow>("select * from {access.visits()} where id = any({ids})")
   fault_rows = tx.all<FaultRow>("select * from {faults.rows()} listed where id = any({ids})")
+  fitting_ids = lines.filter(line => line.kind is :part).map(line => line.item_id)
+  fitting_rows = tx.all<FittingRow>("""
+    select fitting.id, fault.kiosk_id, fitting.price, work.verdict, listed.status as fault_status
+    from {access.fittings()}
+    join {access.work()} on work.visit_id = fitting.visit_id and work.fault_id = fitting.fault_id
+    join {access.faults()} on fault.id = fitting.fault_id
+    join {faults.rows()} listed on listed.id = fitting.fault_id
+    where fitting.id = any({fitting_ids})
+    """)
 
   // A stay can be joined up, or have been paid for, by visits that this invoice doesn't name.
   stay_of = stays.group(
@@ -178,6 +189,11 @@ fn records_for(edit tx: Tx, lines: [Line]) -> Records {
     call_out_fees: Map.of(visit_rows, visit => (visit.id, visit.call_out_fee)),
     stays: stay_of,
     labor: Map.of(fault_rows, fault => (fault.id, fault.labor)),
+    fittings: Map.of(fitting_rows, each => (each.id, each.fitting)),
+    under_warranty: fittings.under_warranty(
+      edit tx,
+      Set.of(fitting_rows.map(each => each.kiosk_id)),
+    ),
     paid,
   }
 }
