@@ -34,7 +34,7 @@ api $OMAR POST /invoices '{"number": "INV-1", "lines": [
 api $ADMIN_TOKEN POST /invoices/1/approve
 ```
 
-The repair took seven hours, of which four were allowed and one was paused, so the last reply is `{"approved":350.00,"delay_credit":20.00,"labor_recovered":0.00,"payment":330.00,"credit_carried":0.00}`.
+The repair took seven hours, of which four were allowed and one was paused, so the last reply is `{"approved":350.00,"delay_credit":20.00,"labor_recovered":0.00,"parts_recovered":0.00,"payment":330.00,"credit_carried":0.00}`.
 
 ## Routes
 
@@ -74,6 +74,7 @@ Anyone who's signed in may read these:
 | `/open-faults` | The open faults in each terminal, with their clocks |
 | `/delay-credits` | Each kiosk's downtime, delay and credit, and how much has been deducted. `credit_if_rejected` is the credit if staff reject every repair that awaits confirmation |
 | `/paid-repeats` | Labor that was paid before its fault was known to be a repeat, and how much of it later payments have recovered |
+| `/paid-warranty-parts` | The `parts` that were paid for before they were known to be under warranty, and how much is `recovered` and `outstanding`. It comes off payments as `parts_recovered`, after the credit and the labor |
 | `/invoices/:id` | The payment, and each line's outcome: `accepted`, `over_price`, `repeat`, `unconfirmed`, `canceled`, `failed_repair`, `under_warranty`, `unknown`, `billed_twice` or `already_paid`. Before approval, it's what approving now would give |
 | `/faults/:id`, `/work-orders/:id`, `/visits/:id`, `/terms` | One record in full, or every version of the terms |
 | `/kiosks`, `/parts`, `/work-orders`, `/visits`, `/access-denials`, `/faults?kiosk=&status=`, `/invoices?status=` | A page of `items`. Pass its `next` as `after`. Parts have today's prices and warranties |

@@ -258,6 +258,7 @@ pub data Settlement is Json, Row {
   approved: Aed,         // The total of the approved lines.
   delay_credit: Aed,     // It's negative if too much was deducted before, and is now given back.
   labor_recovered: Aed,  // It was paid earlier, for faults that have since proved to be repeats.
+  parts_recovered: Aed,  // The same, for parts that have since proved to be under warranty.
   payment: Aed,
 
   // The credit that this invoice was too small to cover. If it's negative, that much will be given
@@ -270,12 +271,14 @@ pub data Balance {
   accrued: Aed,              // All the delay credit there has ever been, if claimed repairs hold.
   accrued_if_rejected: Aed,  // The same, going by confirmed repairs alone.
   deducted: Aed,             // The credit that earlier invoices took, which may prove too much.
-  overpaid: Aed,             // Labor that was paid for repeats, and hasn't been recovered yet.
+  overpaid_labor: Aed,       // Labor that was paid for repeats, and hasn't been recovered yet.
+  overpaid_parts: Aed,       // The same, for parts under warranty.
 }
 
 pub fn settle(checked: [Checked], balance: Balance) -> Settlement {
   claim result.approved == checked.sum(line => line.approved)
-  claim result.payment + result.delay_credit + result.labor_recovered == result.approved
+  claim result.payment + result.delay_credit + result.labor_recovered + result.parts_recovered
+    == result.approved
   claim result.payment >= 0
 
   // No credit is lost or taken twice, and none is put off while there's money to take it from.
@@ -289,20 +292,30 @@ pub fn settle(checked: [Checked], balance: Balance) -> Settlement {
   claim if result.credit_carried < 0 { deducted <= balance.accrued_if_rejected }
 
   // Nothing is paid out until the labor for repeats has been recovered, and no more than that is.
-  claim result.labor_recovered <= balance.overpaid
-  claim if result.payment > 0 { result.labor_recovered == balance.overpaid }
-  claim if balance.overpaid >= 0 { result.labor_recovered >= 0 }
+  claim result.labor_recovered <= balance.overpaid_labor
+  claim if result.payment > 0 { result.labor_recovered == balance.overpaid_labor }
+  claim if balance.overpaid_labor >= 0 { result.labor_recovered >= 0 }
+
+  // The same goes for parts, which only get what the credit and the labor leave.
+  claim result.parts_recovered <= balance.overpaid_parts
+  claim if result.payment > 0 { result.parts_recovered == balance.overpaid_parts }
+  claim if balance.overpaid_parts >= 0 { result.parts_recovered >= 0 }
+  claim if result.parts_recovered > 0 {
+    result.credit_carried <= 0 and result.labor_recovered == balance.overpaid_labor
+  }
 
   approved: Aed = checked.sum(line => line.approved)
   owed = balance.accrued - balance.deducted
   refundable = max(balance.deducted - balance.accrued_if_rejected, 0)
   delay_credit = min(max(owed, -refundable), approved)
-  labor_recovered = min(balance.overpaid, approved - delay_credit)
+  labor_recovered = min(balance.overpaid_labor, approved - delay_credit)
+  parts_recovered = min(balance.overpaid_parts, approved - delay_credit - labor_recovered)
   Settlement {
     approved,
     delay_credit,
     labor_recovered,
-    payment: approved - delay_credit - labor_recovered,
+    parts_recovered,
+    payment: approved - delay_credit - labor_recovered - parts_recovered,
     credit_carried: owed - delay_credit,
   }
 }

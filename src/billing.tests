@@ -59,7 +59,14 @@ test "each line is told why it was cut" {
 
 // `unconfirmed` is the credit that claimed repairs have stopped from accruing.
 fn settled(accrued: Aed, deducted: Aed, unconfirmed: Aed = 0) -> Text {
-  balance = Balance { accrued, accrued_if_rejected: accrued + unconfirmed, deducted, overpaid: 0 }
+  balance = Balance {
+    accrued,
+    accrued_if_rejected: accrued + unconfirmed,
+    deducted,
+    overpaid_labor: 0,
+    overpaid_parts: 0,
+  }
+
   result = settle([Checked { outcome: :accepted, approved: 100 }], balance)
   "{result.payment} after {result.delay_credit}, leaving {result.credit_carried}"
 }
@@ -74,8 +81,32 @@ expect settled(10, 30, unconfirmed: 5) == "115.00 after -15.00, leaving -5.00"
 test "labor is recovered from what the delay credit leaves, or gives back" {
   cases: List<(Aed, Aed, Aed)> = [(150, 0, 0), (60, 70, 0), (30, 100, 0), (0, 110, 20)]
   for (accrued, recovered, payment) in cases {
-    balance = Balance { accrued, accrued_if_rejected: accrued, deducted: 30, overpaid: 110 }
+    balance = Balance {
+      accrued,
+      accrued_if_rejected: accrued,
+      deducted: 30,
+      overpaid_labor: 110,
+      overpaid_parts: 0,
+    }
+
     result = settle([Checked { outcome: :accepted, approved: 100 }], balance)
     expect (result.labor_recovered, result.payment) == (recovered, payment)
+  }
+}
+
+test "parts are recovered from what the delay credit and the labor leave" {
+  balance = Balance {
+    accrued: 10,
+    accrued_if_rejected: 10,
+    deducted: 0,
+    overpaid_labor: 20,
+    overpaid_parts: 40,
+  }
+
+  cases: List<(Price, Aed, Aed, Aed)> = [(25, 15, 0, 0), (50, 20, 20, 0), (75, 20, 40, 5)]
+  for (approved, labor, parts, payment) in cases {
+    result = settle([Checked { outcome: :accepted, approved }], balance)
+    expect (result.labor_recovered, result.parts_recovered, result.payment)
+      == (labor, parts, payment)
   }
 }

@@ -487,5 +487,15 @@ pub Migrations is db.Schema {
             and fault.repaired_at <= work.repaired_at + replaced.warranty_days * interval '24 hours')
         """,
     ),
+    db.step(
+      "recover_parts",
+      """
+        alter table invoice
+          add parts_recovered numeric(18, 2) not null default 0 check (parts_recovered >= 0),
+          drop constraint invoice_check,
+          add constraint invoice_check check (
+            payment >= 0 and payment = approved - delay_credit - labor_recovered - parts_recovered)
+        """,
+    ),
   ]
 }

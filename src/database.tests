@@ -303,3 +303,26 @@ test "the database refuses to pay for a part twice, above its price, unconfirmed
     expect not is_allowed("delete from visit where id = 1")
   })
 }
+
+// As an earlier build left them: a visit, and the invoice that paid its fee.
+const before_parts: Sql = """
+  insert into kiosk (code, terminal) values ('K-1', 'T1');
+  insert into fault (kiosk_id, component, symptom, reported_at, last_seen_at,
+    labor_price, repair_hours, guarantee_days)
+  values (1, 'printer', 'jam', '2026-01-01', '2026-01-01', 200, 4, 30);
+  insert into visit values (1, '2026-01-02', '2026-01-03', 150, 1);
+  insert into work values (1, 1, '2026-01-03', '');
+  insert into invoice (number, status, billed, submitted_at, submitted_by,
+    approved, delay_credit, payment, credit_carried)
+  values ('A', 'approved', 150, '2026-01-04', 1, 150, 20, 130, 0);
+  insert into invoice_line values (1, 0, 'call_out', 1, 150, 'accepted', 150)
+  """
+
+test "after an upgrade, stored work has no parts and an approved invoice has recovered none" {
+  test_db.run(main.main, Migrations.steps[..17], inserts: [before_parts], () => {
+    expect admin().get("/visits/1").json_at("work.0.parts") == "[]"
+    expect admin().get("/invoices/1").json_at("settlement")
+      == `{"approved":150.00,"delay_credit":20.00,"labor_recovered":0.00,`
+        + `"parts_recovered":0.00,"payment":130.00,"credit_carried":0.00}`
+  })
+}

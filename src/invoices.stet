@@ -109,7 +109,8 @@ fn approve_up_to(manager: Manager, edit tx: Tx, id: Int, limit: Limit?) -> Settl
     update {access.invoices_to_decide(manager)}
     set status = 'approved', decided_at = {Clock.now()}, decided_by = {manager.id},
       approved = {settlement.approved}, delay_credit = {settlement.delay_credit},
-      labor_recovered = {settlement.labor_recovered}, payment = {settlement.payment},
+      labor_recovered = {settlement.labor_recovered},
+      parts_recovered = {settlement.parts_recovered}, payment = {settlement.payment},
       credit_carried = {settlement.credit_carried}
     where id = {id}
     """)
@@ -146,7 +147,8 @@ fn assess(edit tx: Tx, id: Int) -> Assessment {
     accrued: credits.sum(kiosk => kiosk.credit),
     accrued_if_rejected: credits.sum(kiosk => kiosk.credit_if_rejected),
     deducted: reports.deducted(edit tx),
-    overpaid: reports.paid_repeats(edit tx).outstanding,
+    overpaid_labor: reports.paid_repeats(edit tx).outstanding,
+    overpaid_parts: reports.paid_warranty_parts(edit tx).outstanding,
   }
 
   settlement = billing.settle(checked, balance)
@@ -204,7 +206,8 @@ fn saved_assessment(edit tx: Tx, id: Int) -> Assessment {
     where invoice_id = {id} and outcome is not null and approved is not null order by position
     """)
   settlement = row.required(tx.one<Settlement>("""
-    select approved, delay_credit, labor_recovered, payment, credit_carried from {access.invoices()}
+    select approved, delay_credit, labor_recovered, parts_recovered, payment, credit_carried
+    from {access.invoices()}
     where id = {id} and approved is not null and delay_credit is not null
       and payment is not null and credit_carried is not null
     """))

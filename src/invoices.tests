@@ -33,7 +33,7 @@ test "a month's invoice pays one fee for a visit, no labor for a repeat, and les
       "accepted", "billed_twice", "over_price", "accepted", "unconfirmed", "repeat", "unknown",
     ]
     settlement = `{"approved":500.00,"delay_credit":30.00,"labor_recovered":0.00,`
-      + `"payment":470.00,"credit_carried":0.00}`
+      + `"parts_recovered":0.00,"payment":470.00,"credit_carried":0.00}`
     expect outcomes(id) == expected
     expect airport.contractor.get("/invoices/{id}").json_at("settlement") == settlement
     expect airport.contractor.post("/invoices/{id}/approve", "").status() == 403
@@ -63,13 +63,13 @@ test "credit that an invoice can't cover is carried, and credit that wasn't due 
     airport.fix(fault_id, at(24h))
     expect approval(airport.submit("A", [bill("call_out", 1, 150)])).body
       == `{"approved":150.00,"delay_credit":150.00,"labor_recovered":0.00,`
-        + `"payment":0.00,"credit_carried":50.00}`
+        + `"parts_recovered":0.00,"payment":0.00,"credit_carried":50.00}`
     expect admin().get("/delay-credits").json_at("outstanding") == "50.00"
 
     _ = airport.deny("K-1", at(0h), at(10h))
     expect approval(airport.submit("B", [bill("labor", fault_id, 200)])).body
       == `{"approved":200.00,"delay_credit":-50.00,"labor_recovered":0.00,`
-        + `"payment":250.00,"credit_carried":0.00}`
+        + `"parts_recovered":0.00,"payment":250.00,"credit_carried":0.00}`
     expect admin().get("/delay-credits").json_at("deducted") == "100.00"
   })
 }

@@ -1,6 +1,6 @@
 // Bills spare parts through the real routes.
 import keys
-import server/scenarios
+import server/scenarios { Reply }
 import ./scenes { Airport, admin, approval, bill, outcomes, repaired, with_parts }
 
 with scenarios
@@ -152,5 +152,70 @@ test "invoices that are approved at once pay for a fitting once" {
     ids = ["A", "B"].map(number => airport.submit(number, [head(1)]))
     (first, second) = scenes.at_once(() => approval(ids[0]), () => approval(ids[1]))
     expect [first.json_at("payment"), second.json_at("payment")].sorted() == ["0.00", "900.00"]
+  })
+}
+
+// Returns a settlement as the sum that gives its payment.
+fn as_sum(settlement: Reply) -> Text {
+  names = ["approved", "delay_credit", "labor_recovered", "parts_recovered"]
+  "{names.map(name => settlement.json_at(name)).join(" - ")} = {settlement.json_at("payment")}"
+}
+
+test "a paid part that proves to have been under warranty comes off the next payments, once" {
+  with_parts(airport => {
+    first = airport.job(0h, "jam", ["HEAD"])
+    second = airport.job(960h, "poor_print", ["HEAD"])
+    airport.confirm(second)
+    expect approval(airport.submit("A", [bill("part", 2, 950)])).json_at("payment") == "900.00"
+    expect airport.staff.get("/paid-warranty-parts").body
+      == `{"recovered":0.00,"outstanding":0.00,"parts":[]}`
+
+    airport.confirm(first)
+    listed = `"parts":[{"fitting_id":2,"invoice_id":1,"paid":900.00}]}`
+    expect airport.contractor.get("/paid-warranty-parts").body
+      == `{"recovered":0.00,"outstanding":900.00,` + listed
+
+    airport.confirm(airport.repair(airport.report("K-1", at(2000h), "dead"), 2005h, 2006h, []))
+    expect as_sum(approval(airport.submit("B", first.fee_and_labor() + second.fee_and_labor())))
+      == "700.00 - 20.00 - 0.00 - 680.00 = 0.00"
+
+    id = airport.submit("C", [head(1)])
+    expect scenes.approval_up_to(id, "679.99").text_at("code") == "payment_changed"
+    paid = scenes.approval_up_to(id, "680")
+    expect as_sum(paid) == "900.00 - 0.00 - 0.00 - 220.00 = 680.00"
+    expect admin().get("/invoices/{id}").json_at("settlement") == paid.body
+    expect admin().get("/paid-warranty-parts").body
+      == `{"recovered":900.00,"outstanding":0.00,` + listed
+    expect admin().get("/invoices/1").json_at("settlement.payment") == "900.00"
+    expect outcomes(airport.submit("D", [head(2)])) == ["already_paid"]
+  })
+}
+
+test "a confirmation that races with an approval either stops a part's payment or recovers it" {
+  with_parts(airport => {
+    first = airport.job(0h, "jam", ["HEAD"])
+    airport.confirm(airport.job(960h, "poor_print", ["HEAD"]))
+    id = airport.submit("A", [head(2)])
+    (paid, confirmed) = scenes.at_once(
+      () => approval(id),
+      () => airport.decide(first.fault_id, first.visit_id, "confirm"),
+    )
+    expect confirmed.status() == 204
+
+    next = approval(airport.submit("B", [head(1)]))
+    expect [paid.json_at("payment"), next.json_at("payment")].sorted() == ["0.00", "900.00"]
+  })
+}
+
+test "invoices that are approved at once recover what a part was paid, and not its price, once" {
+  with_parts(airport => {
+    earlier = airport.job(0h, "jam", ["HEAD"])
+    airport.confirm(airport.job(960h, "poor_print", ["HEAD"]))
+    expect approval(airport.submit("A", [bill("part", 2, 100)])).json_at("payment") == "100.00"
+    airport.confirm(earlier)
+
+    ids = [1, 2].map(visit_id => airport.submit("B{visit_id}", [bill("call_out", visit_id, 150)]))
+    (first, second) = scenes.at_once(() => approval(ids[0]), () => approval(ids[1]))
+    expect [first.json_at("payment"), second.json_at("payment")].sorted() == ["150.00", "50.00"]
   })
 }

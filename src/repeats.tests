@@ -102,10 +102,10 @@ test "a report inside the guarantee makes a repeat, even if it's entered after o
     // or for 26 if it was still open to be moved back.
     settlement = if is_repaired_first {
       `{"approved":200.00,"delay_credit":10.00,"labor_recovered":0.00,`
-        + `"payment":190.00,"credit_carried":0.00}`
+        + `"parts_recovered":0.00,"payment":190.00,"credit_carried":0.00}`
     } else {
       `{"approved":200.00,"delay_credit":200.00,"labor_recovered":0.00,`
-        + `"payment":0.00,"credit_carried":50.00}`
+        + `"parts_recovered":0.00,"payment":0.00,"credit_carried":50.00}`
     }
 
     lines = [bill("labor", first, 200), bill("labor", second, 200)]
@@ -162,7 +162,7 @@ test "the labor that's recovered is what was paid for it, and not what was bille
     lines = [bill("call_out", 1, 150), bill("call_out", 2, 150), bill("labor", 1, 200)]
     expect approval(airport.submit("B", lines)).body
       == `{"approved":500.00,"delay_credit":0.00,"labor_recovered":200.00,`
-        + `"payment":300.00,"credit_carried":0.00}`
+        + `"parts_recovered":0.00,"payment":300.00,"credit_carried":0.00}`
     expect airport.contractor.get("/paid-repeats").body
       == `{"recovered":200.00,"outstanding":0.00,`
         + `"faults":[{"fault_id":2,"invoice_id":1,"paid":200.00}]}`

@@ -1,4 +1,4 @@
-// The open faults in each terminal, the delay credits for each kiosk, and the labor to recover.
+// The open faults in each terminal, each kiosk's delay credits, and the labor and parts to recover.
 import format
 import json { Json }
 import sql { Row }
@@ -10,6 +10,7 @@ import ./access { Bearer }
 import ./clock { Reading }
 import ./delays { Rate }
 import ./faults { Fault }
+import ./fittings
 import ./kiosks { Kiosk }
 import ./money { Aed }
 import ./terms { Version }
@@ -25,6 +26,7 @@ pub fn add_routes(edit router: http.Router<Bearer>) {
     group.query("GET /open-faults", show_open_faults)
     group.query("GET /delay-credits", show_credits)
     group.query("GET /paid-repeats", show_paid_repeats)
+    group.query("GET /paid-warranty-parts", show_paid_warranty_parts)
   })
 }
 
@@ -171,3 +173,29 @@ pub fn paid_repeats(edit tx: Tx) -> PaidRepeats {
 }
 
 fn show_paid_repeats(_: SignedIn<Bearer>, edit tx: Tx) -> PaidRepeats { paid_repeats(edit tx) }
+
+// A part that was paid for before staff confirmed the earlier repair whose warranty covers it.
+pub data PaidPart is Json, Row { fitting_id: Int, invoice_id: Int, paid: Aed }
+pub data PaidParts is Json { recovered: Aed, outstanding: Aed, parts: List<PaidPart> }
+
+pub fn paid_warranty_parts(edit tx: Tx) -> PaidParts {
+  kiosk_ids = tx.all<Int>("""
+    select distinct fault.kiosk_id
+    from {access.invoice_lines()}
+    join {access.fittings()} on fitting.id = item_id
+    join {access.faults()} on fault.id = fitting.fault_id
+    where kind = 'part' and approved > 0
+    """)
+  covered = fittings.under_warranty(edit tx, Set.of(kiosk_ids)).keys()
+  found = tx.all<PaidPart>("""
+    select item_id as fitting_id, invoice_id, approved as paid from {access.invoice_lines()}
+    where kind = 'part' and approved > 0 and item_id = any({covered}) order by item_id
+    """)
+  recovered =
+    row.required(tx.one<Aed>("select coalesce(sum(parts_recovered), 0) from {access.invoices()}"))
+  PaidParts { recovered, outstanding: found.sum(each => each.paid) - recovered, parts: found }
+}
+
+fn show_paid_warranty_parts(_: SignedIn<Bearer>, edit tx: Tx) -> PaidParts {
+  paid_warranty_parts(edit tx)
+}
