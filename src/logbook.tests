@@ -18,7 +18,8 @@ pub data Fault {
   canceled: Int? = none,
 }
 
-pub data Work { fault_id: Int, repaired: Int? }
+pub data Fitting { id: Int, code: Text }
+pub data Work { fault_id: Int, repaired: Int?, parts: List<Fitting> = [] }
 
 pub data Visit {
   id: Int,
@@ -31,6 +32,7 @@ pub data Visit {
 
 pub data Denial { id: Int, kiosk: Text, start: Int, end: Int? }
 pub data Version { set_in: Int, terms: Terms }
+pub data Part { set_in: Int, code: Text, component: Text, price: Int, warranty_days: Int }
 
 pub data Line { kind: Text, item_id: Int, amount: Int }
 pub data Paid { line: Line, approved: Aed }
@@ -38,6 +40,7 @@ pub data Paid { line: Line, approved: Aed }
 pub data Logbook {
   now: Int,
   versions: List<Version>,
+  price_list: List<Part> = [],  // Every version of each part.
   faults: List<Fault> = [],
   visits: List<Visit> = [],
   denials: List<Denial> = [],
@@ -48,6 +51,11 @@ pub data Logbook {
 
 pub fn Logbook.terms_at(self, hour: Int) -> Terms {
   (@versions.last_where(version => version.set_in < hour) else @versions[0]).terms
+}
+
+pub fn Logbook.part_at(self, code: Str, hour: Int) -> Part? {
+  versions = @price_list.filter(part => part.code == code)
+  versions.last_where(part => part.set_in < hour) else versions.first()
 }
 
 pub fn Logbook.fault(self, id: Int) -> edit Fault? { @faults.first_where(fault => fault.id == id) }
@@ -159,10 +167,48 @@ pub fn Logbook.allows(self, visit: Visit, work: Work) -> Bool {
     return fault.closed() is none
       and fault.reports.any(reported => reported < hour)
       and visit.arrived <= hour <= visit.left
+      and work.parts.all(fitting => {
+        @part_at(fitting.code, hour)?.component == fault.trouble.component
+          and work.parts.count(other => other.code == fitting.code) == 1
+      })
   }
 
   fault.reports.any(reported => reported < visit.left)
     and visit.arrived <= (fault.closed() else @now)
+    and work.parts.is_empty()
+}
+
+pub data Fitted { id: Int, part: Part, kiosk: Text, hour: Int, is_confirmed: Bool }
+
+pub fn Logbook.fitted(self) -> List<Fitted> {
+  var found = List<Fitted>()
+  for work in @visits.flat_map(visit => copy visit.work) {
+    hour = work.repaired else continue
+    fault = @fault(work.fault_id) else panic("work is on a known fault")
+    for fitting in work.parts {
+      part = @part_at(fitting.code, hour) else panic("only a listed part is fitted")
+      is_confirmed = fault.repaired == hour
+      found.push(Fitted { id: fitting.id, part, kiosk: fault.trouble.kiosk, hour, is_confirmed })
+    }
+  }
+
+  found
+}
+
+fn Fitted.covers(self, later: Fitted) -> Bool {
+  @kiosk == later.kiosk
+    and @part.code == later.part.code
+    and (@hour, @id) < (later.hour, later.id)
+    and later.hour <= @hour + 24 * @part.warranty_days
+}
+
+fn Logbook.is_under_warranty(self, fitting_id: Int) -> Bool {
+  confirmed = @fitted().filter(each => each.is_confirmed)
+  confirmed.any(later => later.id == fitting_id and confirmed.any(each => each.covers(later)))
+}
+
+pub fn Logbook.paid_under_warranty(self) -> List<Paid> {
+  @paid.filter(paid => paid.line.kind == "part" and @is_under_warranty(paid.line.item_id))
 }
 
 pub data Totals { hours_down: Int = 0, hours_late: Int = 0, credit: Aed = 0 }
@@ -208,6 +254,13 @@ fn Logbook.price(self, line: Line) -> Aed {
   if line.kind == "call_out" {
     visit = @visit(line.item_id) else return 0
     return @terms_at(visit.priced_in).call_out_fee
+  }
+
+  if line.kind == "part" {
+    fitted = @fitted().first_where(each => each.id == line.item_id) else return 0
+    if not fitted.is_confirmed or @is_under_warranty(fitted.id) { return 0 }
+
+    return Aed(fitted.part.price)
   }
 
   fault = @fault(line.item_id) else return 0

@@ -4,7 +4,7 @@ import json
 import keys
 import random
 import server/scenarios { Reply, move_clock }
-import ./logbook { Denial, Fault, Line, Logbook, Trouble, Version, Visit, Work }
+import ./logbook { Denial, Fault, Fitting, Line, Logbook, Part, Trouble, Version, Visit, Work }
 import ./money { Aed }
 import ./scenes { Airport, admin, at, set_terms, usual_terms, with_server }
 import ./terms { Terms }
@@ -21,6 +21,14 @@ const troubles: List<Trouble> = [
   Trouble { kiosk: "K-1", component: "scanner", symptom: "dead" },
   Trouble { kiosk: "K-2", component: "scanner", symptom: "dead" },
   Trouble { kiosk: "K-2", component: "screen", symptom: "dead" },
+]
+
+// Each part's code and component.
+const parts: List<(Text, Text)> = [
+  ("HEAD", "printer"),
+  ("ROLLER", "printer"),
+  ("LENS", "scanner"),
+  ("GLASS", "screen"),
 ]
 
 // The logbook's hours begin on 2 March, after the scene does.
@@ -76,6 +84,21 @@ fn Play.change_terms(edit self) {
   @book.versions.push(Version { set_in: @book.now, terms })
 }
 
+fn Play.list_part(edit self, code: Str, component: Str) {
+  (price, warranty_days) = (@rng.between(100, 499), @rng.below(4))
+  is_valid = @book.price_list.all(part => part.code != code or part.component == component)
+  if is_accepted(scenes.set_part(code, component, price, warranty_days), is_valid) {
+    @book.price_list.push(Part { set_in: @book.now, code, component, price, warranty_days })
+  }
+}
+
+fn Play.change_part(edit self) {
+  @pass_time()
+  (code, component) = parts[@rng.below(parts.size)]
+  is_mistaken = @rng.chance(0.2)
+  @list_part(code, if is_mistaken { "screen" } else { component })
+}
+
 fn Play.report(edit self, trouble: Trouble, hour: Int) {
   line = scenes.fault_body(trouble.kiosk, trouble.component, trouble.symptom)
   reply = @airport.staff.post("/work-orders", scenes.order_body(moment(hour), [line]))
@@ -115,16 +138,52 @@ fn Play.reveal_repeat(edit self) {
   @report(earlier.trouble, hour)
 }
 
+// They may be unlisted, repeated or for another component. They get their ids from the server.
+fn Play.pick_parts(edit self, fault: Fault) -> List<Fitting> {
+  var codes = List<Text>()
+  for (code, component) in parts {
+    if component == fault.trouble.component and @rng.chance(0.7) { codes.push(code) }
+  }
+
+  if @rng.chance(0.1) {
+    codes.push(if @rng.chance(0.3) { "BELT" } else { "HEAD" })
+  }
+
+  codes.map(code => Fitting { id: 0, code })
+}
+
+// Copies the ids that the server gave the work's parts, which have to be above all that it has.
+fn Play.numbered(self, visit_id: Int, take work: Work) -> Work {
+  visit = json.parse(@airport.staff.get("/visits/{visit_id}").body)
+  var last_id = @book.fitted().map(each => each.id).max() else 0
+  for shown in visit.at("work").items() {
+    if shown.at("fault_id").int() != work.fault_id { continue }
+    for index, edit fitting in work.parts {
+      fitting.id = shown.at("parts").item(index).at("id").int()
+      expect fitting.id > last_id
+        and shown.at("parts").item(index).at("part").text() == fitting.code
+      last_id = fitting.id
+    }
+  }
+
+  work
+}
+
 fn Play.pick_work(edit self, visit: Visit) -> Work? {
   may_be_closed = @rng.chance(0.15)
   fault = try @rng.choice(@book.faults.filter(each => may_be_closed or each.closed() is none))
   hour = @rng.between(visit.arrived, visit.left)
-  Work { fault_id: fault.id, repaired: if @rng.chance(0.8) { hour } else { none } }
+  var work = Work { fault_id: fault.id, repaired: if @rng.chance(0.8) { hour } else { none } }
+  if work.repaired is not none or @rng.chance(0.1) { work.parts = @pick_parts(fault) }
+  work
 }
 
 fn work_body(work: Work) -> Text {
-  hour = work.repaired else return scenes.attended(work.fault_id)
-  scenes.repaired(work.fault_id, moment(hour))
+  json.object()
+    .put("fault_id", work.fault_id)
+    .put("repaired_at", work.repaired.map(hour => moment(hour)))
+    .put("parts", work.parts.map(fitting => copy fitting.code))
+    .finish()
 }
 
 fn hour_long_visit(left: Int) -> Visit {
@@ -136,7 +195,9 @@ fn Play.log_visit(edit self, visit: Visit, work: Work) {
   is_valid =
     visit.left <= @book.now and @book.visits_during(visit).is_empty() and @book.allows(visit, work)
   if is_accepted(reply, is_valid) {
-    @book.visits.push(Visit { ..visit, id: reply.int_at("id"), work: [work] })
+    id = reply.int_at("id")
+    saved = @numbered(id, work)
+    @book.visits.push(Visit { ..visit, id, work: [saved] })
   }
 }
 
@@ -150,7 +211,8 @@ fn Play.visit_any(edit self) {
 fn Play.visit_promptly(edit self) {
   fault = @rng.choice(@book.faults.filter(each => @book.status(each) == "open")) else return
   hour = fault.last_seen() + @rng.between(1, 10)
-  @log_visit(hour_long_visit(hour), Work { fault_id: fault.id, repaired: hour })
+  work = Work { fault_id: fault.id, repaired: hour, parts: @pick_parts(fault) }
+  @log_visit(hour_long_visit(hour), work)
 }
 
 fn Play.add_work(edit self) {
@@ -159,7 +221,8 @@ fn Play.add_work(edit self) {
   reply = @airport.contractor.post("/visits/{visit.id}/work", work_body(work))
   is_listed = visit.work.any(each => each.fault_id == work.fault_id)
   if is_accepted(reply, not is_listed and @book.allows(visit, work)) {
-    if edit @book.visit(visit.id) is some(kept) { kept.work.push(work) }
+    saved = @numbered(visit.id, work)
+    if edit @book.visit(visit.id) is some(kept) { kept.work.push(saved) }
   }
 }
 
@@ -206,7 +269,10 @@ fn Play.confirm_any(edit self) {
 fn Play.confirm_late(edit self) {
   fault = @rng.choice(@book.faults.filter(each => not @book.overtaken(each).is_empty())) else return
   work = Work { fault_id: fault.id, repaired: @rng.choice(@book.overtaken(fault)) }
-  visit = @book.visits.first_where(each => each.work.has(work)) else panic("a repair has a visit")
+  visit = @book.visits.first_where(each => {
+    each.work.any(listed => listed.fault_id == fault.id and listed.repaired == work.repaired)
+  }) else panic("a repair has a visit")
+
   @confirm(visit.id, work)
 }
 
@@ -261,7 +327,9 @@ fn Play.strike_denial(edit self) {
 
 // It may bill for work that's unfinished, struck, paid for or not yet on record, at any price.
 fn Play.pick_line(edit self) -> Line {
-  (kind, ids) = if @rng.chance(0.4) {
+  (kind, ids) = if @rng.chance(0.3) {
+    ("part", @book.fitted().map(fitted => fitted.id))
+  } else if @rng.chance(0.4) {
     ("call_out", @book.visits.map(visit => visit.id))
   } else {
     ("labor", @book.faults.map(fault => fault.id))
@@ -273,8 +341,12 @@ fn Play.pick_line(edit self) -> Line {
 
 fn Play.submit(edit self) {
   var lines = List<Line>()
-  for _ in 0..@rng.between(1, 6) { lines.push(@pick_line()) }
+  for _ in 0..@rng.between(1, 9) { lines.push(@pick_line()) }
 
+  @submit_lines(lines)
+}
+
+fn Play.submit_lines(edit self, lines: List<Line>) {
   bodies = lines.map(line => scenes.bill(line.kind, line.item_id, line.amount))
   @invoices.push(Invoice { id: @airport.submit("{@invoices.size}", bodies), lines })
 }
@@ -283,6 +355,10 @@ fn Play.decide_invoice(edit self, approves: Bool) {
   may_be_decided = @rng.chance(0.15)
   invoice =
     @rng.choice(@invoices.filter(each => may_be_decided or each.as_decided is none)) else return
+  @decide(invoice, approves)
+}
+
+fn Play.decide(edit self, invoice: Invoice, approves: Bool) {
   path = "/invoices/{invoice.id}"
   reply = if approves {
     scenes.approval(invoice.id)
@@ -301,6 +377,25 @@ fn Play.decide_invoice(edit self, approves: Bool) {
     expect reply.body == shown.json_at("settlement")
     @check_payment(invoice.lines, shown)
   }
+}
+
+// Chance alone would seldom pay for a part before an earlier one's repair was confirmed.
+fn Play.pay_part_early(edit self) {
+  for trouble in troubles[..2] {
+    now = @book.now
+    @report(trouble, now)
+    @book.now += 2
+    @set_clock()
+    fault_id = @book.joined_by(trouble, now) else panic("it has just been reported")
+    work = Work { fault_id, repaired: now + 2, parts: [Fitting { id: 0, code: "HEAD" }] }
+    @log_visit(hour_long_visit(now + 2), work)
+  }
+
+  [earlier, later] = copy @book.visits.last_items(2) else panic("both have just been logged")
+  @confirm(later.id, later.work[0])
+  @submit_lines([Line { kind: "part", item_id: later.work[0].parts[0].id, amount: 250 }])
+  @decide(@invoices[@invoices.size - 1], approves: true)
+  @confirm(earlier.id, earlier.work[0])
 }
 
 fn Play.check_payment(edit self, lines: [Line], shown: Reply) {
@@ -328,6 +423,7 @@ fn accrued(book: Logbook) -> Aed { kiosks.sum(kiosk => book.totals(kiosk).credit
 table Step       | weight: F64 {
   pass_time      | 14.0
   change_terms   | 3.0
+  change_part    | 3.0
   report         | 10.0
   report_at_edge | 6.0
   reveal_repeat  | 3.0
@@ -345,6 +441,7 @@ table Step       | weight: F64 {
   strike_denial  | 1.0
   submit         | 8.0
   approve        | 8.0
+  pay_part_early | 4.0
   reject_invoice | 1.0
 }
 
@@ -353,6 +450,7 @@ fn Play.take_step(edit self) {
   match Step.all[@rng.weighted(Step.all.map(step => step.weight)) else return] {
     :pass_time => @pass_time()
     :change_terms => @change_terms()
+    :change_part => @change_part()
     :report => @report_any()
     :report_at_edge => @report_at_edge()
     :reveal_repeat => @reveal_repeat()
@@ -370,6 +468,7 @@ fn Play.take_step(edit self) {
     :strike_denial => @strike_denial()
     :submit => @submit()
     :approve => @decide_invoice(approves: true)
+    :pay_part_early => @pay_part_early()
     :reject_invoice => @decide_invoice(approves: false)
   }
 }
@@ -383,6 +482,14 @@ fn Play.compare(self) {
     expect (shown.at("repeat_of").opt_int() is not none) == @book.is_repeat(fault)
     expect shown.at("reported_at").text() == "{moment(fault.start())}"
     expect shown.at("last_seen_at").text() == "{moment(fault.last_seen())}"
+  }
+
+  owed = @airport.contractor.get("/paid-warranty-parts")
+  overpaid = @book.paid_under_warranty().sorted_by(paid => paid.line.item_id)
+  expect owed.int_at("parts.size") == overpaid.size
+  for index, paid in overpaid {
+    expect owed.int_at("parts.{index}.fitting_id") == paid.line.item_id
+    expect owed.json_at("parts.{index}.paid") == "{paid.approved}"
   }
 
   credits = @airport.contractor.get("/delay-credits")
@@ -404,6 +511,8 @@ test "paperwork that's entered in any order agrees with a logbook after every st
     terms = Terms { ..usual_terms, guarantee_days: 1, delay_credit_per_hour: 2 }
     book = Logbook { now: 0, versions: [Version { set_in: 0, terms }] }
     var play = Play { airport: scenes.open_airport(terms), book, rng: random.new(seed) }
+    for (code, component) in parts { play.list_part(code, component) }
+
     play.pass_time()
     for _ in 0..300 {
       play.take_step()
@@ -418,5 +527,6 @@ test "paperwork that's entered in any order agrees with a logbook after every st
     // A run in which nothing was at stake would show nothing.
     expect play.book.faults.any(fault => play.book.is_repeat(fault))
     expect play.book.paid.any(paid => paid.line.kind == "labor") and play.book.deducted > 0
+    expect admin().get("/paid-warranty-parts").json_at("recovered") != "0.00"
   })
 }

@@ -254,7 +254,7 @@ fn Airport.play_twins(self, edit rng: random.Rng) -> List<Int> {
     if rng.chance(0.3) { continue }
 
     now += 1h * rng.between(1, 9)
-    visit_id = @visit(now - 30m, now, ids.map(id => repaired(id, now))).int_at("id")
+    visit_id = @visit(now - 30m, now, ids.map(id => repaired(id, now, ["HEAD"]))).int_at("id")
     if rng.chance(0.3) {
       for id in ids { expect @decide(id, visit_id, "reject").status() == 204 }
     } else {
@@ -283,6 +283,7 @@ test "repairs that are confirmed late give the same clocks, repeats and charges 
   var rng = random.new(u64(each(1..=12)))
   scenes.with_server(() => {
     airport = scenes.open_airport(Terms { ..scenes.usual_terms, guarantee_days: 1 })
+    _ = scenes.set_part("HEAD", "printer", 900, 1)
     for visit_id in airport.play_twins(edit rng) {
       listed = airport.staff.get("/faults?kiosk=K-2")
       latest = listed.int_at("items.{listed.int_at("items.size") - 1}.id")
@@ -302,5 +303,10 @@ test "repairs that are confirmed late give the same clocks, repeats and charges 
       found = outcomes(airport.submit("{id}", lines))
       expect found[0] == found[1]
     }
+
+    // Each visit fitted a part in K-1, and then one in K-2.
+    parts =
+      outcomes(airport.submit("parts", List.filled_by(16, index => bill("part", index + 1, 900))))
+    for pair in parts.chunks(2) { expect pair[0] == pair[1] }
   })
 }
