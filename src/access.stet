@@ -195,7 +195,7 @@ pub type Fittings {}
 
 Fittings is tables.Shared {
   name = "fitting"
-  fixed = ["visit_id", "fault_id", "part", "price", "warranty_days"]
+  fixed = ["visit_id", "fault_id", "kiosk_id", "repaired_at", "part", "price", "warranty_days"]
 }
 
 pub fn fittings() -> Rows<Fittings> { Fittings.rows().read_only() }

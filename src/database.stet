@@ -433,6 +433,9 @@ pub Migrations is db.Schema {
         create index part_price_by_time on part_price (part_id, since, id)
         """,
     ),
+
+    // A fitting repeats its work's kiosk and time, which never change, so that warranties have an
+    // index.
     db.step(
       "create_fitting",
       """
@@ -440,12 +443,15 @@ pub Migrations is db.Schema {
           id bigserial primary key,
           visit_id bigint not null,
           fault_id bigint not null,
+          kiosk_id bigint not null,
+          repaired_at timestamptz not null,
           part text not null references part (code),
           price numeric(9, 2) not null,
           warranty_days int not null,
           foreign key (visit_id, fault_id) references work on update cascade on delete cascade,
           unique (fault_id, visit_id, part));
-        create index fitting_by_visit on fitting (visit_id)
+        create index fitting_by_visit on fitting (visit_id);
+        create index fitting_by_place on fitting (kiosk_id, part, repaired_at)
         """,
     ),
     db_rules.on_insert(
@@ -453,9 +459,10 @@ pub Migrations is db.Schema {
       "fitting",
       """
         exists (
-          select 1 from work
+          select 1 from work join fault on fault.id = work.fault_id
           where work.visit_id = new.visit_id and work.fault_id = new.fault_id
-            and work.repaired_at is not null and work.verdict is null)
+            and work.repaired_at = new.repaired_at and fault.kiosk_id = new.kiosk_id
+            and work.verdict is null)
         """,
     ),
     db_rules.always(
@@ -477,14 +484,12 @@ pub Migrations is db.Schema {
       """
         new.kind <> 'part' or coalesce(new.approved, 0) = 0 or not exists (
           select 1 from fitting
-          join fault on fault.id = fitting.fault_id
-          join fault earlier on earlier.kiosk_id = fault.kiosk_id
-          join work on work.fault_id = earlier.id
-          join fitting replaced on replaced.fault_id = work.fault_id
-            and replaced.visit_id = work.visit_id and replaced.part = fitting.part
+          join fitting earlier on earlier.kiosk_id = fitting.kiosk_id and earlier.part = fitting.part
+          join work on work.visit_id = earlier.visit_id and work.fault_id = earlier.fault_id
           where fitting.id = new.item_id and work.verdict = 'confirmed'
-            and (work.repaired_at, replaced.id) < (fault.repaired_at, fitting.id)
-            and fault.repaired_at <= work.repaired_at + replaced.warranty_days * interval '24 hours')
+            and (earlier.repaired_at, earlier.id) < (fitting.repaired_at, fitting.id)
+            and fitting.repaired_at
+              <= earlier.repaired_at + earlier.warranty_days * interval '24 hours')
         """,
     ),
     db.step(

@@ -260,10 +260,10 @@ test "an upgrade moves a fault back to its earliest report, unless it's closed" 
   })
 }
 
-fn fits_head(fault_id: Int) -> Sql {
+fn fits_head(fault_id: Int, kiosk_id: Int, repaired: Duration) -> Sql {
   """
-    insert into fitting (visit_id, fault_id, part, price, warranty_days)
-    values (1, {fault_id}, 'HEAD', 900, 180)
+    insert into fitting (visit_id, fault_id, kiosk_id, repaired_at, part, price, warranty_days)
+    values (1, {fault_id}, {kiosk_id}, to_timestamp({at(repaired).seconds()}), 'HEAD', 900, 180)
     """
 }
 
@@ -277,8 +277,9 @@ test "the database takes a part only once, and only for a repair that staff have
     ])
     expect airport.decide(2, 1, "confirm").status() == 204
 
-    expect ids.map(id => is_allowed(fits_head(id))) == [false, false, true]
-    expect not is_allowed(fits_head(3))
+    expect not is_allowed(fits_head(3, 1, 2h)) and not is_allowed(fits_head(3, 3, 1h))
+    expect ids.map(id => is_allowed(fits_head(id, id, 2h))) == [false, false, true]
+    expect not is_allowed(fits_head(3, 3, 2h))
   })
 }
 

@@ -4,6 +4,7 @@ import error
 import json { Json }
 import sql { Row }
 import server/db { Tx }
+import server/row
 import ./access { Contractor }
 import ./faults { Fault }
 import ./kiosks { Code }
@@ -36,20 +37,27 @@ pub fn record(
   // Logging a repair late doesn't change its prices.
   claim before parts.in_force(at) { at == repaired_at }
 
+  if codes.is_empty() { return }
+
+  kiosk_id =
+    row.required(tx.one<Int>("select kiosk_id from {access.faults()} where id = {fault.id}"))
+  listed =
+    tx.all<Part>("select * from {parts.in_force(repaired_at)} listed where code = any({codes})")
   for code in codes {
-    part = tx.one<Part>("select * from {parts.in_force(repaired_at)} listed where code = {code}")
-      else fail error.bad_request(
-        "a part for fault {fault.id} isn't on the price list",
-        code: "unknown_part",
-      )
+    part = listed.first_where(each => each.code == code) else fail error.bad_request(
+      "a part for fault {fault.id} isn't on the price list",
+      code: "unknown_part",
+    )
     error.check(
       part.component == fault.component,
       "fault {fault.id} is in a {fault.component}, but one of its parts is for a {part.component}",
       code: "wrong_component",
     )
     tx.execute("""
-      insert into {access.fittings_for(contractor)} (visit_id, fault_id, part, price, warranty_days)
-      values ({visit_id}, {fault.id}, {code}, {part.price}, {part.warranty_days})
+      insert into {access.fittings_for(contractor)} (
+        visit_id, fault_id, kiosk_id, repaired_at, part, price, warranty_days)
+      values (
+        {visit_id}, {fault.id}, {kiosk_id}, {repaired_at}, {code}, {part.price}, {part.warranty_days})
       """)
   }
 }
@@ -73,12 +81,10 @@ pub fn under_warranty(edit tx: Tx, kiosk_ids: Set<Int>) -> Set<Int> {
   var found = Set<Int>()
   for kiosk_id in kiosk_ids {
     history = tx.all<warranties.Fitted>("""
-      select fitting.id, fault.kiosk_id, fitting.part, work.repaired_at, fitting.warranty_days
-      from {access.faults()}
-      join {access.work()} on work.fault_id = fault.id
-      join {access.fittings()} on fitting.fault_id = work.fault_id and fitting.visit_id = work.visit_id
-      where fault.kiosk_id = {kiosk_id} and work.verdict = 'confirmed' and work.repaired_at is not null
-      order by work.repaired_at, fitting.id
+      select fitting.* from {access.fittings()}
+      join {access.work()} on work.visit_id = fitting.visit_id and work.fault_id = fitting.fault_id
+      where fitting.kiosk_id = {kiosk_id} and work.verdict = 'confirmed'
+      order by fitting.repaired_at, fitting.id
       """)
     found.add_all(warranties.covered(history))
   }

@@ -169,10 +169,9 @@ fn records_for(edit tx: Tx, lines: [Line]) -> Records {
   fault_rows = tx.all<FaultRow>("select * from {faults.rows()} listed where id = any({ids})")
   fitting_ids = lines.filter(line => line.kind is :part).map(line => line.item_id)
   fitting_rows = tx.all<FittingRow>("""
-    select fitting.id, fault.kiosk_id, fitting.price, work.verdict, listed.status as fault_status
+    select fitting.id, fitting.kiosk_id, fitting.price, work.verdict, listed.status as fault_status
     from {access.fittings()}
     join {access.work()} on work.visit_id = fitting.visit_id and work.fault_id = fitting.fault_id
-    join {access.faults()} on fault.id = fitting.fault_id
     join {faults.rows()} listed on listed.id = fitting.fault_id
     where fitting.id = any({fitting_ids})
     """)

@@ -180,10 +180,8 @@ pub data PaidParts is Json { recovered: Aed, outstanding: Aed, parts: List<PaidP
 
 pub fn paid_warranty_parts(edit tx: Tx) -> PaidParts {
   kiosk_ids = tx.all<Int>("""
-    select distinct fault.kiosk_id
-    from {access.invoice_lines()}
-    join {access.fittings()} on fitting.id = item_id
-    join {access.faults()} on fault.id = fitting.fault_id
+    select distinct kiosk_id
+    from {access.invoice_lines()} join {access.fittings()} on fitting.id = item_id
     where kind = 'part' and approved > 0
     """)
   covered = fittings.under_warranty(edit tx, Set.of(kiosk_ids)).keys()

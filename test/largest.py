@@ -1,12 +1,15 @@
 #!/usr/bin/env python3
-# Sends the built program the largest work orders, visits and invoice that it accepts, gives one
-# kiosk a long history, and confirms a repair that thousands of reports and visits have followed.
+# Sends the built program the largest work orders, visits and invoice that it accepts, recovers an
+# invoice full of parts, gives one kiosk a long history, and confirms a repair that thousands of
+# reports and visits have followed.
 import datetime, http.client, json, os, subprocess, time
 
 ADMIN = "the admin's token for this script"
 PORT = int(os.environ["PORT"])
 NOTE = "\U0001F5A8" * 1000  # Each of these takes 12 bytes once it's escaped.
 KINDS = [("printer", "jam"), ("printer", "dead"), ("scanner", "no_read"), ("screen", "no_touch")]
+PARTS = {component: [f"{component.upper()}-{number}".ljust(40, "X") for number in range(10)]
+         for component, _ in KINDS}
 TERMS = {
     "call_out_fee": 150, "printer_labor": 200, "scanner_labor": 200, "screen_labor": 200,
     "repair_hours": 4, "guarantee_days": 30, "delay_credit_per_hour": 10}
@@ -50,7 +53,8 @@ def send_largest(staff, contractor):
             for kiosk in kiosks for component, symptom in KINDS]})
         ids = [fault["fault_id"] for fault in order["faults"]]
         visit = call(contractor, "POST", "/visits", {"arrived_at": arrived, "left_at": left, "work": [
-            {"fault_id": id, "repaired_at": left, "note": NOTE} for id in ids]})
+            {"fault_id": id, "repaired_at": left, "note": NOTE, "parts": PARTS[component]}
+            for id, (component, _) in zip(ids, KINDS * 50)]})
 
         assert len(call(staff, "GET", f"/work-orders/{order['id']}")["faults"]) == 200
         assert len(call(staff, "GET", f"/visits/{visit['id']}")["work"]) == 200
@@ -68,6 +72,33 @@ def send_largest(staff, contractor):
     assert call(ADMIN, "POST", f"{path}/approve")["payment"] == payment
     assert len(call(contractor, "GET", path)["lines"]) == 2000
     assert call(staff, "GET", "/delay-credits")["outstanding"] == 0
+
+
+def bill_and_recover_parts(staff, contractor):
+    kiosks = [f"P-{number}" for number in range(200)]
+    for kiosk in kiosks:
+        call(ADMIN, "PUT", f"/kiosks/{kiosk}", {"terminal": "T0"})
+
+    def fit(day, symptom):
+        order = call(staff, "POST", "/work-orders", {"reported_at": at(day, 0), "faults": [
+            {"kiosk": kiosk, "component": "printer", "symptom": symptom} for kiosk in kiosks]})
+        return call(contractor, "POST", "/visits", {"arrived_at": at(day, 1), "left_at": at(day, 2), "work": [
+            {"fault_id": fault["fault_id"], "repaired_at": at(day, 2), "parts": PARTS["printer"]}
+            for fault in order["faults"]]})["id"]
+
+    def confirm_and_bill(visit):
+        lines = []
+        for work in call(staff, "GET", f"/visits/{visit}")["work"]:
+            call(staff, "POST", f"/faults/{work['fault_id']}/confirm", {"visit_id": visit})
+            lines += [{"kind": "part", "item_id": part["id"], "amount": 1_000_000} for part in work["parts"]]
+        invoice = call(contractor, "POST", "/invoices", {"number": f"P-{visit}", "lines": lines})
+        return call(ADMIN, "POST", f"/invoices/{invoice['id']}/approve")
+
+    earlier, later, total = fit(0, "jam"), fit(1, "dead"), 2000 * 1_000_000
+    assert confirm_and_bill(later)["payment"] == total
+    assert confirm_and_bill(earlier)["parts_recovered"] == total
+    report = call(staff, "GET", "/paid-warranty-parts")
+    assert (len(report["parts"]), report["outstanding"]) == (2000, 0)
 
 
 def at(day, hour):
@@ -108,7 +139,7 @@ def confirm_late_and_bill_stays(staff, contractor):
     def repair(hour):
         return call(contractor, "POST", "/visits", {
             "arrived_at": at(3000, hour - 0.5), "left_at": at(3000, hour),
-            "work": [{"fault_id": id, "repaired_at": at(3000, hour)}]})["id"]
+            "work": [{"fault_id": id, "repaired_at": at(3000, hour), "parts": PARTS["printer"]}]})["id"]
 
     # The first 1,000 visits are one stay, and each of the others is its own.
     id = report(0)["faults"][0]["fault_id"]
@@ -117,7 +148,8 @@ def confirm_late_and_bill_stays(staff, contractor):
     call(staff, "POST", f"/faults/{id}/confirm", {"visit_id": visits[0]})
     moved = call(staff, "GET", f"/work-orders/{orders[-1]['id']}")["faults"][-1]["fault"]
     assert moved["repeat_of"] == id
-    assert len(call(staff, "GET", f"/faults/{moved['id']}")["work"]) == 1999
+    work = call(staff, "GET", f"/faults/{moved['id']}")["work"]
+    assert [len(item["parts"]) for item in work] == [10] * 1999
 
     invoice = call(contractor, "POST", "/invoices", {"number": "3", "lines": [
         {"kind": "call_out", "item_id": visit, "amount": 150} for visit in visits]})
@@ -130,8 +162,13 @@ server = subprocess.Popen([os.environ["PROGRAM"]], env={**os.environ, "ADMIN_TOK
 try:
     wait_until_up()
     call(ADMIN, "POST", "/terms", TERMS)
+    for component, codes in PARTS.items():
+        for code in codes:
+            call(ADMIN, "PUT", f"/parts/{code}", {
+                "component": component, "price": 1_000_000, "warranty_days": 3650})
     tokens = account("staff"), account("contractor")
     send_largest(*tokens)
+    bill_and_recover_parts(*tokens)
     price_long_history(*tokens)
     confirm_late_and_bill_stays(*tokens)
 finally:
