@@ -193,6 +193,8 @@ pub fn check_lines(lines: [Line], records: Records) -> List<Checked> {
       seen.has(charge) == any above in lines[..index] { above.charge(records) == charge }
     }
 
+    invariant every at in 0..index { is_true_reason(checked[at], lines[at], lines[..at], records) }
+
     charge = line.charge(records)
     checked.push(
       if seen.has(charge) {
@@ -203,6 +205,7 @@ pub fn check_lines(lines: [Line], records: Records) -> List<Checked> {
         check_line(line, records)
       }
     )
+    prove is_true_reason(checked[index], line, lines[..index], records)
     seen.add(charge)
   }
 
@@ -266,13 +269,16 @@ pub data Settlement is Json, Row {
   credit_carried: Aed,
 }
 
+// Payments and confirmations are final, so no more can have been recovered than is owed.
+pub type Debt = Aed where it >= 0
+
 // How the contractor's account stands before an invoice.
 pub data Balance {
   accrued: Aed,              // All the delay credit there has ever been, if claimed repairs hold.
   accrued_if_rejected: Aed,  // The same, going by confirmed repairs alone.
   deducted: Aed,             // The credit that earlier invoices took, which may prove too much.
   overpaid_labor: Aed,       // Labor that was paid for repeats, and hasn't been recovered yet.
-  overpaid_parts: Aed,       // The same, for parts under warranty.
+  overpaid_parts: Debt,      // The same, for parts under warranty.
 }
 
 pub fn settle(checked: [Checked], balance: Balance) -> Settlement {
@@ -299,8 +305,8 @@ pub fn settle(checked: [Checked], balance: Balance) -> Settlement {
   // The same goes for parts, which only get what the credit and the labor leave.
   claim result.parts_recovered <= balance.overpaid_parts
   claim if result.payment > 0 { result.parts_recovered == balance.overpaid_parts }
-  claim if balance.overpaid_parts >= 0 { result.parts_recovered >= 0 }
-  claim if result.parts_recovered > 0 {
+  claim result.parts_recovered >= 0
+  claim if result.parts_recovered > 0 and balance.overpaid_labor >= 0 {
     result.credit_carried <= 0 and result.labor_recovered == balance.overpaid_labor
   }
 
