@@ -1,6 +1,6 @@
 # Kiosk Repair Invoices
 
-An HTTP service on Postgres for an airport's kiosk team. Staff raise work orders, a contractor logs visits, and staff confirm each repair. The service spots repeat faults, runs the repair clock, checks each invoice line, and works out the payment after delay credits. [NOTES.md](NOTES.md) has the rules that the brief doesn't give.
+An HTTP service on Postgres for an airport's kiosk team. Staff raise work orders, a contractor logs visits, and staff confirm each repair. The service spots repeat faults, runs the repair clock, checks each invoice line for a fee, labor or a spare part, and works out the payment after delay credits. [NOTES.md](NOTES.md) has the rules that the brief doesn't give.
 
 ## Running it
 
@@ -79,7 +79,7 @@ Anyone who's signed in may read these:
 | `/faults/:id`, `/work-orders/:id`, `/visits/:id`, `/terms` | One record in full, or every version of the terms |
 | `/kiosks`, `/parts`, `/work-orders`, `/visits`, `/access-denials`, `/faults?kiosk=&status=`, `/invoices?status=` | A page of `items`. Pass its `next` as `after`. Parts have today's prices and warranties |
 
-Credits are worked out from the whole history each time. With 1,000 kiosks and 100,000 faults, a report or an approval took under a second. One kiosk's cost grows with its faults times its denials, and has to fit in 250 ms. With 2,000 faults and 8,000 denials it took 60 ms. Stays are worked out from every visit, and 200,000 visits added 0.1 s to the check of an invoice.
+Credits are worked out from the whole history each time. With 1,000 kiosks and 100,000 faults, a report or an approval took under a second. One kiosk's cost grows with its faults times its denials, and has to fit in 250 ms. With 2,000 faults and 8,000 denials it took 60 ms. Stays are worked out from every visit, and 200,000 visits added 0.1 s to the check of an invoice. Warranties are worked out afresh too. With 220,000 fittings, checking an invoice took 1 to 5 s, and approving 2,000 parts about 2 s more.
 
 ## Late paperwork
 
@@ -90,6 +90,7 @@ Some things can't be put right afterward:
 - **Confirm a fault's repairs oldest first.** Confirming a later one first closes the fault, and is final. The earlier repair stays failed, and the contractor is charged for the time in between, even if the kiosk worked.
 - Once a fault is closed, its start never moves. An earlier report that's entered after that is `already_reported`, and doesn't add to the downtime. So enter every report before confirming the repair.
 - A fault keeps the terms it was opened with. If the terms changed between two of its reports and the later one was entered first, it has the later terms, even once a late confirmation takes that report away. The fault that this opens has the terms at its earliest report. That's the one case in which a late and a prompt confirmation can give different clocks, repeats or charges. So enter reports oldest first.
+- Parts can't be added to work or changed. Until staff decide one of the visit's repairs or its fee is paid, they can strike it so that it's logged again. Work from before there was a price list has no parts, so **the warranties of those parts still have to be checked by hand.**
 - Fees that were already approved stand, even if their visits now prove to be one stay. They aren't recovered, but that stay earns no further fee.
 
 ## What's proved, and what's only tested
@@ -99,12 +100,15 @@ Some things can't be put right afterward:
 - A report joins the oldest fault of its kind that was unrepaired at the stated time, if there is one. It shows a repeat exactly when that time is under any earlier repair's guarantee, however late it's entered. That supposes that the earlier faults were repaired one after another, which the database checks.
 - A repair is found to have held until its fault came back exactly when it's the last one at or before some report, and the fault came back at the first report from that repair on. Refusing a rejected repair, and moving the reports and work, are only tested.
 - Two visits are one stay exactly when every gap between them is under 60 minutes.
-- An invoice pays no labor for a fault that's marked as a repeat or isn't confirmed. It pays a stay's fee or a fault's labor on one line at most, and not if it's on record as paid, under any of the stay's visits. Finding those earlier payments is only tested. The first line for any other known charge gets what it billed, up to the price. The reason that a line is given is true, but which is shown when several are is only tested.
+- An invoice pays no labor for a fault that's marked as a repeat or isn't confirmed. It pays a stay's fee or a fault's labor on one line at most, and not if it's on record as paid, under any of the stay's visits. Finding those earlier payments is only tested. The first line for any other known fee or labor gets what it billed, up to the price. The reason that a line is given is true, but which is shown when several are is only tested.
+- A confirmed fitting is under warranty exactly when an earlier one of the same part in the same kiosk has a warranty that hadn't run out. Leaving out the unconfirmed ones is only tested.
+- An invoice pays for a fitting on one line at most, and only if its own repair is confirmed, it wasn't found to be under warranty and it isn't on record as paid. It then gets what was billed, up to its price. A refused part is given the first reason that applies, though that `billed_twice` and `already_paid` come first is only tested.
+- A new fitting only asks for the price list at the time of its repair. Finding that version, and refusing a bad list of parts, are only tested.
 - A new fault or visit only asks for the terms at its stated time. Finding that version, and taking the component's price from it, are only tested.
 - A fault's clock runs from its `reported_at` to its confirmed or claimed repair, or else to now. It's paused exactly while access was denied, and a repeat goes on from the time that the earlier fault used. The seconds used, carried, paused and late that are shown for a fault follow from that. Moving `reported_at` back to the earliest report, which claimed repair still stands, and `due_at`, are only tested.
 - A kiosk's downtime is the number of seconds in which any of its faults was open. Its delay is the number in which access wasn't denied and an open fault had used up its time. Its credit is that delay, with each second at the one rate that was then in force. That's for the period that's asked about. Asking about the whole history, and adding up the kiosks, are only tested.
 - One more denial makes no second late that wasn't, for the same carried time. That it also gives time back to later repeats is only tested.
-- A payment is the approved lines less the credit and the recovered labor, and is never negative. Nothing is paid out until the labor that was paid for repeats has been recovered, and no more than that is taken. Finding that labor is only tested.
+- A payment is the approved lines less the credit and the recovered labor and parts, and is never negative. Nothing is paid out until what was paid for repeats' labor and for parts under warranty has been recovered, and no more than that is taken. Parts are recovered last. Finding that labor and those parts, and what has been recovered before, is only tested.
 - An approval never returns a payment above the manager's figure. Reading that figure, and that a payment within it is approved, are only tested.
 - The credit that was deducted before, what's deducted now and what's carried add up to what has accrued. Giving credit back never leaves less deducted than would be due if every unconfirmed repair were rejected. Working that figure out is only tested.
 
@@ -114,7 +118,8 @@ Some things can't be put right afterward:
 - When a report is dated inside a guarantee that's on record, its fault is marked as a repeat, and it stays marked.
 - A fault is only recorded as repaired if staff confirmed that repair, and a closed one isn't reopened. Its start only moves back, and only until it's closed. A new denial is in the name of staff.
 - Work only moves to a later fault of the same kind, and only if its visit began after the confirmed repair.
-- When a line is paid, the charge hasn't been paid before, nor has any other visit of its stay, and it gets no more than was billed or than the price on record. Labor was confirmed, isn't a repeat, and was reported outside every earlier guarantee.
+- When a line is paid, the charge hasn't been paid before, nor has any other visit of its stay, and it gets no more than was billed or than the price on record. Labor was confirmed, isn't a repeat, and was reported outside every earlier guarantee. A part's repair was confirmed, and no earlier confirmed fitting's warranty covers it.
+- A fitting is only added to a repair that staff haven't decided, and one that was paid for isn't deleted.
 - When an invoice is approved, its total is that of its lines, and its payment isn't negative. After that neither it nor its lines can change.
 
-**Only tested:** the routes and their SQL, who may call each, a token that's withdrawn during a write, simultaneous requests, a retry after a lost reply, the upgrade of stored reports and faults, and the largest requests. Two hour-by-hour models are compared with the real routes. One plays orderly weeks of work. The other enters reports, visits and denials late and out of order, with rejections, cancellations, extended and struck visits, new terms and approvals in between, and is compared after every step. Two kiosks with the same random history have to end with the same clocks, repeats and charges, when one's repairs are confirmed at once and the other's late.
+**Only tested:** the routes and their SQL, who may call each, a token that's withdrawn during a write, simultaneous requests, a retry after a lost reply, the upgrade of stored reports, faults, work and invoices, and the largest requests. Two hour-by-hour models are compared with the real routes. One plays orderly weeks of work. The other enters reports, visits and denials late and out of order, with rejections, cancellations, extended and struck visits, spare parts, new terms and prices, and approvals in between, and is compared after every step. Two kiosks with the same random history, under one set of terms, have to end with the same clocks, repeats and charges, when one's repairs are confirmed at once and the other's late.
