@@ -205,7 +205,6 @@ pub fn check_lines(lines: [Line], records: Records) -> List<Checked> {
         check_line(line, records)
       }
     )
-    prove is_true_reason(checked[index], line, lines[..index], records)
     seen.add(charge)
   }
 

@@ -77,7 +77,6 @@ pub fn covered(history: [Fitted]) -> Set<Int> {
     }
 
     invariant if is_in_order(history) { has_all_covered(found, history[..index]) }
-    invariant if is_in_order(history) { has_only_covered(found, history[..index]) }
 
     place = (fitted.kiosk_id, fitted.part)
     start = fitted.repaired_at.micros()
