@@ -2,7 +2,7 @@
 
 ## Open questions about the spec
 
-None.
+- Should staff be able to take back a confirmation once the repair's labor or one of its parts has been paid for? That would leave a payment for an unconfirmed repair, against rules 3 and 10, so it gets 409 `repair_paid`. Allowing it needs a rule for recovering that money.
 
 ## Rules that must always hold
 
@@ -16,6 +16,8 @@ None.
 8. Confirming a repair after its fault came back gives the same clocks, repeats and charges as confirming it at once. Only staff can bring that about. The one exception is that a fault keeps the terms it was opened with, so the two can differ if the terms changed between two reports and the later one was entered first.
 9. We never pay for a part that replaces one under warranty. If we only learn of that after paying, we recover what we paid, once.
 10. We pay for a fitting once at most, only if our staff confirmed that very repair, and never more than was billed or than its price.
+11. Only our staff can take back a confirmation.
+12. A repair whose confirmation was taken back starts no guarantee and no warranty, unless staff confirm it again.
 
 ## Other rules
 
@@ -37,8 +39,11 @@ None.
 - Staff can confirm or reject a fault's latest repair, if the fault hasn't been seen since. Until the fault is closed, they can also confirm a repair that was the last one at or before one of its reports, unless they rejected it. That repair counts as failed until they do.
 - Such a late confirmation closes the fault at that repair. Its reports from then on become one fault, a repeat or new, with the terms at the earliest of them. That report's finding becomes `repeat` or `new`, and the others' `already_reported`. On a tie it's the one that was entered first.
 - Work from other visits that ended after that earliest report moves to the new fault, with any verdicts. Every visit keeps its fee.
-- Confirming, rejecting and canceling are final. A canceled fault earns no labor and no delay credit, but a visit for it still earns its fee.
-- Staff can't strike a visit once they've confirmed or rejected one of its repairs, or its fee has been paid.
+- Staff can take back a confirmation, and the fault then stands as if that repair had never been confirmed. It keeps its id and terms, a repeat stays a repeat, and earlier rejections stand. Its start moves back to any earlier report that joined it while it was closed.
+- A confirmation can't be taken back once another fault of the same kind has been opened after it, even one that was canceled. So a late confirmation is final.
+- Nor can it once an invoice has paid anything for the fault's labor or that repair's parts, even if that was recovered later. A paid call-out fee, a deducted credit or a line that was paid nothing doesn't stand in the way.
+- Rejecting and canceling are final. A canceled fault earns no labor and no delay credit, but a visit for it still earns its fee.
+- Staff can't strike a visit while one of its repairs is confirmed or rejected, or once its fee has been paid.
 - A guarantee runs in 24-hour days from the time of the repair, not of its confirmation, and includes its last instant. The repair of a repeat starts a new one.
 - The clock runs day and night, in whole seconds. A claimed repair stops it. If that repair then fails, it's as if the clock had never stopped.
 - A repeat gets no fresh time. Its clock goes on from where the earlier fault's stopped, and the time when the kiosk worked isn't counted.
@@ -62,4 +67,5 @@ None.
 - A repeat's parts are judged like any others.
 - A part whose repair was overtaken by another repair or a report, but not itself rejected, is `unconfirmed` until its fault is closed.
 - If a confirmation shows that a paid part was under warranty, what was paid for it comes off the next payments, after the delay credit and recovered labor. Billing it again still gives `already_paid`.
+- If that confirmation is taken back and no other warranty covers the part, its recovery stops, and the next approval gives back what was taken, as a negative `parts_recovered`. That money first covers any credit, labor or other parts that are owed. Confirming the repair again recovers the part afresh, so on balance it's recovered once.
 - Once a token is withdrawn or replaced, a write that's still being sent with it is refused too. Tokens that a manager issued for other accounts, including the admin's, outlast that manager's own.
