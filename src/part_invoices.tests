@@ -1,43 +1,13 @@
 // Bills spare parts through the real routes.
 import keys
-import server/scenarios { Reply }
-import ./scenes { Airport, admin, approval, bill, outcomes, repaired, with_parts }
+import server/scenarios
+import ./scenes {
+  Airport, Job, admin, approval, as_sum, bill, head, long_ago, outcomes, repaired, roller,
+  with_parts,
+}
 
 with scenarios
 with Keys, keys.KeyChecks = scenes.test_keys()
-
-// These stories outlast several warranties, so they begin years before the scene does.
-fn at(offset: Duration) -> Moment { scenes.at(offset - 24h * 1500) }
-
-data Job { fault_id: Int, visit_id: Int }
-
-// Logs a visit that ends with the repair.
-fn Airport.repair(
-  self,
-  fault_id: Int,
-  arrived: Duration,
-  left: Duration,
-  parts: List<Text>,
-) -> Job {
-  visit = @visit(at(arrived), at(left), [repaired(fault_id, at(left), parts)])
-  Job { fault_id, visit_id: visit.int_at("id") }
-}
-
-// Reports a fault in K-1's printer, and repairs it an hour later.
-fn Airport.job(self, start: Duration, symptom: Str, parts: List<Text>) -> Job {
-  @repair(@report("K-1", at(start), symptom), start + 30m, start + 1h, parts)
-}
-
-fn Airport.confirm(self, job: Job) {
-  expect @decide(job.fault_id, job.visit_id, "confirm").status() == 204
-}
-
-fn head(fitting_id: Int) -> Text { bill("part", fitting_id, 900) }
-fn roller(fitting_id: Int) -> Text { bill("part", fitting_id, 60) }
-
-fn Job.fee_and_labor(self) -> List<Text> {
-  [bill("call_out", @visit_id, 150), bill("labor", @fault_id, 200)]
-}
 
 test "a part is paid for once, up to its price, when its repair has been confirmed" {
   with_parts(airport => {
@@ -87,8 +57,12 @@ test "of two fittings at one instant in one kiosk, the one that was entered firs
   with_parts(airport => {
     listed = [("K-1", "jam"), ("K-1", "poor_print"), ("K-2", "jam")]
     faults = listed.map(((kiosk, symptom)) => scenes.fault_body(kiosk, "printer", symptom))
-    _ = airport.staff.post("/work-orders", scenes.order_body(at(0h), faults))
-    _ = airport.visit(at(30m), at(1h), [1, 2, 3].map(id => repaired(id, at(1h), ["HEAD"])))
+    _ = airport.staff.post("/work-orders", scenes.order_body(long_ago(0h), faults))
+    _ = airport.visit(
+      long_ago(30m),
+      long_ago(1h),
+      [1, 2, 3].map(id => repaired(id, long_ago(1h), ["HEAD"])),
+    )
     for fault_id in [3, 2, 1] { airport.confirm(Job { fault_id, visit_id: 1 }) }
 
     id = airport.submit("A", [1, 2, 3].map(head))
@@ -99,7 +73,7 @@ test "of two fittings at one instant in one kiosk, the one that was entered firs
 
 // One fault is reported twice, and repaired after each report.
 fn Airport.repair_twice(self) -> (Job, Job) {
-  expect @report("K-1", at(0h)) == 1 and @report("K-1", at(960h)) == 1
+  expect @report("K-1", long_ago(0h)) == 1 and @report("K-1", long_ago(960h)) == 1
   (@repair(1, 1h, 2h, ["HEAD"]), @repair(1, 960h + 30m, 961h, ["HEAD", "ROLLER"]))
 }
 
@@ -155,12 +129,6 @@ test "invoices that are approved at once pay for a fitting once" {
   })
 }
 
-// Returns a settlement as the sum that gives its payment.
-fn as_sum(settlement: Reply) -> Text {
-  names = ["approved", "delay_credit", "labor_recovered", "parts_recovered"]
-  "{names.map(name => settlement.json_at(name)).join(" - ")} = {settlement.json_at("payment")}"
-}
-
 test "a paid part that proves to have been under warranty comes off the next payments, once" {
   with_parts(airport => {
     first = airport.job(0h, "jam", ["HEAD"])
@@ -175,7 +143,9 @@ test "a paid part that proves to have been under warranty comes off the next pay
     expect airport.contractor.get("/paid-warranty-parts").body
       == `{"recovered":0.00,"outstanding":900.00,` + listed
 
-    airport.confirm(airport.repair(airport.report("K-1", at(2000h), "dead"), 2005h, 2006h, []))
+    airport.confirm(
+      airport.repair(airport.report("K-1", long_ago(2000h), "dead"), 2005h, 2006h, [])
+    )
     expect as_sum(approval(airport.submit("B", first.fee_and_labor() + second.fee_and_labor())))
       == "700.00 - 20.00 - 0.00 - 680.00 = 0.00"
 

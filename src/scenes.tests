@@ -190,3 +190,42 @@ pub fn at_once(
 
   (replies[0], replies[1])
 }
+
+// Stories about parts outlast several warranties, so they begin years before the scene does.
+pub fn long_ago(offset: Duration) -> Moment { at(offset - 24h * 1500) }
+
+pub data Job { fault_id: Int, visit_id: Int }
+
+// Logs a visit that ends with the repair.
+pub fn Airport.repair(
+  self,
+  fault_id: Int,
+  arrived: Duration,
+  left: Duration,
+  parts: List<Text>,
+) -> Job {
+  visit = @visit(long_ago(arrived), long_ago(left), [repaired(fault_id, long_ago(left), parts)])
+  Job { fault_id, visit_id: visit.int_at("id") }
+}
+
+// Reports a fault in K-1's printer, and repairs it an hour later.
+pub fn Airport.job(self, start: Duration, symptom: Str, parts: List<Text>) -> Job {
+  @repair(@report("K-1", long_ago(start), symptom), start + 30m, start + 1h, parts)
+}
+
+pub fn Airport.confirm(self, job: Job) {
+  expect @decide(job.fault_id, job.visit_id, "confirm").status() == 204
+}
+
+pub fn head(fitting_id: Int) -> Text { bill("part", fitting_id, 900) }
+pub fn roller(fitting_id: Int) -> Text { bill("part", fitting_id, 60) }
+
+pub fn Job.fee_and_labor(self) -> List<Text> {
+  [bill("call_out", @visit_id, 150), bill("labor", @fault_id, 200)]
+}
+
+// Returns a settlement as the sum that gives its payment.
+pub fn as_sum(settlement: Reply) -> Text {
+  names = ["approved", "delay_credit", "labor_recovered", "parts_recovered"]
+  "{names.map(name => settlement.json_at(name)).join(" - ")} = {settlement.json_at("payment")}"
+}
