@@ -502,5 +502,23 @@ pub Migrations is db.Schema {
             payment >= 0 and payment = approved - delay_credit - labor_recovered - parts_recovered)
         """,
     ),
+
+    // A later fault was judged by this one's repair, and may be marked as its repeat.
+    db_rules.on_update(
+      "only_unconfirming_reopens",
+      "fault",
+      """
+        (old.canceled_at is null or new.canceled_at = old.canceled_at)
+          and (old.repaired_at is null or new.repaired_at = old.repaired_at
+            or (new.repaired_at is null
+              and not exists (
+                select 1 from work where work.fault_id = new.id and work.verdict = 'confirmed')
+              and not exists (
+                select 1 from fault later
+                where later.kiosk_id = new.kiosk_id and later.component = new.component
+                  and later.symptom = new.symptom and later.id > new.id)))
+        """,
+    ),
+    db_rules.drop("fault_is_closed_once"),
   ]
 }

@@ -176,7 +176,7 @@ fn denies(account_id: Int) -> Sql {
     """
 }
 
-test "the database takes repairs and denials only on the word of staff, and reopens no fault" {
+test "the database takes repairs and denials only on the word of staff, and keeps their faults closed" {
   with_airport(airport => {
     (staff_id, contractor_id) = (2, 3)
     expect not is_allowed(denies(contractor_id)) and is_allowed(denies(staff_id))
@@ -193,6 +193,24 @@ test "the database takes repairs and denials only on the word of staff, and reop
     expect airport.staff.post("/faults/{airport.report("K-2", at(0h))}/cancel", "").status() == 204
     expect not is_allowed("update fault set repaired_at = null")
     expect not is_allowed("update fault set canceled_at = null")
+  })
+}
+
+fn reopens(fault_id: Int) -> Sql {
+  """
+    with undone as (update work set verdict = null where fault_id = {fault_id})
+    update fault set repaired_at = null where id = {fault_id}
+    """
+}
+
+test "the database reopens a fault along with its confirmation, if it's the last of its kind" {
+  with_airport(airport => {
+    airport.fix(airport.report("K-1", at(0h)), at(1h))
+    airport.fix(airport.report("K-2", at(0h)), at(2h))
+    expect airport.staff.post("/faults/{airport.report("K-1", at(5h))}/cancel", "").status() == 204
+
+    expect not is_allowed("update fault set repaired_at = null where id = 2")
+    expect not is_allowed(reopens(1)) and is_allowed(reopens(2))
   })
 }
 

@@ -49,6 +49,8 @@ fn set_up_shift(name: Str) -> Customer {
   airport.fix(ids[0], start + 1h)
   _ = airport.decide(ids[1], airport.claim_repair(ids[1], start + 2h), "reject")
   visit_id = airport.claim_repair(ids[2], start + 3h)
+  for action in ["confirm", "unconfirm"] { _ = airport.decide(ids[2], visit_id, action) }
+
   _ = airport.extend(visit_id, start + 3h, start + 4h)
   _ = airport.contractor.post("/visits/{visit_id}/work", attended(ids[3]))
   fitted = scenes.repaired(order.int_at("faults.0.fault_id"), start + 3h, ["LENS", "LAMP"])

@@ -1,4 +1,5 @@
 // Only staff close a fault: by confirming the contractor's repair, or by canceling a false alarm.
+// They can also take back a confirmation.
 import error
 import format
 import json { Json }
@@ -18,6 +19,7 @@ import ./work_orders
 
 pub fn add_routes(edit router: http.Router<Bearer>) {
   router.change("POST /faults/:id/confirm", confirm)
+  router.change("POST /faults/:id/unconfirm", unconfirm)
   router.change("POST /faults/:id/reject", reject)
   router.change("POST /faults/:id/cancel", cancel)
   router.query("GET /faults", list_faults)
@@ -84,6 +86,38 @@ fn confirm_late(staff: Staff, edit tx: Tx, fault: Fault, repair: Repair, overtak
     update {access.work_to_decide(staff)} set fault_id = {next_id}
     where fault_id = {fault.id} and visit_id <> {repair.visit_id}
       and visit_id in (select id from {access.visits()} where left_at > {came_back_at})
+    """)
+}
+
+// Clocks, guarantees and warranties are worked out afresh, so they need no undoing.
+fn unconfirm(staff: Staff, edit tx: Tx, id: Int, repair: Repair) {
+  fault = error.found(faults.find(edit tx, id))
+  undone = tx.execute_and_count("""
+    update {access.work_to_decide(staff)} set verdict = null, decided_by = null, decided_at = null
+    where fault_id = {id} and visit_id = {repair.visit_id} and verdict = 'confirmed'
+    """)
+  if undone == 0 {
+    fail error.conflict("it has no confirmed repair on that visit", code: "not_confirmed")
+  }
+
+  if find_next_of_kind(edit tx, id) is some(next_id) {
+    fail error.conflict("it came back as fault {next_id}", code: "came_back")
+  }
+
+  tx.must_change("update {access.faults_for(staff)} set repaired_at = null where id = {id}")
+
+  // The database only lets a fault's start move once it's open.
+  start = min(fault.reported_at, work_orders.earliest_report(edit tx, id))
+  tx.must_change("update {access.faults_for(staff)} set reported_at = {start} where id = {id}")
+}
+
+// Returns the id of the next fault with the same kiosk, component and symptom, even a canceled one.
+fn find_next_of_kind(edit tx: Tx, id: Int) -> Int? {
+  tx.one<Int>("""
+    select id from {access.faults()}
+    where id > {id} and (kiosk_id, component, symptom) = (
+      select kiosk_id, component, symptom from {access.faults()} where id = {id})
+    order by id limit 1
     """)
 }
 
