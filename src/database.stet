@@ -520,5 +520,15 @@ pub Migrations is db.Schema {
         """,
     ),
     db_rules.drop("fault_is_closed_once"),
+
+    // part_was_confirmed does the same for parts.
+    db_rules.on_update(
+      "paid_labor_stays_confirmed",
+      "fault",
+      """
+        old.repaired_at is null or new.repaired_at is not null or not exists (
+          select 1 from invoice_line where kind = 'labor' and item_id = new.id and approved > 0)
+        """,
+    ),
   ]
 }

@@ -214,6 +214,15 @@ test "the database reopens a fault along with its confirmation, if it's the last
   })
 }
 
+test "the database reopens no fault whose labor or parts were paid for" {
+  kind = each("call_out", "labor", "part")
+  scenes.with_parts(airport => {
+    airport.confirm(airport.job(0h, "jam", ["HEAD"]))
+    expect scenes.approval(airport.submit("A", [bill(kind, 1, 1)])).json_at("payment") == "1.00"
+    expect is_allowed(reopens(1)) == (kind == "call_out")
+  })
+}
+
 test "the database lets a visit grow, but not shrink or run into another" {
   with_airport(airport => {
     id = airport.report("K-1", at(0h))

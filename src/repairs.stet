@@ -104,6 +104,11 @@ fn unconfirm(staff: Staff, edit tx: Tx, id: Int, repair: Repair) {
     fail error.conflict("it came back as fault {next_id}", code: "came_back")
   }
 
+  // A payment never changes, and has to rest on a confirmed repair.
+  if find_payment(edit tx, id, repair) is some(invoice_id) {
+    fail error.conflict("invoice {invoice_id} has paid for its labor or parts", code: "repair_paid")
+  }
+
   tx.must_change("update {access.faults_for(staff)} set repaired_at = null where id = {id}")
 
   // The database only lets a fault's start move once it's open.
@@ -118,6 +123,19 @@ fn find_next_of_kind(edit tx: Tx, id: Int) -> Int? {
     where id > {id} and (kiosk_id, component, symptom) = (
       select kiosk_id, component, symptom from {access.faults()} where id = {id})
     order by id limit 1
+    """)
+}
+
+// Returns the id of an invoice that paid anything for the fault's labor or this repair's parts.
+fn find_payment(edit tx: Tx, id: Int, repair: Repair) -> Int? {
+  fitting_ids = tx.all<Int>(
+    "select id from {access.fittings()} where fault_id = {id} and visit_id = {repair.visit_id}"
+  )
+  tx.one<Int>("""
+    select invoice_id from {access.invoice_lines()}
+    where approved > 0
+      and ((kind = 'labor' and item_id = {id}) or (kind = 'part' and item_id = any({fitting_ids})))
+    limit 1
     """)
 }
 

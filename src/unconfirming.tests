@@ -211,3 +211,52 @@ test "two staff who take back a confirmation at once do so once" {
     expect [first.status(), second.status()].sorted() == [204, 409]
   })
 }
+
+test "a confirmation is final once its labor or a part is approved, even if credit took the payment" {
+  line = each(bill("labor", 1, 1), bill("part", 2, 1))
+  with_parts(airport => {
+    job = airport.repair(airport.report("K-1", long_ago(0h)), 8h, 9h, ["HEAD", "ROLLER"])
+    airport.confirm(job)
+    expect as_sum(approval(airport.submit("A", [line]))) == "1.00 - 1.00 - 0.00 - 0.00 = 0.00"
+    expect airport.refusal(job) == "repair_paid"
+
+    expect airport.refusal(Job { ..job, visit_id: 999 }) == "not_confirmed"
+    expect airport.report("K-1", long_ago(2000h)) == 2 and airport.refusal(job) == "came_back"
+  })
+}
+
+test "a paid fee, lines that got nothing and payments for other repairs don't keep a confirmation" {
+  with_parts(airport => {
+    // Each job's fitting has the id of the other's fault.
+    (jam, dead) = (airport.report("K-1", long_ago(0h)), airport.report("K-1", long_ago(0h), "dead"))
+    airport.confirm(airport.repair(dead, 30m, 1h, ["ROLLER"]))
+    job = airport.repair(jam, 2h, 3h, ["HEAD"])
+    airport.confirm(job)
+    id = airport.submit("A", [
+      bill("call_out", 1, 150),
+      bill("call_out", 2, 150),
+      bill("labor", dead, 200),
+      scenes.roller(1),
+      bill("labor", jam, 0),
+      bill("part", 2, 0),
+    ])
+    expect approval(id).json_at("payment") == "560.00"
+
+    approved = admin().get("/invoices/{id}")
+    airport.unconfirm(job)
+    expect admin().get("/invoices/{id}").body == approved.body
+    expect airport.staff.delete("/visits/{job.visit_id}").text_at("code") == "visit_paid"
+  })
+}
+
+test "a confirmation that's taken back as it's billed is either paid and kept, or neither" {
+  kind = each("labor", "part")
+  with_parts(airport => {
+    job = airport.confirmed_job(0h, "jam", ["HEAD"])
+    id = airport.submit("A", [bill(kind, 1, 200)])
+    (paid, undone) = scenes.at_once(() => approval(id), () => airport.try_unconfirm(job))
+    is_kept = fault(1).text_at("status") == "repaired"
+    expect (paid.json_at("payment"), undone.status())
+      == if is_kept { ("200.00", 409) } else { ("0.00", 204) }
+  })
+}
