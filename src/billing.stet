@@ -260,7 +260,7 @@ pub data Settlement is Json, Row {
   approved: Aed,         // The total of the approved lines.
   delay_credit: Aed,     // It's negative if too much was deducted before, and is now given back.
   labor_recovered: Aed,  // It was paid earlier, for faults that have since proved to be repeats.
-  parts_recovered: Aed,  // The same, for parts that have since proved to be under warranty.
+  parts_recovered: Aed,  // The same, for parts under warranty. It's negative if it's given back.
   payment: Aed,
 
   // The credit that this invoice was too small to cover. If it's negative, that much will be given
@@ -268,16 +268,16 @@ pub data Settlement is Json, Row {
   credit_carried: Aed,
 }
 
-// Payments and confirmations are final, so no more can have been recovered than is owed.
-pub type Debt = Aed where it >= 0
-
 // How the contractor's account stands before an invoice.
 pub data Balance {
   accrued: Aed,              // All the delay credit there has ever been, if claimed repairs hold.
   accrued_if_rejected: Aed,  // The same, going by confirmed repairs alone.
   deducted: Aed,             // The credit that earlier invoices took, which may prove too much.
   overpaid_labor: Aed,       // Labor that was paid for repeats, and hasn't been recovered yet.
-  overpaid_parts: Debt,      // The same, for parts under warranty.
+
+  // The same, for parts under warranty. It's negative if a part was recovered, and staff then took
+  // back the confirmation that its warranty came from.
+  overpaid_parts: Aed,
 }
 
 pub fn settle(checked: [Checked], balance: Balance) -> Settlement {
@@ -290,7 +290,12 @@ pub fn settle(checked: [Checked], balance: Balance) -> Settlement {
   spec deducted = balance.deducted + result.delay_credit
   claim deducted + result.credit_carried == balance.accrued
   claim if result.delay_credit > 0 { deducted <= balance.accrued }
-  claim if result.credit_carried > 0 { result.delay_credit == result.approved }
+  claim if result.credit_carried > 0 {
+    result.delay_credit == result.approved - min(result.parts_recovered, 0)
+  }
+
+  // Nothing is paid out while credit is owed, even if a recovery is being given back.
+  claim if result.payment > 0 and balance.overpaid_labor >= 0 { result.credit_carried <= 0 }
 
   // Nothing is given back on the contractor's word, and nothing else is held back.
   claim if result.delay_credit < 0 { deducted >= balance.accrued_if_rejected }
@@ -304,17 +309,21 @@ pub fn settle(checked: [Checked], balance: Balance) -> Settlement {
   // The same goes for parts, which only get what the credit and the labor leave.
   claim result.parts_recovered <= balance.overpaid_parts
   claim if result.payment > 0 { result.parts_recovered == balance.overpaid_parts }
-  claim result.parts_recovered >= 0
+  claim if balance.overpaid_parts >= 0 { result.parts_recovered >= 0 }
   claim if result.parts_recovered > 0 and balance.overpaid_labor >= 0 {
     result.credit_carried <= 0 and result.labor_recovered == balance.overpaid_labor
   }
 
+  // We keep nothing that was recovered under a warranty which no longer stands.
+  claim if balance.overpaid_parts < 0 { result.parts_recovered == balance.overpaid_parts }
+
   approved: Aed = checked.sum(line => line.approved)
+  available = approved + max(-balance.overpaid_parts, 0)
   owed = balance.accrued - balance.deducted
   refundable = max(balance.deducted - balance.accrued_if_rejected, 0)
-  delay_credit = min(max(owed, -refundable), approved)
-  labor_recovered = min(balance.overpaid_labor, approved - delay_credit)
-  parts_recovered = min(balance.overpaid_parts, approved - delay_credit - labor_recovered)
+  delay_credit = min(max(owed, -refundable), available)
+  labor_recovered = min(balance.overpaid_labor, available - delay_credit)
+  parts_recovered = min(balance.overpaid_parts, available - delay_credit - labor_recovered)
   Settlement {
     approved,
     delay_credit,

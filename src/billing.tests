@@ -110,3 +110,20 @@ test "parts are recovered from what the delay credit and the labor leave" {
       == (labor, parts, payment)
   }
 }
+
+test "a recovery that's given back covers the delay credit and the labor before it's paid out" {
+  cases: List<(Aed, Aed, Aed, Aed)> = [(-4, 9, 0, 0), (-20, 10, 15, 0), (-40, 10, 20, 15)]
+  for (overpaid_parts, credit, labor, payment) in cases {
+    balance = Balance {
+      accrued: 10,
+      accrued_if_rejected: 10,
+      deducted: 0,
+      overpaid_labor: 20,
+      overpaid_parts,
+    }
+
+    result = settle([Checked { outcome: :accepted, approved: 5 }], balance)
+    expect (result.delay_credit, result.labor_recovered, result.payment) == (credit, labor, payment)
+    expect result.parts_recovered == overpaid_parts
+  }
+}

@@ -530,5 +530,13 @@ pub Migrations is db.Schema {
           select 1 from invoice_line where kind = 'labor' and item_id = new.id and approved > 0)
         """,
     ),
+
+    // A recovery is given back if the confirmation behind its warranty is taken back.
+    db_rules.on_update(
+      "parts_given_back_were_recovered",
+      "invoice",
+      "new.parts_recovered >= 0 or (select sum(parts_recovered) from invoice) >= 0",
+    ),
+    db.step("give_back_parts", "alter table invoice drop constraint invoice_parts_recovered_check"),
   ]
 }

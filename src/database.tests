@@ -332,6 +332,28 @@ test "the database refuses to pay for a part twice, above its price, unconfirmed
   })
 }
 
+fn gives_back(amount: Int) -> Sql {
+  """
+    update invoice set status = 'approved', approved = 0, delay_credit = 0,
+      parts_recovered = {-amount}, payment = {amount}
+    where id = 2
+    """
+}
+
+test "the database gives back no more for parts than was recovered" {
+  scenes.with_parts(airport => {
+    earlier = airport.job(0h, "jam", ["HEAD"])
+    airport.confirm(airport.job(960h, "poor_print", ["HEAD"]))
+    _ = scenes.approval(airport.submit("A", [scenes.head(2)]))
+    airport.confirm(earlier)
+    _ = airport.submit("B", [bill("call_out", 1, 0)])
+    _ = scenes.approval(airport.submit("C", [bill("call_out", 1, 150)]))
+
+    expect is_allowed(pays(0, 0))
+    expect not is_allowed(gives_back(151)) and is_allowed(gives_back(150))
+  })
+}
+
 // As an earlier build left them: a visit, and the invoice that paid its fee.
 const before_parts: Sql = """
   insert into kiosk (code, terminal) values ('K-1', 'T1');

@@ -178,6 +178,7 @@ fn show_paid_repeats(_: SignedIn<Bearer>, edit tx: Tx) -> PaidRepeats { paid_rep
 pub data PaidPart is Json, Row { fitting_id: Int, invoice_id: Int, paid: Aed }
 pub data PaidParts is Json { recovered: Aed, outstanding: Aed, parts: List<PaidPart> }
 
+// What's outstanding is negative if more was recovered than today's warranties cover.
 pub fn paid_warranty_parts(edit tx: Tx) -> PaidParts {
   kiosk_ids = tx.all<Int>("""
     select distinct kiosk_id
