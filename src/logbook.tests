@@ -27,7 +27,7 @@ pub data Visit {
   left: Int,
   priced_in: Int,  // The hour of arrival that it was first logged with.
   work: List<Work>,
-  is_final: Bool = false,
+  is_final: Bool = false,  // Its fee was paid, or one of its repairs was rejected.
 }
 
 pub data Denial { id: Int, kiosk: Text, start: Int, end: Int? }
@@ -46,7 +46,8 @@ pub data Logbook {
   denials: List<Denial> = [],
   paid: List<Paid> = [],
   deducted: Aed = 0,
-  paid_out: Aed = 0,  // The total of every payment.
+  parts_recovered: List<Aed> = [],  // By each approval.
+  paid_out: Aed = 0,                // The total of every payment.
 }
 
 pub fn Logbook.terms_at(self, hour: Int) -> Terms {
@@ -146,6 +147,29 @@ pub fn Logbook.confirm(edit self, id: Int, visit_id: Int, hour: Int) {
       if work.fault_id == id { work.fault_id = next_id }
     }
   }
+}
+
+pub fn Logbook.is_confirmed(self, work: Work) -> Bool {
+  work.repaired is not none
+    and @fault(work.fault_id) is some(fault)
+    and fault.repaired == work.repaired
+}
+
+// Returns why the work's confirmation can't be taken back, if it can't.
+pub fn Logbook.unconfirm_refusal(self, work: Work) -> Text? {
+  fault = @fault(work.fault_id) else panic("work is on a known fault")
+  if not @is_confirmed(work) { return "not_confirmed" }
+  if @faults.any(other => other.trouble == fault.trouble and other.id > fault.id) {
+    return "came_back"
+  }
+
+  for paid in @paid {
+    Line { kind, item_id, .. } = paid.line
+    if kind == "labor" and item_id == fault.id { return "repair_paid" }
+    if kind == "part" and work.parts.any(part => part.id == item_id) { return "repair_paid" }
+  }
+
+  none
 }
 
 pub fn Logbook.status(self, fault: Fault) -> Text {

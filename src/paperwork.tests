@@ -243,7 +243,8 @@ fn Play.extend_visit(edit self) {
 
 fn Play.strike_visit(edit self) {
   visit = pick(edit @rng, @book.visits) else return
-  if is_accepted(@airport.staff.delete("/visits/{visit.id}"), not visit.is_final) {
+  is_valid = not visit.is_final and not visit.work.any(work => @book.is_confirmed(work))
+  if is_accepted(@airport.staff.delete("/visits/{visit.id}"), is_valid) {
     @book.visits.retain(each => each.id != visit.id)
   }
 }
@@ -254,7 +255,6 @@ fn Play.confirm(edit self, visit_id: Int, work: Work) {
     and (@book.claimed(fault) == made or @book.overtaken(fault).has(made))
   reply = @airport.decide(work.fault_id, visit_id, "confirm")
   if is_accepted(reply, is_valid) and work.repaired is some(hour) {
-    if edit @book.visit(visit_id) is some(kept) { kept.is_final = true }
     @book.confirm(work.fault_id, visit_id, hour)
   }
 }
@@ -274,6 +274,25 @@ fn Play.confirm_late(edit self) {
   }) else panic("a repair has a visit")
 
   @confirm(visit.id, work)
+}
+
+fn Play.unconfirm(edit self, visit_id: Int, work: Work) {
+  reply = @airport.decide(work.fault_id, visit_id, "unconfirm")
+  if @book.unconfirm_refusal(work) is some(code) {
+    expect reply.status() == 409 and reply.text_at("code") == code
+    return
+  }
+
+  expect reply.status() == 204
+  edit fault = @book.fault(work.fault_id) else panic("work is on a known fault")
+  fault.repaired = none
+  fault.final_start = none
+}
+
+fn Play.unconfirm_any(edit self) {
+  visit = pick(edit @rng, @book.visits) else return
+  work = @rng.choice(visit.work) else return
+  @unconfirm(visit.id, work)
 }
 
 fn Play.reject(edit self) {
@@ -379,7 +398,8 @@ fn Play.decide(edit self, invoice: Invoice, approves: Bool) {
   }
 }
 
-// Chance alone would seldom pay for a part before an earlier one's repair was confirmed.
+// Chance alone would seldom pay for a part before an earlier one's repair was confirmed, or take
+// that confirmation back once the recovery had begun.
 fn Play.pay_part_early(edit self) {
   for trouble in troubles[..2] {
     now = @book.now
@@ -393,9 +413,20 @@ fn Play.pay_part_early(edit self) {
 
   [earlier, later] = copy @book.visits.last_items(2) else panic("both have just been logged")
   @confirm(later.id, later.work[0])
-  @submit_lines([Line { kind: "part", item_id: later.work[0].parts[0].id, amount: 250 }])
-  @decide(@invoices[@invoices.size - 1], approves: true)
+  @pay([Line { kind: "part", item_id: later.work[0].parts[0].id, amount: 250 }])
   @confirm(earlier.id, earlier.work[0])
+  if @rng.chance(0.5) {
+    @pay([
+      Line { kind: "call_out", item_id: later.id, amount: 999 },
+      Line { kind: "labor", item_id: later.work[0].fault_id, amount: 999 },
+    ])
+    @unconfirm(earlier.id, earlier.work[0])
+  }
+}
+
+fn Play.pay(edit self, lines: List<Line>) {
+  @submit_lines(lines)
+  @decide(@invoices[@invoices.size - 1], approves: true)
 }
 
 fn Play.check_payment(edit self, lines: [Line], shown: Reply) {
@@ -404,10 +435,17 @@ fn Play.check_payment(edit self, lines: [Line], shown: Reply) {
     expect shown.json_at("lines.{index}.check.approved") == "{amount}"
   }
 
+  // Nothing stays recovered for a part that no warranty covers.
+  covered = @book.paid_under_warranty().sum(paid => paid.approved)
+  given_back = max(@book.parts_recovered.sum() - covered, 0)
+  recovered = json.decode<Aed>(shown.json_at("settlement.parts_recovered"))
+  expect min(recovered, 0) == -given_back
+  @book.parts_recovered.push(recovered)
+
   // Credit is only deducted if it's due even when every claimed repair holds, and only given back
   // if it isn't due even when they all fail.
   (least, most) = (accrued(@book), accrued(@book.without_claims()))
-  deducted = min(@book.deducted.clamp(least, most), @book.deducted + amounts.sum())
+  deducted = min(@book.deducted.clamp(least, most), @book.deducted + amounts.sum() + given_back)
   expect shown.json_at("settlement.delay_credit") == "{deducted - @book.deducted}"
   expect shown.json_at("settlement.credit_carried") == "{least - deducted}"
   @book.deducted = deducted
@@ -434,6 +472,7 @@ table Step       | weight: F64 {
   strike_visit   | 3.0
   confirm        | 20.0
   confirm_late   | 3.0
+  unconfirm      | 8.0
   reject         | 3.0
   cancel         | 2.0
   deny           | 4.0
@@ -461,6 +500,7 @@ fn Play.take_step(edit self) {
     :strike_visit => @strike_visit()
     :confirm => @confirm_any()
     :confirm_late => @confirm_late()
+    :unconfirm => @unconfirm_any()
     :reject => @reject()
     :cancel => @cancel()
     :deny => @deny()
@@ -486,6 +526,7 @@ fn Play.compare(self) {
 
   owed = @airport.contractor.get("/paid-warranty-parts")
   overpaid = @book.paid_under_warranty().sorted_by(paid => paid.line.item_id)
+  expect owed.json_at("recovered") == "{@book.parts_recovered.sum()}"
   expect owed.int_at("parts.size") == overpaid.size
   for index, paid in overpaid {
     expect owed.int_at("parts.{index}.fitting_id") == paid.line.item_id
@@ -527,6 +568,6 @@ test "paperwork that's entered in any order agrees with a logbook after every st
     // A run in which nothing was at stake would show nothing.
     expect play.book.faults.any(fault => play.book.is_repeat(fault))
     expect play.book.paid.any(paid => paid.line.kind == "labor") and play.book.deducted > 0
-    expect admin().get("/paid-warranty-parts").json_at("recovered") != "0.00"
+    expect play.book.parts_recovered.any(amount => amount > 0)
   })
 }
