@@ -1,7 +1,7 @@
 #!/usr/bin/env python3
 # Sends the built program the largest work orders, visits and invoice that it accepts, recovers an
 # invoice full of parts, gives one kiosk a long history, and confirms a repair that thousands of
-# reports and visits have followed.
+# reports and visits have followed. It also takes back confirmations at those sizes.
 import datetime, http.client, json, os, subprocess, time
 
 ADMIN = "the admin's token for this script"
@@ -94,8 +94,17 @@ def bill_and_recover_parts(staff, contractor):
         invoice = call(contractor, "POST", "/invoices", {"number": f"P-{visit}", "lines": lines})
         return call(ADMIN, "POST", f"/invoices/{invoice['id']}/approve")
 
+    def decide_and_bill_fee(visit, action, billed):
+        for work in call(staff, "GET", f"/visits/{visit}")["work"]:
+            call(staff, "POST", f"/faults/{work['fault_id']}/{action}", {"visit_id": visit})
+        invoice = call(contractor, "POST", "/invoices", {"number": action, "lines": [
+            {"kind": "call_out", "item_id": billed, "amount": 150}]})
+        return call(ADMIN, "POST", f"/invoices/{invoice['id']}/approve")
+
     earlier, later, total = fit(0, "jam"), fit(1, "dead"), 2000 * 1_000_000
     assert confirm_and_bill(later)["payment"] == total
+    assert decide_and_bill_fee(earlier, "confirm", earlier)["parts_recovered"] == 150
+    assert decide_and_bill_fee(earlier, "unconfirm", later)["parts_recovered"] == -150
     assert confirm_and_bill(earlier)["parts_recovered"] == total
     report = call(staff, "GET", "/paid-warranty-parts")
     assert (len(report["parts"]), report["outstanding"]) == (2000, 0)
@@ -150,6 +159,9 @@ def confirm_late_and_bill_stays(staff, contractor):
     assert moved["repeat_of"] == id
     work = call(staff, "GET", f"/faults/{moved['id']}")["work"]
     assert [len(item["parts"]) for item in work] == [10] * 1999
+    for action in ["confirm", "unconfirm"]:
+        call(staff, "POST", f"/faults/{moved['id']}/{action}", {"visit_id": visits[-1]})
+    assert call(staff, "GET", f"/faults/{moved['id']}")["work"] == work
 
     invoice = call(contractor, "POST", "/invoices", {"number": "3", "lines": [
         {"kind": "call_out", "item_id": visit, "amount": 150} for visit in visits]})
