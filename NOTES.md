@@ -28,7 +28,7 @@
 - "The same fault" is the same kiosk, component and symptom. Symptoms come from a fixed list, so that wording can't hide a repeat.
 - Labor has a flat price for each component, however many visits a fault takes. VAT isn't handled.
 - A fault keeps the labor price, repair hours and guarantee that were in force at the time of the report that opened it, even if an earlier report joins it or a late confirmation takes that report away.
-- Until a fault is closed, an earlier report that joins it moves its `reported_at`, clock and downtime back. If that date was mistyped, staff have to cancel the fault and report it again.
+- While a fault is open, an earlier report that joins it moves its `reported_at`, clock and downtime back. If that date was mistyped, staff have to cancel the fault and report it again.
 - A report of a fault that's still open, or that's dated before its confirmed repair, joins that fault, or the oldest if there are several. If its time is inside a guarantee, the fault becomes a repeat, though the report's finding is still `already_reported`.
 - Visits can't overlap or touch, however many technicians come. Those with less than 60 minutes between one's end and the next one's start are one stay, also through a chain of such visits.
 - Call-out lines for one stay are checked as if they named the same visit. The line that's paid has its own visit's fee as its price.
@@ -36,7 +36,7 @@
 - A visit has to list a fault that was open during it, going by the earliest of its reports. Its call-out fee is then the one that was in force on arrival, even if nothing was repaired, or a repair from before it is confirmed once it's been logged.
 - A visit for repeats alone still earns its call-out fee.
 - A visit can be extended even after it's been confirmed or paid. It keeps the fee that it was first logged with.
-- Staff can confirm or reject a fault's latest repair, if the fault hasn't been seen since. Until the fault is closed, they can also confirm a repair that was the last one at or before one of its reports, unless they rejected it. That repair counts as failed until they do.
+- Staff can confirm or reject a fault's latest repair, if the fault hasn't been seen since. While the fault is open, they can also confirm a repair that was the last one at or before one of its reports, unless they rejected it. That repair counts as failed until they do.
 - Such a late confirmation closes the fault at that repair. Its reports from then on become one fault, a repeat or new, with the terms at the earliest of them. That report's finding becomes `repeat` or `new`, and the others' `already_reported`. On a tie it's the one that was entered first.
 - Work from other visits that ended after that earliest report moves to the new fault, with any verdicts. Every visit keeps its fee.
 - Staff can take back a confirmation, and the fault then stands as if that repair had never been confirmed. It keeps its id and terms, a repeat stays a repeat, and earlier rejections stand. Its start moves back to any earlier report that joined it while it was closed.

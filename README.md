@@ -54,6 +54,7 @@ Amounts are dirhams, and times are RFC 3339. A field marked `?` may be left out,
 | Contractor | `POST /visits/:id/extend` | `arrived_at` and `left_at` of a technician whose time overlaps or touches this visit, and no other |
 | Contractor | `POST /visits/:id/work` | One more item of work |
 | Staff | `POST /faults/:id/confirm` or `/reject` | `visit_id` |
+| Staff | `POST /faults/:id/unconfirm` | `visit_id` of the confirmed repair. See [below](#taking-back-a-confirmation) |
 | Staff | `POST /faults/:id/cancel`, `DELETE /visits/:id`, `DELETE /access-denials/:id` | For what was entered by mistake |
 | Contractor | `POST /invoices` | `number`, and up to 2,000 `lines`: `kind`, `item_id`, `amount`. The item of a `call_out` is a visit, of `labor` a fault, and of a `part` a fitting |
 | Manager | `POST /invoices/:id/approve` | `payment_at_most?`, or no body. If the payment would be larger, the answer is 409 `payment_changed`, and nothing changes |
@@ -74,23 +75,35 @@ Anyone who's signed in may read these:
 | `/open-faults` | The open faults in each terminal, with their clocks |
 | `/delay-credits` | Each kiosk's downtime, delay and credit, and how much has been deducted. `credit_if_rejected` is the credit if staff reject every repair that awaits confirmation |
 | `/paid-repeats` | Labor that was paid before its fault was known to be a repeat, and how much of it later payments have recovered |
-| `/paid-warranty-parts` | The `parts` that were paid for before they were known to be under warranty, and how much is `recovered` and `outstanding`. It comes off payments as `parts_recovered`, after the credit and the labor |
+| `/paid-warranty-parts` | The `parts` that were paid for before they were known to be under warranty, and how much is `recovered` and `outstanding`. It comes off payments as `parts_recovered`, after the credit and the labor. A negative `outstanding` is owed back to the contractor |
 | `/invoices/:id` | The payment, and each line's outcome: `accepted`, `over_price`, `repeat`, `unconfirmed`, `canceled`, `failed_repair`, `under_warranty`, `unknown`, `billed_twice` or `already_paid`. Before approval, it's what approving now would give |
 | `/faults/:id`, `/work-orders/:id`, `/visits/:id`, `/terms` | One record in full, or every version of the terms |
 | `/kiosks`, `/parts`, `/work-orders`, `/visits`, `/access-denials`, `/faults?kiosk=&status=`, `/invoices?status=` | A page of `items`. Pass its `next` as `after`. Parts have today's prices and warranties |
 
 Credits are worked out from the whole history each time. With 1,000 kiosks and 100,000 faults, a report or an approval took under a second. One kiosk's cost grows with its faults times its denials, and has to fit in 250 ms. With 2,000 faults and 8,000 denials it took 60 ms. Stays are worked out from every visit, and 200,000 visits added 0.1 s to the check of an invoice. Warranties are worked out afresh too. With 220,000 fittings, checking an invoice took 1 to 5 s, and approving 2,000 parts about 2 s more.
 
+## Taking back a confirmation
+
+`/unconfirm` leaves the fault as if that repair had never been confirmed. It awaits confirmation again, its start moves back to its earliest report, and the repair starts no guarantee or warranty. A refusal is a 409 with the first of these codes that applies, and changes nothing:
+
+| Code | Why |
+|-|-|
+| `not_confirmed` | The fault has no confirmed repair on that visit |
+| `came_back` | A later fault has been opened for the same kiosk, component and symptom, even if it was canceled |
+| `repair_paid` | An approved invoice paid something for the fault's labor or that repair's parts. A call-out fee doesn't count |
+
+If another part was recovered under that repair's warranty alone, the next approval gives the money back, as a negative `parts_recovered`. Builds from before this route can't check an invoice while that's owed, so stop them first.
+
 ## Late paperwork
 
 If a fault comes back before staff have confirmed its repair, that repair counts as failed. They can still confirm it, if it was the last one before a report and they haven't rejected it. The fault then closes at that repair, and the reports and work from when it came back move to a fault of their own. Its id is on their work orders.
 
-Some things can't be put right afterward:
+Some things are hard or impossible to put right afterward:
 
-- **Confirm a fault's repairs oldest first.** Confirming a later one first closes the fault, and is final. The earlier repair stays failed, and the contractor is charged for the time in between, even if the kiosk worked.
-- Once a fault is closed, its start never moves. An earlier report that's entered after that is `already_reported`, and doesn't add to the downtime. So enter every report before confirming the repair.
+- **Confirm a fault's repairs oldest first.** Confirming a later one first closes the fault. Unless that confirmation can be taken back, the earlier repair stays failed, and the contractor is charged for the time in between, even if the kiosk worked.
+- While a fault is closed, its start doesn't move. An earlier report that's entered then is `already_reported`, and only adds to the downtime if the confirmation is taken back. So enter every report before confirming the repair.
 - A fault keeps the terms it was opened with. If the terms changed between two of its reports and the later one was entered first, it has the later terms, even once a late confirmation takes that report away. The fault that this opens has the terms at its earliest report. That's the one case in which a late and a prompt confirmation can give different clocks, repeats or charges. So enter reports oldest first.
-- Parts can't be added to work or changed. Until staff decide one of the visit's repairs or its fee is paid, they can strike it so that it's logged again. Work from before there was a price list has no parts, so **the warranties of those parts still have to be checked by hand.**
+- Parts can't be added to work or changed. Unless one of the visit's repairs is confirmed or rejected or its fee is paid, staff can strike it so that it's logged again. Work from before there was a price list has no parts, so **the warranties of those parts still have to be checked by hand.**
 - Fees that were already approved stand, even if their visits now prove to be one stay. They aren't recovered, but that stay earns no further fee.
 
 ## What's proved, and what's only tested
@@ -108,7 +121,7 @@ Some things can't be put right afterward:
 - A fault's clock runs from its `reported_at` to its confirmed or claimed repair, or else to now. It's paused exactly while access was denied, and a repeat goes on from the time that the earlier fault used. The seconds used, carried, paused and late that are shown for a fault follow from that. Moving `reported_at` back to the earliest report, which claimed repair still stands, and `due_at`, are only tested.
 - A kiosk's downtime is the number of seconds in which any of its faults was open. Its delay is the number in which access wasn't denied and an open fault had used up its time. Its credit is that delay, with each second at the one rate that was then in force. That's for the period that's asked about. Asking about the whole history, and adding up the kiosks, are only tested.
 - One more denial makes no second late that wasn't, for the same carried time. That it also gives time back to later repeats is only tested.
-- A payment is the approved lines less the credit and the recovered labor and parts, and is never negative. Nothing is paid out until what was paid for repeats' labor and for parts under warranty has been recovered, and no more than that is taken. Parts are recovered last. Finding that labor and those parts, and what has been recovered before, is only tested.
+- A payment is the approved lines less the credit and the recovered labor and parts, and is never negative. Nothing is paid out until what was paid for repeats' labor and for parts under warranty has been recovered, and no more than that is taken. Parts are recovered last. If more was recovered for parts than is now owed, all of the excess is given back, and it covers any credit or labor that's owed before it's paid out. Finding that labor and those parts, and what has been recovered before, is only tested.
 - An approval never returns a payment above the manager's figure. Reading that figure, and that a payment within it is approved, are only tested.
 - The credit that was deducted before, what's deducted now and what's carried add up to what has accrued. Giving credit back never leaves less deducted than would be due if every unconfirmed repair were rejected. Working that figure out is only tested.
 
@@ -116,10 +129,10 @@ Some things can't be put right afterward:
 
 - Visits don't overlap or shrink, and a fault isn't opened until the last of its kind is repaired or canceled.
 - When a report is dated inside a guarantee that's on record, its fault is marked as a repeat, and it stays marked.
-- A fault is only recorded as repaired if staff confirmed that repair, and a closed one isn't reopened. Its start only moves back, and only until it's closed. A new denial is in the name of staff.
+- A fault is only recorded as repaired if staff confirmed that repair, and a canceled one isn't reopened. A repaired one is only reopened if its confirmation is gone, no later fault of its kind exists, and neither its labor nor that repair's parts were paid for. A fault's start only moves back, and only while it's open. A new denial is in the name of staff.
 - Work only moves to a later fault of the same kind, and only if its visit began after the confirmed repair.
 - When a line is paid, the charge hasn't been paid before, nor has any other visit of its stay, and it gets no more than was billed or than the price on record. Labor was confirmed, isn't a repeat, and was reported outside every earlier guarantee. A part's repair was confirmed, and no earlier confirmed fitting's warranty covers it.
 - A fitting is only added to a repair that staff haven't decided, and one that was paid for isn't deleted.
-- When an invoice is approved, its total is that of its lines, and its payment isn't negative. After that neither it nor its lines can change.
+- When an invoice is approved, its total is that of its lines, its payment isn't negative, and it gives back no more for parts than has been recovered. After that neither it nor its lines can change.
 
-**Only tested:** the routes and their SQL, who may call each, a token that's withdrawn during a write, simultaneous requests, a retry after a lost reply, the upgrade of stored reports, faults, work and invoices, and the largest requests. Two hour-by-hour models are compared with the real routes. One plays orderly weeks of work. The other enters reports, visits and denials late and out of order, with rejections, cancellations, extended and struck visits, spare parts, new terms and prices, and approvals in between, and is compared after every step. Two kiosks with the same random history, under one set of terms, have to end with the same clocks, repeats and charges, when one's repairs are confirmed at once and the other's late.
+**Only tested:** the routes and their SQL, who may call each, that a confirmation which was taken back starts no guarantee or warranty, a token that's withdrawn during a write, simultaneous requests, a retry after a lost reply, the upgrade of stored reports, faults, work and invoices, and the largest requests. Two hour-by-hour models are compared with the real routes. One plays orderly weeks of work. The other enters reports, visits and denials late and out of order, with rejections, confirmations that are taken back, cancellations, extended and struck visits, spare parts, new terms and prices, and approvals in between, and is compared after every step. Two kiosks with the same random history, under one set of terms, have to end with the same clocks, repeats and charges, when one's repairs are confirmed at once and the other's late.
