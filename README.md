@@ -108,22 +108,39 @@ Some things are hard or impossible to put right afterward:
 
 ## What's proved, and what's only tested
 
-**Proved.** Proofs cover the calculations, given the records that are passed to them. They stop at the SQL, so loading the right rows in the right order, and saving or showing the answer, are only tested.
+**Proved.** Proofs cover the calculations, given the records that are passed to them. Finding those records, such as earlier payments, confirmed fittings and the amounts still to recover, is only tested. So is saving or showing each answer.
 
-- A report joins the oldest fault of its kind that was unrepaired at the stated time, if there is one. It shows a repeat exactly when that time is under any earlier repair's guarantee, however late it's entered. That supposes that the earlier faults were repaired one after another, which the database checks.
-- A repair is found to have held until its fault came back exactly when it's the last one at or before some report, and the fault came back at the first report from that repair on. Refusing a rejected repair, and moving the reports and work, are only tested.
+Faults and visits:
+
+- A report joins the oldest fault of its kind that was unrepaired at the report's time, if there is one.
+- A report shows a repeat exactly when its time is under any earlier repair's guarantee, however late it's entered. This supposes that the earlier faults were repaired one after another, which the database checks.
+- A repair qualifies for a late confirmation exactly when it's the last one at or before one of its fault's reports. The fault came back at the first report from that repair on. Refusing a rejected repair, and moving the reports and work, are only tested.
 - Two visits are one stay exactly when every gap between them is under 60 minutes.
-- An invoice pays no labor for a fault that's marked as a repeat or isn't confirmed. It pays a stay's fee or a fault's labor on one line at most, and not if it's on record as paid, under any of the stay's visits. Finding those earlier payments is only tested. The first line for any other known fee or labor gets what it billed, up to the price. The reason that a line is given is true, but which is shown when several are is only tested.
-- A confirmed fitting is under warranty exactly when an earlier one of the same part in the same kiosk has a warranty that hadn't run out. Leaving out the unconfirmed ones is only tested.
-- An invoice pays for a fitting on one line at most, and only if its own repair is confirmed, it wasn't found to be under warranty and it isn't on record as paid. It then gets what was billed, up to its price. A refused part is given the first reason that applies, though that `billed_twice` and `already_paid` come first is only tested.
-- A new fitting only asks for the price list at the time of its repair. Finding that version, and refusing a bad list of parts, are only tested.
-- A new fault or visit only asks for the terms at its stated time. Finding that version, and taking the component's price from it, are only tested.
-- A fault's clock runs from its `reported_at` to its confirmed or claimed repair, or else to now. It's paused exactly while access was denied, and a repeat goes on from the time that the earlier fault used. The seconds used, carried, paused and late that are shown for a fault follow from that. Moving `reported_at` back to the earliest report, which claimed repair still stands, and `due_at`, are only tested.
-- A kiosk's downtime is the number of seconds in which any of its faults was open. Its delay is the number in which access wasn't denied and an open fault had used up its time. Its credit is that delay, with each second at the one rate that was then in force. That's for the period that's asked about. Asking about the whole history, and adding up the kiosks, are only tested.
-- One more denial makes no second late that wasn't, for the same carried time. That it also gives time back to later repeats is only tested.
-- A payment is the approved lines less the credit and the recovered labor and parts, and is never negative. Nothing is paid out until what was paid for repeats' labor and for parts under warranty has been recovered, and no more than that is taken. Parts are recovered last. If more was recovered for parts than is now owed, all of the excess is given back, and it covers any credit or labor that's owed before it's paid out. Finding that labor and those parts, and what has been recovered before, is only tested.
-- An approval never returns a payment above the manager's figure. Reading that figure, and that a payment within it is approved, are only tested.
-- The credit that was deducted before, what's deducted now and what's carried add up to what has accrued. Giving credit back never leaves less deducted than would be due if every unconfirmed repair were rejected. Working that figure out is only tested.
+- Terms and prices are only looked up for the time when the report, visit or repair happened, however late it's entered. That the lookup gives the right price is only tested.
+
+Clocks and delay:
+
+- A fault's clock runs from its `reported_at` to its repair, even one that still awaits confirmation, or else to now. It's paused exactly while access was denied, and a repeat goes on from the time that the earlier fault used. The seconds that are shown for a fault follow from that. Moving `reported_at` back, choosing which claimed repair counts, and `due_at` are only tested.
+- A kiosk's downtime counts each second once, however many faults overlap. Each fault counts over the same period as its clock, including pauses, so a claimed repair ends its downtime while it's still listed in `/open-faults`.
+- A kiosk's delay is the downtime in which access wasn't denied and one of the faults had used up its time. Its credit prices each such second at the rate then in force, and is rounded down to a fils. That the totals cover every kiosk's whole history is only tested.
+- A denial never adds to the delay, supposing that it leaves the time that repeats start from unchanged. Its effect on that time is only tested.
+
+Invoice lines:
+
+- No labor is paid for a fault that's marked as a repeat, or whose repair isn't confirmed.
+- No part is paid for unless its own repair is confirmed and it isn't under warranty. It's under warranty exactly when an earlier confirmed fitting of the same part, in the same kiosk, had a warranty that hadn't run out.
+- A stay's fee, a fault's labor or a fitting is paid on one line at most, and not if an earlier invoice paid it. That holds whichever of a stay's visits is billed.
+- The first line for anything that's earned and unpaid gets what it billed, up to its price.
+- The reason that a line is given is true. Which one is shown when several apply is partly proved for parts, and otherwise only tested.
+
+Payments:
+
+- A payment is the approved lines less the credit and the recovered labor and parts, and is never negative.
+- Nothing is paid out until what was paid for repeats' labor and for parts under warranty has been recovered, and no more than that is taken. Parts are recovered last.
+- If more was recovered for parts than is now owed, all of the excess is given back. It first covers any credit or labor that's owed.
+- The credit that was deducted before, what's deducted now and what's carried add up to what has accrued.
+- A deducted credit should never be given back on the contractor's word alone. That's only proved for the total of all kiosks: a negative `delay_credit` gives back no more than would be due back if staff rejected every unconfirmed repair. Working out that limit is only tested. **An unconfirmed repair can still set one kiosk's deducted credit against what another owes, and so raise a payment.** See bug 1 in [REVIEWS.md](REVIEWS.md).
+- Every approval that has a `payment_at_most` checks the payment against it, and is refused if the payment is larger. Reading that figure, and that a payment within it is approved, are only tested.
 
 **Checked at run time,** by the database, whichever route writes:
 
@@ -135,4 +152,4 @@ Some things are hard or impossible to put right afterward:
 - A fitting is only added to a repair that staff haven't decided, and one that was paid for isn't deleted.
 - When an invoice is approved, its total is that of its lines, its payment isn't negative, and it gives back no more for parts than has been recovered. After that neither it nor its lines can change.
 
-**Only tested:** the routes and their SQL, who may call each, that a confirmation which was taken back starts no guarantee or warranty, a token that's withdrawn during a write, simultaneous requests, a retry after a lost reply, the upgrade of stored reports, faults, work and invoices, and the largest requests. Two hour-by-hour models are compared with the real routes. One plays orderly weeks of work. The other enters reports, visits and denials late and out of order, with rejections, confirmations that are taken back, cancellations, extended and struck visits, spare parts, new terms and prices, and approvals in between, and is compared after every step. Two kiosks with the same random history, under one set of terms, have to end with the same clocks, repeats and charges, when one's repairs are confirmed at once and the other's late.
+**Only tested:** the routes and their SQL, who may call each, refusing a bad list of parts, that a confirmation which was taken back starts no guarantee or warranty, a token that's withdrawn during a write, simultaneous requests, a retry after a lost reply, the upgrade of stored reports, faults, work and invoices, and the largest requests. Two hour-by-hour models are compared with the real routes. One plays orderly weeks of work. The other enters reports, visits and denials late and out of order, with rejections, confirmations that are taken back, cancellations, extended and struck visits, spare parts, new terms and prices, and approvals in between, and is compared after every step. Two kiosks with the same random history, under one set of terms, have to end with the same clocks, repeats and charges, when one's repairs are confirmed at once and the other's late. That history is entered in order of time. With reports out of order the two can differ, as in bug 2 in [REVIEWS.md](REVIEWS.md).
