@@ -61,3 +61,28 @@ README.md or NOTES.md allows most of these, and none is counted as a bug. Each c
 - About 11,000 random steps with many ties, from four callers at once who shared kiosks. None got a 5xx, no line's item was paid twice, and all paid labor and parts had a confirmed repair. One raced visit got a 409 with no `code`.
 - Killing the server during a 2,000-line approval. The invoice was still `submitted` after the restart, and four retries at once with one idempotency key all got the same answer.
 - Work orders and visits of 200 items, and `/open-faults` with 14,000 open faults in 1,000 kiosks, which took 0.7 s.
+
+## 2027-01-08, second review, at dceae62
+
+No new bug was found. The code is the same as above, so those two bugs are still open. This review looked at fine times, upgrades, two copies of the server, and mistakes that can't be put right. It used the built program, with the same terms and words as above.
+
+### For the owner to decide
+
+Each of these follows the written rules, so none is counted as a bug. The worst is first.
+
+- **A repair logged under the wrong fault can block the real one.** A's job at 0, with HEAD, awaited confirmation. A visit that repaired B at 500 also claimed A by mistake. Once B's repair was rejected, or confirmed and paid, that visit couldn't be struck, and confirming A's real repair got 409 `wrong_visit`. Confirming the mistaken one charged 4,960 for time when A worked, and made the HEAD a `failed_repair`. Rejecting it left A open, with credit accruing and the real repair refused as `no_repair`. What worked was to invent a report at 2, confirm late, and cancel the fault that this opened. No route removes one item of work.
+- **Taking back a confirmation can wake a wrongly dated report.** After a job at 8,784, a report dated a year too early, at 0, was `already_reported` and cost nothing. Staff took back the confirmation and confirmed again, and the credit went from 0 to 87,810. The ticket asks for the start to move, but both answers were a bare 204.
+- **A canceled fault goes on earning fees.** A report at 0 was canceled, as NOTES.md advises for a mistyped date. The contractor then logged 100 daily visits for it, and they were approved at 15,000. The fault counts as open from its stated time until the cancellation was entered, and such visits need no word from staff.
+- **A denial that nobody ends stops a kiosk's credit for good.** One from 0 was still running after a confirmed job at 10. A fault at 2,000 that took 44 hours then had no credit, in place of 400, and its invoice was paid in full.
+- **A mistyped extension can't be undone once the fee is paid.** A paid visit was extended to end a year later. It couldn't be struck or shrunk, and a visit at 2,001 got 409 `same_visit`. Work can still be added to it, but no other fee can be earned in that year.
+- **`payment_at_most` is ignored in the URL.** `POST /invoices/1/approve?payment_at_most=1` was approved, and paid 200. README.md puts the figure in the body, where a null or a misspelling is refused.
+- **Striking a denial leaves no record in the API.** One member of staff struck another's denial, which raised a credit from 0 to 400. No route then shows that it existed.
+- **A duplicate report can make a mistaken confirmation final.** After a job at 0, a report at 1 opened a repeat. Staff canceled that, and taking back the confirmation still got 409 `came_back`, as the ticket asks.
+
+### Tried, with nothing wrong
+
+- 30,000 random steps against a separate model, with times to the microsecond, several UTC offsets, and terms and prices that changed along the way. Findings, refusals, clocks, `due_at`, stays, warranties, line outcomes and settlements all agreed. It reached a recovery of labor once and of parts nine times, and never gave a part's recovery back.
+- Upgrading 48 random databases that were written by the builds at c676c19 and 46a5d49, and then working on them. Approved invoices kept their figures, starts and repeats matched the stored reports, and nothing got a 5xx.
+- Two copies on one database, with 100 races each of: taking back a confirmation against an approval and against a report, striking a visit against its approval, and three approvals that shared a stay and a credit. Each came out as if the requests had run in turn. A withdrawn token stopped working on the other copy at once, and both carried on after their database connections were cut.
+- Growing to 24,000 jobs with a visit each, and 48,000 fittings. Approvals of 2,000 fees, labor charges or parts took 1.5 to 3.7 s throughout.
+- An approval whose body was chunked, cut short, of another content type or had the figure twice. Idempotency keys that were used again for another invoice, by another caller, or after a new confirmation. README.md's example, as written.
