@@ -8,6 +8,7 @@ import server/scenarios { Reply, TestClient, as_user }
 import server/test_db
 import ./database
 import ./main
+import ./money { Aed }
 import ./terms { Terms }
 
 const admin_token: Str = "the admin's token for tests"
@@ -228,4 +229,13 @@ pub fn Job.fee_and_labor(self) -> List<Text> {
 pub fn as_sum(settlement: Reply) -> Text {
   names = ["approved", "delay_credit", "labor_recovered", "parts_recovered"]
   "{names.map(name => settlement.json_at(name)).join(" - ")} = {settlement.json_at("payment")}"
+}
+
+// Approves an invoice for the lines, and returns its total, delay credit, payment and the credit
+// that's carried.
+pub fn Airport.figures(self, number: Str, lines: [Text]) -> List<Aed> {
+  settlement = approval(@submit(number, lines))
+  ["approved", "delay_credit", "payment", "credit_carried"].map(
+    name => json.decode<Aed>(settlement.json_at(name))
+  )
 }
