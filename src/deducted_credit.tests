@@ -1,18 +1,23 @@
 // Claims repairs for delay whose credit has been deducted, through the real routes.
 import json
 import keys
+import random
 import server/scenarios
-import ./scenes { Airport, Job, bill, head, long_ago, with_parts }
+import ./scenes { Airport, Job, admin, approval, bill, head, long_ago, with_parts }
+import ./terms { Terms }
 
 with scenarios
 with Keys, keys.KeyChecks = scenes.test_keys()
 
-// Reports a jam in K-1, and denies access for good 44 hours later, so that its credit stays at 400.
-fn Airport.stuck_jam(self, start: Duration) -> Int {
-  id = @report("K-1", long_ago(start))
-  denial = json.object().put("kiosk", "K-1").put("started_at", long_ago(start + 44h)).finish()
+fn Airport.deny_for_good(self, kiosk: Str, start: Duration) {
+  denial = json.object().put("kiosk", kiosk).put("started_at", long_ago(start)).finish()
   expect @staff.post("/access-denials", denial).status() == 201
-  id
+}
+
+// Reports a jam in K-1. Access is denied from 44 hours later, so its credit stays at 400.
+fn Airport.stuck_jam(self, start: Duration) -> Int {
+  @deny_for_good("K-1", start + 44h)
+  @report("K-1", long_ago(start))
 }
 
 // Reports a fault, and confirms its repair. One that took 44 hours has a credit of 400.
@@ -66,5 +71,68 @@ test "a claimed repair puts off credit that hasn't been deducted, though another
     slow = airport.finish("K-2", "jam", 200h, 44h, ["HEAD"])
     expect airport.figures("A", [head(1)]) == [900, 400, 500, 0]
     expect airport.figures("B", slow.fee_and_labor()) == [350, 0, 350, 0]
+  })
+}
+
+data Drawn { fault_id: Int, repaired_at: Moment }
+
+// Reports each kind of fault at a random time, and confirms the repairs of about half. Returns the
+// others, each with a time at which the contractor could say that it was repaired.
+fn Airport.draw_faults(self, edit rng: random.Rng, kinds: [(Text, Text)]) -> List<Drawn> {
+  var open = List<Drawn>()
+  for (kiosk, symptom) in kinds {
+    start = 1h * rng.below(250)
+    fault_id = @report(kiosk, long_ago(start), symptom)
+
+    // No two of these visits are in the same part of an hour, so they can't overlap.
+    repaired_at = long_ago(start + 1h * rng.below(50) + 2m * fault_id)
+    drawn = Drawn { fault_id, repaired_at }
+    if rng.chance(0.5) {
+      open.push(drawn)
+    } else {
+      expect @decide(fault_id, @log_repair(drawn), "confirm").status() == 204
+    }
+  }
+
+  open
+}
+
+fn Airport.log_repair(self, drawn: Drawn) -> Int {
+  Drawn { fault_id, repaired_at } = drawn
+  @visit(repaired_at - 1m, repaired_at, [scenes.repaired(fault_id, repaired_at)]).int_at("id")
+}
+
+test "once a fault's credit is deducted, claiming its repair changes no payment, whatever is owed" {
+  var rng = random.new(u64(each(1..=12)))
+  scenes.with_server(() => {
+    airport = scenes.open_airport(Terms { ..scenes.usual_terms, call_out_fee: 100_000 })
+    var kinds = List<(Text, Text)>()
+    for kiosk in ["K-1", "K-2", "K-3"] {
+      _ = airport.deny(kiosk, long_ago(1h * rng.below(100)), long_ago(1h * rng.between(100, 120)))
+      airport.deny_for_good(kiosk, 300h)
+      for symptom in ["jam", "dead", "damaged", "other"] { kinds.push((kiosk, symptom)) }
+    }
+
+    // Each round's fee covers all the credit so far.
+    rng.shuffle(edit kinds)
+    var deducted = List<Drawn>()
+    for round in 0..4 {
+      open = airport.draw_faults(edit rng, kinds[3 * round..3 * round + 3])
+      start = 1000h + 10h * round
+      visit =
+        airport.repair(airport.report("K-1", long_ago(start), "poor_print"), start, start + 1h, [])
+      id = airport.submit("{round}", [bill("call_out", visit.visit_id, 100_000)])
+      unclaimed = admin().get("/invoices/{id}")
+
+      for drawn in deducted { _ = airport.log_repair(drawn) }
+      settlement = approval(id)
+      for name in ["delay_credit", "payment"] {
+        expect settlement.json_at(name) == unclaimed.json_at("settlement.{name}")
+      }
+
+      expect settlement.json_at("credit_carried")
+        == admin().get("/delay-credits").json_at("outstanding")
+      deducted = open
+    }
   })
 }
