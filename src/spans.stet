@@ -7,6 +7,8 @@ pub type Second = Int where -(1 << 40) <= it <= 1 << 40
 // It has the seconds from `start` up to `end`, and is empty unless `end` is later.
 pub data Span { start: Second, end: Second }
 
+pub const all_time = Span { start: -(1 << 40), end: 1 << 40 }
+
 pub spec fn covers(spans: [Span], second: Int) -> Bool {
   any span in spans { span.start <= second < span.end }
 }
@@ -63,6 +65,60 @@ pub fn after_free_seconds(spans: [Span], from: Second, wanted: u32) -> Int {
 
   proof gap_then_span(spans, from, reached, reached + left, reached + left)
   reached + left
+}
+
+// Each span has a second in it, and ends before the next one begins.
+pub spec fn is_tidy(spans: [Span]) -> Bool {
+  every index, span in spans {
+    span.start < span.end and every earlier in spans[..index] { earlier.end < span.start }
+  }
+}
+
+// Returns the seconds that are in `spans` but not in `holes`.
+pub fn without(spans: [Span], holes: [Span]) -> List<Span> {
+  claim every second: Int {
+    covers(result, second) == (covers(spans, second) and not covers(holes, second))
+  }
+
+  claim is_tidy(result)
+
+  gaps(gaps(spans) + holes)
+}
+
+// Returns the seconds that are in both.
+pub fn common(spans: [Span], others: [Span]) -> List<Span> {
+  claim every second: Int {
+    covers(result, second) == (covers(spans, second) and covers(others, second))
+  }
+
+  without(spans, gaps(others))
+}
+
+fn gaps(spans: [Span]) -> List<Span> {
+  claim every second: Int {
+    covers(result, second)
+      == (all_time.start <= second < all_time.end and not covers(spans, second))
+  }
+
+  claim is_tidy(result)
+
+  ordered = in_order(spans)
+  var found = List<Span>(), reached: Second = all_time.start
+  for index, span in ordered {
+    invariant every second: Int {
+      covers(found, second) == (all_time.start <= second < reached and not covers(spans, second))
+    }
+
+    invariant every done in ordered[..index] { done.end <= max(reached, done.start) }
+    invariant is_tidy(found) and every gap in found { gap.end < reached }
+
+    if span.end <= max(reached, span.start) { continue }
+    if reached < span.start { found.push(Span { start: reached, end: span.start }) }
+    reached = span.end
+  }
+
+  if reached < all_time.end { found.push(Span { start: reached, end: all_time.end }) }
+  found
 }
 
 fn in_order(spans: [Span]) -> List<Span> {
