@@ -54,22 +54,37 @@ fn unpaused_seconds(overruns: [Span], pauses: [Span], window: Span) -> Int {
   spans.free_seconds(pauses, window) - spans.free_seconds(overruns + pauses, window)
 }
 
+pub data Credit { late: List<Span>, amount: Aed }
+
 // Delay is priced by the second, and the kiosk's total is rounded down to a fils.
-pub fn credit(runs: [Run], pauses: [Span], rates: [Rate]) -> Aed {
-  claim result.units
+pub fn credit(runs: [Run], pauses: [Span], rates: [Rate]) -> Credit {
+  claim every second: Int { covers(result.late, second) == is_late(runs, pauses, second) }
+  claim result.amount.units
     == rates.sum(rate => count_late(runs, pauses, rate.during) * rate.per_hour.units) / 3600
 
-  // This sweeps the pauses once for each run, which is too slow to do again for each rate.
-  overruns = overruns_of(runs, pauses)
+  late = spans.without(overruns_of(runs, pauses), pauses)
+  Credit { late, amount: rounded(worth(late, rates)) }
+}
+
+pub spec fn count_covered(seconds: [Span], window: Span) -> Int {
+  range_list(window.start, window.end).count(second => covers(seconds, second))
+}
+
+// The exact credit for these seconds of delay, in 3,600ths of a fils.
+pub fn worth(late: [Span], rates: [Rate]) -> Int {
+  claim result == rates.sum(rate => count_covered(late, rate.during) * rate.per_hour.units)
+
   var total = 0
   for rate in rates {
-    late = unpaused_seconds(overruns, pauses, rate.during)
-    prove late == count_late(runs, pauses, rate.during)
-    total += late * rate.per_hour.units
+    seconds = unpaused_seconds(late, [], rate.during)
+    prove seconds == count_covered(late, rate.during)
+    total += seconds * rate.per_hour.units
   }
 
-  Aed.units(total / 3600)
+  total
 }
+
+pub fn rounded(worth_in_all: Int) -> Aed { Aed.units(worth_in_all / 3600) }
 
 // Recording a denial can only help the contractor: no second becomes late because of it. This takes
 // the time that each run carries as given.

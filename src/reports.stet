@@ -87,7 +87,7 @@ pub fn credits(edit tx: Tx) -> List<KioskCredit> {
     records = timelines.load(edit tx, kiosk.code)
     timeline = records.timeline(now)
     runs = timeline.runs.values()
-    credit = delays.credit(runs, timeline.pauses, rates)
+    credit = delays.credit(runs, timeline.pauses, rates).amount
     found.push(KioskCredit {
       kiosk: kiosk.code,
       terminal: kiosk.terminal,
@@ -95,7 +95,7 @@ pub fn credits(edit tx: Tx) -> List<KioskCredit> {
       late_seconds: delays.late_seconds(runs, timeline.pauses, ever),
       credit,
       credit_if_rejected: match records.timeline_if_rejected(now) {
-        some(rejected) => delays.credit(rejected.runs.values(), rejected.pauses, rates)
+        some(rejected) => delays.credit(rejected.runs.values(), rejected.pauses, rates).amount
         none => credit
       },
     })
