@@ -18,6 +18,7 @@
 10. We pay for a fitting once at most, only if our staff confirmed that very repair, and never more than was billed or than its price.
 11. Only our staff can take back a confirmation.
 12. A repair whose confirmation was taken back starts no guarantee and no warranty, unless staff confirm it again.
+13. A repair that staff haven't confirmed never wins back a deducted credit, whatever else is owed.
 
 ## Other rules
 
@@ -52,6 +53,8 @@
 - Delay is priced by the second, at the rate in force in that second, and each kiosk's total is rounded down to a fils. It accrues on open faults too, with no cap.
 - A line that's billed below its price is paid as billed, and the rest can't be billed later. A line that was paid nothing can be billed again.
 - Each approval deducts all the delay credit that's outstanding, whichever kiosks the invoice is about. If a late correction shows that too much was deducted, the next approval gives it back, but only as much as would still be too much if every unconfirmed repair were rejected. The rest waits, as a negative `credit_carried`.
+- Until staff confirm a repair, credit that has been deducted stays deducted, and isn't set against what any other fault owes, in that kiosk or another. `credit_carried` is the credit that the invoice couldn't cover, less what would come back.
+- Credit that staff have cleared, as by a denial, still counts as deducted for the same delay until it's given back or set against other delay.
 - An unconfirmed repair puts off credit that hasn't been deducted yet. If staff then reject it, the credit waits for another invoice, so they should decide every repair before the last one.
 - An approval goes by the records as they stand at that moment. Without `payment_at_most`, it can pay more than the manager last saw.
 - `payment_at_most` limits the payment, after credits and recovered labor and parts, and not the total of the lines. It's malformed if it's null, misspelled or finer than a fils.

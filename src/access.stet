@@ -235,3 +235,9 @@ pub fn invoice_lines_for(_: Contractor) -> Writable<InvoiceLines, Everyone> { In
 pub fn invoice_lines_to_decide(_: Manager) -> Writable<InvoiceLines, Everyone> {
   InvoiceLines.rows()
 }
+
+pub type DeductedDelay {}
+DeductedDelay is tables.Shared { name = "deducted_delay" }
+
+pub fn deducted_delay() -> Rows<DeductedDelay> { DeductedDelay.rows().read_only() }
+pub fn deducted_delay_for(_: Manager) -> Writable<DeductedDelay, Everyone> { DeductedDelay.rows() }

@@ -263,22 +263,23 @@ pub data Settlement is Json, Row {
   parts_recovered: Aed,  // The same, for parts under warranty. It's negative if it's given back.
   payment: Aed,
 
-  // The credit that this invoice was too small to cover. If it's negative, that much will be given
-  // back once staff confirm the repairs that have been claimed.
+  // The credit that this invoice was too small to cover, less what will be given back once staff
+  // confirm the repairs that have been claimed.
   credit_carried: Aed,
 }
 
 // How the contractor's account stands before an invoice.
 pub data Balance {
   accrued: Aed,              // All the delay credit there has ever been, if claimed repairs hold.
-  accrued_if_rejected: Aed,  // The same, going by confirmed repairs alone.
+  due: Aed,                  // That, and the deducted credit that only a claimed repair disputes.
+  accrued_if_rejected: Aed,  // All the delay credit, going by confirmed repairs alone.
   deducted: Aed,             // The credit that earlier invoices took, which may prove too much.
   overpaid_labor: Aed,       // Labor that was paid for repeats, and hasn't been recovered yet.
 
   // The same, for parts under warranty. It's negative if a part was recovered, and staff then took
   // back the confirmation that its warranty came from.
   overpaid_parts: Aed,
-}
+} where accrued <= due
 
 pub fn settle(checked: [Checked], balance: Balance) -> Settlement {
   claim result.approved == checked.sum(line => line.approved)
@@ -289,17 +290,17 @@ pub fn settle(checked: [Checked], balance: Balance) -> Settlement {
   // No credit is lost or taken twice, and none is put off while there's money to take it from.
   spec deducted = balance.deducted + result.delay_credit
   claim deducted + result.credit_carried == balance.accrued
-  claim if result.delay_credit > 0 { deducted <= balance.accrued }
-  claim if result.credit_carried > 0 {
+  claim if result.delay_credit > 0 { deducted <= balance.due }
+  claim if deducted < balance.due {
     result.delay_credit == result.approved - min(result.parts_recovered, 0)
   }
 
   // Nothing is paid out while credit is owed, even if a recovery is being given back.
-  claim if result.payment > 0 and balance.overpaid_labor >= 0 { result.credit_carried <= 0 }
+  claim if result.payment > 0 and balance.overpaid_labor >= 0 { deducted >= balance.due }
 
   // Nothing is given back on the contractor's word, and nothing else is held back.
-  claim if result.delay_credit < 0 { deducted >= balance.accrued_if_rejected }
-  claim if result.credit_carried < 0 { deducted <= balance.accrued_if_rejected }
+  claim if result.delay_credit < 0 { deducted >= max(balance.due, balance.accrued_if_rejected) }
+  claim if deducted > balance.due { deducted <= balance.accrued_if_rejected }
 
   // Nothing is paid out until the labor for repeats has been recovered, and no more than that is.
   claim result.labor_recovered <= balance.overpaid_labor
@@ -311,7 +312,7 @@ pub fn settle(checked: [Checked], balance: Balance) -> Settlement {
   claim if result.payment > 0 { result.parts_recovered == balance.overpaid_parts }
   claim if balance.overpaid_parts >= 0 { result.parts_recovered >= 0 }
   claim if result.parts_recovered > 0 and balance.overpaid_labor >= 0 {
-    result.credit_carried <= 0 and result.labor_recovered == balance.overpaid_labor
+    deducted >= balance.due and result.labor_recovered == balance.overpaid_labor
   }
 
   // We keep nothing that was recovered under a warranty which no longer stands.
@@ -319,7 +320,7 @@ pub fn settle(checked: [Checked], balance: Balance) -> Settlement {
 
   approved: Aed = checked.sum(line => line.approved)
   available = approved + max(-balance.overpaid_parts, 0)
-  owed = balance.accrued - balance.deducted
+  owed = balance.due - balance.deducted
   refundable = max(balance.deducted - balance.accrued_if_rejected, 0)
   delay_credit = min(max(owed, -refundable), available)
   labor_recovered = min(balance.overpaid_labor, available - delay_credit)
@@ -330,6 +331,6 @@ pub fn settle(checked: [Checked], balance: Balance) -> Settlement {
     labor_recovered,
     parts_recovered,
     payment: approved - delay_credit - labor_recovered - parts_recovered,
-    credit_carried: owed - delay_credit,
+    credit_carried: balance.accrued - balance.deducted - delay_credit,
   }
 }

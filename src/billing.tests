@@ -57,10 +57,12 @@ test "each line is told why it was cut" {
     == cases.map(each => Checked { outcome: each.1, approved: each.2 })
 }
 
-// `unconfirmed` is the credit that claimed repairs have stopped from accruing.
-fn settled(accrued: Aed, deducted: Aed, unconfirmed: Aed = 0) -> Text {
+// `unconfirmed` is the credit that claimed repairs have stopped from accruing, and `held` is the
+// part of that which had been deducted.
+fn settled(accrued: Aed, deducted: Aed, unconfirmed: Aed = 0, held: Aed = 0) -> Text {
   balance = Balance {
     accrued,
+    due: accrued + held,
     accrued_if_rejected: accrued + unconfirmed,
     deducted,
     overpaid_labor: 0,
@@ -77,12 +79,15 @@ expect settled(10, 30) == "120.00 after -20.00, leaving 0.00"
 expect settled(30, 10, unconfirmed: 50) == "80.00 after 20.00, leaving 0.00"
 expect settled(10, 30, unconfirmed: 50) == "100.00 after 0.00, leaving -20.00"
 expect settled(10, 30, unconfirmed: 5) == "115.00 after -15.00, leaving -5.00"
+expect settled(40, 30, unconfirmed: 50, held: 30) == "60.00 after 40.00, leaving -30.00"
+expect settled(140, 30, unconfirmed: 50, held: 30) == "0.00 after 100.00, leaving 10.00"
 
 test "labor is recovered from what the delay credit leaves, or gives back" {
   cases: List<(Aed, Aed, Aed)> = [(150, 0, 0), (60, 70, 0), (30, 100, 0), (0, 110, 20)]
   for (accrued, recovered, payment) in cases {
     balance = Balance {
       accrued,
+      due: accrued,
       accrued_if_rejected: accrued,
       deducted: 30,
       overpaid_labor: 110,
@@ -97,6 +102,7 @@ test "labor is recovered from what the delay credit leaves, or gives back" {
 test "parts are recovered from what the delay credit and the labor leave" {
   balance = Balance {
     accrued: 10,
+    due: 10,
     accrued_if_rejected: 10,
     deducted: 0,
     overpaid_labor: 20,
@@ -116,6 +122,7 @@ test "a recovery that's given back covers the delay credit and the labor before 
   for (overpaid_parts, credit, labor, payment) in cases {
     balance = Balance {
       accrued: 10,
+      due: 10,
       accrued_if_rejected: 10,
       deducted: 0,
       overpaid_labor: 20,

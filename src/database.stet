@@ -538,5 +538,15 @@ pub Migrations is db.Schema {
       "new.parts_recovered >= 0 or (select sum(parts_recovered) from invoice) >= 0",
     ),
     db.step("give_back_parts", "alter table invoice drop constraint invoice_parts_recovered_check"),
+    db.step(
+      "create_deducted_delay",
+      """
+        create table deducted_delay (
+          id bigserial primary key,
+          kiosk text not null references kiosk (code),
+          started_at timestamptz not null,
+          ended_at timestamptz not null check (started_at < ended_at))
+        """,
+    ),
   ]
 }

@@ -11,8 +11,10 @@ import server/row
 import server/verbs { Verbs }
 import ./access { Bearer, Contractor, Manager }
 import ./billing { Balance, Checked, Labor, Line, Records, Settlement }
+import ./deductions { Ledger }
 import ./faults
 import ./fittings
+import ./ledgers
 import ./money { Aed, Price }
 import ./reports
 import ./stays
@@ -92,7 +94,8 @@ fn approve_up_to(manager: Manager, edit tx: Tx, id: Int, limit: Limit?) -> Settl
   claim if succeeds and limit is some(most) { result.payment <= most }
 
   require_undecided(edit tx, id)
-  Assessment { checked, settlement } = assess(edit tx, id)
+  var books = read_books(edit tx)
+  Assessment { checked, settlement } = assess(edit tx, id, books.balance)
   if limit is some(most) and settlement.payment > most {
     fail error.conflict("the payment would now be {settlement.payment}", code: "payment_changed")
   }
@@ -114,6 +117,8 @@ fn approve_up_to(manager: Manager, edit tx: Tx, id: Int, limit: Limit?) -> Settl
       credit_carried = {settlement.credit_carried}
     where id = {id}
     """)
+  books.ledger.settle(books.balance.deducted + settlement.delay_credit)
+  ledgers.save(manager, edit tx, books.ledger)
   settlement
 }
 
@@ -136,23 +141,30 @@ fn require_undecided(edit tx: Tx, id: Int) {
   }
 }
 
-data Assessment { checked: List<Checked>, settlement: Settlement }
+data Books { balance: Balance, ledger: Ledger }
 
-// Works out what approving the invoice now would pay.
-fn assess(edit tx: Tx, id: Int) -> Assessment {
-  lines = lines_of(edit tx, id)
-  checked = billing.check_lines(lines, records_for(edit tx, lines))
-  credits = reports.credits(edit tx)
+fn read_books(edit tx: Tx) -> Books {
+  accrual = reports.credits(edit tx)
+  ledger = ledgers.load(edit tx, accrual)
   balance = Balance {
-    accrued: credits.sum(kiosk => kiosk.credit),
-    accrued_if_rejected: credits.sum(kiosk => kiosk.credit_if_rejected),
+    accrued: accrual.kiosks.sum(kiosk => kiosk.credit),
+    due: ledger.due(),
+    accrued_if_rejected: accrual.kiosks.sum(kiosk => kiosk.credit_if_rejected),
     deducted: reports.deducted(edit tx),
     overpaid_labor: reports.paid_repeats(edit tx).outstanding,
     overpaid_parts: reports.paid_warranty_parts(edit tx).outstanding,
   }
 
-  settlement = billing.settle(checked, balance)
-  Assessment { checked, settlement }
+  Books { balance, ledger }
+}
+
+data Assessment { checked: List<Checked>, settlement: Settlement }
+
+// Works out what approving the invoice now would pay.
+fn assess(edit tx: Tx, id: Int, balance: Balance) -> Assessment {
+  lines = lines_of(edit tx, id)
+  checked = billing.check_lines(lines, records_for(edit tx, lines))
+  Assessment { checked, settlement: billing.settle(checked, balance) }
 }
 
 fn lines_of(edit tx: Tx, id: Int) -> List<Line> {
@@ -237,7 +249,7 @@ data InvoiceInFull is Json {
 fn show_invoice(_: SignedIn<Bearer>, edit tx: Tx, id: Int) -> InvoiceInFull {
   invoice = error.found(tx.find<Invoice>(access.invoices(), id))
   assessment: Assessment? = match invoice.status {
-    :submitted => assess(edit tx, id)
+    :submitted => assess(edit tx, id, read_books(edit tx).balance)
     :approved => saved_assessment(edit tx, id)
     :rejected => none
   }

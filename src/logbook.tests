@@ -37,6 +37,9 @@ pub data Part { set_in: Int, code: Text, component: Text, price: Int, warranty_d
 pub data Line { kind: Text, item_id: Int, amount: Int }
 pub data Paid { line: Line, approved: Aed }
 
+// For each kiosk and hour, a number of seconds from the start of that hour.
+pub type Delay = Map<(Text, Int), Int>
+
 pub data Logbook {
   now: Int,
   versions: List<Version>,
@@ -46,6 +49,7 @@ pub data Logbook {
   denials: List<Denial> = [],
   paid: List<Paid> = [],
   deducted: Aed = 0,
+  deducted_for: Delay = Map(),
   parts_recovered: List<Aed> = [],  // By each approval.
   paid_out: Aed = 0,                // The total of every payment.
 }
@@ -235,7 +239,7 @@ pub fn Logbook.paid_under_warranty(self) -> List<Paid> {
   @paid.filter(paid => paid.line.kind == "part" and @is_under_warranty(paid.line.item_id))
 }
 
-pub data Totals { hours_down: Int = 0, hours_late: Int = 0, credit: Aed = 0 }
+pub data Totals { hours_down: Int = 0, late_hours: List<Int> = [], credit: Aed = 0 }
 
 // Lives through the kiosk's history an hour at a time, with one stopwatch for each trouble.
 pub fn Logbook.totals(self, kiosk: Str) -> Totals {
@@ -260,18 +264,85 @@ pub fn Logbook.totals(self, kiosk: Str) -> Totals {
     }
 
     totals.hours_down += Int(is_down)
-    totals.hours_late += Int(is_late)
-
-    // Terms that are set in an hour's first second give the rate for all of it.
-    if is_late { totals.credit += @terms_at(hour + 1).delay_credit_per_hour }
+    if is_late {
+      totals.late_hours.push(hour)
+      totals.credit += @rate_in(hour)
+    }
   }
 
   totals
 }
 
+// Terms that are set in an hour's first second give the rate for all of it.
+fn Logbook.rate_in(self, hour: Int) -> Aed { @terms_at(hour + 1).delay_credit_per_hour }
+
 // Returns the logbook as it would be if the contractor had claimed no repairs but the confirmed
 // ones.
 pub fn Logbook.without_claims(self) -> Logbook { Logbook { ..copy self, visits: [] } }
+
+fn Logbook.kiosks(self) -> List<Text> {
+  Set.of(@faults.map(fault => copy fault.trouble.kiosk)).keys()
+}
+
+fn Logbook.delay(self) -> Delay {
+  var delay: Delay = Map()
+  for kiosk in @kiosks() {
+    for hour in @totals(kiosk).late_hours { delay[(kiosk, hour)] = 3600 }
+  }
+
+  delay
+}
+
+fn Logbook.credit_for(self, delay: Delay) -> Aed {
+  var by_kiosk = Map<Text, Int>()
+  for (kiosk, hour), seconds in delay {
+    by_kiosk.get_or_insert(kiosk, 0) += seconds * @rate_in(hour).units
+  }
+
+  by_kiosk.values().sum(exact => Aed.units(exact / 3600))
+}
+
+// Adds to `delay` what `more` has before a second of an hour.
+fn joined(take delay: Delay, more: Delay, before: (Int, Int)) -> Delay {
+  for (kiosk, hour), seconds in more {
+    if hour > before.0 { continue }
+    edit kept = delay.get_or_insert((kiosk, hour), 0)
+    kept = max(kept, if hour < before.0 { seconds } else { min(seconds, before.1) })
+  }
+
+  delay
+}
+
+// The deducted delay that would stand if staff rejected every claimed repair.
+fn Logbook.still_deducted(self) -> Delay {
+  standing = @without_claims().delay()
+  @deducted_for.filter((key, _) => standing.has(key))
+}
+
+// A claimed repair only takes away credit that hasn't been deducted.
+pub fn Logbook.credit_due(self) -> Aed {
+  @credit_for(joined(@still_deducted(), @delay(), (@now, 0)))
+}
+
+// Adds the oldest of `more`, until the credit comes to what has been deducted.
+fn Logbook.topped_up(self, delay: Delay, more: Delay) -> Delay {
+  whole = joined(delay, more, (@now, 0))
+  if @credit_for(whole) <= @deducted { return whole }
+
+  seconds = List.filled_by(3601, second => second)
+  hour = List
+    .filled_by(@now, each => each)
+    .partition_point(each => @credit_for(joined(delay, more, (each, 3600))) < @deducted)
+  second =
+    seconds.partition_point(each => @credit_for(joined(delay, more, (hour, each))) < @deducted)
+  joined(delay, more, (hour, second))
+}
+
+// Records an approval that leaves `total` deducted in all.
+pub fn Logbook.deduct(edit self, total: Aed) {
+  @deducted = total
+  @deducted_for = @topped_up(@topped_up(@still_deducted(), @delay()), @deducted_for)
+}
 
 // What the contract pays for the line's work.
 fn Logbook.price(self, line: Line) -> Aed {

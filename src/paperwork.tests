@@ -442,13 +442,12 @@ fn Play.check_payment(edit self, lines: [Line], shown: Reply) {
   expect min(recovered, 0) == -given_back
   @book.parts_recovered.push(recovered)
 
-  // Credit is only deducted if it's due even when every claimed repair holds, and only given back
-  // if it isn't due even when they all fail.
-  (least, most) = (accrued(@book), accrued(@book.without_claims()))
+  // Credit is only given back if it isn't due even when every claimed repair fails.
+  (least, most) = (@book.credit_due(), accrued(@book.without_claims()))
   deducted = min(@book.deducted.clamp(least, most), @book.deducted + amounts.sum() + given_back)
   expect shown.json_at("settlement.delay_credit") == "{deducted - @book.deducted}"
-  expect shown.json_at("settlement.credit_carried") == "{least - deducted}"
-  @book.deducted = deducted
+  expect shown.json_at("settlement.credit_carried") == "{accrued(@book) - deducted}"
+  @book.deduct(deducted)
 
   // A payment brings the total up to what has been earned, whatever was known at earlier approvals.
   payment = max(@book.earned() - deducted - @book.paid_out, 0)
@@ -538,7 +537,7 @@ fn Play.compare(self) {
   for index, kiosk in kiosks {
     totals = @book.totals(kiosk)
     expect credits.int_at("kiosks.{index}.downtime_seconds") == totals.hours_down * 3600
-    expect credits.int_at("kiosks.{index}.late_seconds") == totals.hours_late * 3600
+    expect credits.int_at("kiosks.{index}.late_seconds") == totals.late_hours.size * 3600
     expect credits.json_at("kiosks.{index}.credit") == "{totals.credit}"
     expect credits.json_at("kiosks.{index}.credit_if_rejected")
       == "{@book.without_claims().totals(kiosk).credit}"

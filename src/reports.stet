@@ -13,6 +13,7 @@ import ./faults { Fault }
 import ./fittings
 import ./kiosks { Kiosk }
 import ./money { Aed }
+import ./spans { Span }
 import ./terms { Version }
 import ./timelines
 import ./times
@@ -69,17 +70,28 @@ fn show_open_faults(_: SignedIn<Bearer>, edit tx: Tx) -> OpenFaults {
   OpenFaults { terminals: terminals.values() }
 }
 
-pub data KioskCredit is Json {
+pub data KioskCredit {
   kiosk: Text,
   terminal: Text,
   downtime_seconds: Int,
   late_seconds: Int,
   credit: Aed,
   credit_if_rejected: Aed,  // If staff reject every repair that awaits confirmation.
+
+  // The seconds that those two credits are for.
+  late: List<Span> = [],
+  late_if_rejected: List<Span> = [],
 }
 
+KioskCredit is Json {
+  skip late
+  skip late_if_rejected
+}
+
+pub data Accrual { kiosks: List<KioskCredit>, rates: List<Rate> }
+
 // Returns all that each kiosk has accrued so far, including for faults that are still open.
-pub fn credits(edit tx: Tx) -> List<KioskCredit> {
+pub fn credits(edit tx: Tx) -> Accrual {
   now = Clock.now()
   (ever, rates) = (timelines.span(times.earliest, now), rates_until(terms.versions(edit tx), now))
   var found = List<KioskCredit>()
@@ -87,21 +99,25 @@ pub fn credits(edit tx: Tx) -> List<KioskCredit> {
     records = timelines.load(edit tx, kiosk.code)
     timeline = records.timeline(now)
     runs = timeline.runs.values()
-    credit = delays.credit(runs, timeline.pauses, rates).amount
+    credit = delays.credit(runs, timeline.pauses, rates)
+    if_rejected = match records.timeline_if_rejected(now) {
+      some(rejected) => delays.credit(rejected.runs.values(), rejected.pauses, rates)
+      none => credit
+    }
+
     found.push(KioskCredit {
       kiosk: kiosk.code,
       terminal: kiosk.terminal,
       downtime_seconds: delays.downtime_seconds(runs, ever),
       late_seconds: delays.late_seconds(runs, timeline.pauses, ever),
-      credit,
-      credit_if_rejected: match records.timeline_if_rejected(now) {
-        some(rejected) => delays.credit(rejected.runs.values(), rejected.pauses, rates).amount
-        none => credit
-      },
+      credit: credit.amount,
+      credit_if_rejected: if_rejected.amount,
+      late: credit.late,
+      late_if_rejected: if_rejected.late,
     })
   }
 
-  found
+  Accrual { kiosks: found, rates }
 }
 
 spec fn is_oldest_first(versions: [Version]) -> Bool {
@@ -152,7 +168,7 @@ pub fn deducted(edit tx: Tx) -> Aed {
 data Credits is Json { accrued: Aed, deducted: Aed, outstanding: Aed, kiosks: List<KioskCredit> }
 
 fn show_credits(_: SignedIn<Bearer>, edit tx: Tx) -> Credits {
-  by_kiosk = credits(edit tx)
+  by_kiosk = credits(edit tx).kiosks
   (accrued, taken) = (by_kiosk.sum(kiosk => kiosk.credit), deducted(edit tx))
   Credits { accrued, deducted: taken, outstanding: accrued - taken, kiosks: by_kiosk }
 }
