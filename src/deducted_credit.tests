@@ -3,6 +3,7 @@ import json
 import keys
 import random
 import server/scenarios
+import ./money { Aed }
 import ./scenes { Airport, Job, admin, approval, bill, head, long_ago, with_parts }
 import ./terms { Terms }
 
@@ -71,6 +72,90 @@ test "a claimed repair puts off credit that hasn't been deducted, though another
     slow = airport.finish("K-2", "jam", 200h, 44h, ["HEAD"])
     expect airport.figures("A", [head(1)]) == [900, 400, 500, 0]
     expect airport.figures("B", slow.fee_and_labor()) == [350, 0, 350, 0]
+  })
+}
+
+// Approves an invoice for `amount`, by way of a prompt job in K-3 that has a HEAD and nothing
+// owing.
+fn Airport.approve_new(self, number: Int, amount: Int) -> List<Aed> {
+  job = @finish("K-3", "jam", 5000h * number, 1h, ["HEAD"])
+  fitting_id = admin().get("/visits/{job.visit_id}").int_at("work.0.parts.0.id")
+  @figures("{number}", [bill("part", fitting_id, amount)])
+}
+
+test "an approval that covers part of the credit deducts the oldest delay, in whichever kiosk" {
+  (claimed, held) = each((1, 170), (2, 70))
+  with_parts(airport => {
+    _ = airport.stuck_jam(10h)  // It's late from 14 to 54, and K-2 from 24 to 64.
+    airport.deny_for_good("K-2", 64h)
+    _ = airport.report("K-2", long_ago(20h))
+    expect airport.approve_new(1, 240) == [240, 240, 0, 560]  // That's all delay up to 31.
+
+    _ = airport.repair(claimed, 10h * claimed, 10h * claimed + 1h, [])
+    owed = Aed(400 - (240 - held))
+    expect airport.approve_new(2, 900) == [900, owed, 900 - owed, Aed(-held)]
+  })
+}
+
+test "a claimed repair puts off the delay that a fault has gained since its credit was deducted" {
+  with_parts(airport => {
+    stuck = airport.stuck_jam(0h)
+    expect airport.approve_new(1, 900) == [900, 400, 500, 0]
+
+    expect airport.staff.delete("/access-denials/1").status() == 204
+    _ = airport.repair(stuck, 1h, 2h, [])
+    expect airport.approve_new(2, 900) == [900, 0, 900, -400]
+  })
+}
+
+test "credit stays deducted when its confirmed repair is taken back, and an earlier one is claimed" {
+  with_parts(airport => {
+    job = airport.finish("K-1", "jam", 0h, 44h)
+    expect airport.approve_new(1, 900) == [900, 400, 500, 0]
+
+    expect airport.decide(job.fault_id, job.visit_id, "unconfirm").status() == 204
+    expect airport.staff.delete("/visits/{job.visit_id}").status() == 204
+    _ = airport.repair(job.fault_id, 1h, 2h, [])
+    _ = airport.finish("K-2", "jam", 200h, 44h)
+    expect airport.approve_new(2, 900) == [900, 400, 500, -400]
+  })
+}
+
+test "credit that a denial cleared stays deducted only if it wasn't given back" {
+  is_given_back = each(false, true)
+  with_parts(airport => {
+    stuck = airport.stuck_jam(0h)
+    expect airport.approve_new(1, 900) == [900, 400, 500, 0]
+
+    // Nothing is given back while another repair's rejection could make it due again.
+    if not is_given_back {
+      _ = airport.repair(airport.report("K-2", long_ago(500h)), 501h, 502h, [])
+    }
+
+    denial_id = airport.deny("K-1", long_ago(0h), long_ago(44h))
+    expect airport.approve_new(2, 900)
+      == if is_given_back { [900, -400, 1300, 0] } else { [900, 0, 900, -400] }
+
+    expect airport.staff.delete("/access-denials/{denial_id}").status() == 204
+    _ = airport.repair(stuck, 1h, 2h, [])
+    _ = airport.finish("K-2", "dead", 200h, 44h)
+    expect airport.approve_new(3, 900) == [900, 400, 500, if is_given_back { 0 } else { -400 }]
+  })
+}
+
+test "a repair that's claimed during an approval either puts off its credit or leaves it deducted" {
+  with_parts(airport => {
+    stuck = airport.stuck_jam(0h)
+    _ = airport.finish("K-2", "dead", 100h, 1h, ["HEAD"])
+    id = airport.submit("A", [head(1)])
+    work = [scenes.repaired(stuck, long_ago(2h))]
+    (paid, claimed) =
+      scenes.at_once(() => approval(id), () => airport.visit(long_ago(1h), long_ago(2h), work))
+    expect claimed.status() == 201
+
+    _ = airport.finish("K-2", "jam", 200h, 44h)
+    expect airport.approve_new(1, 900)
+      == [900, 400, 500, -json.decode<Aed>(paid.json_at("delay_credit"))]
   })
 }
 

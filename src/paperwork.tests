@@ -215,6 +215,17 @@ fn Play.visit_promptly(edit self) {
   @log_visit(hour_long_visit(hour), work)
 }
 
+// Chance alone would seldom claim a repair from before delay that has been deducted.
+fn Play.claim_deducted(edit self) {
+  fault = @rng.choice(@book.faults.filter(each => @book.status(each) == "open")) else return
+  @book.now += 12
+  @set_clock()
+  visit = pick(edit @rng, @book.visits) else return
+  @pay([Line { kind: "call_out", item_id: visit.id, amount: 999 }])
+  hour = fault.last_seen() + @rng.between(1, 4)
+  @log_visit(hour_long_visit(hour), Work { fault_id: fault.id, repaired: hour })
+}
+
 fn Play.add_work(edit self) {
   visit = pick(edit @rng, @book.visits) else return
   work = @pick_work(visit) else return
@@ -466,6 +477,7 @@ table Step       | weight: F64 {
   reveal_repeat  | 3.0
   visit          | 6.0
   visit_promptly | 18.0
+  claim_deducted | 3.0
   add_work       | 5.0
   extend_visit   | 4.0
   strike_visit   | 3.0
@@ -494,6 +506,7 @@ fn Play.take_step(edit self) {
     :reveal_repeat => @reveal_repeat()
     :visit => @visit_any()
     :visit_promptly => @visit_promptly()
+    :claim_deducted => @claim_deducted()
     :add_work => @add_work()
     :extend_visit => @extend_visit()
     :strike_visit => @strike_visit()
