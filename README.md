@@ -82,6 +82,14 @@ Anyone who's signed in may read these:
 
 Credits are worked out from the whole history each time. With 1,000 kiosks and 100,000 faults, a report or an approval took under a second. One kiosk's cost grows with its faults times its denials, and has to fit in 250 ms. With 2,000 faults and 8,000 denials it took 60 ms. Stays are worked out from every visit, and 200,000 visits added 0.1 s to the check of an invoice. Warranties are worked out afresh too. With 220,000 fittings, checking an invoice took 1 to 5 s, and approving 2,000 parts about 2 s more.
 
+## Deducted credit
+
+A repair that awaits confirmation puts off credit that hasn't been deducted. Credit that has been deducted stays deducted until staff confirm the repair, and isn't set against what any other fault owes. What would come back shows as a negative `credit_carried`, net of any credit that the invoice couldn't cover.
+
+Each approval records which seconds of each kiosk's delay it deducted. **If an approval covered only part of the credit, or came before this record was kept, what it deducted counts for the oldest delay first,** across all kiosks, and a second that's partly covered counts whole.
+
+For approvals from before the record, that includes delay which a claimed repair had put off. If that's the oldest, the next approval deducts as much again for later delay, and it comes back once staff confirm the repair. So decide the repairs that are waiting before you upgrade, and stop the older builds first.
+
 ## Taking back a confirmation
 
 `/unconfirm` leaves the fault as if that repair had never been confirmed. It awaits confirmation again, its start moves back to its earliest report, and the repair starts no guarantee or warranty. A refusal is a 409 with the first of these codes that applies, and changes nothing:

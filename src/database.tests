@@ -4,7 +4,9 @@ import sql
 import server/scenarios
 import server/test_db
 import ./main
+import ./money { Aed }
 import ./scenes { admin, at, bill, with_airport }
+import ./terms { Terms }
 
 with scenarios
 with Keys, keys.KeyChecks = scenes.test_keys()
@@ -374,5 +376,34 @@ test "after an upgrade, stored work has no parts and an approved invoice has rec
     expect admin().get("/invoices/1").json_at("settlement")
       == `{"approved":150.00,"delay_credit":20.00,"labor_recovered":0.00,`
         + `"parts_recovered":0.00,"payment":130.00,"credit_carried":0.00}`
+  })
+}
+
+// As an earlier build left them: a jam with a credit of 400, and the invoice that deducted that.
+const before_deducted_delay: Sql = """
+  insert into kiosk (code, terminal) values ('K-1', 'T1');
+  insert into fault (kiosk_id, component, symptom, reported_at, last_seen_at,
+    labor_price, repair_hours, guarantee_days)
+  values (1, 'printer', 'jam', '2027-01-01 00:00Z', '2027-01-01 00:00Z', 200, 4, 30);
+  insert into work_order (reported_at, raised_by) values ('2027-01-01 00:00Z', 1);
+  insert into order_line values (1, 0, 1, 'new', '');
+  insert into denial (kiosk_id, started_at, reason, recorded_by)
+  values (1, '2027-01-02 20:00Z', '', 1);
+  insert into invoice (number, status, billed, submitted_at, submitted_by,
+    approved, delay_credit, payment, credit_carried)
+  values ('A', 'approved', 900, '2027-01-04', 1, 900, 400, 500, 0)
+  """
+
+test "after an upgrade, what was deducted counts for the oldest delay, and isn't deducted again" {
+  is_claimed = each(false, true)
+  test_db.run(main.main, Migrations.steps[..17], inserts: [before_deducted_delay], () => {
+    airport = scenes.open_airport(Terms { ..scenes.usual_terms, call_out_fee: 900 })
+    airport.fix(airport.report("K-2", at(200h)), at(244h))
+    _ = airport.claim_repair(airport.report("K-3", at(300h)), at(301h))
+    if is_claimed { _ = airport.claim_repair(1, at(2h)) }
+
+    carried: Aed = if is_claimed { -400 } else { 0 }
+    expect airport.figures("B", [bill("call_out", 1, 900)]) == [900, 400, 500, carried]
+    expect airport.figures("C", [bill("call_out", 2, 900)]) == [900, 0, 900, carried]
   })
 }

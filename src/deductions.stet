@@ -47,6 +47,12 @@ pub data Ledger { accounts: List<Account>, rates: List<Rate> }
 
 pub fn Ledger.due(self) -> Aed { @accounts.sum(account => account.due(@rates)) }
 
+// Earlier builds only kept the `total` that was deducted, so any of it that the accounts don't
+// explain is taken to have been for the oldest delay.
+pub fn Ledger.account_for(edit self, total: Aed) {
+  @top_up(@accounts.map(account => copy account.late_if_rejected), total)
+}
+
 // Records an approval that leaves `total` deducted in all.
 pub fn Ledger.settle(edit self, total: Aed) {
   before = @accounts.map(account => copy account.deducted)

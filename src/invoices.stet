@@ -145,12 +145,14 @@ data Books { balance: Balance, ledger: Ledger }
 
 fn read_books(edit tx: Tx) -> Books {
   accrual = reports.credits(edit tx)
-  ledger = ledgers.load(edit tx, accrual)
+  deducted = reports.deducted(edit tx)
+  var ledger = ledgers.load(edit tx, accrual)
+  ledger.account_for(deducted)
   balance = Balance {
     accrued: accrual.kiosks.sum(kiosk => kiosk.credit),
     due: ledger.due(),
     accrued_if_rejected: accrual.kiosks.sum(kiosk => kiosk.credit_if_rejected),
-    deducted: reports.deducted(edit tx),
+    deducted,
     overpaid_labor: reports.paid_repeats(edit tx).outstanding,
     overpaid_parts: reports.paid_warranty_parts(edit tx).outstanding,
   }
