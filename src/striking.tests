@@ -1,0 +1,104 @@
+// Strikes single items of work through the real routes.
+import keys
+import server/scenarios { Reply }
+import ./scenes {
+  Airport, Job, admin, attended, bill, head, long_ago, outcomes, repaired, with_parts,
+}
+
+with scenarios
+with Keys, keys.KeyChecks = scenes.test_keys()
+
+fn Airport.strike(self, visit_id: Int, fault_id: Int) -> Reply {
+  @staff.delete("/visits/{visit_id}/work/{fault_id}")
+}
+
+// Checks that the work can't be struck and that its visit doesn't change, and returns the code.
+fn Airport.refusal(self, visit_id: Int, fault_id: Int) -> Text {
+  before = admin().get("/visits/{visit_id}")
+  reply = @strike(visit_id, fault_id)
+  expect reply.status() == 409 and admin().get("/visits/{visit_id}").body == before.body
+  reply.text_at("code")
+}
+
+test "work that's struck from a paid visit no longer blocks the real repair" {
+  with_parts(airport => {
+    real = airport.job(0h, "jam", ["HEAD"])
+    other = airport.report("K-2", long_ago(499h))
+    work = [repaired(1, long_ago(500h), ["HEAD"]), repaired(other, long_ago(500h))]
+    mistaken = Job {
+      fault_id: other,
+      visit_id: airport.visit(long_ago(499h + 30m), long_ago(500h), work).int_at("id"),
+    }
+
+    airport.confirm(mistaken)
+    expect airport.figures("A", mistaken.fee_and_labor()) == [350, 350, 0, 4610]
+    (invoice, before) = (admin().get("/invoices/1"), admin().get("/visits/2"))
+
+    expect airport.strike(2, 1).status() == 204
+    visit = admin().get("/visits/2")
+    expect visit.json_at("work") == "[{before.json_at("work.1")}]"
+    expect ["arrived_at", "left_at", "call_out_fee"].all(
+      name => visit.json_at(name) == before.json_at(name)
+    )
+    expect airport.downtime_and_credit() == (3600, "0.00")
+
+    airport.confirm(real)
+    expect airport.figures("B", real.fee_and_labor() + [head(1), head(2)]) == [1250, -350, 1600, 0]
+    expect outcomes(2) == ["accepted", "accepted", "accepted", "unknown"]
+    expect admin().get("/invoices/1").body == invoice.body
+  })
+}
+
+test "only staff strike work, and not if it's decided or all that the visit has" {
+  with_parts(airport => {
+    for kiosk in ["K-1", "K-2"] {
+      for symptom in ["jam", "dead"] { _ = airport.report(kiosk, long_ago(0h), symptom) }
+    }
+
+    _ = airport.visit(long_ago(30m), long_ago(1h), [1, 2, 3].map(id => repaired(id, long_ago(1h))))
+    expect airport.decide(1, 1, "confirm").status() == 204
+    expect airport.decide(2, 1, "reject").status() == 204
+    _ = airport.visit(long_ago(5h), long_ago(6h), [attended(4)])
+
+    expect airport.contractor.delete("/visits/1/work/3").status() == 403
+    expect airport.refusal(1, 1) == "work_decided" and airport.refusal(1, 2) == "work_decided"
+    expect airport.refusal(2, 4) == "only_work"
+    for (visit_id, fault_id) in [(1, 4), (2, 3), (99, 1), (1, 99)] {
+      expect airport.strike(visit_id, fault_id).status() == 404
+    }
+
+    expect airport.strike(1, 3).status() == 204 and airport.strike(1, 3).status() == 404
+    expect admin().get("/faults/3").text_at("status") == "open"
+    expect airport.contractor.post("/visits/1/work", repaired(3, long_ago(1h))).status() == 204
+
+    decided = airport.repair(2, 10h, 11h, [])
+    airport.confirm(decided)
+    expect airport.refusal(decided.visit_id, 2) == "work_decided"
+  })
+}
+
+// Logs visit 1, which claims to have repaired faults 1 and 2.
+fn Airport.repair_two(self) {
+  ids = ["K-1", "K-2"].map(kiosk => @report(kiosk, long_ago(0h)))
+  _ = @visit(long_ago(1h), long_ago(2h), ids.map(id => repaired(id, long_ago(2h), ["HEAD"])))
+}
+
+test "two staff who strike a visit's two items at once leave it one" {
+  with_parts(airport => {
+    airport.repair_two()
+    (first, second) = scenes.at_once(() => airport.strike(1, 1), () => airport.strike(1, 2))
+    expect [first.status(), second.status()].sorted() == [204, 409]
+    expect admin().get("/visits/1").int_at("work.size") == 1
+  })
+}
+
+test "work that's struck as staff decide it is either decided and kept, or neither" {
+  action = each("confirm", "reject")
+  with_parts(airport => {
+    airport.repair_two()
+    (decided, struck) =
+      scenes.at_once(() => airport.decide(1, 1, action), () => airport.strike(1, 1))
+    is_kept = admin().get("/visits/1").int_at("work.size") == 2
+    expect (decided.status(), struck.status()) == if is_kept { (204, 409) } else { (409, 204) }
+  })
+}
