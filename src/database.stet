@@ -548,5 +548,6 @@ pub Migrations is db.Schema {
           ended_at timestamptz not null check (started_at < ended_at))
         """,
     ),
+    db_rules.on_delete("decided_work_is_kept", "work", "old.verdict is null"),
   ]
 }

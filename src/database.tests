@@ -225,6 +225,19 @@ test "the database reopens no fault whose labor or parts were paid for" {
   })
 }
 
+test "the database keeps a repair that staff have decided, even if its whole visit is deleted" {
+  action = each("confirm", "reject")
+  with_airport(airport => {
+    ids = ["K-1", "K-2"].map(kiosk => airport.report(kiosk, at(0h)))
+    _ = airport.visit(at(1h), at(2h), ids.map(id => scenes.repaired(id, at(2h))))
+    expect airport.decide(1, 1, action).status() == 204
+
+    expect not is_allowed("delete from work where fault_id = 1")
+      and not is_allowed("delete from visit")
+    expect is_allowed("delete from work where fault_id = 2")
+  })
+}
+
 test "the database lets a visit grow, but not shrink or run into another" {
   with_airport(airport => {
     id = airport.report("K-1", at(0h))

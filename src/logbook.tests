@@ -176,6 +176,14 @@ pub fn Logbook.unconfirm_refusal(self, work: Work) -> Text? {
   none
 }
 
+// Returns why the work can't be struck from its visit, if it can't.
+pub fn Logbook.strike_refusal(self, visit: Visit, work: Work) -> Text? {
+  fault = @fault(work.fault_id) else panic("work is on a known fault")
+  is_rejected = work.repaired is some(hour) and fault.rejected.has(hour)
+  if is_rejected or @is_confirmed(work) { return "work_decided" }
+  if visit.work.size == 1 { "only_work" } else { none }
+}
+
 pub fn Logbook.status(self, fault: Fault) -> Text {
   if fault.repaired is not none { return "repaired" }
   if fault.canceled is not none { return "canceled" }

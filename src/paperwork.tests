@@ -260,6 +260,23 @@ fn Play.strike_visit(edit self) {
   }
 }
 
+// Most visits have one item of work, so this favors the others.
+fn Play.strike_work(edit self) {
+  least = if @rng.chance(0.8) { 2 } else { 1 }
+  visit = pick(edit @rng, @book.visits.filter(each => each.work.size >= least)) else return
+  work = @rng.choice(visit.work) else return
+  reply = @airport.staff.delete("/visits/{visit.id}/work/{work.fault_id}")
+  if @book.strike_refusal(visit, work) is some(code) {
+    expect reply.status() == 409 and reply.text_at("code") == code
+    return
+  }
+
+  expect reply.status() == 204
+  if edit @book.visit(visit.id) is some(kept) {
+    kept.work.retain(each => each.fault_id != work.fault_id)
+  }
+}
+
 fn Play.confirm(edit self, visit_id: Int, work: Work) {
   fault = @book.fault(work.fault_id) else panic("work is on a known fault")
   is_valid = work.repaired is some(made)
@@ -478,9 +495,10 @@ table Step       | weight: F64 {
   visit          | 6.0
   visit_promptly | 18.0
   claim_deducted | 3.0
-  add_work       | 5.0
+  add_work       | 8.0
   extend_visit   | 4.0
   strike_visit   | 3.0
+  strike_work    | 5.0
   confirm        | 20.0
   confirm_late   | 3.0
   unconfirm      | 8.0
@@ -510,6 +528,7 @@ fn Play.take_step(edit self) {
     :add_work => @add_work()
     :extend_visit => @extend_visit()
     :strike_visit => @strike_visit()
+    :strike_work => @strike_work()
     :confirm => @confirm_any()
     :confirm_late => @confirm_late()
     :unconfirm => @unconfirm_any()
