@@ -19,6 +19,7 @@
 11. Only our staff can take back a confirmation.
 12. A repair whose confirmation was taken back starts no guarantee and no warranty, unless staff confirm it again.
 13. A repair that staff haven't confirmed never wins back a deducted credit, whatever else is owed.
+14. Striking work never removes a repair that staff decided, or changes an approved payment.
 
 ## Other rules
 
@@ -45,6 +46,7 @@
 - Nor can it once an invoice has paid anything for the fault's labor or that repair's parts, even if that was recovered later. A paid call-out fee, a deducted credit or a line that was paid nothing doesn't stand in the way.
 - Rejecting and canceling are final. A canceled fault earns no labor and no delay credit, but a visit for it still earns its fee.
 - Staff can't strike a visit while one of its repairs is confirmed or rejected, or once its fee has been paid.
+- Work whose confirmation was taken back is undecided again, so it can be struck.
 - A guarantee runs in 24-hour days from the time of the repair, not of its confirmation, and includes its last instant. The repair of a repeat starts a new one.
 - The clock runs day and night, in whole seconds. A claimed repair stops it. If that repair then fails, it's as if the clock had never stopped.
 - A repeat gets no fresh time. Its clock goes on from where the earlier fault's stopped, and the time when the kiosk worked isn't counted.
@@ -62,7 +64,7 @@
 - A repeat doesn't take away the labor that the first repair earned, even if that hasn't been billed yet.
 - If a late report shows that a fault was a repeat after its labor was paid, that labor comes off the next payments, after the delay credit. The contract allows that however long ago it was paid, even before the service recovered any. Being a repeat can also add to the fault's delay.
 - A part's new price or warranty applies from when it's set, and its first ones also cover the past. Its component never changes, and it can't be taken off the list.
-- A fitting keeps the price and warranty that were in force at its `repaired_at`. It can't be added later or changed. It moves with its work at a late confirmation, and goes if its visit is struck.
+- A fitting keeps the price and warranty that were in force at its `repaired_at`. It can't be added later or changed. It moves with its work at a late confirmation, and goes if that work or its visit is struck.
 - Fittings are numbered in the order entered. An id is never used again, and some may be skipped.
 - An empty `parts` is the same as none, so it needs no repair.
 - A fitting is under warranty if an earlier confirmed repair fitted the same part in the same kiosk, and that fitting's warranty hadn't run out, whatever the symptom and whether or not it was billed. "Earlier" goes by `repaired_at`, and then by the lower id.

@@ -56,6 +56,7 @@ Amounts are dirhams, and times are RFC 3339. A field marked `?` may be left out,
 | Staff | `POST /faults/:id/confirm` or `/reject` | `visit_id` |
 | Staff | `POST /faults/:id/unconfirm` | `visit_id` of the confirmed repair. See [below](#taking-back-a-confirmation) |
 | Staff | `POST /faults/:id/cancel`, `DELETE /visits/:id`, `DELETE /access-denials/:id` | For what was entered by mistake |
+| Staff | `DELETE /visits/:id/work/:fault_id` | Strikes one item of work and its fittings, as if never logged. The visit keeps its other work, its times and its fee, paid or not. A confirmed or rejected item gets 409 `work_decided`, and failing that, a visit's only item gets 409 `only_work` |
 | Contractor | `POST /invoices` | `number`, and up to 2,000 `lines`: `kind`, `item_id`, `amount`. The item of a `call_out` is a visit, of `labor` a fault, and of a `part` a fitting |
 | Manager | `POST /invoices/:id/approve` | `payment_at_most?`, or no body. If the payment would be larger, the answer is 409 `payment_changed`, and nothing changes |
 | Manager | `POST /invoices/:id/reject` | `reason` |
@@ -111,7 +112,7 @@ Some things are hard or impossible to put right afterward:
 - **Confirm a fault's repairs oldest first.** Confirming a later one first closes the fault. Unless that confirmation can be taken back, the earlier repair stays failed, and the contractor is charged for the time in between, even if the kiosk worked.
 - While a fault is closed, its start doesn't move. An earlier report that's entered then is `already_reported`, and only adds to the downtime if the confirmation is taken back. So enter every report before confirming the repair.
 - A fault keeps the terms it was opened with. If the terms changed between two of its reports and the later one was entered first, it has the later terms, even once a late confirmation takes that report away. The fault that this opens has the terms at its earliest report. That's the one case in which a late and a prompt confirmation can give different clocks, repeats or charges. So enter reports oldest first.
-- Parts can't be added to work or changed. Unless one of the visit's repairs is confirmed or rejected or its fee is paid, staff can strike it so that it's logged again. Work from before there was a price list has no parts, so **the warranties of those parts still have to be checked by hand.**
+- Parts can't be added to work or changed. Until staff confirm or reject that work, they can strike it so that it's logged again. If it's the visit's only work, they have to strike the visit, which they can't once its fee is paid. Work from before there was a price list has no parts, so **the warranties of those parts still have to be checked by hand.**
 - Fees that were already approved stand, even if their visits now prove to be one stay. They aren't recovered, but that stay earns no further fee.
 
 ## What's proved, and what's only tested
@@ -157,7 +158,7 @@ Payments:
 - A fault is only recorded as repaired if staff confirmed that repair, and a canceled one isn't reopened. A repaired one is only reopened if its confirmation is gone, no later fault of its kind exists, and neither its labor nor that repair's parts were paid for. A fault's start only moves back, and only while it's open. A new denial is in the name of staff.
 - Work only moves to a later fault of the same kind, and only if its visit began after the confirmed repair.
 - When a line is paid, the charge hasn't been paid before, nor has any other visit of its stay, and it gets no more than was billed or than the price on record. Labor was confirmed, isn't a repeat, and was reported outside every earlier guarantee. A part's repair was confirmed, and no earlier confirmed fitting's warranty covers it.
-- A fitting is only added to a repair that staff haven't decided, and one that was paid for isn't deleted.
+- A fitting is only added to a repair that staff haven't decided, and one that was paid for isn't deleted. Nor is a repair that staff have confirmed or rejected.
 - When an invoice is approved, its total is that of its lines, its payment isn't negative, and it gives back no more for parts than has been recovered. After that neither it nor its lines can change.
 
 **Only tested:** the routes and their SQL, who may call each, refusing a bad list of parts, that a confirmation which was taken back starts no guarantee or warranty, a token that's withdrawn during a write, simultaneous requests, a retry after a lost reply, the upgrade of stored reports, faults, work and invoices, and the largest requests. Two hour-by-hour models are compared with the real routes. One plays orderly weeks of work. The other enters reports, visits and denials late and out of order, with rejections, confirmations that are taken back, cancellations, extended and struck visits, spare parts, new terms and prices, and approvals in between, and is compared after every step. Two kiosks with the same random history, under one set of terms, have to end with the same clocks, repeats and charges, when one's repairs are confirmed at once and the other's late. That history is entered in order of time. With reports out of order the two can differ, as in bug 2 in [REVIEWS.md](REVIEWS.md).

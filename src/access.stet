@@ -190,6 +190,7 @@ WorkTable is tables.Shared {
 pub fn work() -> Rows<WorkTable> { WorkTable.rows().read_only() }
 pub fn work_for(_: Contractor) -> Writable<WorkTable, Everyone> { WorkTable.rows() }
 pub fn work_to_decide(_: Staff) -> Writable<WorkTable, Everyone> { WorkTable.rows() }
+pub fn work_to_strike(_: Staff) -> Writable<WorkTable, Everyone> { WorkTable.rows() }
 
 pub type Fittings {}
 

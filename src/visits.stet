@@ -21,6 +21,7 @@ pub fn add_routes(edit router: http.Router<Bearer>) {
   router.change("POST /visits/:id/extend", extend_visit)
   router.change("POST /visits/:id/work", add_work)
   router.change("DELETE /visits/:id", strike_visit)
+  router.change("DELETE /visits/:id/work/:fault_id", strike_work)
   router.query("GET /visits", list_visits)
   router.query("GET /visits/:id", show_visit)
 }
@@ -176,6 +177,23 @@ fn strike_visit(staff: Staff, edit tx: Tx, id: Int) {
   }
 
   tx.must_change("delete from {access.visits_to_strike(staff)} where id = {id}")
+}
+
+// Removes work that was logged under the wrong fault, and its fittings. The visit keeps its fee.
+fn strike_work(staff: Staff, edit tx: Tx, id: Int, fault_id: Int) {
+  listed = work_of(edit tx, id)
+  work = error.found(listed.first_where(each => each.fault_id == fault_id))
+  if work.verdict is some(verdict) {
+    fail error.conflict("staff have {verdict} it", code: "work_decided")
+  }
+
+  if listed.size == 1 {
+    fail error.conflict("it's the visit's only work", code: "only_work")
+  }
+
+  tx.must_change(
+    "delete from {access.work_to_strike(staff)} where visit_id = {id} and fault_id = {fault_id}"
+  )
 }
 
 fn list_visits(_: SignedIn<Bearer>, edit tx: Tx, paging: owned.Wanted<100>) -> Page<Visit> {
