@@ -54,3 +54,24 @@ test "in any role, a write is saved only if its token is still good when the wri
     expect (reply.status(), added) == if is_own_token { (401, 0) } else { (201, 1) }
   })
 }
+
+fn issue(issuer: TestClient, account_id: Int) -> Reply {
+  issuer.post("/accounts/{account_id}/token", "")
+}
+
+test "a manager who has left has no token in another manager's name" {
+  with_airport(airport => {
+    (leaver, stayer) = (scenes.add_account("m", "manager"), scenes.add_account("n", "manager"))
+    added = leaver.post("/accounts", `{"name":"o","role":"manager"}`).int_at("id")
+    for id in [1, 5, added] { expect issue(leaver, id).status() == 403 }
+
+    expect stayer.get("/accounts").status() == 200 and issue(leaver, 99).status() == 404
+    path = "/invoices/{airport.submit("A", [bill("labor", 1, 200)])}/approve"
+    expect issue(leaver, 2).status() == 201
+    replaced = scenes.with_token("m", issue(leaver, 4).text_at("token"))
+    expect replaced.get("/accounts").status() == 200
+
+    expect admin().delete("/accounts/4/token").status() == 204
+    expect replaced.post(path, "").status() == 401 and stayer.post(path, "").status() == 200
+  })
+}
