@@ -93,7 +93,11 @@ fn name_of(bearer: Bearer) -> Text { "{bearer.account_id}" }
 // ## Tables
 
 pub type Accounts {}
-Accounts is tables.Shared { name = "account" }
+
+Accounts is tables.Shared {
+  name = "account"
+  fixed = ["role"]  // Or a token that was issued for staff could become a manager's.
+}
 
 pub fn accounts_for(_: Manager) -> Writable<Accounts, Everyone> { Accounts.rows() }
 

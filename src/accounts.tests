@@ -75,3 +75,49 @@ test "a manager who has left has no token in another manager's name" {
     expect replaced.post(path, "").status() == 401 and stayer.post(path, "").status() == 200
   })
 }
+
+// Returns the id of the account in whose name the client approves the invoice, if it can.
+fn approver(client: TestClient, id: Int) -> Int? {
+  if client.post("/invoices/{id}/approve", "").status() != 200 { return none }
+
+  admin().get("/invoices/{id}").int_at("decided_by")
+}
+
+test "whoever asks for whichever token, only account 1 gets to approve in another's name" {
+  (issuer_id, account_id) = (each(0..=5), each(1..=6))
+  with_airport(airport => {
+    // Each has a stored token and is at its account's id, after ADMIN_TOKEN at 0.
+    clients = [
+      admin(),
+      scenes.with_token("first", issue(admin(), 1).text_at("token")),
+      airport.staff,
+      airport.contractor,
+      scenes.add_account("m", "manager"),
+      scenes.add_account("n", "manager"),
+      scenes.add_account("p", "contractor"),
+    ]
+    invoice_id = airport.submit("A", [bill("labor", 1, 200)])
+    reply = issue(clients[issuer_id], account_id)
+
+    is_for_manager = account_id is 1 | 4 | 5
+    is_allowed =
+      issuer_id <= 1 or (issuer_id >= 4 and (account_id == issuer_id or not is_for_manager))
+    expect reply.status() == if is_allowed { 201 } else { 403 }
+    expect clients[account_id].get("/kiosks").status() == if is_allowed { 401 } else { 200 }
+
+    if is_allowed
+        and approver(scenes.with_token("new", reply.text_at("token")), invoice_id) is some(id) {
+      expect issuer_id <= 1 or id == issuer_id
+    }
+  })
+}
+
+test "a manager can withdraw another manager's token" {
+  with_airport(_ => {
+    (first, second) = (scenes.add_account("m", "manager"), scenes.add_account("n", "manager"))
+    expect first.delete("/accounts/5/token").status() == 204
+      and second.get("/kiosks").status() == 401
+    expect first.delete("/accounts/1/token").status() == 204
+      and admin().get("/kiosks").status() == 200
+  })
+}
