@@ -20,6 +20,7 @@
 12. A repair whose confirmation was taken back starts no guarantee and no warranty, unless staff confirm it again.
 13. A repair that staff haven't confirmed never wins back a deducted credit, whatever else is owed.
 14. Striking work never removes a repair that staff decided, or changes an approved payment.
+15. Only account 1 can issue a token that approves in another manager's name.
 
 ## Other rules
 
@@ -73,4 +74,5 @@
 - A part whose repair was overtaken by another repair or a report, but not itself rejected, is `unconfirmed` until its fault is closed.
 - If a confirmation shows that a paid part was under warranty, what was paid for it comes off the next payments, after the delay credit and recovered labor. Billing it again still gives `already_paid`.
 - If that confirmation is taken back and no other warranty covers the part, its recovery stops, and the next approval gives back what was taken, as a negative `parts_recovered`. That money first covers any credit, labor or other parts that are owed. Confirming the repair again recovers the part afresh, so on balance it's recovered once.
-- Once a token is withdrawn or replaced, a write that's still being sent with it is refused too. Tokens that a manager issued for other accounts, including the admin's, outlast that manager's own.
+- Once a token is withdrawn or replaced, a write that's still being sent with it is refused too. Tokens that a manager issued for other accounts outlast that manager's own.
+- A token that was issued for account 1 may do all that `ADMIN_TOKEN` may.

@@ -43,7 +43,7 @@ Amounts are dirhams, and times are RFC 3339. A field marked `?` may be left out,
 | Who | Route | Body |
 |-|-|-|
 | Manager | `POST /accounts`, `GET /accounts` | `name`, `role`: `contractor`, `staff` or `manager` |
-| Manager | `POST` or `DELETE /accounts/:id/token` | |
+| Manager | `POST` or `DELETE /accounts/:id/token` | Only account 1 may issue a token for another manager, and any other manager gets 403. See [below](#when-a-manager-leaves) |
 | Manager | `PUT /kiosks/:code` | `terminal`. Both are capitals, digits and hyphens |
 | Manager | `POST /terms` | As above |
 | Manager | `PUT /parts/:code` | `component`, `price`, and `warranty_days` from 0 to 3,650. A code is spelled like a kiosk's. Changing the component gets 409 `component_changed` |
@@ -82,6 +82,15 @@ Anyone who's signed in may read these:
 | `/kiosks`, `/parts`, `/work-orders`, `/visits`, `/access-denials`, `/faults?kiosk=&status=`, `/invoices?status=` | A page of `items`. Pass its `next` as `after`. Parts have today's prices and warranties |
 
 Credits are worked out from the whole history each time. With 1,000 kiosks and 100,000 faults, a report or an approval took under a second. One kiosk's cost grows with its faults times its denials, and has to fit in 250 ms. With 2,000 faults and 8,000 denials it took 60 ms. Stays are worked out from every visit, and 200,000 visits added 0.1 s to the check of an invoice. Warranties are worked out afresh too. With 220,000 fittings, checking an invoice took 1 to 5 s, and approving 2,000 parts about 2 s more.
+
+## When a manager leaves
+
+A token works until it's withdrawn or replaced, whoever issued it, and the service doesn't record who did. So, in this order:
+
+1. Change `ADMIN_TOKEN`, if they knew it.
+2. Withdraw their own token, and any that's stored for account 1, by `DELETE /accounts/1/token`. That leaves `ADMIN_TOKEN` working.
+3. As account 1, replace or withdraw every other manager's token that they could have issued or seen. Earlier builds let any manager issue one, so that's all that date from those builds, including for accounts that they added.
+4. Replace the tokens that they could have issued for staff and contractors.
 
 ## Deducted credit
 

@@ -68,6 +68,15 @@ fn account_id(edit tx: Tx, bearer: Bearer) -> Int {
 // The first migration adds this account, which is a manager.
 const admin_id = 1
 
+// Whoever issues a token can act in its account's name, even after losing their own.
+pub fn check_may_issue_token(manager: Manager, edit tx: Tx, owner_id: Int) {
+  if manager.id == admin_id or manager.id == owner_id { return }
+
+  if tx.one<Role>("select role from {Accounts.rows()} where id = {owner_id}") == :manager {
+    fail error.forbidden("only account 1 may issue a token for another manager")
+  }
+}
+
 data TokenOwner is Row { id: Int, role: Role }
 
 // The admin's token is a setting. Every other is stored, as its hash.

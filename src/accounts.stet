@@ -38,6 +38,7 @@ fn add_account(manager: Manager, edit tx: Tx, new: NewAccount) -> Created<Added>
 
 // The account's last token stops working.
 fn replace_token(manager: Manager, edit tx: Tx, id: Int) -> http.Response {
+  access.check_may_issue_token(manager, edit tx, id)
   token = auth.new_token()
   tx.must_change(
     "update {access.accounts_for(manager)} set token_hash = {token.hash} where id = {id}"
