@@ -1,7 +1,7 @@
 import keys
 import tasks
-import server/scenarios
-import ./scenes { at, attended, repaired, visit_body, with_airport }
+import server/scenarios { Reply }
+import ./scenes { Airport, at, attended, repaired, visit_body, with_airport }
 
 with scenarios
 with Keys, keys.KeyChecks = scenes.test_keys()
@@ -76,6 +76,52 @@ test "a visit can attend a canceled fault only if it had arrived by then" {
     (left_at, work) = (canceled_at + 1h, [attended(id)])
     expect airport.visit(canceled_at + 1us, left_at, work).text_at("code") == "not_open"
     expect airport.visit(canceled_at, left_at, work).json_at("call_out_fee") == "150.00"
+  })
+}
+
+fn is_not_open(reply: Reply) -> Bool {
+  reply.status() == 409 and reply.text_at("code") == "not_open"
+}
+
+fn visit_ids(airport: Airport) -> List<Int> {
+  listed = airport.staff.get("/visits")
+  List.filled_by(listed.int_at("items.size"), index => listed.int_at("items.{index}.id"))
+}
+
+test "a canceled fault earns the trip that it caused, and no more" {
+  with_airport(airport => {
+    mistyped = airport.report("K-1", at(0h))
+    expect airport.staff.post("/faults/{mistyped}/cancel", "").status() == 204
+    expect airport.visit(at(1h), at(2h), [attended(mistyped)]).status() == 201
+    expect is_not_open(airport.visit(at(25h), at(26h), [attended(mistyped)]))
+
+    airport.fix(airport.report("K-2", at(50h)), at(51h))
+    for visit_id in [1, visit_ids(airport)[1]] {
+      expect is_not_open(airport.contractor.post("/visits/{visit_id}/work", attended(mistyped)))
+    }
+
+    later = airport.report("K-1", at(100h), "dead")
+    for start in [101h, 125h] {
+      expect airport.visit(at(start), at(start + 1h), [attended(later)]).status() == 201
+    }
+
+    expect airport.staff.post("/faults/{later}/cancel", "").status() == 204
+    expect is_not_open(airport.visit(at(149h), at(150h), [attended(later)]))
+    expect airport.figures("A", visit_ids(airport).map(id => scenes.bill("call_out", id, 150)))
+      == [600, 0, 600, 0]
+  })
+}
+
+test "when two visits for a canceled fault are logged at once, one is refused" {
+  with_airport(airport => {
+    work = [attended(airport.report("K-1", at(0h)))]
+    expect airport.staff.post("/faults/1/cancel", "").status() == 204
+    (first, second) = scenes.at_once(
+      () => airport.visit(at(1h), at(2h), work),
+      () => airport.visit(at(25h), at(26h), work),
+    )
+    expect [first.status(), second.status()].sorted() == [201, 409]
+    expect is_not_open(first) or is_not_open(second)
   })
 }
 
