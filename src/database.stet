@@ -549,5 +549,17 @@ pub Migrations is db.Schema {
         """,
     ),
     db_rules.on_delete("decided_work_is_kept", "work", "old.verdict is null"),
+
+    // This isn't an `always`, since the visits from before a cancellation keep their fees.
+    db_rules.on_insert(
+      "false_alarm_earns_one_trip",
+      "work",
+      """
+        not exists (
+          select 1 from fault join work other on other.fault_id = fault.id
+          where fault.id = new.fault_id and fault.canceled_at is not null
+            and other.visit_id <> new.visit_id)
+        """,
+    ),
   ]
 }

@@ -238,6 +238,17 @@ test "the database keeps a repair that staff have decided, even if its whole vis
   })
 }
 
+test "the database takes work for a canceled fault only if no visit lists it" {
+  with_airport(airport => {
+    (open, canceled) = (airport.report("K-1", at(0h)), airport.report("K-2", at(0h)))
+    expect airport.staff.post("/faults/{canceled}/cancel", "").status() == 204
+    for hour in [1h, 5h] { _ = airport.claim_repair(open, at(hour)) }
+
+    expect [1, 2].map(id => is_allowed("insert into work values ({id}, {canceled}, null, '')"))
+      == [true, false]
+  })
+}
+
 test "the database lets a visit grow, but not shrink or run into another" {
   with_airport(airport => {
     id = airport.report("K-1", at(0h))

@@ -199,6 +199,9 @@ pub fn Logbook.visits_during(self, stay: Visit) -> List<Int> {
 
 pub fn Logbook.allows(self, visit: Visit, work: Work) -> Bool {
   fault = @fault(work.fault_id) else return false
+  is_listed = @visits.any(other => other.work.any(each => each.fault_id == fault.id))
+  if fault.canceled is not none and is_listed { return false }
+
   if work.repaired is some(hour) {
     return fault.closed() is none
       and fault.reports.any(reported => reported < hour)

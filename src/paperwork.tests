@@ -226,6 +226,13 @@ fn Play.claim_deducted(edit self) {
   @log_visit(hour_long_visit(hour), Work { fault_id: fault.id, repaired: hour })
 }
 
+// Chance alone would seldom go back to a canceled fault, at a time when it was open.
+fn Play.visit_canceled(edit self) {
+  fault = @rng.choice(@book.faults.filter(each => each.canceled is not none)) else return
+  left = @rng.between(fault.start(), fault.canceled else @book.now) + 1
+  @log_visit(hour_long_visit(left), Work { fault_id: fault.id, repaired: none })
+}
+
 fn Play.add_work(edit self) {
   visit = pick(edit @rng, @book.visits) else return
   work = @pick_work(visit) else return
@@ -495,6 +502,7 @@ table Step       | weight: F64 {
   visit          | 6.0
   visit_promptly | 18.0
   claim_deducted | 3.0
+  visit_canceled | 3.0
   add_work       | 8.0
   extend_visit   | 4.0
   strike_visit   | 3.0
@@ -525,6 +533,7 @@ fn Play.take_step(edit self) {
     :visit => @visit_any()
     :visit_promptly => @visit_promptly()
     :claim_deducted => @claim_deducted()
+    :visit_canceled => @visit_canceled()
     :add_work => @add_work()
     :extend_visit => @extend_visit()
     :strike_visit => @strike_visit()
