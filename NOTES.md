@@ -45,7 +45,8 @@
 - Staff can take back a confirmation, and the fault then stands as if that repair had never been confirmed. It keeps its id and terms, a repeat stays a repeat, and earlier rejections stand. Its start moves back to any earlier report that joined it while it was closed.
 - A confirmation can't be taken back once another fault of the same kind has been opened after it, even one that was canceled. So a late confirmation is final.
 - Nor can it once an invoice has paid anything for the fault's labor or that repair's parts, even if that was recovered later. A paid call-out fee, a deducted credit or a line that was paid nothing doesn't stand in the way.
-- Rejecting and canceling are final. A canceled fault earns no labor and no delay credit, but a visit for it still earns its fee.
+- Rejecting and canceling are final. A canceled fault earns no labor and no delay credit, but a visit that lists it keeps its fee.
+- Work for a canceled fault that a visit lists already gets `not_open`, and not `listed_twice`, even on that same visit. If staff strike all its work, one visit can list it again.
 - Staff can't strike a visit while one of its repairs is confirmed or rejected, or once its fee has been paid.
 - Work whose confirmation was taken back is undecided again, so it can be struck.
 - A guarantee runs in 24-hour days from the time of the repair, not of its confirmation, and includes its last instant. The repair of a repeat starts a new one.

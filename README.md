@@ -69,6 +69,8 @@ A fitting is paid for once staff confirm its own repair, even if the fault is a 
 
 Visits that are less than 60 minutes apart are one stay, also through a chain of such visits. A stay earns one call-out fee, which can be billed under any of its visits.
 
+A false alarm earns the trip that it caused, and no more. Once a fault is canceled, work can be logged for it only if no visit lists it. Otherwise a new visit or added work gets 409 `not_open`. Visits that were already logged keep their fees.
+
 Anyone who's signed in may read these:
 
 | `GET` | Shows |
@@ -165,6 +167,7 @@ Payments:
 - Visits don't overlap or shrink, and a fault isn't opened until the last of its kind is repaired or canceled.
 - When a report is dated inside a guarantee that's on record, its fault is marked as a repeat, and it stays marked.
 - A fault is only recorded as repaired if staff confirmed that repair, and a canceled one isn't reopened. A repaired one is only reopened if its confirmation is gone, no later fault of its kind exists, and neither its labor nor that repair's parts were paid for. A fault's start only moves back, and only while it's open. A new denial is in the name of staff.
+- Work is only added for a canceled fault if no other visit lists it.
 - Work only moves to a later fault of the same kind, and only if its visit began after the confirmed repair.
 - When a line is paid, the charge hasn't been paid before, nor has any other visit of its stay, and it gets no more than was billed or than the price on record. Labor was confirmed, isn't a repeat, and was reported outside every earlier guarantee. A part's repair was confirmed, and no earlier confirmed fitting's warranty covers it.
 - A fitting is only added to a repair that staff haven't decided, and one that was paid for isn't deleted. Nor is a repair that staff have confirmed or rejected.

@@ -10,14 +10,9 @@ import ./terms { Terms }
 with scenarios
 with Keys, keys.KeyChecks = scenes.test_keys()
 
-fn Airport.deny_for_good(self, kiosk: Str, start: Duration) {
-  denial = json.object().put("kiosk", kiosk).put("started_at", long_ago(start)).finish()
-  expect @staff.post("/access-denials", denial).status() == 201
-}
-
 // Reports a jam in K-1. Access is denied from 44 hours later, so its credit stays at 400.
 fn Airport.stuck_jam(self, start: Duration) -> Int {
-  @deny_for_good("K-1", start + 44h)
+  @deny_for_good("K-1", long_ago(start + 44h))
   @report("K-1", long_ago(start))
 }
 
@@ -87,7 +82,7 @@ test "an approval that covers part of the credit deducts the oldest delay, in wh
   (claimed, held) = each((1, 170), (2, 70))
   with_parts(airport => {
     _ = airport.stuck_jam(10h)  // It's late from 14 to 54, and K-2 from 24 to 64.
-    airport.deny_for_good("K-2", 64h)
+    airport.deny_for_good("K-2", long_ago(64h))
     _ = airport.report("K-2", long_ago(20h))
     expect airport.approve_new(1, 240) == [240, 240, 0, 560]  // That's all delay up to 31.
 
@@ -194,7 +189,7 @@ test "once a fault's credit is deducted, claiming its repair changes no payment,
     var kinds = List<(Text, Text)>()
     for kiosk in ["K-1", "K-2", "K-3"] {
       _ = airport.deny(kiosk, long_ago(1h * rng.below(100)), long_ago(1h * rng.between(100, 120)))
-      airport.deny_for_good(kiosk, 300h)
+      airport.deny_for_good(kiosk, long_ago(300h))
       for symptom in ["jam", "dead", "damaged", "other"] { kinds.push((kiosk, symptom)) }
     }
 

@@ -147,6 +147,11 @@ pub fn Airport.deny(self, kiosk: Str, started_at: Moment, ended_at: Moment) -> I
   @staff.post("/access-denials", body.finish()).int_at("id")
 }
 
+pub fn Airport.deny_for_good(self, kiosk: Str, started_at: Moment) {
+  body = json.object().put("kiosk", kiosk).put("started_at", started_at).finish()
+  expect @staff.post("/access-denials", body).status() == 201
+}
+
 // Returns K-1's seconds of downtime, and its delay credit.
 pub fn Airport.downtime_and_credit(self) -> (Int, Text) {
   report = @staff.get("/delay-credits")

@@ -8,14 +8,13 @@ import ./terms { Terms }
 with scenarios
 with Keys, keys.KeyChecks = scenes.test_keys()
 
-// Logs visits for a fault that's then canceled, so that no credit is deducted from their fees.
-fn Airport.attend_false_alarm(self, times: [(Duration, Duration)]) {
+// Logs visits for a fault whose clock is paused, so that no credit is deducted from their fees.
+fn Airport.attend_paused_fault(self, times: [(Duration, Duration)]) {
   id = @report("K-1", at(0h))
+  @deny_for_good("K-1", at(0h))
   for (arrived, left) in times {
     expect @visit(at(arrived), at(left), [attended(id)]).status() == 201
   }
-
-  expect @staff.post("/faults/{id}/cancel", "").status() == 204
 }
 
 fn Airport.bill_fees(self, number: Str, visit_ids: [Int]) -> Int {
@@ -24,7 +23,7 @@ fn Airport.bill_fees(self, number: Str, visit_ids: [Int]) -> Int {
 
 test "an hour that's logged as six visits earns one fee" {
   with_airport(airport => {
-    airport.attend_false_alarm(List.filled_by(6, part => (1h + 10m * part, 70m + 10m * part - 1s)))
+    airport.attend_paused_fault(List.filled_by(6, part => (1h + 10m * part, 70m + 10m * part - 1s)))
     id = airport.bill_fees("A", [1, 2, 3, 4, 5, 6])
     expect approval(id).json_at("payment") == "150.00"
     expect outcomes(id)[0] == "accepted" and outcomes(id)[1..].all(each => each == "billed_twice")
@@ -34,7 +33,7 @@ test "an hour that's logged as six visits earns one fee" {
 
 test "visits are separate stays if they're a full hour apart" {
   with_airport(airport => {
-    airport.attend_false_alarm([(1h, 2h), (3h, 4h), (5h - 1s, 6h)])
+    airport.attend_paused_fault([(1h, 2h), (3h, 4h), (5h - 1s, 6h)])
     id = airport.bill_fees("A", [3, 1, 2])
     expect outcomes(id) == ["accepted", "accepted", "billed_twice"]
     expect approval(id).json_at("payment") == "300.00"
@@ -47,7 +46,7 @@ test "the line that's paid for a stay has its own visit's fee as its price" {
     now = Clock.now() - at(0h)
     _ = scenes.set_terms(Terms { ..scenes.usual_terms, call_out_fee: 180 })
     scenarios.wait(1h)
-    airport.attend_false_alarm([(now - 1h, now), (now + 10m, now + 20m)])
+    airport.attend_paused_fault([(now - 1h, now), (now + 10m, now + 20m)])
     lines = [visit_id, 3 - visit_id].map(id => bill("call_out", id, 999))
     expect approval(airport.submit("A", lines)).json_at("payment") == fee
   })
@@ -55,7 +54,7 @@ test "the line that's paid for a stay has its own visit's fee as its price" {
 
 test "approved fees stand when their visits prove to be one stay, which then earns no more" {
   with_airport(airport => {
-    airport.attend_false_alarm([(1h, 2h), (4h, 5h)])
+    airport.attend_paused_fault([(1h, 2h), (4h, 5h)])
     id = airport.bill_fees("A", [1, 2])
     expect approval(id).json_at("payment") == "300.00"
     approved = airport.staff.get("/invoices/{id}").body
@@ -71,7 +70,7 @@ test "approved fees stand when their visits prove to be one stay, which then ear
 
 test "invoices for two parts of a stay that are approved at once pay one fee" {
   with_airport(airport => {
-    airport.attend_false_alarm([(1h, 2h), (150m, 3h)])
+    airport.attend_paused_fault([(1h, 2h), (150m, 3h)])
     (first, second) = (airport.bill_fees("A", [1]), airport.bill_fees("B", [2]))
     (one, other) = scenes.at_once(() => approval(first), () => approval(second))
     expect [one.json_at("payment"), other.json_at("payment")].sorted() == ["0.00", "150.00"]
@@ -116,7 +115,7 @@ fn Airport.visit_log(self) -> List<Logged> {
 test "a fee is approved just if its stay has had none, however visits are logged, extended or struck" {
   var rng = random.new(u64(each(1..=10))), paid = List<Int>()
   with_airport(airport => {
-    airport.attend_false_alarm([])
+    airport.attend_paused_fault([])
     for round in 1..=10 {
       for _ in 0..3 { airport.change_visits(edit rng) }
 

@@ -136,6 +136,11 @@ fn record_work(contractor: Contractor, edit tx: Tx, visit: Visit, work: NewWork)
     fail error.conflict("fault {id} wasn't open during the visit", code: "not_open")
   }
 
+  // A false alarm earns the trip that it caused, but its stated time may be years too early.
+  if fault.status is :canceled and is_on_a_visit(edit tx, id) {
+    fail error.conflict("fault {id} is canceled, and a visit lists it already", code: "not_open")
+  }
+
   if work.repaired_at is some(repaired_at) {
     if closed_at is not none {
       fail error.conflict("fault {id} is closed, so it can only be attended", code: "not_open")
@@ -160,6 +165,11 @@ fn record_work(contractor: Contractor, edit tx: Tx, visit: Visit, work: NewWork)
   if work.repaired_at is some(repaired_at) {
     fittings.record(contractor, edit tx, visit.id, fault, repaired_at, work.parts)
   }
+}
+
+fn is_on_a_visit(edit tx: Tx, fault_id: Int) -> Bool {
+  tx.one<Int>("select visit_id from {access.work()} where fault_id = {fault_id} limit 1")
+    is not none
 }
 
 // Removes a visit that didn't happen, or that was logged wrongly.
