@@ -251,6 +251,21 @@ test "the manager's figure is optional, is after credits and can be large, but c
   })
 }
 
+test "an approval with any query parameter is refused, so a figure there can't be ignored" {
+  with_airport(airport => {
+    airport.fix(airport.report("K-1", at(0h)), at(1h))
+    id = airport.submit("A", [bill("call_out", 1, 150), bill("labor", 1, 200)])
+    before = admin().get("/invoices/{id}")
+    for query in ["payment_at_most=1", "payment_at_most=350", "x=1"] {
+      expect admin().post("/invoices/{id}/approve?{query}", "").status() == 400
+    }
+
+    expect before.text_at("status") == "submitted"
+      and admin().get("/invoices/{id}").body == before.body
+    expect scenes.as_sum(approval_up_to(id, "350")) == "350.00 - 0.00 - 0.00 - 0.00 = 350.00"
+  })
+}
+
 test "a confirmation that races with an approval never takes it past the manager's figure" {
   with_airport(airport => {
     visit_id = airport.claim_repair(airport.report("K-1", at(0h)), at(1h))
