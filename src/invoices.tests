@@ -266,6 +266,26 @@ test "an approval with any query parameter is refused, so a figure there can't b
   })
 }
 
+test "however a query is spelled, and whatever the body has, it approves nothing" {
+  with_airport(airport => {
+    airport.fix(airport.report("K-1", at(0h)), at(1h))
+    id = airport.submit("A", [bill("call_out", 1, 150)])
+    for name in [
+      "payment_at_most", "PaymentAtMost", "payment%5Fat%5Fmost", "&limit", "?", "1", "",
+    ] {
+      for value in ["", "=", "=1", "=1&x=2", ";x=1"] {
+        if (name + value).is_empty() { continue }
+        for body in ["", `{}`, `{"payment_at_most":150}`] {
+          expect admin().post("/invoices/{id}/approve?{name}{value}", body).status() == 400
+        }
+      }
+    }
+
+    expect admin().get("/invoices/{id}").text_at("status") == "submitted"
+    expect admin().post("/invoices/{id}/approve?", "").json_at("payment") == "150.00"
+  })
+}
+
 test "a confirmation that races with an approval never takes it past the manager's figure" {
   with_airport(airport => {
     visit_id = airport.claim_repair(airport.report("K-1", at(0h)), at(1h))
