@@ -58,7 +58,7 @@ Amounts are dirhams, and times are RFC 3339. A field marked `?` may be left out,
 | Staff | `POST /faults/:id/cancel`, `DELETE /visits/:id`, `DELETE /access-denials/:id` | For what was entered by mistake |
 | Staff | `DELETE /visits/:id/work/:fault_id` | Strikes one item of work and its fittings, as if never logged. The visit keeps its other work, its times and its fee, paid or not. A confirmed or rejected item gets 409 `work_decided`, and failing that, a visit's only item gets 409 `only_work` |
 | Contractor | `POST /invoices` | `number`, and up to 2,000 `lines`: `kind`, `item_id`, `amount`. The item of a `call_out` is a visit, of `labor` a fault, and of a `part` a fitting |
-| Manager | `POST /invoices/:id/approve` | `payment_at_most?`, or no body. If the payment would be larger, the answer is 409 `payment_changed`, and nothing changes |
+| Manager | `POST /invoices/:id/approve` | `payment_at_most?`, or no body. If the payment would be larger, the answer is 409 `payment_changed`, and nothing changes. Any query parameter gets 400 |
 | Manager | `POST /invoices/:id/reject` | `reason` |
 
 Any component can be `dead`, `damaged` or `other`. A `printer` can also have `jam` or `poor_print`, a `scanner` `no_read`, and a `screen` `no_touch` or `poor_picture`.

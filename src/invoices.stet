@@ -83,9 +83,15 @@ fn approve(
   manager: Manager,
   edit tx: Tx,
   id: Int,
+  request: http.Request,
   body: http.Body,
   approval: http.Later<Approval>,
 ) -> Settlement {
+  // A figure in the URL would otherwise be ignored, however it's spelled.
+  if request.target().cut('?').1 is some(query) and not query.is_empty() {
+    fail error.bad_request("an approval takes no query, so put payment_at_most in the body")
+  }
+
   limit = if body.bytes.is_empty() { none } else { approval.read().payment_at_most }
   approve_up_to(manager, edit tx, id, limit)
 }
