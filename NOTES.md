@@ -2,7 +2,7 @@
 
 ## Open questions about the spec
 
-- Should staff be able to take back a confirmation once the repair's labor or one of its parts has been paid for? That would leave a payment for an unconfirmed repair, against rules 3 and 10, so it gets 409 `repair_paid`. Allowing it needs a rule for recovering that money.
+None.
 
 ## Rules that must always hold
 
@@ -13,7 +13,7 @@
 5. The contractor is never charged for time when we denied access, and can't record a denial or confirm a repair itself.
 6. A delay credit is deducted once, and never given back on the contractor's word alone. A payment is never negative.
 7. An approved payment never changes, and never exceeds the manager's stated figure.
-8. Confirming a repair after its fault came back gives the same clocks, repeats and charges as confirming it at once. Only staff can bring that about. The one exception is that a fault keeps the terms it was opened with, so the two can differ if the terms changed between two reports and the later one was entered first.
+8. Confirming a repair after its fault came back gives the same clocks, repeats and charges as confirming it at once. Only staff can bring that about. There are three exceptions. A fault keeps the terms it was opened with, so the two can differ if the terms changed between two reports and the later one was entered first. An earlier report that's entered before the confirmation moves the fault's start. And a visit that's logged before it keeps its fee.
 9. We never pay for a part that replaces one under warranty. If we only learn of that after paying, we recover what we paid, once.
 10. We pay for a fitting once at most, only if our staff confirmed that very repair, and never more than was billed or than its price.
 11. Only our staff can take back a confirmation.

@@ -122,7 +122,8 @@ Some things are hard or impossible to put right afterward:
 
 - **Confirm a fault's repairs oldest first.** Confirming a later one first closes the fault. Unless that confirmation can be taken back, the earlier repair stays failed, and the contractor is charged for the time in between, even if the kiosk worked.
 - While a fault is closed, its start doesn't move. An earlier report that's entered then is `already_reported`, and only adds to the downtime if the confirmation is taken back. So enter every report before confirming the repair.
-- A fault keeps the terms it was opened with. If the terms changed between two of its reports and the later one was entered first, it has the later terms, even once a late confirmation takes that report away. The fault that this opens has the terms at its earliest report. That's the one case in which a late and a prompt confirmation can give different clocks, repeats or charges. So enter reports oldest first.
+- A fault keeps the terms it was opened with. If the terms changed between two of its reports and the later one was entered first, it has the later terms, even once a late confirmation takes that report away. The fault that this opens has the terms at its earliest report. So enter reports oldest first.
+- That's one of three ways in which a late and a prompt confirmation can give different clocks, repeats or charges. The others are that an earlier report that's entered before the confirmation moves the fault's start, and that a visit that's logged before it keeps its fee.
 - Parts can't be added to work or changed. Until staff confirm or reject that work, they can strike it so that it's logged again. If it's the visit's only work, they have to strike the visit, which they can't once its fee is paid. Work from before there was a price list has no parts, so **the warranties of those parts still have to be checked by hand.**
 - Fees that were already approved stand, even if their visits now prove to be one stay. They aren't recovered, but that stay earns no further fee.
 
@@ -173,4 +174,4 @@ Payments:
 - A fitting is only added to a repair that staff haven't decided, and one that was paid for isn't deleted. Nor is a repair that staff have confirmed or rejected.
 - When an invoice is approved, its total is that of its lines, its payment isn't negative, and it gives back no more for parts than has been recovered. After that neither it nor its lines can change.
 
-**Only tested:** the routes and their SQL, who may call each, refusing a bad list of parts, that a confirmation which was taken back starts no guarantee or warranty, a token that's withdrawn during a write, simultaneous requests, a retry after a lost reply, the upgrade of stored reports, faults, work and invoices, and the largest requests. Two hour-by-hour models are compared with the real routes. One plays orderly weeks of work. The other enters reports, visits and denials late and out of order, with rejections, confirmations that are taken back, cancellations, extended and struck visits, spare parts, new terms and prices, and approvals in between, and is compared after every step. Two kiosks with the same random history, under one set of terms, have to end with the same clocks, repeats and charges, when one's repairs are confirmed at once and the other's late. That history is entered in order of time. With reports out of order the two can differ, as in bug 2 in [REVIEWS.md](REVIEWS.md).
+**Only tested:** the routes and their SQL, who may call each, refusing a bad list of parts, that a confirmation which was taken back starts no guarantee or warranty, a token that's withdrawn during a write, simultaneous requests, a retry after a lost reply, the upgrade of stored reports, faults, work and invoices, and the largest requests. Two hour-by-hour models are compared with the real routes. One plays orderly weeks of work. The other enters reports, visits and denials late and out of order, with rejections, confirmations that are taken back, cancellations, extended and struck visits, spare parts, new terms and prices, and approvals in between, and is compared after every step. Two kiosks with the same random history, under one set of terms, have to end with the same clocks, repeats and charges, when one's repairs are confirmed at once and the other's late. That history is entered in order of time, which leaves out the exceptions under [Late paperwork](#late-paperwork).

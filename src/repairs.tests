@@ -167,6 +167,31 @@ test "a fault that came back after the guarantee becomes a new one, and takes it
   })
 }
 
+test "a late confirmation keeps an earlier report's start and a later visit's fee, unlike a prompt one" {
+  is_prompt = each(true, false)
+  with_airport(airport => {
+    id = airport.report("K-1", at(10h))
+    visit_id = airport.claim_repair(id, at(11h))
+    if is_prompt {
+      expect airport.decide(id, visit_id, "confirm").status() == 204
+    }
+
+    expect airport.report("K-1", at(2h)) == id
+    expect airport.visit(at(20h), at(21h), [attended(id)]).status()
+      == if is_prompt { 409 } else { 201 }
+    _ = airport.report("K-1", at(72h))
+    if not is_prompt {
+      expect airport.decide(id, visit_id, "confirm").status() == 204
+    }
+
+    airport.fix(2, at(73h))
+    expect airport.downtime_and_credit()
+      == if is_prompt { (7200, "0.00") } else { (36_000, "60.00") }
+    fees = List.filled_by(9, index => bill("call_out", index + 1, 150))
+    expect airport.figures("A", fees)[0] == if is_prompt { 300 } else { 450 }
+  })
+}
+
 test "confirming a later repair first makes an earlier one's failure final" {
   with_airport(airport => {
     first = airport.repair_during(airport.report("K-1", at(0h)), 1h, 2h)
