@@ -74,9 +74,11 @@ pub spec fn count_covered(seconds: [Span], window: Span) -> Int {
 pub fn worth(late: [Span], rates: [Rate]) -> Int {
   claim result == rates.sum(rate => count_covered(late, rate.during) * rate.per_hour.units)
 
+  // Sweeping all of a long history for each rate would be too slow.
+  tidy = spans.without(late, [])
   var total = 0
   for rate in rates {
-    seconds = unpaused_seconds(late, [], rate.during)
+    seconds = unpaused_seconds(spans.near(tidy, rate.during), [], rate.during)
     prove seconds == count_covered(late, rate.during)
     total += seconds * rate.per_hour.units
   }

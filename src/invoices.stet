@@ -24,7 +24,9 @@ pub fn add_routes(edit router: http.Router<Bearer>) {
   router.change("POST /invoices", submit)
   router.query("GET /invoices", list_invoices)
   router.change("POST /invoices/:id/reject", reject)
-  router.with(reports.long_running, group => {
+
+  // The ledger is worked out for every kiosk at once, with no wait between one and the next.
+  router.with(http.Options { ..reports.long_running, cpu: 10s }, group => {
     group.query("GET /invoices/:id", show_invoice)
     group.change("POST /invoices/:id/approve", approve)
   })

@@ -94,6 +94,15 @@ pub fn common(spans: [Span], others: [Span]) -> List<Span> {
   without(spans, gaps(others))
 }
 
+// Leaves out the spans that are wholly before or after the window.
+pub fn near(spans: [Span], window: Span) -> [Span] {
+  proved require is_tidy(spans)
+  claim every second in window.start..window.end { covers(result, second) == covers(spans, second) }
+
+  rest = spans[spans.partition_point(span => span.end <= window.start)..]
+  rest[..rest.partition_point(span => span.start < window.end)]
+}
+
 fn gaps(spans: [Span]) -> List<Span> {
   claim every second: Int {
     covers(result, second)
