@@ -1,7 +1,8 @@
 #!/usr/bin/env python3
 # Sends the built program the largest work orders, visits and invoice that it accepts, recovers an
 # invoice full of parts, gives one kiosk a long history, and confirms a repair that thousands of
-# reports and visits have followed. It also takes back confirmations at those sizes.
+# reports and visits have followed. It also takes back confirmations, strikes work and claims
+# repairs for deducted credit at those sizes.
 import datetime, http.client, json, os, subprocess, time
 
 ADMIN = "the admin's token for this script"
@@ -170,6 +171,37 @@ def confirm_late_and_bill_stays(staff, contractor):
     assert settlement["approved"] == fees
 
 
+def claim_deducted_and_strike(staff, contractor):
+    kiosks = [f"S-{number}" for number in range(200)]
+    for kiosk in kiosks:
+        call(ADMIN, "PUT", f"/kiosks/{kiosk}", {"terminal": "T0"})
+        call(staff, "POST", "/access-denials", {"kiosk": kiosk, "started_at": at(3500, 44)})
+
+    order = call(staff, "POST", "/work-orders", {"reported_at": at(3500, 0), "faults": [
+        {"kiosk": kiosk, "component": "printer", "symptom": "jam"} for kiosk in kiosks]})
+    visit = call(contractor, "POST", "/visits", {"arrived_at": at(3500, 43), "left_at": at(3500, 44), "work": [
+        {"fault_id": fault["fault_id"], "repaired_at": at(3500, 44), "parts": PARTS["printer"]}
+        for fault in order["faults"]]})["id"]
+
+    def approve(part):
+        invoice = call(contractor, "POST", "/invoices", {"number": f"S-{part['id']}", "lines": [
+            {"kind": "part", "item_id": part["id"], "amount": 1_000_000}]})
+        settlement = call(ADMIN, "POST", f"/invoices/{invoice['id']}/approve")
+        return settlement["delay_credit"], settlement["credit_carried"]
+
+    # Each kiosk's 400 is deducted. The first item is then confirmed, and the others are struck.
+    kept, *struck = call(staff, "GET", f"/visits/{visit}")["work"]
+    call(staff, "POST", f"/faults/{kept['fault_id']}/confirm", {"visit_id": visit})
+    assert approve(kept["parts"][0])[1] == 0
+    for work in struck:
+        call(staff, "DELETE", f"/visits/{visit}/work/{work['fault_id']}")
+    assert [work["fault_id"] for work in call(staff, "GET", f"/visits/{visit}")["work"]] == [kept["fault_id"]]
+
+    call(contractor, "POST", "/visits", {"arrived_at": at(3500, 1), "left_at": at(3500, 2), "work": [
+        {"fault_id": work["fault_id"], "repaired_at": at(3500, 2)} for work in struck]})
+    assert approve(kept["parts"][1]) == (0, -199 * 400)
+
+
 server = subprocess.Popen([os.environ["PROGRAM"]], env={**os.environ, "ADMIN_TOKEN": ADMIN})
 try:
     wait_until_up()
@@ -183,6 +215,7 @@ try:
     bill_and_recover_parts(*tokens)
     price_long_history(*tokens)
     confirm_late_and_bill_stays(*tokens)
+    claim_deducted_and_strike(*tokens)
 finally:
     server.terminate()
     server.wait()
