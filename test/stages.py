@@ -1,8 +1,9 @@
-#!/usr/bin/env python3
 # Sends the built program the largest work orders, visits and invoice that it accepts, recovers an
 # invoice full of parts, gives one kiosk a long history, and confirms a repair that thousands of
 # reports and visits have followed. It also takes back confirmations, strikes work and claims
 # repairs for deducted credit at those sizes.
+#
+# Each script here runs some of these stages, and slow/largest.py runs them all on one database.
 import datetime, http.client, json, os, subprocess, time
 
 ADMIN = "the admin's token for this script"
@@ -202,20 +203,18 @@ def claim_deducted_and_strike(staff, contractor):
     assert approve(kept["parts"][1]) == (0, -199 * 400)
 
 
-server = subprocess.Popen([os.environ["PROGRAM"]], env={**os.environ, "ADMIN_TOKEN": ADMIN})
-try:
-    wait_until_up()
-    call(ADMIN, "POST", "/terms", TERMS)
-    for component, codes in PARTS.items():
-        for code in codes:
-            call(ADMIN, "PUT", f"/parts/{code}", {
-                "component": component, "price": 1_000_000, "warranty_days": 3650})
-    tokens = account("staff"), account("contractor")
-    send_largest(*tokens)
-    bill_and_recover_parts(*tokens)
-    price_long_history(*tokens)
-    confirm_late_and_bill_stays(*tokens)
-    claim_deducted_and_strike(*tokens)
-finally:
-    server.terminate()
-    server.wait()
+def run(*stages):
+    server = subprocess.Popen([os.environ["PROGRAM"]], env={**os.environ, "ADMIN_TOKEN": ADMIN})
+    try:
+        wait_until_up()
+        call(ADMIN, "POST", "/terms", TERMS)
+        for component, codes in PARTS.items():
+            for code in codes:
+                call(ADMIN, "PUT", f"/parts/{code}", {
+                    "component": component, "price": 1_000_000, "warranty_days": 3650})
+        tokens = account("staff"), account("contractor")
+        for stage in stages:
+            stage(*tokens)
+    finally:
+        server.terminate()
+        server.wait()
