@@ -83,7 +83,7 @@ Anyone who's signed in may read these:
 | `/faults/:id`, `/work-orders/:id`, `/visits/:id`, `/terms` | One record in full, or every version of the terms |
 | `/kiosks`, `/parts`, `/work-orders`, `/visits`, `/access-denials`, `/faults?kiosk=&status=`, `/invoices?status=` | A page of `items`. Pass its `next` as `after`. Parts have today's prices and warranties |
 
-Credits are worked out from the whole history each time. With 1,000 kiosks and 100,000 faults, a report or an approval took under a second. One kiosk's cost grows with its faults times its denials, and has to fit in 250 ms. With 2,000 faults and 8,000 denials it took 60 ms. Stays are worked out from every visit, and 200,000 visits added 0.1 s to the check of an invoice. Warranties are worked out afresh too. With 220,000 fittings, checking an invoice took 1 to 5 s, and approving 2,000 parts about 2 s more.
+Credits are worked out from the whole history each time. With 1,000 kiosks and 100,000 late faults, a report or an approval took 1 to 2 s, and an approval about 1 s more if it recorded half of that delay as deducted. One kiosk's cost grows with its faults times its denials, and in a report it has to fit in 250 ms. With 2,000 faults and 8,000 denials it took 60 ms. Stays are worked out from every visit, and 200,000 visits added 0.1 s to the check of an invoice. Warranties are worked out afresh too. With 220,000 fittings, checking an invoice took 1 to 5 s, and approving 2,000 parts about 2 s more.
 
 ## When a manager leaves
 
@@ -160,8 +160,9 @@ Payments:
 - Nothing is paid out until what was paid for repeats' labor and for parts under warranty has been recovered, and no more than that is taken. Parts are recovered last.
 - If more was recovered for parts than is now owed, all of the excess is given back. It first covers any credit or labor that's owed.
 - The credit that was deducted before, what's deducted now and what's carried add up to what has accrued.
-- A deducted credit should never be given back on the contractor's word alone. That's only proved for the total of all kiosks: a negative `delay_credit` gives back no more than would be due back if staff rejected every unconfirmed repair. Working out that limit is only tested. **An unconfirmed repair can still set one kiosk's deducted credit against what another owes, and so raise a payment.** See bug 1 in [REVIEWS.md](REVIEWS.md).
-- Every approval that has a `payment_at_most` checks the payment against it, and is refused if the payment is larger. Reading that figure, and that a payment within it is approved, are only tested.
+- The credit that's due for a kiosk is for the seconds that are late even if claimed repairs hold, and the deducted ones that would be late if they were rejected. So claiming a repair for delay that has been deducted takes nothing off it. Nothing is paid out until all that's due has been deducted, and no approval deducts past that. Recording which seconds were deducted, taking the oldest first, working out the delay without the claimed repairs, and adding up the kiosks are only tested.
+- A negative `delay_credit` gives back no more than would be due back if staff rejected every unconfirmed repair. Working out that limit is only tested.
+- Every approval that has a `payment_at_most` checks the payment against it, and is refused if the payment is larger. Reading that figure, refusing a query, and that a payment within it is approved, are only tested.
 
 **Checked at run time,** by the database, whichever route writes:
 
@@ -174,4 +175,4 @@ Payments:
 - A fitting is only added to a repair that staff haven't decided, and one that was paid for isn't deleted. Nor is a repair that staff have confirmed or rejected.
 - When an invoice is approved, its total is that of its lines, its payment isn't negative, and it gives back no more for parts than has been recovered. After that neither it nor its lines can change.
 
-**Only tested:** the routes and their SQL, who may call each, refusing a bad list of parts, that a confirmation which was taken back starts no guarantee or warranty, a token that's withdrawn during a write, simultaneous requests, a retry after a lost reply, the upgrade of stored reports, faults, work and invoices, and the largest requests. Two hour-by-hour models are compared with the real routes. One plays orderly weeks of work. The other enters reports, visits and denials late and out of order, with rejections, confirmations that are taken back, cancellations, extended and struck visits, spare parts, new terms and prices, and approvals in between, and is compared after every step. Two kiosks with the same random history, under one set of terms, have to end with the same clocks, repeats and charges, when one's repairs are confirmed at once and the other's late. That history is entered in order of time, which leaves out the exceptions under [Late paperwork](#late-paperwork).
+**Only tested:** the routes and their SQL, who may call each, whose token a manager may issue, that struck work counts as never logged, refusing a bad list of parts, that a confirmation which was taken back starts no guarantee or warranty, a token that's withdrawn during a write, simultaneous requests, a retry after a lost reply, the upgrade of stored reports, faults, work and invoices, and the largest requests. Two hour-by-hour models are compared with the real routes. One plays orderly weeks of work. The other enters reports, visits and denials late and out of order, with rejections, confirmations that are taken back, cancellations, extended and struck visits, struck work, spare parts, new terms and prices, and approvals in between, and is compared after every step. In other random histories, claiming the repairs of faults whose credit was deducted has to leave the next payment as it was. Two kiosks with the same random history, under one set of terms, have to end with the same clocks, repeats and charges, when one's repairs are confirmed at once and the other's late. That history is entered in order of time, which leaves out the exceptions under [Late paperwork](#late-paperwork).
