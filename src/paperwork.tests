@@ -413,6 +413,7 @@ fn Play.decide_invoice(edit self, approves: Bool) {
 }
 
 fn Play.decide(edit self, invoice: Invoice, approves: Bool) {
+  @set_clock()
   path = "/invoices/{invoice.id}"
   reply = if approves {
     scenes.approval(invoice.id)
@@ -554,6 +555,7 @@ fn Play.take_step(edit self) {
 }
 
 fn Play.compare(self) {
+  @set_clock()
   listed = json.parse(@airport.staff.get("/faults").body)
   expect listed.at("items").items().count() == @book.faults.size
   for index, fault in @book.faults {
