@@ -397,9 +397,7 @@ const before_parts: Sql = """
 test "after an upgrade, stored work has no parts and an approved invoice has recovered none" {
   test_db.run(main.main, Migrations.steps[..17], inserts: [before_parts], () => {
     expect admin().get("/visits/1").json_at("work.0.parts") == "[]"
-    expect admin().get("/invoices/1").json_at("settlement")
-      == `{"approved":150.00,"delay_credit":20.00,"labor_recovered":0.00,`
-        + `"parts_recovered":0.00,"payment":130.00,"credit_carried":0.00}`
+    expect scenes.figures(admin().get("/invoices/1"), "settlement.") == [150, 20, 0, 0, 130, 0]
   })
 }
 
@@ -427,7 +425,7 @@ test "after an upgrade, what was deducted counts for the oldest delay, and isn't
     if is_claimed { _ = airport.claim_repair(1, at(2h)) }
 
     carried: Aed = if is_claimed { -400 } else { 0 }
-    expect airport.figures("B", [bill("call_out", 1, 900)]) == [900, 400, 500, carried]
-    expect airport.figures("C", [bill("call_out", 2, 900)]) == [900, 0, 900, carried]
+    expect airport.approve("B", [bill("call_out", 1, 900)]) == [900, 400, 0, 0, 500, carried]
+    expect airport.approve("C", [bill("call_out", 2, 900)]) == [900, 0, 0, 0, 900, carried]
   })
 }

@@ -35,16 +35,16 @@ test "a claimed repair doesn't set one kiosk's deducted credit against another's
   with_parts(airport => {
     stuck = airport.stuck_jam(0h)
     prompt = airport.finish("K-2", "dead", 100h, 1h, ["HEAD"])
-    expect airport.figures("A", [head(1)]) == [900, 400, 500, 0]
+    expect airport.approve("A", [head(1)]) == [900, 400, 0, 0, 500, 0]
 
     slow = airport.finish("K-2", "jam", 200h, 44h)
     claimed = airport.repair(stuck, 1h, 2h, [])
-    expect airport.figures("B", prompt.fee_and_labor() + slow.fee_and_labor())
-      == [700, 400, 300, -400]
+    expect airport.approve("B", prompt.fee_and_labor() + slow.fee_and_labor())
+      == [700, 400, 0, 0, 300, -400]
 
     expect airport.decide(stuck, claimed.visit_id, action).status() == 204
-    expect airport.figures("C", [bill("call_out", claimed.visit_id, 150)])
-      == if action == "confirm" { [150, -400, 550, 0] } else { [150, 0, 150, 0] }
+    expect airport.approve("C", [bill("call_out", claimed.visit_id, 150)])
+      == if action == "confirm" { [150, -400, 0, 0, 550, 0] } else { [150, 0, 0, 0, 150, 0] }
   })
 }
 
@@ -52,12 +52,12 @@ test "a claimed repair doesn't set a deducted credit against an older fault in t
   with_parts(airport => {
     stuck = airport.stuck_jam(200h)
     prompt = airport.finish("K-2", "dead", 100h, 1h, ["HEAD"])
-    expect airport.figures("A", [head(1)]) == [900, 400, 500, 0]
+    expect airport.approve("A", [head(1)]) == [900, 400, 0, 0, 500, 0]
 
     slow = airport.finish("K-1", "dead", 0h, 44h)
     _ = airport.repair(stuck, 201h, 202h, [])
-    expect airport.figures("B", prompt.fee_and_labor() + slow.fee_and_labor())
-      == [700, 400, 300, -400]
+    expect airport.approve("B", prompt.fee_and_labor() + slow.fee_and_labor())
+      == [700, 400, 0, 0, 300, -400]
   })
 }
 
@@ -65,8 +65,8 @@ test "a claimed repair puts off credit that hasn't been deducted, though another
   with_parts(airport => {
     _ = airport.repair(airport.stuck_jam(0h), 1h, 2h, [])
     slow = airport.finish("K-2", "jam", 200h, 44h, ["HEAD"])
-    expect airport.figures("A", [head(1)]) == [900, 400, 500, 0]
-    expect airport.figures("B", slow.fee_and_labor()) == [350, 0, 350, 0]
+    expect airport.approve("A", [head(1)]) == [900, 400, 0, 0, 500, 0]
+    expect airport.approve("B", slow.fee_and_labor()) == [350, 0, 0, 0, 350, 0]
   })
 }
 
@@ -75,7 +75,7 @@ test "a claimed repair puts off credit that hasn't been deducted, though another
 fn Airport.approve_new(self, number: Int, amount: Int) -> List<Aed> {
   job = @finish("K-3", "jam", 5000h * number, 1h, ["HEAD"])
   fitting_id = admin().get("/visits/{job.visit_id}").int_at("work.0.parts.0.id")
-  @figures("{number}", [bill("part", fitting_id, amount)])
+  @approve("{number}", [bill("part", fitting_id, amount)])
 }
 
 test "an approval that covers part of the credit deducts the oldest delay, in whichever kiosk" {
@@ -84,35 +84,35 @@ test "an approval that covers part of the credit deducts the oldest delay, in wh
     _ = airport.stuck_jam(10h)  // It's late from 14 to 54, and K-2 from 24 to 64.
     airport.deny_for_good("K-2", long_ago(64h))
     _ = airport.report("K-2", long_ago(20h))
-    expect airport.approve_new(1, 240) == [240, 240, 0, 560]  // That's all delay up to 31.
+    expect airport.approve_new(1, 240) == [240, 240, 0, 0, 0, 560]  // That's all delay up to 31.
 
     _ = airport.repair(claimed, 10h * claimed, 10h * claimed + 1h, [])
     owed = Aed(400 - (240 - held))
-    expect airport.approve_new(2, 900) == [900, owed, 900 - owed, Aed(-held)]
+    expect airport.approve_new(2, 900) == [900, owed, 0, 0, 900 - owed, Aed(-held)]
   })
 }
 
 test "a claimed repair puts off the delay that a fault has gained since its credit was deducted" {
   with_parts(airport => {
     stuck = airport.stuck_jam(0h)
-    expect airport.approve_new(1, 900) == [900, 400, 500, 0]
+    expect airport.approve_new(1, 900) == [900, 400, 0, 0, 500, 0]
 
     expect airport.staff.delete("/access-denials/1").status() == 204
     _ = airport.repair(stuck, 1h, 2h, [])
-    expect airport.approve_new(2, 900) == [900, 0, 900, -400]
+    expect airport.approve_new(2, 900) == [900, 0, 0, 0, 900, -400]
   })
 }
 
 test "credit stays deducted when its confirmed repair is taken back, and an earlier one is claimed" {
   with_parts(airport => {
     job = airport.finish("K-1", "jam", 0h, 44h)
-    expect airport.approve_new(1, 900) == [900, 400, 500, 0]
+    expect airport.approve_new(1, 900) == [900, 400, 0, 0, 500, 0]
 
     expect airport.decide(job.fault_id, job.visit_id, "unconfirm").status() == 204
     expect airport.staff.delete("/visits/{job.visit_id}").status() == 204
     _ = airport.repair(job.fault_id, 1h, 2h, [])
     _ = airport.finish("K-2", "jam", 200h, 44h)
-    expect airport.approve_new(2, 900) == [900, 400, 500, -400]
+    expect airport.approve_new(2, 900) == [900, 400, 0, 0, 500, -400]
   })
 }
 
@@ -120,7 +120,7 @@ test "credit that a denial cleared stays deducted only if it wasn't given back" 
   is_given_back = each(false, true)
   with_parts(airport => {
     stuck = airport.stuck_jam(0h)
-    expect airport.approve_new(1, 900) == [900, 400, 500, 0]
+    expect airport.approve_new(1, 900) == [900, 400, 0, 0, 500, 0]
 
     // Nothing is given back while another repair's rejection could make it due again.
     if not is_given_back {
@@ -129,12 +129,13 @@ test "credit that a denial cleared stays deducted only if it wasn't given back" 
 
     denial_id = airport.deny("K-1", long_ago(0h), long_ago(44h))
     expect airport.approve_new(2, 900)
-      == if is_given_back { [900, -400, 1300, 0] } else { [900, 0, 900, -400] }
+      == if is_given_back { [900, -400, 0, 0, 1300, 0] } else { [900, 0, 0, 0, 900, -400] }
 
     expect airport.staff.delete("/access-denials/{denial_id}").status() == 204
     _ = airport.repair(stuck, 1h, 2h, [])
     _ = airport.finish("K-2", "dead", 200h, 44h)
-    expect airport.approve_new(3, 900) == [900, 400, 500, if is_given_back { 0 } else { -400 }]
+    expect airport.approve_new(3, 900)
+      == [900, 400, 0, 0, 500, if is_given_back { 0 } else { -400 }]
   })
 }
 
@@ -150,7 +151,7 @@ test "a repair that's claimed during an approval either puts off its credit or l
 
     _ = airport.finish("K-2", "jam", 200h, 44h)
     expect airport.approve_new(1, 900)
-      == [900, 400, 500, -json.decode<Aed>(paid.json_at("delay_credit"))]
+      == [900, 400, 0, 0, 500, -json.decode<Aed>(paid.json_at("delay_credit"))]
   })
 }
 

@@ -2,8 +2,8 @@ import keys
 import tasks
 import server/scenarios { kill, start }
 import ./scenes {
-  admin, approval, approval_up_to, at, at_once, bill, outcomes, repaired, set_terms, usual_terms,
-  with_airport,
+  admin, approval, approval_up_to, at, at_once, bill, figures, outcomes, repaired, set_terms,
+  usual_terms, with_airport,
 }
 import ./terms { Terms }
 
@@ -32,6 +32,8 @@ test "a month's invoice pays one fee for a visit, no labor for a repeat, and les
     expected: List<Text> = [
       "accepted", "billed_twice", "over_price", "accepted", "unconfirmed", "repeat", "unknown",
     ]
+
+    // This pins the reply's format. Other tests compare its `figures`.
     settlement = `{"approved":500.00,"delay_credit":30.00,"labor_recovered":0.00,`
       + `"parts_recovered":0.00,"payment":470.00,"credit_carried":0.00}`
     expect outcomes(id) == expected
@@ -61,15 +63,11 @@ test "credit that an invoice can't cover is carried, and credit that wasn't due 
   with_airport(airport => {
     fault_id = airport.report("K-1", at(0h))
     airport.fix(fault_id, at(24h))
-    expect approval(airport.submit("A", [bill("call_out", 1, 150)])).body
-      == `{"approved":150.00,"delay_credit":150.00,"labor_recovered":0.00,`
-        + `"parts_recovered":0.00,"payment":0.00,"credit_carried":50.00}`
+    expect airport.approve("A", [bill("call_out", 1, 150)]) == [150, 150, 0, 0, 0, 50]
     expect admin().get("/delay-credits").json_at("outstanding") == "50.00"
 
     _ = airport.deny("K-1", at(0h), at(10h))
-    expect approval(airport.submit("B", [bill("labor", fault_id, 200)])).body
-      == `{"approved":200.00,"delay_credit":-50.00,"labor_recovered":0.00,`
-        + `"parts_recovered":0.00,"payment":250.00,"credit_carried":0.00}`
+    expect airport.approve("B", [bill("labor", fault_id, 200)]) == [200, -50, 0, 0, 250, 0]
     expect admin().get("/delay-credits").json_at("deducted") == "100.00"
   })
 }
@@ -262,7 +260,7 @@ test "an approval with any query parameter is refused, so a figure there can't b
 
     expect before.text_at("status") == "submitted"
       and admin().get("/invoices/{id}").body == before.body
-    expect scenes.as_sum(approval_up_to(id, "350")) == "350.00 - 0.00 - 0.00 - 0.00 = 350.00"
+    expect figures(approval_up_to(id, "350")) == [350, 0, 0, 0, 350, 0]
   })
 }
 

@@ -2,7 +2,7 @@
 import keys
 import server/scenarios
 import ./scenes {
-  Airport, Job, admin, approval, as_sum, bill, head, long_ago, outcomes, repaired, roller,
+  Airport, Job, admin, approval, bill, figures, head, long_ago, outcomes, repaired, roller,
   with_parts,
 }
 
@@ -96,9 +96,7 @@ test "a part earns nothing and starts no warranty if its fault is closed at anot
 
     id = airport.submit("A", [head(1), head(2), roller(3)])
     expect outcomes(id) == ["failed_repair", "accepted", "accepted"]
-    paid = approval(id)
-    expect ["approved", "delay_credit", "payment", "credit_carried"].map(name => paid.json_at(name))
-      == ["960.00", "960.00", "0.00", "8610.00"]
+    expect figures(approval(id)) == [960, 960, 0, 0, 0, 8610]
   })
 }
 
@@ -146,13 +144,13 @@ test "a paid part that proves to have been under warranty comes off the next pay
     airport.confirm(
       airport.repair(airport.report("K-1", long_ago(2000h), "dead"), 2005h, 2006h, [])
     )
-    expect as_sum(approval(airport.submit("B", first.fee_and_labor() + second.fee_and_labor())))
-      == "700.00 - 20.00 - 0.00 - 680.00 = 0.00"
+    expect airport.approve("B", first.fee_and_labor() + second.fee_and_labor())
+      == [700, 20, 0, 680, 0, 0]
 
     id = airport.submit("C", [head(1)])
     expect scenes.approval_up_to(id, "679.99").text_at("code") == "payment_changed"
     paid = scenes.approval_up_to(id, "680")
-    expect as_sum(paid) == "900.00 - 0.00 - 0.00 - 220.00 = 680.00"
+    expect figures(paid) == [900, 0, 0, 220, 680, 0]
     expect admin().get("/invoices/{id}").json_at("settlement") == paid.body
     expect admin().get("/paid-warranty-parts").body
       == `{"recovered":900.00,"outstanding":0.00,` + listed

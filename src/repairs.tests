@@ -188,7 +188,7 @@ test "a late confirmation keeps an earlier report's start and a later visit's fe
     expect airport.downtime_and_credit()
       == if is_prompt { (7200, "0.00") } else { (36_000, "60.00") }
     fees = List.filled_by(9, index => bill("call_out", index + 1, 150))
-    expect airport.figures("A", fees)[0] == if is_prompt { 300 } else { 450 }
+    expect airport.approve("A", fees)[0] == if is_prompt { 300 } else { 450 }
   })
 }
 

@@ -100,16 +100,8 @@ test "a report inside the guarantee makes a repeat, even if it's entered after o
 
     // Its clock goes on from three hours, so all but its first hour is late. It ran for two hours,
     // or for 26 if it was still open to be moved back.
-    settlement = if is_repaired_first {
-      `{"approved":200.00,"delay_credit":10.00,"labor_recovered":0.00,`
-        + `"parts_recovered":0.00,"payment":190.00,"credit_carried":0.00}`
-    } else {
-      `{"approved":200.00,"delay_credit":200.00,"labor_recovered":0.00,`
-        + `"parts_recovered":0.00,"payment":0.00,"credit_carried":50.00}`
-    }
-
-    lines = [bill("labor", first, 200), bill("labor", second, 200)]
-    expect approval(airport.submit("A", lines)).body == settlement
+    expect airport.approve("A", [bill("labor", first, 200), bill("labor", second, 200)])
+      == if is_repaired_first { [200, 10, 0, 0, 190, 0] } else { [200, 200, 0, 0, 0, 50] }
   })
 }
 
@@ -160,9 +152,7 @@ test "the labor that's recovered is what was paid for it, and not what was bille
     expect airport.report("K-1", at(720h)) == 2
 
     lines = [bill("call_out", 1, 150), bill("call_out", 2, 150), bill("labor", 1, 200)]
-    expect approval(airport.submit("B", lines)).body
-      == `{"approved":500.00,"delay_credit":0.00,"labor_recovered":200.00,`
-        + `"parts_recovered":0.00,"payment":300.00,"credit_carried":0.00}`
+    expect airport.approve("B", lines) == [500, 0, 200, 0, 300, 0]
     expect airport.contractor.get("/paid-repeats").body
       == `{"recovered":200.00,"outstanding":0.00,`
         + `"faults":[{"fault_id":2,"invoice_id":1,"paid":200.00}]}`

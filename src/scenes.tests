@@ -230,17 +230,16 @@ pub fn Job.fee_and_labor(self) -> List<Text> {
   [bill("call_out", @visit_id, 150), bill("labor", @fault_id, 200)]
 }
 
-// Returns a settlement as the sum that gives its payment.
-pub fn as_sum(settlement: Reply) -> Text {
-  names = ["approved", "delay_credit", "labor_recovered", "parts_recovered"]
-  "{names.map(name => settlement.json_at(name)).join(" - ")} = {settlement.json_at("payment")}"
+// Returns all six figures of a settlement. An approval's reply is one, and an invoice has one under
+// the prefix "settlement.".
+pub fn figures(reply: Reply, prefix: Str = "") -> List<Aed> {
+  names = [
+    "approved", "delay_credit", "labor_recovered", "parts_recovered", "payment", "credit_carried",
+  ]
+  names.map(name => json.decode<Aed>(reply.json_at("{prefix}{name}")))
 }
 
-// Approves an invoice for the lines, and returns its total, delay credit, payment and the credit
-// that's carried.
-pub fn Airport.figures(self, number: Str, lines: [Text]) -> List<Aed> {
-  settlement = approval(@submit(number, lines))
-  ["approved", "delay_credit", "payment", "credit_carried"].map(
-    name => json.decode<Aed>(settlement.json_at(name))
-  )
+// Submits and approves an invoice for the lines, and returns its figures.
+pub fn Airport.approve(self, number: Str, lines: [Text]) -> List<Aed> {
+  figures(approval(@submit(number, lines)))
 }

@@ -31,7 +31,7 @@ test "work that's struck from a paid visit no longer blocks the real repair" {
     }
 
     airport.confirm(mistaken)
-    expect airport.figures("A", mistaken.fee_and_labor()) == [350, 350, 0, 4610]
+    expect airport.approve("A", mistaken.fee_and_labor()) == [350, 350, 0, 0, 0, 4610]
     (invoice, before) = (admin().get("/invoices/1"), admin().get("/visits/2"))
 
     expect airport.strike(2, 1).status() == 204
@@ -43,7 +43,8 @@ test "work that's struck from a paid visit no longer blocks the real repair" {
     expect airport.downtime_and_credit() == (3600, "0.00")
 
     airport.confirm(real)
-    expect airport.figures("B", real.fee_and_labor() + [head(1), head(2)]) == [1250, -350, 1600, 0]
+    expect airport.approve("B", real.fee_and_labor() + [head(1), head(2)])
+      == [1250, -350, 0, 0, 1600, 0]
     expect outcomes(2) == ["accepted", "accepted", "accepted", "unknown"]
     expect admin().get("/invoices/1").body == invoice.body
   })

@@ -2,7 +2,7 @@
 import keys
 import server/scenarios { Reply }
 import ./scenes {
-  Airport, Job, admin, approval, as_sum, bill, head, long_ago, outcomes, with_parts,
+  Airport, Job, admin, approval, bill, figures, head, long_ago, outcomes, with_parts,
 }
 import ./terms { Terms }
 
@@ -65,7 +65,7 @@ test "a repair that was confirmed by mistake can be rejected, and its part then 
       [bill("call_out", 1, 150)] + second.fee_and_labor() + [head(1), head(2)],
     )
     expect outcomes(id) == ["accepted", "accepted", "accepted", "failed_repair", "accepted"]
-    expect as_sum(approval(id)) == "1400.00 - 20.00 - 0.00 - 0.00 = 1380.00"
+    expect figures(approval(id)) == [1400, 20, 0, 0, 1380, 0]
   })
 }
 
@@ -217,7 +217,7 @@ test "a confirmation is final once its labor or a part is approved, even if cred
   with_parts(airport => {
     job = airport.repair(airport.report("K-1", long_ago(0h)), 8h, 9h, ["HEAD", "ROLLER"])
     airport.confirm(job)
-    expect as_sum(approval(airport.submit("A", [line]))) == "1.00 - 1.00 - 0.00 - 0.00 = 0.00"
+    expect airport.approve("A", [line]) == [1, 1, 0, 0, 0, 49]
     expect airport.refusal(job) == "repair_paid"
 
     expect airport.refusal(Job { ..job, visit_id: 999 }) == "not_confirmed"
@@ -270,26 +270,22 @@ fn Airport.pay_for_covered_head(self) -> Job {
   earlier
 }
 
-fn Airport.settle(self, number: Str, line: Text) -> Text {
-  as_sum(approval(@submit(number, [line])))
-}
-
 test "a recovery is given back once its warranty is gone, and made afresh if that returns" {
   with_parts(airport => {
     earlier = airport.pay_for_covered_head()
-    expect airport.settle("B", bill("labor", 2, 200)) == "200.00 - 0.00 - 0.00 - 200.00 = 0.00"
+    expect airport.approve("B", [bill("labor", 2, 200)]) == [200, 0, 0, 200, 0, 0]
 
     airport.unconfirm(earlier)
     expect admin().get("/paid-warranty-parts").body
       == `{"recovered":200.00,"outstanding":-200.00,"parts":[]}`
     id = airport.submit("C", [bill("call_out", 1, 150)])
     expect scenes.approval_up_to(id, "150").text_at("code") == "payment_changed"
-    expect as_sum(approval(id)) == "150.00 - 0.00 - 0.00 - -200.00 = 350.00"
-    expect airport.settle("D", head(2)) == "0.00 - 0.00 - 0.00 - 0.00 = 0.00"
+    expect figures(approval(id)) == [150, 0, 0, -200, 350, 0]
+    expect airport.approve("D", [head(2)]) == [0, 0, 0, 0, 0, 0]
     expect admin().get("/invoices/2").json_at("settlement.parts_recovered") == "200.00"
 
     airport.confirm(earlier)
-    expect airport.settle("E", head(1)) == "900.00 - 0.00 - 0.00 - 900.00 = 0.00"
+    expect airport.approve("E", [head(1)]) == [900, 0, 0, 900, 0, 0]
     expect admin().get("/paid-warranty-parts").json_at("recovered") == "900.00"
   })
 }
@@ -298,7 +294,7 @@ test "a recovery stands if the repair is confirmed again in time, or another war
   is_confirmed_again = each(false, true)
   with_parts(airport => {
     earlier = airport.pay_for_covered_head()
-    _ = airport.settle("B", bill("labor", 2, 200))
+    _ = airport.approve("B", [bill("labor", 2, 200)])
     airport.unconfirm(earlier)
     airport.confirm(if is_confirmed_again { earlier } else { airport.job(100h, "dead", ["HEAD"]) })
     expect admin().get("/paid-warranty-parts").json_at("outstanding") == "700.00"
@@ -308,7 +304,7 @@ test "a recovery stands if the repair is confirmed again in time, or another war
 test "a paid part keeps its own confirmation, even once it has been recovered" {
   with_parts(airport => {
     _ = airport.pay_for_covered_head()
-    expect airport.settle("B", head(1)) == "900.00 - 0.00 - 0.00 - 900.00 = 0.00"
+    expect airport.approve("B", [head(1)]) == [900, 0, 0, 900, 0, 0]
     expect airport.refusal(Job { fault_id: 2, visit_id: 2 }) == "repair_paid"
   })
 }
@@ -316,7 +312,7 @@ test "a paid part keeps its own confirmation, even once it has been recovered" {
 test "invoices that are approved at once give a recovery back once" {
   with_parts(airport => {
     earlier = airport.pay_for_covered_head()
-    _ = airport.settle("B", bill("labor", 2, 200))
+    _ = airport.approve("B", [bill("labor", 2, 200)])
     airport.unconfirm(earlier)
 
     ids = [1, 2].map(visit_id => airport.submit("C{visit_id}", [bill("call_out", visit_id, 150)]))

@@ -107,8 +107,8 @@ test "a canceled fault earns the trip that it caused, and no more" {
 
     expect airport.staff.post("/faults/{later}/cancel", "").status() == 204
     expect is_not_open(airport.visit(at(149h), at(150h), [attended(later)]))
-    expect airport.figures("A", visit_ids(airport).map(id => scenes.bill("call_out", id, 150)))
-      == [600, 0, 600, 0]
+    expect airport.approve("A", visit_ids(airport).map(id => scenes.bill("call_out", id, 150)))
+      == [600, 0, 0, 0, 600, 0]
   })
 }
 
