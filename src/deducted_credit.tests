@@ -4,7 +4,7 @@ import keys
 import random
 import server/scenarios
 import ./money { Aed }
-import ./scenes { Airport, Job, admin, approval, bill, head, long_ago, with_parts }
+import ./scenes { Airport, Job, admin, approval, bill, head, long_ago, with_a_and_b, with_parts }
 import ./terms { Terms }
 
 with scenarios
@@ -14,20 +14,6 @@ with Keys, keys.KeyChecks = scenes.test_keys()
 fn Airport.stuck_jam(self, start: Duration) -> Int {
   @deny_for_good("K-1", long_ago(start + 44h))
   @report("K-1", long_ago(start))
-}
-
-// Reports a fault, and confirms its repair. One that took 44 hours has a credit of 400.
-fn Airport.finish(
-  self,
-  kiosk: Str,
-  symptom: Str,
-  start: Duration,
-  took: Duration,
-  parts: List<Text> = [],
-) -> Job {
-  job = @repair(@report(kiosk, long_ago(start), symptom), start + took - 30m, start + took, parts)
-  @confirm(job)
-  job
 }
 
 test "a claimed repair doesn't set one kiosk's deducted credit against another's" {
@@ -152,6 +138,80 @@ test "a repair that's claimed during an approval either puts off its credit or l
     _ = airport.finish("K-2", "jam", 200h, 44h)
     expect airport.approve_new(1, 900)
       == [900, 400, 0, 0, 500, -json.decode<Aed>(paid.json_at("delay_credit"))]
+  })
+}
+
+test "reading an invoice or refusing its approval deducts nothing, so a claim still puts it off" {
+  with_a_and_b(airport => {
+    stuck = airport.report("A", long_ago(0h))
+    airport.deny_for_good("A", long_ago(44h))
+    _ = airport.finish("B", "dead", 100h, 1h, ["HEAD"])
+    id = airport.submit("1", [head(1)])
+    expect admin().get("/invoices/{id}").json_at("settlement.payment") == "500.00"
+    refused = scenes.approval_up_to(id, "499")
+    expect refused.status() == 409 and refused.text_at("code") == "payment_changed"
+
+    _ = airport.repair(stuck, 1h, 2h, [])
+    expect scenes.figures(approval(id)) == [900, 0, 0, 0, 900, 0]
+    expect admin().get("/delay-credits").body
+      == `{"accrued":0.00,"deducted":0.00,"outstanding":0.00,"kiosks":[`
+        + `{"kiosk":"B","terminal":"T1","downtime_seconds":3600,"late_seconds":0,`
+        + `"credit":0.00,"credit_if_rejected":0.00},`
+        + `{"kiosk":"A","terminal":"T2","downtime_seconds":7200,"late_seconds":0,`
+        + `"credit":0.00,"credit_if_rejected":400.00}]}`
+  })
+}
+
+test "a canceled fault's credit is only given back once another kiosk's repair is confirmed" {
+  with_a_and_b(airport => {
+    stuck = airport.report("A", long_ago(0h))
+    airport.deny_for_good("A", long_ago(44h))
+    _ = airport.finish("B", "dead", 100h, 1h, ["HEAD"])
+    expect airport.approve("1", [head(1)]) == [900, 400, 0, 0, 500, 0]
+
+    waiting = airport.repair(airport.report("B", long_ago(200h)), 200h + 30m, 201h, [])
+    expect airport.staff.post("/faults/{stuck}/cancel", "").status() == 204
+    expect airport.approve("2", [bill("call_out", 1, 150)]) == [150, 0, 0, 0, 150, -400]
+
+    airport.confirm(waiting)
+    expect airport.approve("3", [bill("labor", waiting.fault_id, 200)]) == [200, -400, 0, 0, 600, 0]
+  })
+}
+
+test "a repeat's credit isn't deducted again when the visit that claimed its repair is struck" {
+  with_a_and_b(airport => {
+    first = airport.finish("A", "jam", 0h, 1h)
+    repeat = airport.report("A", long_ago(100h))
+    airport.deny_for_good("A", long_ago(143h))
+    prompt = airport.finish("B", "dead", 200h, 1h, ["HEAD"])
+    expect airport.approve("1", [head(1)]) == [900, 400, 0, 0, 500, 0]
+
+    claimed = airport.repair(repeat, 100h + 30m, 101h, [])
+    slow = airport.finish("B", "jam", 300h, 44h)
+    expect airport.approve("2", prompt.fee_and_labor() + slow.fee_and_labor())
+      == [700, 400, 0, 0, 300, -400]
+
+    expect airport.staff.delete("/visits/{claimed.visit_id}").status() == 204
+    expect airport.approve("3", first.fee_and_labor()) == [350, 0, 0, 0, 350, 0]
+  })
+}
+
+test "credit that a struck denial had cleared isn't set against older delay in another kiosk" {
+  with_a_and_b(airport => {
+    stuck = airport.report("A", long_ago(200h))
+    airport.deny_for_good("A", long_ago(244h))
+    prompt = airport.finish("B", "dead", 100h, 1h, ["HEAD"])
+    expect airport.approve("1", [head(1)]) == [900, 400, 0, 0, 500, 0]
+
+    _ = airport.repair(airport.report("B", long_ago(500h)), 500h + 30m, 501h, [])
+    denial_id = airport.deny("A", long_ago(200h), long_ago(244h))
+    expect airport.approve("2", [bill("call_out", 1, 150)]) == [150, 0, 0, 0, 150, -400]
+
+    expect airport.staff.delete("/access-denials/{denial_id}").status() == 204
+    _ = airport.repair(stuck, 201h, 202h, [])
+    slow = airport.finish("B", "damaged", 0h, 44h)
+    expect airport.approve("3", slow.fee_and_labor() + [bill("labor", prompt.fault_id, 200)])
+      == [550, 400, 0, 0, 150, -400]
   })
 }
 

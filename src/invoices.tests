@@ -284,6 +284,19 @@ test "however a query is spelled, and whatever the body has, it approves nothing
   })
 }
 
+test "an approval is refused for its caller, then its query or body, and then its invoice" {
+  scenes.with_a_and_b(airport => {
+    job = airport.finish("A", "jam", 0h, 1h)
+    expect airport.approve("1", job.fee_and_labor()) == [350, 0, 0, 0, 350, 0]
+
+    expect airport.staff.post("/invoices/1/approve?x=1", "").status() == 403
+    expect admin().post("/invoices/99/approve?x=1", "").status() == 400
+    expect approval(99).status() == 404 and approval_up_to(1, "-1").status() == 400
+    again = approval_up_to(1, "0")
+    expect again.status() == 409 and again.text_at("code") == "already_decided"
+  })
+}
+
 test "a confirmation that races with an approval never takes it past the manager's figure" {
   with_airport(airport => {
     visit_id = airport.claim_repair(airport.report("K-1", at(0h)), at(1h))

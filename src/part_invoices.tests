@@ -187,3 +187,22 @@ test "invoices that are approved at once recover what a part was paid, and not i
     expect [first.json_at("payment"), second.json_at("payment")].sorted() == ["150.00", "50.00"]
   })
 }
+
+test "credit, labor and a part that are all owed come off the next invoices in that order" {
+  scenes.with_a_and_b(airport => {
+    _ = airport.finish("A", "jam", 0h, 1h)
+    second = airport.finish("A", "jam", 960h, 1h)
+    earlier = airport.repair(airport.report("B", long_ago(100h)), 100h + 30m, 101h, ["HEAD"])
+    _ = airport.finish("B", "dead", 200h, 1h, ["HEAD"])
+    expect airport.approve("1", [bill("labor", second.fault_id, 200), head(2)])
+      == [1100, 0, 0, 0, 1100, 0]
+
+    expect airport.report("A", long_ago(480h)) == second.fault_id
+    airport.confirm(earlier)
+    _ = airport.finish("A", "dead", 300h, 10h)
+    expect airport.approve("2", [bill("call_out", 1, 150)]) == [150, 60, 90, 0, 0, 0]
+    expect airport.approve("3", [bill("call_out", 2, 150), bill("labor", 1, 200)])
+      == [350, 0, 110, 240, 0, 0]
+    expect airport.approve("4", [head(1)]) == [900, 0, 0, 660, 240, 0]
+  })
+}

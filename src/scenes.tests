@@ -65,12 +65,15 @@ pub fn at(offset: Duration) -> Moment { Moment.from_seconds(1_798_761_600) + off
 
 pub data Airport { staff: TestClient, contractor: TestClient }
 
-// Starts with the usual terms, K-1 and K-2 in terminal T1, and K-3 in T2.
-pub fn open_airport(first_terms: Terms = usual_terms) -> Airport {
+// Each kiosk's code and terminal.
+const usual_kiosks: List<(Text, Text)> = [("K-1", "T1"), ("K-2", "T1"), ("K-3", "T2")]
+
+pub fn open_airport(
+  first_terms: Terms = usual_terms,
+  kiosks: [(Text, Text)] = usual_kiosks,
+) -> Airport {
   _ = set_terms(first_terms)
-  for (code, terminal) in [("K-1", "T1"), ("K-2", "T1"), ("K-3", "T2")] {
-    _ = place_kiosk(code, terminal)
-  }
+  for (code, terminal) in kiosks { _ = place_kiosk(code, terminal) }
 
   Airport { staff: add_account("amal", "staff"), contractor: add_account("omar", "contractor") }
 }
@@ -82,6 +85,15 @@ pub fn with_parts(scene: fn(Airport)) {
     _ = set_part("HEAD", "printer", 900, 180)
     _ = set_part("ROLLER", "printer", 60, 90)
     _ = set_part("GLASS", "screen", 400, 365)
+    scene(airport)
+  })
+}
+
+// Starts with the usual terms, HEAD on the price list, and just two kiosks: A in T2, and B in T1.
+pub fn with_a_and_b(scene: fn(Airport)) {
+  with_server(() => {
+    airport = open_airport(kiosks: [("A", "T2"), ("B", "T1")])
+    _ = set_part("HEAD", "printer", 900, 180)
     scene(airport)
   })
 }
@@ -221,6 +233,20 @@ pub fn Airport.job(self, start: Duration, symptom: Str, parts: List<Text>) -> Jo
 
 pub fn Airport.confirm(self, job: Job) {
   expect @decide(job.fault_id, job.visit_id, "confirm").status() == 204
+}
+
+// Reports a fault, and confirms its repair. One that took 44 hours has a credit of 400.
+pub fn Airport.finish(
+  self,
+  kiosk: Str,
+  symptom: Str,
+  start: Duration,
+  took: Duration,
+  parts: List<Text> = [],
+) -> Job {
+  job = @repair(@report(kiosk, long_ago(start), symptom), start + took - 30m, start + took, parts)
+  @confirm(job)
+  job
 }
 
 pub fn head(fitting_id: Int) -> Text { bill("part", fitting_id, 900) }

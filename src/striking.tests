@@ -78,6 +78,23 @@ test "only staff strike work, and not if it's decided or all that the visit has"
   })
 }
 
+test "work that a late confirmation has moved is struck under its new fault" {
+  scenes.with_a_and_b(airport => {
+    expect [0h, 960h].map(hour => airport.report("A", long_ago(hour))) == [1, 1]
+    expect airport.report("B", long_ago(959h)) == 2
+    held = airport.repair(1, 1h, 2h, [])
+    work = [repaired(1, long_ago(961h), ["HEAD"]), repaired(2, long_ago(961h))]
+    expect airport.visit(long_ago(960h + 30m), long_ago(961h), work).int_at("id") == 2
+    airport.confirm(held)
+    expect admin().get("/faults/3").text_at("status") == "awaiting_confirmation"
+
+    expect airport.strike(2, 1).status() == 404 and airport.strike(2, 3).status() == 204
+    expect [1, 2, 3].map(id => admin().get("/faults/{id}").text_at("status"))
+      == ["repaired", "awaiting_confirmation", "open"]
+    expect outcomes(airport.submit("1", [head(1)])) == ["unknown"]
+  })
+}
+
 // Logs visit 1, which claims to have repaired faults 1 and 2.
 fn Airport.repair_two(self) {
   ids = ["K-1", "K-2"].map(kiosk => @report(kiosk, long_ago(0h)))

@@ -1,7 +1,7 @@
 import keys
 import tasks
 import server/scenarios { Reply }
-import ./scenes { Airport, at, attended, repaired, visit_body, with_airport }
+import ./scenes { Airport, at, attended, long_ago, repaired, visit_body, with_airport }
 
 with scenarios
 with Keys, keys.KeyChecks = scenes.test_keys()
@@ -43,6 +43,26 @@ test "a visit that doesn't match the reported faults saves nothing" {
     expect twice.text_at("code") == "listed_twice"
     expect airport.visit(at(3h), at(4h), []).status() == 400
     expect airport.staff.post("/visits", visit_body(at(3h), at(4h), [attended(id)])).status() == 403
+    expect airport.staff.get("/visits").int_at("items.size") == 0
+  })
+}
+
+test "work that has several things wrong with it is refused for the first of them" {
+  scenes.with_a_and_b(airport => {
+    expect airport.report("A", long_ago(10h)) == 1
+    cases: List<(Duration, List<Text>, Int, Text)> = [
+      (1h, [`{"fault_id":99,"parts":["BELT"]}`], 400, "parts_without_repair"),
+      (1h, [repaired(99, long_ago(50h), ["BELT"])], 400, "unknown_fault"),
+      (1h, [repaired(1, long_ago(50h), ["BELT"])], 409, "not_open"),
+      (11h, [repaired(1, long_ago(50h), ["BELT"])], 400, "bad_time"),
+      (11h, [attended(1), repaired(1, long_ago(12h), ["BELT"])], 409, "listed_twice"),
+      (11h, [repaired(1, long_ago(12h), ["BELT"])], 400, "unknown_part"),
+    ]
+    for (arrived, work, status, code) in cases {
+      refused = airport.visit(long_ago(arrived), long_ago(arrived + 1h), work)
+      expect refused.status() == status and refused.text_at("code") == code
+    }
+
     expect airport.staff.get("/visits").int_at("items.size") == 0
   })
 }
