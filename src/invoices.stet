@@ -11,12 +11,10 @@ import server/row
 import server/verbs { Verbs }
 import ./access { Bearer, Contractor, Manager }
 import ./billing { Balance, Checked, Labor, Line, Records, Settlement }
-import ./deductions { Ledger }
+import ./debts
 import ./faults
 import ./fittings
-import ./ledgers
 import ./money { Aed, Price }
-import ./reports
 import ./stays
 import ./work_orders { Note }
 
@@ -26,7 +24,7 @@ pub fn add_routes(edit router: http.Router<Bearer>) {
   router.change("POST /invoices/:id/reject", reject)
 
   // The ledger is worked out for every kiosk at once, with no wait between one and the next.
-  router.with(http.Options { ..reports.long_running, cpu: 10s }, group => {
+  router.with(http.Options { ..debts.long_running, cpu: 10s }, group => {
     group.query("GET /invoices/:id", show_invoice)
     group.change("POST /invoices/:id/approve", approve)
   })
@@ -102,8 +100,8 @@ fn approve_up_to(manager: Manager, edit tx: Tx, id: Int, limit: Limit?) -> Settl
   claim if succeeds and limit is some(most) { result.payment <= most }
 
   require_undecided(edit tx, id)
-  var books = read_books(edit tx)
-  Assessment { checked, settlement } = assess(edit tx, id, books.balance)
+  owed = debts.load(edit tx)
+  Assessment { checked, settlement } = assess(edit tx, id, owed.balance)
   if limit is some(most) and settlement.payment > most {
     fail error.conflict("the payment would now be {settlement.payment}", code: "payment_changed")
   }
@@ -125,8 +123,7 @@ fn approve_up_to(manager: Manager, edit tx: Tx, id: Int, limit: Limit?) -> Settl
       credit_carried = {settlement.credit_carried}
     where id = {id}
     """)
-  books.ledger.settle(books.balance.deducted + settlement.delay_credit)
-  ledgers.save(manager, edit tx, books.ledger)
+  debts.record_deduction(manager, edit tx, owed, settlement.delay_credit)
   settlement
 }
 
@@ -147,25 +144,6 @@ fn require_undecided(edit tx: Tx, id: Int) {
   if status != :submitted {
     fail error.conflict("it was {status}", code: "already_decided")
   }
-}
-
-data Books { balance: Balance, ledger: Ledger }
-
-fn read_books(edit tx: Tx) -> Books {
-  accrual = reports.credits(edit tx)
-  deducted = reports.deducted(edit tx)
-  var ledger = ledgers.load(edit tx, accrual)
-  ledger.account_for(deducted)
-  balance = Balance {
-    accrued: accrual.kiosks.sum(kiosk => kiosk.credit),
-    due: ledger.due(),
-    accrued_if_rejected: accrual.kiosks.sum(kiosk => kiosk.credit_if_rejected),
-    deducted,
-    overpaid_labor: reports.paid_repeats(edit tx).outstanding,
-    overpaid_parts: reports.paid_warranty_parts(edit tx).outstanding,
-  }
-
-  Books { balance, ledger }
 }
 
 data Assessment { checked: List<Checked>, settlement: Settlement }
@@ -259,7 +237,7 @@ data InvoiceInFull is Json {
 fn show_invoice(_: SignedIn<Bearer>, edit tx: Tx, id: Int) -> InvoiceInFull {
   invoice = error.found(tx.find<Invoice>(access.invoices(), id))
   assessment: Assessment? = match invoice.status {
-    :submitted => assess(edit tx, id, read_books(edit tx).balance)
+    :submitted => assess(edit tx, id, debts.load(edit tx).balance)
     :approved => saved_assessment(edit tx, id)
     :rejected => none
   }

@@ -1,45 +1,127 @@
-// Reads and saves the seconds of delay whose credit has been deducted.
-import sql { Row }
-import server/db { Tx }
-import ./access { Manager }
-import ./deductions { Account, Ledger }
-import ./reports { Accrual }
-import ./timelines
+// Keeps track of which seconds of delay have had their credit deducted, so that a repair that staff
+// haven't confirmed can put off the others without winning these back. It goes by kiosks and not by
+// faults, which overlap and can be split.
+import ./delays { Rate }
+import ./money { Aed }
+import ./spans { Second, Span, all_time, covers }
 
-data Stretch is Row { kiosk: Text, started_at: Moment, ended_at: Moment }
-data Saved is Row { id: Int, stretch: Stretch }
-
-fn saved(edit tx: Tx) -> List<Saved> { tx.all<Saved>("select * from {access.deducted_delay()}") }
-
-pub fn load(edit tx: Tx, accrual: Accrual) -> Ledger {
-  by_kiosk = saved(edit tx).group_by(row => copy row.stretch.kiosk)
-  accounts = accrual.kiosks.map(each => Account {
-    kiosk: each.kiosk,
-    late: each.late,
-    late_if_rejected: each.late_if_rejected,
-    deducted: (by_kiosk.get(each.kiosk) else []).map(
-      row => timelines.span(row.stretch.started_at, row.stretch.ended_at)
-    ),
-  })
-
-  Ledger { accounts, rates: accrual.rates }
+// One kiosk's seconds of delay.
+pub data Account {
+  kiosk: Text,
+  late: List<Span>,              // If claimed repairs hold.
+  late_if_rejected: List<Span>,  // Going by confirmed repairs alone.
+  deducted: List<Span>,
 }
 
-// Only writes the stretches that have changed, since most of them never do.
-pub fn save(manager: Manager, edit tx: Tx, ledger: Ledger) {
-  var unsaved = Set<Stretch>()
-  for account in ledger.accounts {
-    for span in account.deducted {
-      (started_at, ended_at) = (Moment.from_seconds(span.start), Moment.from_seconds(span.end))
-      unsaved.add(Stretch { kiosk: account.kiosk, started_at, ended_at })
+spec fn is_charged(account: Account, second: Int) -> Bool {
+  covers(account.late, second)
+    or (covers(account.deducted, second) and covers(account.late_if_rejected, second))
+}
+
+// The deducted seconds that nothing from staff has cleared.
+fn Account.kept(self) -> List<Span> { spans.common(@deducted, @late_if_rejected) }
+
+// The credit that approvals should have deducted in all.
+fn Account.due(self, rates: [Rate]) -> Aed {
+  claim result.units
+    == rates.sum(rate => {
+      range_list(rate.during.start, rate.during.end).count(second => is_charged(self, second))
+        * rate.per_hour.units
+    }) / 3600
+
+  delays.rounded(delays.worth(@late + @kept(), rates))
+}
+
+// Claiming repairs for delay that has been deducted takes nothing off what's due.
+pub proof fn claims_win_nothing_back(account: Account, still_late: List<Span>, rates: [Rate]) {
+  require every second: Int {
+    if covers(account.late, second) != covers(still_late, second) {
+      covers(account.deducted, second) and covers(account.late_if_rejected, second)
     }
   }
 
-  var stale_ids = List<Int>()
-  for row in saved(edit tx) {
-    if not unsaved.swap_remove(row.stretch) { stale_ids.push(row.id) }
+  claim Account { ..account, late: still_late }.due(rates) == account.due(rates)
+}
+
+pub data Ledger { accounts: List<Account>, rates: List<Rate> }
+
+pub fn Ledger.due(self) -> Aed { @accounts.sum(account => account.due(@rates)) }
+
+// Earlier builds only kept the `total` that was deducted, so any of it that the accounts don't
+// explain is taken to have been for the oldest delay.
+pub fn Ledger.account_for(edit self, total: Aed) {
+  @top_up(@accounts.map(account => copy account.late_if_rejected), total)
+}
+
+// Records an approval that leaves `total` deducted in all.
+pub fn Ledger.settle(edit self, total: Aed) {
+  before = @accounts.map(account => copy account.deducted)
+  for edit account in @accounts { account.deducted = account.kept() }
+
+  @top_up(@accounts.map(account => copy account.late), total)
+
+  // Credit that staff have cleared is still deducted for as long as we don't give it back.
+  @top_up(before, total)
+}
+
+// Counts the oldest of the offered seconds as deducted, until the credit for all that are comes to
+// `total`. There's a list of them for each account.
+fn Ledger.top_up(edit self, offered: [List<Span>], total: Aed) {
+  var offers = List<Offer>()
+  for index, account in @accounts {
+    more = spans.without(offered[index], account.deducted)
+    offers.push(Offer {
+      worth_before: delays.worth(account.deducted, @rates),
+      more: priced(more, @rates),
+    })
   }
 
-  tx.execute("delete from {access.deducted_delay_for(manager)} where id = any({stale_ids})")
-  _ = tx.insert_all(access.deducted_delay_for(manager), unsaved.keys())
+  too_new = Span { start: find_cutoff(offers, total), end: all_time.end }
+  for index, edit account in @accounts {
+    account.deducted =
+      spans.without(account.deducted + spans.without(offered[index], [too_new]), [])
+  }
+}
+
+// What one kiosk's deducted seconds are worth, and the others that could be added to them.
+data Offer { worth_before: Int, more: List<Rate> }
+
+fn priced(late: [Span], rates: [Rate]) -> List<Rate> {
+  var pieces = List<Rate>()
+  for span in late {
+    for rate in rates {
+      during = Span {
+        start: max(span.start, rate.during.start),
+        end: min(span.end, rate.during.end),
+      }
+
+      if during.start < during.end { pieces.push(Rate { ..rate, during }) }
+    }
+  }
+
+  pieces
+}
+
+fn credit_until(offers: [Offer], cutoff: Second) -> Aed {
+  offers.sum(offer => {
+    added = offer.more.sum(rate => {
+      max(min(rate.during.end, cutoff) - rate.during.start, 0) * rate.per_hour.units
+    })
+
+    delays.rounded(offer.worth_before + added)
+  })
+}
+
+// Returns the first time by which the credit comes to `total`. If that takes all of it, the cutoff
+// also takes in any last seconds that were rounded away.
+fn find_cutoff(offers: [Offer], total: Aed) -> Second {
+  if credit_until(offers, all_time.end) <= total { return all_time.end }
+
+  var low: Second = all_time.start, high: Second = all_time.end
+  while low < high {
+    middle = low + (high - low) / 2
+    if credit_until(offers, middle) < total { low = middle + 1 } else { high = middle }
+  }
+
+  low
 }

@@ -9,6 +9,10 @@ pub data Span { start: Second, end: Second }
 
 pub const all_time = Span { start: -(1 << 40), end: 1 << 40 }
 
+pub fn between(start: Moment, end: Moment) -> Span {
+  Span { start: start.seconds(), end: end.seconds() }
+}
+
 pub spec fn covers(spans: [Span], second: Int) -> Bool {
   any span in spans { span.start <= second < span.end }
 }

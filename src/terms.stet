@@ -7,7 +7,9 @@ import server/db { Tx }
 import server/http { Created, SignedIn }
 import server/verbs { Verbs }
 import ./access { Bearer, Manager }
+import ./delays { Rate }
 import ./money { Price }
+import ./spans
 import ./times
 
 pub fn add_routes(edit router: http.Router<Bearer>) {
@@ -51,4 +53,44 @@ fn add_version(manager: Manager, edit tx: Tx, terms: Terms) -> Created<Version> 
   version = Version { since, terms }
   tx.insert(access.terms_for(manager), version)
   Created(version)
+}
+
+spec fn is_oldest_first(versions: [Version]) -> Bool {
+  every index, version in versions {
+    every older in versions[..index] { older.since <= version.since }
+  }
+}
+
+spec fn applies(rate: Rate, second: Int) -> Bool { rate.during.start <= second < rate.during.end }
+
+// Each version's rate lasts until the next version begins.
+pub fn rates_until(versions: [Version], now: Moment) -> List<Rate> {
+  claim result.size == versions.size
+
+  // A second that has passed has the rate of the last version to have begun by then.
+  claim if is_oldest_first(versions) {
+    every index, version in versions {
+      result[index].per_hour == version.terms.delay_credit_per_hour and every second: Int {
+        if second < now.seconds() {
+          applies(result[index], second)
+            == (version.since.seconds() <= second
+              and every later in versions[index + 1..] { second < later.since.seconds() })
+        }
+      }
+    }
+  }
+
+  // No second is charged at two rates.
+  claim if is_oldest_first(versions) {
+    every second: Int {
+      every index, rate in result {
+        every other in result[..index] { not (applies(rate, second) and applies(other, second)) }
+      }
+    }
+  }
+
+  List.filled_by(versions.size, index => Rate {
+    during: spans.between(versions[index].since, versions.get(index + 1)?.since else now),
+    per_hour: versions[index].terms.delay_credit_per_hour,
+  })
 }

@@ -79,7 +79,7 @@ fn lay_out(denied: [Denial], history: [Fault], now: Moment) -> Timeline {
   }
 
   var timeline = Timeline {
-    pauses: denied.map(denial => span(denial.started_at, denial.ended_at else now)),
+    pauses: denied.map(denial => spans.between(denial.started_at, denial.ended_at else now)),
   }
 
   for fault in history { timeline.add_fault(fault, now) }
@@ -97,9 +97,5 @@ fn Timeline.add_fault(edit self, fault: Fault, now: Moment) {
   // The contractor isn't charged for the time that staff take to confirm a repair.
   stopped_at = fault.repaired_at else fault.claimed_at else now
   allowed = u32(fault.repair_hours * 3600)
-  @runs[fault.id] = Run { span: span(fault.reported_at, stopped_at), allowed, carried }
-}
-
-pub fn span(start: Moment, end: Moment) -> Span {
-  Span { start: start.seconds(), end: end.seconds() }
+  @runs[fault.id] = Run { span: spans.between(fault.reported_at, stopped_at), allowed, carried }
 }
