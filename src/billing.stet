@@ -274,7 +274,11 @@ pub data Balance {
   due: Aed,                  // That, and the deducted credit that only a claimed repair disputes.
   accrued_if_rejected: Aed,  // All the delay credit, going by confirmed repairs alone.
   deducted: Aed,             // The credit that earlier invoices took, which may prove too much.
-  overpaid_labor: Aed,       // Labor that was paid for repeats, and hasn't been recovered yet.
+
+  // Labor that was paid for repeats, and hasn't been recovered yet. It's never negative, since a
+  // repeat stays marked, a paid line never changes, and `settle` recovers no more than this. That
+  // rests on stored rows, which a proof can't see, so the claims that need it suppose it.
+  overpaid_labor: Aed,
 
   // The same, for parts under warranty. It's negative if a part was recovered, and staff then took
   // back the confirmation that its warranty came from.
@@ -295,7 +299,8 @@ pub fn settle(checked: [Checked], balance: Balance) -> Settlement {
     result.delay_credit == result.approved - min(result.parts_recovered, 0)
   }
 
-  // Nothing is paid out while credit is owed, even if a recovery is being given back.
+  // Nothing is paid out while credit is owed, even if a recovery is being given back. This and two
+  // claims below leave out a negative `overpaid_labor`, which can't arise (see `Balance`).
   claim if result.payment > 0 and balance.overpaid_labor >= 0 { deducted >= balance.due }
 
   // Nothing is given back on the contractor's word, and nothing else is held back.

@@ -29,7 +29,7 @@ pub type Debts { pub readonly balance: Balance, ledger: Ledger }
 pub fn load(edit tx: Tx) -> Debts {
   (accrued, taken) = (accrual(edit tx), deducted(edit tx))
   var ledger = load_ledger(edit tx, accrued)
-  ledger.account_for(taken)
+  ledger.fill_in_unrecorded(taken)
   balance = Balance {
     accrued: accrued.total(),
     due: ledger.due(),
@@ -45,7 +45,7 @@ pub fn load(edit tx: Tx) -> Debts {
 // Saves which seconds of delay an approval's `delay_credit` was for. The amounts that it deducted
 // and recovered are saved with its invoice.
 pub fn record_deduction(manager: Manager, edit tx: Tx, take before: Debts, delay_credit: Aed) {
-  before.ledger.settle(before.balance.deducted + delay_credit)
+  before.ledger.record_approval(before.balance.deducted + delay_credit)
   save_ledger(manager, edit tx, before.ledger)
 }
 

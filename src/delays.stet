@@ -75,7 +75,7 @@ pub fn worth(late: [Span], rates: [Rate]) -> Int {
   claim result == rates.sum(rate => count_covered(late, rate.during) * rate.per_hour.units)
 
   // Sweeping all of a long history for each rate would be too slow.
-  tidy = spans.without(late, [])
+  tidy = spans.merged(late)
   var total = 0
   for rate in rates {
     seconds = unpaused_seconds(spans.near(tidy, rate.during), [], rate.during)

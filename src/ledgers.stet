@@ -2,7 +2,7 @@
 // haven't confirmed can put off the others without winning these back. It goes by kiosks and not by
 // faults, which overlap and can be split.
 import ./delays { Rate }
-import ./money { Aed }
+import ./money { Aed, Price }
 import ./spans { Second, Span, all_time, covers }
 
 // One kiosk's seconds of delay.
@@ -49,12 +49,12 @@ pub fn Ledger.due(self) -> Aed { @accounts.sum(account => account.due(@rates)) }
 
 // Earlier builds only kept the `total` that was deducted, so any of it that the accounts don't
 // explain is taken to have been for the oldest delay.
-pub fn Ledger.account_for(edit self, total: Aed) {
+pub fn Ledger.fill_in_unrecorded(edit self, total: Aed) {
   @top_up(@accounts.map(account => copy account.late_if_rejected), total)
 }
 
 // Records an approval that leaves `total` deducted in all.
-pub fn Ledger.settle(edit self, total: Aed) {
+pub fn Ledger.record_approval(edit self, total: Aed) {
   before = @accounts.map(account => copy account.deducted)
   for edit account in @accounts { account.deducted = account.kept() }
 
@@ -78,16 +78,18 @@ fn Ledger.top_up(edit self, offered: [List<Span>], total: Aed) {
 
   too_new = Span { start: find_cutoff(offers, total), end: all_time.end }
   for index, edit account in @accounts {
-    account.deducted =
-      spans.without(account.deducted + spans.without(offered[index], [too_new]), [])
+    account.deducted = spans.merged(account.deducted + spans.without(offered[index], [too_new]))
   }
 }
 
 // What one kiosk's deducted seconds are worth, and the others that could be added to them.
-data Offer { worth_before: Int, more: List<Rate> }
+data Offer { worth_before: Int, more: List<PricedDelay> }
 
-fn priced(late: [Span], rates: [Rate]) -> List<Rate> {
-  var pieces = List<Rate>()
+// A piece of delay that's all at one rate.
+data PricedDelay { during: Span, per_hour: Price }
+
+fn priced(late: [Span], rates: [Rate]) -> List<PricedDelay> {
+  var pieces = List<PricedDelay>()
   for span in late {
     for rate in rates {
       during = Span {
@@ -95,7 +97,7 @@ fn priced(late: [Span], rates: [Rate]) -> List<Rate> {
         end: min(span.end, rate.during.end),
       }
 
-      if during.start < during.end { pieces.push(Rate { ..rate, during }) }
+      if during.start < during.end { pieces.push(PricedDelay { during, per_hour: rate.per_hour }) }
     }
   }
 
@@ -104,8 +106,8 @@ fn priced(late: [Span], rates: [Rate]) -> List<Rate> {
 
 fn credit_until(offers: [Offer], cutoff: Second) -> Aed {
   offers.sum(offer => {
-    added = offer.more.sum(rate => {
-      max(min(rate.during.end, cutoff) - rate.during.start, 0) * rate.per_hour.units
+    added = offer.more.sum(piece => {
+      max(min(piece.during.end, cutoff) - piece.during.start, 0) * piece.per_hour.units
     })
 
     delays.rounded(offer.worth_before + added)

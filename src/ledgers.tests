@@ -7,7 +7,7 @@ fn all_late(late: List<Span>) -> Account {
 // Returns the seconds that count as deducted once an approval has taken `total`.
 fn deducted_by(total: Aed, accounts: List<Account>, rates: List<Rate>) -> List<List<Span>> {
   var ledger = Ledger { accounts, rates }
-  ledger.settle(total)
+  ledger.record_approval(total)
   ledger.accounts.map(account => copy account.deducted)
 }
 

@@ -78,6 +78,14 @@ pub spec fn is_tidy(spans: [Span]) -> Bool {
   }
 }
 
+// Returns the same seconds in the fewest spans, in order.
+pub fn merged(spans: [Span]) -> List<Span> {
+  claim every second: Int { covers(result, second) == covers(spans, second) }
+  claim is_tidy(result)
+
+  gaps(gaps(spans))
+}
+
 // Returns the seconds that are in `spans` but not in `holes`.
 pub fn without(spans: [Span], holes: [Span]) -> List<Span> {
   claim every second: Int {

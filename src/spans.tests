@@ -17,10 +17,10 @@ test "a deadline moves past the spans that begin before it" {
   expect after_free_seconds(spans, 15, 0) == 15
 }
 
-test "taking spans from others, or what they share, gives the fewest spans, in order" {
+test "merging spans, taking some from others or finding what they share gives the fewest, in order" {
   spans = [span(50, 60), span(10, 30), span(12, 15), span(30, 40), span(45, 44)]
   holes = [span(55, 70), span(20, 25), span(35, 35), span(0, 10)]
-  expect without(spans, []) == [span(10, 40), span(50, 60)]
+  expect merged(spans) == [span(10, 40), span(50, 60)] and without(spans, []) == merged(spans)
   expect without(spans, holes) == [span(10, 20), span(25, 40), span(50, 55)]
   expect common(spans, holes) == [span(20, 25), span(55, 60)]
   expect without(spans, [all_time]).is_empty() and common([all_time], [all_time]) == [all_time]
