@@ -192,7 +192,7 @@ test "the database takes repairs and denials only on the word of staff, and keep
     expect is_allowed("update work set decided_by = {staff_id}")
     expect not is_allowed("update fault set repaired_at = now()") and is_allowed(closes)
 
-    expect airport.staff.post("/faults/{airport.report("K-2", at(0h))}/cancel", "").status() == 204
+    airport.cancel(airport.report("K-2", at(0h)))
     expect not is_allowed("update fault set repaired_at = null")
     expect not is_allowed("update fault set canceled_at = null")
   })
@@ -209,7 +209,7 @@ test "the database reopens a fault along with its confirmation, if it's the last
   with_airport(airport => {
     airport.fix(airport.report("K-1", at(0h)), at(1h))
     airport.fix(airport.report("K-2", at(0h)), at(2h))
-    expect airport.staff.post("/faults/{airport.report("K-1", at(5h))}/cancel", "").status() == 204
+    airport.cancel(airport.report("K-1", at(5h)))
 
     expect not is_allowed("update fault set repaired_at = null where id = 2")
     expect not is_allowed(reopens(1)) and is_allowed(reopens(2))
@@ -241,7 +241,7 @@ test "the database keeps a repair that staff have decided, even if its whole vis
 test "the database takes work for a canceled fault only if no visit lists it" {
   with_airport(airport => {
     (open, canceled) = (airport.report("K-1", at(0h)), airport.report("K-2", at(0h)))
-    expect airport.staff.post("/faults/{canceled}/cancel", "").status() == 204
+    airport.cancel(canceled)
     for hour in [1h, 5h] { _ = airport.claim_repair(open, at(hour)) }
 
     expect [1, 2].map(id => is_allowed("insert into work values ({id}, {canceled}, null, '')"))
@@ -283,7 +283,7 @@ test "the database lets a fault's start move back, until it's closed" {
   with_airport(airport => {
     ids = ["K-1", "K-2", "K-3"].map(kiosk => airport.report(kiosk, at(5h)))
     airport.fix(ids[1], at(6h))
-    expect airport.staff.post("/faults/{ids[2]}/cancel", "").status() == 204
+    airport.cancel(ids[2])
 
     expect ids.map(id => is_allowed(starts(id, at(3h)))) == [true, false, false]
     expect not is_allowed(starts(ids[0], at(4h)))

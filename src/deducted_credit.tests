@@ -170,7 +170,7 @@ test "a canceled fault's credit is only given back once another kiosk's repair i
     expect airport.approve("1", [head(1)]) == [900, 400, 0, 0, 500, 0]
 
     waiting = airport.repair(airport.report("B", long_ago(200h)), 200h + 30m, 201h, [])
-    expect airport.staff.post("/faults/{stuck}/cancel", "").status() == 204
+    airport.cancel(stuck)
     expect airport.approve("2", [bill("call_out", 1, 150)]) == [150, 0, 0, 0, 150, -400]
 
     airport.confirm(waiting)

@@ -346,7 +346,7 @@ fn Play.reject(edit self) {
 fn Play.cancel(edit self) {
   fault = pick(edit @rng, @book.faults) else return
   now = @book.now
-  if is_accepted(@airport.staff.post("/faults/{fault.id}/cancel", ""), fault.closed() is none) {
+  if is_accepted(@airport.try_cancel(fault.id), fault.closed() is none) {
     if edit @book.fault(fault.id) is some(kept) {
       kept.canceled = now
       kept.final_start = kept.start()

@@ -107,10 +107,10 @@ test "a part earns nothing if its repair is rejected, its fault canceled or its 
     airport.confirm(airport.repair(1, 2h, 3h, ["HEAD"]))
 
     canceled = airport.job(100h, "dead", ["ROLLER"])
-    expect airport.staff.post("/faults/{canceled.fault_id}/cancel", "").status() == 204
+    airport.cancel(canceled.fault_id)
     struck = airport.job(200h, "damaged", ["ROLLER"])
     expect airport.staff.delete("/visits/{struck.visit_id}").status() == 204
-    expect airport.staff.post("/faults/{struck.fault_id}/cancel", "").status() == 204
+    airport.cancel(struck.fault_id)
 
     id = airport.submit("A", [head(1), head(2), roller(3), roller(4)])
     expect outcomes(id) == ["failed_repair", "accepted", "canceled", "unknown"]

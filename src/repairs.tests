@@ -80,8 +80,8 @@ test "a closed fault takes late paperwork, but no more repairs or visits" {
 test "a canceled fault is forgotten when the same one is reported" {
   with_airport(airport => {
     id = airport.report("K-1", at(0h))
-    expect airport.staff.post("/faults/{id}/cancel", "").status() == 204
-    expect airport.staff.post("/faults/{id}/cancel", "").text_at("code") == "not_open"
+    airport.cancel(id)
+    expect airport.try_cancel(id).text_at("code") == "not_open"
     expect airport.status_of(id) == "canceled" and airport.report("K-1", at(1h)) != id
     expect airport.staff.get("/faults?kiosk=K-1").int_at("items.size") == 2
     expect airport.staff.get("/faults?kiosk=K-2").int_at("items.size") == 0

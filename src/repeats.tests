@@ -162,7 +162,7 @@ test "the labor that's recovered is what was paid for it, and not what was bille
 test "a canceled fault stays unpaid and unmarked when an earlier repair is entered after it" {
   with_airport(airport => {
     canceled = airport.report("K-1", at(24h))
-    expect airport.staff.post("/faults/{canceled}/cancel", "").status() == 204
+    airport.cancel(canceled)
     earlier = airport.report("K-1", at(0h))
     airport.fix(earlier, at(4h))
 

@@ -12,7 +12,7 @@ test "overlapping faults count a kiosk's downtime and delay once" {
     airport.fix(airport.report("K-1", at(2h), symptom: "poor_print"), at(12h))  // Late from 6h.
     airport.fix(airport.report("K-2", at(0h)), at(4h + 20m))
     _ = airport.deny("K-1", at(7h), at(8h))
-    _ = airport.staff.post("/faults/{airport.report("K-3", at(0h))}/cancel", "")
+    airport.cancel(airport.report("K-3", at(0h)))
 
     report = airport.contractor.get("/delay-credits")
     expect report.int_at("kiosks.0.downtime_seconds") == 12 * 3600
@@ -58,7 +58,7 @@ test "open faults are listed by the terminal that their kiosk is in now" {
 
 test "a canceled fault isn't open, and a repeat isn't late while access has been denied throughout" {
   with_airport(airport => {
-    _ = airport.staff.post("/faults/{airport.report("K-2", at(0h))}/cancel", "")
+    airport.cancel(airport.report("K-2", at(0h)))
     airport.fix(airport.report("K-1", at(0h)), at(9h))
     body = json.object().put("kiosk", "K-1").put("started_at", at(10h)).finish()
     expect airport.staff.post("/access-denials", body).status() == 201

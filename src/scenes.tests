@@ -153,6 +153,12 @@ pub fn Airport.fix(self, fault_id: Int, repaired_at: Moment) {
   expect @decide(fault_id, @claim_repair(fault_id, repaired_at), "confirm").status() == 204
 }
 
+pub fn Airport.try_cancel(self, fault_id: Int) -> Reply {
+  @staff.post("/faults/{fault_id}/cancel", "")
+}
+
+pub fn Airport.cancel(self, fault_id: Int) { expect @try_cancel(fault_id).status() == 204 }
+
 // Records that access was denied, and returns the denial's id.
 pub fn Airport.deny(self, kiosk: Str, started_at: Moment, ended_at: Moment) -> Int {
   body = json.object().put("kiosk", kiosk).put("started_at", started_at).put("ended_at", ended_at)

@@ -78,7 +78,7 @@ test "a report joins a reopened fault, and a confirmation is final once its faul
 
     airport.confirm(job)
     expect fault(2).int_at("repeat_of") == 1 and airport.refusal(job) == "came_back"
-    expect airport.staff.post("/faults/2/cancel", "").status() == 204
+    airport.cancel(2)
     expect airport.refusal(job) == "came_back" and fault(1).text_at("status") == "repaired"
     expect airport.refusal(Job { ..job, visit_id: 999 }) == "not_confirmed"
   })
@@ -159,7 +159,7 @@ test "rejecting and canceling can't be taken back" {
 
     airport.unconfirm(second)
     expect fault(1).text_at("work.0.verdict") == "rejected"
-    expect airport.staff.post("/faults/1/cancel", "").status() == 204
+    airport.cancel(1)
     expect airport.refusal(second) == "not_confirmed"
   })
 }

@@ -89,7 +89,7 @@ test "when two technicians log the same stay at once, it's one visit" {
 test "a visit can attend a canceled fault only if it had arrived by then" {
   with_airport(airport => {
     id = airport.report("K-1", at(0h))
-    expect airport.staff.post("/faults/{id}/cancel", "").status() == 204
+    airport.cancel(id)
     canceled_at = json.decode<Moment>(airport.staff.get("/faults/{id}").json_at("canceled_at"))
     scenarios.wait(2h)
 
@@ -111,7 +111,7 @@ fn visit_ids(airport: Airport) -> List<Int> {
 test "a canceled fault earns the trip that it caused, and no more" {
   with_airport(airport => {
     mistyped = airport.report("K-1", at(0h))
-    expect airport.staff.post("/faults/{mistyped}/cancel", "").status() == 204
+    airport.cancel(mistyped)
     expect airport.visit(at(1h), at(2h), [attended(mistyped)]).status() == 201
     expect is_not_open(airport.visit(at(25h), at(26h), [attended(mistyped)]))
 
@@ -125,7 +125,7 @@ test "a canceled fault earns the trip that it caused, and no more" {
       expect airport.visit(at(start), at(start + 1h), [attended(later)]).status() == 201
     }
 
-    expect airport.staff.post("/faults/{later}/cancel", "").status() == 204
+    airport.cancel(later)
     expect is_not_open(airport.visit(at(149h), at(150h), [attended(later)]))
     expect airport.approve("A", visit_ids(airport).map(id => scenes.bill("call_out", id, 150)))
       == [600, 0, 0, 0, 600, 0]
@@ -135,7 +135,7 @@ test "a canceled fault earns the trip that it caused, and no more" {
 test "when two visits for a canceled fault are logged at once, one is refused" {
   with_airport(airport => {
     work = [attended(airport.report("K-1", at(0h)))]
-    expect airport.staff.post("/faults/1/cancel", "").status() == 204
+    airport.cancel(1)
     (first, second) = scenes.at_once(
       () => airport.visit(at(1h), at(2h), work),
       () => airport.visit(at(25h), at(26h), work),

@@ -42,6 +42,21 @@ def account(role):
     return call(ADMIN, "POST", f"/accounts/{added['id']}/token")["token"]
 
 
+def line(kind, item_id, amount):
+    return {"kind": kind, "item_id": item_id, "amount": amount}
+
+
+# Returns the new invoice's path.
+def submit(contractor, number, lines):
+    invoice = call(contractor, "POST", "/invoices", {"number": number, "lines": lines})
+    return f"/invoices/{invoice['id']}"
+
+
+# Returns the settlement.
+def approve(path, body=None):
+    return call(ADMIN, "POST", f"{path}/approve", body)
+
+
 def send_largest(staff, contractor):
     lines = []
     for day in range(1, 6):
@@ -63,15 +78,14 @@ def send_largest(staff, contractor):
         assert call(staff, "GET", "/open-faults")["terminals"][-1]["late"] == 200
         for id in ids:
             call(staff, "POST", f"/faults/{id}/confirm", {"visit_id": visit["id"]})
-            lines.append({"kind": "labor", "item_id": id, "amount": 1_000_000})
-            lines.append({"kind": "call_out", "item_id": visit["id"], "amount": 1_000_000})
+            lines.append(line("labor", id, 1_000_000))
+            lines.append(line("call_out", visit["id"], 1_000_000))
 
     # Five visits and 1,000 repairs, less two hours of delay for each of 250 kiosks.
     payment = 5 * 150 + 1000 * 200 - 250 * 2 * 10
-    invoice = call(contractor, "POST", "/invoices", {"number": "1", "lines": lines})
-    path = f"/invoices/{invoice['id']}"
+    path = submit(contractor, "1", lines)
     assert call(contractor, "GET", path)["settlement"]["payment"] == payment
-    assert call(ADMIN, "POST", f"{path}/approve")["payment"] == payment
+    assert approve(path)["payment"] == payment
     assert len(call(contractor, "GET", path)["lines"]) == 2000
     assert call(staff, "GET", "/delay-credits")["outstanding"] == 0
 
@@ -92,16 +106,13 @@ def bill_and_recover_parts(staff, contractor):
         lines = []
         for work in call(staff, "GET", f"/visits/{visit}")["work"]:
             call(staff, "POST", f"/faults/{work['fault_id']}/confirm", {"visit_id": visit})
-            lines += [{"kind": "part", "item_id": part["id"], "amount": 1_000_000} for part in work["parts"]]
-        invoice = call(contractor, "POST", "/invoices", {"number": f"P-{visit}", "lines": lines})
-        return call(ADMIN, "POST", f"/invoices/{invoice['id']}/approve")
+            lines += [line("part", part["id"], 1_000_000) for part in work["parts"]]
+        return approve(submit(contractor, f"P-{visit}", lines))
 
     def decide_and_bill_fee(visit, action, billed):
         for work in call(staff, "GET", f"/visits/{visit}")["work"]:
             call(staff, "POST", f"/faults/{work['fault_id']}/{action}", {"visit_id": visit})
-        invoice = call(contractor, "POST", "/invoices", {"number": action, "lines": [
-            {"kind": "call_out", "item_id": billed, "amount": 150}]})
-        return call(ADMIN, "POST", f"/invoices/{invoice['id']}/approve")
+        return approve(submit(contractor, action, [line("call_out", billed, 150)]))
 
     earlier, later, total = fit(0, "jam"), fit(1, "dead"), 2000 * 1_000_000
     assert confirm_and_bill(later)["payment"] == total
@@ -134,9 +145,7 @@ def price_long_history(staff, contractor):
         call(ADMIN, "POST", "/terms", TERMS)
 
     # The first repair used all four hours, so each of its 299 repeats is four hours late.
-    invoice = call(contractor, "POST", "/invoices", {"number": "2", "lines": [
-        {"kind": "call_out", "item_id": visit["id"], "amount": 150}]})
-    settlement = call(ADMIN, "POST", f"/invoices/{invoice['id']}/approve")
+    settlement = approve(submit(contractor, "2", [line("call_out", visit["id"], 150)]))
     assert settlement["credit_carried"] == 299 * 4 * 10 - 150
 
 
@@ -165,11 +174,9 @@ def confirm_late_and_bill_stays(staff, contractor):
         call(staff, "POST", f"/faults/{moved['id']}/{action}", {"visit_id": visits[-1]})
     assert call(staff, "GET", f"/faults/{moved['id']}")["work"] == work
 
-    invoice = call(contractor, "POST", "/invoices", {"number": "3", "lines": [
-        {"kind": "call_out", "item_id": visit, "amount": 150} for visit in visits]})
+    path = submit(contractor, "3", [line("call_out", visit, 150) for visit in visits])
     fees = 1001 * 150
-    settlement = call(ADMIN, "POST", f"/invoices/{invoice['id']}/approve", {"payment_at_most": fees})
-    assert settlement["approved"] == fees
+    assert approve(path, {"payment_at_most": fees})["approved"] == fees
 
 
 def claim_deducted_and_strike(staff, contractor):
@@ -184,23 +191,21 @@ def claim_deducted_and_strike(staff, contractor):
         {"fault_id": fault["fault_id"], "repaired_at": at(3500, 44), "parts": PARTS["printer"]}
         for fault in order["faults"]]})["id"]
 
-    def approve(part):
-        invoice = call(contractor, "POST", "/invoices", {"number": f"S-{part['id']}", "lines": [
-            {"kind": "part", "item_id": part["id"], "amount": 1_000_000}]})
-        settlement = call(ADMIN, "POST", f"/invoices/{invoice['id']}/approve")
+    def bill(part):
+        settlement = approve(submit(contractor, f"S-{part['id']}", [line("part", part["id"], 1_000_000)]))
         return settlement["delay_credit"], settlement["credit_carried"]
 
     # Each kiosk's 400 is deducted. The first item is then confirmed, and the others are struck.
     kept, *struck = call(staff, "GET", f"/visits/{visit}")["work"]
     call(staff, "POST", f"/faults/{kept['fault_id']}/confirm", {"visit_id": visit})
-    assert approve(kept["parts"][0])[1] == 0
+    assert bill(kept["parts"][0])[1] == 0
     for work in struck:
         call(staff, "DELETE", f"/visits/{visit}/work/{work['fault_id']}")
     assert [work["fault_id"] for work in call(staff, "GET", f"/visits/{visit}")["work"]] == [kept["fault_id"]]
 
     call(contractor, "POST", "/visits", {"arrived_at": at(3500, 1), "left_at": at(3500, 2), "work": [
         {"fault_id": work["fault_id"], "repaired_at": at(3500, 2)} for work in struck]})
-    assert approve(kept["parts"][1]) == (0, -199 * 400)
+    assert bill(kept["parts"][1]) == (0, -199 * 400)
 
 
 def run(*stages):
