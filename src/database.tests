@@ -406,14 +406,14 @@ const before_deducted_delay: Sql = """
   insert into kiosk (code, terminal) values ('K-1', 'T1');
   insert into fault (kiosk_id, component, symptom, reported_at, last_seen_at,
     labor_price, repair_hours, guarantee_days)
-  values (1, 'printer', 'jam', '2027-01-01 00:00Z', '2027-01-01 00:00Z', 200, 4, 30);
-  insert into work_order (reported_at, raised_by) values ('2027-01-01 00:00Z', 1);
+  values (1, 'printer', 'jam', '2023-01-01 00:00Z', '2023-01-01 00:00Z', 200, 4, 30);
+  insert into work_order (reported_at, raised_by) values ('2023-01-01 00:00Z', 1);
   insert into order_line values (1, 0, 1, 'new', '');
   insert into denial (kiosk_id, started_at, reason, recorded_by)
-  values (1, '2027-01-02 20:00Z', '', 1);
+  values (1, '2023-01-02 20:00Z', '', 1);
   insert into invoice (number, status, billed, submitted_at, submitted_by,
     approved, delay_credit, payment, credit_carried)
-  values ('A', 'approved', 900, '2027-01-04', 1, 900, 400, 500, 0)
+  values ('A', 'approved', 900, '2023-01-04', 1, 900, 400, 500, 0)
   """
 
 test "after an upgrade, what was deducted counts for the oldest delay, and isn't deducted again" {

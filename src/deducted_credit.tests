@@ -4,7 +4,7 @@ import keys
 import random
 import server/scenarios
 import ./money { Aed }
-import ./scenes { Airport, Job, admin, approval, bill, head, long_ago, with_a_and_b, with_parts }
+import ./scenes { Airport, Job, admin, approval, at, bill, head, with_a_and_b, with_parts }
 import ./terms { Terms }
 
 with scenarios
@@ -12,8 +12,8 @@ with Keys, keys.KeyChecks = scenes.test_keys()
 
 // Reports a jam in K-1. Access is denied from 44 hours later, so its credit stays at 400.
 fn Airport.stuck_jam(self, start: Duration) -> Int {
-  @deny_for_good("K-1", long_ago(start + 44h))
-  @report("K-1", long_ago(start))
+  @deny_for_good("K-1", at(start + 44h))
+  @report("K-1", at(start))
 }
 
 test "a claimed repair doesn't set one kiosk's deducted credit against another's" {
@@ -68,8 +68,8 @@ test "an approval that covers part of the credit deducts the oldest delay, in wh
   (claimed, held) = each((1, 170), (2, 70))
   with_parts(airport => {
     _ = airport.stuck_jam(10h)  // It's late from 14 to 54, and K-2 from 24 to 64.
-    airport.deny_for_good("K-2", long_ago(64h))
-    _ = airport.report("K-2", long_ago(20h))
+    airport.deny_for_good("K-2", at(64h))
+    _ = airport.report("K-2", at(20h))
     expect airport.approve_new(1, 240) == [240, 240, 0, 0, 0, 560]  // That's all delay up to 31.
 
     _ = airport.repair(claimed, 10h * claimed, 10h * claimed + 1h, [])
@@ -110,10 +110,10 @@ test "credit that a denial cleared stays deducted only if it wasn't given back" 
 
     // Nothing is given back while another repair's rejection could make it due again.
     if not is_given_back {
-      _ = airport.repair(airport.report("K-2", long_ago(500h)), 501h, 502h, [])
+      _ = airport.repair(airport.report("K-2", at(500h)), 501h, 502h, [])
     }
 
-    denial_id = airport.deny("K-1", long_ago(0h), long_ago(44h))
+    denial_id = airport.deny("K-1", at(0h), at(44h))
     expect airport.approve_new(2, 900)
       == if is_given_back { [900, -400, 0, 0, 1300, 0] } else { [900, 0, 0, 0, 900, -400] }
 
@@ -130,9 +130,8 @@ test "a repair that's claimed during an approval either puts off its credit or l
     stuck = airport.stuck_jam(0h)
     _ = airport.finish("K-2", "dead", 100h, 1h, ["HEAD"])
     id = airport.submit("A", [head(1)])
-    work = [scenes.repaired(stuck, long_ago(2h))]
-    (paid, claimed) =
-      scenes.at_once(() => approval(id), () => airport.visit(long_ago(1h), long_ago(2h), work))
+    work = [scenes.repaired(stuck, at(2h))]
+    (paid, claimed) = scenes.at_once(() => approval(id), () => airport.visit(at(1h), at(2h), work))
     expect claimed.status() == 201
 
     _ = airport.finish("K-2", "jam", 200h, 44h)
@@ -143,8 +142,8 @@ test "a repair that's claimed during an approval either puts off its credit or l
 
 test "reading an invoice or refusing its approval deducts nothing, so a claim still puts it off" {
   with_a_and_b(airport => {
-    stuck = airport.report("A", long_ago(0h))
-    airport.deny_for_good("A", long_ago(44h))
+    stuck = airport.report("A", at(0h))
+    airport.deny_for_good("A", at(44h))
     _ = airport.finish("B", "dead", 100h, 1h, ["HEAD"])
     id = airport.submit("1", [head(1)])
     expect admin().get("/invoices/{id}").json_at("settlement.payment") == "500.00"
@@ -164,12 +163,12 @@ test "reading an invoice or refusing its approval deducts nothing, so a claim st
 
 test "a canceled fault's credit is only given back once another kiosk's repair is confirmed" {
   with_a_and_b(airport => {
-    stuck = airport.report("A", long_ago(0h))
-    airport.deny_for_good("A", long_ago(44h))
+    stuck = airport.report("A", at(0h))
+    airport.deny_for_good("A", at(44h))
     _ = airport.finish("B", "dead", 100h, 1h, ["HEAD"])
     expect airport.approve("1", [head(1)]) == [900, 400, 0, 0, 500, 0]
 
-    waiting = airport.repair(airport.report("B", long_ago(200h)), 200h + 30m, 201h, [])
+    waiting = airport.repair(airport.report("B", at(200h)), 200h + 30m, 201h, [])
     airport.cancel(stuck)
     expect airport.approve("2", [bill("call_out", 1, 150)]) == [150, 0, 0, 0, 150, -400]
 
@@ -181,8 +180,8 @@ test "a canceled fault's credit is only given back once another kiosk's repair i
 test "a repeat's credit isn't deducted again when the visit that claimed its repair is struck" {
   with_a_and_b(airport => {
     first = airport.finish("A", "jam", 0h, 1h)
-    repeat = airport.report("A", long_ago(100h))
-    airport.deny_for_good("A", long_ago(143h))
+    repeat = airport.report("A", at(100h))
+    airport.deny_for_good("A", at(143h))
     prompt = airport.finish("B", "dead", 200h, 1h, ["HEAD"])
     expect airport.approve("1", [head(1)]) == [900, 400, 0, 0, 500, 0]
 
@@ -198,13 +197,13 @@ test "a repeat's credit isn't deducted again when the visit that claimed its rep
 
 test "credit that a struck denial had cleared isn't set against older delay in another kiosk" {
   with_a_and_b(airport => {
-    stuck = airport.report("A", long_ago(200h))
-    airport.deny_for_good("A", long_ago(244h))
+    stuck = airport.report("A", at(200h))
+    airport.deny_for_good("A", at(244h))
     prompt = airport.finish("B", "dead", 100h, 1h, ["HEAD"])
     expect airport.approve("1", [head(1)]) == [900, 400, 0, 0, 500, 0]
 
-    _ = airport.repair(airport.report("B", long_ago(500h)), 500h + 30m, 501h, [])
-    denial_id = airport.deny("A", long_ago(200h), long_ago(244h))
+    _ = airport.repair(airport.report("B", at(500h)), 500h + 30m, 501h, [])
+    denial_id = airport.deny("A", at(200h), at(244h))
     expect airport.approve("2", [bill("call_out", 1, 150)]) == [150, 0, 0, 0, 150, -400]
 
     expect airport.staff.delete("/access-denials/{denial_id}").status() == 204
@@ -223,10 +222,10 @@ fn Airport.draw_faults(self, edit rng: random.Rng, kinds: [(Text, Text)]) -> Lis
   var open = List<Drawn>()
   for (kiosk, symptom) in kinds {
     start = 1h * rng.below(250)
-    fault_id = @report(kiosk, long_ago(start), symptom)
+    fault_id = @report(kiosk, at(start), symptom)
 
     // No two of these visits are in the same part of an hour, so they can't overlap.
-    repaired_at = long_ago(start + 1h * rng.below(50) + 2m * fault_id)
+    repaired_at = at(start + 1h * rng.below(50) + 2m * fault_id)
     drawn = Drawn { fault_id, repaired_at }
     if rng.chance(0.5) {
       open.push(drawn)
@@ -249,8 +248,8 @@ test "once a fault's credit is deducted, claiming its repair changes no payment,
     airport = scenes.open_airport(Terms { ..scenes.usual_terms, call_out_fee: 100_000 })
     var kinds = List<(Text, Text)>()
     for kiosk in ["K-1", "K-2", "K-3"] {
-      _ = airport.deny(kiosk, long_ago(1h * rng.below(100)), long_ago(1h * rng.between(100, 120)))
-      airport.deny_for_good(kiosk, long_ago(300h))
+      _ = airport.deny(kiosk, at(1h * rng.below(100)), at(1h * rng.between(100, 120)))
+      airport.deny_for_good(kiosk, at(300h))
       for symptom in ["jam", "dead", "damaged", "other"] { kinds.push((kiosk, symptom)) }
     }
 
@@ -260,8 +259,7 @@ test "once a fault's credit is deducted, claiming its repair changes no payment,
     for round in 0..4 {
       open = airport.draw_faults(edit rng, kinds[3 * round..3 * round + 3])
       start = 1000h + 10h * round
-      visit =
-        airport.repair(airport.report("K-1", long_ago(start), "poor_print"), start, start + 1h, [])
+      visit = airport.repair(airport.report("K-1", at(start), "poor_print"), start, start + 1h, [])
       id = airport.submit("{round}", [bill("call_out", visit.visit_id, 100_000)])
       unclaimed = admin().get("/invoices/{id}")
 

@@ -6,7 +6,7 @@ import random
 import server/scenarios { Reply, move_clock }
 import ./logbook { Denial, Fault, Fitting, Line, Logbook, Part, Trouble, Version, Visit, Work }
 import ./money { Aed }
-import ./scenes { Airport, admin, at, set_terms, usual_terms, with_server }
+import ./scenes { Airport, admin, set_terms, usual_terms, with_server }
 import ./terms { Terms }
 
 with scenarios
@@ -31,8 +31,8 @@ const parts: List<(Text, Text)> = [
   ("GLASS", "screen"),
 ]
 
-// The logbook's hours begin on 2 March, after the scene does.
-fn moment(hour: Int) -> Moment { at(24h * 60 + 1h * hour) }
+// The logbook's hours begin after the scene does.
+fn moment(hour: Int) -> Moment { scenes.next_midnight + 1h * hour }
 
 data Invoice {
   id: Int,

@@ -2,8 +2,7 @@
 import keys
 import server/scenarios
 import ./scenes {
-  Airport, Job, admin, approval, bill, figures, head, long_ago, outcomes, repaired, roller,
-  with_parts,
+  Airport, Job, admin, approval, at, bill, figures, head, outcomes, repaired, roller, with_parts,
 }
 
 with scenarios
@@ -57,12 +56,8 @@ test "of two fittings at one instant in one kiosk, the one that was entered firs
   with_parts(airport => {
     listed = [("K-1", "jam"), ("K-1", "poor_print"), ("K-2", "jam")]
     faults = listed.map(((kiosk, symptom)) => scenes.fault_body(kiosk, "printer", symptom))
-    _ = airport.staff.post("/work-orders", scenes.order_body(long_ago(0h), faults))
-    _ = airport.visit(
-      long_ago(30m),
-      long_ago(1h),
-      [1, 2, 3].map(id => repaired(id, long_ago(1h), ["HEAD"])),
-    )
+    _ = airport.staff.post("/work-orders", scenes.order_body(at(0h), faults))
+    _ = airport.visit(at(30m), at(1h), [1, 2, 3].map(id => repaired(id, at(1h), ["HEAD"])))
     for fault_id in [3, 2, 1] { airport.confirm(Job { fault_id, visit_id: 1 }) }
 
     id = airport.submit("A", [1, 2, 3].map(head))
@@ -73,7 +68,7 @@ test "of two fittings at one instant in one kiosk, the one that was entered firs
 
 // One fault is reported twice, and repaired after each report.
 fn Airport.repair_twice(self) -> (Job, Job) {
-  expect @report("K-1", long_ago(0h)) == 1 and @report("K-1", long_ago(960h)) == 1
+  expect @report("K-1", at(0h)) == 1 and @report("K-1", at(960h)) == 1
   (@repair(1, 1h, 2h, ["HEAD"]), @repair(1, 960h + 30m, 961h, ["HEAD", "ROLLER"]))
 }
 
@@ -141,9 +136,7 @@ test "a paid part that proves to have been under warranty comes off the next pay
     expect airport.contractor.get("/paid-warranty-parts").body
       == `{"recovered":0.00,"outstanding":900.00,` + listed
 
-    airport.confirm(
-      airport.repair(airport.report("K-1", long_ago(2000h), "dead"), 2005h, 2006h, [])
-    )
+    airport.confirm(airport.repair(airport.report("K-1", at(2000h), "dead"), 2005h, 2006h, []))
     expect airport.approve("B", first.fee_and_labor() + second.fee_and_labor())
       == [700, 20, 0, 680, 0, 0]
 
@@ -192,12 +185,12 @@ test "credit, labor and a part that are all owed come off the next invoices in t
   scenes.with_a_and_b(airport => {
     _ = airport.finish("A", "jam", 0h, 1h)
     second = airport.finish("A", "jam", 960h, 1h)
-    earlier = airport.repair(airport.report("B", long_ago(100h)), 100h + 30m, 101h, ["HEAD"])
+    earlier = airport.repair(airport.report("B", at(100h)), 100h + 30m, 101h, ["HEAD"])
     _ = airport.finish("B", "dead", 200h, 1h, ["HEAD"])
     expect airport.approve("1", [bill("labor", second.fault_id, 200), head(2)])
       == [1100, 0, 0, 0, 1100, 0]
 
-    expect airport.report("A", long_ago(480h)) == second.fault_id
+    expect airport.report("A", at(480h)) == second.fault_id
     airport.confirm(earlier)
     _ = airport.finish("A", "dead", 300h, 10h)
     expect airport.approve("2", [bill("call_out", 1, 150)]) == [150, 60, 90, 0, 0, 0]

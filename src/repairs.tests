@@ -296,7 +296,7 @@ fn Airport.history_of(self, kiosk: Str) -> List<Text> {
   listed = @staff.get("/faults?kiosk={kiosk}")
   List.filled_by(listed.int_at("items.size"), index => {
     // An open fault's clock is still running, so each is read at the same time.
-    scenarios.move_clock(at(24h * 60) - Clock.now())
+    scenarios.move_clock(scenes.next_midnight - Clock.now())
     id = listed.int_at("items.{index}.id")
     fault = @staff.get("/faults/{id}")
     fields = ["status", "reported_at", "last_seen_at", "clock"].map(name => fault.json_at(name))

@@ -43,10 +43,11 @@ test "only the same kiosk, component and symptom make a repeat" {
 
 test "the repair of a repeat is guaranteed in its turn, under the terms of its day" {
   with_airport(airport => {
-    first = airport.report("K-1", at(0h))
-    airport.fix(first, at(1h))
-    second = airport.report("K-1", at(24h * 29))
-    airport.fix(second, at(24h * 30))
+    start = Clock.now() - 24h * 59
+    first = airport.report("K-1", start)
+    airport.fix(first, start + 1h)
+    second = airport.report("K-1", start + 24h * 29)
+    airport.fix(second, start + 24h * 30)
     _ = set_terms(Terms { ..usual_terms, guarantee_days: 0 })
     third = airport.report("K-1", Clock.now())
 

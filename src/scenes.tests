@@ -60,8 +60,12 @@ pub fn set_part(code: Str, component: Str, price: Int, warranty_days: Int) -> Re
   admin().put("/parts/{code}", part_body(component, price, warranty_days))
 }
 
-// A time on or after the first day of 2027. A scene's own clock starts on 1 March.
-pub fn at(offset: Duration) -> Moment { Moment.from_seconds(1_798_761_600) + offset }
+// A time counted from the start of 2023. A scene's own clock starts on 1 March 2027, so a story has
+// room to outlast several warranties.
+pub fn at(offset: Duration) -> Moment { Moment.from_seconds(1_672_531_200) + offset }
+
+// The start of 2 March 2027, for tests that move a scene's clock forward to a known time.
+pub const next_midnight = Moment.from_seconds(1_803_945_600)
 
 pub data Airport { staff: TestClient, contractor: TestClient }
 
@@ -215,9 +219,6 @@ pub fn at_once(
   (replies[0], replies[1])
 }
 
-// Stories about parts outlast several warranties, so they begin years before the scene does.
-pub fn long_ago(offset: Duration) -> Moment { at(offset - 24h * 1500) }
-
 pub data Job { fault_id: Int, visit_id: Int }
 
 // Logs a visit that ends with the repair.
@@ -228,13 +229,13 @@ pub fn Airport.repair(
   left: Duration,
   parts: List<Text>,
 ) -> Job {
-  visit = @visit(long_ago(arrived), long_ago(left), [repaired(fault_id, long_ago(left), parts)])
+  visit = @visit(at(arrived), at(left), [repaired(fault_id, at(left), parts)])
   Job { fault_id, visit_id: visit.int_at("id") }
 }
 
 // Reports a fault in K-1's printer, and repairs it an hour later.
 pub fn Airport.job(self, start: Duration, symptom: Str, parts: List<Text>) -> Job {
-  @repair(@report("K-1", long_ago(start), symptom), start + 30m, start + 1h, parts)
+  @repair(@report("K-1", at(start), symptom), start + 30m, start + 1h, parts)
 }
 
 pub fn Airport.confirm(self, job: Job) {
@@ -250,7 +251,7 @@ pub fn Airport.finish(
   took: Duration,
   parts: List<Text> = [],
 ) -> Job {
-  job = @repair(@report(kiosk, long_ago(start), symptom), start + took - 30m, start + took, parts)
+  job = @repair(@report(kiosk, at(start), symptom), start + took - 30m, start + took, parts)
   @confirm(job)
   job
 }

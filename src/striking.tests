@@ -1,9 +1,7 @@
 // Strikes single items of work through the real routes.
 import keys
 import server/scenarios { Reply }
-import ./scenes {
-  Airport, Job, admin, attended, bill, head, long_ago, outcomes, repaired, with_parts,
-}
+import ./scenes { Airport, Job, admin, at, attended, bill, head, outcomes, repaired, with_parts }
 
 with scenarios
 with Keys, keys.KeyChecks = scenes.test_keys()
@@ -23,11 +21,11 @@ fn Airport.refusal(self, visit_id: Int, fault_id: Int) -> Text {
 test "work that's struck from a paid visit no longer blocks the real repair" {
   with_parts(airport => {
     real = airport.job(0h, "jam", ["HEAD"])
-    other = airport.report("K-2", long_ago(499h))
-    work = [repaired(1, long_ago(500h), ["HEAD"]), repaired(other, long_ago(500h))]
+    other = airport.report("K-2", at(499h))
+    work = [repaired(1, at(500h), ["HEAD"]), repaired(other, at(500h))]
     mistaken = Job {
       fault_id: other,
-      visit_id: airport.visit(long_ago(499h + 30m), long_ago(500h), work).int_at("id"),
+      visit_id: airport.visit(at(499h + 30m), at(500h), work).int_at("id"),
     }
 
     airport.confirm(mistaken)
@@ -53,13 +51,13 @@ test "work that's struck from a paid visit no longer blocks the real repair" {
 test "only staff strike work, and not if it's decided or all that the visit has" {
   with_parts(airport => {
     for kiosk in ["K-1", "K-2"] {
-      for symptom in ["jam", "dead"] { _ = airport.report(kiosk, long_ago(0h), symptom) }
+      for symptom in ["jam", "dead"] { _ = airport.report(kiosk, at(0h), symptom) }
     }
 
-    _ = airport.visit(long_ago(30m), long_ago(1h), [1, 2, 3].map(id => repaired(id, long_ago(1h))))
+    _ = airport.visit(at(30m), at(1h), [1, 2, 3].map(id => repaired(id, at(1h))))
     expect airport.decide(1, 1, "confirm").status() == 204
     expect airport.decide(2, 1, "reject").status() == 204
-    _ = airport.visit(long_ago(5h), long_ago(6h), [attended(4)])
+    _ = airport.visit(at(5h), at(6h), [attended(4)])
 
     expect airport.contractor.delete("/visits/1/work/3").status() == 403
     expect airport.refusal(1, 1) == "work_decided" and airport.refusal(1, 2) == "work_decided"
@@ -70,7 +68,7 @@ test "only staff strike work, and not if it's decided or all that the visit has"
 
     expect airport.strike(1, 3).status() == 204 and airport.strike(1, 3).status() == 404
     expect admin().get("/faults/3").text_at("status") == "open"
-    expect airport.contractor.post("/visits/1/work", repaired(3, long_ago(1h))).status() == 204
+    expect airport.contractor.post("/visits/1/work", repaired(3, at(1h))).status() == 204
 
     decided = airport.repair(2, 10h, 11h, [])
     airport.confirm(decided)
@@ -80,11 +78,11 @@ test "only staff strike work, and not if it's decided or all that the visit has"
 
 test "work that a late confirmation has moved is struck under its new fault" {
   scenes.with_a_and_b(airport => {
-    expect [0h, 960h].map(hour => airport.report("A", long_ago(hour))) == [1, 1]
-    expect airport.report("B", long_ago(959h)) == 2
+    expect [0h, 960h].map(hour => airport.report("A", at(hour))) == [1, 1]
+    expect airport.report("B", at(959h)) == 2
     held = airport.repair(1, 1h, 2h, [])
-    work = [repaired(1, long_ago(961h), ["HEAD"]), repaired(2, long_ago(961h))]
-    expect airport.visit(long_ago(960h + 30m), long_ago(961h), work).int_at("id") == 2
+    work = [repaired(1, at(961h), ["HEAD"]), repaired(2, at(961h))]
+    expect airport.visit(at(960h + 30m), at(961h), work).int_at("id") == 2
     airport.confirm(held)
     expect admin().get("/faults/3").text_at("status") == "awaiting_confirmation"
 
@@ -97,8 +95,8 @@ test "work that a late confirmation has moved is struck under its new fault" {
 
 // Logs visit 1, which claims to have repaired faults 1 and 2.
 fn Airport.repair_two(self) {
-  ids = ["K-1", "K-2"].map(kiosk => @report(kiosk, long_ago(0h)))
-  _ = @visit(long_ago(1h), long_ago(2h), ids.map(id => repaired(id, long_ago(2h), ["HEAD"])))
+  ids = ["K-1", "K-2"].map(kiosk => @report(kiosk, at(0h)))
+  _ = @visit(at(1h), at(2h), ids.map(id => repaired(id, at(2h), ["HEAD"])))
 }
 
 test "two staff who strike a visit's two items at once leave it one" {

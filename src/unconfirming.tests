@@ -1,9 +1,7 @@
 // Takes back confirmations through the real routes.
 import keys
 import server/scenarios { Reply }
-import ./scenes {
-  Airport, Job, admin, approval, bill, figures, head, long_ago, outcomes, with_parts,
-}
+import ./scenes { Airport, Job, admin, approval, at, bill, figures, head, outcomes, with_parts }
 import ./terms { Terms }
 
 with scenarios
@@ -73,7 +71,7 @@ test "a report joins a reopened fault, and a confirmation is final once its faul
   with_parts(airport => {
     job = airport.confirmed_job(0h, "jam")
     airport.unconfirm(job)
-    expect airport.report("K-1", long_ago(72h)) == 1
+    expect airport.report("K-1", at(72h)) == 1
     expect admin().get("/work-orders/2").text_at("faults.0.finding") == "already_reported"
 
     airport.confirm(job)
@@ -100,10 +98,10 @@ test "a repair whose confirmation is taken back starts no warranty until it's co
 test "a reopened fault moves back to a report that joined it while it was closed" {
   with_parts(airport => {
     job = airport.confirmed_job(10h, "jam")
-    expect airport.report("K-1", long_ago(2h)) == 1
-    expect fault(1).text_at("reported_at") == "{long_ago(10h)}"
+    expect airport.report("K-1", at(2h)) == 1
+    expect fault(1).text_at("reported_at") == "{at(10h)}"
     airport.unconfirm(job)
-    expect fault(1).text_at("reported_at") == "{long_ago(2h)}"
+    expect fault(1).text_at("reported_at") == "{at(2h)}"
 
     airport.confirm(job)
     expect airport.downtime_and_credit() == (32_400, "50.00")
@@ -117,10 +115,10 @@ test "a reopened fault keeps its terms, even if it moves back to before they wer
     scenarios.wait(2h)
     now = Clock.now()
     airport.fix(airport.report("K-1", now - 1h), now)
-    expect airport.report("K-1", long_ago(0h)) == 1
+    expect airport.report("K-1", at(0h)) == 1
 
     airport.unconfirm(Job { fault_id: 1, visit_id: 1 })
-    expect fault(1).text_at("reported_at") == "{long_ago(0h)}"
+    expect fault(1).text_at("reported_at") == "{at(0h)}"
     expect fault(1).json_at("labor_price") == "999.00"
   })
 }
@@ -166,8 +164,8 @@ test "rejecting and canceling can't be taken back" {
 
 test "taking back one of a visit's confirmations leaves the others, which still keep the visit" {
   with_parts(airport => {
-    ids = ["K-1", "K-2"].map(kiosk => airport.report(kiosk, long_ago(0h)))
-    _ = airport.visit(long_ago(1h), long_ago(2h), ids.map(id => scenes.repaired(id, long_ago(2h))))
+    ids = ["K-1", "K-2"].map(kiosk => airport.report(kiosk, at(0h)))
+    _ = airport.visit(at(1h), at(2h), ids.map(id => scenes.repaired(id, at(2h))))
     for fault_id in ids { airport.confirm(Job { fault_id, visit_id: 1 }) }
 
     airport.unconfirm(Job { fault_id: 1, visit_id: 1 })
@@ -191,7 +189,7 @@ test "repairs that were confirmed in the wrong order can be confirmed again, old
 test "a report that races with taking back a confirmation either joins the fault or keeps it closed" {
   with_parts(airport => {
     job = airport.confirmed_job(0h, "jam")
-    order = scenes.order_body(long_ago(72h), [scenes.fault_body("K-1", "printer", "jam")])
+    order = scenes.order_body(at(72h), [scenes.fault_body("K-1", "printer", "jam")])
     (undone, reported) = scenes.at_once(
       () => airport.try_unconfirm(job),
       () => airport.staff.post("/work-orders", order),
@@ -215,20 +213,20 @@ test "two staff who take back a confirmation at once do so once" {
 test "a confirmation is final once its labor or a part is approved, even if credit took the payment" {
   line = each(bill("labor", 1, 1), bill("part", 2, 1))
   with_parts(airport => {
-    job = airport.repair(airport.report("K-1", long_ago(0h)), 8h, 9h, ["HEAD", "ROLLER"])
+    job = airport.repair(airport.report("K-1", at(0h)), 8h, 9h, ["HEAD", "ROLLER"])
     airport.confirm(job)
     expect airport.approve("A", [line]) == [1, 1, 0, 0, 0, 49]
     expect airport.refusal(job) == "repair_paid"
 
     expect airport.refusal(Job { ..job, visit_id: 999 }) == "not_confirmed"
-    expect airport.report("K-1", long_ago(2000h)) == 2 and airport.refusal(job) == "came_back"
+    expect airport.report("K-1", at(2000h)) == 2 and airport.refusal(job) == "came_back"
   })
 }
 
 test "a paid fee, lines that got nothing and payments for other repairs don't keep a confirmation" {
   with_parts(airport => {
     // Each job's fitting has the id of the other's fault.
-    (jam, dead) = (airport.report("K-1", long_ago(0h)), airport.report("K-1", long_ago(0h), "dead"))
+    (jam, dead) = (airport.report("K-1", at(0h)), airport.report("K-1", at(0h), "dead"))
     airport.confirm(airport.repair(dead, 30m, 1h, ["ROLLER"]))
     job = airport.repair(jam, 2h, 3h, ["HEAD"])
     airport.confirm(job)

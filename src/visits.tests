@@ -1,7 +1,7 @@
 import keys
 import tasks
 import server/scenarios { Reply }
-import ./scenes { Airport, at, attended, long_ago, repaired, visit_body, with_airport }
+import ./scenes { Airport, at, attended, repaired, visit_body, with_airport }
 
 with scenarios
 with Keys, keys.KeyChecks = scenes.test_keys()
@@ -31,7 +31,7 @@ test "a visit that doesn't match the reported faults saves nothing" {
       (1h, 2h, attended(id), "not_open"),
       (4h, 3h, attended(id), "bad_time"),
       (-300_000h, 4h, attended(id), "bad_time"),
-      (3h, 9000h, attended(id), "bad_time"),
+      (3h, 90_000h, attended(id), "bad_time"),
       (3h, 4h, repaired(id, at(5h)), "bad_time"),
       (3h, 4h, repaired(id, at(150m)), "bad_time"),
       (1h, 4h, repaired(id, at(2h)), "bad_time"),
@@ -49,17 +49,17 @@ test "a visit that doesn't match the reported faults saves nothing" {
 
 test "work that has several things wrong with it is refused for the first of them" {
   scenes.with_a_and_b(airport => {
-    expect airport.report("A", long_ago(10h)) == 1
+    expect airport.report("A", at(10h)) == 1
     cases: List<(Duration, List<Text>, Int, Text)> = [
       (1h, [`{"fault_id":99,"parts":["BELT"]}`], 400, "parts_without_repair"),
-      (1h, [repaired(99, long_ago(50h), ["BELT"])], 400, "unknown_fault"),
-      (1h, [repaired(1, long_ago(50h), ["BELT"])], 409, "not_open"),
-      (11h, [repaired(1, long_ago(50h), ["BELT"])], 400, "bad_time"),
-      (11h, [attended(1), repaired(1, long_ago(12h), ["BELT"])], 409, "listed_twice"),
-      (11h, [repaired(1, long_ago(12h), ["BELT"])], 400, "unknown_part"),
+      (1h, [repaired(99, at(50h), ["BELT"])], 400, "unknown_fault"),
+      (1h, [repaired(1, at(50h), ["BELT"])], 409, "not_open"),
+      (11h, [repaired(1, at(50h), ["BELT"])], 400, "bad_time"),
+      (11h, [attended(1), repaired(1, at(12h), ["BELT"])], 409, "listed_twice"),
+      (11h, [repaired(1, at(12h), ["BELT"])], 400, "unknown_part"),
     ]
     for (arrived, work, status, code) in cases {
-      refused = airport.visit(long_ago(arrived), long_ago(arrived + 1h), work)
+      refused = airport.visit(at(arrived), at(arrived + 1h), work)
       expect refused.status() == status and refused.text_at("code") == code
     }
 
