@@ -5,7 +5,7 @@ import server/scenarios
 import server/test_db
 import ./main
 import ./money { Aed }
-import ./scenes { admin, at, bill, with_airport }
+import ./scenes { Job, admin, at, bill, with_airport }
 import ./terms { Terms }
 
 with scenarios
@@ -63,7 +63,7 @@ test "the database refuses a second fee for a stay, but lets paid stays be joine
   with_airport(airport => {
     id = airport.report("K-1", at(0h))
     for left in [50m, 2h, 3h, 4h + 10m - 1us, 5h + 20m - 1us] {
-      _ = airport.claim_repair(id, at(left))
+      _ = airport.claim_repair(id, at(left), on_site: 10m)
     }
 
     // The middle three are one stay, with a full hour on each side.
@@ -219,7 +219,7 @@ test "the database reopens a fault along with its confirmation, if it's the last
 test "the database reopens no fault whose labor or parts were paid for" {
   kind = each("call_out", "labor", "part")
   scenes.with_parts(airport => {
-    airport.confirm(airport.job(0h, "jam", ["HEAD"]))
+    _ = airport.confirmed_job("K-1", at(0h), "jam", ["HEAD"])
     expect scenes.approval(airport.submit("A", [bill(kind, 1, 1)])).json_at("payment") == "1.00"
     expect is_allowed(reopens(1)) == (kind == "call_out")
   })
@@ -230,7 +230,7 @@ test "the database keeps a repair that staff have decided, even if its whole vis
   with_airport(airport => {
     ids = ["K-1", "K-2"].map(kiosk => airport.report(kiosk, at(0h)))
     _ = airport.visit(at(1h), at(2h), ids.map(id => scenes.repaired(id, at(2h))))
-    expect airport.decide(1, 1, action).status() == 204
+    expect airport.decide(Job(1, 1), action).status() == 204
 
     expect not is_allowed("delete from work where fault_id = 1")
       and not is_allowed("delete from visit")
@@ -265,10 +265,10 @@ test "the database lets work move only to the fault that came back, and no moved
   with_airport(airport => {
     held = airport.claim_repair(airport.report("K-1", at(0h)), at(1h))
     later = airport.visit(at(999h), at(1000h), [scenes.attended(1)]).int_at("id")
-    expect airport.decide(1, held, "confirm").status() == 204
+    airport.confirm(held)
     (other, again) = (airport.report("K-2", at(2h)), airport.report("K-1", at(998h)))
 
-    expect not is_allowed("update work set fault_id = {again} where visit_id = {held}")
+    expect not is_allowed("update work set fault_id = {again} where visit_id = {held.visit_id}")
     expect not is_allowed("update work set fault_id = {other} where visit_id = {later}")
     expect is_allowed("update work set fault_id = {again} where visit_id = {later}")
     expect not is_allowed("update order_line set fault_id = {again} where fault_id = {other}")
@@ -328,7 +328,7 @@ test "the database takes a part only once, and only for a repair that staff have
       scenes.repaired(2, at(2h)),
       scenes.repaired(3, at(2h)),
     ])
-    expect airport.decide(2, 1, "confirm").status() == 204
+    airport.confirm(Job(2, 1))
 
     expect not is_allowed(fits_head(3, 1, 2h)) and not is_allowed(fits_head(3, 3, 1h))
     expect ids.map(id => is_allowed(fits_head(id, id, 2h))) == [false, false, true]
@@ -340,14 +340,10 @@ test "the database refuses to pay for a part twice, above its price, unconfirmed
   scenes.with_parts(airport => {
     // The second is at the last instant of the first's warranty, and the third just after its own.
     for time in [at(-24h * 400), at(-24h * 220), at(-24h * 40 + 1us)] {
-      id = airport.report("K-1", time - 1h)
-      _ = airport.visit(time - 10m, time, [scenes.repaired(id, time, ["HEAD"])])
-      expect airport.decide(id, id, "confirm").status() == 204
+      _ = airport.confirmed_job("K-1", time - 1h, "jam", ["HEAD"])
     }
 
-    _ = airport.visit(at(1h), at(2h), [
-      scenes.repaired(airport.report("K-2", at(0h)), at(2h), ["HEAD"]),
-    ])
+    _ = airport.claimed_job("K-2", at(0h), "jam", ["HEAD"])
     expect scenes.approval(airport.submit("A", [bill("part", 1, 1)])).status() == 200
     _ = airport.submit("B", [1, 2, 4, 99, 3].map(id => bill("part", id, 999)))
 
@@ -368,8 +364,8 @@ fn gives_back(amount: Int) -> Sql {
 
 test "the database gives back no more for parts than was recovered" {
   scenes.with_parts(airport => {
-    earlier = airport.job(0h, "jam", ["HEAD"])
-    airport.confirm(airport.job(960h, "poor_print", ["HEAD"]))
+    earlier = airport.claimed_job("K-1", at(0h), "jam", ["HEAD"])
+    _ = airport.confirmed_job("K-1", at(960h), "poor_print", ["HEAD"])
     _ = scenes.approval(airport.submit("A", [scenes.head(2)]))
     airport.confirm(earlier)
     _ = airport.submit("B", [bill("call_out", 1, 0)])

@@ -11,24 +11,24 @@ with scenarios
 with Keys, keys.KeyChecks = scenes.test_keys()
 
 // Reports a jam in K-1. Access is denied from 44 hours later, so its credit stays at 400.
-fn Airport.stuck_jam(self, start: Duration) -> Int {
-  @deny_for_good("K-1", at(start + 44h))
-  @report("K-1", at(start))
+fn Airport.stuck_jam(self, reported_at: Moment) -> Int {
+  @deny_for_good("K-1", reported_at + 44h)
+  @report("K-1", reported_at)
 }
 
 test "a claimed repair doesn't set one kiosk's deducted credit against another's" {
   action = each("confirm", "reject")
   with_parts(airport => {
-    stuck = airport.stuck_jam(0h)
-    prompt = airport.finish("K-2", "dead", 100h, 1h, ["HEAD"])
+    stuck = airport.stuck_jam(at(0h))
+    prompt = airport.confirmed_job("K-2", at(100h), "dead", ["HEAD"])
     expect airport.approve("A", [head(1)]) == [900, 400, 0, 0, 500, 0]
 
-    slow = airport.finish("K-2", "jam", 200h, 44h)
-    claimed = airport.repair(stuck, 1h, 2h, [])
+    slow = airport.confirmed_job("K-2", at(200h), "jam", took: 44h)
+    claimed = airport.claim_repair(stuck, at(2h))
     expect airport.approve("B", prompt.fee_and_labor() + slow.fee_and_labor())
       == [700, 400, 0, 0, 300, -400]
 
-    expect airport.decide(stuck, claimed.visit_id, action).status() == 204
+    expect airport.decide(claimed, action).status() == 204
     expect airport.approve("C", [bill("call_out", claimed.visit_id, 150)])
       == if action == "confirm" { [150, -400, 0, 0, 550, 0] } else { [150, 0, 0, 0, 150, 0] }
   })
@@ -36,12 +36,12 @@ test "a claimed repair doesn't set one kiosk's deducted credit against another's
 
 test "a claimed repair doesn't set a deducted credit against an older fault in the same kiosk" {
   with_parts(airport => {
-    stuck = airport.stuck_jam(200h)
-    prompt = airport.finish("K-2", "dead", 100h, 1h, ["HEAD"])
+    stuck = airport.stuck_jam(at(200h))
+    prompt = airport.confirmed_job("K-2", at(100h), "dead", ["HEAD"])
     expect airport.approve("A", [head(1)]) == [900, 400, 0, 0, 500, 0]
 
-    slow = airport.finish("K-1", "dead", 0h, 44h)
-    _ = airport.repair(stuck, 201h, 202h, [])
+    slow = airport.confirmed_job("K-1", at(0h), "dead", took: 44h)
+    _ = airport.claim_repair(stuck, at(202h))
     expect airport.approve("B", prompt.fee_and_labor() + slow.fee_and_labor())
       == [700, 400, 0, 0, 300, -400]
   })
@@ -49,8 +49,8 @@ test "a claimed repair doesn't set a deducted credit against an older fault in t
 
 test "a claimed repair puts off credit that hasn't been deducted, though another fault's has" {
   with_parts(airport => {
-    _ = airport.repair(airport.stuck_jam(0h), 1h, 2h, [])
-    slow = airport.finish("K-2", "jam", 200h, 44h, ["HEAD"])
+    _ = airport.claim_repair(airport.stuck_jam(at(0h)), at(2h))
+    slow = airport.confirmed_job("K-2", at(200h), "jam", ["HEAD"], took: 44h)
     expect airport.approve("A", [head(1)]) == [900, 400, 0, 0, 500, 0]
     expect airport.approve("B", slow.fee_and_labor()) == [350, 0, 0, 0, 350, 0]
   })
@@ -59,7 +59,7 @@ test "a claimed repair puts off credit that hasn't been deducted, though another
 // Approves an invoice for `amount`, by way of a prompt job in K-3 that has a HEAD and nothing
 // owing.
 fn Airport.approve_new(self, number: Int, amount: Int) -> List<Aed> {
-  job = @finish("K-3", "jam", 5000h * number, 1h, ["HEAD"])
+  job = @confirmed_job("K-3", at(5000h * number), "jam", ["HEAD"])
   fitting_id = admin().get("/visits/{job.visit_id}").int_at("work.0.parts.0.id")
   @approve("{number}", [bill("part", fitting_id, amount)])
 }
@@ -67,12 +67,12 @@ fn Airport.approve_new(self, number: Int, amount: Int) -> List<Aed> {
 test "an approval that covers part of the credit deducts the oldest delay, in whichever kiosk" {
   (claimed, held) = each((1, 170), (2, 70))
   with_parts(airport => {
-    _ = airport.stuck_jam(10h)  // It's late from 14 to 54, and K-2 from 24 to 64.
+    _ = airport.stuck_jam(at(10h))  // It's late from 14 to 54, and K-2 from 24 to 64.
     airport.deny_for_good("K-2", at(64h))
     _ = airport.report("K-2", at(20h))
     expect airport.approve_new(1, 240) == [240, 240, 0, 0, 0, 560]  // That's all delay up to 31.
 
-    _ = airport.repair(claimed, 10h * claimed, 10h * claimed + 1h, [])
+    _ = airport.claim_repair(claimed, at(10h * claimed + 1h))
     owed = Aed(400 - (240 - held))
     expect airport.approve_new(2, 900) == [900, owed, 0, 0, 900 - owed, Aed(-held)]
   })
@@ -80,24 +80,24 @@ test "an approval that covers part of the credit deducts the oldest delay, in wh
 
 test "a claimed repair puts off the delay that a fault has gained since its credit was deducted" {
   with_parts(airport => {
-    stuck = airport.stuck_jam(0h)
+    stuck = airport.stuck_jam(at(0h))
     expect airport.approve_new(1, 900) == [900, 400, 0, 0, 500, 0]
 
     expect airport.staff.delete("/access-denials/1").status() == 204
-    _ = airport.repair(stuck, 1h, 2h, [])
+    _ = airport.claim_repair(stuck, at(2h))
     expect airport.approve_new(2, 900) == [900, 0, 0, 0, 900, -400]
   })
 }
 
 test "credit stays deducted when its confirmed repair is taken back, and an earlier one is claimed" {
   with_parts(airport => {
-    job = airport.finish("K-1", "jam", 0h, 44h)
+    job = airport.confirmed_job("K-1", at(0h), "jam", took: 44h)
     expect airport.approve_new(1, 900) == [900, 400, 0, 0, 500, 0]
 
-    expect airport.decide(job.fault_id, job.visit_id, "unconfirm").status() == 204
+    airport.unconfirm(job)
     expect airport.staff.delete("/visits/{job.visit_id}").status() == 204
-    _ = airport.repair(job.fault_id, 1h, 2h, [])
-    _ = airport.finish("K-2", "jam", 200h, 44h)
+    _ = airport.claim_repair(job.fault_id, at(2h))
+    _ = airport.confirmed_job("K-2", at(200h), "jam", took: 44h)
     expect airport.approve_new(2, 900) == [900, 400, 0, 0, 500, -400]
   })
 }
@@ -105,12 +105,12 @@ test "credit stays deducted when its confirmed repair is taken back, and an earl
 test "credit that a denial cleared stays deducted only if it wasn't given back" {
   is_given_back = each(false, true)
   with_parts(airport => {
-    stuck = airport.stuck_jam(0h)
+    stuck = airport.stuck_jam(at(0h))
     expect airport.approve_new(1, 900) == [900, 400, 0, 0, 500, 0]
 
     // Nothing is given back while another repair's rejection could make it due again.
     if not is_given_back {
-      _ = airport.repair(airport.report("K-2", at(500h)), 501h, 502h, [])
+      _ = airport.claim_repair(airport.report("K-2", at(500h)), at(502h))
     }
 
     denial_id = airport.deny("K-1", at(0h), at(44h))
@@ -118,8 +118,8 @@ test "credit that a denial cleared stays deducted only if it wasn't given back" 
       == if is_given_back { [900, -400, 0, 0, 1300, 0] } else { [900, 0, 0, 0, 900, -400] }
 
     expect airport.staff.delete("/access-denials/{denial_id}").status() == 204
-    _ = airport.repair(stuck, 1h, 2h, [])
-    _ = airport.finish("K-2", "dead", 200h, 44h)
+    _ = airport.claim_repair(stuck, at(2h))
+    _ = airport.confirmed_job("K-2", at(200h), "dead", took: 44h)
     expect airport.approve_new(3, 900)
       == [900, 400, 0, 0, 500, if is_given_back { 0 } else { -400 }]
   })
@@ -127,14 +127,14 @@ test "credit that a denial cleared stays deducted only if it wasn't given back" 
 
 test "a repair that's claimed during an approval either puts off its credit or leaves it deducted" {
   with_parts(airport => {
-    stuck = airport.stuck_jam(0h)
-    _ = airport.finish("K-2", "dead", 100h, 1h, ["HEAD"])
+    stuck = airport.stuck_jam(at(0h))
+    _ = airport.confirmed_job("K-2", at(100h), "dead", ["HEAD"])
     id = airport.submit("A", [head(1)])
     work = [scenes.repaired(stuck, at(2h))]
     (paid, claimed) = scenes.at_once(() => approval(id), () => airport.visit(at(1h), at(2h), work))
     expect claimed.status() == 201
 
-    _ = airport.finish("K-2", "jam", 200h, 44h)
+    _ = airport.confirmed_job("K-2", at(200h), "jam", took: 44h)
     expect airport.approve_new(1, 900)
       == [900, 400, 0, 0, 500, -json.decode<Aed>(paid.json_at("delay_credit"))]
   })
@@ -144,13 +144,13 @@ test "reading an invoice or refusing its approval deducts nothing, so a claim st
   with_a_and_b(airport => {
     stuck = airport.report("A", at(0h))
     airport.deny_for_good("A", at(44h))
-    _ = airport.finish("B", "dead", 100h, 1h, ["HEAD"])
+    _ = airport.confirmed_job("B", at(100h), "dead", ["HEAD"])
     id = airport.submit("1", [head(1)])
     expect admin().get("/invoices/{id}").json_at("settlement.payment") == "500.00"
     refused = scenes.approval_up_to(id, "499")
     expect refused.status() == 409 and refused.text_at("code") == "payment_changed"
 
-    _ = airport.repair(stuck, 1h, 2h, [])
+    _ = airport.claim_repair(stuck, at(2h), on_site: 1h)
     expect scenes.figures(approval(id)) == [900, 0, 0, 0, 900, 0]
     expect admin().get("/delay-credits").body
       == `{"accrued":0.00,"deducted":0.00,"outstanding":0.00,"kiosks":[`
@@ -165,10 +165,10 @@ test "a canceled fault's credit is only given back once another kiosk's repair i
   with_a_and_b(airport => {
     stuck = airport.report("A", at(0h))
     airport.deny_for_good("A", at(44h))
-    _ = airport.finish("B", "dead", 100h, 1h, ["HEAD"])
+    _ = airport.confirmed_job("B", at(100h), "dead", ["HEAD"])
     expect airport.approve("1", [head(1)]) == [900, 400, 0, 0, 500, 0]
 
-    waiting = airport.repair(airport.report("B", at(200h)), 200h + 30m, 201h, [])
+    waiting = airport.claimed_job("B", at(200h), "jam")
     airport.cancel(stuck)
     expect airport.approve("2", [bill("call_out", 1, 150)]) == [150, 0, 0, 0, 150, -400]
 
@@ -179,14 +179,14 @@ test "a canceled fault's credit is only given back once another kiosk's repair i
 
 test "a repeat's credit isn't deducted again when the visit that claimed its repair is struck" {
   with_a_and_b(airport => {
-    first = airport.finish("A", "jam", 0h, 1h)
+    first = airport.confirmed_job("A", at(0h), "jam")
     repeat = airport.report("A", at(100h))
     airport.deny_for_good("A", at(143h))
-    prompt = airport.finish("B", "dead", 200h, 1h, ["HEAD"])
+    prompt = airport.confirmed_job("B", at(200h), "dead", ["HEAD"])
     expect airport.approve("1", [head(1)]) == [900, 400, 0, 0, 500, 0]
 
-    claimed = airport.repair(repeat, 100h + 30m, 101h, [])
-    slow = airport.finish("B", "jam", 300h, 44h)
+    claimed = airport.claim_repair(repeat, at(101h))
+    slow = airport.confirmed_job("B", at(300h), "jam", took: 44h)
     expect airport.approve("2", prompt.fee_and_labor() + slow.fee_and_labor())
       == [700, 400, 0, 0, 300, -400]
 
@@ -199,16 +199,16 @@ test "credit that a struck denial had cleared isn't set against older delay in a
   with_a_and_b(airport => {
     stuck = airport.report("A", at(200h))
     airport.deny_for_good("A", at(244h))
-    prompt = airport.finish("B", "dead", 100h, 1h, ["HEAD"])
+    prompt = airport.confirmed_job("B", at(100h), "dead", ["HEAD"])
     expect airport.approve("1", [head(1)]) == [900, 400, 0, 0, 500, 0]
 
-    _ = airport.repair(airport.report("B", at(500h)), 500h + 30m, 501h, [])
+    _ = airport.claimed_job("B", at(500h), "jam")
     denial_id = airport.deny("A", at(200h), at(244h))
     expect airport.approve("2", [bill("call_out", 1, 150)]) == [150, 0, 0, 0, 150, -400]
 
     expect airport.staff.delete("/access-denials/{denial_id}").status() == 204
-    _ = airport.repair(stuck, 201h, 202h, [])
-    slow = airport.finish("B", "damaged", 0h, 44h)
+    _ = airport.claim_repair(stuck, at(202h), on_site: 1h)
+    slow = airport.confirmed_job("B", at(0h), "damaged", took: 44h)
     expect airport.approve("3", slow.fee_and_labor() + [bill("labor", prompt.fault_id, 200)])
       == [550, 400, 0, 0, 150, -400]
   })
@@ -226,20 +226,14 @@ fn Airport.draw_faults(self, edit rng: random.Rng, kinds: [(Text, Text)]) -> Lis
 
     // No two of these visits are in the same part of an hour, so they can't overlap.
     repaired_at = at(start + 1h * rng.below(50) + 2m * fault_id)
-    drawn = Drawn { fault_id, repaired_at }
     if rng.chance(0.5) {
-      open.push(drawn)
+      open.push(Drawn { fault_id, repaired_at })
     } else {
-      expect @decide(fault_id, @log_repair(drawn), "confirm").status() == 204
+      @confirm(@claim_repair(fault_id, repaired_at, on_site: 1m))
     }
   }
 
   open
-}
-
-fn Airport.log_repair(self, drawn: Drawn) -> Int {
-  Drawn { fault_id, repaired_at } = drawn
-  @visit(repaired_at - 1m, repaired_at, [scenes.repaired(fault_id, repaired_at)]).int_at("id")
 }
 
 test "once a fault's credit is deducted, claiming its repair changes no payment, whatever is owed" {
@@ -259,11 +253,14 @@ test "once a fault's credit is deducted, claiming its repair changes no payment,
     for round in 0..4 {
       open = airport.draw_faults(edit rng, kinds[3 * round..3 * round + 3])
       start = 1000h + 10h * round
-      visit = airport.repair(airport.report("K-1", at(start), "poor_print"), start, start + 1h, [])
-      id = airport.submit("{round}", [bill("call_out", visit.visit_id, 100_000)])
+      job = airport.claimed_job("K-1", at(start), "poor_print")
+      id = airport.submit("{round}", [bill("call_out", job.visit_id, 100_000)])
       unclaimed = admin().get("/invoices/{id}")
 
-      for drawn in deducted { _ = airport.log_repair(drawn) }
+      for drawn in deducted {
+        _ = airport.claim_repair(drawn.fault_id, drawn.repaired_at, on_site: 1m)
+      }
+
       settlement = approval(id)
       for name in ["delay_credit", "payment"] {
         expect settlement.json_at(name) == unclaimed.json_at("settlement.{name}")

@@ -1,6 +1,6 @@
 import keys
 import server/scenarios { wait }
-import ./scenes { admin, at, repaired, set_part, with_parts }
+import ./scenes { Job, admin, at, repaired, set_part, with_parts }
 
 with scenarios
 with Keys, keys.KeyChecks = scenes.test_keys()
@@ -78,7 +78,7 @@ test "fittings move with their work at a late confirmation, and go if their visi
     before = admin().get("/faults/1")
     expect before.int_at("work.0.parts.size") == 1 and before.int_at("work.1.parts.1.id") == 3
 
-    expect airport.decide(1, 1, "confirm").status() == 204
+    airport.confirm(Job(1, 1))
     expect admin().get("/faults/1").json_at("work.0.parts") == before.json_at("work.0.parts")
     expect admin().get("/faults/2").json_at("work.0.parts") == before.json_at("work.1.parts")
 

@@ -2,7 +2,7 @@ import keys
 import tasks
 import server/scenarios { kill, start }
 import ./scenes {
-  admin, approval, approval_up_to, at, at_once, bill, figures, outcomes, repaired, set_terms,
+  Job, admin, approval, approval_up_to, at, at_once, bill, figures, outcomes, repaired, set_terms,
   usual_terms, with_airport,
 }
 import ./terms { Terms }
@@ -15,7 +15,7 @@ test "a month's invoice pays one fee for a visit, no labor for a repeat, and les
     (first, second) = (airport.report("K-1", at(0h)), airport.report("K-2", at(0h)))
     both = airport.visit(at(1h), at(3h), [repaired(first, at(3h)), repaired(second, at(2h))])
       .int_at("id")
-    _ = airport.decide(first, both, "confirm")
+    airport.confirm(Job(first, both))
     again = airport.report("K-1", at(48h))
     airport.fix(again, at(52h))  // One hour was left, so it's three hours late.
     _ = set_terms(Terms { ..usual_terms, call_out_fee: 999, printer_labor: 999 })
@@ -43,7 +43,7 @@ test "a month's invoice pays one fee for a visit, no labor for a repeat, and les
     expect approval(id).body == settlement
 
     // What happens later goes on the next invoice, and leaves this one alone.
-    _ = airport.decide(second, both, "confirm")
+    airport.confirm(Job(second, both))
     kill()
     start([])
     expect outcomes(id) == expected and approval(id).text_at("code") == "already_decided"
@@ -80,9 +80,9 @@ test "credit isn't given back for a backdated repair until staff confirm it" {
     lines = [bill("call_out", paid_visit, 150)]
     expect approval(airport.submit("A", lines)).json_at("delay_credit") == "150.00"
 
-    visit_id = airport.claim_repair(fault_id, at(3h))
+    job = airport.claim_repair(fault_id, at(3h))
     expect approval(airport.submit("B", lines)).json_at("payment") == "0.00"
-    expect airport.decide(fault_id, visit_id, action).status() == 204
+    expect airport.decide(job, action).status() == 204
     expect approval(airport.submit("C", lines)).json_at("payment")
       == if action == "confirm" { "150.00" } else { "0.00" }
   })
@@ -90,7 +90,9 @@ test "credit isn't given back for a backdated repair until staff confirm it" {
 
 test "a rejected invoice pays nothing, and frees its number" {
   with_airport(airport => {
-    lines = [bill("call_out", airport.claim_repair(airport.report("K-1", at(0h)), at(1h)), 150)]
+    lines = [
+      bill("call_out", airport.claim_repair(airport.report("K-1", at(0h)), at(1h)).visit_id, 150),
+    ]
     id = airport.submit("A", lines)
     again = airport.contractor.post("/invoices", scenes.invoice_body("A", lines))
     expect again.text_at("code") == "number_taken"
@@ -105,25 +107,25 @@ test "a rejected invoice pays nothing, and frees its number" {
 
 test "a visit that was paid for can't be struck and logged again" {
   with_airport(airport => {
-    visit_id = airport.claim_repair(airport.report("K-1", at(0h)), at(1h))
-    _ = approval(airport.submit("A", [bill("call_out", visit_id, 150)]))
-    expect airport.staff.delete("/visits/{visit_id}").text_at("code") == "visit_paid"
+    job = airport.claim_repair(airport.report("K-1", at(0h)), at(1h))
+    _ = approval(airport.submit("A", [bill("call_out", job.visit_id, 150)]))
+    expect airport.staff.delete("/visits/{job.visit_id}").text_at("code") == "visit_paid"
   })
 }
 
 test "a visit whose own fee wasn't paid can be struck, and then earns nothing" {
   with_airport(airport => {
     fault_id = airport.report("K-1", at(0h))
-    visit_id = airport.claim_repair(fault_id, at(1h))
+    job = airport.claim_repair(fault_id, at(1h))
     airport.fix(fault_id, at(2h))
-    expect visit_id == fault_id  // So labor could be mistaken for the fee.
-    id = airport.submit("A", [bill("call_out", visit_id, 0), bill("labor", fault_id, 250)])
+    expect job.visit_id == fault_id  // So labor could be mistaken for the fee.
+    id = airport.submit("A", [bill("call_out", job.visit_id, 0), bill("labor", fault_id, 250)])
     expect approval(id).json_at("payment") == "200.00"
     expect admin().get("/invoices/{id}").json_at("billed") == "250.00"
 
-    next = airport.submit("B", [bill("call_out", visit_id, 150)])
+    next = airport.submit("B", [bill("call_out", job.visit_id, 150)])
     expect outcomes(next) == ["accepted"]
-    expect airport.staff.delete("/visits/{visit_id}").status() == 204
+    expect airport.staff.delete("/visits/{job.visit_id}").status() == 204
     expect approval(next).json_at("payment") == "0.00" and outcomes(next) == ["unknown"]
   })
 }
@@ -159,9 +161,10 @@ test "an approval that's retried after a lost reply is made once" {
 
 test "a visit that's struck as its fee is approved is either paid and kept, or neither" {
   with_airport(airport => {
-    visit_id = airport.claim_repair(airport.report("K-1", at(0h)), at(1h))
-    id = airport.submit("A", [bill("call_out", visit_id, 150)])
-    (paid, struck) = at_once(() => approval(id), () => airport.staff.delete("/visits/{visit_id}"))
+    job = airport.claim_repair(airport.report("K-1", at(0h)), at(1h))
+    id = airport.submit("A", [bill("call_out", job.visit_id, 150)])
+    (paid, struck) =
+      at_once(() => approval(id), () => airport.staff.delete("/visits/{job.visit_id}"))
     is_kept = airport.staff.get("/visits").int_at("items.size") == 1
     expect struck.status() == if is_kept { 409 } else { 204 }
     expect paid.json_at("approved") == if is_kept { "150.00" } else { "0.00" }
@@ -216,7 +219,7 @@ test "an approval is refused if the payment has grown past the manager's figure"
     visit_id = airport.visit(at(1h), at(2h), [repaired(fault_id, at(2h))]).int_at("id")
     id = airport.submit("A", [bill("call_out", visit_id, 150), bill("labor", fault_id, 200)])
     expect admin().get("/invoices/{id}").json_at("settlement.payment") == "150.00"
-    expect airport.decide(fault_id, visit_id, "confirm").status() == 204
+    airport.confirm(Job(fault_id, visit_id))
 
     before = admin().get("/invoices/{id}")
     for figure in ["150", "0", "349.99"] {
@@ -286,7 +289,7 @@ test "however a query is spelled, and whatever the body has, it approves nothing
 
 test "an approval is refused for its caller, then its query or body, and then its invoice" {
   scenes.with_a_and_b(airport => {
-    job = airport.finish("A", "jam", 0h, 1h)
+    job = airport.confirmed_job("A", at(0h), "jam")
     expect airport.approve("1", job.fee_and_labor()) == [350, 0, 0, 0, 350, 0]
 
     expect airport.staff.post("/invoices/1/approve?x=1", "").status() == 403
@@ -299,10 +302,10 @@ test "an approval is refused for its caller, then its query or body, and then it
 
 test "a confirmation that races with an approval never takes it past the manager's figure" {
   with_airport(airport => {
-    visit_id = airport.claim_repair(airport.report("K-1", at(0h)), at(1h))
-    id = airport.submit("A", [bill("call_out", visit_id, 150), bill("labor", 1, 200)])
+    job = airport.claim_repair(airport.report("K-1", at(0h)), at(1h))
+    id = airport.submit("A", [bill("call_out", job.visit_id, 150), bill("labor", 1, 200)])
     (reply, confirmed) =
-      at_once(() => approval_up_to(id, "150"), () => airport.decide(1, visit_id, "confirm"))
+      at_once(() => approval_up_to(id, "150"), () => airport.decide(job, "confirm"))
     invoice = admin().get("/invoices/{id}")
     expect confirmed.status() == 204
     expect (reply.status(), invoice.json_at("settlement.payment"))

@@ -47,14 +47,14 @@ fn set_up_shift(name: Str) -> Customer {
   faults = others.map(((component, symptom)) => scenes.fault_body(kiosk, component, symptom))
   order = airport.staff.post("/work-orders", scenes.order_body(start, faults))
   airport.fix(ids[0], start + 1h)
-  _ = airport.decide(ids[1], airport.claim_repair(ids[1], start + 2h), "reject")
-  visit_id = airport.claim_repair(ids[2], start + 3h)
-  for action in ["confirm", "unconfirm"] { _ = airport.decide(ids[2], visit_id, action) }
+  airport.reject(airport.claim_repair(ids[1], start + 2h))
+  job = airport.claim_repair(ids[2], start + 3h)
+  for action in ["confirm", "unconfirm"] { _ = airport.decide(job, action) }
 
-  _ = airport.extend(visit_id, start + 3h, start + 4h)
-  _ = airport.contractor.post("/visits/{visit_id}/work", attended(ids[3]))
+  _ = airport.extend(job.visit_id, start + 3h, start + 4h)
+  _ = airport.contractor.post("/visits/{job.visit_id}/work", attended(ids[3]))
   fitted = scenes.repaired(order.int_at("faults.0.fault_id"), start + 3h, ["LENS", "LAMP"])
-  _ = airport.contractor.post("/visits/{visit_id}/work", fitted)
+  _ = airport.contractor.post("/visits/{job.visit_id}/work", fitted)
   _ = airport.staff.post("/access-denials", json.object().put("kiosk", kiosk).finish())
   _ = airport.submit(name, [bill("labor", ids[0], 200)])
 

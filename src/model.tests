@@ -3,7 +3,7 @@
 import keys
 import random
 import server/scenarios
-import ./scenes { Airport, admin, at, bill, repaired, usual_terms, with_server }
+import ./scenes { Airport, Job, admin, at, bill, repaired, usual_terms, with_server }
 import ./terms { Terms }
 
 with scenarios
@@ -72,7 +72,8 @@ fn visit(
       id = trouble.open_id else continue
       bills.lines.extend([bill("call_out", visit_id, 150), bill("labor", id, 200)])
       holds = hour == last_hour or rng.below(4) > 0
-      expect airport.decide(id, visit_id, if holds { "confirm" } else { "reject" }).status() == 204
+      expect airport.decide(Job(id, visit_id), if holds { "confirm" } else { "reject" }).status()
+        == 204
       if not holds { continue }
 
       trouble.open_id = none

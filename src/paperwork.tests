@@ -6,7 +6,7 @@ import random
 import server/scenarios { Reply, move_clock }
 import ./logbook { Denial, Fault, Fitting, Line, Logbook, Part, Trouble, Version, Visit, Work }
 import ./money { Aed }
-import ./scenes { Airport, admin, set_terms, usual_terms, with_server }
+import ./scenes { Airport, Job, admin, set_terms, usual_terms, with_server }
 import ./terms { Terms }
 
 with scenarios
@@ -288,7 +288,7 @@ fn Play.confirm(edit self, visit_id: Int, work: Work) {
   fault = @book.fault(work.fault_id) else panic("work is on a known fault")
   is_valid = work.repaired is some(made)
     and (@book.claimed(fault) == made or @book.overtaken(fault).has(made))
-  reply = @airport.decide(work.fault_id, visit_id, "confirm")
+  reply = @airport.decide(Job(work.fault_id, visit_id), "confirm")
   if is_accepted(reply, is_valid) and work.repaired is some(hour) {
     @book.confirm(work.fault_id, visit_id, hour)
   }
@@ -312,7 +312,7 @@ fn Play.confirm_late(edit self) {
 }
 
 fn Play.unconfirm(edit self, visit_id: Int, work: Work) {
-  reply = @airport.decide(work.fault_id, visit_id, "unconfirm")
+  reply = @airport.decide(Job(work.fault_id, visit_id), "unconfirm")
   if @book.unconfirm_refusal(work) is some(code) {
     expect reply.status() == 409 and reply.text_at("code") == code
     return
@@ -334,7 +334,7 @@ fn Play.reject(edit self) {
   visit = pick(edit @rng, @book.visits) else return
   work = @rng.choice(visit.work) else return
   claimed = @book.claimed(@book.fault(work.fault_id) else panic("work is on a known fault"))
-  reply = @airport.decide(work.fault_id, visit.id, "reject")
+  reply = @airport.decide(Job(work.fault_id, visit.id), "reject")
   if not is_accepted(reply, claimed is not none and claimed == work.repaired) { return }
 
   if edit @book.visit(visit.id) is some(kept) { kept.is_final = true }

@@ -10,7 +10,7 @@ with Keys, keys.KeyChecks = scenes.test_keys()
 
 test "a part is paid for once, up to its price, when its repair has been confirmed" {
   with_parts(airport => {
-    job = airport.job(0h, "jam", ["HEAD", "ROLLER"])
+    job = airport.claimed_job("K-1", at(0h), "jam", ["HEAD", "ROLLER"])
     id = airport.submit("A", job.fee_and_labor() + [bill("part", 1, 950), roller(2), head(1)])
     expect outcomes(id) == ["accepted", "unconfirmed", "unconfirmed", "unconfirmed", "billed_twice"]
     expect admin().get("/invoices/{id}").json_at("settlement.payment") == "150.00"
@@ -24,9 +24,8 @@ test "a part is paid for once, up to its price, when its repair has been confirm
 
 test "a repeat's parts are paid for unless they're under warranty, even that of an unbilled part" {
   with_parts(airport => {
-    airport.confirm(airport.job(0h, "jam", ["HEAD"]))
-    again = airport.job(72h, "jam", ["HEAD", "ROLLER"])
-    airport.confirm(again)
+    _ = airport.confirmed_job("K-1", at(0h), "jam", ["HEAD"])
+    again = airport.confirmed_job("K-1", at(72h), "jam", ["HEAD", "ROLLER"])
 
     id = airport.submit("A", again.fee_and_labor() + [head(2), roller(3)])
     expect outcomes(id) == ["accepted", "repeat", "under_warranty", "accepted"]
@@ -43,7 +42,7 @@ test "a warranty covers any symptom to its last instant, and a free replacement 
       (8640h, "dead"),
       (12_960h + 1s, "jam"),
     ] {
-      airport.confirm(airport.job(start, symptom, ["HEAD"]))
+      _ = airport.confirmed_job("K-1", at(start), symptom, ["HEAD"])
     }
 
     id = airport.submit("A", [1, 2, 3, 4].map(head))
@@ -58,7 +57,7 @@ test "of two fittings at one instant in one kiosk, the one that was entered firs
     faults = listed.map(((kiosk, symptom)) => scenes.fault_body(kiosk, "printer", symptom))
     _ = airport.staff.post("/work-orders", scenes.order_body(at(0h), faults))
     _ = airport.visit(at(30m), at(1h), [1, 2, 3].map(id => repaired(id, at(1h), ["HEAD"])))
-    for fault_id in [3, 2, 1] { airport.confirm(Job { fault_id, visit_id: 1 }) }
+    for fault_id in [3, 2, 1] { airport.confirm(Job(fault_id, 1)) }
 
     id = airport.submit("A", [1, 2, 3].map(head))
     expect outcomes(id) == ["accepted", "under_warranty", "accepted"]
@@ -69,7 +68,7 @@ test "of two fittings at one instant in one kiosk, the one that was entered firs
 // One fault is reported twice, and repaired after each report.
 fn Airport.repair_twice(self) -> (Job, Job) {
   expect @report("K-1", at(0h)) == 1 and @report("K-1", at(960h)) == 1
-  (@repair(1, 1h, 2h, ["HEAD"]), @repair(1, 960h + 30m, 961h, ["HEAD", "ROLLER"]))
+  (@claim_repair(1, at(2h), ["HEAD"]), @claim_repair(1, at(961h), ["HEAD", "ROLLER"]))
 }
 
 test "a repair that's confirmed late earns its part, whose warranty covers the next" {
@@ -97,13 +96,13 @@ test "a part earns nothing and starts no warranty if its fault is closed at anot
 
 test "a part earns nothing if its repair is rejected, its fault canceled or its visit struck" {
   with_parts(airport => {
-    failed = airport.job(0h, "jam", ["HEAD"])
-    expect airport.decide(1, failed.visit_id, "reject").status() == 204
-    airport.confirm(airport.repair(1, 2h, 3h, ["HEAD"]))
+    failed = airport.claimed_job("K-1", at(0h), "jam", ["HEAD"])
+    airport.reject(failed)
+    airport.confirm(airport.claim_repair(1, at(3h), ["HEAD"]))
 
-    canceled = airport.job(100h, "dead", ["ROLLER"])
+    canceled = airport.claimed_job("K-1", at(100h), "dead", ["ROLLER"])
     airport.cancel(canceled.fault_id)
-    struck = airport.job(200h, "damaged", ["ROLLER"])
+    struck = airport.claimed_job("K-1", at(200h), "damaged", ["ROLLER"])
     expect airport.staff.delete("/visits/{struck.visit_id}").status() == 204
     airport.cancel(struck.fault_id)
 
@@ -115,7 +114,7 @@ test "a part earns nothing if its repair is rejected, its fault canceled or its 
 
 test "invoices that are approved at once pay for a fitting once" {
   with_parts(airport => {
-    airport.confirm(airport.job(0h, "jam", ["HEAD"]))
+    _ = airport.confirmed_job("K-1", at(0h), "jam", ["HEAD"])
     ids = ["A", "B"].map(number => airport.submit(number, [head(1)]))
     (first, second) = scenes.at_once(() => approval(ids[0]), () => approval(ids[1]))
     expect [first.json_at("payment"), second.json_at("payment")].sorted() == ["0.00", "900.00"]
@@ -124,9 +123,8 @@ test "invoices that are approved at once pay for a fitting once" {
 
 test "a paid part that proves to have been under warranty comes off the next payments, once" {
   with_parts(airport => {
-    first = airport.job(0h, "jam", ["HEAD"])
-    second = airport.job(960h, "poor_print", ["HEAD"])
-    airport.confirm(second)
+    first = airport.claimed_job("K-1", at(0h), "jam", ["HEAD"])
+    second = airport.confirmed_job("K-1", at(960h), "poor_print", ["HEAD"])
     expect approval(airport.submit("A", [bill("part", 2, 950)])).json_at("payment") == "900.00"
     expect airport.staff.get("/paid-warranty-parts").body
       == `{"recovered":0.00,"outstanding":0.00,"parts":[]}`
@@ -136,7 +134,7 @@ test "a paid part that proves to have been under warranty comes off the next pay
     expect airport.contractor.get("/paid-warranty-parts").body
       == `{"recovered":0.00,"outstanding":900.00,` + listed
 
-    airport.confirm(airport.repair(airport.report("K-1", at(2000h), "dead"), 2005h, 2006h, []))
+    _ = airport.confirmed_job("K-1", at(2000h), "dead", took: 6h)
     expect airport.approve("B", first.fee_and_labor() + second.fee_and_labor())
       == [700, 20, 0, 680, 0, 0]
 
@@ -154,13 +152,10 @@ test "a paid part that proves to have been under warranty comes off the next pay
 
 test "a confirmation that races with an approval either stops a part's payment or recovers it" {
   with_parts(airport => {
-    first = airport.job(0h, "jam", ["HEAD"])
-    airport.confirm(airport.job(960h, "poor_print", ["HEAD"]))
+    first = airport.claimed_job("K-1", at(0h), "jam", ["HEAD"])
+    _ = airport.confirmed_job("K-1", at(960h), "poor_print", ["HEAD"])
     id = airport.submit("A", [head(2)])
-    (paid, confirmed) = scenes.at_once(
-      () => approval(id),
-      () => airport.decide(first.fault_id, first.visit_id, "confirm"),
-    )
+    (paid, confirmed) = scenes.at_once(() => approval(id), () => airport.decide(first, "confirm"))
     expect confirmed.status() == 204
 
     next = approval(airport.submit("B", [head(1)]))
@@ -170,8 +165,8 @@ test "a confirmation that races with an approval either stops a part's payment o
 
 test "invoices that are approved at once recover what a part was paid, and not its price, once" {
   with_parts(airport => {
-    earlier = airport.job(0h, "jam", ["HEAD"])
-    airport.confirm(airport.job(960h, "poor_print", ["HEAD"]))
+    earlier = airport.claimed_job("K-1", at(0h), "jam", ["HEAD"])
+    _ = airport.confirmed_job("K-1", at(960h), "poor_print", ["HEAD"])
     expect approval(airport.submit("A", [bill("part", 2, 100)])).json_at("payment") == "100.00"
     airport.confirm(earlier)
 
@@ -183,16 +178,16 @@ test "invoices that are approved at once recover what a part was paid, and not i
 
 test "credit, labor and a part that are all owed come off the next invoices in that order" {
   scenes.with_a_and_b(airport => {
-    _ = airport.finish("A", "jam", 0h, 1h)
-    second = airport.finish("A", "jam", 960h, 1h)
-    earlier = airport.repair(airport.report("B", at(100h)), 100h + 30m, 101h, ["HEAD"])
-    _ = airport.finish("B", "dead", 200h, 1h, ["HEAD"])
+    _ = airport.confirmed_job("A", at(0h), "jam")
+    second = airport.confirmed_job("A", at(960h), "jam")
+    earlier = airport.claimed_job("B", at(100h), "jam", ["HEAD"])
+    _ = airport.confirmed_job("B", at(200h), "dead", ["HEAD"])
     expect airport.approve("1", [bill("labor", second.fault_id, 200), head(2)])
       == [1100, 0, 0, 0, 1100, 0]
 
     expect airport.report("A", at(480h)) == second.fault_id
     airport.confirm(earlier)
-    _ = airport.finish("A", "dead", 300h, 10h)
+    _ = airport.confirmed_job("A", at(300h), "dead", took: 10h)
     expect airport.approve("2", [bill("call_out", 1, 150)]) == [150, 60, 90, 0, 0, 0]
     expect airport.approve("3", [bill("call_out", 2, 150), bill("labor", 1, 200)])
       == [350, 0, 110, 240, 0, 0]

@@ -2,7 +2,7 @@ import keys
 import random
 import tasks
 import server/scenarios
-import ./scenes { Airport, approval, at, attended, bill, outcomes, repaired, with_airport }
+import ./scenes { Airport, Job, approval, at, attended, bill, outcomes, repaired, with_airport }
 import ./terms { Terms }
 
 with scenarios
@@ -19,19 +19,19 @@ test "a fault takes several visits, and is closed when staff confirm its repair"
   with_airport(airport => {
     id = airport.report("K-1", at(0h))
     looked = airport.visit(at(1h), at(2h), [attended(id)]).int_at("id")
-    expect airport.decide(id, looked, "confirm").text_at("code") == "no_repair"
+    expect airport.decide(Job(id, looked), "confirm").text_at("code") == "no_repair"
 
     fixed = airport.claim_repair(id, at(5h))
     expect airport.staff.get("/faults?status=awaiting_confirmation").int_at("items.size") == 1
-    expect airport.decide(id, looked, "confirm").text_at("code") == "wrong_visit"
+    expect airport.decide(Job(id, looked), "confirm").text_at("code") == "wrong_visit"
     expect airport.contractor.post("/faults/{id}/confirm", `{"visit_id":2}`).status() == 403
-    expect airport.decide(id, fixed, "confirm").status() == 204
-    expect airport.decide(id, fixed, "reject").text_at("code") == "not_open"
+    airport.confirm(fixed)
+    expect airport.decide(fixed, "reject").text_at("code") == "not_open"
 
     fault = airport.contractor.get("/faults/{id}")
     expect fault.text_at("status") == "repaired" and fault.text_at("repaired_at") == "{at(5h)}"
     expect fault.text_at("work.1.verdict") == "confirmed" and fault.int_at("work.1.decided_by") == 2
-    expect airport.staff.delete("/visits/{fixed}").text_at("code") == "visit_decided"
+    expect airport.staff.delete("/visits/{fixed.visit_id}").text_at("code") == "visit_decided"
   })
 }
 
@@ -39,11 +39,11 @@ test "a rejected repair leaves the fault open, and takes earlier claims with it"
   with_airport(airport => {
     id = airport.report("K-1", at(0h))
     (first, second) = (airport.claim_repair(id, at(1h)), airport.claim_repair(id, at(2h)))
-    expect airport.decide(id, first, "confirm").text_at("code") == "wrong_visit"
-    expect airport.decide(id, second, "reject").status() == 204
+    expect airport.decide(first, "confirm").text_at("code") == "wrong_visit"
+    airport.reject(second)
     expect airport.status_of(id) == "open"
-    expect airport.decide(id, first, "confirm").text_at("code") == "no_repair"
-    expect airport.decide(id, airport.claim_repair(id, at(3h)), "confirm").status() == 204
+    expect airport.decide(first, "confirm").text_at("code") == "no_repair"
+    airport.fix(id, at(3h))
   })
 }
 
@@ -52,15 +52,15 @@ test "a repair counts as failed once the fault has been seen again, until staff 
     id = airport.report("K-1", at(0h))
     first = airport.claim_repair(id, at(1h))
     expect airport.report("K-1", at(1h)) == id
-    expect airport.decide(id, first, "reject").text_at("code") == "no_repair"
+    expect airport.decide(first, "reject").text_at("code") == "no_repair"
 
     expect airport.report("K-1", at(3h)) == id
     late = airport.claim_repair(id, at(2h))
-    expect airport.decide(id, late, "reject").text_at("code") == "no_repair"
+    expect airport.decide(late, "reject").text_at("code") == "no_repair"
     expect airport.status_of(id) == "open"
 
-    expect airport.decide(id, first, "confirm").status() == 204
-    expect airport.decide(id + 1, late, "confirm").status() == 204
+    airport.confirm(first)
+    airport.confirm(Job { ..late, fault_id: id + 1 })
     expect [0, 1, 2].map(step => airport.status_of(id + step)) == ["repaired", "repaired", "open"]
   })
 }
@@ -91,13 +91,9 @@ test "a canceled fault is forgotten when the same one is reported" {
 test "a report that races with a confirmation is never lost" {
   with_airport(airport => {
     id = airport.report("K-1", at(0h))
-    visit_id = airport.claim_repair(id, at(1h))
+    job = airport.claim_repair(id, at(1h))
     _ = tasks.map_index(2, i => {
-      if i == 0 {
-        airport.decide(id, visit_id, "confirm").status()
-      } else {
-        airport.report("K-1", at(2h))
-      }
+      if i == 0 { airport.decide(job, "confirm").status() } else { airport.report("K-1", at(2h)) }
     })
 
     expect airport.staff.get("/faults?status=open").int_at("items.size") == 1
@@ -107,20 +103,15 @@ test "a report that races with a confirmation is never lost" {
 test "a visit that's struck as its repair is confirmed never leaves a repair without a visit" {
   with_airport(airport => {
     id = airport.report("K-1", at(0h))
-    visit_id = airport.claim_repair(id, at(1h))
+    job = airport.claim_repair(id, at(1h))
     (confirmed, struck) = scenes.at_once(
-      () => airport.decide(id, visit_id, "confirm"),
-      () => airport.staff.delete("/visits/{visit_id}"),
+      () => airport.decide(job, "confirm"),
+      () => airport.staff.delete("/visits/{job.visit_id}"),
     )
     is_kept = airport.staff.get("/visits").int_at("items.size") == 1
     expect (confirmed.status(), struck.status()) == if is_kept { (204, 409) } else { (409, 204) }
     expect airport.status_of(id) == if is_kept { "repaired" } else { "open" }
   })
-}
-
-// Logs a visit that ends with the repair, and returns the visit's id.
-fn Airport.repair_during(self, fault_id: Int, arrived: Duration, left: Duration) -> Int {
-  @visit(at(arrived), at(left), [repaired(fault_id, at(left))]).int_at("id")
 }
 
 fn Airport.bill_two_visits_and_faults(self) -> Int {
@@ -132,10 +123,10 @@ fn Airport.bill_two_visits_and_faults(self) -> Int {
 
 test "a repair that's confirmed after its fault came back isn't charged for the time it held" {
   with_airport(airport => {
-    first = airport.repair_during(airport.report("K-1", at(0h)), 1h, 2h)
+    first = airport.claim_repair(airport.report("K-1", at(0h)), at(2h))
     expect airport.report("K-1", at(72h)) == 1
     expect airport.contractor.post("/faults/1/confirm", `{"visit_id":1}`).status() == 403
-    expect airport.decide(1, first, "confirm").status() == 204
+    airport.confirm(first)
     expect airport.staff.get("/faults/1").text_at("repaired_at") == "{at(2h)}"
 
     order = airport.staff.get("/work-orders/2")
@@ -144,7 +135,7 @@ test "a repair that's confirmed after its fault came back isn't charged for the 
     expect order.text_at("faults.0.fault.status") == "open"
     expect order.text_at("faults.0.fault.reported_at") == "{at(72h)}"
 
-    expect airport.decide(2, airport.repair_during(2, 72h + 30m, 73h), "confirm").status() == 204
+    airport.fix(2, at(73h))
     expect airport.downtime_and_credit() == (10_800, "0.00")
     id = airport.bill_two_visits_and_faults()
     expect outcomes(id) == ["accepted", "accepted", "accepted", "repeat"]
@@ -155,13 +146,13 @@ test "a repair that's confirmed after its fault came back isn't charged for the 
 test "a fault that came back after the guarantee becomes a new one, and takes its repair along" {
   with_airport(airport => {
     expect airport.report("K-1", at(0h)) == 1 and airport.report("K-1", at(960h)) == 1
-    (first, second) = (airport.repair_during(1, 1h, 2h), airport.repair_during(1, 960h + 30m, 961h))
-    expect airport.decide(1, first, "confirm").status() == 204
+    (first, second) = (airport.claim_repair(1, at(2h)), airport.claim_repair(1, at(961h)))
+    airport.confirm(first)
 
     fault = airport.staff.get("/faults/2")
     expect not fault.contains("repeat_of") and fault.text_at("status") == "awaiting_confirmation"
-    expect fault.int_at("work.size") == 1 and fault.int_at("work.0.visit_id") == second
-    expect airport.decide(2, second, "confirm").status() == 204
+    expect fault.int_at("work.size") == 1 and fault.int_at("work.0.visit_id") == second.visit_id
+    airport.confirm(Job { ..second, fault_id: 2 })
     expect airport.downtime_and_credit() == (10_800, "0.00")
     expect approval(airport.bill_two_visits_and_faults()).json_at("payment") == "700.00"
   })
@@ -171,18 +162,14 @@ test "a late confirmation keeps an earlier report's start and a later visit's fe
   is_prompt = each(true, false)
   with_airport(airport => {
     id = airport.report("K-1", at(10h))
-    visit_id = airport.claim_repair(id, at(11h))
-    if is_prompt {
-      expect airport.decide(id, visit_id, "confirm").status() == 204
-    }
+    job = airport.claim_repair(id, at(11h))
+    if is_prompt { airport.confirm(job) }
 
     expect airport.report("K-1", at(2h)) == id
     expect airport.visit(at(20h), at(21h), [attended(id)]).status()
       == if is_prompt { 409 } else { 201 }
     _ = airport.report("K-1", at(72h))
-    if not is_prompt {
-      expect airport.decide(id, visit_id, "confirm").status() == 204
-    }
+    if not is_prompt { airport.confirm(job) }
 
     airport.fix(2, at(73h))
     expect airport.downtime_and_credit()
@@ -194,10 +181,10 @@ test "a late confirmation keeps an earlier report's start and a later visit's fe
 
 test "confirming a later repair first makes an earlier one's failure final" {
   with_airport(airport => {
-    first = airport.repair_during(airport.report("K-1", at(0h)), 1h, 2h)
-    second = airport.repair_during(airport.report("K-1", at(72h)), 72h + 30m, 73h)
-    expect airport.decide(1, second, "confirm").status() == 204
-    expect airport.decide(1, first, "confirm").status() == 409
+    first = airport.claim_repair(airport.report("K-1", at(0h)), at(2h))
+    second = airport.claim_repair(airport.report("K-1", at(72h)), at(73h))
+    airport.confirm(second)
+    expect airport.decide(first, "confirm").status() == 409
     expect airport.staff.get("/faults").int_at("items.size") == 1
     expect airport.downtime_and_credit() == (262_800, "690.00")
   })
@@ -208,11 +195,11 @@ test "of the repairs before a report, only the last can be confirmed, and not if
   with_airport(airport => {
     id = airport.report("K-1", at(0h))
     (first, second) = (airport.claim_repair(id, at(1h)), airport.claim_repair(id, at(2h)))
-    if is_rejected { expect airport.decide(id, second, "reject").status() == 204 }
+    if is_rejected { airport.reject(second) }
 
     expect airport.report("K-1", at(2h)) == id
-    expect airport.decide(id, first, "confirm").text_at("code") == "no_repair"
-    expect airport.decide(id, second, "confirm").status() == if is_rejected { 409 } else { 204 }
+    expect airport.decide(first, "confirm").text_at("code") == "no_repair"
+    expect airport.decide(second, "confirm").status() == if is_rejected { 409 } else { 204 }
   })
 }
 
@@ -223,13 +210,14 @@ test "work moves with its verdict if its visit ended after the fault came back, 
     expect airport.report("K-1", at(10h)) == id
     before = airport.visit(at(9h), at(10h), [attended(id)]).int_at("id")
     failed = airport.visit(at(12h), at(13h), [repaired(id, at(13h)), attended(other)]).int_at("id")
-    expect airport.decide(id, failed, "reject").status() == 204
-    expect airport.decide(id, held, "confirm").status() == 204
+    airport.reject(Job(id, failed))
+    airport.confirm(held)
 
-    expect airport.visits_for(id) == [held, before] and airport.visits_for(other) == [failed]
+    expect airport.visits_for(id) == [held.visit_id, before]
+      and airport.visits_for(other) == [failed]
     expect airport.visits_for(3) == [failed] and airport.status_of(3) == "open"
     expect airport.staff.get("/faults/3").text_at("work.0.verdict") == "rejected"
-    fees = [held, before, failed].map(visit_id => bill("call_out", visit_id, 150))
+    fees = [held.visit_id, before, failed].map(visit_id => bill("call_out", visit_id, 150))
     expect approval(airport.submit("A", fees)).json_at("approved") == "450.00"
   })
 }
@@ -239,7 +227,7 @@ test "a repair stays with its fault, even if that came back before the visit end
     id = airport.report("K-1", at(0h))
     visit_id = airport.visit(at(1h), at(5h), [repaired(id, at(2h))]).int_at("id")
     expect airport.report("K-1", at(3h)) == id
-    expect airport.decide(id, visit_id, "confirm").status() == 204
+    airport.confirm(Job(id, visit_id))
     expect airport.visits_for(id) == [visit_id] and airport.visits_for(id + 1).is_empty()
   })
 }
@@ -248,20 +236,20 @@ test "paperwork that races with a late confirmation ends up on the fault that ca
   rival = each("report", "visit", "confirm")
   with_airport(airport => {
     id = airport.report("K-1", at(0h))
-    visit_id = airport.claim_repair(id, at(1h))
+    job = airport.claim_repair(id, at(1h))
     expect airport.report("K-1", at(5h)) == id
     order = scenes.order_body(at(3h), [scenes.fault_body("K-1", "printer", "jam")])
     (first, second) = scenes.at_once(
-      () => airport.decide(id, visit_id, "confirm"),
+      () => airport.decide(job, "confirm"),
       () => match rival {
         "report" => airport.staff.post("/work-orders", order)
         "visit" => airport.visit(at(6h), at(7h), [repaired(id, at(7h))])
-        else => airport.decide(id, visit_id, "confirm")
+        else => airport.decide(job, "confirm")
       },
     )
 
     listed = airport.staff.get("/faults")
-    expect listed.int_at("items.size") == 2 and airport.visits_for(id) == [visit_id]
+    expect listed.int_at("items.size") == 2 and airport.visits_for(id) == [job.visit_id]
     expect listed.text_at("items.1.reported_at") == "{at(if rival == "report" { 3h } else { 5h })}"
     is_saved = rival == "report" or listed.text_at("items.1.status") == "awaiting_confirmation"
     expect [first.status(), second.status()].sorted()
@@ -281,9 +269,9 @@ fn Airport.play_twins(self, edit rng: random.Rng) -> List<Int> {
     now += 1h * rng.between(1, 9)
     visit_id = @visit(now - 30m, now, ids.map(id => repaired(id, now, ["HEAD"]))).int_at("id")
     if rng.chance(0.3) {
-      for id in ids { expect @decide(id, visit_id, "reject").status() == 204 }
+      for id in ids { @reject(Job(id, visit_id)) }
     } else {
-      expect @decide(ids[0], visit_id, "confirm").status() == 204
+      @confirm(Job(ids[0], visit_id))
       confirmed.push(visit_id)
     }
   }
@@ -312,7 +300,7 @@ test "repairs that are confirmed late give the same clocks, repeats and charges 
     for visit_id in airport.play_twins(edit rng) {
       listed = airport.staff.get("/faults?kiosk=K-2")
       latest = listed.int_at("items.{listed.int_at("items.size") - 1}.id")
-      expect airport.decide(latest, visit_id, "confirm").status() == 204
+      airport.confirm(Job(latest, visit_id))
     }
 
     expect airport.history_of("K-1") == airport.history_of("K-2")

@@ -143,11 +143,7 @@ test "labor that was paid for what proves to be a repeat comes off the next paym
 
 test "the labor that's recovered is what was paid for it, and not what was billed" {
   with_airport(airport => {
-    for start in [at(0h), at(744h)] {
-      id = airport.report("K-1", start)
-      visit = airport.visit(start + 30m, start + 1h, [scenes.repaired(id, start + 1h)])
-      expect airport.decide(id, visit.int_at("id"), "confirm").status() == 204
-    }
+    for start in [0h, 744h] { _ = airport.confirmed_job("K-1", at(start), "jam") }
 
     expect approval(airport.submit("A", [bill("labor", 2, 260)])).json_at("payment") == "200.00"
     expect airport.report("K-1", at(720h)) == 2

@@ -144,17 +144,62 @@ pub fn Airport.extend(self, visit_id: Int, arrived_at: Moment, left_at: Moment) 
   @contractor.post("/visits/{visit_id}/extend", body)
 }
 
-// Logs a short visit that ends with the repair, and returns the visit's id.
-pub fn Airport.claim_repair(self, fault_id: Int, repaired_at: Moment) -> Int {
-  @visit(repaired_at - 10m, repaired_at, [repaired(fault_id, repaired_at)]).int_at("id")
+// A fault, and the visit that claims to have repaired it.
+pub data Job { fault_id: Int, visit_id: Int }
+
+pub fn Job.new(fault_id: Int, visit_id: Int) -> Job { Job { fault_id, visit_id } }
+
+// Logs a visit that ends with the repair.
+pub fn Airport.claim_repair(
+  self,
+  fault_id: Int,
+  repaired_at: Moment,
+  parts: List<Text> = [],
+  on_site: Duration = 30m,
+) -> Job {
+  visit = @visit(repaired_at - on_site, repaired_at, [repaired(fault_id, repaired_at, parts)])
+  Job(fault_id, visit.int_at("id"))
 }
 
-pub fn Airport.decide(self, fault_id: Int, visit_id: Int, action: Str) -> Reply {
-  @staff.post("/faults/{fault_id}/{action}", json.object().put("visit_id", visit_id).finish())
+// The action is "confirm", "reject" or "unconfirm". The steps with those names expect it to
+// succeed.
+pub fn Airport.decide(self, job: Job, action: Str) -> Reply {
+  body = json.object().put("visit_id", job.visit_id).finish()
+  @staff.post("/faults/{job.fault_id}/{action}", body)
 }
+
+pub fn Airport.confirm(self, job: Job) { expect @decide(job, "confirm").status() == 204 }
+pub fn Airport.reject(self, job: Job) { expect @decide(job, "reject").status() == 204 }
+pub fn Airport.unconfirm(self, job: Job) { expect @decide(job, "unconfirm").status() == 204 }
 
 pub fn Airport.fix(self, fault_id: Int, repaired_at: Moment) {
-  expect @decide(fault_id, @claim_repair(fault_id, repaired_at), "confirm").status() == 204
+  @confirm(@claim_repair(fault_id, repaired_at))
+}
+
+// Reports a fault in a printer, and claims its repair.
+pub fn Airport.claimed_job(
+  self,
+  kiosk: Str,
+  reported_at: Moment,
+  symptom: Str,
+  parts: List<Text> = [],
+  took: Duration = 1h,
+) -> Job {
+  @claim_repair(@report(kiosk, reported_at, symptom), reported_at + took, parts)
+}
+
+// The same, and staff confirm it. One that took 44 hours has a credit of 400.
+pub fn Airport.confirmed_job(
+  self,
+  kiosk: Str,
+  reported_at: Moment,
+  symptom: Str,
+  parts: List<Text> = [],
+  took: Duration = 1h,
+) -> Job {
+  job = @claimed_job(kiosk, reported_at, symptom, parts, took)
+  @confirm(job)
+  job
 }
 
 pub fn Airport.try_cancel(self, fault_id: Int) -> Reply {
@@ -217,43 +262,6 @@ pub fn at_once(
   })
 
   (replies[0], replies[1])
-}
-
-pub data Job { fault_id: Int, visit_id: Int }
-
-// Logs a visit that ends with the repair.
-pub fn Airport.repair(
-  self,
-  fault_id: Int,
-  arrived: Duration,
-  left: Duration,
-  parts: List<Text>,
-) -> Job {
-  visit = @visit(at(arrived), at(left), [repaired(fault_id, at(left), parts)])
-  Job { fault_id, visit_id: visit.int_at("id") }
-}
-
-// Reports a fault in K-1's printer, and repairs it an hour later.
-pub fn Airport.job(self, start: Duration, symptom: Str, parts: List<Text>) -> Job {
-  @repair(@report("K-1", at(start), symptom), start + 30m, start + 1h, parts)
-}
-
-pub fn Airport.confirm(self, job: Job) {
-  expect @decide(job.fault_id, job.visit_id, "confirm").status() == 204
-}
-
-// Reports a fault, and confirms its repair. One that took 44 hours has a credit of 400.
-pub fn Airport.finish(
-  self,
-  kiosk: Str,
-  symptom: Str,
-  start: Duration,
-  took: Duration,
-  parts: List<Text> = [],
-) -> Job {
-  job = @repair(@report(kiosk, at(start), symptom), start + took - 30m, start + took, parts)
-  @confirm(job)
-  job
 }
 
 pub fn head(fitting_id: Int) -> Text { bill("part", fitting_id, 900) }

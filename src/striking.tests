@@ -20,7 +20,7 @@ fn Airport.refusal(self, visit_id: Int, fault_id: Int) -> Text {
 
 test "work that's struck from a paid visit no longer blocks the real repair" {
   with_parts(airport => {
-    real = airport.job(0h, "jam", ["HEAD"])
+    real = airport.claimed_job("K-1", at(0h), "jam", ["HEAD"])
     other = airport.report("K-2", at(499h))
     work = [repaired(1, at(500h), ["HEAD"]), repaired(other, at(500h))]
     mistaken = Job {
@@ -55,8 +55,8 @@ test "only staff strike work, and not if it's decided or all that the visit has"
     }
 
     _ = airport.visit(at(30m), at(1h), [1, 2, 3].map(id => repaired(id, at(1h))))
-    expect airport.decide(1, 1, "confirm").status() == 204
-    expect airport.decide(2, 1, "reject").status() == 204
+    airport.confirm(Job(1, 1))
+    airport.reject(Job(2, 1))
     _ = airport.visit(at(5h), at(6h), [attended(4)])
 
     expect airport.contractor.delete("/visits/1/work/3").status() == 403
@@ -70,7 +70,7 @@ test "only staff strike work, and not if it's decided or all that the visit has"
     expect admin().get("/faults/3").text_at("status") == "open"
     expect airport.contractor.post("/visits/1/work", repaired(3, at(1h))).status() == 204
 
-    decided = airport.repair(2, 10h, 11h, [])
+    decided = airport.claim_repair(2, at(11h))
     airport.confirm(decided)
     expect airport.refusal(decided.visit_id, 2) == "work_decided"
   })
@@ -80,7 +80,7 @@ test "work that a late confirmation has moved is struck under its new fault" {
   scenes.with_a_and_b(airport => {
     expect [0h, 960h].map(hour => airport.report("A", at(hour))) == [1, 1]
     expect airport.report("B", at(959h)) == 2
-    held = airport.repair(1, 1h, 2h, [])
+    held = airport.claim_repair(1, at(2h), on_site: 1h)
     work = [repaired(1, at(961h), ["HEAD"]), repaired(2, at(961h))]
     expect airport.visit(at(960h + 30m), at(961h), work).int_at("id") == 2
     airport.confirm(held)
@@ -113,7 +113,7 @@ test "work that's struck as staff decide it is either decided and kept, or neith
   with_parts(airport => {
     airport.repair_two()
     (decided, struck) =
-      scenes.at_once(() => airport.decide(1, 1, action), () => airport.strike(1, 1))
+      scenes.at_once(() => airport.decide(Job(1, 1), action), () => airport.strike(1, 1))
     is_kept = admin().get("/visits/1").int_at("work.size") == 2
     expect (decided.status(), struck.status()) == if is_kept { (204, 409) } else { (409, 204) }
   })

@@ -48,9 +48,9 @@ test "a claimed repair holds the clock, which catches up if it's rejected" {
   with_airport(airport => {
     start = Clock.now() - 10h
     id = airport.report("K-1", start)
-    visit_id = airport.claim_repair(id, start + 2h)
+    job = airport.claim_repair(id, start + 2h)
     expect airport.hours(id) == [2, 0, 0, 0]
-    _ = airport.decide(id, visit_id, "reject")
+    airport.reject(job)
     expect airport.hours(id) == [10, 0, 0, 6]
   })
 }

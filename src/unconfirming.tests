@@ -7,31 +7,19 @@ import ./terms { Terms }
 with scenarios
 with Keys, keys.KeyChecks = scenes.test_keys()
 
-fn Airport.confirmed_job(self, start: Duration, symptom: Str, parts: List<Text> = []) -> Job {
-  job = @job(start, symptom, parts)
-  @confirm(job)
-  job
-}
-
-fn Airport.try_unconfirm(self, job: Job) -> Reply {
-  @decide(job.fault_id, job.visit_id, "unconfirm")
-}
-
-fn Airport.unconfirm(self, job: Job) { expect @try_unconfirm(job).status() == 204 }
-
 fn fault(id: Int) -> Reply { admin().get("/faults/{id}") }
 
 // Checks that the confirmation can't be taken back and that nothing changes, and returns the code.
 fn Airport.refusal(self, job: Job) -> Text {
   before = fault(job.fault_id)
-  reply = @try_unconfirm(job)
+  reply = @decide(job, "unconfirm")
   expect reply.status() == 409 and fault(job.fault_id).body == before.body
   reply.text_at("code")
 }
 
 test "a repair whose confirmation is taken back earns nothing until it's confirmed again" {
   with_parts(airport => {
-    job = airport.job(0h, "jam", ["HEAD"])
+    job = airport.claimed_job("K-1", at(0h), "jam", ["HEAD"])
     never_confirmed = fault(1)
     airport.confirm(job)
     id = airport.submit("A", job.fee_and_labor() + [head(1)])
@@ -53,9 +41,9 @@ test "a repair whose confirmation is taken back earns nothing until it's confirm
 
 test "a repair that was confirmed by mistake can be rejected, and its part then earns nothing" {
   with_parts(airport => {
-    airport.unconfirm(airport.confirmed_job(0h, "jam", ["HEAD"]))
-    expect airport.decide(1, 1, "reject").status() == 204
-    second = airport.repair(1, 5h, 6h, ["HEAD"])
+    airport.unconfirm(airport.confirmed_job("K-1", at(0h), "jam", ["HEAD"]))
+    airport.reject(Job(1, 1))
+    second = airport.claim_repair(1, at(6h), ["HEAD"])
     airport.confirm(second)
 
     id = airport.submit(
@@ -69,7 +57,7 @@ test "a repair that was confirmed by mistake can be rejected, and its part then 
 
 test "a report joins a reopened fault, and a confirmation is final once its fault has come back" {
   with_parts(airport => {
-    job = airport.confirmed_job(0h, "jam")
+    job = airport.confirmed_job("K-1", at(0h), "jam")
     airport.unconfirm(job)
     expect airport.report("K-1", at(72h)) == 1
     expect admin().get("/work-orders/2").text_at("faults.0.finding") == "already_reported"
@@ -84,8 +72,8 @@ test "a report joins a reopened fault, and a confirmation is final once its faul
 
 test "a repair whose confirmation is taken back starts no warranty until it's confirmed again" {
   with_parts(airport => {
-    _ = airport.confirmed_job(960h, "poor_print", ["HEAD"])
-    jam = airport.confirmed_job(0h, "jam", ["HEAD"])
+    _ = airport.confirmed_job("K-1", at(960h), "poor_print", ["HEAD"])
+    jam = airport.confirmed_job("K-1", at(0h), "jam", ["HEAD"])
     id = airport.submit("A", [head(1), head(2)])
     expect outcomes(id) == ["under_warranty", "accepted"]
     airport.unconfirm(jam)
@@ -97,7 +85,7 @@ test "a repair whose confirmation is taken back starts no warranty until it's co
 
 test "a reopened fault moves back to a report that joined it while it was closed" {
   with_parts(airport => {
-    job = airport.confirmed_job(10h, "jam")
+    job = airport.confirmed_job("K-1", at(10h), "jam")
     expect airport.report("K-1", at(2h)) == 1
     expect fault(1).text_at("reported_at") == "{at(10h)}"
     airport.unconfirm(job)
@@ -117,7 +105,7 @@ test "a reopened fault keeps its terms, even if it moves back to before they wer
     airport.fix(airport.report("K-1", now - 1h), now)
     expect airport.report("K-1", at(0h)) == 1
 
-    airport.unconfirm(Job { fault_id: 1, visit_id: 1 })
+    airport.unconfirm(Job(1, 1))
     expect fault(1).text_at("reported_at") == "{at(0h)}"
     expect fault(1).json_at("labor_price") == "999.00"
   })
@@ -125,7 +113,7 @@ test "a reopened fault keeps its terms, even if it moves back to before they wer
 
 test "a reopened repeat stays a repeat, and its visit can be struck" {
   with_parts(airport => {
-    for start in [0h, 72h] { _ = airport.confirmed_job(start, "jam") }
+    for start in [0h, 72h] { _ = airport.confirmed_job("K-1", at(start), "jam") }
 
     expect admin().post("/faults/2/unconfirm", `{"visit_id":2}`).status() == 204
     expect fault(2).int_at("repeat_of") == 1
@@ -136,10 +124,11 @@ test "a reopened repeat stays a repeat, and its visit can be struck" {
 
 test "only staff take back a confirmation, by naming its visit, and only once" {
   with_parts(airport => {
-    (jam, dead) = (airport.confirmed_job(0h, "jam"), airport.confirmed_job(10h, "dead"))
+    (jam, dead) =
+      (airport.confirmed_job("K-1", at(0h), "jam"), airport.confirmed_job("K-1", at(10h), "dead"))
     expect airport.contractor.post("/faults/1/unconfirm", `{"visit_id":1}`).status() == 403
     expect airport.refusal(Job { ..jam, visit_id: dead.visit_id }) == "not_confirmed"
-    expect airport.try_unconfirm(Job { ..jam, fault_id: 999 }).status() == 404
+    expect airport.decide(Job { ..jam, fault_id: 999 }, "unconfirm").status() == 404
     expect fault(1).text_at("status") == "repaired"
 
     airport.unconfirm(jam)
@@ -149,9 +138,9 @@ test "only staff take back a confirmation, by naming its visit, and only once" {
 
 test "rejecting and canceling can't be taken back" {
   with_parts(airport => {
-    rejected = airport.job(0h, "jam", [])
-    expect airport.decide(1, rejected.visit_id, "reject").status() == 204
-    second = airport.repair(1, 2h, 3h, [])
+    rejected = airport.claimed_job("K-1", at(0h), "jam")
+    airport.reject(rejected)
+    second = airport.claim_repair(1, at(3h))
     airport.confirm(second)
     expect airport.refusal(rejected) == "not_confirmed"
 
@@ -166,9 +155,9 @@ test "taking back one of a visit's confirmations leaves the others, which still 
   with_parts(airport => {
     ids = ["K-1", "K-2"].map(kiosk => airport.report(kiosk, at(0h)))
     _ = airport.visit(at(1h), at(2h), ids.map(id => scenes.repaired(id, at(2h))))
-    for fault_id in ids { airport.confirm(Job { fault_id, visit_id: 1 }) }
+    for fault_id in ids { airport.confirm(Job(fault_id, 1)) }
 
-    airport.unconfirm(Job { fault_id: 1, visit_id: 1 })
+    airport.unconfirm(Job(1, 1))
     expect fault(2).text_at("status") == "repaired"
     expect airport.staff.delete("/visits/1").text_at("code") == "visit_decided"
   })
@@ -176,8 +165,10 @@ test "taking back one of a visit's confirmations leaves the others, which still 
 
 test "repairs that were confirmed in the wrong order can be confirmed again, oldest first" {
   with_parts(airport => {
-    (first, second) =
-      (airport.job(0h, "jam", ["HEAD"]), airport.confirmed_job(72h, "jam", ["HEAD"]))
+    (first, second) = (
+      airport.claimed_job("K-1", at(0h), "jam", ["HEAD"]),
+      airport.confirmed_job("K-1", at(72h), "jam", ["HEAD"]),
+    )
     airport.unconfirm(second)
     airport.confirm(first)
     airport.confirm(Job { ..second, fault_id: 2 })
@@ -188,10 +179,10 @@ test "repairs that were confirmed in the wrong order can be confirmed again, old
 
 test "a report that races with taking back a confirmation either joins the fault or keeps it closed" {
   with_parts(airport => {
-    job = airport.confirmed_job(0h, "jam")
+    job = airport.confirmed_job("K-1", at(0h), "jam")
     order = scenes.order_body(at(72h), [scenes.fault_body("K-1", "printer", "jam")])
     (undone, reported) = scenes.at_once(
-      () => airport.try_unconfirm(job),
+      () => airport.decide(job, "unconfirm"),
       () => airport.staff.post("/work-orders", order),
     )
     is_closed = fault(1).text_at("status") == "repaired"
@@ -203,9 +194,9 @@ test "a report that races with taking back a confirmation either joins the fault
 
 test "two staff who take back a confirmation at once do so once" {
   with_parts(airport => {
-    job = airport.confirmed_job(0h, "jam")
+    job = airport.confirmed_job("K-1", at(0h), "jam")
     (first, second) =
-      scenes.at_once(() => airport.try_unconfirm(job), () => airport.try_unconfirm(job))
+      scenes.at_once(() => airport.decide(job, "unconfirm"), () => airport.decide(job, "unconfirm"))
     expect [first.status(), second.status()].sorted() == [204, 409]
   })
 }
@@ -213,8 +204,7 @@ test "two staff who take back a confirmation at once do so once" {
 test "a confirmation is final once its labor or a part is approved, even if credit took the payment" {
   line = each(bill("labor", 1, 1), bill("part", 2, 1))
   with_parts(airport => {
-    job = airport.repair(airport.report("K-1", at(0h)), 8h, 9h, ["HEAD", "ROLLER"])
-    airport.confirm(job)
+    job = airport.confirmed_job("K-1", at(0h), "jam", ["HEAD", "ROLLER"], took: 9h)
     expect airport.approve("A", [line]) == [1, 1, 0, 0, 0, 49]
     expect airport.refusal(job) == "repair_paid"
 
@@ -227,8 +217,8 @@ test "a paid fee, lines that got nothing and payments for other repairs don't ke
   with_parts(airport => {
     // Each job's fitting has the id of the other's fault.
     (jam, dead) = (airport.report("K-1", at(0h)), airport.report("K-1", at(0h), "dead"))
-    airport.confirm(airport.repair(dead, 30m, 1h, ["ROLLER"]))
-    job = airport.repair(jam, 2h, 3h, ["HEAD"])
+    airport.confirm(airport.claim_repair(dead, at(1h), ["ROLLER"]))
+    job = airport.claim_repair(jam, at(3h), ["HEAD"])
     airport.confirm(job)
     id = airport.submit("A", [
       bill("call_out", 1, 150),
@@ -250,9 +240,9 @@ test "a paid fee, lines that got nothing and payments for other repairs don't ke
 test "a confirmation that's taken back as it's billed is either paid and kept, or neither" {
   kind = each("labor", "part")
   with_parts(airport => {
-    job = airport.confirmed_job(0h, "jam", ["HEAD"])
+    job = airport.confirmed_job("K-1", at(0h), "jam", ["HEAD"])
     id = airport.submit("A", [bill(kind, 1, 200)])
-    (paid, undone) = scenes.at_once(() => approval(id), () => airport.try_unconfirm(job))
+    (paid, undone) = scenes.at_once(() => approval(id), () => airport.decide(job, "unconfirm"))
     is_kept = fault(1).text_at("status") == "repaired"
     expect (paid.json_at("payment"), undone.status())
       == if is_kept { ("200.00", 409) } else { ("0.00", 204) }
@@ -261,8 +251,8 @@ test "a confirmation that's taken back as it's billed is either paid and kept, o
 
 // Pays for fitting 2, and then confirms the earlier job whose warranty covers it, which it returns.
 fn Airport.pay_for_covered_head(self) -> Job {
-  earlier = @job(0h, "jam", ["HEAD"])
-  _ = @confirmed_job(960h, "poor_print", ["HEAD"])
+  earlier = @claimed_job("K-1", at(0h), "jam", ["HEAD"])
+  _ = @confirmed_job("K-1", at(960h), "poor_print", ["HEAD"])
   expect approval(@submit("A", [head(2)])).json_at("payment") == "900.00"
   @confirm(earlier)
   earlier
@@ -294,7 +284,13 @@ test "a recovery stands if the repair is confirmed again in time, or another war
     earlier = airport.pay_for_covered_head()
     _ = airport.approve("B", [bill("labor", 2, 200)])
     airport.unconfirm(earlier)
-    airport.confirm(if is_confirmed_again { earlier } else { airport.job(100h, "dead", ["HEAD"]) })
+    airport.confirm(
+      if is_confirmed_again {
+        earlier
+      } else {
+        airport.claimed_job("K-1", at(100h), "dead", ["HEAD"])
+      }
+    )
     expect admin().get("/paid-warranty-parts").json_at("outstanding") == "700.00"
   })
 }
@@ -303,7 +299,7 @@ test "a paid part keeps its own confirmation, even once it has been recovered" {
   with_parts(airport => {
     _ = airport.pay_for_covered_head()
     expect airport.approve("B", [head(1)]) == [900, 0, 0, 900, 0, 0]
-    expect airport.refusal(Job { fault_id: 2, visit_id: 2 }) == "repair_paid"
+    expect airport.refusal(Job(2, 2)) == "repair_paid"
   })
 }
 

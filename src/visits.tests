@@ -1,7 +1,7 @@
 import keys
 import tasks
 import server/scenarios { Reply }
-import ./scenes { Airport, at, attended, repaired, visit_body, with_airport }
+import ./scenes { Airport, Job, at, attended, repaired, visit_body, with_airport }
 
 with scenarios
 with Keys, keys.KeyChecks = scenes.test_keys()
@@ -164,14 +164,14 @@ test "a technician who stays on after the first has left records a repair withou
   with_airport(airport => {
     (first, second) = (airport.report("K-1", at(0h)), airport.report("K-3", at(0h)))
     id = airport.visit(at(1h), at(2h), [repaired(first, at(90m))]).int_at("id")
-    expect airport.decide(first, id, "confirm").status() == 204  // Now it can't be struck.
+    airport.confirm(Job(first, id))  // Now it can't be struck.
 
     work = repaired(second, at(150m))
     expect airport.visit(at(90m), at(3h), [work]).text_at("code") == "same_visit"
     _ = airport.extend(id, at(90m), at(3h))
     expect airport.contractor.post("/visits/{id}/work", work).status() == 204
     expect airport.visit(at(2h + 1s), at(3h), [work]).text_at("code") == "same_visit"
-    expect airport.decide(second, id, "confirm").status() == 204
+    airport.confirm(Job(second, id))
     expect airport.staff.get("/visits/{id}").json_at("work_order_ids") == "[1,2]"
   })
 }

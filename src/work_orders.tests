@@ -2,7 +2,9 @@ import keys
 import random
 import tasks
 import server/scenarios
-import ./scenes { add_account, at, fault_body, order_body, place_kiosk, with_airport, with_server }
+import ./scenes {
+  Job, add_account, at, fault_body, order_body, place_kiosk, with_airport, with_server,
+}
 
 with scenarios
 with Keys, keys.KeyChecks = scenes.test_keys()
@@ -68,7 +70,7 @@ test "a fault starts at its earliest report, whichever is entered first, until i
     expect airport.report("K-1", at(second)) == id
     visit_id = airport.visit(at(21h), at(22h), [scenes.repaired(id, at(22h))]).int_at("id")
     expect airport.staff.get("/faults/{id}").text_at("reported_at") == "{at(10h)}"
-    expect airport.decide(id, visit_id, "confirm").status() == 204
+    airport.confirm(Job(id, visit_id))
     expect airport.downtime_and_credit() == (43_200, "80.00")
 
     late = order_body(at(5h), [fault_body("K-1", "printer", "jam")])
