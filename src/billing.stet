@@ -1,9 +1,8 @@
 // Checks an invoice's lines against the record of the work, and works out what to pay.
 import json { Json }
 import sql { Row }
-import ./faults { Status }
+import ./faults { Status, Verdict }
 import ./money { Aed, Price }
-import ./visits { Verdict }
 
 pub type Kind = call_out | labor | part
 pub Kind is Json

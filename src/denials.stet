@@ -8,9 +8,9 @@ import server/owned
 import server/row
 import server/verbs { Verbs }
 import ./access { Bearer, Staff }
-import ./kiosks { Code }
+import ./kiosks
+import ./texts { Code, Note }
 import ./times
-import ./work_orders { Note }
 
 pub fn add_routes(edit router: http.Router<Bearer>) {
   router.change("POST /access-denials", deny)

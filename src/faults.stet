@@ -35,6 +35,11 @@ pub type Status = open | awaiting_confirmation | repaired | canceled
 pub Status is Json
 pub Status is Row
 
+// What staff decide about a repair that the contractor claims.
+pub type Verdict = confirmed | rejected
+pub Verdict is Json
+pub Verdict is Row
+
 pub data Fault is Json, Row {
   id: Int,
   kiosk: Text,

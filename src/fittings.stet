@@ -7,10 +7,10 @@ import server/db { Tx }
 import server/row
 import ./access { Contractor }
 import ./faults { Fault }
-import ./kiosks { Code }
 import ./money { Price }
 import ./parts { Part }
 import ./terms { Days }
+import ./texts { Code }
 import ./warranties
 
 pub type Codes = List<Code>

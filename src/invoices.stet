@@ -16,7 +16,7 @@ import ./faults
 import ./fittings
 import ./money { Aed, Price }
 import ./stays
-import ./work_orders { Note }
+import ./texts { Note }
 
 pub fn add_routes(edit router: http.Router<Bearer>) {
   router.change("POST /invoices", submit)

@@ -9,16 +9,12 @@ import server/row
 import server/row_ids { Id }
 import server/verbs { Verbs }
 import ./access { Bearer, Kiosks, Manager }
+import ./texts { Code }
 
 pub fn add_routes(edit router: http.Router<Bearer>) {
   router.query("GET /kiosks", list_kiosks)
   router.change("PUT /kiosks/:code", place_kiosk)
 }
-
-// A kiosk's or a terminal's name. It has one spelling, so "k-1" can't become a second "K-1".
-pub type Code = Text
-  where 1 <= it.size <= 40 and it.bytes.all(byte => byte is 'A'..='Z' | '0'..='9' | '-'),
-    "must be 1 to 40 capital letters, digits or hyphens"
 
 pub data Kiosk is Json, Row { id: Id<Kiosks>, code: Text, terminal: Text }
 

@@ -9,9 +9,9 @@ import server/row_ids { Id }
 import server/verbs { Verbs }
 import ./access { Bearer, Manager, Parts }
 import ./faults { Component }
-import ./kiosks { Code }
 import ./money { Price }
 import ./terms { Days }
+import ./texts { Code }
 import ./times
 
 pub fn add_routes(edit router: http.Router<Bearer>) {

@@ -10,11 +10,11 @@ import server/owned
 import server/verbs { Verbs }
 import ./access { Bearer, Staff }
 import ./clock { Reading }
-import ./faults { Fault, Status }
-import ./kiosks { Code }
+import ./faults { Fault, Status, Verdict }
 import ./repeats
+import ./texts { Code }
 import ./timelines
-import ./visits { Verdict, Work }
+import ./visits { Work }
 import ./work_orders
 
 pub fn add_routes(edit router: http.Router<Bearer>) {

@@ -9,12 +9,13 @@ import server/owned
 import server/row
 import server/verbs { Verbs }
 import ./access { Bearer, Contractor, Staff }
-import ./faults
+import ./faults { Verdict }
 import ./fittings { Fitting }
 import ./money { Price }
 import ./terms
+import ./texts { Note }
 import ./times
-import ./work_orders { Note }
+import ./work_orders
 
 pub fn add_routes(edit router: http.Router<Bearer>) {
   router.change("POST /visits", log_visit)
@@ -209,10 +210,6 @@ fn strike_work(staff: Staff, edit tx: Tx, id: Int, fault_id: Int) {
 fn list_visits(_: SignedIn<Bearer>, edit tx: Tx, paging: owned.Wanted<100>) -> Page<Visit> {
   tx.page<Visit>(access.visits(), "id", paging.page())
 }
-
-pub type Verdict = confirmed | rejected
-pub Verdict is Json
-pub Verdict is Row
 
 pub data Work is Json {
   visit_id: Int,

@@ -10,9 +10,10 @@ import server/row
 import server/verbs { Verbs }
 import ./access { Bearer, Staff }
 import ./faults { Component, Fault, Symptom }
-import ./kiosks { Code }
+import ./kiosks
 import ./repeats { Earlier, Finding }
 import ./terms
+import ./texts { Code, Note }
 import ./times
 
 pub fn add_routes(edit router: http.Router<Bearer>) {
@@ -20,8 +21,6 @@ pub fn add_routes(edit router: http.Router<Bearer>) {
   router.query("GET /work-orders", list_orders)
   router.query("GET /work-orders/:id", show_order)
 }
-
-pub type Note = Text where it.char_count() <= 1000
 
 data Report is Json { kiosk: Code, component: Component, symptom: Symptom, note: Note = "" }
 
