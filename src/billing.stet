@@ -13,7 +13,8 @@ pub data Line is Json, Row { kind: Kind, item_id: Int, amount: Price }
 
 pub data Labor is Row { labor_price: Price, status: Status, repeat_of: Int? }
 
-pub data Fitting is Row {
+// What's on record for a fitting that a line names.
+pub data BilledPart is Row {
   price: Price,
   verdict: Verdict?,  // On the repair that used it.
   fault_status: Status,
@@ -24,7 +25,7 @@ pub data Records {
   call_out_fees: Map<Int, Price>,  // By the visit's id.
   stays: Map<Int, Int>,            // From each visit's id to that of its stay's first visit.
   labor: Map<Int, Labor>,          // By the fault's id.
-  fittings: Map<Int, Fitting>,     // By the fitting's id.
+  fittings: Map<Int, BilledPart>,  // By the fitting's id.
   under_warranty: Set<Int>,        // The fittings that replaced a part under warranty.
   paid: List<Line>,                // The lines of earlier invoices that were paid anything.
 }
@@ -134,7 +135,7 @@ spec fn is_true_reason(checked: Checked, line: Line, above: [Line], records: Rec
   }
 }
 
-// Returns a verdict for each line, in order.
+// Returns each line's outcome and approved amount, in order.
 pub fn check_lines(lines: [Line], records: Records) -> List<Checked> {
   claim result.size == lines.size
 
@@ -234,7 +235,7 @@ fn check_labor(amount: Price, fault: Labor) -> Checked {
   }
 }
 
-fn check_part(amount: Price, fitting: Fitting, is_under_warranty: Bool) -> Checked {
+fn check_part(amount: Price, fitting: BilledPart, is_under_warranty: Bool) -> Checked {
   if fitting.fault_status is :canceled { return refuse(:canceled) }
 
   match fitting.verdict {
@@ -267,7 +268,7 @@ pub data Settlement is Json, Row {
   credit_carried: Aed,
 }
 
-// How the contractor's account stands before an invoice.
+// What the contractor owes before an invoice.
 pub data Balance {
   accrued: Aed,              // All the delay credit there has ever been, if claimed repairs hold.
   due: Aed,                  // That, and the deducted credit that only a claimed repair disputes.

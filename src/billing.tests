@@ -4,8 +4,8 @@ fn fault(status: Status, repeat_of: Int? = none) -> Labor {
   Labor { labor_price: 200, status, repeat_of }
 }
 
-fn fitting(fault_status: Status, verdict: Verdict?) -> Fitting {
-  Fitting { price: 900, verdict, fault_status }
+fn fitting(fault_status: Status, verdict: Verdict?) -> BilledPart {
+  BilledPart { price: 900, verdict, fault_status }
 }
 
 test "each line is told why it was cut" {

@@ -11,7 +11,7 @@ import ./billing { Balance }
 import ./delays { Credit, Rate }
 import ./fittings
 import ./kiosks { Kiosk }
-import ./ledgers { Account, Ledger }
+import ./ledgers { KioskDelay, Ledger }
 import ./money { Aed }
 import ./spans
 import ./terms
@@ -72,11 +72,11 @@ pub fn accrual(edit tx: Tx) -> Accrual {
   rates = terms.rates_until(terms.versions(edit tx), now)
   var found = List<KioskAccrual>()
   for kiosk in tx.all<Kiosk>("select * from {access.kiosks()} order by terminal, code") {
-    records = timelines.load(edit tx, kiosk.code)
-    timeline = records.timeline(now)
+    history = timelines.load(edit tx, kiosk.code)
+    timeline = history.timeline(now)
     runs = timeline.runs.values()
     credit = delays.credit(runs, timeline.pauses, rates)
-    credit_if_rejected = match records.timeline_if_rejected(now) {
+    credit_if_rejected = match history.timeline_if_rejected(now) {
       some(rejected) => delays.credit(rejected.runs.values(), rejected.pauses, rates)
       none => credit
     }
@@ -109,7 +109,7 @@ fn saved_stretches(edit tx: Tx) -> List<Saved> {
 
 fn load_ledger(edit tx: Tx, accrued: Accrual) -> Ledger {
   by_kiosk = saved_stretches(edit tx).group_by(saved => copy saved.stretch.kiosk)
-  accounts = accrued.kiosks.map(each => Account {
+  kiosks = accrued.kiosks.map(each => KioskDelay {
     kiosk: each.kiosk.code,
     late: each.credit.late,
     late_if_rejected: each.credit_if_rejected.late,
@@ -118,16 +118,16 @@ fn load_ledger(edit tx: Tx, accrued: Accrual) -> Ledger {
     ),
   })
 
-  Ledger { accounts, rates: accrued.rates }
+  Ledger { kiosks, rates: accrued.rates }
 }
 
 // Only writes the stretches that have changed, since most of them never do.
 fn save_ledger(manager: Manager, edit tx: Tx, ledger: Ledger) {
   var unsaved = Set<Stretch>()
-  for account in ledger.accounts {
-    for span in account.deducted {
+  for delay in ledger.kiosks {
+    for span in delay.deducted {
       (started_at, ended_at) = (Moment.from_seconds(span.start), Moment.from_seconds(span.end))
-      unsaved.add(Stretch { kiosk: account.kiosk, started_at, ended_at })
+      unsaved.add(Stretch { kiosk: delay.kiosk, started_at, ended_at })
     }
   }
 

@@ -54,7 +54,8 @@ pub data Fault is Json, Row {
   repaired_at: Moment?,  // The time of the repair that staff confirmed.
   canceled_at: Moment?,
 
-  // These come from the terms that were in force when it was reported.
+  // These come from the terms that were in force at the time of the report that opened it. They
+  // don't change if `reported_at` moves.
   labor_price: Price,
   repair_hours: Hours,
   guarantee_days: Days,

@@ -10,7 +10,7 @@ import server/owned
 import server/row
 import server/verbs { Verbs }
 import ./access { Bearer, Contractor, Manager }
-import ./billing { Balance, Checked, Labor, Line, Records, Settlement }
+import ./billing { Balance, BilledPart, Checked, Labor, Line, Records, Settlement }
 import ./debts
 import ./faults
 import ./fittings
@@ -161,7 +161,7 @@ fn lines_of(edit tx: Tx, id: Int) -> List<Line> {
 
 data VisitRow is Row { id: Int, call_out_fee: Price }
 data FaultRow is Row { id: Int, labor: Labor }
-data FittingRow is Row { id: Int, kiosk_id: Int, fitting: billing.Fitting }
+data FittingRow is Row { id: Int, kiosk_id: Int, fitting: BilledPart }
 
 fn records_for(edit tx: Tx, lines: [Line]) -> Records {
   ids = lines.map(line => line.item_id)

@@ -6,23 +6,23 @@ import ./money { Aed, Price }
 import ./spans { Second, Span, all_time, covers }
 
 // One kiosk's seconds of delay.
-pub data Account {
+pub data KioskDelay {
   kiosk: Text,
   late: List<Span>,              // If claimed repairs hold.
   late_if_rejected: List<Span>,  // Going by confirmed repairs alone.
   deducted: List<Span>,
 }
 
-spec fn is_charged(account: Account, second: Int) -> Bool {
-  covers(account.late, second)
-    or (covers(account.deducted, second) and covers(account.late_if_rejected, second))
+spec fn is_charged(delay: KioskDelay, second: Int) -> Bool {
+  covers(delay.late, second)
+    or (covers(delay.deducted, second) and covers(delay.late_if_rejected, second))
 }
 
 // The deducted seconds that nothing from staff has cleared.
-fn Account.kept(self) -> List<Span> { spans.common(@deducted, @late_if_rejected) }
+fn KioskDelay.kept(self) -> List<Span> { spans.common(@deducted, @late_if_rejected) }
 
 // The credit that approvals should have deducted in all.
-fn Account.due(self, rates: [Rate]) -> Aed {
+fn KioskDelay.due(self, rates: [Rate]) -> Aed {
   claim result.units
     == rates.sum(rate => {
       range_list(rate.during.start, rate.during.end).count(second => is_charged(self, second))
@@ -33,52 +33,52 @@ fn Account.due(self, rates: [Rate]) -> Aed {
 }
 
 // Claiming repairs for delay that has been deducted takes nothing off what's due.
-pub proof fn claims_win_nothing_back(account: Account, still_late: List<Span>, rates: [Rate]) {
+pub proof fn claims_win_nothing_back(delay: KioskDelay, still_late: List<Span>, rates: [Rate]) {
   require every second: Int {
-    if covers(account.late, second) != covers(still_late, second) {
-      covers(account.deducted, second) and covers(account.late_if_rejected, second)
+    if covers(delay.late, second) != covers(still_late, second) {
+      covers(delay.deducted, second) and covers(delay.late_if_rejected, second)
     }
   }
 
-  claim Account { ..account, late: still_late }.due(rates) == account.due(rates)
+  claim KioskDelay { ..delay, late: still_late }.due(rates) == delay.due(rates)
 }
 
-pub data Ledger { accounts: List<Account>, rates: List<Rate> }
+pub data Ledger { kiosks: List<KioskDelay>, rates: List<Rate> }
 
-pub fn Ledger.due(self) -> Aed { @accounts.sum(account => account.due(@rates)) }
+pub fn Ledger.due(self) -> Aed { @kiosks.sum(delay => delay.due(@rates)) }
 
-// Earlier builds only kept the `total` that was deducted, so any of it that the accounts don't
+// Earlier builds only kept the `total` that was deducted, so any of it that the ledger doesn't
 // explain is taken to have been for the oldest delay.
 pub fn Ledger.fill_in_unrecorded(edit self, total: Aed) {
-  @top_up(@accounts.map(account => copy account.late_if_rejected), total)
+  @top_up(@kiosks.map(delay => copy delay.late_if_rejected), total)
 }
 
 // Records an approval that leaves `total` deducted in all.
 pub fn Ledger.record_approval(edit self, total: Aed) {
-  before = @accounts.map(account => copy account.deducted)
-  for edit account in @accounts { account.deducted = account.kept() }
+  before = @kiosks.map(delay => copy delay.deducted)
+  for edit delay in @kiosks { delay.deducted = delay.kept() }
 
-  @top_up(@accounts.map(account => copy account.late), total)
+  @top_up(@kiosks.map(delay => copy delay.late), total)
 
   // Credit that staff have cleared is still deducted for as long as we don't give it back.
   @top_up(before, total)
 }
 
 // Counts the oldest of the offered seconds as deducted, until the credit for all that are comes to
-// `total`. There's a list of them for each account.
+// `total`. There's a list of them for each kiosk.
 fn Ledger.top_up(edit self, offered: [List<Span>], total: Aed) {
   var offers = List<Offer>()
-  for index, account in @accounts {
-    more = spans.without(offered[index], account.deducted)
+  for index, delay in @kiosks {
+    more = spans.without(offered[index], delay.deducted)
     offers.push(Offer {
-      worth_before: delays.worth(account.deducted, @rates),
+      worth_before: delays.worth(delay.deducted, @rates),
       more: priced(more, @rates),
     })
   }
 
   too_new = Span { start: find_cutoff(offers, total), end: all_time.end }
-  for index, edit account in @accounts {
-    account.deducted = spans.merged(account.deducted + spans.without(offered[index], [too_new]))
+  for index, edit delay in @kiosks {
+    delay.deducted = spans.merged(delay.deducted + spans.without(offered[index], [too_new]))
   }
 }
 

@@ -190,10 +190,10 @@ pub fn Logbook.status(self, fault: Fault) -> Text {
   if @claimed(fault) is none { "open" } else { "awaiting_confirmation" }
 }
 
-// Returns the ids of the visits that have an instant in common with a technician's stay.
-pub fn Logbook.visits_during(self, stay: Visit) -> List<Int> {
+// Returns the ids of the visits that have an instant in common with a technician's time.
+pub fn Logbook.visits_during(self, on_site: Visit) -> List<Int> {
   @visits
-    .filter(other => stay.arrived <= other.left and other.arrived <= stay.left)
+    .filter(other => on_site.arrived <= other.left and other.arrived <= on_site.left)
     .map(other => other.id)
 }
 

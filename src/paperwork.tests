@@ -244,16 +244,17 @@ fn Play.add_work(edit self) {
   }
 }
 
-// Another technician's stay may be inside a visit, around it, beside it or apart from it.
+// Another technician's time may be inside a visit, around it, beside it or apart from it.
 fn Play.extend_visit(edit self) {
   visit = pick(edit @rng, @book.visits) else return
   arrived = @rng.between(visit.arrived - 3, visit.left + 1)
-  stay = Visit { ..visit, arrived, left: arrived + @rng.below(6) }
-  reply = @airport.extend(visit.id, moment(stay.arrived), moment(stay.left))
-  is_valid = stay.arrived < stay.left <= @book.now and @book.visits_during(stay) == [visit.id]
+  on_site = Visit { ..visit, arrived, left: arrived + @rng.below(6) }
+  reply = @airport.extend(visit.id, moment(on_site.arrived), moment(on_site.left))
+  is_valid =
+    on_site.arrived < on_site.left <= @book.now and @book.visits_during(on_site) == [visit.id]
   if is_accepted(reply, is_valid) and edit @book.visit(visit.id) is some(kept) {
-    kept.arrived = min(kept.arrived, stay.arrived)
-    kept.left = max(kept.left, stay.left)
+    kept.arrived = min(kept.arrived, on_site.arrived)
+    kept.left = max(kept.left, on_site.left)
     expect reply.text_at("arrived_at") == "{moment(kept.arrived)}"
     expect reply.text_at("left_at") == "{moment(kept.left)}"
   }

@@ -17,23 +17,23 @@ pub fn Timeline.reading(self, fault_id: Int) -> Reading? {
 }
 
 // One kiosk's denials, and its faults that weren't canceled, oldest first.
-pub type Records { denied: List<Denial>, history: List<Fault> }
+pub type KioskHistory { denied: List<Denial>, reported: List<Fault> }
 
-pub fn load(edit tx: Tx, kiosk: Str) -> Records {
+pub fn load(edit tx: Tx, kiosk: Str) -> KioskHistory {
   denied = tx.all<Denial>("select * from {denials.rows()} listed where kiosk = {kiosk}")
-  history = tx.all<Fault>("""
+  reported = tx.all<Fault>("""
     select * from {faults.rows()} listed where kiosk = {kiosk} and canceled_at is null order by id
     """)
-  Records { denied, history }
+  KioskHistory { denied, reported }
 }
 
-pub fn Records.timeline(self, now: Moment) -> Timeline { lay_out(@denied, @history, now) }
+pub fn KioskHistory.timeline(self, now: Moment) -> Timeline { lay_out(@denied, @reported, now) }
 
 // Supposes that staff reject every repair that awaits confirmation. Returns none if none does.
-pub fn Records.timeline_if_rejected(self, now: Moment) -> Timeline? {
-  if @history.all(fault => fault.claimed_at is none) { return none }
+pub fn KioskHistory.timeline_if_rejected(self, now: Moment) -> Timeline? {
+  if @reported.all(fault => fault.claimed_at is none) { return none }
 
-  lay_out(@denied, @history.map(fault => Fault { ..copy fault, claimed_at: none }), now)
+  lay_out(@denied, @reported.map(fault => Fault { ..copy fault, claimed_at: none }), now)
 }
 
 spec fn is_denied(denied: [Denial], now: Moment, second: Int) -> Bool {

@@ -36,19 +36,19 @@ data Visit is Json, Row {
 }
 
 // The time that one technician spent at the airport.
-data Stay is Json { arrived_at: Moment, left_at: Moment }
+data TimeOnSite is Json { arrived_at: Moment, left_at: Moment }
 
-fn Stay.check_times(self) {
+fn TimeOnSite.check_times(self) {
   times.check("arrived_at", @arrived_at)
   times.check("left_at", @left_at)
   error.check(@arrived_at < @left_at, "a visit ends after it begins", code: "bad_time")
 }
 
-// Returns the ids of the visits that the stay overlaps or touches.
-fn visits_during(edit tx: Tx, stay: Stay) -> List<Int> {
+// Returns the ids of the visits that the time overlaps or touches.
+fn visits_during(edit tx: Tx, on_site: TimeOnSite) -> List<Int> {
   tx.all<Int>("""
     select id from {access.visits()}
-    where tstzrange(arrived_at, left_at, '[]') && tstzrange({stay.arrived_at}, {stay.left_at}, '[]')
+    where tstzrange(arrived_at, left_at, '[]') && tstzrange({on_site.arrived_at}, {on_site.left_at}, '[]')
     order by id
     """)
 }
@@ -69,11 +69,11 @@ fn log_visit(contractor: Contractor, edit tx: Tx, new: NewVisit) -> Created<Visi
   // Logging a visit late doesn't change its fee.
   claim before terms.in_force(_, at) { at == new.arrived_at }
 
-  stay = Stay { arrived_at: new.arrived_at, left_at: new.left_at }
-  stay.check_times()
+  on_site = TimeOnSite { arrived_at: new.arrived_at, left_at: new.left_at }
+  on_site.check_times()
 
   // Visits never overlap, however many technicians come or work orders they answer.
-  if visits_during(edit tx, stay).first() is some(id) {
+  if visits_during(edit tx, on_site).first() is some(id) {
     fail error.conflict(
       "that's part of visit {id}, so extend it if need be, and add the work there",
       code: "same_visit",
@@ -90,12 +90,12 @@ fn log_visit(contractor: Contractor, edit tx: Tx, new: NewVisit) -> Created<Visi
   Created(visit)
 }
 
-// Takes in the stay of a technician who came earlier or left later. The fee may have been paid, so
-// it stays as it is.
-fn extend_visit(contractor: Contractor, edit tx: Tx, id: Int, stay: Stay) -> Visit {
+// Takes in the time of a technician who came earlier or left later. The fee may have been paid, so
+// it doesn't change.
+fn extend_visit(contractor: Contractor, edit tx: Tx, id: Int, on_site: TimeOnSite) -> Visit {
   visit = error.found(tx.find<Visit>(access.visits(), id))
-  stay.check_times()
-  ids = visits_during(edit tx, stay)
+  on_site.check_times()
+  ids = visits_during(edit tx, on_site)
   if ids.first_where(each => each != id) is some(other) {
     fail error.conflict("that's part of visit {other}", code: "same_visit")
   }
@@ -109,8 +109,8 @@ fn extend_visit(contractor: Contractor, edit tx: Tx, id: Int, stay: Stay) -> Vis
 
   extended = Visit {
     ..visit,
-    arrived_at: min(visit.arrived_at, stay.arrived_at),
-    left_at: max(visit.left_at, stay.left_at),
+    arrived_at: min(visit.arrived_at, on_site.arrived_at),
+    left_at: max(visit.left_at, on_site.left_at),
   }
 
   tx.save(access.visits_for(contractor), visit, extended)

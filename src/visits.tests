@@ -78,7 +78,7 @@ test "staff can strike a visit, which frees its time" {
   })
 }
 
-test "when two technicians log the same stay at once, it's one visit" {
+test "when two technicians log the same time at once, it's one visit" {
   with_airport(airport => {
     ids = [airport.report("K-1", at(0h)), airport.report("K-2", at(0h))]
     statuses = tasks.map_index(2, i => airport.visit(at(1h), at(2h), [attended(ids[i])]).status())
