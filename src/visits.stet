@@ -9,7 +9,7 @@ import server/owned
 import server/row
 import server/verbs { Verbs }
 import ./access { Bearer, Contractor, Staff }
-import ./faults { Verdict }
+import ./faults { Fault, Verdict }
 import ./fittings { Fitting }
 import ./money { Price }
 import ./terms
@@ -124,47 +124,67 @@ fn add_work(contractor: Contractor, edit tx: Tx, id: Int, work: NewWork) {
 
 fn record_work(contractor: Contractor, edit tx: Tx, visit: Visit, work: NewWork) {
   id = work.fault_id
-  error.check(
-    work.parts.is_empty() or work.repaired_at is not none,
-    "parts for fault {id} need the time of its repair",
-    code: "parts_without_repair",
-  )
+  match work.repaired_at {
+    none => {
+      error.check(
+        work.parts.is_empty(),
+        "parts for fault {id} need the time of its repair",
+        code: "parts_without_repair",
+      )
+      _ = check_attendance(edit tx, visit, id)
+      insert_work(contractor, edit tx, visit, work)
+    }
+    some(repaired_at) => {
+      attended = check_attendance(edit tx, visit, id)
+      check_repair(attended, visit, repaired_at)
+      insert_work(contractor, edit tx, visit, work)
+      fittings.record(contractor, edit tx, visit.id, attended.fault, repaired_at, work.parts)
+    }
+  }
+}
 
+data Attended { fault: Fault, earliest_report: Moment }
+
+// Refuses a fault that the visit may not list, whether or not it claims a repair.
+fn check_attendance(edit tx: Tx, visit: Visit, id: Int) -> Attended {
   fault = faults.find(edit tx, id)
     else fail error.bad_request("there's no fault {id}", code: "unknown_fault")
-  (reported_at, closed_at) = (work_orders.earliest_report(edit tx, id), fault.closed_at())
-  if visit.left_at <= reported_at or (closed_at is some(at) and at < visit.arrived_at) {
-    fail error.conflict("fault {id} wasn't open during the visit", code: "not_open")
+  earliest_report = work_orders.earliest_report(edit tx, id)
+  if visit.left_at <= earliest_report or (fault.closed_at() is some(at) and at < visit.arrived_at) {
+    fail not_open("fault {id} wasn't open during the visit")
   }
 
   // A false alarm earns the trip that it caused, but its stated time may be years too early.
   if fault.status is :canceled and is_on_a_visit(edit tx, id) {
-    fail error.conflict("fault {id} is canceled, and a visit lists it already", code: "not_open")
+    fail not_open("fault {id} is canceled, and a visit lists it already")
   }
 
-  if work.repaired_at is some(repaired_at) {
-    if closed_at is not none {
-      fail error.conflict("fault {id} is closed, so it can only be attended", code: "not_open")
-    }
+  Attended { fault, earliest_report }
+}
 
-    error.check(
-      visit.arrived_at <= repaired_at <= visit.left_at and reported_at < repaired_at,
-      "the repair of fault {id} has to be during the visit, and after the fault was reported",
-      code: "bad_time",
-    )
+fn check_repair(attended: Attended, visit: Visit, repaired_at: Moment) {
+  id = attended.fault.id
+  if attended.fault.closed_at() is not none {
+    fail not_open("fault {id} is closed, so it can only be attended")
   }
 
+  error.check(
+    visit.arrived_at <= repaired_at <= visit.left_at and attended.earliest_report < repaired_at,
+    "the repair of fault {id} has to be during the visit, and after the fault was reported",
+    code: "bad_time",
+  )
+}
+
+fn not_open(why: error.Sentence) -> error.Error { error.conflict(why, code: "not_open") }
+
+fn insert_work(contractor: Contractor, edit tx: Tx, visit: Visit, work: NewWork) {
   added = tx.execute_and_count("""
     insert into {access.work_for(contractor)} (visit_id, fault_id, repaired_at, note)
-    values ({visit.id}, {id}, {work.repaired_at}, {work.note})
+    values ({visit.id}, {work.fault_id}, {work.repaired_at}, {work.note})
     on conflict (visit_id, fault_id) do nothing
     """)
   if added == 0 {
-    fail error.conflict("the visit lists fault {id} already", code: "listed_twice")
-  }
-
-  if work.repaired_at is some(repaired_at) {
-    fittings.record(contractor, edit tx, visit.id, fault, repaired_at, work.parts)
+    fail error.conflict("the visit lists fault {work.fault_id} already", code: "listed_twice")
   }
 }
 
