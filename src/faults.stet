@@ -3,8 +3,10 @@
 import json { Json }
 import sql { Row }
 import server/db { Tx }
-import ./access
+import server/row
+import ./access { Staff }
 import ./money { Price }
+import ./repeats { Earlier }
 import ./terms { Days, Hours, Terms }
 
 pub type Component = printer | scanner | screen
@@ -23,7 +25,7 @@ pub table can_show(component: Component, symptom: Symptom) -> Bool {
   _        | _                           => false
 }
 
-pub fn labor_price(in_force: Terms, component: Component) -> Price {
+fn labor_price(in_force: Terms, component: Component) -> Price {
   match component {
     :printer => in_force.printer_labor
     :scanner => in_force.scanner_labor
@@ -82,3 +84,40 @@ pub fn rows() -> sql.Rows<Fault> {
 }
 
 pub fn find(edit tx: Tx, id: Int) -> Fault? { tx.find<Fault>(rows(), id) }
+
+// A fault can only repeat one of its own kind.
+pub data FaultKind is Row { kiosk_id: Int, component: Component, symptom: Symptom }
+
+pub fn kind_of(edit tx: Tx, id: Int) -> FaultKind {
+  row.required(tx.one<FaultKind>("select * from {access.faults()} where id = {id}"))
+}
+
+// Returns the faults of this kind that weren't canceled, oldest first.
+pub fn history(edit tx: Tx, kind: FaultKind) -> List<Earlier> {
+  tx.all<Earlier>("""
+    select * from {access.faults()}
+    where kiosk_id = {kind.kiosk_id} and component = {kind.component} and symptom = {kind.symptom}
+      and canceled_at is null
+    order by id
+    """)
+}
+
+pub data NewFault { kind: FaultKind, reported_at: Moment, last_seen_at: Moment, repeat_of: Int? }
+
+// Opens a fault, and returns its id.
+pub fn add(staff: Staff, edit tx: Tx, new: NewFault) -> Int {
+  // Entering a report late doesn't change its terms.
+  claim before terms.in_force(_, at) { at == new.reported_at }
+
+  NewFault { kind, reported_at, last_seen_at, repeat_of } = new
+  in_force = terms.in_force(edit tx, reported_at)
+  row.required(tx.execute_one<Int>("""
+    insert into {access.faults_for(staff)} (
+      kiosk_id, component, symptom, reported_at, last_seen_at, repeat_of,
+      labor_price, repair_hours, guarantee_days)
+    values (
+      {kind.kiosk_id}, {kind.component}, {kind.symptom}, {reported_at}, {last_seen_at}, {repeat_of},
+      {labor_price(in_force, kind.component)}, {in_force.repair_hours}, {in_force.guarantee_days})
+    returning id
+    """))
+}

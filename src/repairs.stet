@@ -10,8 +10,8 @@ import server/owned
 import server/verbs { Verbs }
 import ./access { Bearer, Staff }
 import ./clock { Reading }
-import ./faults { Fault, Status, Verdict }
-import ./repeats
+import ./faults { Fault, NewFault, Status, Verdict }
+import ./repeats { Finding }
 import ./texts { Code }
 import ./timelines
 import ./visits { Work }
@@ -78,14 +78,39 @@ fn confirm_late(staff: Staff, edit tx: Tx, fault: Fault, repair: Repair, overtak
     where id = {fault.id}
     """)
 
-  next_id = work_orders.split_off(staff, edit tx, fault, came_back_at)
-  tx.must_change(
-    "update {access.faults_for(staff)} set last_seen_at = {fault.last_seen_at} where id = {next_id}"
-  )
+  // With this one closed, no fault of its kind was open when it came back. So the next one is new
+  // or a repeat, and never joins another.
+  kind = faults.kind_of(edit tx, fault.id)
+  history = faults.history(edit tx, kind)
+  next_id = faults.add(staff, edit tx, NewFault {
+    kind,
+    reported_at: came_back_at,
+    last_seen_at: fault.last_seen_at,
+    repeat_of: repeats.repeat_of(history, came_back_at),
+  })
+
+  tx.must_change("""
+    update {access.order_lines_for(staff)} set fault_id = {next_id}, finding = 'already_reported'
+    where fault_id = {fault.id} and work_order_id in (
+      select id from {access.work_orders()} where reported_at >= {came_back_at})
+    """)
+  set_opening_finding(staff, edit tx, next_id, repeats.classify(history, came_back_at))
   tx.execute("""
     update {access.work_to_decide(staff)} set fault_id = {next_id}
     where fault_id = {fault.id} and visit_id <> {repair.visit_id}
       and visit_id in (select id from {access.visits()} where left_at > {came_back_at})
+    """)
+}
+
+// The report that opens a fault is its earliest, or on a tie the one that was entered first.
+fn set_opening_finding(staff: Staff, edit tx: Tx, id: Int, finding: Finding) {
+  tx.must_change("""
+    update {access.order_lines_for(staff)} set finding = {finding}
+    where (work_order_id, position) = (
+      select line.work_order_id, line.position
+      from {access.order_lines()} line join {access.work_orders()} on work_order.id = line.work_order_id
+      where line.fault_id = {id}
+      order by work_order.reported_at, line.work_order_id, line.position limit 1)
     """)
 }
 

@@ -9,10 +9,9 @@ import server/owned
 import server/row
 import server/verbs { Verbs }
 import ./access { Bearer, Staff }
-import ./faults { Component, Fault, Symptom }
+import ./faults { Component, Fault, FaultKind, NewFault, Symptom }
 import ./kiosks
-import ./repeats { Earlier, Finding }
-import ./terms
+import ./repeats { Finding }
 import ./texts { Code, Note }
 import ./times
 
@@ -64,16 +63,17 @@ fn match_report(staff: Staff, edit tx: Tx, report: Report, reported_at: Moment) 
     )
   }
 
-  history = tx.all<Earlier>("""
-    select * from {access.faults()}
-    where kiosk_id = {kiosk_id} and component = {report.component} and symptom = {report.symptom}
-      and canceled_at is null
-    order by id
-    """)
+  kind = FaultKind { kiosk_id, component: report.component, symptom: report.symptom }
+  history = faults.history(edit tx, kind)
   finding = repeats.classify(history, reported_at)
   repeat_of = repeats.repeat_of(history, reported_at)
   fault_id = match finding {
-    :new | :repeat => add_fault(staff, edit tx, kiosk_id, report, reported_at, repeat_of)
+    :new | :repeat => faults.add(staff, edit tx, NewFault {
+      kind,
+      reported_at,
+      last_seen_at: reported_at,
+      repeat_of,
+    })
     :already_reported => {
       position = repeats.find_joined(history, reported_at)
         else panic("a fault that's already reported is in the history")
@@ -93,52 +93,6 @@ fn match_report(staff: Staff, edit tx: Tx, report: Report, reported_at: Moment) 
   }
 
   Matched { fault_id, finding }
-}
-
-fn add_fault(
-  staff: Staff,
-  edit tx: Tx,
-  kiosk_id: Int,
-  report: Report,
-  reported_at: Moment,
-  repeat_of: Int?,
-) -> Int {
-  // Entering a report late doesn't change its terms.
-  claim before terms.in_force(_, at) { at == reported_at }
-
-  in_force = terms.in_force(edit tx, reported_at)
-  row.required(tx.execute_one<Int>("""
-    insert into {access.faults_for(staff)} (
-      kiosk_id, component, symptom, reported_at, last_seen_at, repeat_of,
-      labor_price, repair_hours, guarantee_days)
-    values (
-      {kiosk_id}, {report.component}, {report.symptom}, {reported_at}, {reported_at}, {repeat_of},
-      {faults.labor_price(in_force, report.component)}, {in_force.repair_hours},
-      {in_force.guarantee_days})
-    returning id
-    """))
-}
-
-// Makes one fault of the reports from `came_back_at` on, and returns its id. The fault that they're
-// taken from has to have been closed, at a repair that's no later than that.
-pub fn split_off(staff: Staff, edit tx: Tx, fault: Fault, came_back_at: Moment) -> Int {
-  kiosk = Code.of(fault.kiosk) else panic("a kiosk is stored under a valid code")
-  report = Report { kiosk, component: fault.component, symptom: fault.symptom }
-  Matched { fault_id, finding } = match_report(staff, edit tx, report, came_back_at)
-  tx.must_change("""
-    update {access.order_lines_for(staff)} set fault_id = {fault_id}, finding = 'already_reported'
-    where fault_id = {fault.id} and work_order_id in (
-      select id from {access.work_orders()} where reported_at >= {came_back_at})
-    """)
-  tx.must_change("""
-    update {access.order_lines_for(staff)} set finding = {finding}
-    where (work_order_id, position) = (
-      select line.work_order_id, line.position
-      from {access.order_lines()} line join {access.work_orders()} on work_order.id = line.work_order_id
-      where line.fault_id = {fault_id}
-      order by work_order.reported_at, line.work_order_id, line.position limit 1)
-    """)
-  fault_id
 }
 
 pub fn report_times(edit tx: Tx, fault_id: Int) -> List<Moment> {
