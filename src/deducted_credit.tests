@@ -1,14 +1,46 @@
-// Claims repairs for delay whose credit has been deducted, through the real routes.
+// Deducts delay credit, carries it and gives it back, through the real routes. ledgers.tests has
+// the calculation's own tests.
 import json
 import keys
 import random
 import server/scenarios
 import ./money { Aed }
-import ./scenes { Airport, Job, admin, approval, at, bill, head, with_a_and_b, with_parts }
+import ./scenes {
+  Airport, Job, admin, approval, at, bill, head, with_a_and_b, with_airport, with_parts,
+}
 import ./terms { Terms }
 
 with scenarios
 with Keys, keys.KeyChecks = scenes.test_keys()
+
+test "credit that an invoice can't cover is carried, and credit that wasn't due is given back" {
+  with_airport(airport => {
+    fault_id = airport.report("K-1", at(0h))
+    airport.fix(fault_id, at(24h))
+    expect airport.approve("A", [bill("call_out", 1, 150)]) == [150, 150, 0, 0, 0, 50]
+    expect admin().get("/delay-credits").json_at("outstanding") == "50.00"
+
+    _ = airport.deny("K-1", at(0h), at(10h))
+    expect airport.approve("B", [bill("labor", fault_id, 200)]) == [200, -50, 0, 0, 250, 0]
+    expect admin().get("/delay-credits").json_at("deducted") == "100.00"
+  })
+}
+
+test "credit isn't given back for a backdated repair until staff confirm it" {
+  action = each("confirm", "reject")
+  with_airport(airport => {
+    fault_id = airport.report("K-1", at(0h))
+    paid_visit = airport.visit(at(1h), at(2h), [scenes.attended(fault_id)]).int_at("id")
+    lines = [bill("call_out", paid_visit, 150)]
+    expect approval(airport.submit("A", lines)).json_at("delay_credit") == "150.00"
+
+    job = airport.claim_repair(fault_id, at(3h))
+    expect approval(airport.submit("B", lines)).json_at("payment") == "0.00"
+    expect airport.decide(job, action).status() == 204
+    expect approval(airport.submit("C", lines)).json_at("payment")
+      == if action == "confirm" { "150.00" } else { "0.00" }
+  })
+}
 
 // Reports a jam in K-1. Access is denied from 44 hours later, so its credit stays at 400.
 fn Airport.stuck_jam(self, reported_at: Moment) -> Int {

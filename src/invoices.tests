@@ -59,35 +59,6 @@ test "a month's invoice pays one fee for a visit, no labor for a repeat, and les
   })
 }
 
-test "credit that an invoice can't cover is carried, and credit that wasn't due is given back" {
-  with_airport(airport => {
-    fault_id = airport.report("K-1", at(0h))
-    airport.fix(fault_id, at(24h))
-    expect airport.approve("A", [bill("call_out", 1, 150)]) == [150, 150, 0, 0, 0, 50]
-    expect admin().get("/delay-credits").json_at("outstanding") == "50.00"
-
-    _ = airport.deny("K-1", at(0h), at(10h))
-    expect airport.approve("B", [bill("labor", fault_id, 200)]) == [200, -50, 0, 0, 250, 0]
-    expect admin().get("/delay-credits").json_at("deducted") == "100.00"
-  })
-}
-
-test "credit isn't given back for a backdated repair until staff confirm it" {
-  action = each("confirm", "reject")
-  with_airport(airport => {
-    fault_id = airport.report("K-1", at(0h))
-    paid_visit = airport.visit(at(1h), at(2h), [scenes.attended(fault_id)]).int_at("id")
-    lines = [bill("call_out", paid_visit, 150)]
-    expect approval(airport.submit("A", lines)).json_at("delay_credit") == "150.00"
-
-    job = airport.claim_repair(fault_id, at(3h))
-    expect approval(airport.submit("B", lines)).json_at("payment") == "0.00"
-    expect airport.decide(job, action).status() == 204
-    expect approval(airport.submit("C", lines)).json_at("payment")
-      == if action == "confirm" { "150.00" } else { "0.00" }
-  })
-}
-
 test "a rejected invoice pays nothing, and frees its number" {
   with_airport(airport => {
     lines = [
@@ -102,31 +73,6 @@ test "a rejected invoice pays nothing, and frees its number" {
     expect not admin().get("/invoices/{id}").contains("settlement")
     expect approval(airport.submit("A", lines)).json_at("payment") == "150.00"
     expect admin().get("/invoices?status=approved").json_at("items.0.payment") == "150.00"
-  })
-}
-
-test "a visit that was paid for can't be struck and logged again" {
-  with_airport(airport => {
-    job = airport.claim_repair(airport.report("K-1", at(0h)), at(1h))
-    _ = approval(airport.submit("A", [bill("call_out", job.visit_id, 150)]))
-    expect airport.staff.delete("/visits/{job.visit_id}").text_at("code") == "visit_paid"
-  })
-}
-
-test "a visit whose own fee wasn't paid can be struck, and then earns nothing" {
-  with_airport(airport => {
-    fault_id = airport.report("K-1", at(0h))
-    job = airport.claim_repair(fault_id, at(1h))
-    airport.fix(fault_id, at(2h))
-    expect job.visit_id == fault_id  // So labor could be mistaken for the fee.
-    id = airport.submit("A", [bill("call_out", job.visit_id, 0), bill("labor", fault_id, 250)])
-    expect approval(id).json_at("payment") == "200.00"
-    expect admin().get("/invoices/{id}").json_at("billed") == "250.00"
-
-    next = airport.submit("B", [bill("call_out", job.visit_id, 150)])
-    expect outcomes(next) == ["accepted"]
-    expect airport.staff.delete("/visits/{job.visit_id}").status() == 204
-    expect approval(next).json_at("payment") == "0.00" and outcomes(next) == ["unknown"]
   })
 }
 
@@ -156,18 +102,6 @@ test "an approval that's retried after a lost reply is made once" {
     _ = simulate(only: [:lost_reply], () => manager.post(path, ""))
     expect manager.post(path, "").json_at("payment") == "100.00"
     expect admin().get("/delay-credits").json_at("deducted") == "50.00"
-  })
-}
-
-test "a visit that's struck as its fee is approved is either paid and kept, or neither" {
-  with_airport(airport => {
-    job = airport.claim_repair(airport.report("K-1", at(0h)), at(1h))
-    id = airport.submit("A", [bill("call_out", job.visit_id, 150)])
-    (paid, struck) =
-      at_once(() => approval(id), () => airport.staff.delete("/visits/{job.visit_id}"))
-    is_kept = airport.staff.get("/visits").int_at("items.size") == 1
-    expect struck.status() == if is_kept { 409 } else { 204 }
-    expect paid.json_at("approved") == if is_kept { "150.00" } else { "0.00" }
   })
 }
 

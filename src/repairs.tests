@@ -100,20 +100,6 @@ test "a report that races with a confirmation is never lost" {
   })
 }
 
-test "a visit that's struck as its repair is confirmed never leaves a repair without a visit" {
-  with_airport(airport => {
-    id = airport.report("K-1", at(0h))
-    job = airport.claim_repair(id, at(1h))
-    (confirmed, struck) = scenes.at_once(
-      () => airport.decide(job, "confirm"),
-      () => airport.staff.delete("/visits/{job.visit_id}"),
-    )
-    is_kept = airport.staff.get("/visits").int_at("items.size") == 1
-    expect (confirmed.status(), struck.status()) == if is_kept { (204, 409) } else { (409, 204) }
-    expect airport.status_of(id) == if is_kept { "repaired" } else { "open" }
-  })
-}
-
 fn Airport.bill_two_visits_and_faults(self) -> Int {
   @submit(
     "A",

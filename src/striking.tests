@@ -1,10 +1,80 @@
-// Strikes single items of work through the real routes.
+// Strikes visits, and single items of their work, through the real routes.
 import keys
 import server/scenarios { Reply }
-import ./scenes { Airport, Job, admin, at, attended, bill, head, outcomes, repaired, with_parts }
+import ./scenes {
+  Airport, Job, admin, approval, at, at_once, attended, bill, head, outcomes, repaired,
+  with_airport, with_parts,
+}
 
 with scenarios
 with Keys, keys.KeyChecks = scenes.test_keys()
+
+// ## Visits
+
+test "staff can strike a visit, which frees its time" {
+  with_airport(airport => {
+    work = [attended(airport.report("K-1", at(0h)))]
+    id = airport.visit(at(1h), at(2h), work).int_at("id")
+    expect airport.contractor.delete("/visits/{id}").status() == 403
+    expect airport.staff.delete("/visits/{id}").status() == 204
+    expect airport.staff.delete("/visits/{id}").status() == 404
+    expect airport.visit(at(1h), at(3h), work).status() == 201
+  })
+}
+
+test "a visit that was paid for can't be struck and logged again" {
+  with_airport(airport => {
+    job = airport.claim_repair(airport.report("K-1", at(0h)), at(1h))
+    _ = approval(airport.submit("A", [bill("call_out", job.visit_id, 150)]))
+    expect airport.staff.delete("/visits/{job.visit_id}").text_at("code") == "visit_paid"
+  })
+}
+
+test "a visit whose own fee wasn't paid can be struck, and then earns nothing" {
+  with_airport(airport => {
+    fault_id = airport.report("K-1", at(0h))
+    job = airport.claim_repair(fault_id, at(1h))
+    airport.fix(fault_id, at(2h))
+    expect job.visit_id == fault_id  // So labor could be mistaken for the fee.
+    id = airport.submit("A", [bill("call_out", job.visit_id, 0), bill("labor", fault_id, 250)])
+    expect approval(id).json_at("payment") == "200.00"
+    expect admin().get("/invoices/{id}").json_at("billed") == "250.00"
+
+    next = airport.submit("B", [bill("call_out", job.visit_id, 150)])
+    expect outcomes(next) == ["accepted"]
+    expect airport.staff.delete("/visits/{job.visit_id}").status() == 204
+    expect approval(next).json_at("payment") == "0.00" and outcomes(next) == ["unknown"]
+  })
+}
+
+test "a visit that's struck as its fee is approved is either paid and kept, or neither" {
+  with_airport(airport => {
+    job = airport.claim_repair(airport.report("K-1", at(0h)), at(1h))
+    id = airport.submit("A", [bill("call_out", job.visit_id, 150)])
+    (paid, struck) =
+      at_once(() => approval(id), () => airport.staff.delete("/visits/{job.visit_id}"))
+    is_kept = airport.staff.get("/visits").int_at("items.size") == 1
+    expect struck.status() == if is_kept { 409 } else { 204 }
+    expect paid.json_at("approved") == if is_kept { "150.00" } else { "0.00" }
+  })
+}
+
+test "a visit that's struck as its repair is confirmed never leaves a repair without a visit" {
+  with_airport(airport => {
+    id = airport.report("K-1", at(0h))
+    job = airport.claim_repair(id, at(1h))
+    (confirmed, struck) = at_once(
+      () => airport.decide(job, "confirm"),
+      () => airport.staff.delete("/visits/{job.visit_id}"),
+    )
+    is_kept = airport.staff.get("/visits").int_at("items.size") == 1
+    expect (confirmed.status(), struck.status()) == if is_kept { (204, 409) } else { (409, 204) }
+    expect admin().get("/faults/{id}").text_at("status")
+      == if is_kept { "repaired" } else { "open" }
+  })
+}
+
+// ## Items of work
 
 fn Airport.strike(self, visit_id: Int, fault_id: Int) -> Reply {
   @staff.delete("/visits/{visit_id}/work/{fault_id}")
@@ -102,7 +172,7 @@ fn Airport.repair_two(self) {
 test "two staff who strike a visit's two items at once leave it one" {
   with_parts(airport => {
     airport.repair_two()
-    (first, second) = scenes.at_once(() => airport.strike(1, 1), () => airport.strike(1, 2))
+    (first, second) = at_once(() => airport.strike(1, 1), () => airport.strike(1, 2))
     expect [first.status(), second.status()].sorted() == [204, 409]
     expect admin().get("/visits/1").int_at("work.size") == 1
   })
@@ -112,8 +182,7 @@ test "work that's struck as staff decide it is either decided and kept, or neith
   action = each("confirm", "reject")
   with_parts(airport => {
     airport.repair_two()
-    (decided, struck) =
-      scenes.at_once(() => airport.decide(Job(1, 1), action), () => airport.strike(1, 1))
+    (decided, struck) = at_once(() => airport.decide(Job(1, 1), action), () => airport.strike(1, 1))
     is_kept = admin().get("/visits/1").int_at("work.size") == 2
     expect (decided.status(), struck.status()) == if is_kept { (204, 409) } else { (409, 204) }
   })

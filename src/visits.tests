@@ -67,17 +67,6 @@ test "work that has several things wrong with it is refused for the first of the
   })
 }
 
-test "staff can strike a visit, which frees its time" {
-  with_airport(airport => {
-    work = [attended(airport.report("K-1", at(0h)))]
-    id = airport.visit(at(1h), at(2h), work).int_at("id")
-    expect airport.contractor.delete("/visits/{id}").status() == 403
-    expect airport.staff.delete("/visits/{id}").status() == 204
-    expect airport.staff.delete("/visits/{id}").status() == 404
-    expect airport.visit(at(1h), at(3h), work).status() == 201
-  })
-}
-
 test "when two technicians log the same time at once, it's one visit" {
   with_airport(airport => {
     ids = [airport.report("K-1", at(0h)), airport.report("K-2", at(0h))]
