@@ -364,10 +364,7 @@ fn gives_back(amount: Int) -> Sql {
 
 test "the database gives back no more for parts than was recovered" {
   scenes.with_parts(airport => {
-    earlier = airport.claimed_job("K-1", at(0h), "jam", ["HEAD"])
-    _ = airport.confirmed_job("K-1", at(960h), "poor_print", ["HEAD"])
-    _ = scenes.approval(airport.submit("A", [scenes.head(2)]))
-    airport.confirm(earlier)
+    _ = airport.pay_for_covered_head()
     _ = airport.submit("B", [bill("call_out", 1, 0)])
     _ = scenes.approval(airport.submit("C", [bill("call_out", 1, 150)]))
 

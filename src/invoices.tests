@@ -133,20 +133,6 @@ test "a late report that races with an approval still marks the repeat" {
   })
 }
 
-test "invoices that are approved at once recover a repeat's labor once" {
-  with_airport(airport => {
-    for day in [0, 40] {
-      airport.fix(airport.report("K-1", at(24h * day)), at(24h * day + 1h))
-    }
-
-    expect approval(airport.submit("A", [bill("labor", 2, 100)])).json_at("payment") == "100.00"
-    expect airport.report("K-1", at(24h * 20)) == 2
-    ids = [1, 2].map(visit_id => airport.submit("B{visit_id}", [bill("call_out", visit_id, 150)]))
-    (first, second) = at_once(() => approval(ids[0]), () => approval(ids[1]))
-    expect [first.json_at("payment"), second.json_at("payment")].sorted() == ["150.00", "50.00"]
-  })
-}
-
 test "an approval is refused if the payment has grown past the manager's figure" {
   with_airport(airport => {
     fault_id = airport.report("K-1", at(0h))

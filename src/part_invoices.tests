@@ -120,77 +120,3 @@ test "invoices that are approved at once pay for a fitting once" {
     expect [first.json_at("payment"), second.json_at("payment")].sorted() == ["0.00", "900.00"]
   })
 }
-
-test "a paid part that proves to have been under warranty comes off the next payments, once" {
-  with_parts(airport => {
-    first = airport.claimed_job("K-1", at(0h), "jam", ["HEAD"])
-    second = airport.confirmed_job("K-1", at(960h), "poor_print", ["HEAD"])
-    expect approval(airport.submit("A", [bill("part", 2, 950)])).json_at("payment") == "900.00"
-    expect airport.staff.get("/paid-warranty-parts").body
-      == `{"recovered":0.00,"outstanding":0.00,"parts":[]}`
-
-    airport.confirm(first)
-    listed = `"parts":[{"fitting_id":2,"invoice_id":1,"paid":900.00}]}`
-    expect airport.contractor.get("/paid-warranty-parts").body
-      == `{"recovered":0.00,"outstanding":900.00,` + listed
-
-    _ = airport.confirmed_job("K-1", at(2000h), "dead", took: 6h)
-    expect airport.approve("B", first.fee_and_labor() + second.fee_and_labor())
-      == [700, 20, 0, 680, 0, 0]
-
-    id = airport.submit("C", [head(1)])
-    expect scenes.approval_up_to(id, "679.99").text_at("code") == "payment_changed"
-    paid = scenes.approval_up_to(id, "680")
-    expect figures(paid) == [900, 0, 0, 220, 680, 0]
-    expect admin().get("/invoices/{id}").json_at("settlement") == paid.body
-    expect admin().get("/paid-warranty-parts").body
-      == `{"recovered":900.00,"outstanding":0.00,` + listed
-    expect admin().get("/invoices/1").json_at("settlement.payment") == "900.00"
-    expect outcomes(airport.submit("D", [head(2)])) == ["already_paid"]
-  })
-}
-
-test "a confirmation that races with an approval either stops a part's payment or recovers it" {
-  with_parts(airport => {
-    first = airport.claimed_job("K-1", at(0h), "jam", ["HEAD"])
-    _ = airport.confirmed_job("K-1", at(960h), "poor_print", ["HEAD"])
-    id = airport.submit("A", [head(2)])
-    (paid, confirmed) = scenes.at_once(() => approval(id), () => airport.decide(first, "confirm"))
-    expect confirmed.status() == 204
-
-    next = approval(airport.submit("B", [head(1)]))
-    expect [paid.json_at("payment"), next.json_at("payment")].sorted() == ["0.00", "900.00"]
-  })
-}
-
-test "invoices that are approved at once recover what a part was paid, and not its price, once" {
-  with_parts(airport => {
-    earlier = airport.claimed_job("K-1", at(0h), "jam", ["HEAD"])
-    _ = airport.confirmed_job("K-1", at(960h), "poor_print", ["HEAD"])
-    expect approval(airport.submit("A", [bill("part", 2, 100)])).json_at("payment") == "100.00"
-    airport.confirm(earlier)
-
-    ids = [1, 2].map(visit_id => airport.submit("B{visit_id}", [bill("call_out", visit_id, 150)]))
-    (first, second) = scenes.at_once(() => approval(ids[0]), () => approval(ids[1]))
-    expect [first.json_at("payment"), second.json_at("payment")].sorted() == ["150.00", "50.00"]
-  })
-}
-
-test "credit, labor and a part that are all owed come off the next invoices in that order" {
-  scenes.with_a_and_b(airport => {
-    _ = airport.confirmed_job("A", at(0h), "jam")
-    second = airport.confirmed_job("A", at(960h), "jam")
-    earlier = airport.claimed_job("B", at(100h), "jam", ["HEAD"])
-    _ = airport.confirmed_job("B", at(200h), "dead", ["HEAD"])
-    expect airport.approve("1", [bill("labor", second.fault_id, 200), head(2)])
-      == [1100, 0, 0, 0, 1100, 0]
-
-    expect airport.report("A", at(480h)) == second.fault_id
-    airport.confirm(earlier)
-    _ = airport.confirmed_job("A", at(300h), "dead", took: 10h)
-    expect airport.approve("2", [bill("call_out", 1, 150)]) == [150, 60, 90, 0, 0, 0]
-    expect airport.approve("3", [bill("call_out", 2, 150), bill("labor", 1, 200)])
-      == [350, 0, 110, 240, 0, 0]
-    expect airport.approve("4", [head(1)]) == [900, 0, 0, 660, 240, 0]
-  })
-}

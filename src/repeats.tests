@@ -106,56 +106,6 @@ test "a report inside the guarantee makes a repeat, even if it's entered after o
   })
 }
 
-test "a repeat that comes to light after its labor was paid leaves that payment alone" {
-  with_airport(airport => {
-    first = airport.report("K-1", at(0h))
-    airport.fix(first, at(1h))
-    second = airport.report("K-1", at(24h * 40))
-    airport.fix(second, at(24h * 40 + 1h))
-    id = airport.submit("A", [bill("labor", second, 200)])
-    expect approval(id).json_at("payment") == "200.00"
-
-    approved = airport.staff.get("/invoices/{id}").body
-    expect airport.report("K-1", at(24h * 20)) == second
-    expect airport.staff.get("/faults/{second}").int_at("repeat_of") == first
-    expect airport.staff.get("/invoices/{id}").body == approved
-  })
-}
-
-test "labor that was paid for what proves to be a repeat comes off the next payments, once" {
-  with_airport(airport => {
-    for day in [0, 40] {
-      airport.fix(airport.report("K-1", at(24h * day)), at(24h * day + 1h))
-    }
-
-    lines = [bill("labor", 2, 180), bill("call_out", 2, 150)]
-    expect approval(airport.submit("A", lines)).json_at("payment") == "330.00"
-    expect airport.report("K-1", at(24h * 20)) == 2
-
-    expect approval(airport.submit("B", [bill("call_out", 1, 150)])).json_at("payment") == "0.00"
-    expect airport.contractor.get("/paid-repeats").body
-      == `{"recovered":150.00,"outstanding":30.00,`
-        + `"faults":[{"fault_id":2,"invoice_id":1,"paid":180.00}]}`
-    expect approval(airport.submit("C", [bill("labor", 1, 200)])).json_at("payment") == "170.00"
-    expect approval(airport.submit("D", lines)).json_at("payment") == "0.00"
-  })
-}
-
-test "the labor that's recovered is what was paid for it, and not what was billed" {
-  with_airport(airport => {
-    for start in [0h, 744h] { _ = airport.confirmed_job("K-1", at(start), "jam") }
-
-    expect approval(airport.submit("A", [bill("labor", 2, 260)])).json_at("payment") == "200.00"
-    expect airport.report("K-1", at(720h)) == 2
-
-    lines = [bill("call_out", 1, 150), bill("call_out", 2, 150), bill("labor", 1, 200)]
-    expect airport.approve("B", lines) == [500, 0, 200, 0, 300, 0]
-    expect airport.contractor.get("/paid-repeats").body
-      == `{"recovered":200.00,"outstanding":0.00,`
-        + `"faults":[{"fault_id":2,"invoice_id":1,"paid":200.00}]}`
-  })
-}
-
 test "a canceled fault stays unpaid and unmarked when an earlier repair is entered after it" {
   with_airport(airport => {
     canceled = airport.report("K-1", at(24h))

@@ -284,3 +284,12 @@ pub fn figures(reply: Reply, prefix: Str = "") -> List<Aed> {
 pub fn Airport.approve(self, number: Str, lines: [Text]) -> List<Aed> {
   figures(approval(@submit(number, lines)))
 }
+
+// Pays for fitting 2, and then confirms the earlier job whose warranty covers it, which it returns.
+pub fn Airport.pay_for_covered_head(self) -> Job {
+  earlier = @claimed_job("K-1", at(0h), "jam", ["HEAD"])
+  _ = @confirmed_job("K-1", at(960h), "poor_print", ["HEAD"])
+  expect approval(@submit("A", [head(2)])).json_at("payment") == "900.00"
+  @confirm(earlier)
+  earlier
+}

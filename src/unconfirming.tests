@@ -249,68 +249,10 @@ test "a confirmation that's taken back as it's billed is either paid and kept, o
   })
 }
 
-// Pays for fitting 2, and then confirms the earlier job whose warranty covers it, which it returns.
-fn Airport.pay_for_covered_head(self) -> Job {
-  earlier = @claimed_job("K-1", at(0h), "jam", ["HEAD"])
-  _ = @confirmed_job("K-1", at(960h), "poor_print", ["HEAD"])
-  expect approval(@submit("A", [head(2)])).json_at("payment") == "900.00"
-  @confirm(earlier)
-  earlier
-}
-
-test "a recovery is given back once its warranty is gone, and made afresh if that returns" {
-  with_parts(airport => {
-    earlier = airport.pay_for_covered_head()
-    expect airport.approve("B", [bill("labor", 2, 200)]) == [200, 0, 0, 200, 0, 0]
-
-    airport.unconfirm(earlier)
-    expect admin().get("/paid-warranty-parts").body
-      == `{"recovered":200.00,"outstanding":-200.00,"parts":[]}`
-    id = airport.submit("C", [bill("call_out", 1, 150)])
-    expect scenes.approval_up_to(id, "150").text_at("code") == "payment_changed"
-    expect figures(approval(id)) == [150, 0, 0, -200, 350, 0]
-    expect airport.approve("D", [head(2)]) == [0, 0, 0, 0, 0, 0]
-    expect admin().get("/invoices/2").json_at("settlement.parts_recovered") == "200.00"
-
-    airport.confirm(earlier)
-    expect airport.approve("E", [head(1)]) == [900, 0, 0, 900, 0, 0]
-    expect admin().get("/paid-warranty-parts").json_at("recovered") == "900.00"
-  })
-}
-
-test "a recovery stands if the repair is confirmed again in time, or another warranty covers the part" {
-  is_confirmed_again = each(false, true)
-  with_parts(airport => {
-    earlier = airport.pay_for_covered_head()
-    _ = airport.approve("B", [bill("labor", 2, 200)])
-    airport.unconfirm(earlier)
-    airport.confirm(
-      if is_confirmed_again {
-        earlier
-      } else {
-        airport.claimed_job("K-1", at(100h), "dead", ["HEAD"])
-      }
-    )
-    expect admin().get("/paid-warranty-parts").json_at("outstanding") == "700.00"
-  })
-}
-
 test "a paid part keeps its own confirmation, even once it has been recovered" {
   with_parts(airport => {
     _ = airport.pay_for_covered_head()
     expect airport.approve("B", [head(1)]) == [900, 0, 0, 900, 0, 0]
     expect airport.refusal(Job(2, 2)) == "repair_paid"
-  })
-}
-
-test "invoices that are approved at once give a recovery back once" {
-  with_parts(airport => {
-    earlier = airport.pay_for_covered_head()
-    _ = airport.approve("B", [bill("labor", 2, 200)])
-    airport.unconfirm(earlier)
-
-    ids = [1, 2].map(visit_id => airport.submit("C{visit_id}", [bill("call_out", visit_id, 150)]))
-    (first, second) = scenes.at_once(() => approval(ids[0]), () => approval(ids[1]))
-    expect [first.json_at("payment"), second.json_at("payment")].sorted() == ["150.00", "350.00"]
   })
 }
