@@ -1,11 +1,25 @@
 import json
 import keys
 import tasks
-import server/scenarios { Reply, TestClient }
+import server/scenarios { Reply, TestClient, anonymous }
 import ./scenes { admin, at, bill, fault_body, with_airport, with_server }
 
 with scenarios
 with Keys, keys.KeyChecks = scenes.test_keys()
+
+test "only managers hand out tokens, and a replaced or withdrawn token stops working" {
+  with_server(() => {
+    (amal, omar) = (scenes.add_account("amal", "staff"), scenes.add_account("omar", "contractor"))
+    expect amal.get("/kiosks").status() == 200 and anonymous().get("/kiosks").status() == 401
+    expect amal.post("/accounts/2/token", "").status() == 403
+    expect omar.get("/accounts").status() == 403
+    expect admin().get("/accounts").text_at("items.2.role") == "contractor"
+
+    expect admin().post("/accounts/2/token", "").status() == 201
+    expect admin().delete("/accounts/3/token").status() == 204
+    expect amal.get("/kiosks").status() == 401 and omar.get("/kiosks").status() == 401
+  })
+}
 
 // Calls `meanwhile` once the request's headers have arrived, and before its body has.
 fn post_around(

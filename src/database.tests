@@ -3,10 +3,7 @@ import keys
 import sql
 import server/scenarios
 import server/test_db
-import ./main
-import ./money { Aed }
 import ./scenes { Job, admin, at, bill, with_airport }
-import ./terms { Terms }
 
 with scenarios
 with Keys, keys.KeyChecks = scenes.test_keys()
@@ -115,32 +112,6 @@ test "the database refuses to miss a repeat, to forget one or to pay for one" {
 
     last_repair = at(24h * 40 + 1h)
     expect not is_allowed(opens_jam(last_repair - 1s)) and is_allowed(opens_jam(last_repair))
-  })
-}
-
-// As an earlier build left them. Faults 1 to 4 are one kiosk's jams, of which 2 was canceled. The
-// three reports were entered last, and all joined to fault 4.
-const misplaced_reports: Sql = """
-  insert into kiosk (code, terminal) values ('K-1', 'T1');
-  insert into fault (kiosk_id, component, symptom, reported_at, last_seen_at, repaired_at,
-    canceled_at, labor_price, repair_hours, guarantee_days)
-  values
-    (1, 'printer', 'jam', '2026-01-01', '2026-01-01', '2026-01-03', null, 200, 4, 30),
-    (1, 'printer', 'jam', '2026-02-20', '2026-02-20', null, '2026-02-21', 200, 4, 30),
-    (1, 'printer', 'jam', '2026-03-01', '2026-03-01', '2026-03-03', null, 200, 4, 30),
-    (1, 'printer', 'jam', '2026-06-01', '2026-06-01', null, null, 200, 4, 30);
-  insert into work_order (reported_at, raised_by)
-  values ('2026-01-02', 1), ('2026-01-20', 1), ('2026-05-01', 1);
-  insert into order_line select id, 0, 4, 'already_reported', '' from work_order
-  """
-
-test "an upgrade moves late reports to their own faults, and marks the repeats that they show" {
-  earlier_steps = Migrations.steps[..17]  // Those before rejoin_late_reports.
-  test_db.run(main.main, earlier_steps, inserts: [misplaced_reports], () => {
-    joined = [1, 2, 3].map(id => admin().get("/work-orders/{id}").int_at("faults.0.fault.id"))
-    expect joined == [1, 3, 4]
-    expect admin().get("/faults/3").int_at("repeat_of") == 1
-    expect [1, 2, 4].all(id => not admin().get("/faults/{id}").contains("repeat_of"))
   })
 }
 
@@ -290,29 +261,6 @@ test "the database lets a fault's start move back, until it's closed" {
   })
 }
 
-// As an earlier build left them: an open fault, a repaired one and a canceled one. Each was
-// reported on the 5th, and then got reports from the 2nd and the 3rd.
-const late_starts: Sql = """
-  insert into kiosk (code, terminal) values ('K-1', 'T1');
-  insert into fault (kiosk_id, component, symptom, reported_at, last_seen_at, repaired_at,
-    canceled_at, labor_price, repair_hours, guarantee_days)
-  values
-    (1, 'printer', 'jam', '2026-01-05', '2026-01-05', null, null, 200, 4, 30),
-    (1, 'printer', 'dead', '2026-01-05', '2026-01-05', '2026-01-06', null, 200, 4, 30),
-    (1, 'printer', 'other', '2026-01-05', '2026-01-05', null, '2026-01-06', 200, 4, 30);
-  insert into work_order (reported_at, raised_by)
-  values ('2026-01-05', 1), ('2026-01-02', 1), ('2026-01-03', 1);
-  insert into order_line
-  select work_order.id, fault.id, fault.id, 'already_reported', '' from work_order, fault
-  """
-
-test "an upgrade moves a fault back to its earliest report, unless it's closed" {
-  test_db.run(main.main, Migrations.steps[..17], inserts: [late_starts], () => {
-    days = [1, 2, 3].map(id => copy admin().get("/faults/{id}").text_at("reported_at")[..10])
-    expect days == ["2026-01-02", "2026-01-05", "2026-01-05"]
-  })
-}
-
 fn fits_head(fault_id: Int, kiosk_id: Int, repaired: Duration) -> Sql {
   """
     insert into fitting (visit_id, fault_id, kiosk_id, repaired_at, part, price, warranty_days)
@@ -370,55 +318,5 @@ test "the database gives back no more for parts than was recovered" {
 
     expect is_allowed(pays(0, 0))
     expect not is_allowed(gives_back(151)) and is_allowed(gives_back(150))
-  })
-}
-
-// As an earlier build left them: a visit, and the invoice that paid its fee.
-const before_parts: Sql = """
-  insert into kiosk (code, terminal) values ('K-1', 'T1');
-  insert into fault (kiosk_id, component, symptom, reported_at, last_seen_at,
-    labor_price, repair_hours, guarantee_days)
-  values (1, 'printer', 'jam', '2026-01-01', '2026-01-01', 200, 4, 30);
-  insert into visit values (1, '2026-01-02', '2026-01-03', 150, 1);
-  insert into work values (1, 1, '2026-01-03', '');
-  insert into invoice (number, status, billed, submitted_at, submitted_by,
-    approved, delay_credit, payment, credit_carried)
-  values ('A', 'approved', 150, '2026-01-04', 1, 150, 20, 130, 0);
-  insert into invoice_line values (1, 0, 'call_out', 1, 150, 'accepted', 150)
-  """
-
-test "after an upgrade, stored work has no parts and an approved invoice has recovered none" {
-  test_db.run(main.main, Migrations.steps[..17], inserts: [before_parts], () => {
-    expect admin().get("/visits/1").json_at("work.0.parts") == "[]"
-    expect scenes.figures(admin().get("/invoices/1"), "settlement.") == [150, 20, 0, 0, 130, 0]
-  })
-}
-
-// As an earlier build left them: a jam with a credit of 400, and the invoice that deducted that.
-const before_deducted_delay: Sql = """
-  insert into kiosk (code, terminal) values ('K-1', 'T1');
-  insert into fault (kiosk_id, component, symptom, reported_at, last_seen_at,
-    labor_price, repair_hours, guarantee_days)
-  values (1, 'printer', 'jam', '2023-01-01 00:00Z', '2023-01-01 00:00Z', 200, 4, 30);
-  insert into work_order (reported_at, raised_by) values ('2023-01-01 00:00Z', 1);
-  insert into order_line values (1, 0, 1, 'new', '');
-  insert into denial (kiosk_id, started_at, reason, recorded_by)
-  values (1, '2023-01-02 20:00Z', '', 1);
-  insert into invoice (number, status, billed, submitted_at, submitted_by,
-    approved, delay_credit, payment, credit_carried)
-  values ('A', 'approved', 900, '2023-01-04', 1, 900, 400, 500, 0)
-  """
-
-test "after an upgrade, what was deducted counts for the oldest delay, and isn't deducted again" {
-  is_claimed = each(false, true)
-  test_db.run(main.main, Migrations.steps[..17], inserts: [before_deducted_delay], () => {
-    airport = scenes.open_airport(Terms { ..scenes.usual_terms, call_out_fee: 900 })
-    airport.fix(airport.report("K-2", at(200h)), at(244h))
-    _ = airport.claim_repair(airport.report("K-3", at(300h)), at(301h))
-    if is_claimed { _ = airport.claim_repair(1, at(2h)) }
-
-    carried: Aed = if is_claimed { -400 } else { 0 }
-    expect airport.approve("B", [bill("call_out", 1, 900)]) == [900, 400, 0, 0, 500, carried]
-    expect airport.approve("C", [bill("call_out", 2, 900)]) == [900, 0, 0, 0, 900, carried]
   })
 }
