@@ -1,4 +1,5 @@
-// The tables, and the rules that the database itself keeps.
+// The history of the tables, oldest step first. Later steps replace parts of earlier ones, so read
+// schema.sql for what holds today.
 import server/db
 import server/db_rules
 import server/idempotency_sql
@@ -6,7 +7,7 @@ import server/idempotency_sql
 pub type Migrations {}
 
 // At startup the server runs any of these that it hasn't run before. To change a table, add a step
-// at the end, and never edit one that has run.
+// at the end, and bring schema.sql up to date. Never edit a step that has run.
 pub Migrations is db.Schema {
   steps = [
     // Another app has another id, so neither starts on the other's database.
@@ -130,6 +131,8 @@ pub Migrations is db.Schema {
         create index denial_by_kiosk on denial (kiosk_id)
         """,
     ),
+
+    // The check on `payment` is invoice_check, which recover_labor and then recover_parts replace.
     db.step(
       "create_invoice",
       """
@@ -300,6 +303,8 @@ pub Migrations is db.Schema {
             and work.verdict = 'confirmed' and account.role in ('staff', 'manager'))
         """,
     ),
+
+    // This is no longer in force. only_unconfirming_reopens replaced it.
     db_rules.on_update(
       "fault_is_closed_once",
       "fault",
@@ -320,6 +325,8 @@ pub Migrations is db.Schema {
       "visit",
       "new.arrived_at <= old.arrived_at and new.left_at >= old.left_at",
     ),
+
+    // recover_parts replaces this invoice_check.
     db.step(
       "recover_labor",
       """
@@ -492,6 +499,8 @@ pub Migrations is db.Schema {
               <= earlier.repaired_at + earlier.warranty_days * interval '24 hours')
         """,
     ),
+
+    // give_back_parts drops the check that `parts_recovered` isn't negative.
     db.step(
       "recover_parts",
       """

@@ -1,5 +1,5 @@
 // An airport's service for kiosk faults, the contractor's visits and its invoices. Any number of
-// copies can share the database. database.stet has the tables, and access.stet says who may write
+// copies can share the database. schema.sql shows the tables, and access.stet says who may write
 // each. NOTES.md lists the rules that must always hold, and README.md says what keeps each one.
 
 import cores
