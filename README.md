@@ -1,15 +1,15 @@
 # Kiosk Repair Invoices
 
-An HTTP service on Postgres for an airport's kiosk team. Staff raise work orders, a contractor logs visits, and staff confirm each repair. The service spots repeat faults, runs the repair clock, checks each invoice line for a fee, labor or a spare part, and works out the payment after delay credits. [NOTES.md](NOTES.md) has the rules that the brief doesn't give.
+An airport pays a contractor to repair the printers, scanners and screens in its kiosks. This service works out what each of the contractor's invoices should really be paid. It speaks HTTP and JSON, and keeps its data in Postgres.
+
+Staff report faults, the contractor logs its visits, and staff confirm each repair. When an invoice arrives, the service checks every line against those records. It pays no labor for a fault that came back, one call-out fee for each stay at the airport, and nothing for a part under warranty. It also deducts a credit for repairs that were late. A manager then approves the payment.
 
 ## Running it
 
     export ADMIN_TOKEN=$(openssl rand -hex 16)
     stet run    # builds it, and serves http://127.0.0.1:8080 on a development database
 
-`stet release` builds it for production, where `DATABASE_URL` names a Postgres 14 or later, and `HOST`, `PORT` and `HOSTS` say where it listens and what it's called. `ADMIN_TOKEN` always signs in as the first manager.
-
-In a second shell with the same `ADMIN_TOKEN`, on an empty database:
+`ADMIN_TOKEN` always signs in as account 1, which is a manager. The example below takes one fault from its report to its payment. Run it on an empty database, in a second shell that has the same `ADMIN_TOKEN`.
 
 ```sh
 api() { curl -s -X "$2" "127.0.0.1:8080$3" -H "Authorization: Bearer $1" ${4:+--json "$4"}; echo; }
@@ -36,100 +36,158 @@ api $ADMIN_TOKEN POST /invoices/1/approve
 
 The repair took seven hours, of which four were allowed and one was paused, so the last reply is `{"approved":350.00,"delay_credit":20.00,"labor_recovered":0.00,"parts_recovered":0.00,"payment":330.00,"credit_carried":0.00}`.
 
+`stet release` builds it for production. There, `DATABASE_URL` names a Postgres 14 or later, and `HOST`, `PORT` and `HOSTS` say where it listens and what it's called. Read [Upgrading](#upgrading) before you replace an earlier build.
+
 ## Routes
 
-Amounts are dirhams, and times are RFC 3339. A field marked `?` may be left out, and `reported_at`, `started_at` and the time that ends a denial then default to now. A manager may do all that staff may. To retry a write safely, send an `idempotency-key` header. An error is `{"error", "code"?, "field"?}`.
+Each of these routes needs a token. A manager may do all that staff may, but only the contractor may use the contractor's routes. Amounts are dirhams, and times are RFC 3339. An error is `{"error", "code"?, "field"?}`. To retry a write safely, send an `idempotency-key` header.
+
+A field marked `?` may be left out. `reported_at`, `started_at` and the time that ends a denial then default to now.
 
 | Who | Route | Body |
 |-|-|-|
-| Manager | `POST /accounts`, `GET /accounts` | `name`, `role`: `contractor`, `staff` or `manager` |
-| Manager | `POST` or `DELETE /accounts/:id/token` | Only account 1 may issue a token for another manager, and any other manager gets 403. See [below](#when-a-manager-leaves) |
-| Manager | `PUT /kiosks/:code` | `terminal`. Both are capitals, digits and hyphens |
-| Manager | `POST /terms` | As above |
-| Manager | `PUT /parts/:code` | `component`, `price`, and `warranty_days` from 0 to 3,650. A code is spelled like a kiosk's. Changing the component gets 409 `component_changed` |
-| Staff | `POST /work-orders` | `reported_at?`, and up to 200 `faults`: `kiosk`, `component`, `symptom`, `note?`. Each is found to be `new`, a `repeat` or `already_reported` |
+| Manager | `POST /accounts` | `name`, `role` |
+| Manager | `GET /accounts`, and `POST` or `DELETE /accounts/:id/token` | |
+| Manager | `PUT /kiosks/:code` | `terminal` |
+| Manager | `POST /terms` | As in the example |
+| Manager | `PUT /parts/:code` | `component`, `price`, `warranty_days` |
+| Staff | `POST /work-orders` | `reported_at?`, and `faults`: `kiosk`, `component`, `symptom`, `note?` |
 | Staff | `POST /access-denials` | `kiosk`, `started_at?`, `ended_at?`, `reason?` |
 | Staff | `POST /access-denials/:id/end` | `ended_at?` |
-| Contractor | `POST /visits` | `arrived_at`, `left_at`, and up to 200 items of `work`: `fault_id`, `repaired_at?`, `note?`, `parts?` |
-| Contractor | `POST /visits/:id/extend` | `arrived_at` and `left_at` of a technician whose time overlaps or touches this visit, and no other |
+| Contractor | `POST /visits` | `arrived_at`, `left_at`, and `work`: `fault_id`, `repaired_at?`, `note?`, `parts?` |
+| Contractor | `POST /visits/:id/extend` | `arrived_at`, `left_at` |
 | Contractor | `POST /visits/:id/work` | One more item of work |
-| Staff | `POST /faults/:id/confirm` or `/reject` | `visit_id` |
-| Staff | `POST /faults/:id/unconfirm` | `visit_id` of the confirmed repair. See [below](#taking-back-a-confirmation) |
-| Staff | `POST /faults/:id/cancel`, `DELETE /visits/:id`, `DELETE /access-denials/:id` | For what was entered by mistake |
-| Staff | `DELETE /visits/:id/work/:fault_id` | Strikes one item of work and its fittings, as if never logged. The visit keeps its other work, its times and its fee, paid or not. A confirmed or rejected item gets 409 `work_decided`, and failing that, a visit's only item gets 409 `only_work` |
-| Contractor | `POST /invoices` | `number`, and up to 2,000 `lines`: `kind`, `item_id`, `amount`. The item of a `call_out` is a visit, of `labor` a fault, and of a `part` a fitting |
-| Manager | `POST /invoices/:id/approve` | `payment_at_most?`, or no body. If the payment would be larger, the answer is 409 `payment_changed`, and nothing changes. Any query parameter gets 400 |
+| Staff | `POST /faults/:id/confirm`, `/reject` or `/unconfirm` | `visit_id` |
+| Staff | `POST /faults/:id/cancel` | |
+| Staff | `DELETE /visits/:id`, `/visits/:id/work/:fault_id` or `/access-denials/:id` | |
+| Contractor | `POST /invoices` | `number`, and `lines`: `kind`, `item_id`, `amount` |
+| Manager | `POST /invoices/:id/approve` | `payment_at_most?`, or no body |
 | Manager | `POST /invoices/:id/reject` | `reason` |
 
-Any component can be `dead`, `damaged` or `other`. A `printer` can also have `jam` or `poor_print`, a `scanner` `no_read`, and a `screen` `no_touch` or `poor_picture`.
-
-An item of work that claims a repair may list up to 10 different codes as its `parts`. Each becomes a *fitting*, with the price and warranty in force at `repaired_at`. A bad list gets 400, with the code `unknown_part`, `wrong_component` or `parts_without_repair` if that's why. Wherever work is shown, its `parts` have each fitting's `id`, `part`, `price` and `warranty_days`.
-
-A fitting is paid for once staff confirm its own repair, even if the fault is a repeat. It's a `failed_repair` if they reject that repair or close the fault at another. It's `under_warranty` if an earlier confirmed repair fitted the same part in that kiosk, and that warranty hadn't run out.
-
-Visits that are less than 60 minutes apart are one stay, also through a chain of such visits. A stay earns one call-out fee, which can be billed under any of its visits.
-
-A false alarm earns the trip that it caused, and no more. Once a fault is canceled, work can be logged for it only if no visit lists it. Otherwise a new visit or added work gets 409 `not_open`. Visits that were already logged keep their fees.
+A role is `contractor`, `staff` or `manager`. The code of a kiosk, a terminal or a part is made of capitals, digits and hyphens.
 
 Anyone who's signed in may read these:
 
 | `GET` | Shows |
 |-|-|
 | `/open-faults` | The open faults in each terminal, with their clocks |
-| `/delay-credits` | Each kiosk's downtime, delay and credit, and how much has been deducted. `credit_if_rejected` is the credit if staff reject every repair that awaits confirmation |
-| `/paid-repeats` | Labor that was paid before its fault was known to be a repeat, and how much of it later payments have recovered |
-| `/paid-warranty-parts` | The `parts` that were paid for before they were known to be under warranty, and how much is `recovered` and `outstanding`. It comes off payments as `parts_recovered`, after the credit and the labor. A negative `outstanding` is owed back to the contractor |
-| `/invoices/:id` | The payment, and each line's outcome: `accepted`, `over_price`, `repeat`, `unconfirmed`, `canceled`, `failed_repair`, `under_warranty`, `unknown`, `billed_twice` or `already_paid`. Before approval, it's what approving now would give |
-| `/faults/:id`, `/work-orders/:id`, `/visits/:id`, `/terms` | One record in full, or every version of the terms |
-| `/kiosks`, `/parts`, `/work-orders`, `/visits`, `/access-denials`, `/faults?kiosk=&status=`, `/invoices?status=` | A page of `items`. Pass its `next` as `after`. Parts have today's prices and warranties |
+| `/delay-credits` | Each kiosk's downtime, delay and credit, and how much has been deducted |
+| `/paid-repeats`, `/paid-warranty-parts` | The labor and the parts to recover, and how much is `recovered` and `outstanding` |
+| `/invoices/:id` | The payment, and each line's outcome |
+| `/faults/:id`, `/work-orders/:id`, `/visits/:id` | One record in full |
+| `/terms` | Every version of the terms |
+| `/kiosks`, `/parts`, `/work-orders`, `/visits`, `/access-denials`, `/faults?kiosk=&status=`, `/invoices?status=` | A page of `items` |
 
-Credits are worked out from the whole history each time. With 1,000 kiosks and 100,000 late faults, a report or an approval took 1 to 2 s, and an approval about 1 s more if it recorded half of that delay as deducted. One kiosk's cost grows with its faults times its denials, and in a report it has to fit in 250 ms. With 2,000 faults and 8,000 denials it took 60 ms. Stays are worked out from every visit, and 200,000 visits added 0.1 s to the check of an invoice. Warranties are worked out afresh too. With 220,000 fittings, checking an invoice took 1 to 5 s, and approving 2,000 parts about 2 s more.
+To get the next page, pass a page's `next` as `after`. `/parts` shows today's prices and warranties.
+
+## How a payment is worked out
+
+These are the main rules. [NOTES.md](NOTES.md) has the finer ones, and those that must always hold.
+
+### Faults
+
+A fault's *kind* is its kiosk, component and symptom. Any component can be `dead`, `damaged` or `other`. A `printer` can also have `jam` or `poor_print`, a `scanner` `no_read`, and a `screen` `no_touch` or `poor_picture`.
+
+Each report on a work order is found to be `new`, `already_reported` or a `repeat`. A repeat is a fault that came back within the guarantee of an earlier repair of its kind, and it earns no labor. While a fault is open, an earlier report that joins it moves its start back. The contractor claims a repair by giving its `repaired_at`, and the fault stays open until staff confirm that.
+
+If a fault comes back before staff have confirmed its repair, that repair counts as failed. They can still confirm it late, if it was the last one before a report and they haven't rejected it. The fault then closes at that repair, and the reports and work from when it came back move to a fault of their own. Its id is on their work orders.
+
+### Call-out fees
+
+Visits that are less than 60 minutes apart are one *stay*, also through a chain of such visits. A stay earns one call-out fee, which can be billed under any of its visits. Staff don't have to confirm a visit for it to earn a fee.
+
+Visits can't overlap or touch. If another technician's time overlaps or touches a visit, and no other, the contractor extends that visit and adds the work to it.
+
+### Parts
+
+An item of work that claims a repair may list the codes of its `parts`. Each becomes a *fitting*, with the price and warranty that were in force at `repaired_at`. Wherever work is shown, each fitting has its `id`, `part`, `price` and `warranty_days`. A bad list gets 400, with the code `unknown_part`, `wrong_component` or `parts_without_repair` if that's why. Changing a part's component on the price list gets 409 `component_changed`.
+
+A fitting is paid for once staff confirm its own repair, even if the fault is a repeat. It's a `failed_repair` if they reject that repair or close the fault at another. It's `under_warranty` if an earlier confirmed repair fitted the same part in that kiosk, and that warranty hadn't run out.
+
+### Delay credit
+
+A fault's clock runs from its report to its repair, and pauses while staff deny access to the kiosk. A repeat's clock goes on from where the earlier fault's stopped. Once a clock has used the contract's repair hours, the kiosk's delay accrues a credit, which comes off the next payments.
+
+A repair that awaits confirmation puts off credit that hasn't been deducted yet. If staff then reject it, that credit has to wait for another invoice, so **decide every repair before the last invoice.** In `/delay-credits`, `credit_if_rejected` is the credit if staff reject every repair that's waiting.
+
+Credit that has been deducted stays deducted until staff confirm the repair, and isn't set against what any other fault owes. So each approval records which seconds of delay it deducted. If it covered only part of the credit, that counts for the oldest delay first, across all kiosks, and a second that's partly covered counts whole.
+
+### Invoices
+
+A line's `kind` is `call_out`, `labor` or `part`, and its `item_id` names a visit, a fault or a fitting to match. Its outcome is `accepted`, `over_price`, `repeat`, `unconfirmed`, `canceled`, `failed_repair`, `under_warranty`, `unknown`, `billed_twice` or `already_paid`.
+
+The payment is the `approved` lines less three things, which are taken in this order:
+
+1. `delay_credit` is the credit that's due. It's negative if too much was deducted before.
+2. `labor_recovered` is labor that was paid before its fault was known to be a repeat.
+3. `parts_recovered` is what was paid for parts before they were known to be under warranty. It's negative if a recovery is given back.
+
+What an invoice can't cover waits for the next. `credit_carried` is the credit that it couldn't cover, less what would come back if staff confirmed the repairs that are waiting, so it can be negative.
+
+Until an invoice is approved, reading it shows what approving it now would give. The records can change in between, so **send the payment that you saw as `payment_at_most`.** If the payment would be larger, the answer is 409 `payment_changed`, and nothing changes. The figure goes in the body, and an approval with any query parameter gets 400.
+
+## Correcting a mistake
+
+**Canceling a fault** is for a false alarm. It earns no labor and no credit, but the visits that were already logged keep their fees. After that, work can be logged for it only if no visit lists it. Otherwise the answer is 409 `not_open`.
+
+**Striking,** by `DELETE`, removes a denial, a visit or one item of work, as if it had never been entered. A visit can't be struck once its fee is paid, or while one of its repairs is confirmed or rejected. Striking an item takes its fittings too, and the visit keeps its other work, its times and its fee, paid or not. A confirmed or rejected item gets 409 `work_decided`, and failing that, a visit's only item gets 409 `only_work`.
+
+**Taking back a confirmation,** by `/unconfirm`, leaves the fault as if that repair had never been confirmed. It awaits confirmation again, and its start moves back to its earliest report. If a part was recovered under that repair's warranty alone, the next approval gives the money back, and until then it shows as a negative `outstanding`. A refusal is a 409 that changes nothing, with the first of these codes that applies:
+
+1. `not_confirmed` means that the fault has no confirmed repair on that visit.
+2. `came_back` means that a later fault of its kind has been opened, even if that was a duplicate and has been canceled.
+3. `repair_paid` means that an approved invoice paid something for the fault's labor or that repair's parts. A call-out fee doesn't count.
+
+## Mistakes that are hard to put right
+
+- **Confirm a fault's repairs oldest first.** Confirming a later one first closes the fault. Unless that confirmation can be taken back, the earlier repair stays failed, and the contractor is charged for the time in between, even if the kiosk worked.
+- **Enter every report before confirming the repair.** While a fault is closed, an earlier report is `already_reported` and doesn't move its start. So if an older job of that kind is entered then, its repair gets 409 `not_open`, and its labor and credit are never counted.
+- **Enter reports oldest first.** A fault keeps the terms of the report that opened it, even if an earlier report joins it or a late confirmation takes that report away.
+- **Check each report's date,** since no route withdraws a report. A wrong date can make a fault a repeat for good, which costs the contractor its labor. One that's too early adds to the delay as soon as the fault is open, even if that's only when a confirmation is taken back. Staff then have to cancel the fault and report it again.
+- **Confirm repairs promptly.** A late confirmation can give other charges than a prompt one, in the three ways that [NOTES.md](NOTES.md) lists. For example, a visit to a kiosk that was working keeps its fee.
+- **End each denial.** One that's left running stops that kiosk's credit, for later faults too. A denial that's struck leaves no record in the API.
+- **Check the first terms, and each part's first price.** They cover all of the past, and a correction only applies from when it's made.
+- **Check a visit's times before its fee is paid.** A visit never shrinks, and a paid one can't be struck. So one that's extended by mistake then keeps any other visit in that time from being logged.
+- Fees that were approved stand, even if their visits later prove to be one stay. They aren't recovered, but that stay earns no further fee.
+- Parts can't be added to work or changed. Staff have to strike the work, or the visit if that's all it has, so that it's logged again.
+
+## Limits
+
+A work order takes up to 200 faults, a visit up to 200 items of work in one request, an item up to 10 different parts, and an invoice up to 2,000 lines. A price is at most AED 1,000,000, and a warranty is from 0 to 3,650 days. A stated time has to be between 2000 and now.
+
+Credits, stays and warranties are worked out from the whole history each time. These times were measured:
+
+- With 1,000 kiosks and 100,000 late faults, a report or an approval took 1 to 2 s. An approval took about 1 s more if it recorded half of that delay as deducted.
+- 200,000 visits added 0.1 s to the check of an invoice.
+- With 220,000 fittings, checking an invoice took 1 to 5 s, and approving 2,000 parts about 2 s more.
+- One kiosk's cost grows with its faults times its denials, and in a report it has to fit in 250 ms. With 2,000 faults and 8,000 denials it took 60 ms. With twice as many of each, `/delay-credits` can get 500.
+
+**A large approval can get 503 while staff are confirming repairs.** The invoice stays `submitted`, so try again when they've stopped, or ask for smaller invoices. With 40,000 faults stored and three confirmations a second, an invoice of 1,803 lines failed three times, and one of 301 passed. A visit that races with another request can also get a 409 that has no `code`.
 
 ## When a manager leaves
 
-A token works until it's withdrawn or replaced, whoever issued it, and the service doesn't record who did. So, in this order:
+Only account 1 may issue a token for another manager, and any other manager gets 403. A token works until it's withdrawn or replaced, whoever issued it, and the service doesn't record who did. So do these, in this order:
 
 1. Change `ADMIN_TOKEN`, if they knew it.
 2. Withdraw their own token, and any that's stored for account 1, by `DELETE /accounts/1/token`. That leaves `ADMIN_TOKEN` working.
-3. As account 1, replace or withdraw every other manager's token that they could have issued or seen. Earlier builds let any manager issue one, so that's all that date from those builds, including for accounts that they added.
+3. As account 1, replace or withdraw every other manager's token that they could have issued or seen.
 4. Replace the tokens that they could have issued for staff and contractors.
 
-## Deducted credit
+## Upgrading
 
-A repair that awaits confirmation puts off credit that hasn't been deducted. Credit that has been deducted stays deducted until staff confirm the repair, and isn't set against what any other fault owes. What would come back shows as a negative `credit_carried`, net of any credit that the invoice couldn't cover.
+The server brings the database up to date when it starts. **Stop the older builds first.** Those from before `/unconfirm` can't check an invoice while a recovery is owed back, and those from before deducted seconds were recorded don't record them.
 
-Each approval records which seconds of each kiosk's delay it deducted. **If an approval covered only part of the credit, or came before this record was kept, what it deducted counts for the oldest delay first,** across all kiosks, and a second that's partly covered counts whole.
-
-For approvals from before the record, that includes delay which a claimed repair had put off. If that's the oldest, the next approval deducts as much again for later delay, and it comes back once staff confirm the repair. So decide the repairs that are waiting before you upgrade, and stop the older builds first.
-
-## Taking back a confirmation
-
-`/unconfirm` leaves the fault as if that repair had never been confirmed. It awaits confirmation again, its start moves back to its earliest report, and the repair starts no guarantee or warranty. A refusal is a 409 with the first of these codes that applies, and changes nothing:
-
-| Code | Why |
-|-|-|
-| `not_confirmed` | The fault has no confirmed repair on that visit |
-| `came_back` | A later fault has been opened for the same kiosk, component and symptom, even if it was canceled |
-| `repair_paid` | An approved invoice paid something for the fault's labor or that repair's parts. A call-out fee doesn't count |
-
-If another part was recovered under that repair's warranty alone, the next approval gives the money back, as a negative `parts_recovered`. Builds from before this route can't check an invoice while that's owed, so stop them first.
-
-## Late paperwork
-
-If a fault comes back before staff have confirmed its repair, that repair counts as failed. They can still confirm it, if it was the last one before a report and they haven't rejected it. The fault then closes at that repair, and the reports and work from when it came back move to a fault of their own. Its id is on their work orders.
-
-Some things are hard or impossible to put right afterward:
-
-- **Confirm a fault's repairs oldest first.** Confirming a later one first closes the fault. Unless that confirmation can be taken back, the earlier repair stays failed, and the contractor is charged for the time in between, even if the kiosk worked.
-- While a fault is closed, its start doesn't move. An earlier report that's entered then is `already_reported`, and only adds to the downtime if the confirmation is taken back. So enter every report before confirming the repair.
-- A fault keeps the terms it was opened with. If the terms changed between two of its reports and the later one was entered first, it has the later terms, even once a late confirmation takes that report away. The fault that this opens has the terms at its earliest report. So enter reports oldest first.
-- That's one of three ways in which a late and a prompt confirmation can give different clocks, repeats or charges. The others are that an earlier report that's entered before the confirmation moves the fault's start, and that a visit that's logged before it keeps its fee.
-- Parts can't be added to work or changed. Until staff confirm or reject that work, they can strike it so that it's logged again. If it's the visit's only work, they have to strike the visit, which they can't once its fee is paid. Work from before there was a price list has no parts, so **the warranties of those parts still have to be checked by hand.**
-- Fees that were already approved stand, even if their visits now prove to be one stay. They aren't recovered, but that stay earns no further fee.
+- **Decide the repairs that are waiting,** if your build doesn't record deducted seconds. What it deducted counts for the oldest delay first, including delay that a claimed repair had put off. If that's the oldest, the next approval deducts as much again for later delay, which comes back once staff confirm the repair.
+- Earlier builds let any manager issue a token for another. So when a manager leaves, replace every manager's token that dates from those builds, including for accounts that they added.
+- Work from before there was a price list has no parts, so **the warranties of those parts still have to be checked by hand.**
 
 ## What's proved, and what's only tested
 
-**Proved.** Proofs cover the calculations, given the records that are passed to them. Finding those records, such as earlier payments, confirmed fittings and the amounts still to recover, is only tested. So is saving or showing each answer.
+`stet prove --thorough` checks the proofs, and `stet test --thorough --scripts` runs the tests.
+
+### Proved
+
+Proofs cover the calculations, given the records that are passed to them. Finding those records, such as earlier payments, confirmed fittings and the amounts still to recover, is only tested. So is saving or showing each answer.
 
 Faults and visits:
 
@@ -156,7 +214,7 @@ Invoice lines:
 
 Payments:
 
-- A payment is the approved lines less the credit and the recovered labor and parts, and is never negative.
+- A payment is the approved lines less the credit and the recovered labor and parts, and is never negative. That these come off in order supposes that no more labor has been recovered than was paid for repeats.
 - Nothing is paid out until what was paid for repeats' labor and for parts under warranty has been recovered, and no more than that is taken. Parts are recovered last.
 - If more was recovered for parts than is now owed, all of the excess is given back. It first covers any credit or labor that's owed.
 - The credit that was deducted before, what's deducted now and what's carried add up to what has accrued.
@@ -164,7 +222,9 @@ Payments:
 - A negative `delay_credit` gives back no more than would be due back if staff rejected every unconfirmed repair. Working out that limit is only tested.
 - Every approval that has a `payment_at_most` checks the payment against it, and is refused if the payment is larger. Reading that figure, refusing a query, and that a payment within it is approved, are only tested.
 
-**Checked at run time,** by the database, whichever route writes:
+### Checked at run time
+
+The database checks these, whichever route writes. [src/schema.sql](src/schema.sql) lists its rules by table.
 
 - Visits don't overlap or shrink, and a fault isn't opened until the last of its kind is repaired or canceled.
 - When a report is dated inside a guarantee that's on record, its fault is marked as a repeat, and it stays marked.
@@ -175,4 +235,20 @@ Payments:
 - A fitting is only added to a repair that staff haven't decided, and one that was paid for isn't deleted. Nor is a repair that staff have confirmed or rejected.
 - When an invoice is approved, its total is that of its lines, its payment isn't negative, and it gives back no more for parts than has been recovered. After that neither it nor its lines can change.
 
-**Only tested:** the routes and their SQL, who may call each, whose token a manager may issue, that struck work counts as never logged, refusing a bad list of parts, that a confirmation which was taken back starts no guarantee or warranty, a token that's withdrawn during a write, simultaneous requests, a retry after a lost reply, the upgrade of stored reports, faults, work and invoices, and the largest requests. Two hour-by-hour models are compared with the real routes. One plays orderly weeks of work. The other enters reports, visits and denials late and out of order, with rejections, confirmations that are taken back, cancellations, extended and struck visits, struck work, spare parts, new terms and prices, and approvals in between, and is compared after every step. In other random histories, claiming the repairs of faults whose credit was deducted has to leave the next payment as it was. Two kiosks with the same random history, under one set of terms, have to end with the same clocks, repeats and charges, when one's repairs are confirmed at once and the other's late. That history is entered in order of time, which leaves out the exceptions under [Late paperwork](#late-paperwork).
+### Only tested
+
+Tests run the real server on Postgres. They alone cover these:
+
+- The routes and their SQL, who may call each, and whose token a manager may issue.
+- That struck work counts as never logged, that a bad list of parts is refused, and that a confirmation which was taken back starts no guarantee or warranty.
+- Simultaneous requests, a retry after a lost reply, and a token that's withdrawn during a write.
+- The upgrade of stored reports, faults, work and invoices.
+- The largest requests, which scripts send to the built program.
+
+Other tests play random histories through the routes:
+
+- Orderly weeks of work are compared with an hour-by-hour model.
+- Paperwork that's late, out of order, corrected and under changing prices is compared with a second model after every step, with approvals in between.
+- Visits are logged, extended and struck, and each stay has to earn just one fee.
+- Claiming the repairs of faults whose credit was deducted has to leave the next payment as it was.
+- Two kiosks get the same history, and one's repairs are confirmed at once and the other's late. They have to end with the same clocks, repeats and charges. That history is entered in order of time under one set of terms, which leaves out the three exceptions in NOTES.md.
