@@ -1,5 +1,6 @@
-// A slow, plain model of NOTES.md. It keeps the paperwork just as it was entered, in any order, and
-// works everything else out from that. It calls none of the server's code.
+// A slow, plain model of the rules in README.md and NOTES.md. It keeps the paperwork just as it was
+// entered, in any order, and works everything else out from that. It calls none of the server's
+// code.
 //
 // Times are whole hours. Paperwork is entered a moment after the hour `now` begins.
 import ./money { Aed }
